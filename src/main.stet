@@ -7,10 +7,15 @@ import server/auth
 import server/config
 import server/http
 import server/members
+import server/private_rows
 import server/saved_state
 import ./accounts
 import ./projects
 import ./state { database }
+import ./access
+
+// A project's rows can only be read by way of src/access.stet.
+claim never uses private_rows.read_as except [access.for_person]
 
 fn add_routes(edit router: http.Router<Text>) {
   accounts.add_routes(edit router)

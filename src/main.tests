@@ -1,5 +1,10 @@
 // These tests run the real server on a simulated network, disk and clock.
-import server/scenarios { TestClient, anonymous, as_user }
+import json
+import server/access_test { Customer }
+import server/request_search
+import server/scenarios { Reply, TestClient, anonymous, as_user }
+
+with scenarios
 
 fn with_server(scene: fn()) { scenarios.run(main, scene) }
 
@@ -7,9 +12,75 @@ fn sign_up(name: Str) -> TestClient {
   as_user(name).with_login(anonymous().post("/join", "name={name}&password={name}+password", :form))
 }
 
-test "only a member can create a project" with scenarios {
+// A project, and the maintainer who created it.
+data Team { maintainer: TestClient, path: Text }
+
+fn new_team(name: Str) -> Team {
+  maintainer = sign_up(name)
+  id = maintainer.post("/projects", json.object().put("name", name).finish()).text_at("id")
+  Team { maintainer, path: "/projects/{id}" }
+}
+
+fn Team.set_role(self, name: Str, role: Str) -> Reply {
+  @maintainer.post("{@path}/people", json.object().put("name", name).put("role", role).finish())
+}
+
+fn Team.add_person(self, name: Str, role: Str) -> TestClient {
+  person = sign_up(name)
+  expect @set_role(name, role).status() == 200
+  person
+}
+
+test "a person sees a project only while they have a role in it" {
   with_server(() => {
+    (team, bo) = (new_team("ann"), sign_up("bo"))
     expect anonymous().post("/projects", `{"name":"app"}`).status() == 401
-    expect sign_up("ann").post("/projects", `{"name":"app"}`).text_at("name") == "app"
+    expect bo.get("{team.path}/people").status() == 404
+
+    id = team.set_role("bo", "viewer").text_at("id")
+    expect bo.get("/projects").text_at("items.0.name") == "ann"
+    expect bo.get("{team.path}/people").int_at("items.size") == 2
+    expect bo.post("{team.path}/people", `{"name":"bo","role":"maintainer"}`).status() == 403
+
+    expect team.maintainer.delete("{team.path}/people/{id}").status() == 204
+    expect bo.get("/projects").int_at("items.size") == 0
   })
+}
+
+test "the last maintainer can't step down" {
+  with_server(() => {
+    team = new_team("ann")
+    expect team.set_role("ann", "viewer").status() == 409
+    _ = team.add_person("bo", "maintainer")
+    expect team.set_role("ann", "viewer").status() == 200
+  })
+}
+
+fn set_up_customer(name: Str) -> Customer {
+  team = new_team(name)
+  developer = team.add_person("{name}-developer", "developer")
+  viewer = team.add_person("{name}-viewer", "viewer")
+  spare = sign_up("{name}-spare")
+  spare_id = team.set_role("{name}-spare", "maintainer").text_at("id")
+  Customer {
+    people: [team.maintainer, developer, viewer],
+    refused: [
+      (viewer, "POST PUT DELETE /projects/:project/*"),
+      (developer, "POST PUT DELETE /projects/:project/*"),
+    ],
+    leavers: [(spare, team.maintainer.new_request("DELETE", "{team.path}/people/{spare_id}", ""))],
+  }
+}
+
+test "each route keeps projects apart, and refuses the roles that may not use it" {
+  set_time_limit(10m)
+
+  // Accounts belong to no project, so a maintainer may give a role to anyone by name.
+  access_test.run(with_server, set_up_customer, [
+    :shared_input("POST /projects/:project/people", "name"),
+  ])
+}
+
+test "no sequence of requests breaks a rule" (seed: request_search.Seed) {
+  request_search.run(with_server, seed, set_up_customer)
 }

@@ -14,25 +14,55 @@ pub ProjectIndexes is store.Indexes<Text, Private<Project>> {
   }
 }
 
+pub type Role = viewer | developer | maintainer
+pub data RoleIndexes { member: store.Index<Text>, maintained: store.Index<Text> }
+
+pub RoleIndexes is store.Indexes<(Text, Text), Role> {
+  fn add_keys(edit self, key: (Text, Text), role: Role) {
+    (project, member) = key
+    @member.add(member)
+    if role is :maintainer { @maintained.add(project) }
+  }
+}
+
 // Each private row is owned by its project, whose id starts its key.
 pub type State {
   pub projects: store.Table<Text, Private<Project>, store.InMemory, ProjectIndexes> = store.Table(),
+  // By project and member.
+  pub roles: store.Table<(Text, Text), Role, store.InMemory, RoleIndexes> = store.Table(),
 }
 
 pub State is store.Tables
 
 pub const database = saved_state.Database<State>.new()
 
+pub fn State.role(self, project: Str, member: Str) -> Role? { @roles.get((project, member)) }
+
 pub State is saved_state.Stored {
   keeps_members = true
 
-  fn rules(_before: State, after: State, edit tx: Tx) {
-    State { projects } = after
+  fn rules(before: State, after: State, edit tx: Tx) {
+    State { projects, roles } = after
 
     tx.guard_rule(
       "a member creates at most 1,000 projects",
       projects.count_by(it => it.creator, tx.user_id) <= 1_000,
       message: "You have created too many projects.",
+    )
+
+    by_maintainer = roles.all_changes(before.roles, ((project, _), _, _) => {
+      before.role(project, tx.user_id) == :maintainer or not before.projects.has(project)
+    })
+
+    tx.guard_rule("only a maintainer changes a project's roles", by_maintainer)
+
+    tx.guard_rule(
+      "a project has a maintainer",
+      roles.all_changes(
+        before.roles,
+        ((project, _), _, _) => roles.count_by(it => it.maintained, project) > 0,
+      ),
+      message: "A project needs a maintainer.",
     )
   }
 }

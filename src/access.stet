@@ -1,0 +1,42 @@
+// Who may do what. A handler can look inside a project's rows only with an `Access` from here.
+import error
+import server/http { SignedIn }
+import server/private_rows { Private, Reader }
+import ./state { Role, State }
+
+// To maintain a project is to cancel, retry and delete its runs, and to manage its people and
+// runners.
+pub type Action = view | submit | maintain
+
+table may(role: Role, action: Action) -> Bool {
+  :maintainer | _                => true
+  :developer  | :view or :submit => true
+  :viewer     | :view            => true
+  _           | _                => false
+}
+
+// The right to work with one project's rows.
+pub check Access { reader: Reader }
+
+// An outsider gets 404, as if the project didn't exist.
+pub fn for_person(state: State, caller: SignedIn<Text>, project: Str, action: Action) -> Access {
+  claim succeeds == (state.role(project, caller.id) is some(role) and may(role, action))
+  claim if succeeds { result.reader.owner == project }
+  claim if succeeds and action is :maintain { state.role(project, caller.id) == :maintainer }
+  claim if succeeds and state.role(project, caller.id) == :viewer { action is :view }
+
+  held = error.found(state.role(project, caller.id))
+  if not may(held, action) {
+    fail error.forbidden("your role can't do that", code: "not_allowed")
+  }
+
+  Access { reader: private_rows.read_as(project) }
+}
+
+pub fn Access.project(self) -> Str { @reader.owner }
+
+// Returns what's in a row. One that's missing, or is another project's, gets 404.
+pub fn Access.open<T: Copy + Owned>(self, stored: Private<T>?) -> T {
+  row = error.found(stored)
+  row.read(@reader) else fail error.not_found()
+}
