@@ -6,7 +6,8 @@ import server/private_rows { Private }
 import server/verbs { Verbs }
 import ./access
 import ./paging { Page, Paging }
-import ./state { database, Project, Role, State, Title }
+import ./state { database, Project, Role, State }
+import ./names { Title }
 
 pub fn add_routes(edit router: http.Router<Text>) {
   router.write("POST /projects", create)

@@ -2,8 +2,7 @@
 import server/private_rows { Private }
 import server/saved_state { Tx }
 import server/store
-
-pub type Title = Text where 1 <= it.size <= 200
+import ./names { Title }
 
 pub data Project { name: Title, creator: Text }
 pub data ProjectIndexes { creator: store.Index<Text> }

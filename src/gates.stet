@@ -1,0 +1,109 @@
+// Checks how a pipeline's steps depend on one another, and puts them in order.
+import graph
+import ./conditions { Condition }
+import ./names { Name }
+import ./pipeline { invalid, Step, When }
+
+// These bound the work of the change in which a job ends, which evaluates the conditions.
+const max_condition_parts = 250
+const max_condition_depth = 10
+
+// What a step waits for. Other steps are named by their position among the gates.
+pub data Gate {
+  name: Name,
+  needs: List<Size>,
+  upstream: List<Size>,  // The steps that it needs, directly or through others.
+  when: When,
+  condition: Condition?,
+}
+
+// Returns a gate for each step, after those of the steps that it needs. Fails with 400.
+pub fn plan(steps: [Step]) -> List<Gate> {
+  var gates = List<Gate>(), condition_parts = 0
+  for position in dependency_order(steps) {
+    step = steps[position]
+    needs = step.needs.map<Size>(name => {
+      gates.find_where(gate => gate.name == name) else panic("a step comes after its needs")
+    })
+
+    gate = Gate {
+      name: step.name,
+      needs,
+      upstream: upstream_of(gates, needs),
+      when: step.when,
+      condition: step.condition,
+    }
+
+    check_condition(gate, gates, position, edit condition_parts)
+    gates.push(gate)
+  }
+
+  gates
+}
+
+fn dependency_order(steps: [Step]) -> List<u32> {
+  var positions = Map<Text, Int>(), needs = List<List<Int>>()
+  for position, step in steps {
+    if positions.has(step.name) { fail invalid(position, "name", "is another step's name") }
+    positions[step.name] = position
+  }
+
+  for position, step in steps {
+    if Set.of(step.needs).size < step.needs.size {
+      fail invalid(position, "needs", "names a step twice")
+    }
+
+    needs.push(step.needs.map(name => {
+      positions.get(name) else fail invalid(position, "needs", "names an unknown step")
+    }))
+  }
+
+  graph.Graph.of_lists(needs).reverse_toposort() catch cycle {
+    fail invalid(cycle.nodes[0], "needs", "leads back to this step")
+  }
+}
+
+fn upstream_of(earlier: [Gate], needs: [Size]) -> List<Size> {
+  require every need in needs { need < earlier.size }
+
+  claim every step: Size {
+    result.has(step)
+      == (step < earlier.size
+        and any need in needs { need == step or earlier[need].upstream.has(step) })
+  }
+
+  var upstream = List<Size>()
+  for step in 0..earlier.size {
+    if needs.any(need => need == step or earlier[need].upstream.has(step)) { upstream.push(step) }
+  }
+
+  upstream
+}
+
+fn check_condition(gate: Gate, earlier: [Gate], position: Int, edit parts_so_far: Int) {
+  condition = gate.condition else return
+  if gate.when is :cleanup {
+    fail invalid(position, "condition", "isn't allowed, since a cleanup step always runs")
+  }
+
+  condition.walk(1, (part, depth) => {
+    parts_so_far += 1
+    if parts_so_far > max_condition_parts {
+      fail invalid(
+        position,
+        "condition",
+        "takes the pipeline past {max_condition_parts} tests and groups",
+      )
+    }
+
+    if depth > max_condition_depth {
+      fail invalid(position, "condition", "is nested more than {max_condition_depth} deep")
+    }
+
+    // Any other step might still be running when the condition is evaluated.
+    if part.tested_step() is some(name)
+        and not gate.upstream.any(step => earlier[step].name == name) {
+      fail invalid(position, "condition", "tests a step that this one doesn't depend on")
+    }
+  })
+}
