@@ -15,9 +15,21 @@ pub data Step {
   needs: List<Name> = [],
   when: When = :success,
   condition: Condition? = none,
+  matrix: Axes = Map(),
+  exclude: Exclusions = [],
+  labels: LabelPatterns = [],  // `{os}` in one stands for the job's option on the axis "os".
 }
 
 pub Step is Json
+
+pub type Axes = Map<Name, Options> where it.size <= 16, "must have at most 16 axes"
+pub type Options = List<ShortText> where it.size >= 1, "must have an option"
+
+pub type Exclusions = List<Map<Name, ShortText>>
+  where it.size <= 1_000, "must have at most 1,000 items"
+
+pub type LabelPatterns = List<ShortText> where it.size <= 16, "must have at most 16 labels"
+pub type ShortText = Text where it.size <= 200
 
 // What has to have happened in the earlier steps. Only `cleanup` outlives a cancellation.
 pub type When = success | failure | finished | cleanup

@@ -1,0 +1,109 @@
+// Works out what the runners have to do for each step of a pipeline.
+import ./matrix { Axis, Choice, Combination, Exclusion }
+import ./names { Label }
+import ./pipeline { invalid, Step }
+
+// Both are for a whole pipeline. Combinations are counted before any are excluded.
+const max_jobs = 1_000
+const max_combinations = 10_000
+
+// A run's work, by step name. It never changes.
+pub data Work { steps: Map<Text, StepWork> }
+
+pub data StepWork { command: Text, axes: List<Text>, jobs: List<JobWork> }
+pub data JobWork { options: Combination, labels: List<Label> }
+
+pub fn Work.of_step(self, name: Str) -> read StepWork {
+  @steps.get(name) else panic("a run's work has each of its steps")
+}
+
+// A job's option on each axis.
+pub fn StepWork.matrix_of(self, job: Size) -> Map<Text, Text> {
+  var chosen = Map<Text, Text>()
+  for at, axis in @axes { chosen[axis] = @jobs[job].options[at] }
+  chosen
+}
+
+// Fails with 400.
+pub fn plan(steps: [Step]) -> Work {
+  var planned = Map<Text, StepWork>(), combination_count = 0, job_count = 0
+  for position, step in steps {
+    // Count first, since a short request can describe more combinations than fit in memory.
+    combination_count += count_within(step, max_combinations - combination_count) else fail invalid(
+      position,
+      "matrix",
+      "takes the pipeline past {max_combinations} combinations",
+    )
+
+    step_work = plan_step(step, position)
+    job_count += step_work.jobs.size
+    if job_count > max_jobs {
+      fail invalid(position, "matrix", "takes the pipeline past {max_jobs} jobs")
+    }
+
+    planned[step.name] = step_work
+  }
+
+  Work { steps: planned }
+}
+
+// Returns none if the step has more than `room` combinations.
+fn count_within(step: Step, room: Int) -> Int? {
+  var count = 1
+  for _, options in step.matrix { count = try count.checked_mul(options.size) }
+  if count <= room { count } else { none }
+}
+
+fn plan_step(step: Step, position: Int) -> StepWork {
+  axes =
+    step.matrix.map((name, options) => Axis { name, options: options.map<Text>(option => option) })
+  if not axes.all(axis => matrix.is_distinct(axis.options)) {
+    fail invalid(position, "matrix", "lists an option twice")
+  }
+
+  exclusions = step.exclude.map(choices => {
+    read_exclusion(choices, axes)
+      else fail invalid(position, "exclude", "must name options of the step's matrix")
+  })
+
+  jobs = matrix.expand(axes, exclusions).map(options => {
+    labels = step.labels.map(pattern => {
+      fill_in(pattern, axes, options) else fail invalid(
+        position,
+        "labels",
+        "must have only an axis in braces, and come to 1 to 200 bytes",
+      )
+    })
+
+    JobWork { options, labels }
+  })
+
+  StepWork { command: step.command, axes: axes.map(axis => axis.name), jobs }
+}
+
+// Returns none for a misspelled exclusion, which would rule out nothing, and for an empty one,
+// which would rule out everything.
+fn read_exclusion(written: Map<names.Name, pipeline.ShortText>, axes: [Axis]) -> Exclusion? {
+  var choices = List<Choice>()
+  for name, option in written {
+    axis = try axes.find_where(each => each.name == name and each.options.has(option))
+    choices.push(Choice { axis, option })
+  }
+
+  if choices.is_empty() { none } else { Exclusion { choices } }
+}
+
+fn fill_in(pattern: Str, axes: [Axis], options: [Text]) -> Label? {
+  var label = ""
+  for at, piece in pattern.split('{').list() {
+    if at == 0 {
+      label.add(piece)
+    } else {
+      (name, rest) = piece.cut('}')
+      label.add(options[try axes.find_where(axis => axis.name == name)])
+      label.add(try rest)
+    }
+  }
+
+  Label.of(label)
+}

@@ -1,0 +1,57 @@
+import json
+
+fn step(fields: Str) -> Step {
+  json.decode<Step>(`{"name":"build","command":"make",` + fields + "}")
+}
+
+fn refusal(steps: [Step]) -> Text {
+  _ = plan(steps) catch e { return e.public_message() }
+  "accepted"
+}
+
+const two_by_two = `"matrix":{"os":["linux","mac"],"cc":["gcc","clang"]},`
+
+test "each job has its own options and labels" {
+  planned =
+    plan([step(two_by_two + `"exclude":[{"cc":"gcc","os":"mac"}],"labels":["big","{os}-{cc}!"]`)])
+  build = planned.of_step("build")
+  expect build.jobs.map(job => job.labels.join(" "))
+    == ["big linux-gcc!", "big linux-clang!", "big mac-clang!"]
+  expect json.encode(build.matrix_of(2)) == `{"os":"mac","cc":"clang"}`
+}
+
+test "excluding everything leaves no jobs" {
+  expect plan([step(two_by_two + `"exclude":[{"os":"mac"},{"os":"linux"}]`)])
+    .of_step("build").jobs
+    .is_empty()
+}
+
+test "an option can't be listed twice" {
+  expect refusal([step(`"matrix":{"os":["mac","mac"]}`)]).contains("twice")
+}
+
+test "a mistaken exclusion is refused" {
+  exclusion = each(`{}`, `{"os":"gcc"}`, `{"cpu":"arm"}`)
+  expect refusal([step("{two_by_two}\"exclude\":[{exclusion}]")]).contains("steps[0].exclude")
+}
+
+test "a mistaken label is refused" {
+  label = each(`{cpu}`, `{os`, `os}`, `{{os}}`, "")
+  expect refusal([step("{two_by_two}\"labels\":[\"{label}\"]")]).contains("steps[0].labels")
+}
+
+fn grid(axis_count: Int, option_count: Size) -> Step {
+  var axes = json.object()
+  for axis in 0..axis_count {
+    axes = axes.put("a{axis}", List.filled_by(option_count, i => "{i}"))
+  }
+
+  step("\"matrix\":{axes.finish()}")
+}
+
+test "a pipeline's jobs and combinations are limited" {
+  expect refusal([grid(3, 10)]) == "accepted"
+  expect refusal([grid(3, 10), grid(0, 0)]).contains("past 1000 jobs")
+  expect refusal([grid(2, 101)]).contains("past 10000 combinations")
+  expect refusal([grid(16, 100)]).contains("past 10000 combinations")
+}
