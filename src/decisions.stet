@@ -1,0 +1,76 @@
+// Whether a step runs, once the steps that it depends on have ended, and why.
+import ./conditions { Ending }
+import ./gates { Gate }
+
+// A number is the position of the step that's responsible.
+pub type Reason =
+  | no_needs
+  | needs_succeeded
+  | needs_ended
+  | handles_failure(Size)
+  | is_cleanup
+  | earlier_failure(Size)
+  | need_skipped(Size)
+  | nothing_failed
+  | condition_false
+
+pub table runs(reason: Reason) -> Bool {
+  :no_needs or :needs_succeeded or :needs_ended or :handles_failure(_) or :is_cleanup => true
+  :earlier_failure(_) or :need_skipped(_) or :nothing_failed or :condition_false      => false
+}
+
+// `findings` are the condition's, if it was evaluated.
+pub data Decision { reason: Reason, findings: List<Text> = [] }
+
+// Applies the gate's `when`. Its condition may still skip the step. `endings` has each step's, or
+// none for one that's under way.
+pub fn reason_for(gate: Gate, endings: [Ending?]) -> Reason {
+  claim if gate.when is :cleanup { result is :is_cleanup }
+  claim if gate.when is :finished { runs(result) }
+  claim if gate.when is :failure {
+    runs(result) == any step in gate.upstream { endings[step] == :failed }
+  }
+
+  claim if gate.when is :success {
+    runs(result)
+      == ((every need in gate.needs { endings[need] == :succeeded })
+        and every step in gate.upstream { endings[step] != :failed })
+  }
+
+  failed = gate.upstream.first_where(step => endings[step] == :failed)
+  match gate.when {
+    :cleanup => :is_cleanup
+    :finished => :needs_ended
+    :failure => if failed is some(step) { :handles_failure(step) } else { :nothing_failed }
+    :success => {
+      // This looks past the step's own needs, so that a cleanup that succeeds can't hide a failure.
+      if failed is some(step) { return :earlier_failure(step) }
+      if gate.needs.first_where(need => endings[need] != :succeeded) is some(need) {
+        return :need_skipped(need)
+      }
+
+      if gate.needs.is_empty() { :no_needs } else { :needs_succeeded }
+    }
+  }
+}
+
+// `names` has each step's name.
+pub fn Decision.explain(self, names: [Text]) -> Text {
+  sentence: Text = match @reason {
+    :no_needs => "It needs no other step."
+    :needs_succeeded => "The steps that it needs succeeded."
+    :needs_ended => "The steps that it needs have ended."
+    :handles_failure(step) => "It runs after a failure, and {names[step]} failed."
+    :is_cleanup => "It's a cleanup step, and the steps that it needs have ended."
+    :earlier_failure(step) => "It depends on {names[step]}, which failed."
+    :need_skipped(step) => "It needs {names[step]}, which was skipped."
+    :nothing_failed => "It runs only after a failure, and nothing that it depends on failed."
+    :condition_false => "Its condition was false."
+  }
+
+  if @findings.is_empty() {
+    sentence
+  } else {
+    "{sentence} The condition found that {@findings.join(", and ")}."
+  }
+}
