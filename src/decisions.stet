@@ -25,6 +25,9 @@ pub data Decision { reason: Reason, findings: List<Text> = [] }
 // Applies the gate's `when`. Its condition may still skip the step. `endings` has each step's, or
 // none for one that's under way.
 pub fn reason_for(gate: Gate, endings: [Ending?]) -> Reason {
+  require every need in gate.needs { need < endings.size }
+  require every step in gate.upstream { step < endings.size }
+
   claim if gate.when is :cleanup { result is :is_cleanup }
   claim if gate.when is :finished { runs(result) }
   claim if gate.when is :failure {

@@ -15,13 +15,17 @@ pub data Gate {
   upstream: List<Size>,  // The steps that it needs, directly or through others.
   when: When,
   condition: Condition?,
-}
+} where when is not :cleanup or condition is none
 
 // Returns a gate for each step, after those of the steps that it needs. Fails with 400.
 pub fn plan(steps: [Step]) -> List<Gate> {
   var gates = List<Gate>(), condition_parts = 0
   for position in dependency_order(steps) {
     step = steps[position]
+    if step.when is :cleanup and step.condition is not none {
+      fail invalid(position, "condition", "isn't allowed, since a cleanup step always runs")
+    }
+
     needs = step.needs.map<Size>(name => {
       gates.find_where(gate => gate.name == name) else panic("a step comes after its needs")
     })
@@ -82,10 +86,6 @@ fn upstream_of(earlier: [Gate], needs: [Size]) -> List<Size> {
 
 fn check_condition(gate: Gate, earlier: [Gate], position: Int, edit parts_so_far: Int) {
   condition = gate.condition else return
-  if gate.when is :cleanup {
-    fail invalid(position, "condition", "isn't allowed, since a cleanup step always runs")
-  }
-
   condition.walk(1, (part, depth) => {
     parts_so_far += 1
     if parts_so_far > max_condition_parts {

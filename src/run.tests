@@ -1,0 +1,49 @@
+import json
+import ./pipeline { Step }
+
+// The step called build has two jobs, and any other has one.
+fn run_of(steps: [Str]) -> Run {
+  written = steps.map(fields => json.decode<Step>(`{"command":"",` + fields + "}"))
+  Run(gates.plan(written), name => if name == "build" { 2 } else { 1 })
+}
+
+const build = `"name":"build"`
+const deploy = `"name":"deploy","needs":["build"]`
+const tidy = `"name":"tidy","needs":["deploy"],"when":"cleanup"`
+
+fn Run.summary(self) -> Text {
+  @steps.map(step => step.jobs.map(job => job.status.name).join(",")).join(" ")
+}
+
+// Every job reports "yes" for every output.
+fn Run.play(edit self, step: Size, job: Size, outcome: Outcome) {
+  which = JobRef { step, job }
+  if @job(which).status is :ready { @start(which, "{step}.{job}") }
+  @finish(which, outcome, (_, _) => "yes")
+}
+
+test "a step waits for every job of the steps that it needs" {
+  var run = run_of([build, deploy, tidy])
+  run.play(0, 0, :succeeded)
+  expect run.summary() == "succeeded,ready waiting waiting"
+  run.play(0, 1, :succeeded)
+  expect run.summary() == "succeeded,succeeded ready waiting"
+}
+
+test "a failure skips later steps, but not its siblings or the cleanup" {
+  var run = run_of([build, deploy, tidy])
+  run.play(0, 0, :failed)
+  expect run.summary() == "failed,ready waiting waiting"
+  run.play(0, 1, :succeeded)
+  expect run.summary() == "failed,succeeded skipped ready" and not run.has_ended()
+  run.play(2, 0, :succeeded)
+  expect run.has_ended()
+}
+
+test "a condition reads the outputs of earlier jobs" {
+  (value, status) = each(("yes", "ready"), ("no", "skipped"))
+  condition = `,"condition":{"output":{"step":"build","name":"go","equals":"` + value + `"}}`
+  var run = run_of([build, deploy + condition])
+  for job in 0..2 { run.play(0, job, :succeeded) }
+  expect run.summary() == "succeeded,succeeded {status}"
+}
