@@ -35,6 +35,9 @@ pub fn for_person(state: State, caller: SignedIn<Text>, project: Str, action: Ac
 
 pub fn Access.project(self) -> Str { @reader.owner }
 
+// The key of one of the project's rows.
+pub fn Access.key(self, id: Str) -> (Text, Text) { (@project(), id) }
+
 // Returns what's in a row. One that's missing, or is another project's, gets 404.
 pub fn Access.open<T: Copy + Owned>(self, stored: Private<T>?) -> T {
   row = error.found(stored)

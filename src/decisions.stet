@@ -71,9 +71,9 @@ pub fn Decision.explain(self, names: [Text]) -> Text {
     :condition_false => "Its condition was false."
   }
 
-  if @findings.is_empty() {
-    sentence
+  if runs(@reason) and not @findings.is_empty() {
+    "{sentence} Its condition held."
   } else {
-    "{sentence} The condition found that {@findings.join(", and ")}."
+    sentence
   }
 }

@@ -1,4 +1,3 @@
-import error
 import json
 
 fn step(name: Name, needs: List<Name> = []) -> Step { Step { name, command: "", needs } }

@@ -56,17 +56,75 @@ test "the last maintainer can't step down" {
   })
 }
 
+const release = `{"name":"release","steps":[`
+  + `{"name":"build","command":"make","matrix":{"os":["linux","mac","bsd"]},`
+  + `"exclude":[{"os":"bsd"}],"labels":["{os}"]},`
+  + `{"name":"deploy","command":"ship","needs":["build"],`
+  + `"condition":{"output":{"step":"build","name":"changed","equals":"yes","jobs":"any"}}},`
+  + `{"name":"tidy","command":"rm","needs":["deploy"],"when":"cleanup"}]}`
+
+// Returns the run's path.
+fn Team.submit(self, pipeline: Str = release) -> Text {
+  "{@path}/runs/{@maintainer.post("{@path}/runs", pipeline).text_at("id")}"
+}
+
+// The run's status, and then those of each step's jobs.
+fn Team.statuses(self, run: Str) -> Text {
+  shown = json.parse(@maintainer.get(run).body)
+  var summary = "{shown.at("status").text()}:"
+  for step in shown.at("steps").items() {
+    summary.add(" {step.at("jobs").items().map<Text>(job => job.at("status").text()).join(",")}")
+  }
+
+  summary
+}
+
+test "a developer submits a pipeline, and a viewer sees its jobs" {
+  with_server(() => {
+    team = new_team("ann")
+    (developer, viewer) = (team.add_person("bo", "developer"), team.add_person("cy", "viewer"))
+    expect viewer.post("{team.path}/runs", release).status() == 403
+    expect developer.post("{team.path}/runs", release).status() == 201
+
+    run = "{team.path}/runs/{viewer.get("{team.path}/runs").text_at("items.0.id")}"
+    expect team.statuses(run) == "running: ready,ready waiting waiting"
+    expect viewer.get(run).json_at("steps.0.jobs.1.matrix") == `{"os":"mac"}`
+    expect viewer.get(run).text_at("steps.2.jobs.0.why") == "It's waiting for build to end."
+  })
+}
+
+test "a bad pipeline is refused, with the field that's at fault" {
+  with_server(() => {
+    team = new_team("ann")
+    for (extra, field) in [
+      (`"needs":["a"]`, "steps[0].needs"),
+      (`"matrix":{"os":[]}`, "steps[0].matrix.os"),
+      (`"matrix":{"os":["mac"],"os":["bsd"]}`, "steps[0].matrix.os"),
+      (`"conditon":{"any_of":[]}`, "steps[0].conditon"),
+    ] {
+      reply = team.maintainer.post(
+        "{team.path}/runs",
+        `{"name":"x","steps":[{"name":"a","command":"",` + extra + "}]}",
+      )
+      expect reply.status() == 400 and reply.text_at("field") == field
+    }
+
+    expect team.maintainer.get("{team.path}/runs").int_at("items.size") == 0
+  })
+}
+
 fn set_up_customer(name: Str) -> Customer {
   team = new_team(name)
   developer = team.add_person("{name}-developer", "developer")
   viewer = team.add_person("{name}-viewer", "viewer")
   spare = sign_up("{name}-spare")
   spare_id = team.set_role("{name}-spare", "maintainer").text_at("id")
+  _ = team.submit(release.replace("release", name).replace("make", name))
   Customer {
     people: [team.maintainer, developer, viewer],
     refused: [
       (viewer, "POST PUT DELETE /projects/:project/*"),
-      (developer, "POST PUT DELETE /projects/:project/*"),
+      (developer, "POST PUT DELETE /projects/:project/* except /projects/:project/runs"),
     ],
     leavers: [(spare, team.maintainer.new_request("DELETE", "{team.path}/people/{spare_id}", ""))],
   }

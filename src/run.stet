@@ -81,6 +81,8 @@ pub fn Run.job(self, which: JobRef) -> read Job { @steps[which.step].jobs[which.
 
 pub fn Run.has_ended(self) -> Bool { @steps.all(step => step.has_ended()) }
 
+pub fn Run.has(self, status: Status) -> Bool { @steps.any(step => step.has(status)) }
+
 pub fn Run.start(edit self, which: JobRef, attempt: Str) {
   require @job(which).status is :ready
 

@@ -3,6 +3,8 @@ import server/private_rows { Private }
 import server/saved_state { Tx }
 import server/store
 import ./names { Title }
+import ./run { Run }
+import ./work { Work }
 
 pub data Project { name: Title, creator: Text }
 pub data ProjectIndexes { creator: store.Index<Text> }
@@ -24,11 +26,24 @@ pub RoleIndexes is store.Indexes<(Text, Text), Role> {
   }
 }
 
+pub data SavedRun { name: Title, submitted_by: Text, submitted_at: Moment, progress: Run }
+pub data RunIndexes { under_way: store.Index<Text> }
+
+pub RunIndexes is store.Indexes<(Text, Text), Private<SavedRun>> {
+  fn add_keys(edit self, key: (Text, Text), stored: Private<SavedRun>) {
+    if not stored.read_for_index(@under_way).progress.has_ended() { @under_way.add(key.0) }
+  }
+}
+
 // Each private row is owned by its project, whose id starts its key.
 pub type State {
   pub projects: store.Table<Text, Private<Project>, store.InMemory, ProjectIndexes> = store.Table(),
   // By project and member.
   pub roles: store.Table<(Text, Text), Role, store.InMemory, RoleIndexes> = store.Table(),
+  // Both by project and run. The work is kept apart, so that it isn't rewritten as each job ends.
+  pub runs: store.Table<(Text, Text), Private<SavedRun>, store.InMemory, RunIndexes> =
+    store.Table(),
+  pub work: store.Table<(Text, Text), Private<Frozen<Work>>> = store.Table(),
 }
 
 pub State is store.Tables
@@ -41,7 +56,7 @@ pub State is saved_state.Stored {
   keeps_members = true
 
   fn rules(before: State, after: State, edit tx: Tx) {
-    State { projects, roles } = after
+    State { projects, roles, runs, work: _ } = after
 
     tx.guard_rule(
       "a member creates at most 1,000 projects",
@@ -62,6 +77,15 @@ pub State is saved_state.Stored {
         ((project, _), _, _) => roles.count_by(it => it.maintained, project) > 0,
       ),
       message: "A project needs a maintainer.",
+    )
+
+    tx.guard_rule(
+      "a project has at most 200 runs under way",
+      runs.all_changes(
+        before.runs,
+        ((project, _), _, _) => runs.count_by(it => it.under_way, project) <= 200,
+      ),
+      message: "This project has too many runs under way.",
     )
   }
 }

@@ -1,0 +1,62 @@
+// The routes by which people submit and follow runs.
+import server/http { Created, Reply, Request, Response, SignedIn }
+import server/private_rows { Private }
+import server/verbs { Verbs }
+import ./access
+import ./gates
+import ./paging { Page, Paging }
+import ./pipeline { Pipeline }
+import ./run { Run }
+import ./run_views { RunView }
+import ./state { database, SavedRun }
+import ./work
+
+pub fn add_routes(edit router: http.Router<Text>) {
+  router.with(http.Options { max_body: 1 << 20 }, group => {
+    group.write("POST /projects/:project/runs", submit)
+  })
+
+  router.read("GET /projects/:project/runs", list)
+  router.read("GET /projects/:project/runs/:run_id", show)
+}
+
+fn submit(caller: SignedIn<Text>, request: Request, project: Str, sent: Pipeline) -> Response {
+  // This is checked first too, so that an outsider can't have the server expand a matrix.
+  _ = access.for_person(database.state(), caller, project, :submit)
+  (planned, progress) = request.compute(() => {
+    jobs = Frozen.of(work.plan(sent.steps))
+    (copy jobs, Run(gates.plan(sent.steps), name => jobs.of_step(name).jobs.size))
+  })
+
+  database.write(request, caller, (state, tx) => {
+    _ = access.for_person(state, caller, project, :submit)
+    id = tx.new_id()
+    saved = SavedRun { name: sent.name, submitted_by: tx.user_id, submitted_at: tx.now, progress }
+    state.work.insert((project, id), Private(project, planned))
+    state.runs.insert((project, id), Private(project, saved))
+    Created(run_views.summary(id, saved)).respond()
+  })
+}
+
+// The newest come first.
+fn list(caller: SignedIn<Text>, request: Request, project: Str, wanted: Paging) -> Page<RunView> {
+  database.read(request, state => {
+    viewer = access.for_person(state, caller, project, :view)
+    rows = state.runs.all().under(project).reversed()
+    Page.of(
+      rows.page(
+        wanted.from,
+        wanted.limit,
+        ((_, id), stored) => run_views.summary(id, viewer.open(stored)),
+      )
+    )
+  })
+}
+
+fn show(caller: SignedIn<Text>, request: Request, project: Str, run_id: Str) -> RunView {
+  database.read(request, state => {
+    viewer = access.for_person(state, caller, project, :view)
+    key = viewer.key(run_id)
+    run_views.in_full(run_id, viewer.open(state.runs.get(key)), viewer.open(state.work.get(key)))
+  })
+}
