@@ -2,7 +2,7 @@
 import json
 import server/access_test { Customer }
 import server/request_search
-import server/scenarios { Reply, TestClient, anonymous, as_user }
+import server/scenarios { Reply, TestClient, anonymous, as_user, wait }
 
 with scenarios
 
@@ -113,6 +113,36 @@ test "a bad pipeline is refused, with the field that's at fault" {
   })
 }
 
+fn Team.add_runner(self, name: Str, labels: List<Text>) -> TestClient {
+  body = json.object().put("name", name).put("labels", labels).finish()
+  as_user(name).with_login(@maintainer.post("{@path}/runners", body), token_at: "key")
+}
+
+test "a maintainer registers and removes runners" {
+  with_server(() => {
+    (team, other) = (new_team("ann"), new_team("bo"))
+    _ = team.add_runner("mini", ["mac"])
+    listed = team.maintainer.get("{team.path}/runners")
+    expect listed.json_at("items.0.labels") == `["mac"]`
+
+    id = listed.text_at("items.0.id")
+    expect other.maintainer.delete("{other.path}/runners/{id}").status() == 404
+    expect team.maintainer.delete("{team.path}/runners/{id}").status() == 204
+    expect team.maintainer.get("{team.path}/runners").int_at("items.size") == 0
+  })
+}
+
+test "an old session needs the password to register a runner" {
+  with_server(() => {
+    team = new_team("ann")
+    wait(11m)
+    expect team.maintainer.post("{team.path}/runners", `{"name":"a"}`).status() == 403
+    expect team.maintainer.post("{team.path}/runners", `{"name":"a","password":"ann password"}`)
+        .status()
+      == 201
+  })
+}
+
 fn set_up_customer(name: Str) -> Customer {
   team = new_team(name)
   developer = team.add_person("{name}-developer", "developer")
@@ -120,6 +150,7 @@ fn set_up_customer(name: Str) -> Customer {
   spare = sign_up("{name}-spare")
   spare_id = team.set_role("{name}-spare", "maintainer").text_at("id")
   _ = team.submit(release.replace("release", name).replace("make", name))
+  _ = team.add_runner("{name}-runner", ["linux", "mac"])
   Customer {
     people: [team.maintainer, developer, viewer],
     refused: [

@@ -2,7 +2,7 @@
 import server/private_rows { Private }
 import server/saved_state { Tx }
 import server/store
-import ./names { Title }
+import ./names { Label, Title }
 import ./run { Run }
 import ./work { Work }
 
@@ -26,6 +26,13 @@ pub RoleIndexes is store.Indexes<(Text, Text), Role> {
   }
 }
 
+pub data Runner { name: Title, labels: Set<Label> }
+pub data RunnerIndexes { project: store.Index<Text> }
+
+pub RunnerIndexes is store.Indexes<Text, Private<Runner>> {
+  fn add_keys(edit self, _id: Text, stored: Private<Runner>) { @project.add(stored.owner) }
+}
+
 pub data SavedRun { name: Title, submitted_by: Text, submitted_at: Moment, progress: Run }
 pub data RunIndexes { under_way: store.Index<Text> }
 
@@ -35,11 +42,13 @@ pub RunIndexes is store.Indexes<(Text, Text), Private<SavedRun>> {
   }
 }
 
-// Each private row is owned by its project, whose id starts its key.
+// Each private row is owned by its project.
 pub type State {
   pub projects: store.Table<Text, Private<Project>, store.InMemory, ProjectIndexes> = store.Table(),
   // By project and member.
   pub roles: store.Table<(Text, Text), Role, store.InMemory, RoleIndexes> = store.Table(),
+  // By the id of the runner's API key.
+  pub runners: store.Table<Text, Private<Runner>, store.InMemory, RunnerIndexes> = store.Table(),
   // Both by project and run. The work is kept apart, so that it isn't rewritten as each job ends.
   pub runs: store.Table<(Text, Text), Private<SavedRun>, store.InMemory, RunIndexes> =
     store.Table(),
@@ -56,7 +65,7 @@ pub State is saved_state.Stored {
   keeps_members = true
 
   fn rules(before: State, after: State, edit tx: Tx) {
-    State { projects, roles, runs, work: _ } = after
+    State { projects, roles, runners, runs, work: _ } = after
 
     tx.guard_rule(
       "a member creates at most 1,000 projects",
@@ -69,6 +78,16 @@ pub State is saved_state.Stored {
     })
 
     tx.guard_rule("only a maintainer changes a project's roles", by_maintainer)
+
+    tx.guard_rule(
+      "only a maintainer changes a project's runners",
+      runners.all_old_rows(before.runners, row => before.role(row.owner, tx.user_id) == :maintainer)
+        and runners.all_new_values(
+          before.runners,
+          row => row.owner,
+          project => before.role(project, tx.user_id) == :maintainer,
+        ),
+    )
 
     tx.guard_rule(
       "a project has a maintainer",
