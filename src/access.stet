@@ -2,7 +2,8 @@
 import error
 import server/http { SignedIn }
 import server/private_rows { Private, Reader }
-import ./state { Role, State }
+import ./state { Attempt, Role, State }
+import ./names { Label }
 
 // To maintain a project is to cancel, retry and delete its runs, and to manage its people and
 // runners.
@@ -42,4 +43,29 @@ pub fn Access.key(self, id: Str) -> (Text, Text) { (@project(), id) }
 pub fn Access.open<T: Copy + Owned>(self, stored: Private<T>?) -> T {
   row = error.found(stored)
   row.read(@reader) else fail error.not_found()
+}
+
+// A registered runner. Its labels are the ones that a maintainer gave it.
+pub check AsRunner { pub access: Access, pub id: Text, pub name: Text, pub labels: Set<Label> }
+
+pub fn for_runner(state: State, caller: SignedIn<Text>) -> AsRunner {
+  claim if succeeds { caller.id.strip_prefix("key:") == result.id }
+  claim if succeeds {
+    state.runners.row(result.id)?.owner == result.access.reader.owner
+  }
+
+  id = error.found(caller.id.strip_prefix("key:"))
+  stored = error.found(state.runners.get(id))
+  access = Access { reader: private_rows.read_as(stored.owner) }
+  runner = access.open(stored)
+  AsRunner { access, id, name: runner.name, labels: runner.labels }
+}
+
+// Another runner's attempt gets 404.
+pub fn AsRunner.own_attempt(self, state: State, id: Str) -> Attempt {
+  claim if succeeds { result.runner_id == @id }
+
+  attempt = @access.open(state.attempts.get(@access.key(id)))
+  if attempt.runner_id != @id { fail error.not_found() }
+  attempt
 }

@@ -15,15 +15,17 @@ import ./state { database }
 import ./access
 import ./runs
 import ./runners
+import ./runner_api
 
 // A project's rows can only be read by way of src/access.stet.
-claim never uses private_rows.read_as except [access.for_person]
+claim never uses private_rows.read_as except [access.for_person, access.for_runner]
 
 fn add_routes(edit router: http.Router<Text>) {
   accounts.add_routes(edit router)
   projects.add_routes(edit router)
   runners.add_routes(edit router)
   runs.add_routes(edit router)
+  runner_api.add_routes(edit router)
   router.health("/healthz", () => true)
 }
 
@@ -37,7 +39,10 @@ fn main() {
   host = settings.host("HOST") else "127.0.0.1"
   port = settings.port("PORT") else 8080
 
-  http_config = http.Config { max_body: 65_536, logged_params: ["project", "run_id", "runner_id"] }
+  http_config = http.Config {
+    max_body: 65_536,
+    logged_params: ["project", "run_id", "runner_id", "attempt_id"],
+  }
 
   // Check the settings first, since opening the data may upgrade it, and that can't be undone.
   http_config.validate(host)

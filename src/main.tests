@@ -1,5 +1,6 @@
 // These tests run the real server on a simulated network, disk and clock.
 import json
+import tasks
 import server/access_test { Customer }
 import server/request_search
 import server/scenarios { Reply, TestClient, anonymous, as_user, wait }
@@ -143,6 +144,81 @@ test "an old session needs the password to register a runner" {
   })
 }
 
+fn claim_job(runner: TestClient) -> Reply { runner.post("/runner/attempts", "") }
+
+// Claims a job of that step, and returns the attempt's path.
+fn begin(runner: TestClient, step: Str) -> Text {
+  reply = claim_job(runner)
+  expect reply.text_at("step") == step
+  "/runner/attempts/{reply.text_at("id")}"
+}
+
+const success = `{"outcome":"succeeded"}`
+const changed = `{"outcome":"succeeded","outputs":{"changed":"yes"}}`
+const failure = `{"outcome":"failed"}`
+
+fn play(runner: TestClient, step: Str, result: Str) {
+  expect runner.post("{begin(runner, step)}/result", result).status() == 204
+}
+
+test "jobs go to runners with the right labels, as they become ready" {
+  with_server(() => {
+    team = new_team("ann")
+    (mac, linux) = (team.add_runner("mini", ["mac"]), team.add_runner("box", ["linux", "big"]))
+    run = team.submit()
+    expect claim_job(team.add_runner("bare", [])).status() == 204
+    expect claim_job(new_team("bo").add_runner("other", ["mac"])).status() == 204
+
+    play(mac, "build", changed)
+    expect team.statuses(run) == "running: ready,succeeded waiting waiting"
+    expect claim_job(mac).status() == 204
+
+    for step in ["build", "deploy", "tidy"] { play(linux, step, success) }
+    expect team.statuses(run) == "succeeded: succeeded,succeeded succeeded succeeded"
+    expect team.maintainer.get(run).text_at("steps.1.jobs.0.why")
+      == "The steps that it needs succeeded. Its condition held."
+  })
+}
+
+test "a false condition skips a step, and shows what it found" {
+  with_server(() => {
+    team = new_team("ann")
+    (runner, run) = (team.add_runner("both", ["linux", "mac"]), team.submit())
+    for step in ["build", "build", "tidy"] { play(runner, step, success) }
+    expect team.statuses(run) == "succeeded: succeeded,succeeded skipped succeeded"
+
+    shown = team.maintainer.get(run)
+    expect shown.text_at("steps.1.jobs.0.why") == "Its condition was false."
+    expect shown.text_at("steps.1.findings.0") == `changed is "yes" in 0 of 2 jobs of build`
+  })
+}
+
+test "only the runner that has a job reports on it, and only once" {
+  with_server(() => {
+    team = new_team("ann")
+    (first, second) = (team.add_runner("a", ["mac"]), team.add_runner("b", ["mac"]))
+    run = team.submit()
+    attempt = begin(first, "build")
+    expect second.post("{attempt}/result", success).status() == 404
+    expect team.maintainer.post("{attempt}/result", success).status() == 401
+    expect first.get(run).status() == 401
+    expect first.post("{attempt}/result", failure).status() == 204
+    expect first.post("{attempt}/result", success).status() == 409
+    expect team.statuses(run) == "running: ready,failed waiting waiting"
+  })
+}
+
+test "runners that ask at the same time get different jobs" {
+  with_server(() => {
+    team = new_team("ann")
+    pool = List.filled_by(3, i => team.add_runner("r{i}", ["linux", "mac"]))
+    _ = team.submit()
+    replies = simulate(only: [], () => tasks.map_index(3, i => claim_job(pool[i])))
+    given = replies.filter(reply => reply.status() != 204).map(reply => reply.text_at("matrix.os"))
+    expect given.sorted() == ["linux", "mac"]
+  })
+}
+
 fn set_up_customer(name: Str) -> Customer {
   team = new_team(name)
   developer = team.add_person("{name}-developer", "developer")
@@ -150,9 +226,11 @@ fn set_up_customer(name: Str) -> Customer {
   spare = sign_up("{name}-spare")
   spare_id = team.set_role("{name}-spare", "maintainer").text_at("id")
   _ = team.submit(release.replace("release", name).replace("make", name))
-  _ = team.add_runner("{name}-runner", ["linux", "mac"])
+  runner = team.add_runner("{name}-runner", ["linux", "mac"])
+  play(runner, "build", changed)
+  _ = begin(runner, "build")
   Customer {
-    people: [team.maintainer, developer, viewer],
+    people: [team.maintainer, developer, viewer, runner],
     refused: [
       (viewer, "POST PUT DELETE /projects/:project/*"),
       (developer, "POST PUT DELETE /projects/:project/* except /projects/:project/runs"),

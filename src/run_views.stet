@@ -2,9 +2,9 @@
 import json { Json }
 import ./names { Label }
 import ./pipeline { When }
-import ./run { Run, RunStep, Status }
+import ./run { JobRef, Run, Status }
 import ./state { SavedRun }
-import ./work { StepWork, Work }
+import ./work { Work }
 import ./conditions
 
 pub type RunStatus = running | succeeded | failed
@@ -45,9 +45,7 @@ pub fn summary(id: Str, saved: SavedRun) -> RunView {
 }
 
 pub fn in_full(id: Str, saved: SavedRun, planned: Work) -> RunView {
-  steps = saved.progress.steps.map(
-    step => step_view(saved.progress, step, planned.of_step(step.gate.name))
-  )
+  steps = List.filled_by(saved.progress.steps.size, at => step_view(saved.progress, planned, at))
   RunView { ..summary(id, saved), steps }
 }
 
@@ -56,15 +54,16 @@ fn status_of(progress: Run) -> RunStatus {
   if progress.has(:failed) { :failed } else { :succeeded }
 }
 
-fn step_view(progress: Run, step: RunStep, planned: StepWork) -> StepView {
-  why = explain_step(progress, step)
+fn step_view(progress: Run, all_work: Work, position: Size) -> StepView {
+  step = progress.steps[position]
+  planned = all_work.of_step(step.gate.name)
   jobs = List.filled_by(step.jobs.size, at => {
     job = step.jobs[at]
     JobView {
       matrix: planned.matrix_of(at),
       labels: planned.jobs[at].labels,
       status: job.status,
-      why,
+      why: explain_job(progress, JobRef { step: position, job: at }),
       attempt: job.attempt,
     }
   })
@@ -80,7 +79,8 @@ fn step_view(progress: Run, step: RunStep, planned: StepWork) -> StepView {
   }
 }
 
-fn explain_step(progress: Run, step: RunStep) -> Text {
+pub fn explain_job(progress: Run, which: JobRef) -> Text {
+  step = progress.steps[which.step]
   step_names = progress.steps.map<Text>(each => each.gate.name)
   if step.decision is some(decision) { return decision.explain(step_names) }
   pending = step.gate.upstream.first_where(earlier => not progress.steps[earlier].has_ended())

@@ -3,7 +3,7 @@ import server/private_rows { Private }
 import server/saved_state { Tx }
 import server/store
 import ./names { Label, Title }
-import ./run { Run }
+import ./run { JobRef, Outcome, Run }
 import ./work { Work }
 
 pub data Project { name: Title, creator: Text }
@@ -42,6 +42,27 @@ pub RunIndexes is store.Indexes<(Text, Text), Private<SavedRun>> {
   }
 }
 
+// One runner's try at one job.
+pub data Attempt {
+  run_id: Text,
+  which: JobRef,
+  runner_id: Text,
+  runner_name: Text,
+  why: Text,  // Why the job ran this time.
+  started_at: Moment,
+  report: Report? = none,
+}
+
+pub data Report { at: Moment, outcome: Outcome, outputs: Frozen<Map<Text, Text>> }
+pub data AttemptIndexes { of_run: store.Index<(Text, Text)> }
+
+pub AttemptIndexes is store.Indexes<(Text, Text), Private<Attempt>> {
+  fn add_keys(edit self, key: (Text, Text), stored: Private<Attempt>) {
+    attempt = stored.read_for_index(@of_run)
+    @of_run.add((key.0, attempt.run_id))
+  }
+}
+
 // Each private row is owned by its project.
 pub type State {
   pub projects: store.Table<Text, Private<Project>, store.InMemory, ProjectIndexes> = store.Table(),
@@ -53,6 +74,9 @@ pub type State {
   pub runs: store.Table<(Text, Text), Private<SavedRun>, store.InMemory, RunIndexes> =
     store.Table(),
   pub work: store.Table<(Text, Text), Private<Frozen<Work>>> = store.Table(),
+  // By project and attempt.
+  pub attempts: store.Table<(Text, Text), Private<Attempt>, store.InMemory, AttemptIndexes> =
+    store.Table(),
 }
 
 pub State is store.Tables
@@ -65,7 +89,7 @@ pub State is saved_state.Stored {
   keeps_members = true
 
   fn rules(before: State, after: State, edit tx: Tx) {
-    State { projects, roles, runners, runs, work: _ } = after
+    State { projects, roles, runners, runs, work: _, attempts: _ } = after
 
     tx.guard_rule(
       "a member creates at most 1,000 projects",

@@ -1,0 +1,97 @@
+// Hands jobs to runners and records how they end, keeping attempts in step with their runs.
+import server/private_rows { Private }
+import server/saved_state { Tx }
+import ./access { Access, AsRunner }
+import ./names { Label }
+import ./run { JobRef, Run }
+import ./run_views
+import ./state { Attempt, Report, State }
+import ./work { Work }
+
+// Starts the first job that this runner can do, from the oldest run that has one. Returns the new
+// attempt's id.
+pub fn start_next(edit state: State, edit tx: Tx, runner: AsRunner) -> Text? {
+  inside = runner.access
+  (run_id, which) = try find_job(state, runner)
+  id = tx.new_id()
+  var saved = inside.open(state.runs.get(inside.key(run_id)))
+  saved.progress.start(which, id)
+  attempt = Attempt {
+    run_id,
+    which,
+    runner_id: runner.id,
+    runner_name: runner.name,
+    why: run_views.explain_job(saved.progress, which),
+    started_at: tx.now,
+  }
+
+  state.attempts.insert(inside.key(id), Private(inside.project(), attempt))
+  state.runs.put(inside.key(run_id), Private(inside.project(), saved))
+  id
+}
+
+fn find_job(state: State, runner: AsRunner) -> (Text, JobRef)? {
+  for row in state.runs.all_with_key(it => it.under_way, runner.access.project()) {
+    progress = runner.access.open(row.value()).progress
+    planned = runner.access.open(state.work.get(row.key()))
+    if first_suitable(progress, planned, runner.labels) is some(which) {
+      return (row.key().1, which)
+    }
+  }
+
+  none
+}
+
+fn first_suitable(progress: Run, planned: Work, offered: Set<Label>) -> JobRef? {
+  claim if result is some(which) {
+    suits(progress.steps[which.step], which.job, planned, offered)
+  }
+
+  claim if result is none {
+    every step in progress.steps {
+      every job in 0..step.jobs.size { not suits(step, job, planned, offered) }
+    }
+  }
+
+  for position, step in progress.steps {
+    wanted = planned.of_step(step.gate.name).jobs
+    for at, job in step.jobs {
+      if job.status is :ready and wanted[at].labels.all(label => offered.has(label)) {
+        return JobRef { step: position, job: at }
+      }
+    }
+  }
+
+  none
+}
+
+spec fn suits(step: run.RunStep, job: Int, planned: Work, offered: Set<Label>) -> Bool {
+  step_work = planned.steps.get(step.gate.name) else return false
+  job_work = step_work.jobs.get(job) else return false
+  step.jobs.get(job)?.status == :ready and every label in job_work.labels { offered.has(label) }
+}
+
+// Ends an attempt that's still open, and decides the steps that were waiting for it.
+pub fn finish(edit state: State, inside: Access, id: Str, report: Report) {
+  var attempt = inside.open(state.attempts.get(inside.key(id)))
+  attempt.report = report
+
+  // This is saved first, since a condition may read its outputs.
+  state.attempts.put(inside.key(id), Private(inside.project(), attempt))
+
+  var saved = inside.open(state.runs.get(inside.key(attempt.run_id)))
+  saved.progress.finish(attempt.which, report.outcome, (earlier, name) => {
+    outputs = outputs_of(state, inside, earlier)
+    outputs.get(name)
+  })
+
+  state.runs.put(inside.key(attempt.run_id), Private(inside.project(), saved))
+}
+
+pub fn outputs_of(state: State, inside: Access, id: Str) -> Frozen<Map<Text, Text>> {
+  attempt = inside.open(state.attempts.get(inside.key(id))) catch _ {
+    panic("a job's attempt is stored")
+  }
+
+  (attempt.report else panic("only an attempt that has ended has its outputs read")).outputs
+}
