@@ -2,8 +2,9 @@
 import error
 import server/http { SignedIn }
 import server/private_rows { Private, Reader }
-import ./state { Attempt, Role, State }
+import ./state { Attempt, Role, SavedRun, State }
 import ./names { Label }
+import ./work { Work }
 
 // To maintain a project is to cancel, retry and delete its runs, and to manage its people and
 // runners.
@@ -45,6 +46,16 @@ pub fn Access.open<T: Copy + Owned>(self, stored: Private<T>?) -> T {
   row.read(@reader) else fail error.not_found()
 }
 
+pub fn Access.run(self, state: State, id: Str) -> SavedRun { @open(state.runs.get(@key(id))) }
+
+pub fn Access.work(self, state: State, run_id: Str) -> Frozen<Work> {
+  @open(state.work.get(@key(run_id)))
+}
+
+pub fn Access.attempt(self, state: State, id: Str) -> Attempt {
+  @open(state.attempts.get(@key(id)))
+}
+
 // A registered runner. Its labels are the ones that a maintainer gave it.
 pub check AsRunner { pub access: Access, pub id: Text, pub name: Text, pub labels: Set<Label> }
 
@@ -65,7 +76,7 @@ pub fn for_runner(state: State, caller: SignedIn<Text>) -> AsRunner {
 pub fn AsRunner.own_attempt(self, state: State, id: Str) -> Attempt {
   claim if succeeds { result.runner_id == @id }
 
-  attempt = @access.open(state.attempts.get(@access.key(id)))
+  attempt = @access.attempt(state, id)
   if attempt.runner_id != @id { fail error.not_found() }
   attempt
 }

@@ -14,7 +14,7 @@ pub fn start_next(edit state: State, edit tx: Tx, runner: AsRunner) -> Text? {
   inside = runner.access
   (run_id, which) = try find_job(state, runner)
   id = tx.new_id()
-  var saved = inside.open(state.runs.get(inside.key(run_id)))
+  var saved = inside.run(state, run_id)
   saved.progress.start(which, id)
   attempt = Attempt {
     run_id,
@@ -73,13 +73,13 @@ spec fn suits(step: run.RunStep, job: Int, planned: Work, offered: Set<Label>) -
 
 // Ends an attempt that's still open, and decides the steps that were waiting for it.
 pub fn finish(edit state: State, inside: Access, id: Str, report: Report) {
-  var attempt = inside.open(state.attempts.get(inside.key(id)))
+  var attempt = inside.attempt(state, id)
   attempt.report = report
 
   // This is saved first, since a condition may read its outputs.
   state.attempts.put(inside.key(id), Private(inside.project(), attempt))
 
-  var saved = inside.open(state.runs.get(inside.key(attempt.run_id)))
+  var saved = inside.run(state, attempt.run_id)
   saved.progress.finish(attempt.which, report.outcome, (earlier, name) => {
     outputs = outputs_of(state, inside, earlier)
     outputs.get(name)
@@ -89,9 +89,7 @@ pub fn finish(edit state: State, inside: Access, id: Str, report: Report) {
 }
 
 pub fn outputs_of(state: State, inside: Access, id: Str) -> Frozen<Map<Text, Text>> {
-  attempt = inside.open(state.attempts.get(inside.key(id))) catch _ {
-    panic("a job's attempt is stored")
-  }
+  attempt = inside.attempt(state, id) catch _ { panic("a job's attempt is stored") }
 
   (attempt.report else panic("only an attempt that has ended has its outputs read")).outputs
 }

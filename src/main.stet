@@ -16,6 +16,7 @@ import ./access
 import ./runs
 import ./runners
 import ./runner_api
+import ./history
 
 // A project's rows can only be read by way of src/access.stet.
 claim never uses private_rows.read_as except [access.for_person, access.for_runner]
@@ -25,6 +26,7 @@ fn add_routes(edit router: http.Router<Text>) {
   projects.add_routes(edit router)
   runners.add_routes(edit router)
   runs.add_routes(edit router)
+  history.add_routes(edit router)
   runner_api.add_routes(edit router)
   router.health("/healthz", () => true)
 }

@@ -219,6 +219,25 @@ test "runners that ask at the same time get different jobs" {
   })
 }
 
+test "outputs reach every later step, even from a job that failed" {
+  with_server(() => {
+    team = new_team("ann")
+    (runner, run) = (team.add_runner("both", ["linux", "mac"]), team.submit())
+    play(runner, "build", changed)
+    play(runner, "build", `{"outcome":"failed","outputs":{"vm":"i-7"}}`)
+    inputs = runner.get("{begin(runner, "tidy")}/inputs")
+    expect inputs.json_at("steps.build.0.outputs") == `{"changed":"yes"}`
+    expect inputs.json_at("steps.build.1")
+      == `{"matrix":{"os":"mac"},"status":"failed","outputs":{"vm":"i-7"}}`
+    expect inputs.json_at("steps.deploy") == `[{"matrix":{},"status":"skipped","outputs":{}}]`
+
+    attempts = team.maintainer.get("{run}/attempts")
+    expect attempts.text_at("items.1.outcome") == "failed" and attempts.int_at("items.1.job") == 1
+    expect attempts.text_at("items.1.outputs.vm") == "i-7"
+    expect attempts.text_at("items.2.why").starts_with("It's a cleanup step")
+  })
+}
+
 fn set_up_customer(name: Str) -> Customer {
   team = new_team(name)
   developer = team.add_person("{name}-developer", "developer")

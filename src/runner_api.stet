@@ -6,12 +6,13 @@ import server/verbs { Verbs }
 import ./access { Access, AsRunner }
 import ./dispatch
 import ./names { Label, Name }
-import ./run { Outcome }
+import ./run { Outcome, Status }
 import ./state { Attempt, database, Report, State }
 
 pub fn add_routes(edit router: http.Router<Text>) {
   router.with(http.Options { caller_kinds: ["team_key"], max_body: 1 << 20 }, group => {
     group.write("POST /runner/attempts", claim_job)
+    group.read("GET /runner/attempts/:attempt_id/inputs", inputs)
     group.write("POST /runner/attempts/:attempt_id/result", report_result)
   })
 }
@@ -38,9 +39,9 @@ fn claim_job(caller: SignedIn<Text>, request: Request) -> Response {
 }
 
 fn assignment(state: State, inside: Access, id: Str) -> Assignment {
-  Attempt { run_id, which, .. } = inside.open(state.attempts.get(inside.key(id)))
-  progress = inside.open(state.runs.get(inside.key(run_id))).progress
-  planned = inside.open(state.work.get(inside.key(run_id)))
+  Attempt { run_id, which, .. } = inside.attempt(state, id)
+  progress = inside.run(state, run_id).progress
+  planned = inside.work(state, run_id)
   step = progress.steps[which.step].gate.name
   step_work = planned.of_step(step)
   Assignment {
@@ -61,6 +62,37 @@ fn open_attempt(state: State, runner: AsRunner, id: Str) -> Attempt {
   }
 
   attempt
+}
+
+data EarlierJob { matrix: Map<Text, Text>, status: Status, outputs: Frozen<Map<Text, Text>> }
+data Inputs is Json { steps: Map<Text, List<EarlierJob>> }
+
+// Lists each job that this one depends on. A failed job's outputs are there too, since a cleanup
+// step may need them. They can be large, so they aren't part of the assignment.
+fn inputs(caller: SignedIn<Text>, request: Request, attempt_id: Str) -> Inputs {
+  database.read(request, state => {
+    runner = access.for_runner(state, caller)
+    inside = runner.access
+    Attempt { run_id, which, .. } = open_attempt(state, runner, attempt_id)
+    progress = inside.run(state, run_id).progress
+    planned = inside.work(state, run_id)
+
+    var steps = Map<Text, List<EarlierJob>>()
+    for earlier in progress.steps[which.step].gate.upstream {
+      step = progress.steps[earlier]
+      steps[step.gate.name] = List.filled_by(step.jobs.size, at => {
+        job = step.jobs[at]
+        EarlierJob {
+          matrix: planned.of_step(step.gate.name).matrix_of(at),
+          status: job.status,
+          outputs: job.attempt.map(id => dispatch.outputs_of(state, inside, id))
+            else Frozen.of(Map()),
+        }
+      })
+    }
+
+    Inputs { steps }
+  })
 }
 
 type Outputs = Map<Name, Text>
