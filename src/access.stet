@@ -35,6 +35,9 @@ pub fn for_person(state: State, caller: SignedIn<Text>, project: Str, action: Ac
   Access { reader: private_rows.read_as(project) }
 }
 
+// For the server's own background work. package.stet keeps the routes from using it.
+pub fn for_upkeep(project: Str) -> Access { Access { reader: private_rows.read_as(project) } }
+
 pub fn Access.project(self) -> Str { @reader.owner }
 
 // The key of one of the project's rows.

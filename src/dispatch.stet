@@ -8,6 +8,8 @@ import ./run_views
 import ./state { Attempt, Report, State }
 import ./work { Work }
 
+pub const lease = 5m
+
 // Starts the first job that this runner can do, from the oldest run that has one. Returns the new
 // attempt's id.
 pub fn start_next(edit state: State, edit tx: Tx, runner: AsRunner) -> Text? {
@@ -23,6 +25,7 @@ pub fn start_next(edit state: State, edit tx: Tx, runner: AsRunner) -> Text? {
     runner_name: runner.name,
     why: run_views.explain_job(saved.progress, which),
     started_at: tx.now,
+    lease_ends_at: tx.now + lease,
   }
 
   state.attempts.insert(inside.key(id), Private(inside.project(), attempt))

@@ -17,9 +17,14 @@ import ./runs
 import ./runners
 import ./runner_api
 import ./history
+import ./upkeep
 
 // A project's rows can only be read by way of src/access.stet.
-claim never uses private_rows.read_as except [access.for_person, access.for_runner]
+claim never uses private_rows.read_as except [
+  access.for_person,
+  access.for_runner,
+  access.for_upkeep,
+]
 
 fn add_routes(edit router: http.Router<Text>) {
   accounts.add_routes(edit router)
@@ -28,6 +33,7 @@ fn add_routes(edit router: http.Router<Text>) {
   runs.add_routes(edit router)
   history.add_routes(edit router)
   runner_api.add_routes(edit router)
+  upkeep.add_tasks(edit router)
   router.health("/healthz", () => true)
 }
 

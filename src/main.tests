@@ -3,7 +3,7 @@ import json
 import tasks
 import server/access_test { Customer }
 import server/request_search
-import server/scenarios { Reply, TestClient, anonymous, as_user, wait }
+import server/scenarios { Reply, TestClient, anonymous, as_user, kill, start, wait }
 
 with scenarios
 
@@ -235,6 +235,43 @@ test "outputs reach every later step, even from a job that failed" {
     expect attempts.text_at("items.1.outcome") == "failed" and attempts.int_at("items.1.job") == 1
     expect attempts.text_at("items.1.outputs.vm") == "i-7"
     expect attempts.text_at("items.2.why").starts_with("It's a cleanup step")
+  })
+}
+
+test "heartbeats keep a job, and silence fails it so that the cleanup can run" {
+  with_server(() => {
+    team = new_team("ann")
+    (runner, run) = (team.add_runner("both", ["linux", "mac"]), team.submit())
+    (kept, silent) = (begin(runner, "build"), begin(runner, "build"))
+    for _ in 0..3 {
+      wait(4m)
+      expect runner.post("{kept}/heartbeat", "").status() == 200
+    }
+
+    expect team.statuses(run) == "running: running,failed waiting waiting"
+    expect runner.post("{silent}/heartbeat", "").status() == 409
+    expect runner.post("{silent}/result", success).status() == 409
+    expect team.maintainer.get("{run}/attempts").text_at("items.1.outcome") == "lost"
+
+    expect runner.post("{kept}/result", `{"outcome":"lost"}`).status() == 400
+    expect runner.post("{kept}/result", success).status() == 204
+    expect team.statuses(run) == "running: succeeded,failed skipped ready"
+  })
+}
+
+test "a removed runner is shut out, and its job is lost even after a restart" {
+  with_server(() => {
+    team = new_team("ann")
+    (runner, run) = (team.add_runner("mini", ["mac"]), team.submit())
+    attempt = begin(runner, "build")
+    id = team.maintainer.get("{team.path}/runners").text_at("items.0.id")
+    expect team.maintainer.delete("{team.path}/runners/{id}").status() == 204
+    expect runner.post("{attempt}/result", success).status() == 401
+
+    kill()
+    start([])
+    wait(6m)
+    expect team.statuses(run) == "running: ready,failed waiting waiting"
   })
 }
 

@@ -17,6 +17,7 @@ pub table Status | has_ended: Bool {
 pub table Outcome | status: Status {
   succeeded       | :succeeded
   failed          | :failed
+  lost            | :failed  // Its runner fell silent. It may have had effects, so it isn't handed out again.
 }
 
 // `attempt` is the id of the attempt that gave it this status, if any.

@@ -2,6 +2,7 @@
 import error
 import json { Json }
 import server/http { Created, Reply, Request, Response, SignedIn }
+import server/private_rows { Private }
 import server/verbs { Verbs }
 import ./access { Access, AsRunner }
 import ./dispatch
@@ -13,6 +14,7 @@ pub fn add_routes(edit router: http.Router<Text>) {
   router.with(http.Options { caller_kinds: ["team_key"], max_body: 1 << 20 }, group => {
     group.write("POST /runner/attempts", claim_job)
     group.read("GET /runner/attempts/:attempt_id/inputs", inputs)
+    group.write("POST /runner/attempts/:attempt_id/heartbeat", heartbeat)
     group.write("POST /runner/attempts/:attempt_id/result", report_result)
   })
 }
@@ -24,6 +26,7 @@ data Assignment is Json {
   command: Text,
   matrix: Map<Text, Text>,
   labels: List<Label>,
+  lease_ends_at: Moment,
 }
 
 fn claim_job(caller: SignedIn<Text>, request: Request) -> Response {
@@ -39,7 +42,7 @@ fn claim_job(caller: SignedIn<Text>, request: Request) -> Response {
 }
 
 fn assignment(state: State, inside: Access, id: Str) -> Assignment {
-  Attempt { run_id, which, .. } = inside.attempt(state, id)
+  Attempt { run_id, which, lease_ends_at, .. } = inside.attempt(state, id)
   progress = inside.run(state, run_id).progress
   planned = inside.work(state, run_id)
   step = progress.steps[which.step].gate.name
@@ -51,13 +54,14 @@ fn assignment(state: State, inside: Access, id: Str) -> Assignment {
     command: step_work.command,
     matrix: step_work.matrix_of(which.job),
     labels: step_work.jobs[which.job].labels,
+    lease_ends_at,
   }
 }
 
 // Returns an attempt of this runner's that it may still work on.
-fn open_attempt(state: State, runner: AsRunner, id: Str) -> Attempt {
+fn open_attempt(state: State, runner: AsRunner, id: Str, now: Moment) -> Attempt {
   attempt = runner.own_attempt(state, id)
-  if attempt.report is not none {
+  if attempt.report is not none or now >= attempt.lease_ends_at {
     fail error.conflict("that attempt is over", code: "attempt_over")
   }
 
@@ -70,10 +74,11 @@ data Inputs is Json { steps: Map<Text, List<EarlierJob>> }
 // Lists each job that this one depends on. A failed job's outputs are there too, since a cleanup
 // step may need them. They can be large, so they aren't part of the assignment.
 fn inputs(caller: SignedIn<Text>, request: Request, attempt_id: Str) -> Inputs {
+  now = Clock.now()
   database.read(request, state => {
     runner = access.for_runner(state, caller)
     inside = runner.access
-    Attempt { run_id, which, .. } = open_attempt(state, runner, attempt_id)
+    Attempt { run_id, which, .. } = open_attempt(state, runner, attempt_id, now)
     progress = inside.run(state, run_id).progress
     planned = inside.work(state, run_id)
 
@@ -95,11 +100,25 @@ fn inputs(caller: SignedIn<Text>, request: Request, attempt_id: Str) -> Inputs {
   })
 }
 
+data Lease is Json { lease_ends_at: Moment }
+
+fn heartbeat(caller: SignedIn<Text>, request: Request, attempt_id: Str) -> Response {
+  database.write(request, caller, (state, tx) => {
+    runner = access.for_runner(state, caller)
+    inside = runner.access
+    var attempt = open_attempt(state, runner, attempt_id, tx.now)
+    attempt.lease_ends_at = tx.now + dispatch.lease
+    state.attempts.put(inside.key(attempt_id), Private(inside.project(), attempt))
+    http.json_of(200, Lease { lease_ends_at: attempt.lease_ends_at })
+  })
+}
+
 type Outputs = Map<Name, Text>
   where it.size <= 100 and it.values().sum(value => i128(value.size)) <= 16_384,
     "must be at most 100 values, of 16,384 bytes in all"
 
-data NewResult is Json { outcome: Outcome, outputs: Outputs = Map() }
+type Reported = Outcome where it is not :lost, "can't be reported by a runner"
+data NewResult is Json { outcome: Reported, outputs: Outputs = Map() }
 
 fn report_result(
   caller: SignedIn<Text>,
@@ -110,7 +129,7 @@ fn report_result(
   outputs = Frozen.of(Map.of_pairs(sent.outputs.map<(Text, Text)>((name, value) => (name, value))))
   database.write(request, caller, (state, tx) => {
     runner = access.for_runner(state, caller)
-    _ = open_attempt(state, runner, attempt_id)
+    _ = open_attempt(state, runner, attempt_id, tx.now)
     dispatch.finish(edit state, runner.access, attempt_id, Report {
       at: tx.now,
       outcome: sent.outcome,

@@ -50,16 +50,18 @@ pub data Attempt {
   runner_name: Text,
   why: Text,  // Why the job ran this time.
   started_at: Moment,
+  lease_ends_at: Moment,  // The attempt is lost unless its runner renews this or reports by then.
   report: Report? = none,
 }
 
 pub data Report { at: Moment, outcome: Outcome, outputs: Frozen<Map<Text, Text>> }
-pub data AttemptIndexes { of_run: store.Index<(Text, Text)> }
+pub data AttemptIndexes { of_run: store.Index<(Text, Text)>, lapses: store.Due }
 
 pub AttemptIndexes is store.Indexes<(Text, Text), Private<Attempt>> {
   fn add_keys(edit self, key: (Text, Text), stored: Private<Attempt>) {
     attempt = stored.read_for_index(@of_run)
     @of_run.add((key.0, attempt.run_id))
+    if attempt.report is none { @lapses.add(attempt.lease_ends_at) }
   }
 }
 
