@@ -1,4 +1,5 @@
 // Hands jobs to runners and records how they end, keeping attempts in step with their runs.
+import error
 import server/private_rows { Private }
 import server/saved_state { Tx }
 import ./access { Access, AsRunner }
@@ -72,6 +73,16 @@ spec fn suits(step: run.RunStep, job: Int, planned: Work, offered: Set<Label>) -
   step_work = planned.steps.get(step.gate.name) else return false
   job_work = step_work.jobs.get(job) else return false
   step.jobs.get(job)?.status == :ready and every label in job_work.labels { offered.has(label) }
+}
+
+// Returns an attempt of this runner's that it may still work on.
+pub fn open_attempt(state: State, runner: AsRunner, id: Str, now: Moment) -> Attempt {
+  attempt = runner.own_attempt(state, id)
+  if attempt.report is not none or now >= attempt.lease_ends_at {
+    fail error.conflict("that attempt is over", code: "attempt_over")
+  }
+
+  attempt
 }
 
 // Ends an attempt that's still open, and decides the steps that were waiting for it.

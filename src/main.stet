@@ -9,6 +9,7 @@ import server/http
 import server/members
 import server/private_rows
 import server/saved_state
+import server/saved_state_disk
 import ./accounts
 import ./projects
 import ./state { database }
@@ -18,6 +19,7 @@ import ./runners
 import ./runner_api
 import ./history
 import ./upkeep
+import ./logs
 
 // A project's rows can only be read by way of src/access.stet.
 claim never uses private_rows.read_as except [
@@ -33,6 +35,7 @@ fn add_routes(edit router: http.Router<Text>) {
   runs.add_routes(edit router)
   history.add_routes(edit router)
   runner_api.add_routes(edit router)
+  logs.add_routes(edit router)
   upkeep.add_tasks(edit router)
   router.health("/healthz", () => true)
 }
@@ -54,7 +57,7 @@ fn main() {
 
   // Check the settings first, since opening the data may upgrade it, and that can't be undone.
   http_config.validate(host)
-  with saved_state.Store = database.open() {
+  with saved_state.Store = saved_state_disk.open(database) {
     cores.each(config.core_count(port), _ => {
       http.serve(
         host,

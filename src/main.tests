@@ -275,6 +275,34 @@ test "a removed runner is shut out, and its job is lost even after a restart" {
   })
 }
 
+fn send_log(runner: TestClient, attempt: Str, offset: Int, text: Str) -> Reply {
+  runner.post("{attempt}/log", json.object().put("offset", offset).put("text", text).finish())
+}
+
+fn Team.log_of(self, attempt: Str) -> Reply {
+  @maintainer.get("{attempt.replace("/runner", @path)}/log")
+}
+
+test "a log only grows, and a repeated piece is saved once" {
+  with_server(() => {
+    team = new_team("ann")
+    (runner, _) = (team.add_runner("mini", ["mac"]), team.submit())
+    attempt = begin(runner, "build")
+    for _ in 0..2 { expect send_log(runner, attempt, 0, "é ").status() == 204 }
+    for offset in [0, 2, 4] {
+      expect send_log(runner, attempt, offset, "ok").status() == 409
+    }
+
+    expect send_log(runner, attempt, 3, "ok").status() == 204
+    expect send_log(team.add_runner("other", ["mac"]), attempt, 5, "forged").status() == 404
+
+    expect runner.post("{attempt}/result", success).status() == 204
+    expect send_log(runner, attempt, 5, "late").status() == 409
+    expect team.log_of(attempt).json_at("items")
+      == `[{"offset":0,"text":"é "},{"offset":3,"text":"ok"}]`
+  })
+}
+
 fn set_up_customer(name: Str) -> Customer {
   team = new_team(name)
   developer = team.add_person("{name}-developer", "developer")
@@ -284,7 +312,7 @@ fn set_up_customer(name: Str) -> Customer {
   _ = team.submit(release.replace("release", name).replace("make", name))
   runner = team.add_runner("{name}-runner", ["linux", "mac"])
   play(runner, "build", changed)
-  _ = begin(runner, "build")
+  expect send_log(runner, begin(runner, "build"), 0, name).status() == 204
   Customer {
     people: [team.maintainer, developer, viewer, runner],
     refused: [

@@ -1,17 +1,18 @@
 // The routes that runners call.
-import error
 import json { Json }
 import server/http { Created, Reply, Request, Response, SignedIn }
 import server/private_rows { Private }
 import server/verbs { Verbs }
-import ./access { Access, AsRunner }
+import ./access { Access }
 import ./dispatch
 import ./names { Label, Name }
 import ./run { Outcome, Status }
 import ./state { Attempt, database, Report, State }
 
+pub const for_runners = http.Options { caller_kinds: ["team_key"], max_body: 1 << 20 }
+
 pub fn add_routes(edit router: http.Router<Text>) {
-  router.with(http.Options { caller_kinds: ["team_key"], max_body: 1 << 20 }, group => {
+  router.with(for_runners, group => {
     group.write("POST /runner/attempts", claim_job)
     group.read("GET /runner/attempts/:attempt_id/inputs", inputs)
     group.write("POST /runner/attempts/:attempt_id/heartbeat", heartbeat)
@@ -58,16 +59,6 @@ fn assignment(state: State, inside: Access, id: Str) -> Assignment {
   }
 }
 
-// Returns an attempt of this runner's that it may still work on.
-fn open_attempt(state: State, runner: AsRunner, id: Str, now: Moment) -> Attempt {
-  attempt = runner.own_attempt(state, id)
-  if attempt.report is not none or now >= attempt.lease_ends_at {
-    fail error.conflict("that attempt is over", code: "attempt_over")
-  }
-
-  attempt
-}
-
 data EarlierJob { matrix: Map<Text, Text>, status: Status, outputs: Frozen<Map<Text, Text>> }
 data Inputs is Json { steps: Map<Text, List<EarlierJob>> }
 
@@ -78,7 +69,7 @@ fn inputs(caller: SignedIn<Text>, request: Request, attempt_id: Str) -> Inputs {
   database.read(request, state => {
     runner = access.for_runner(state, caller)
     inside = runner.access
-    Attempt { run_id, which, .. } = open_attempt(state, runner, attempt_id, now)
+    Attempt { run_id, which, .. } = dispatch.open_attempt(state, runner, attempt_id, now)
     progress = inside.run(state, run_id).progress
     planned = inside.work(state, run_id)
 
@@ -106,7 +97,7 @@ fn heartbeat(caller: SignedIn<Text>, request: Request, attempt_id: Str) -> Respo
   database.write(request, caller, (state, tx) => {
     runner = access.for_runner(state, caller)
     inside = runner.access
-    var attempt = open_attempt(state, runner, attempt_id, tx.now)
+    var attempt = dispatch.open_attempt(state, runner, attempt_id, tx.now)
     attempt.lease_ends_at = tx.now + dispatch.lease
     state.attempts.put(inside.key(attempt_id), Private(inside.project(), attempt))
     http.json_of(200, Lease { lease_ends_at: attempt.lease_ends_at })
@@ -129,7 +120,7 @@ fn report_result(
   outputs = Frozen.of(Map.of_pairs(sent.outputs.map<(Text, Text)>((name, value) => (name, value))))
   database.write(request, caller, (state, tx) => {
     runner = access.for_runner(state, caller)
-    _ = open_attempt(state, runner, attempt_id, tx.now)
+    _ = dispatch.open_attempt(state, runner, attempt_id, tx.now)
     dispatch.finish(edit state, runner.access, attempt_id, Report {
       at: tx.now,
       outcome: sent.outcome,

@@ -51,6 +51,7 @@ pub data Attempt {
   why: Text,  // Why the job ran this time.
   started_at: Moment,
   lease_ends_at: Moment,  // The attempt is lost unless its runner renews this or reports by then.
+  log_size: Size = 0,
   report: Report? = none,
 }
 
@@ -79,6 +80,8 @@ pub type State {
   // By project and attempt.
   pub attempts: store.Table<(Text, Text), Private<Attempt>, store.InMemory, AttemptIndexes> =
     store.Table(),
+  // By project, attempt and offset.
+  pub logs: store.Table<(Text, Text, Int), Private<Text>, store.OnDisk> = store.Table(),
 }
 
 pub State is store.Tables
@@ -91,7 +94,7 @@ pub State is saved_state.Stored {
   keeps_members = true
 
   fn rules(before: State, after: State, edit tx: Tx) {
-    State { projects, roles, runners, runs, work: _, attempts: _ } = after
+    State { projects, roles, runners, runs, work: _, attempts: _, logs: _ } = after
 
     tx.guard_rule(
       "a member creates at most 1,000 projects",

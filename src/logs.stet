@@ -1,0 +1,70 @@
+// An attempt's log, which its runner sends in pieces and people read as it grows.
+import error
+import json { Json }
+import server/http { Request, Response, SignedIn }
+import server/private_rows { Private }
+import server/verbs { Verbs }
+import ./access
+import ./dispatch
+import ./paging { Page, Paging }
+import ./runner_api
+import ./state { database }
+
+const max_log_bytes = 64 << 20
+
+pub fn add_routes(edit router: http.Router<Text>) {
+  router.with(
+    runner_api.for_runners,
+    group => group.write("POST /runner/attempts/:attempt_id/log", append),
+  )
+  router.read("GET /projects/:project/attempts/:attempt_id/log", show)
+}
+
+type LogText = Text where 1 <= it.size <= 131_072
+
+// `offset` counts the bytes of the log that come before this piece.
+data Piece is Json { offset: Size, text: LogText }
+
+fn append(caller: SignedIn<Text>, request: Request, attempt_id: Str, piece: Piece) -> Response {
+  database.write(request, caller, (state, tx) => {
+    runner = access.for_runner(state, caller)
+    inside = runner.access
+    var attempt = dispatch.open_attempt(state, runner, attempt_id, tx.now)
+    key: (Text, Text, Int) = (inside.project(), attempt_id, piece.offset)
+    if piece.offset != attempt.log_size {
+      // A runner that got no reply sends its piece again.
+      if state.logs.get(key) is some(saved) and inside.open(saved) == piece.text {
+        return http.empty(204)
+      }
+
+      fail error.conflict("the log's next offset is {attempt.log_size}", code: "wrong_offset")
+    }
+
+    attempt.log_size += piece.text.size
+    if attempt.log_size > max_log_bytes {
+      fail error.new(413, "a log has at most {max_log_bytes} bytes", code: "log_full")
+    }
+
+    state.logs.insert(key, Private<Text>(inside.project(), piece.text))
+    state.attempts.put(inside.key(attempt_id), Private(inside.project(), attempt))
+    http.empty(204)
+  })
+}
+
+fn show(
+  caller: SignedIn<Text>,
+  request: Request,
+  project: Str,
+  attempt_id: Str,
+  wanted: Paging,
+) -> Page<Piece> {
+  database.read(request, state => {
+    viewer = access.for_person(state, caller, project, :view)
+    _ = viewer.attempt(state, attempt_id)
+    rows = state.logs.all().under(viewer.key(attempt_id))
+    Page.of(rows.page(wanted.from, wanted.limit, ((_, _, offset), stored) => Piece {
+      offset,
+      text: viewer.open(stored),
+    }))
+  })
+}
