@@ -33,6 +33,7 @@ fn Exclusion.covers(self, combination: [Text]) -> Bool {
 }
 
 fn product(axes: [Axis]) -> List<Combination> {
+  claim terminates
   proved require every axis in axes { is_distinct(axis.options) }
 
   claim every wanted: Combination { copies(result, wanted) == Int(is_combination(axes, wanted)) }
