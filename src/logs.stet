@@ -6,7 +6,7 @@ import server/private_rows { Private }
 import server/verbs { Verbs }
 import ./access
 import ./dispatch
-import ./paging { Page, Paging }
+import ./paging { PageSize }
 import ./runner_api
 import ./state { database }
 
@@ -51,20 +51,30 @@ fn append(caller: SignedIn<Text>, request: Request, attempt_id: Str, piece: Piec
   })
 }
 
+data Wanted is http.Query { offset: Size = 0, limit: PageSize = 50 }
+
+// A reader asks again from `next_offset` until the log is complete.
+data LogView is Json { pieces: List<Piece>, next_offset: Int, is_complete: Bool }
+
 fn show(
   caller: SignedIn<Text>,
   request: Request,
   project: Str,
   attempt_id: Str,
-  wanted: Paging,
-) -> Page<Piece> {
+  wanted: Wanted,
+) -> LogView {
   database.read(request, state => {
     viewer = access.for_person(state, caller, project, :view)
-    _ = viewer.attempt(state, attempt_id)
-    rows = state.logs.all().under(viewer.key(attempt_id))
-    Page.of(rows.page(wanted.from, wanted.limit, ((_, _, offset), stored) => Piece {
-      offset,
-      text: viewer.open(stored),
-    }))
+    attempt = viewer.attempt(state, attempt_id)
+    rows = state.logs.all().under(viewer.key(attempt_id)).from((project, attempt_id, wanted.offset))
+    pieces = rows.limit(wanted.limit)
+      .to_list()
+      .map(((key, stored)) => Piece { offset: key.2, text: viewer.open(stored) })
+    next_offset = pieces.last().map<Int>(last => last.offset + last.text.size) else attempt.log_size
+    LogView {
+      pieces,
+      next_offset,
+      is_complete: attempt.report is not none and next_offset == attempt.log_size,
+    }
   })
 }

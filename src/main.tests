@@ -279,8 +279,8 @@ fn send_log(runner: TestClient, attempt: Str, offset: Int, text: Str) -> Reply {
   runner.post("{attempt}/log", json.object().put("offset", offset).put("text", text).finish())
 }
 
-fn Team.log_of(self, attempt: Str) -> Reply {
-  @maintainer.get("{attempt.replace("/runner", @path)}/log")
+fn Team.log_of(self, attempt: Str, query: Str = "") -> Reply {
+  @maintainer.get("{attempt.replace("/runner", @path)}/log{query}")
 }
 
 test "a log only grows, and a repeated piece is saved once" {
@@ -298,8 +298,25 @@ test "a log only grows, and a repeated piece is saved once" {
 
     expect runner.post("{attempt}/result", success).status() == 204
     expect send_log(runner, attempt, 5, "late").status() == 409
-    expect team.log_of(attempt).json_at("items")
+    expect team.log_of(attempt).json_at("pieces")
       == `[{"offset":0,"text":"é "},{"offset":3,"text":"ok"}]`
+  })
+}
+
+test "a reader follows a log as it grows" {
+  with_server(() => {
+    team = new_team("ann")
+    (runner, _) = (team.add_runner("mini", ["mac"]), team.submit())
+    attempt = begin(runner, "build")
+    _ = send_log(runner, attempt, 0, "one")
+    expect team.log_of(attempt, "?offset=3").body
+      == `{"pieces":[],"next_offset":3,"is_complete":false}`
+
+    _ = send_log(runner, attempt, 3, "two")
+    _ = runner.post("{attempt}/result", success)
+    expect team.log_of(attempt, "?limit=1").contains(`"next_offset":3,"is_complete":false`)
+    expect team.log_of(attempt, "?offset=3").body
+      == `{"pieces":[{"offset":3,"text":"two"}],"next_offset":6,"is_complete":true}`
   })
 }
 
@@ -312,7 +329,12 @@ fn set_up_customer(name: Str) -> Customer {
   _ = team.submit(release.replace("release", name).replace("make", name))
   runner = team.add_runner("{name}-runner", ["linux", "mac"])
   play(runner, "build", changed)
-  expect send_log(runner, begin(runner, "build"), 0, name).status() == 204
+  play(runner, "build", changed.replace("yes", name))
+  attempt = begin(runner, "deploy")
+  expect send_log(runner, attempt, 0, name).status() == 204
+  expect runner.get("{attempt}/inputs").contains(name)
+  expect team.log_of(attempt, "?offset=0&limit=1").contains(name)
+  _ = team.submit()
   Customer {
     people: [team.maintainer, developer, viewer, runner],
     refused: [
