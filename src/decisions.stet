@@ -13,10 +13,12 @@ pub type Reason =
   | need_skipped(Size)
   | nothing_failed
   | condition_false
+  | run_canceled
 
 pub table runs(reason: Reason) -> Bool {
   :no_needs or :needs_succeeded or :needs_ended or :handles_failure(_) or :is_cleanup => true
-  :earlier_failure(_) or :need_skipped(_) or :nothing_failed or :condition_false      => false
+  :earlier_failure(_) or :need_skipped(_) or :nothing_failed or :condition_false => false
+  :run_canceled => false
 }
 
 // `findings` are the condition's, if it was evaluated.
@@ -69,6 +71,7 @@ pub fn Decision.explain(self, names: [Text]) -> Text {
     :need_skipped(step) => "It needs {names[step]}, which was skipped."
     :nothing_failed => "It runs only after a failure, and nothing that it depends on failed."
     :condition_false => "Its condition was false."
+    :run_canceled => "The run was canceled before it could start."
   }
 
   if runs(@reason) and not @findings.is_empty() {

@@ -320,6 +320,44 @@ test "a reader follows a log as it grows" {
   })
 }
 
+test "a maintainer cancels a run, its runner stops, and the cleanup runs" {
+  with_server(() => {
+    team = new_team("ann")
+    (runner, run) = (team.add_runner("mini", ["mac"]), team.submit())
+    attempt = begin(runner, "build")
+    expect runner.post("{attempt}/result", `{"outcome":"canceled"}`).status() == 409
+    expect team.add_person("bo", "developer").post("{run}/cancel", "").status() == 403
+    expect team.maintainer.post("{run}/cancel", "").status() == 200
+    expect team.statuses(run) == "canceling: canceled,running waiting waiting"
+
+    expect runner.post("{attempt}/heartbeat", "").json_at("should_stop") == "true"
+    expect runner.post("{attempt}/result", `{"outcome":"canceled"}`).status() == 204
+    tidy = begin(runner, "tidy")
+    expect runner.post("{tidy}/heartbeat", "").json_at("should_stop") == "false"
+    expect runner.post("{tidy}/result", success).status() == 204
+
+    expect team.statuses(run) == "canceled: canceled,canceled canceled succeeded"
+    expect team.maintainer.get(run).text_at("steps.0.jobs.0.why")
+      == "The run was canceled before it could start."
+    expect team.maintainer.post("{run}/cancel", "").status() == 409
+  })
+}
+
+test "a runner that ignores a cancellation can't hold up the cleanup" {
+  with_server(() => {
+    team = new_team("ann")
+    (runner, run) = (team.add_runner("mini", ["mac"]), team.submit())
+    attempt = begin(runner, "build")
+    _ = team.maintainer.post("{run}/cancel", "")
+    for status in [200, 200, 409] {
+      wait(4m)
+      expect runner.post("{attempt}/heartbeat", "").status() == status
+    }
+
+    expect team.statuses(run) == "canceling: canceled,failed canceled ready"
+  })
+}
+
 fn set_up_customer(name: Str) -> Customer {
   team = new_team(name)
   developer = team.add_person("{name}-developer", "developer")
@@ -331,7 +369,7 @@ fn set_up_customer(name: Str) -> Customer {
   play(runner, "build", changed)
   play(runner, "build", changed.replace("yes", name))
   attempt = begin(runner, "deploy")
-  expect send_log(runner, attempt, 0, name).status() == 204
+  expect send_log(runner, attempt, 0, "compiling {name} now").status() == 204
   expect runner.get("{attempt}/inputs").contains(name)
   expect team.log_of(attempt, "?offset=0&limit=1").contains(name)
   _ = team.submit()

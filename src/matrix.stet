@@ -39,6 +39,8 @@ fn product(axes: [Axis]) -> List<Combination> {
   claim every wanted: Combination { copies(result, wanted) == Int(is_combination(axes, wanted)) }
 
   last = axes.last() else return [[]]
+
+  // allow(deep-input): a matrix has at most 16 axes.
   with_each_option(product(axes[..axes.size - 1]), last.options)
 }
 

@@ -47,3 +47,20 @@ test "a condition reads the outputs of earlier jobs" {
   for job in 0..2 { run.play(0, job, :succeeded) }
   expect run.summary() == "succeeded,succeeded {status}"
 }
+
+test "a cancellation leaves only the cleanup to do" {
+  var run = run_of([build, deploy, tidy, `"name":"report","needs":["tidy"],"when":"finished"`])
+  run.cancel()
+  expect run.summary() == "canceled,canceled canceled ready waiting"
+  run.play(2, 0, :succeeded)
+  expect run.summary() == "canceled,canceled canceled succeeded canceled"
+}
+
+test "after a cancellation, the cleanup waits for jobs that are still running" {
+  var run = run_of([build, deploy, tidy])
+  run.start(JobRef { step: 0, job: 0 }, "first")
+  run.cancel()
+  expect run.summary() == "running,canceled waiting waiting"
+  run.play(0, 0, :succeeded)
+  expect run.summary() == "succeeded,canceled canceled ready"
+}

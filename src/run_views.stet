@@ -6,8 +6,9 @@ import ./run { JobRef, Run, Status }
 import ./state { SavedRun }
 import ./work { Work }
 import ./conditions
+import ./decisions { Decision }
 
-pub type RunStatus = running | succeeded | failed
+pub type RunStatus = running | canceling | succeeded | failed | canceled
 
 // A list of runs leaves out their steps.
 pub data RunView {
@@ -50,8 +51,12 @@ pub fn in_full(id: Str, saved: SavedRun, planned: Work) -> RunView {
 }
 
 fn status_of(progress: Run) -> RunStatus {
-  if not progress.has_ended() { return :running }
-  if progress.has(:failed) { :failed } else { :succeeded }
+  if not progress.has_ended() {
+    return if progress.is_canceled { :canceling } else { :running }
+  }
+
+  if not progress.has(:failed) and not progress.has(:canceled) { return :succeeded }
+  if progress.is_canceled { :canceled } else { :failed }
 }
 
 fn step_view(progress: Run, all_work: Work, position: Size) -> StepView {
@@ -81,6 +86,11 @@ fn step_view(progress: Run, all_work: Work, position: Size) -> StepView {
 
 pub fn explain_job(progress: Run, which: JobRef) -> Text {
   step = progress.steps[which.step]
+  job = progress.job(which)
+  if job.status is :canceled and job.attempt is none {
+    return Decision { reason: :run_canceled }.explain([])
+  }
+
   step_names = progress.steps.map<Text>(each => each.gate.name)
   if step.decision is some(decision) { return decision.explain(step_names) }
   pending = step.gate.upstream.first_where(earlier => not progress.steps[earlier].has_ended())

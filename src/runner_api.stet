@@ -1,4 +1,5 @@
 // The routes that runners call.
+import error
 import json { Json }
 import server/http { Created, Reply, Request, Response, SignedIn }
 import server/private_rows { Private }
@@ -91,16 +92,26 @@ fn inputs(caller: SignedIn<Text>, request: Request, attempt_id: Str) -> Inputs {
   })
 }
 
-data Lease is Json { lease_ends_at: Moment }
+data Lease is Json { lease_ends_at: Moment, should_stop: Bool }
 
+// The heartbeat that tells a runner to stop is the last to renew its lease, so one that carries on
+// can't hold up the cleanup for long.
 fn heartbeat(caller: SignedIn<Text>, request: Request, attempt_id: Str) -> Response {
   database.write(request, caller, (state, tx) => {
     runner = access.for_runner(state, caller)
     inside = runner.access
     var attempt = dispatch.open_attempt(state, runner, attempt_id, tx.now)
-    attempt.lease_ends_at = tx.now + dispatch.lease
-    state.attempts.put(inside.key(attempt_id), Private(inside.project(), attempt))
-    http.json_of(200, Lease { lease_ends_at: attempt.lease_ends_at })
+    if not attempt.was_told_to_stop {
+      attempt.lease_ends_at = tx.now + dispatch.lease
+      attempt.was_told_to_stop =
+        inside.run(state, attempt.run_id).progress.should_stop(attempt.which)
+      state.attempts.put(inside.key(attempt_id), Private(inside.project(), attempt))
+    }
+
+    http.json_of(200, Lease {
+      lease_ends_at: attempt.lease_ends_at,
+      should_stop: attempt.was_told_to_stop,
+    })
   })
 }
 
@@ -120,7 +131,12 @@ fn report_result(
   outputs = Frozen.of(Map.of_pairs(sent.outputs.map<(Text, Text)>((name, value) => (name, value))))
   database.write(request, caller, (state, tx) => {
     runner = access.for_runner(state, caller)
-    _ = dispatch.open_attempt(state, runner, attempt_id, tx.now)
+    attempt = dispatch.open_attempt(state, runner, attempt_id, tx.now)
+    if sent.outcome is :canceled
+        and not runner.access.run(state, attempt.run_id).progress.should_stop(attempt.which) {
+      fail error.conflict("that job wasn't canceled", code: "not_canceled")
+    }
+
     dispatch.finish(edit state, runner.access, attempt_id, Report {
       at: tx.now,
       outcome: sent.outcome,

@@ -1,4 +1,5 @@
-// The routes by which people submit and follow runs.
+// The routes by which people submit, follow and manage runs.
+import error
 import server/http { Created, Reply, Request, Response, SignedIn }
 import server/private_rows { Private }
 import server/verbs { Verbs }
@@ -18,6 +19,7 @@ pub fn add_routes(edit router: http.Router<Text>) {
 
   router.read("GET /projects/:project/runs", list)
   router.read("GET /projects/:project/runs/:run_id", show)
+  router.write("POST /projects/:project/runs/:run_id/cancel", cancel)
 }
 
 fn submit(caller: SignedIn<Text>, request: Request, project: Str, sent: Pipeline) -> Response {
@@ -57,5 +59,16 @@ fn show(caller: SignedIn<Text>, request: Request, project: Str, run_id: Str) -> 
   database.read(request, state => {
     viewer = access.for_person(state, caller, project, :view)
     run_views.in_full(run_id, viewer.run(state, run_id), viewer.work(state, run_id))
+  })
+}
+
+fn cancel(caller: SignedIn<Text>, request: Request, project: Str, run_id: Str) -> Response {
+  database.write(request, caller, (state, tx) => {
+    var saved = access.for_person(state, caller, project, :maintain).run(state, run_id)
+    if saved.progress.has_ended() { fail error.conflict("that run has ended", code: "run_ended") }
+    tx.allow_when_full()
+    saved.progress.cancel()
+    state.runs.put((project, run_id), Private(project, saved))
+    http.json_of(200, run_views.summary(run_id, saved))
   })
 }

@@ -51,6 +51,7 @@ pub data Attempt {
   why: Text,  // Why the job ran this time.
   started_at: Moment,
   lease_ends_at: Moment,  // The attempt is lost unless its runner renews this or reports by then.
+  was_told_to_stop: Bool = false,
   log_size: Size = 0,
   report: Report? = none,
 }
