@@ -94,12 +94,18 @@ pub fn finish(edit state: State, inside: Access, id: Str, report: Report) {
   state.attempts.put(inside.key(id), Private(inside.project(), attempt))
 
   var saved = inside.run(state, attempt.run_id)
-  saved.progress.finish(attempt.which, report.outcome, (earlier, name) => {
-    outputs = outputs_of(state, inside, earlier)
-    outputs.get(name)
-  })
+  saved.progress.finish(
+    attempt.which,
+    report.outcome,
+    (earlier, name) => output_of(state, inside, earlier, name),
+  )
 
   state.runs.put(inside.key(attempt.run_id), Private(inside.project(), saved))
+}
+
+pub fn output_of(state: State, inside: Access, id: Str, name: Str) -> Text? {
+  outputs = outputs_of(state, inside, id)
+  outputs.get(name)
 }
 
 pub fn outputs_of(state: State, inside: Access, id: Str) -> Frozen<Map<Text, Text>> {

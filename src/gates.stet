@@ -19,8 +19,12 @@ pub data Gate {
 
 // Returns a gate for each step, after those of the steps that it needs. Fails with 400.
 pub fn plan(steps: [Step]) -> List<Gate> {
+  claim if succeeds { are_in_order(result) }
+
   var gates = List<Gate>(), condition_parts = 0
   for position in dependency_order(steps) {
+    invariant are_in_order(gates)
+
     step = steps[position]
     if step.when is :cleanup and step.condition is not none {
       fail invalid(position, "condition", "isn't allowed, since a cleanup step always runs")
@@ -43,6 +47,15 @@ pub fn plan(steps: [Step]) -> List<Gate> {
   }
 
   gates
+}
+
+// Each gate follows the steps upstream of it, and has all that's upstream of those.
+pub spec fn are_in_order(gates: [Gate]) -> Bool {
+  every at, gate in gates {
+    every earlier in gate.upstream {
+      earlier < at and every further in gates[earlier].upstream { gate.upstream.has(further) }
+    }
+  }
 }
 
 fn dependency_order(steps: [Step]) -> List<u32> {

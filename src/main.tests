@@ -358,6 +358,46 @@ test "a runner that ignores a cancellation can't hold up the cleanup" {
   })
 }
 
+test "a retry keeps a successful job's outputs, and the history of every attempt" {
+  with_server(() => {
+    team = new_team("ann")
+    (runner, run) = (team.add_runner("both", ["linux", "mac"]), team.submit())
+    play(runner, "build", changed)
+    play(runner, "build", `{"outcome":"failed","outputs":{"stale":"yes"}}`)
+    expect team.maintainer.post("{run}/retry", "").text_at("error") == "run_under_way"
+    play(runner, "tidy", success)
+    expect team.statuses(run) == "failed: succeeded,failed skipped succeeded"
+
+    expect team.add_person("bo", "developer").post("{run}/retry", "").status() == 403
+    expect team.maintainer.post("{run}/retry", "").status() == 200
+    expect team.statuses(run) == "running: succeeded,ready waiting waiting"
+    expect team.maintainer.get(run).text_at("steps.0.jobs.1.why")
+      == "A maintainer retried it. It needs no other step."
+
+    play(runner, "build", success)
+    deploy = begin(runner, "deploy")
+    inputs = runner.get("{deploy}/inputs")
+    expect inputs.json_at("steps.build.0.outputs") == `{"changed":"yes"}`
+    expect inputs.json_at("steps.build.1.outputs") == `{}`
+    _ = runner.post("{deploy}/result", success)
+    play(runner, "tidy", success)
+    expect team.statuses(run) == "succeeded: succeeded,succeeded succeeded succeeded"
+    expect team.maintainer.get("{run}/attempts").int_at("items.size") == 6
+    expect team.maintainer.post("{run}/retry", "").text_at("error") == "no_failures"
+  })
+}
+
+test "a retried job's condition still reads the outputs that were kept" {
+  with_server(() => {
+    team = new_team("ann")
+    (runner, run) = (team.add_runner("both", ["linux", "mac"]), team.submit())
+    for _ in 0..2 { play(runner, "build", changed) }
+    for step in ["deploy", "tidy"] { play(runner, step, failure) }
+    _ = team.maintainer.post("{run}/retry", "")
+    expect team.statuses(run) == "running: succeeded,succeeded ready waiting"
+  })
+}
+
 fn set_up_customer(name: Str) -> Customer {
   team = new_team(name)
   developer = team.add_person("{name}-developer", "developer")
@@ -372,7 +412,14 @@ fn set_up_customer(name: Str) -> Customer {
   expect send_log(runner, attempt, 0, "compiling {name} now").status() == 204
   expect runner.get("{attempt}/inputs").contains(name)
   expect team.log_of(attempt, "?offset=0&limit=1").contains(name)
-  _ = team.submit()
+  for is_retried in [false, true] {
+    run = team.submit(`{"name":"one","steps":[{"name":"only","command":"make"}]}`)
+    expect team.maintainer.post("{run}/cancel", "").status() == 200
+    if is_retried {
+      expect team.maintainer.post("{run}/retry", "").status() == 200
+    }
+  }
+
   Customer {
     people: [team.maintainer, developer, viewer, runner],
     refused: [

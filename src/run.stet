@@ -23,7 +23,10 @@ pub table Outcome | status: Status {
 }
 
 // `attempt` is the id of the attempt that gave it this status, if any.
-pub data Job { status: Status = :waiting, attempt: Text? = none }
+pub data Job { status: Status = :waiting, attempt: Text? = none, rerun: Rerun? = none }
+
+// Why a retry last put a job back to waiting.
+pub type Rerun = retried | depends_on_retried
 
 pub data JobRef { step: Size, job: Size }
 
@@ -54,10 +57,14 @@ pub Run is store.Row
 
 spec fn is_sound(steps: [RunStep], at: Int) -> Bool {
   step = steps[at]
-  (every earlier in step.gate.upstream { earlier < at })
-    // Jobs wait until their step is decided, and that isn't before it's due.
-    and (every job in step.jobs { (job.status is :waiting) == (step.decision is none) })
-    and (step.decision is none or is_due(steps, step.gate))
+  (every earlier in step.gate.upstream {
+    earlier < at
+      and every further in steps[earlier].gate.upstream { step.gate.upstream.has(further) }
+  })
+    // A step's jobs all wait until it's due, and none does once it's decided.
+    and (is_due(steps, step.gate)
+      or (step.decision is none and every job in step.jobs { job.status is :waiting }))
+    and (step.decision is none or not step.has(:waiting))
     // A cleanup job is never passed over.
     and (step.gate.when is not :cleanup or every job in step.jobs { not is_passed_over(job) })
     // An ordinary job never runs on top of a failure.
@@ -78,9 +85,7 @@ fn is_due(steps: [RunStep], gate: Gate) -> Bool {
 
 // `job_count` says how many jobs the step of that name has.
 pub fn Run.new(planned: [Gate], job_count: fn(Str) -> Size) -> Run {
-  require every at, gate in planned {
-    every earlier in gate.upstream { earlier < at }
-  }
+  proved require gates.are_in_order(planned)
 
   var steps = planned.map(gate => RunStep { gate, jobs: List.filled(job_count(gate.name), Job {}) })
   advance(edit steps, is_canceled: false, (_, _) => none)
@@ -90,8 +95,6 @@ pub fn Run.new(planned: [Gate], job_count: fn(Str) -> Size) -> Run {
 pub fn Run.job(self, which: JobRef) -> read Job { @steps[which.step].jobs[which.job] }
 
 pub fn Run.has_ended(self) -> Bool { @steps.all(step => step.has_ended()) }
-
-pub fn Run.has(self, status: Status) -> Bool { @steps.any(step => step.has(status)) }
 
 pub fn Run.start(edit self, which: JobRef, attempt: Str) {
   require @job(which).status is :ready
@@ -129,6 +132,114 @@ pub fn Run.should_stop(self, which: JobRef) -> Bool {
   @is_canceled and @steps[which.step].gate.when is not :cleanup
 }
 
+// Runs the failed and canceled jobs again, and decides afresh each step that depends on one.
+pub fn Run.retry(edit self, output_of: fn(Str, Str) -> Text?) {
+  require @has_ended()
+
+  claim not @is_canceled and has_same_shape(old @steps, @steps)
+  claim every at, step in old @steps {
+    every index, was in step.jobs {
+      now = @steps[at].jobs[index]
+      if was.status is :failed | :canceled or follows_setback(old @steps, step.gate) {
+        now.attempt is none and now.status is :waiting | :ready | :skipped
+      } else {
+        now == was
+      }
+    }
+  }
+
+  @steps = reset_steps(@steps)
+  @is_canceled = false
+  advance(edit @steps, is_canceled: false, output_of)
+}
+
+pub fn Run.has_failures(self) -> Bool {
+  @steps.any(step => step.jobs.any(job => job.needs_retry()))
+}
+
+fn Job.needs_retry(self) -> Bool { @status is :failed | :canceled }
+
+fn reset_steps(steps: [RunStep]) -> List<RunStep> {
+  proved require every at in 0..steps.size { is_sound(steps, at) }
+
+  claim is_reset(steps, result)
+  claim every at in 0..result.size { is_sound(result, at) } by { reset_is_sound(steps, result, at) }
+
+  has_retried_job = steps.map(step => step.jobs.any(job => job.needs_retry()))
+  steps.map(
+    step => step.reset(is_affected: step.gate.upstream.any(earlier => has_retried_job[earlier]))
+  )
+}
+
+fn RunStep.reset(self, is_affected: Bool) -> RunStep {
+  claim is_step_reset(self, result, is_affected)
+
+  jobs = @jobs.map(job => {
+    if job.needs_retry() { return Job { rerun: :retried } }
+    if is_affected { Job { rerun: :depends_on_retried } } else { job }
+  })
+
+  is_kept = not is_affected and not @jobs.any(job => job.needs_retry())
+  RunStep { gate: @gate, decision: if is_kept { @decision } else { none }, jobs }
+}
+
+spec fn is_reset(before: [RunStep], after: [RunStep]) -> Bool {
+  after.size == before.size and every at, step in before {
+    is_step_reset(step, after[at], follows_setback(before, step.gate))
+  }
+}
+
+spec fn is_step_reset(was: RunStep, now: RunStep, is_affected: Bool) -> Bool {
+  now.gate == was.gate
+    and now.jobs.size == was.jobs.size
+    and (now.decision is none)
+      == (was.decision is none or is_affected or was.has(:failed) or was.has(:canceled))
+    and every at, job in was.jobs {
+      if is_affected or job.status is :failed | :canceled {
+        now.jobs[at].status is :waiting and now.jobs[at].attempt is none
+      } else {
+        now.jobs[at] == job
+      }
+    }
+}
+
+// If a step isn't affected, then nor is any upstream of it, so all that it relied on still stands.
+proof fn reset_is_sound(before: [RunStep], after: [RunStep], at: Int) {
+  require 0 <= at < before.size, is_sound(before, at), is_reset(before, after)
+
+  claim is_sound(after, at)
+
+  gate = before[at].gate
+  if not follows_setback(before, gate) {
+    prove every earlier in gate.upstream { not follows_setback(before, before[earlier].gate) }
+    prove every earlier in gate.upstream { after[earlier].jobs == before[earlier].jobs }
+  }
+}
+
+spec fn follows_setback(steps: [RunStep], gate: Gate) -> Bool {
+  any earlier in gate.upstream {
+    earlier < steps.size and (steps[earlier].has(:failed) or steps[earlier].has(:canceled))
+  }
+}
+
+spec fn has_same_shape(before: [RunStep], after: [RunStep]) -> Bool {
+  after.size == before.size and every at, step in before {
+    after[at].gate == step.gate and after[at].jobs.size == step.jobs.size
+  }
+}
+
+spec fn only_decides(before: [RunStep], after: [RunStep], is_canceled: Bool) -> Bool {
+  has_same_shape(before, after) and every at, step in before {
+    every index, was in step.jobs {
+      now = after[at].jobs[index]
+      now == was
+        or (was.status is :waiting
+          and now.attempt == was.attempt
+          and (now.status is :ready | :skipped or (is_canceled and now.status is :canceled)))
+    }
+  }
+}
+
 // Decides each step that's due. One pass is enough, since a step comes after all that it needs.
 fn advance(edit steps: List<RunStep>, is_canceled: Bool, output_of: fn(Str, Str) -> Text?) {
   proved require every at in 0..steps.size { is_sound(steps, at) }
@@ -136,10 +247,12 @@ fn advance(edit steps: List<RunStep>, is_canceled: Bool, output_of: fn(Str, Str)
 
   claim every at in 0..steps.size { is_sound(steps, at) }
   claim every step in steps { step.decision is not none or not is_due(steps, step.gate) }
+  claim only_decides(old steps, steps, is_canceled)
   claim if is_canceled { only_cleanup_is_ready(steps) }
 
   for at in 0..steps.size {
     invariant every each in 0..steps.size { is_sound(steps, each) }
+    invariant only_decides(old steps, steps, is_canceled)
     invariant if is_canceled { only_cleanup_is_ready(steps) }
     invariant every done in 0..at {
       steps[done].decision is not none or not is_due(steps, steps[done].gate)

@@ -64,3 +64,23 @@ test "after a cancellation, the cleanup waits for jobs that are still running" {
   run.play(0, 0, :succeeded)
   expect run.summary() == "succeeded,canceled canceled ready"
 }
+
+test "a retry reruns what a failure affected, and keeps the rest" {
+  var run = run_of([build, deploy, tidy, `"name":"docs"`])
+  run.play(0, 0, :failed)
+  for (step, job) in [(0, 1), (2, 0), (3, 0)] { run.play(step, job, :succeeded) }
+  expect run.summary() == "failed,succeeded skipped succeeded succeeded"
+
+  run.retry((_, _) => none)
+  expect run.summary() == "ready,succeeded waiting waiting succeeded"
+  run.play(0, 0, :succeeded)
+  expect run.summary() == "succeeded,succeeded ready waiting succeeded"
+}
+
+test "a retry resumes a canceled run" {
+  var run = run_of([build, deploy])
+  run.play(0, 0, :succeeded)
+  run.cancel()
+  run.retry((_, _) => none)
+  expect run.summary() == "succeeded,ready waiting"
+}

@@ -2,7 +2,7 @@
 import json { Json }
 import ./names { Label }
 import ./pipeline { When }
-import ./run { JobRef, Run, Status }
+import ./run { JobRef, Run, RunStep, Status }
 import ./state { SavedRun }
 import ./work { Work }
 import ./conditions
@@ -55,7 +55,7 @@ fn status_of(progress: Run) -> RunStatus {
     return if progress.is_canceled { :canceling } else { :running }
   }
 
-  if not progress.has(:failed) and not progress.has(:canceled) { return :succeeded }
+  if not progress.has_failures() { return :succeeded }
   if progress.is_canceled { :canceled } else { :failed }
 }
 
@@ -85,12 +85,20 @@ fn step_view(progress: Run, all_work: Work, position: Size) -> StepView {
 }
 
 pub fn explain_job(progress: Run, which: JobRef) -> Text {
-  step = progress.steps[which.step]
   job = progress.job(which)
   if job.status is :canceled and job.attempt is none {
     return Decision { reason: :run_canceled }.explain([])
   }
 
+  why = explain_step(progress, progress.steps[which.step])
+  match job.rerun {
+    none => why
+    some(:retried) => "A maintainer retried it. {why}"
+    some(:depends_on_retried) => "A job that it depends on was retried. {why}"
+  }
+}
+
+fn explain_step(progress: Run, step: RunStep) -> Text {
   step_names = progress.steps.map<Text>(each => each.gate.name)
   if step.decision is some(decision) { return decision.explain(step_names) }
   pending = step.gate.upstream.first_where(earlier => not progress.steps[earlier].has_ended())

@@ -11,6 +11,7 @@ import ./run { Run }
 import ./run_views { RunView }
 import ./state { database, SavedRun }
 import ./work
+import ./dispatch
 
 pub fn add_routes(edit router: http.Router<Text>) {
   router.with(http.Options { max_body: 1 << 20 }, group => {
@@ -20,6 +21,7 @@ pub fn add_routes(edit router: http.Router<Text>) {
   router.read("GET /projects/:project/runs", list)
   router.read("GET /projects/:project/runs/:run_id", show)
   router.write("POST /projects/:project/runs/:run_id/cancel", cancel)
+  router.write("POST /projects/:project/runs/:run_id/retry", retry)
 }
 
 fn submit(caller: SignedIn<Text>, request: Request, project: Str, sent: Pipeline) -> Response {
@@ -68,6 +70,26 @@ fn cancel(caller: SignedIn<Text>, request: Request, project: Str, run_id: Str) -
     if saved.progress.has_ended() { fail error.conflict("that run has ended", code: "run_ended") }
     tx.allow_when_full()
     saved.progress.cancel()
+    state.runs.put((project, run_id), Private(project, saved))
+    http.json_of(200, run_views.summary(run_id, saved))
+  })
+}
+
+fn retry(caller: SignedIn<Text>, request: Request, project: Str, run_id: Str) -> Response {
+  database.write(request, caller, (state, _) => {
+    maintainer = access.for_person(state, caller, project, :maintain)
+    var saved = maintainer.run(state, run_id)
+
+    // Otherwise a retried job could run beside the cleanup that follows its failure.
+    if not saved.progress.has_ended() {
+      fail error.conflict("that run hasn't ended", code: "run_under_way")
+    }
+
+    if not saved.progress.has_failures() {
+      fail error.conflict("no job failed or was canceled", code: "no_failures")
+    }
+
+    saved.progress.retry((attempt, name) => dispatch.output_of(state, maintainer, attempt, name))
     state.runs.put((project, run_id), Private(project, saved))
     http.json_of(200, run_views.summary(run_id, saved))
   })
