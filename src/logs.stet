@@ -66,6 +66,7 @@ fn show(
   database.read(request, state => {
     viewer = access.for_person(state, caller, project, :view)
     attempt = viewer.attempt(state, attempt_id)
+    _ = viewer.run(state, attempt.run_id)  // A deleted run's logs may not have been purged yet.
     rows = state.logs.all().under(viewer.key(attempt_id)).from((project, attempt_id, wanted.offset))
     pieces = rows.limit(wanted.limit)
       .to_list()

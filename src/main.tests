@@ -398,6 +398,23 @@ test "a retried job's condition still reads the outputs that were kept" {
   })
 }
 
+test "a run can be deleted once its cleanup has ended" {
+  with_server(() => {
+    team = new_team("ann")
+    (runner, run) = (team.add_runner("bare", []), team.submit())
+    _ = team.maintainer.post("{run}/cancel", "")
+    attempt = begin(runner, "tidy")
+    _ = send_log(runner, attempt, 0, "a leaked password")
+    expect team.maintainer.delete(run).status() == 409
+
+    _ = runner.post("{attempt}/result", success)
+    expect team.maintainer.delete(run).status() == 204
+    expect team.maintainer.get(run).status() == 404 and team.log_of(attempt).status() == 404
+    wait(1m)
+    expect runner.post("{attempt}/heartbeat", "").status() == 404
+  })
+}
+
 fn set_up_customer(name: Str) -> Customer {
   team = new_team(name)
   developer = team.add_person("{name}-developer", "developer")

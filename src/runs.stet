@@ -22,6 +22,7 @@ pub fn add_routes(edit router: http.Router<Text>) {
   router.read("GET /projects/:project/runs/:run_id", show)
   router.write("POST /projects/:project/runs/:run_id/cancel", cancel)
   router.write("POST /projects/:project/runs/:run_id/retry", retry)
+  router.write("DELETE /projects/:project/runs/:run_id", delete)
 }
 
 fn submit(caller: SignedIn<Text>, request: Request, project: Str, sent: Pipeline) -> Response {
@@ -81,9 +82,7 @@ fn retry(caller: SignedIn<Text>, request: Request, project: Str, run_id: Str) ->
     var saved = maintainer.run(state, run_id)
 
     // Otherwise a retried job could run beside the cleanup that follows its failure.
-    if not saved.progress.has_ended() {
-      fail error.conflict("that run hasn't ended", code: "run_under_way")
-    }
+    if not saved.progress.has_ended() { fail still_under_way() }
 
     if not saved.progress.has_failures() {
       fail error.conflict("no job failed or was canceled", code: "no_failures")
@@ -93,4 +92,20 @@ fn retry(caller: SignedIn<Text>, request: Request, project: Str, run_id: Str) ->
     state.runs.put((project, run_id), Private(project, saved))
     http.json_of(200, run_views.summary(run_id, saved))
   })
+}
+
+fn delete(caller: SignedIn<Text>, request: Request, project: Str, run_id: Str) -> Response {
+  database.write(request, caller, (state, tx) => {
+    saved = access.for_person(state, caller, project, :maintain).run(state, run_id)
+    if not saved.progress.has_ended() { fail still_under_way() }
+    tx.allow_when_full()
+    state.runs.remove((project, run_id))
+    state.work.remove((project, run_id))
+    state.purges.insert((project, run_id), tx.now)
+    http.empty(204)
+  })
+}
+
+fn still_under_way() -> error.Error {
+  error.conflict("that run hasn't ended", code: "run_under_way")
 }

@@ -67,6 +67,12 @@ pub AttemptIndexes is store.Indexes<(Text, Text), Private<Attempt>> {
   }
 }
 
+pub data PurgeIndexes { due: store.Due }
+
+pub PurgeIndexes is store.Indexes<(Text, Text), Moment> {
+  fn add_keys(edit self, _key: (Text, Text), at: Moment) { @due.add(at) }
+}
+
 // Each private row is owned by its project.
 pub type State {
   pub projects: store.Table<Text, Private<Project>, store.InMemory, ProjectIndexes> = store.Table(),
@@ -83,6 +89,8 @@ pub type State {
     store.Table(),
   // By project, attempt and offset.
   pub logs: store.Table<(Text, Text, Int), Private<Text>, store.OnDisk> = store.Table(),
+  // By project and deleted run: when to remove more of its attempts and logs.
+  pub purges: store.Table<(Text, Text), Moment, store.InMemory, PurgeIndexes> = store.Table(),
 }
 
 pub State is store.Tables
@@ -95,7 +103,7 @@ pub State is saved_state.Stored {
   keeps_members = true
 
   fn rules(before: State, after: State, edit tx: Tx) {
-    State { projects, roles, runners, runs, work: _, attempts: _, logs: _ } = after
+    State { projects, roles, runners, runs, work: _, attempts: _, logs: _, purges: _ } = after
 
     tx.guard_rule(
       "a member creates at most 1,000 projects",
@@ -135,6 +143,12 @@ pub State is saved_state.Stored {
         ((project, _), _, _) => runs.count_by(it => it.under_way, project) <= 200,
       ),
       message: "This project has too many runs under way.",
+    )
+
+    tx.guard_rule(
+      "a project keeps at most 100,000 runs",
+      runs.all_changes(before.runs, ((project, _), _, _) => runs.count_under(project) <= 100_000),
+      message: "This project has too many runs. Delete some old ones.",
     )
   }
 }

@@ -6,7 +6,10 @@ import ./access
 import ./dispatch
 import ./state { database, Report, State }
 
+const log_pieces_per_purge = 200
+
 pub fn add_tasks(edit router: http.Router<Text>) {
+  router.background(() => jobs.when_due(database, state => state.purges.times(it => it.due), purge))
   router.background(
     () => jobs.when_due(database, state => state.attempts.times(it => it.lapses), give_up_on)
   )
@@ -18,4 +21,17 @@ fn give_up_on(edit state: State, edit tx: Tx, attempt: (Text, Text)) {
   tx.allow_when_full()
   report = Report { at: tx.now, outcome: :lost, outputs: Frozen.of(Map()) }
   dispatch.finish(edit state, access.for_upkeep(project), id, report)
+}
+
+// Removes a little of what a deleted run left behind, which may be too much for one change.
+fn purge(edit state: State, edit tx: Tx, run_key: (Text, Text)) {
+  tx.allow_when_full()
+  [attempt] = state.attempts.all_with_key(it => it.of_run, run_key).limit(1).keys() else {
+    state.purges.remove(run_key)
+    return
+  }
+
+  removed = state.logs.remove_range(:under(attempt), log_pieces_per_purge)
+  if removed.size < log_pieces_per_purge { state.attempts.remove(attempt) }
+  _ = state.purges.update(run_key, due => { due += 1ms })
 }
