@@ -29,14 +29,16 @@ fn append(caller: SignedIn<Text>, request: Request, attempt_id: Str, piece: Piec
   database.write(request, caller, (state, tx) => {
     runner = access.for_runner(state, caller)
     inside = runner.access
-    var attempt = dispatch.open_attempt(state, runner, attempt_id, tx.now)
     key: (Text, Text, Int) = (inside.project(), attempt_id, piece.offset)
-    if piece.offset != attempt.log_size {
-      // A runner that got no reply sends its piece again.
-      if state.logs.get(key) is some(saved) and inside.open(saved) == piece.text {
-        return http.empty(204)
-      }
 
+    // A runner that got no reply sends its piece again, perhaps after the attempt is over.
+    _ = runner.own_attempt(state, attempt_id)
+    if state.logs.get(key) is some(saved) and inside.open(saved) == piece.text {
+      return http.empty(204)
+    }
+
+    var attempt = dispatch.open_attempt(state, runner, attempt_id, tx.now)
+    if piece.offset != attempt.log_size {
       fail error.conflict("the log's next offset is {attempt.log_size}", code: "wrong_offset")
     }
 

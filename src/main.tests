@@ -415,6 +415,48 @@ test "a run can be deleted once its cleanup has ended" {
   })
 }
 
+// Does one job, with keys that make it safe to start over. Returns whether it got to the end.
+fn work_with_keys(runner: TestClient) -> Bool {
+  given = claim_job(runner.with_header("idempotency-key", "claim"))
+  if given.end is not :status(201) { return false }
+  attempt = "/runner/attempts/{given.text_at("id")}"
+  send_log(runner, attempt, 0, "built").end is :status(204)
+    and runner.with_header("idempotency-key", "result").post("{attempt}/result", changed).end
+      is :status(204)
+}
+
+test "whatever fails, accepted work is kept, and repeated requests don't do it twice" {
+  set_time_limit(10m)
+  with_server(() => {
+    team = new_team("ann")
+    (runner, run) = (team.add_runner("both", ["linux", "mac"]), team.submit())
+    was_accepted = simulate(() => work_with_keys(runner))
+    if not was_accepted { expect work_with_keys(runner) }
+
+    expect team.statuses(run) == "running: succeeded,ready waiting waiting"
+    attempts = team.maintainer.get("{run}/attempts")
+    expect attempts.int_at("items.size") == 1
+      and attempts.text_at("items.0.outputs.changed") == "yes"
+    log = team.log_of("/runner/attempts/{attempts.text_at("items.0.id")}")
+    expect log.json_at("pieces") == `[{"offset":0,"text":"built"}]`
+  })
+}
+
+test "a result that races with a cancellation is kept, and the cleanup follows" {
+  with_server(() => {
+    team = new_team("ann")
+    (runner, run) = (team.add_runner("both", ["linux", "mac"]), team.submit())
+    attempts = List.filled_by(2, _ => begin(runner, "build"))
+    statuses = simulate(only: [], () => tasks.map_index(3, i => {
+      if i == 2 { return team.maintainer.post("{run}/cancel", "").status() }
+      runner.post("{attempts[i]}/result", changed).status()
+    }))
+
+    expect statuses == [204, 204, 200]
+    expect team.statuses(run) == "canceling: succeeded,succeeded canceled ready"
+  })
+}
+
 fn set_up_customer(name: Str) -> Customer {
   team = new_team(name)
   developer = team.add_person("{name}-developer", "developer")
@@ -423,8 +465,12 @@ fn set_up_customer(name: Str) -> Customer {
   spare_id = team.set_role("{name}-spare", "maintainer").text_at("id")
   _ = team.submit(release.replace("release", name).replace("make", name))
   runner = team.add_runner("{name}-runner", ["linux", "mac"])
-  play(runner, "build", changed)
-  play(runner, "build", changed.replace("yes", name))
+  for result in [changed, changed.replace("yes", name)] {
+    build = begin(runner, "build")
+    expect send_log(runner, build, 0, "building {name} now").status() == 204
+    expect runner.post("{build}/result", result).status() == 204
+  }
+
   attempt = begin(runner, "deploy")
   expect send_log(runner, attempt, 0, "compiling {name} now").status() == 204
   expect runner.get("{attempt}/inputs").contains(name)

@@ -103,7 +103,7 @@ pub State is saved_state.Stored {
   keeps_members = true
 
   fn rules(before: State, after: State, edit tx: Tx) {
-    State { projects, roles, runners, runs, work: _, attempts: _, logs: _, purges: _ } = after
+    State { projects, roles, runners, runs, work: _, attempts, logs, purges: _ } = after
 
     tx.guard_rule(
       "a member creates at most 1,000 projects",
@@ -150,5 +150,37 @@ pub State is saved_state.Stored {
       runs.all_changes(before.runs, ((project, _), _, _) => runs.count_under(project) <= 100_000),
       message: "This project has too many runs. Delete some old ones.",
     )
+
+    has_role_for_runs = runs.all_changes(before.runs, ((project, _), was, now) => {
+      reader = private_rows.read_as(project)
+      may_change_run(before.role(project, tx.user_id), was?.read(reader), now?.read(reader))
+    })
+
+    tx.guard_rule(
+      "a run is submitted, canceled, retried or deleted only by the right role",
+      has_role_for_runs,
+    )
+
+    keeps_results = attempts.all_changes(before.attempts, ((project, _), was, now) => {
+      attempt = was?.read(private_rows.read_as(project)) else return was is none
+      if now is none { not runs.has((project, attempt.run_id)) } else { attempt.report is none }
+    })
+
+    tx.guard_rule("a result stays as it is until its run is deleted", keeps_results)
+
+    keeps_logs = logs.all_changes(before.logs, ((project, id, _), was, now) => {
+      if was is none { return true }
+      stored = before.attempts.get((project, id)) else return false
+      attempt = stored.read(private_rows.read_as(project)) else return false
+      now is none and not runs.has((project, attempt.run_id))
+    })
+
+    tx.guard_rule("a log only grows until its run is deleted", keeps_logs)
   }
+}
+
+fn may_change_run(role: Role?, was: SavedRun?, now: SavedRun?) -> Bool {
+  before = was?.progress else return role is some(:developer | :maintainer)
+  after = now?.progress else return role == :maintainer
+  role == :maintainer or (not before.has_ended() and after.is_canceled == before.is_canceled)
 }
