@@ -11,11 +11,10 @@ import ./work { Work }
 
 pub const lease = 5m
 
-// Starts the first job that this runner can do, from the oldest run that has one. Returns the new
-// attempt's id.
-pub fn start_next(edit state: State, edit tx: Tx, runner: AsRunner) -> Text? {
+// Starts the job that `find_job` finds, and returns the new attempt's id.
+pub fn start_next(edit state: State, edit tx: Tx, runner: AsRunner, first_run: Str) -> Text? {
   inside = runner.access
-  (run_id, which) = try find_job(state, runner)
+  (run_id, which) = try find_job(state, runner, first_run)
   id = tx.new_id()
   var saved = inside.run(state, run_id)
   saved.progress.start(which, id)
@@ -34,8 +33,10 @@ pub fn start_next(edit state: State, edit tx: Tx, runner: AsRunner) -> Text? {
   id
 }
 
-fn find_job(state: State, runner: AsRunner) -> (Text, JobRef)? {
-  for row in state.runs.all_with_key(it => it.under_way, runner.access.project()) {
+// Returns the oldest run, from `first_run` on, that has a job for this runner, and that job.
+pub fn find_job(state: State, runner: AsRunner, first_run: Str = "") -> (Text, JobRef)? {
+  under_way = state.runs.all_with_key(it => it.under_way, runner.access.project())
+  for row in under_way.from(runner.access.key(first_run)) {
     progress = runner.access.open(row.value()).progress
     planned = runner.access.open(state.work.get(row.key()))
     if first_suitable(progress, planned, runner.labels) is some(which) {

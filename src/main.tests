@@ -94,6 +94,22 @@ test "a developer submits a pipeline, and a viewer sees its jobs" {
   })
 }
 
+test "the deepest condition outlasts a restart, and a far deeper one is refused" {
+  with_server(() => {
+    team = new_team("ann")
+    expect team.maintainer.post("{team.path}/runs", nested_pipeline(50_000)).status() == 400
+    run = team.submit(nested_pipeline(10))
+    kill()
+    start([])
+    expect team.statuses(run) == "running: ready"
+  })
+}
+
+fn nested_pipeline(depth: Size) -> Text {
+  condition = `{"all_of":[`.repeat(depth) + "]}".repeat(depth)
+  `{"name":"x","steps":[{"name":"a","command":"","condition":` + condition + "}]}"
+}
+
 test "a bad pipeline is refused, with the field that's at fault" {
   with_server(() => {
     team = new_team("ann")
@@ -205,6 +221,19 @@ test "only the runner that has a job reports on it, and only once" {
     expect first.post("{attempt}/result", failure).status() == 204
     expect first.post("{attempt}/result", success).status() == 409
     expect team.statuses(run) == "running: ready,failed waiting waiting"
+  })
+}
+
+test "the oldest run goes first, and a repeated claim gets the same job" {
+  with_server(() => {
+    team = new_team("ann")
+    (runner, first, second) = (team.add_runner("mini", ["mac"]), team.submit(), team.submit())
+    expect first.ends_with(claim_job(runner).text_at("run"))
+
+    keyed = runner.with_header("idempotency-key", "k")
+    given = claim_job(keyed)
+    expect second.ends_with(given.text_at("run"))
+    expect claim_job(runner).status() == 204 and claim_job(keyed).body == given.body
   })
 }
 

@@ -32,9 +32,21 @@ data Assignment is Json {
 }
 
 fn claim_job(caller: SignedIn<Text>, request: Request) -> Response {
+  // Other writers wait for a change, so a long queue is searched before it. The change searches
+  // again from where this stopped, since another runner may take the job meanwhile.
+  found =
+    database.read(request, state => dispatch.find_job(state, access.for_runner(state, caller)))
+
+  // This is called even if nothing was found, so that a repeated request gets its first answer.
   database.write(request, caller, (state, tx) => {
     runner = access.for_runner(state, caller)
-    id = dispatch.start_next(edit state, edit tx, runner) else {
+    started = if found is some((run_id, _)) {
+      dispatch.start_next(edit state, edit tx, runner, run_id)
+    } else {
+      none
+    }
+
+    id = started else {
       tx.rollback()  // An idle poll then saves nothing, not even its idempotency key.
       return http.empty(204)
     }
