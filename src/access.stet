@@ -2,8 +2,8 @@
 import error
 import server/http { SignedIn }
 import server/private_rows { Private, Reader }
-import ./state { Attempt, Role, SavedRun, State }
 import ./names { Label }
+import ./state { Attempt, Role, SavedRun, State }
 import ./work { Work }
 
 // To maintain a project is to cancel, retry and delete its runs, and to manage its people and

@@ -10,18 +10,18 @@ import server/members
 import server/private_rows
 import server/saved_state
 import server/saved_state_disk
-import ./accounts
-import ./projects
-import ./state { database }
 import ./access
-import ./runs
-import ./runners
-import ./runner_api
+import ./accounts
 import ./history
-import ./upkeep
 import ./logs
+import ./projects
+import ./runner_api
+import ./runners
+import ./runs
+import ./state { database }
+import ./upkeep
 
-// A project's rows can only be read by way of src/access.stet.
+// A project's rows can only be read by way of src/access.stet, or by the store's rules.
 claim never uses private_rows.read_as except [
   access.for_person,
   access.for_runner,

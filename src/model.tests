@@ -1,8 +1,8 @@
 // Compares runs of generated pipelines with a slow model, which is written from the words of
 // SPEC.md and README.md. It stores only what runners and maintainers did, and derives the rest.
 import ./conditions
-import ./names
 import ./gates
+import ./names
 import ./pipeline { Step, When }
 import ./run { JobRef, Outcome, Run }
 

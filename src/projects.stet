@@ -5,9 +5,9 @@ import server/http { Created, Reply, Request, Response, SignedIn }
 import server/private_rows { Private }
 import server/verbs { Verbs }
 import ./access
+import ./names { Title }
 import ./paging { Page, Paging }
 import ./state { database, Project, Role, State }
-import ./names { Title }
 
 pub fn add_routes(edit router: http.Router<Text>) {
   router.write("POST /projects", create)

@@ -14,12 +14,13 @@ pub table Status | has_ended: Bool {
   skipped        | true
 }
 
-// How a job that was started can end.
+// How a job that was started can end. It's lost if its runner falls silent. That counts as a
+// failure, since the job may have had effects, and so isn't safe to hand out again.
 pub table Outcome | status: Status {
   succeeded       | :succeeded
   failed          | :failed
   canceled        | :canceled
-  lost            | :failed  // Its runner fell silent. It may have had effects, so it isn't handed out again.
+  lost            | :failed
 }
 
 // `attempt` is the id of the attempt that gave it this status, if any.
@@ -216,6 +217,7 @@ proof fn reset_is_sound(before: [RunStep], after: [RunStep], at: Int) {
   }
 }
 
+// Whether the step depends on a job that a retry would run again.
 spec fn follows_setback(steps: [RunStep], gate: Gate) -> Bool {
   any earlier in gate.upstream {
     earlier < steps.size and (steps[earlier].has(:failed) or steps[earlier].has(:canceled))
@@ -228,6 +230,7 @@ spec fn has_same_shape(before: [RunStep], after: [RunStep]) -> Bool {
   }
 }
 
+// Only waiting jobs have changed, and none of them has started.
 spec fn only_decides(before: [RunStep], after: [RunStep], is_canceled: Bool) -> Bool {
   has_same_shape(before, after) and every at, step in before {
     every index, was in step.jobs {

@@ -1,12 +1,12 @@
 // What a viewer sees of a run, including why each job ran or didn't.
 import json { Json }
+import ./conditions
+import ./decisions { Decision }
 import ./names { Label }
 import ./pipeline { When }
 import ./run { JobRef, Run, RunStep, Status }
 import ./state { SavedRun }
 import ./work { Work }
-import ./conditions
-import ./decisions { Decision }
 
 pub type RunStatus = running | canceling | succeeded | failed | canceled
 

@@ -4,6 +4,7 @@ import server/http { Created, Reply, Request, Response, SignedIn }
 import server/private_rows { Private }
 import server/verbs { Verbs }
 import ./access
+import ./dispatch
 import ./gates
 import ./paging { Page, Paging }
 import ./pipeline { Pipeline }
@@ -11,7 +12,6 @@ import ./run { Run }
 import ./run_views { RunView }
 import ./state { database, SavedRun }
 import ./work
-import ./dispatch
 
 pub fn add_routes(edit router: http.Router<Text>) {
   router.with(http.Options { max_body: 1 << 20 }, group => {
