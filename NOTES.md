@@ -14,3 +14,20 @@
 5. A job goes to one runner at a time, which has all of its labels, and only that runner can report on it.
 6. A result or a log that was accepted is never lost or rewritten.
 7. Only a project's people see its runs, only its developers and maintainers submit them, and only its maintainers cancel or retry them.
+
+## Other rules
+- A job's failure doesn't stop the other jobs of its step.
+- A cleanup step waits only for the steps that it depends on, so one with no `needs` is ready at once.
+- A step whose combinations are all excluded has no jobs, and counts as skipped.
+- A pipeline is refused if an axis is empty or repeats an option, or if an exclusion is empty or names something that isn't in the matrix.
+- A run shows its steps in dependency order. A runner gets the first job that suits it from its project's oldest run.
+- Later steps and conditions see the outputs of failed and canceled jobs too. After a retry they see only the new attempt's.
+- A job whose lease ends fails, and its attempt's outcome is `lost`. Only a retry runs it again. Leases go on running out while the server is down.
+- After a cancellation, a running job keeps whatever result it reports, and its lease is renewed just once more. A waiting job shows as canceled once the jobs that it depends on have ended.
+- A run is `running` or `canceling` until every job has ended. It has then `succeeded` if no job failed or was canceled, even if a maintainer tried to cancel it. Otherwise it's `canceled` if one did, or else `failed`. A cleanup job's failure counts.
+- A runner belongs to one project, and works until it's removed, even if the maintainer who registered it leaves. It may hold several jobs. If it's removed, those fail as their leases end.
+- A maintainer can give anyone a role without asking them. A project always has a maintainer. Projects and accounts can't be deleted.
+- A pipeline has at most 1 MiB, 100 steps, 1,000 jobs, 10,000 combinations before exclusions, and 250 tests and groups in its conditions, nested 10 deep. A step has at most 16 axes, 16 labels and 1,000 exclusions.
+- A step's, axis's or output's name is up to 100 letters, digits, hyphens and underscores. Other names, options and labels take up to 200 bytes, and a value in a condition 1,000.
+- An attempt has at most 100 outputs, whose values total 16 KiB, and 64 MiB of log, in pieces of up to 128 KiB.
+- A project has at most 200 runs under way, 100,000 in all, and 1,000 runners, with 100 labels each. A person creates at most 1,000 projects.
