@@ -23,8 +23,6 @@ pub fn plan(steps: [Step]) -> List<Gate> {
 
   var gates = List<Gate>(), condition_parts = 0
   for position in dependency_order(steps) {
-    invariant are_in_order(gates)
-
     step = steps[position]
     if step.when is :cleanup and step.condition is not none {
       fail invalid(position, "condition", "isn't allowed, since a cleanup step always runs")

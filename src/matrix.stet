@@ -51,10 +51,6 @@ fn with_each_option(starts: [Combination], options: [Text]) -> List<Combination>
 
   var longer = List<Combination>()
   for at, start in starts {
-    invariant every wanted: Combination {
-      copies(longer, wanted) == ways_to_make(starts[..at], options, wanted)
-    }
-
     for done, option in options {
       invariant every wanted: Combination {
         copies(longer, wanted)

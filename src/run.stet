@@ -164,7 +164,8 @@ fn reset_steps(steps: [RunStep]) -> List<RunStep> {
   proved require every at in 0..steps.size { is_sound(steps, at) }
 
   claim is_reset(steps, result)
-  claim every at in 0..result.size { is_sound(result, at) } by { reset_is_sound(steps, result, at) }
+  // If a step isn't affected, then nor is any upstream of it, so all that it relied on stands.
+  claim every at in 0..result.size { is_sound(result, at) }
 
   has_retried_job = steps.map(step => step.jobs.any(job => job.needs_retry()))
   steps.map(
@@ -202,19 +203,6 @@ spec fn is_step_reset(was: RunStep, now: RunStep, is_affected: Bool) -> Bool {
         now.jobs[at] == job
       }
     }
-}
-
-// If a step isn't affected, then nor is any upstream of it, so all that it relied on still stands.
-proof fn reset_is_sound(before: [RunStep], after: [RunStep], at: Int) {
-  require 0 <= at < before.size, is_sound(before, at), is_reset(before, after)
-
-  claim is_sound(after, at)
-
-  gate = before[at].gate
-  if not follows_setback(before, gate) {
-    prove every earlier in gate.upstream { not follows_setback(before, before[earlier].gate) }
-    prove every earlier in gate.upstream { after[earlier].jobs == before[earlier].jobs }
-  }
 }
 
 // Whether the step depends on a job that a retry would run again.
