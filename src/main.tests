@@ -532,5 +532,6 @@ test "each route keeps projects apart, and refuses the roles that may not use it
 }
 
 test "no sequence of requests breaks a rule" (seed: request_search.Seed) {
+  set_time_limit(10m)
   request_search.run(with_server, seed, set_up_customer)
 }
