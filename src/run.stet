@@ -164,6 +164,7 @@ fn reset_steps(steps: [RunStep]) -> List<RunStep> {
   proved require every at in 0..steps.size { is_sound(steps, at) }
 
   claim is_reset(steps, result)
+
   // If a step isn't affected, then nor is any upstream of it, so all that it relied on stands.
   claim every at in 0..result.size { is_sound(result, at) }
 
