@@ -65,15 +65,15 @@ fn with_each_option(starts: [Combination], options: [Text]) -> List<Combination>
   longer
 }
 
-spec fn copies(combinations: [Combination], wanted: [Text]) -> Int {
+pub spec fn copies(combinations: [Combination], wanted: [Text]) -> Int {
   combinations.count(combination => combination == wanted)
 }
 
-spec fn is_combination(axes: [Axis], wanted: [Text]) -> Bool {
+pub spec fn is_combination(axes: [Axis], wanted: [Text]) -> Bool {
   wanted.size == axes.size and every at, axis in axes { axis.options.has(wanted[at]) }
 }
 
-spec fn is_excluded(exclusions: [Exclusion], wanted: [Text]) -> Bool {
+pub spec fn is_excluded(exclusions: [Exclusion], wanted: [Text]) -> Bool {
   any exclusion in exclusions {
     every choice in exclusion.choices {
       choice.axis < wanted.size and wanted[choice.axis] == choice.option

@@ -38,3 +38,7 @@ pub type When = success | failure | finished | cleanup
 pub fn invalid(position: Int, field: Str, reason: error.Sentence) -> error.Error {
   error.with_field(error.bad_request(reason, code: "bad_pipeline"), "steps[{position}].{field}")
 }
+
+pub spec fn have_own_names(steps: [Step]) -> Bool {
+  every at, step in steps { every earlier in 0..at { steps[earlier].name != step.name } }
+}

@@ -26,6 +26,13 @@ pub fn StepWork.matrix_of(self, job: Size) -> Map<Text, Text> {
 
 // Fails with 400.
 pub fn plan(steps: [Step]) -> Work {
+  // gates.plan refuses steps that share a name.
+  claim if succeeds and pipeline.have_own_names(steps) {
+    every step in steps {
+      result.steps.get(step.name) is some(found) and is_work_of(step, found)
+    }
+  }
+
   var planned = Map<Text, StepWork>(), combination_count = 0, job_count = 0
   for position, step in steps {
     // Count first, since a short request can describe more combinations than fit in memory.
@@ -55,6 +62,8 @@ fn count_within(step: Step, room: Int) -> Int? {
 }
 
 fn plan_step(step: Step, position: Int) -> StepWork {
+  claim if succeeds { is_work_of(step, result) }
+
   axes =
     step.matrix.map((name, options) => Axis { name, options: options.map<Text>(option => option) })
   if not axes.all(axis => matrix.is_distinct(axis.options)) {
@@ -66,7 +75,20 @@ fn plan_step(step: Step, position: Int) -> StepWork {
       else fail invalid(position, "exclude", "must name options of the step's matrix")
   })
 
-  jobs = matrix.expand(axes, exclusions).map(options => {
+  prove every wanted: Combination {
+    matrix.is_combination(axes, wanted) == is_in_matrix(step, wanted)
+  }
+
+  prove every wanted: Combination {
+    if matrix.is_excluded(exclusions, wanted) { is_ruled_out(step, wanted) }
+  }
+
+  prove every wanted: Combination {
+    if is_ruled_out(step, wanted) { matrix.is_excluded(exclusions, wanted) }
+  }
+
+  combinations = matrix.expand(axes, exclusions)
+  jobs = combinations.map(options => {
     labels = step.labels.map(pattern => {
       fill_in(pattern, axes, options) else fail invalid(
         position,
@@ -78,12 +100,28 @@ fn plan_step(step: Step, position: Int) -> StepWork {
     JobWork { options, labels }
   })
 
+  prove jobs.map(job => job.options) == combinations
+  prove every wanted: Combination {
+    jobs.count(job => job.options == wanted) == matrix.copies(combinations, wanted)
+  }
+
   StepWork { command: step.command, axes: axes.map(axis => axis.name), jobs }
 }
 
 // Returns none for a misspelled exclusion, which would rule out nothing, and for an empty one,
 // which would rule out everything.
 fn read_exclusion(written: Map<names.Name, pipeline.ShortText>, axes: [Axis]) -> Exclusion? {
+  claim if result is some(exclusion) {
+    (every choice in exclusion.choices {
+      choice.axis < axes.size and written.get(axes[choice.axis].name) == choice.option
+    })
+      and every name, option in written {
+        any choice in exclusion.choices {
+          axes[choice.axis].name == name and choice.option == option
+        }
+      }
+  }
+
   var choices = List<Choice>()
   for name, option in written {
     axis = try axes.find_where(each => each.name == name and each.options.has(option))
@@ -106,4 +144,34 @@ fn fill_in(pattern: Str, axes: [Axis], options: [Text]) -> Label? {
   }
 
   Label.of(label)
+}
+
+// There's one job for each combination that the step doesn't exclude, and no other job. Each has
+// a label for each of the step's, though this doesn't say how a placeholder is filled in.
+pub spec fn is_work_of(step: Step, planned: StepWork) -> Bool {
+  written = step.matrix.entry_list()
+  planned.command == step.command
+    and planned.axes.size == written.size
+    and (every at, axis in written { planned.axes[at] == axis.key })
+    and (every job in planned.jobs { job.labels.size == step.labels.size })
+    and every wanted: Combination {
+      planned.jobs.count(job => job.options == wanted)
+        == Int(is_in_matrix(step, wanted) and not is_ruled_out(step, wanted))
+    }
+}
+
+spec fn is_in_matrix(step: Step, wanted: [Text]) -> Bool {
+  written = step.matrix.entry_list()
+  wanted.size == written.size and every at, axis in written {
+    any option in axis.value { option == wanted[at] }
+  }
+}
+
+// Some exclusion agrees with the combination on each axis that it names.
+spec fn is_ruled_out(step: Step, wanted: [Text]) -> Bool {
+  any exclusion in step.exclude {
+    every name, option in exclusion {
+      any at, axis in step.matrix.entry_list() { axis.key == name and wanted.get(at) == option }
+    }
+  }
 }

@@ -55,3 +55,49 @@ test "a pipeline's jobs and combinations are limited" {
   expect refusal([grid(2, 101)]).contains("past 10000 combinations")
   expect refusal([grid(16, 100)]).contains("past 10000 combinations")
 }
+
+// On each of three axes, an exclusion names one of its options, or else leaves the axis out.
+type Digit = Int where 0 <= it <= 2
+type Pattern = [Digit?; 3]
+
+// The axes have the same options, so that one can't be mistaken for another unnoticed.
+test "any valid matrix is accepted, and each job's labels have its own options" (
+  last_options: [Digit; 3],
+  patterns: List<Pattern>,
+) {
+  var axes = json.object()
+  for at, last in last_options {
+    axes = axes.put("a{at}", List.filled_by(last + 1, i => "{i}"))
+  }
+
+  var written = step("\"matrix\":{axes.finish()}," + `"labels":["{a2}<{a0}{a1}>{a0}"]`)
+
+  valid = patterns.first_items(5).filter(pattern => {
+    pattern.any(digit => digit is not none)
+      and every at, digit in pattern { (digit else 0) <= last_options[at] }
+  })
+
+  for pattern in valid {
+    var exclusion = Map<names.Name, pipeline.ShortText>()
+    for at, digit in reverse pattern {
+      if digit is some(option) { exclusion["a{at}"] = "{option}" }
+    }
+
+    written.exclude.push(exclusion)
+  }
+
+  var expected = List<Text>()
+  for a in 0..=last_options[0] {
+    for b in 0..=last_options[1] {
+      for c in 0..=last_options[2] {
+        if not valid.any(
+          it => (it[0] else a) == a and (it[1] else b) == b and (it[2] else c) == c
+        ) {
+          expected.push("{c}<{a}{b}>{a}")
+        }
+      }
+    }
+  }
+
+  expect plan([written]).of_step("build").jobs.map<Text>(job => job.labels[0]) == expected
+}
