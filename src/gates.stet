@@ -19,10 +19,15 @@ pub data Gate {
 
 // Returns a gate for each step, after those of the steps that it needs. Fails with 400.
 pub fn plan(steps: [Step]) -> List<Gate> {
-  claim if succeeds { are_in_order(result) }
+  claim if succeeds { are_in_order(result) and are_linked_by_needs(result) }
+  claim if succeeds { are_gates_of(steps, result) }
 
   var gates = List<Gate>(), condition_parts = 0
-  for position in dependency_order(steps) {
+  order = dependency_order(steps)
+  for done, position in order {
+    invariant gates.size == done and are_in_order(gates) and are_linked_by_needs(gates)
+    invariant every at in 0..done { is_gate_of(steps[order[at]], gates[at], gates) }
+
     step = steps[position]
     if step.when is :cleanup and step.condition is not none {
       fail invalid(position, "condition", "isn't allowed, since a cleanup step always runs")
@@ -56,7 +61,48 @@ pub spec fn are_in_order(gates: [Gate]) -> Bool {
   }
 }
 
+// What's upstream of a gate is its needs and what's upstream of those, and nothing else.
+pub spec fn are_linked_by_needs(gates: [Gate]) -> Bool {
+  every at, gate in gates {
+    (every need in gate.needs { need < at and gate.upstream.has(need) })
+      and every earlier in gate.upstream {
+        any need in gate.needs { need == earlier or gates[need].upstream.has(earlier) }
+      }
+  }
+}
+
+// The steps and the gates pair off, since the steps' names differ and there are as many of each.
+pub spec fn are_gates_of(steps: [Step], gates: [Gate]) -> Bool {
+  pipeline.have_own_names(steps)
+    and gates.size == steps.size
+    and (every step in steps {
+      any gate in gates { is_gate_of(step, gate, gates) }
+    })
+    and every gate in gates {
+      any step in steps { is_gate_of(step, gate, gates) }
+    }
+}
+
+pub spec fn is_gate_of(step: Step, gate: Gate, gates: [Gate]) -> Bool {
+  gate.name == step.name
+    and gate.when == step.when
+    and identical(gate.condition, step.condition)
+    and gate.needs.size == step.needs.size
+    and every at, need in gate.needs { need < gates.size and gates[need].name == step.needs[at] }
+}
+
 fn dependency_order(steps: [Step]) -> List<u32> {
+  claim if succeeds { pipeline.have_own_names(steps) and result.size == steps.size }
+  claim if succeeds {
+    every position in result { position < steps.size }
+  }
+
+  claim if succeeds {
+    every at in 0..steps.size {
+      any position in result { position == at }
+    }
+  }
+
   var positions = Map<Text, Int>(), needs = List<List<Int>>()
   for position, step in steps {
     if positions.has(step.name) { fail invalid(position, "name", "is another step's name") }
