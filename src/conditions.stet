@@ -1,6 +1,7 @@
 // Conditions on the results and outputs of earlier steps.
 import json { Json }
 import ./names { Name }
+import ./run { Job, RunStep }
 
 pub type Condition =
   | result(ResultTest)
@@ -22,29 +23,71 @@ pub data OutputTest { step: Name, name: Name, equals: Expected, jobs: WhichJobs 
 // `findings` tell a viewer which facts settled it.
 pub data Verdict { holds: Bool, findings: List<Text> }
 
-// `values_of` is given a step and an output's name, and returns what each of its jobs reported.
-pub fn Condition.evaluate(
-  self,
-  result_of: fn(Str) -> Ending,
-  values_of: fn(Str, Str) -> List<Text?>,
-) -> Verdict {
+// `earlier` has the steps that it tests, and `output_of` is given an attempt's id and an output's
+// name.
+pub fn Condition.evaluate(self, earlier: [RunStep], output_of: fn(Str, Str) -> Text?) -> Verdict {
+  claim result.holds == is_true(self, earlier, output_of)
+
   match self {
-    :result(wanted) => wanted.judge(result_of(wanted.step))
-    :output(wanted) => wanted.judge(values_of(wanted.step, wanted.name))
-    :all_of(parts) => combine(parts, false, part => part.evaluate(result_of, values_of))
-    :any_of(parts) => combine(parts, true, part => part.evaluate(result_of, values_of))
+    :result(wanted) => wanted.judge(step_named(earlier, wanted.step).ending() else not_upstream())
+    :output(wanted) => wanted.judge(
+      step_named(earlier, wanted.step).jobs.map(job => output_of(try job.attempt, wanted.name))
+    )
+    :all_of(parts) => combine(parts, false, earlier, output_of)
+    :any_of(parts) => combine(parts, true, earlier, output_of)
     :none_of(parts) => {
-      found = combine(parts, true, part => part.evaluate(result_of, values_of))
+      found = combine(parts, true, earlier, output_of)
       Verdict { holds: not found.holds, findings: found.findings }
     }
   }
 }
 
+// What a condition means.
+pub spec fn is_true(
+  condition: Condition,
+  earlier: [RunStep],
+  output_of: fn(Str, Str) -> Text?,
+) -> Bool {
+  match condition {
+    :result(wanted) => {
+      step = earlier.first_where(each => each.gate.name == wanted.step) else return false
+      step.ending() == wanted.equals
+    }
+    :output(wanted) => {
+      step = earlier.first_where(each => each.gate.name == wanted.step) else return false
+      (any job in step.jobs { has_reported(job, wanted, output_of) })
+        and (wanted.jobs is :any or every job in step.jobs { has_reported(job, wanted, output_of) })
+    }
+    :all_of(parts) => every part in parts { is_true(part, earlier, output_of) }
+    :any_of(parts) => any part in parts { is_true(part, earlier, output_of) }
+    :none_of(parts) => every part in parts { not is_true(part, earlier, output_of) }
+  }
+}
+
+// Only a job's current attempt counts, and a job that hasn't run has reported nothing.
+spec fn has_reported(job: Job, wanted: OutputTest, output_of: fn(Str, Str) -> Text?) -> Bool {
+  job.attempt is some(id) and output_of(id, wanted.name) == wanted.equals
+}
+
+fn step_named(steps: [RunStep], name: Str) -> read RunStep {
+  steps.first_where(step => step.gate.name == name) else not_upstream()
+}
+
+fn not_upstream() -> never { panic("a condition tests only upstream steps") }
+
 // The first part whose answer is `decisive` settles it alone. Otherwise every part counts.
-fn combine(parts: [Condition], decisive: Bool, judge: fn(Condition) -> Verdict) -> Verdict {
+fn combine(
+  parts: [Condition],
+  decisive: Bool,
+  earlier: [RunStep],
+  output_of: fn(Str, Str) -> Text?,
+) -> Verdict {
+  claim (result.holds == decisive)
+    == any part in parts { is_true(part, earlier, output_of) == decisive }
+
   var findings = List<Text>()
   for part in parts {
-    verdict = judge(part)
+    verdict = part.evaluate(earlier, output_of)
     if verdict.holds == decisive { return verdict }
     findings.extend(verdict.findings)
   }

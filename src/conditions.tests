@@ -1,14 +1,25 @@
+import ./gates { Gate }
+import ./run { Status }
+
+// Each job's attempt is named after its step and its position.
+fn ended(name: Name, statuses: [Status]) -> RunStep {
+  RunStep {
+    gate: Gate { name, needs: [], upstream: [], when: :success, condition: none },
+    jobs: List.filled_by(statuses.size, at => Job { status: statuses[at], attempt: "{name}.{at}" }),
+  }
+}
+
 // Here lint has failed, and of build's two jobs both report `version`, and one reports `changed`.
 fn verdict(text: Str) -> Verdict {
-  json.decode<Condition>(text).evaluate(
-    step => if step == "lint" { :failed } else { :succeeded },
-    (step, name) => match (step, name) {
-      ("build", "version") => ["1.0", "1.0"]
-      ("build", "changed") => ["yes", none]
-      ("build", _) => [none, none]
-      else => []
-    },
-  )
+  json.decode<Condition>(text)
+    .evaluate(
+      [ended("lint", [:failed]), ended("build", [:succeeded, :succeeded]), ended("empty", [])],
+      (attempt, name) => match (attempt, name) {
+        ("build.0" | "build.1", "version") => "1.0"
+        ("build.0", "changed") => "yes"
+        else => none
+      },
+    )
 }
 
 const lint_failed = `{"result":{"step":"lint","equals":"failed"}}`

@@ -40,5 +40,7 @@ pub fn invalid(position: Int, field: Str, reason: error.Sentence) -> error.Error
 }
 
 pub spec fn have_own_names(steps: [Step]) -> Bool {
-  every at, step in steps { every earlier in 0..at { steps[earlier].name != step.name } }
+  every at, step in steps {
+    every earlier in 0..at { steps[earlier].name != step.name }
+  }
 }

@@ -39,6 +39,15 @@ pub fn RunStep.has(self, status: Status) -> Bool { @jobs.any(job => job.status =
 
 // A step with no jobs counts as skipped.
 pub fn RunStep.ending(self) -> Ending? {
+  claim (result is none) == any job in @jobs { job.status is :waiting | :ready | :running }
+  claim if result is some(ending) {
+    (ending is :failed) == (any job in @jobs { job.status is :failed })
+      and (ending is :skipped) == (every job in @jobs { job.status is :skipped })
+      and (ending is not :succeeded or every job in @jobs { job.status is :succeeded | :skipped })
+  }
+
+  claim if @jobs.size > 0 and every job in @jobs { job.status is :succeeded } { result == :succeeded }
+
   if not @has_ended() { return none }
   if @has(:failed) { return :failed }
   if @has(:canceled) { return :canceled }
@@ -289,18 +298,9 @@ fn decide(
   reason = decisions.reason_for(gate, steps.map(step => step.ending()))
   if not decisions.runs(reason) { return Decision { reason } }
   condition = gate.condition else return Decision { reason }
-  verdict = condition.evaluate(
-    name => step_named(steps, name).ending() else panic("a condition tests only upstream steps"),
-    (name, output) => step_named(steps, name).jobs.map(job => output_of(try job.attempt, output)),
-  )
-
+  verdict = condition.evaluate(steps, output_of)
   Decision {
     reason: if verdict.holds { reason } else { :condition_false },
     findings: verdict.findings,
   }
-}
-
-fn step_named(steps: [RunStep], name: Str) -> read RunStep {
-  steps.first_where(step => step.gate.name == name)
-    else panic("a condition tests only upstream steps")
 }
