@@ -46,7 +46,9 @@ pub fn RunStep.ending(self) -> Ending? {
       and (ending is not :succeeded or every job in @jobs { job.status is :succeeded | :skipped })
   }
 
-  claim if @jobs.size > 0 and every job in @jobs { job.status is :succeeded } { result == :succeeded }
+  claim if @jobs.size > 0 and every job in @jobs { job.status is :succeeded } {
+    result == :succeeded
+  }
 
   if not @has_ended() { return none }
   if @has(:failed) { return :failed }
@@ -90,6 +92,12 @@ spec fn only_cleanup_is_ready(steps: [RunStep]) -> Bool {
 }
 
 fn is_due(steps: [RunStep], gate: Gate) -> Bool {
+  // The other claims use this too, so it has one of its own.
+  claim result == every earlier in gate.upstream {
+    earlier < steps.size
+      and every job in steps[earlier].jobs { job.status is not :waiting | :ready | :running }
+  }
+
   gate.upstream.all(earlier => earlier < steps.size and steps[earlier].has_ended())
 }
 
@@ -249,6 +257,14 @@ fn advance(edit steps: List<RunStep>, is_canceled: Bool, output_of: fn(Str, Str)
   claim every at in 0..steps.size { is_sound(steps, at) }
   claim every step in steps { step.decision is not none or not is_due(steps, step.gate) }
   claim only_decides(old steps, steps, is_canceled)
+  claim every at, step in old steps {
+    every index, was in step.jobs {
+      if was.status is :waiting {
+        steps[at].jobs[index].status == scheduled(steps[..at], step.gate, is_canceled, output_of)
+      }
+    }
+  }
+
   claim if is_canceled { only_cleanup_is_ready(steps) }
 
   for at in 0..steps.size {
@@ -259,10 +275,23 @@ fn advance(edit steps: List<RunStep>, is_canceled: Bool, output_of: fn(Str, Str)
       steps[done].decision is not none or not is_due(steps, steps[done].gate)
     }
 
+    invariant every later in at..steps.size { identical(steps[later], (old steps)[later]) }
+    invariant every done in 0..at {
+      every index, was in (old steps)[done].jobs {
+        if was.status is :waiting {
+          steps[done].jobs[index].status
+            == scheduled(steps[..done], steps[done].gate, is_canceled, output_of)
+        }
+      }
+    }
+
+    spec before = steps
     if steps[at].decision is none and is_due(steps, steps[at].gate) {
-      decision = decide(steps, steps[at].gate, is_canceled, output_of)
+      decision = decide(steps[..at], steps[at].gate, is_canceled, output_of)
       steps[at].follow(decision)
     }
+
+    prove every done in 0..=at { identical(steps[..done], before[..done]) }
   }
 }
 
@@ -271,13 +300,43 @@ fn RunStep.move_jobs(edit self, from: Status, to: Status) {
 }
 
 fn RunStep.follow(edit self, take decision: Decision) {
-  status: Status = match decision.reason {
+  @move_jobs(:waiting, status_for(decision.reason))
+  @decision = decision
+}
+
+fn status_for(reason: decisions.Reason) -> Status {
+  match reason {
     :run_canceled => :canceled
-    else => if decisions.runs(decision.reason) { :ready } else { :skipped }
+    else => if decisions.runs(reason) { :ready } else { :skipped }
+  }
+}
+
+// What a job that was waiting has to be now, in README.md's terms. `earlier` has the steps that
+// come before its own.
+pub spec fn scheduled(
+  earlier: [RunStep],
+  gate: Gate,
+  is_canceled: Bool,
+  output_of: fn(Str, Str) -> Text?,
+) -> Status {
+  if not is_due(earlier, gate) { return :waiting }
+  if gate.when is :cleanup { return :ready }
+  if is_canceled { return :canceled }
+  if gate.condition is some(condition) and not conditions.is_true(condition, earlier, output_of) {
+    return :skipped
   }
 
-  @move_jobs(:waiting, status)
-  @decision = decision
+  if meets_when(earlier, gate) { :ready } else { :skipped }
+}
+
+spec fn meets_when(earlier: [RunStep], gate: Gate) -> Bool {
+  follows_failure = any step in gate.upstream { step < earlier.size and earlier[step].has(:failed) }
+  match gate.when {
+    :success => not follows_failure
+      and every need in gate.needs { need < earlier.size and earlier[need].ending() == :succeeded }
+    :failure => follows_failure
+    :finished | :cleanup => true
+  }
 }
 
 fn decide(
@@ -288,6 +347,7 @@ fn decide(
 ) -> Decision {
   proved require is_due(steps, gate)
 
+  claim status_for(result.reason) == scheduled(steps, gate, is_canceled, output_of)
   claim if gate.when is :cleanup { decisions.runs(result.reason) }
   claim if is_canceled and decisions.runs(result.reason) { gate.when is :cleanup }
   claim if gate.when is :success and decisions.runs(result.reason) {
