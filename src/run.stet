@@ -64,6 +64,9 @@ pub type Run { pub readonly steps: List<RunStep>, pub readonly is_canceled: Bool
   claim every step in @steps { step.decision is not none or not is_due(@steps, step.gate) }
   // allow(slow-guard): as above.
   claim if @is_canceled { only_cleanup_is_ready(@steps) }
+  // Nothing adds or removes a job, and only a retry touches one that has ended.
+  claim every method { has_same_shape(old @steps, @steps) }
+  claim every method except [retry] { keeps_results(old @steps, @steps) }
 
 pub Run is store.Row
 
@@ -83,6 +86,14 @@ spec fn is_sound(steps: [RunStep], at: Int) -> Bool {
     and (step.gate.when is not :success
       or (every earlier in step.gate.upstream { not steps[earlier].has(:failed) })
       or every job in step.jobs { job.status is :waiting or is_passed_over(job) })
+}
+
+spec fn keeps_results(before: [RunStep], after: [RunStep]) -> Bool {
+  has_same_shape(before, after) and every at, step in before {
+    every index, was in step.jobs {
+      was.status is :waiting | :ready | :running or after[at].jobs[index] == was
+    }
+  }
 }
 
 spec fn is_passed_over(job: Job) -> Bool { job.status is :skipped | :canceled }
@@ -105,10 +116,25 @@ fn is_due(steps: [RunStep], gate: Gate) -> Bool {
 pub fn Run.new(planned: [Gate], job_count: fn(Str) -> Size) -> Run {
   proved require gates.are_in_order(planned)
 
+  claim not result.is_canceled and result.steps.size == planned.size
+  claim every at, step in result.steps {
+    identical(step.gate, planned[at]) and step.jobs.size == job_count(step.gate.name)
+  }
+
+  claim every at, step in result.steps {
+    every job in step.jobs {
+      job.attempt is none
+        and job.status == scheduled(result.steps[..at], step.gate, false, no_output)
+    }
+  }
+
   var steps = planned.map(gate => RunStep { gate, jobs: List.filled(job_count(gate.name), Job {}) })
-  advance(edit steps, is_canceled: false, (_, _) => none)
+  advance(edit steps, is_canceled: false, no_output)
   Run { steps }
 }
+
+// For a run in which no job has ended, or no condition will be evaluated.
+fn no_output(_attempt: Str, _name: Str) -> Text? { none }
 
 pub fn Run.job(self, which: JobRef) -> read Job { @steps[which.step].jobs[which.job] }
 
@@ -116,6 +142,18 @@ pub fn Run.has_ended(self) -> Bool { @steps.all(step => step.has_ended()) }
 
 pub fn Run.start(edit self, which: JobRef, attempt: Str) {
   require @job(which).status is :ready
+
+  claim @is_canceled == old @is_canceled
+  claim every at, step in old @steps {
+    every index, was in step.jobs {
+      now = @steps[at].jobs[index]
+      if at == which.step and index == which.job {
+        now.status is :running and now.attempt == attempt
+      } else {
+        now == was
+      }
+    }
+  }
 
   @steps[which.step].jobs[which.job] = Job { status: :running, attempt }
 }
@@ -125,6 +163,21 @@ pub fn Run.finish(edit self, which: JobRef, outcome: Outcome, output_of: fn(Str,
   require @job(which).status is :running
   require outcome is not :canceled or @should_stop(which)
 
+  claim @is_canceled == old @is_canceled
+  claim every at, step in old @steps {
+    every index, was in step.jobs {
+      now = @steps[at].jobs[index]
+      now.attempt == was.attempt
+        and if at == which.step and index == which.job {
+          now.status == outcome.status
+        } else if was.status is :waiting {
+          now.status == scheduled(@steps[..at], step.gate, @is_canceled, output_of)
+        } else {
+          now == was
+        }
+    }
+  }
+
   @steps[which.step].jobs[which.job].status = outcome.status
   advance(edit @steps, @is_canceled, output_of)
 }
@@ -133,16 +186,36 @@ pub fn Run.finish(edit self, which: JobRef, outcome: Outcome, output_of: fn(Str,
 // come due. So a cleanup step never overtakes the work that it cleans up after.
 pub fn Run.cancel(edit self) {
   claim @is_canceled
+  claim every at, step in old @steps {
+    every index, was in step.jobs {
+      now = @steps[at].jobs[index]
+      now.attempt == was.attempt
+        and if was.status is :ready and step.gate.when is not :cleanup {
+          now.status is :canceled
+        } else if was.status is :waiting {
+          now.status == scheduled(@steps[..at], step.gate, true, no_output)
+        } else {
+          now == was
+        }
+    }
+  }
 
   @is_canceled = true
   for at in 0..@steps.size {
     invariant every each in 0..@steps.size { is_sound(@steps, each) }
     invariant only_cleanup_is_ready(@steps[..at])
+    invariant has_same_shape(old @steps, @steps)
+    invariant every each, step in old @steps {
+      every index, was in step.jobs {
+        is_stopped = each < at and was.status is :ready and step.gate.when is not :cleanup
+        @steps[each].jobs[index] == if is_stopped { Job { ..was, status: :canceled } } else { was }
+      }
+    }
 
     if @steps[at].gate.when is not :cleanup { @steps[at].move_jobs(:ready, :canceled) }
   }
 
-  advance(edit @steps, is_canceled: true, (_, _) => none)
+  advance(edit @steps, is_canceled: true, no_output)
 }
 
 // Whether this job's runner should stop it.
@@ -154,12 +227,12 @@ pub fn Run.should_stop(self, which: JobRef) -> Bool {
 pub fn Run.retry(edit self, output_of: fn(Str, Str) -> Text?) {
   require @has_ended()
 
-  claim not @is_canceled and has_same_shape(old @steps, @steps)
+  claim not @is_canceled
   claim every at, step in old @steps {
     every index, was in step.jobs {
       now = @steps[at].jobs[index]
       if was.status is :failed | :canceled or follows_setback(old @steps, step.gate) {
-        now.attempt is none and now.status is :waiting | :ready | :skipped
+        now.attempt is none and now.status == scheduled(@steps[..at], step.gate, false, output_of)
       } else {
         now == was
       }
@@ -210,7 +283,7 @@ spec fn is_reset(before: [RunStep], after: [RunStep]) -> Bool {
 }
 
 spec fn is_step_reset(was: RunStep, now: RunStep, is_affected: Bool) -> Bool {
-  now.gate == was.gate
+  identical(now.gate, was.gate)
     and now.jobs.size == was.jobs.size
     and (now.decision is none)
       == (was.decision is none or is_affected or was.has(:failed) or was.has(:canceled))
@@ -232,7 +305,7 @@ spec fn follows_setback(steps: [RunStep], gate: Gate) -> Bool {
 
 spec fn has_same_shape(before: [RunStep], after: [RunStep]) -> Bool {
   after.size == before.size and every at, step in before {
-    after[at].gate == step.gate and after[at].jobs.size == step.jobs.size
+    identical(after[at].gate, step.gate) and after[at].jobs.size == step.jobs.size
   }
 }
 
