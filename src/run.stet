@@ -140,6 +140,17 @@ pub fn Run.job(self, which: JobRef) -> read Job { @steps[which.step].jobs[which.
 
 pub fn Run.has_ended(self) -> Bool { @steps.all(step => step.has_ended()) }
 
+// A run is never stuck: until it ends, some job is running or is there for a runner to take.
+pub proof fn never_stuck(progress: Run) {
+  claim progress.has_ended()
+    or any step in progress.steps { step.has(:ready) or step.has(:running) }
+
+  if progress.steps.find_where(step => not step.has_ended()) is some(first) {
+    prove is_sound(progress.steps, first)
+    prove is_due(progress.steps, progress.steps[first].gate)
+  }
+}
+
 pub fn Run.start(edit self, which: JobRef, attempt: Str) {
   require @job(which).status is :ready
 
