@@ -5,13 +5,11 @@ import server/private_rows { Private }
 import server/verbs { Verbs }
 import ./access
 import ./dispatch
-import ./gates
 import ./paging { Page, Paging }
 import ./pipeline { Pipeline }
-import ./run { Run }
 import ./run_views { RunView }
 import ./state { database, SavedRun }
-import ./work
+import ./submission { Submission }
 
 pub fn add_routes(edit router: http.Router<Text>) {
   router.with(http.Options { max_body: 1 << 20 }, group => {
@@ -28,10 +26,7 @@ pub fn add_routes(edit router: http.Router<Text>) {
 fn submit(caller: SignedIn<Text>, request: Request, project: Str, sent: Pipeline) -> Response {
   // This is checked first too, so that an outsider can't have the server expand a matrix.
   _ = access.for_person(database.state(), caller, project, :submit)
-  (planned, progress) = request.compute(() => {
-    jobs = Frozen.of(work.plan(sent.steps))
-    (copy jobs, Run(gates.plan(sent.steps), name => jobs.of_step(name).jobs.size))
-  })
+  Submission { planned, progress } = request.compute(() => submission.prepare(sent.steps))
 
   database.write(request, caller, (state, tx) => {
     _ = access.for_person(state, caller, project, :submit)

@@ -1,0 +1,36 @@
+// Turns a submitted pipeline into a new run.
+import ./gates
+import ./pipeline { Step }
+import ./run { Run }
+import ./work { Work }
+
+pub data Submission { planned: Frozen<Work>, progress: Run }
+
+// Fails with 400.
+pub fn prepare(steps: [Step]) -> Submission {
+  // The run has the submitted steps and no others, each with the needs, `when` and condition that
+  // were written for it.
+  claim if succeeds {
+    found = result.progress.steps.map(step => step.gate)
+    gates.are_gates_of(steps, found) and gates.are_linked_by_needs(found)
+  }
+
+  // Each has one job for each combination of its matrix that isn't excluded, and no other.
+  claim if succeeds {
+    every written in steps {
+      every step in result.progress.steps {
+        if step.gate.name == written.name {
+          result.planned.steps.get(written.name) is some(step_work)
+            and work.is_work_of(written, step_work)
+            and step.jobs.size == step_work.jobs.size
+        }
+      }
+    }
+  }
+
+  planned = Frozen.of(work.plan(steps))
+  ordered = gates.plan(steps)
+  progress = Run(ordered, name => planned.of_step(name).jobs.size)
+  prove identical(progress.steps.map(step => step.gate), ordered)
+  Submission { planned, progress }
+}
