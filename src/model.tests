@@ -1,40 +1,61 @@
 // Compares runs of generated pipelines with a slow model, which is written from the words of
 // SPEC.md and README.md. It stores only what runners and maintainers did, and derives the rest.
-import ./conditions
-import ./gates
-import ./names
+import json
+import ./conditions { Ending }
 import ./pipeline { Step, When }
 import ./run { JobRef, Outcome, Run }
+import ./submission
 
-type Few = Int where 0 <= it <= 2
+pub type Few = Int where 0 <= it <= 2
 
-// A step. It needs each earlier one whose bit is set, and may test that the first of them
-// succeeded.
-data Sketch { need_bits: u8, when: When, jobs: Few, tests_first_need: Bool }
+// A step. It needs each earlier one whose bit is set.
+pub data Sketch { need_bits: u8, when: When, jobs: Few, check: Check? }
 
-type Event = start(u8) | succeed(u8) | break_down(u8) | finish_all | cancel | retry
+// A condition. Only a group's first two parts count, and only down to `deepest_group`.
+pub type Check = of_result(ResultCheck) | of_output(OutputCheck) | group(Group, List<Check>)
+pub type Group = all_of | any_of | none_of
 
-type Model { steps: List<Sketch>, done: Map<(Int, Int), Text> = Map(), is_canceled: Bool = false }
+const deepest_group = 3
+
+// `choice` picks one of the steps that the condition's own step depends on.
+pub data ResultCheck { choice: u8, equals: Ending }
+pub data OutputCheck { choice: u8, name: OutputName, equals: Answer, is_one_enough: Bool }
+
+pub type OutputName = go | vm
+pub type Answer = yes | no
+pub data Outputs { go: Answer?, vm: Answer? }
+
+pub fn Outputs.get(self, name: OutputName) -> Answer? {
+  if name is :go { @go } else { @vm }
+}
+
+pub fn Outputs.to_map(self) -> Map<Text, Text> {
+  Map.of_pairs(OutputName.all.filter_map<(Text, Text)>(name => (name.name, (try @get(name)).name)))
+}
+
+pub const no_outputs = Outputs { go: none, vm: none }
+
+// A step's position, and a job's among that step's.
+pub type JobId = (Int, Int)
+
+pub data Model {
+  steps: List<Sketch>,
+  done: Map<JobId, Text> = Map(),
+  outputs: Map<JobId, Outputs> = Map(),
+  is_canceled: Bool = false,
+}
 
 fn Model.needs(self, step: Int) -> List<Int> {
   List.filled_by<Int>(step, i => i)
     .filter(earlier => ((@steps[step].need_bits >> earlier) & 1) == 1)
 }
 
-fn Model.tested_need(self, step: Int) -> Int? {
-  if @steps[step].tests_first_need and @steps[step].when is not :cleanup {
-    @needs(step).first()
-  } else {
-    none
-  }
-}
-
-fn Model.depends_on(self, step: Int, other: Int) -> Bool {
+pub fn Model.depends_on(self, step: Int, other: Int) -> Bool {
   @needs(step).any(need => need == other or @depends_on(need, other))
 }
 
-fn Model.jobs(self) -> List<(Int, Int)> {
-  var found = List<(Int, Int)>()
+pub fn Model.jobs(self) -> List<JobId> {
+  var found = List<JobId>()
   for step, sketch in @steps {
     for job in 0..sketch.jobs { found.push((step, job)) }
   }
@@ -44,11 +65,53 @@ fn Model.jobs(self) -> List<(Int, Int)> {
 
 fn is_over(status: Str) -> Bool { not ["waiting", "ready", "running"].has(status) }
 
-fn Model.has_succeeded(self, step: Int) -> Bool {
-  @steps[step].jobs > 0 and @jobs().all(job => job.0 != step or @status(job) == "succeeded")
+pub fn Model.has_ended(self) -> Bool { @jobs().all(job => is_over(@status(job))) }
+
+// How a step ended, once it has.
+fn Model.result(self, step: Int) -> Ending {
+  statuses = List.filled_by(@steps[step].jobs, job => @status((step, job)))
+  if statuses.has("failed") { return :failed }
+  if statuses.has("canceled") { return :canceled }
+  if statuses.is_empty() or statuses.has("skipped") { :skipped } else { :succeeded }
 }
 
-fn Model.status(self, job: (Int, Int)) -> Text {
+fn Model.check_of(self, step: Int) -> Check? {
+  if @steps[step].when is :cleanup or @needs(step).is_empty() { none } else { @steps[step].check }
+}
+
+fn Model.tested_step(self, step: Int, choice: u8) -> Int {
+  earlier = List.filled_by<Int>(step, i => i).filter(other => @depends_on(step, other))
+  earlier[Int(choice) % earlier.size]
+}
+
+fn parts_that_count(parts: [Check], depth: Int) -> [Check] {
+  parts.first_items(if depth < deepest_group { 2 } else { 0 })
+}
+
+fn Model.passes(self, step: Int, check: Check, depth: Int = 0) -> Bool {
+  match check {
+    :of_result(wanted) => @result(@tested_step(step, wanted.choice)) == wanted.equals
+    :of_output(wanted) => {
+      tested = @tested_step(step, wanted.choice)
+      answers = List.filled_by(
+        @steps[tested].jobs,
+        job => (@outputs.get((tested, job)) else no_outputs).get(wanted.name) == wanted.equals,
+      )
+
+      answers.has(true) and (wanted.is_one_enough or not answers.has(false))
+    }
+    :group(group, parts) => {
+      answers = parts_that_count(parts, depth).map(part => @passes(step, part, depth + 1))
+      match group {
+        :all_of => not answers.has(false)
+        :any_of => answers.has(true)
+        :none_of => not answers.has(true)
+      }
+    }
+  }
+}
+
+pub fn Model.status(self, job: JobId) -> Text {
   if @done.get(job) is some(status) { return status }
   step = job.0
   earlier = @jobs().filter(other => @depends_on(step, other.0)).map(other => @status(other))
@@ -57,15 +120,28 @@ fn Model.status(self, job: (Int, Int)) -> Text {
     :cleanup => return "ready"
     :finished => true
     :failure => earlier.has("failed")
-    :success => not earlier.has("failed") and @needs(step).all(need => @has_succeeded(need))
+    :success => not earlier.has("failed") and @needs(step).all(need => @result(need) == :succeeded)
   }
 
   if @is_canceled { return "canceled" }
-  is_allowed = @tested_need(step).map(need => @has_succeeded(need)) else true
+  is_allowed = @check_of(step).map(check => @passes(step, check)) else true
   if is_wanted and is_allowed { "ready" } else { "skipped" }
 }
 
-fn Model.cancel(edit self) {
+pub fn Model.has_started(self, job: JobId) -> Bool {
+  @outputs.has(job) or @status(job) == "running"
+}
+
+pub fn Model.should_stop(self, job: JobId) -> Bool {
+  @is_canceled and @steps[job.0].when is not :cleanup
+}
+
+pub fn Model.end(edit self, job: JobId, outcome: Outcome, outputs: Outputs) {
+  @done[job] = if outcome is :lost { "failed" } else { outcome.name }
+  @outputs[job] = if outcome is :lost { no_outputs } else { outputs }
+}
+
+pub fn Model.cancel(edit self) {
   for job in @jobs() {
     if @status(job) == "skipped" { @done[job] = "skipped" }
   }
@@ -73,87 +149,159 @@ fn Model.cancel(edit self) {
   @is_canceled = true
 }
 
-fn Model.retry(edit self) {
-  retried = @jobs().filter(job => @status(job) == "failed" or @status(job) == "canceled")
+pub fn Model.retry(edit self) {
+  retried = @jobs_that_are("failed") + @jobs_that_are("canceled")
   for job in @jobs() {
     if retried.any(other => other == job or @depends_on(job.0, other.0)) {
       _ = @done.swap_remove(job)
+      _ = @outputs.swap_remove(job)
     }
   }
 
   @is_canceled = false
 }
 
-fn Model.pick(self, status: Str, choice: u8) -> (Int, Int)? {
-  found = @jobs().filter(job => @status(job) == status)
+pub fn Model.jobs_that_are(self, status: Str) -> List<JobId> {
+  @jobs().filter(job => @status(job) == status)
+}
+
+pub fn Model.pick(self, status: Str, choice: u8) -> JobId? {
+  found = @jobs_that_are(status)
   if found.is_empty() { none } else { found[Int(choice) % found.size] }
 }
 
-// The steps are submitted backward, so that they have to be put in order.
-fn real_run(model: Model) -> Run {
-  steps = List.filled_by(model.steps.size, at => Step {
-    name: "{at}",
-    command: "",
-    needs: model.needs(at).map<names.Name>(need => "{need}"),
-    when: model.steps[at].when,
-    condition: model.tested_need(at).map<conditions.Condition>(
-      need => :result(conditions.ResultTest { step: "{need}", equals: :succeeded })
-    ),
-  })
+// The steps as a developer would write them, but backward, so that they have to be put in order. A
+// step is named by its position. So is a job's option on the axis "n", and that's its label too.
+pub fn Model.written_steps(self) -> List<Step> {
+  List
+    .filled_by(@steps.size, at => {
+      sketch = @steps[at]
+      excluded = List.filled_by(3 - sketch.jobs, i => Map.of_pairs<Text, Text>([("n", "{2 - i}")]))
+      var written = json.decode<Step>(
+        json.object()
+          .put("name", "{at}")
+          .put("command", "")
+          .put("needs", @needs(at).map(need => "{need}"))
+          .put("when", sketch.when.name)
+          .object("matrix", json.object().put("n", List.filled_by(3, n => "{n}")))
+          .put("exclude", excluded)
+          .put("labels", List.filled<Text>(1, `{n}`))
+          .finish()
+      )
 
-  Run(
-    gates.plan(steps.reversed()),
-    name => model.steps[name.to_int() else panic("a name is a number")].jobs,
-  )
+      written.condition = @check_of(at).map(check => @written_check(at, check))
+      written
+    })
+    .reversed()
 }
 
-fn locate(real: Run, job: (Int, Int)) -> JobRef {
+fn Model.written_check(self, step: Int, check: Check, depth: Int = 0) -> conditions.Condition {
+  match check {
+    :of_result(wanted) => :result(conditions.ResultTest {
+      step: "{@tested_step(step, wanted.choice)}",
+      equals: wanted.equals,
+    })
+    :of_output(wanted) => :output(conditions.OutputTest {
+      step: "{@tested_step(step, wanted.choice)}",
+      name: wanted.name.name,
+      equals: wanted.equals.name,
+      jobs: if wanted.is_one_enough { :any } else { :all },
+    })
+    :group(group, parts) => {
+      written = parts_that_count(parts, depth).map(part => @written_check(step, part, depth + 1))
+      match group {
+        :all_of => :all_of(written)
+        :any_of => :any_of(written)
+        :none_of => :none_of(written)
+      }
+    }
+  }
+}
+
+// The model beside a real run. Like the store, `reported` keeps the outputs of every attempt, whose
+// id is its position there.
+type Pair { model: Model, real: Run, reported: List<Map<Text, Text>> = [] }
+
+fn output_in(reported: [Map<Text, Text>], attempt: Str, name: Str) -> Text? {
+  reported[attempt.to_int() else panic("an attempt's id is a number")].get(name)
+}
+
+fn Pair.locate(self, job: JobId) -> JobRef {
   step =
-    real.steps.find_where(found => found.gate.name == "{job.0}") else panic("a step is missing")
+    @real.steps.find_where(found => found.gate.name == "{job.0}") else panic("a step is missing")
   JobRef { step, job: job.1 }
 }
 
+fn Pair.compare(self) {
+  expect @real.steps.sum(step => step.jobs.size) == @model.jobs().size
+  for job in @model.jobs() {
+    expect @real.job(@locate(job)).status.name == @model.status(job)
+    expect (@real.job(@locate(job)).attempt is not none) == @model.has_started(job)
+    expect @real.should_stop(@locate(job)) == @model.should_stop(job)
+  }
+}
+
 // Starts a ready job in both, if there is one.
-fn start_one(edit model: Model, edit real: Run, choice: u8) -> (Int, Int)? {
-  job = try model.pick("ready", choice)
-  model.done[job] = "running"
-  real.start(locate(real, job), "attempt")
+fn Pair.start_one(edit self, choice: u8) -> JobId? {
+  job = try @model.pick("ready", choice)
+  @model.done[job] = "running"
+  @real.start(@locate(job), "{@reported.size}")
+  @reported.push(Map())
   job
 }
 
-fn end_one(edit model: Model, edit real: Run, choice: u8, outcome: Outcome) -> Bool {
-  job = model.pick("running", choice)
-    else start_one(edit model, edit real, choice)
-    else return false
-  model.done[job] = outcome.name
-  real.finish(locate(real, job), outcome, (_, _) => none)
+// Only a job that was told to stop can report that it was canceled, so any other succeeds instead.
+fn Pair.end_one(edit self, choice: u8, wanted: Outcome, outputs: Outputs) -> Bool {
+  job = @model.pick("running", choice) else @start_one(choice) else return false
+  outcome: Outcome = if wanted is :canceled and not @model.should_stop(job) {
+    :succeeded
+  } else {
+    wanted
+  }
+
+  @model.end(job, outcome, outputs)
+
+  which = @locate(job)
+  id = @real.job(which).attempt?.to_int() else panic("a running job has an attempt")
+  if outcome is not :lost { @reported[id] = outputs.to_map() }
+  @real.finish(which, outcome, (attempt, name) => output_in(@reported, attempt, name))
+  @compare()
   true
 }
 
-test "a run agrees with the model" (sketches: [Sketch; 5], events: List<Event>) {
-  var model = Model { steps: sketches.map(sketch => sketch) }
-  var real = real_run(model)
-  for event in events {
-    match event {
-      :start(choice) => _ = start_one(edit model, edit real, choice)
-      :succeed(choice) => _ = end_one(edit model, edit real, choice, :succeeded)
-      :break_down(choice) => _ = end_one(edit model, edit real, choice, :failed)
-      :finish_all => {
-        while end_one(edit model, edit real, 0, :succeeded) {}
-        expect real.has_ended()
-      }
-      :cancel => if not real.has_ended() {
-        model.cancel()
-        real.cancel()
-      }
-      :retry => if real.has_ended() {
-        model.retry()
-        real.retry((_, _) => none)
-      }
-    }
+fn Pair.finish_all(edit self, outputs: Outputs) {
+  while @end_one(0, :succeeded, outputs) {}
+  expect @real.has_ended()
+}
 
-    for job in model.jobs() {
-      expect real.job(locate(real, job)).status.name == model.status(job)
+fn Pair.retry(edit self) {
+  @model.retry()
+  @real.retry((attempt, name) => output_in(@reported, attempt, name))
+}
+
+type Event = start(u8) | end(u8, Outcome, Outputs) | finish_all(Outputs) | cancel | retry
+
+// After a round's events, the other jobs succeed with `last_outputs`, and the run is retried.
+data Round { events: List<Event>, last_outputs: Outputs }
+
+test "a run agrees with the model" (sketches: [Sketch; 5], rounds: [Round; 3]) {
+  model = Model { steps: sketches.map(sketch => sketch) }
+  var pair = Pair { model, real: submission.prepare(model.written_steps()).progress }
+  pair.compare()
+  for round in rounds {
+    for event in round.events + [:finish_all(round.last_outputs), :retry] {
+      match event {
+        :start(choice) => _ = pair.start_one(choice)
+        :end(choice, outcome, outputs) => _ = pair.end_one(choice, outcome, outputs)
+        :finish_all(outputs) => pair.finish_all(outputs)
+        :cancel => if not pair.real.has_ended() {
+          pair.model.cancel()
+          pair.real.cancel()
+        }
+        :retry => if pair.real.has_ended() { pair.retry() }
+      }
+
+      pair.compare()
     }
   }
 }
