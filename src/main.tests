@@ -3,7 +3,10 @@ import json
 import tasks
 import server/access_test { Customer }
 import server/request_search
-import server/scenarios { Reply, TestClient, anonymous, as_user, kill, start, wait }
+import server/scenarios { Reply, TestClient, anonymous, as_user, kill, power_loss, start, wait }
+import ./model { JobId, Model, no_outputs, OutputCheck, Outputs, Sketch }
+import ./pipeline { Pipeline }
+import ./run { Outcome }
 
 with scenarios
 
@@ -484,6 +487,189 @@ test "a result that races with a cancellation is kept, and the cleanup follows" 
     expect statuses == [204, 204, 200]
     expect team.statuses(run) == "canceling: succeeded,succeeded canceled ready"
   })
+}
+
+// The model from src/model.tests, beside a run on the real server. Both runners have the label "0",
+// and only the second has "1".
+type Trial {
+  model: Model,
+  team: Team,
+  run: Text,
+  runners: List<TestClient>,
+  held: Map<JobId, Held> = Map(),
+}
+
+// An open attempt. Its lease outlasts one `pause` and not two.
+data Held { runner: Size, path: Text, is_aging: Bool = false, was_told_to_stop: Bool = false }
+
+const pause = 3m
+
+fn number_in(text: Str) -> Int { text.to_int() else panic("the model's names are numbers") }
+
+fn Trial.compare(self) {
+  shown = json.parse(@team.maintainer.get(@run).body)
+  var statuses = Map<JobId, Text>()
+  for step in shown.at("steps").items() {
+    for job in step.at("jobs").items() {
+      id = (number_in(step.at("name").text()), number_in(job.at("matrix").at("n").text()))
+      expect statuses.put(id, job.at("status").text()) is none
+    }
+  }
+
+  expect statuses == Map.of(@model.jobs(), job => (job, @model.status(job)))
+  expect shown.at("status").text() == @model.run_status()
+}
+
+// The runner gets a job if one suits it, and that job's inputs are all that it depends on.
+fn Trial.take_job(edit self, runner: Size) -> Bool {
+  suitable = @model.jobs_that_are("ready").filter(job => job.1 <= runner)
+  reply = claim_job(@runners[runner])
+  expect reply.status() == if suitable.is_empty() { 204 } else { 201 }
+  if suitable.is_empty() { return false }
+
+  job = (number_in(reply.text_at("step")), number_in(reply.text_at("matrix.n")))
+  expect suitable.has(job)
+  path = "/runner/attempts/{reply.text_at("id")}"
+  @model.done[job] = "running"
+  @held[job] = Held { runner, path }
+
+  var inputs = Map<JobId, (Text, Map<Text, Text>)>()
+  for step in json.parse(@runners[runner].get("{path}/inputs").body).at("steps").entries() {
+    for earlier in step.value.items() {
+      id = (number_in(step.name), number_in(earlier.at("matrix").at("n").text()))
+      inputs[id] = (earlier.at("status").text(), earlier.at("outputs").decode<Map<Text, Text>>())
+    }
+  }
+
+  expect inputs == Map.of(
+    @model.jobs().filter(other => @model.depends_on(job.0, other.0)),
+    other => (other, (@model.status(other), (@model.outputs.get(other) else no_outputs).to_map())),
+  )
+
+  true
+}
+
+fn Trial.report(edit self, choice: u8, outcome: Outcome, outputs: Outputs) {
+  if @held.is_empty() { _ = @take_job(1) }
+  job = @model.pick("running", choice) else return
+  Held { runner, path, .. } = @held[job]
+  body = json.object().put("outcome", outcome.name).put("outputs", outputs.to_map()).finish()
+  expected = match outcome {
+    :lost => 400
+    :canceled if not @model.should_stop(job) => 409
+    else => 204
+  }
+
+  expect @runners[1 - runner].post("{path}/result", success).status() == 404
+  expect @runners[runner].post("{path}/result", body).status() == expected
+  if expected == 204 {
+    @model.end(job, outcome, outputs)
+    _ = @held.swap_remove(job)
+  }
+}
+
+fn Trial.heartbeat(edit self, choice: u8) {
+  job = @model.pick("running", choice) else return
+  edit held = @held[job]
+  if not held.was_told_to_stop { held.is_aging = false }
+  held.was_told_to_stop = @model.should_stop(job)
+  expect @runners[held.runner].post("{held.path}/heartbeat", "").json_at("should_stop")
+    == "{held.was_told_to_stop}"
+}
+
+fn Trial.let_time_pass(edit self) {
+  wait(pause)
+  for job, held in @held {
+    if held.is_aging {
+      @model.end(job, :lost, no_outputs)
+      expect @runners[held.runner].post("{held.path}/result", success).status() == 409
+    }
+  }
+
+  @held.retain((_, held) => not held.is_aging)
+  for job in @held.keys() { @held[job].is_aging = true }
+}
+
+fn Trial.ask_to(self, action: Str, is_allowed: Bool) -> Bool {
+  expect @team.maintainer.post("{@run}/{action}", "").status() == if is_allowed { 200 } else { 409 }
+  is_allowed
+}
+
+type Move =
+  | take_job(Bool)
+  | report(u8, Outcome, Outputs)
+  | heartbeat(u8)
+  | let_time_pass
+  | finish_all(Outputs)
+  | cancel
+  | retry
+  | crash
+
+fn Trial.make(edit self, move: Move) {
+  match move {
+    :take_job(is_second) => _ = @take_job(Int(is_second))
+    :report(choice, outcome, outputs) => @report(choice, outcome, outputs)
+    :heartbeat(choice) => @heartbeat(choice)
+    :let_time_pass => @let_time_pass()
+    :finish_all(outputs) => while not @model.has_ended() { @report(0, :succeeded, outputs) }
+    :cancel => if @ask_to("cancel", not @model.has_ended()) { @model.cancel() }
+    :retry => if @ask_to("retry", ["failed", "canceled"].has(@model.run_status())) {
+      @model.retry()
+    }
+    :crash => {
+      power_loss()
+      start([])
+    }
+  }
+
+  @compare()
+}
+
+// After a stage's moves, the other jobs succeed with `last_outputs`, and the run is retried.
+data Stage { moves: [Move; 8], last_outputs: Outputs }
+
+fn try_on_server(sketches: [Sketch], stages: [Stage]) {
+  with_server(() => {
+    (team, model) = (new_team("ann"), Model { steps: sketches.map(sketch => sketch) })
+    var trial = Trial {
+      model,
+      team,
+      run: team.submit(json.encode_deep(Pipeline { name: "drawn", steps: model.written_steps() })),
+      runners: [team.add_runner("small", ["0"]), team.add_runner("large", ["0", "1"])],
+    }
+
+    for stage in stages {
+      for move in stage.moves { trial.make(move) }
+      trial.make(:finish_all(stage.last_outputs))
+      trial.make(:retry)
+    }
+  })
+}
+
+test "the server agrees with the model" (sketches: [Sketch; 4], stages: [Stage; 3]) {
+  set_time_limit(10m)
+  try_on_server(sketches, stages)
+}
+
+// Few drawn pipelines have a condition that turns on the outputs of several jobs.
+test "the server agrees with the model on what conditions read" (stages: [Stage; 3]) {
+  set_time_limit(10m)
+  first_says_go = OutputCheck { choice: 0, name: :go, equals: :yes, is_one_enough: true }
+  second_has_vm = OutputCheck { choice: 1, name: :vm, equals: :yes, is_one_enough: false }
+  try_on_server(
+    [
+      Sketch { need_bits: 0, when: :success, jobs: 2, check: none },
+      Sketch { need_bits: 1, when: :finished, jobs: 2, check: :of_output(first_says_go) },
+      Sketch {
+        need_bits: 2,
+        when: :finished,
+        jobs: 1,
+        check: :group(:none_of, [:of_output(second_has_vm)]),
+      },
+      Sketch { need_bits: 4, when: :cleanup, jobs: 1, check: none },
+    ],
+    stages,
+  )
 }
 
 fn set_up_customer(name: Str) -> Customer {

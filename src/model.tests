@@ -67,6 +67,15 @@ fn is_over(status: Str) -> Bool { not ["waiting", "ready", "running"].has(status
 
 pub fn Model.has_ended(self) -> Bool { @jobs().all(job => is_over(@status(job))) }
 
+pub fn Model.run_status(self) -> Text {
+  if not @has_ended() {
+    return if @is_canceled { "canceling" } else { "running" }
+  }
+
+  if (@jobs_that_are("failed") + @jobs_that_are("canceled")).is_empty() { return "succeeded" }
+  if @is_canceled { "canceled" } else { "failed" }
+}
+
 // How a step ended, once it has.
 fn Model.result(self, step: Int) -> Ending {
   statuses = List.filled_by(@steps[step].jobs, job => @status((step, job)))
