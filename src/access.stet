@@ -2,6 +2,7 @@
 import error
 import server/http { SignedIn }
 import server/private_rows { Private, Reader }
+import server/saved_state { Tx }
 import ./names { Label }
 import ./state { Attempt, Role, SavedRun, State }
 import ./work { Work }
@@ -27,7 +28,18 @@ pub fn for_person(state: State, caller: SignedIn<Text>, project: Str, action: Ac
   claim if succeeds and action is :maintain { state.role(project, caller.id) == :maintainer }
   claim if succeeds and state.role(project, caller.id) == :viewer { action is :view }
 
-  held = error.found(state.role(project, caller.id))
+  admit_person(state, caller.id, project, action)
+}
+
+// The same for a change. It asks about the person whom `State.rules` will hold responsible.
+pub fn for_change(state: State, tx: Tx, project: Str, action: Action) -> Access {
+  claim succeeds == (state.role(project, tx.user_id) is some(role) and may(role, action))
+
+  admit_person(state, tx.user_id, project, action)
+}
+
+fn admit_person(state: State, person: Str, project: Str, action: Action) -> Access {
+  held = error.found(state.role(project, person))
   if not may(held, action) {
     fail error.forbidden("your role can't do that", code: "not_allowed")
   }

@@ -24,6 +24,7 @@ import ./upkeep
 // A project's rows can only be read by way of src/access.stet, or by the store's rules.
 claim never uses private_rows.read_as except [
   access.for_person,
+  access.for_change,
   access.for_runner,
   access.for_upkeep,
   state.State.rules,

@@ -66,7 +66,7 @@ data NewRole is Json { name: Title, role: Role }
 
 fn set_role(caller: SignedIn<Text>, request: Request, project: Str, new: NewRole) -> Response {
   database.write(request, caller, (state, tx) => {
-    _ = access.for_person(state, caller, project, :maintain)
+    _ = access.for_change(state, tx, project, :maintain)
     member = error.check_field("name", tx.members.by_name(new.name), "isn't anyone's name")
     state.roles.put((project, member.id), new.role)
     http.json_of(200, PersonView { id: member.id, name: member.name, role: new.role })
@@ -74,8 +74,8 @@ fn set_role(caller: SignedIn<Text>, request: Request, project: Str, new: NewRole
 }
 
 fn remove_person(caller: SignedIn<Text>, request: Request, project: Str, person: Str) -> Response {
-  database.write(request, caller, (state, _) => {
-    _ = access.for_person(state, caller, project, :maintain)
+  database.write(request, caller, (state, tx) => {
+    _ = access.for_change(state, tx, project, :maintain)
     _ = error.found(state.role(project, person))
     state.roles.remove((project, person))
     http.empty(204)

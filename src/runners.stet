@@ -32,8 +32,8 @@ fn register(caller: SignedIn<Text>, request: Request, project: Str, new: NewRunn
     new.name,
     database,
     password_grace: 10m,
-    (state, _, key) => {
-      _ = access.for_person(state, caller, project, :maintain)
+    (state, tx, key) => {
+      _ = access.for_change(state, tx, project, :maintain)
       runner = Runner { name: new.name, labels: Set.of(new.labels) }
       state.runners.insert(key.id, Private(project, runner))
       Created(view(key.id, runner)).respond()
@@ -58,7 +58,7 @@ fn list(
 
 fn remove(caller: SignedIn<Text>, request: Request, project: Str, runner_id: Str) -> Response {
   database.write(request, caller, (state, tx) => {
-    _ = access.for_person(state, caller, project, :maintain).open(state.runners.get(runner_id))
+    _ = access.for_change(state, tx, project, :maintain).open(state.runners.get(runner_id))
     state.runners.remove(runner_id)
     api_keys.revoke(edit tx, :team(project), runner_id)
     http.empty(204)

@@ -29,7 +29,7 @@ fn submit(caller: SignedIn<Text>, request: Request, project: Str, sent: Pipeline
   Submission { planned, progress } = request.compute(() => submission.prepare(sent.steps))
 
   database.write(request, caller, (state, tx) => {
-    _ = access.for_person(state, caller, project, :submit)
+    _ = access.for_change(state, tx, project, :submit)
     id = tx.new_id()
     saved = SavedRun { name: sent.name, submitted_by: tx.user_id, submitted_at: tx.now, progress }
     state.work.insert((project, id), Private(project, planned))
@@ -62,7 +62,7 @@ fn show(caller: SignedIn<Text>, request: Request, project: Str, run_id: Str) -> 
 
 fn cancel(caller: SignedIn<Text>, request: Request, project: Str, run_id: Str) -> Response {
   database.write(request, caller, (state, tx) => {
-    var saved = access.for_person(state, caller, project, :maintain).run(state, run_id)
+    var saved = access.for_change(state, tx, project, :maintain).run(state, run_id)
     if saved.progress.has_ended() { fail error.conflict("that run has ended", code: "run_ended") }
     tx.allow_when_full()
     saved.progress.cancel()
@@ -72,8 +72,8 @@ fn cancel(caller: SignedIn<Text>, request: Request, project: Str, run_id: Str) -
 }
 
 fn retry(caller: SignedIn<Text>, request: Request, project: Str, run_id: Str) -> Response {
-  database.write(request, caller, (state, _) => {
-    maintainer = access.for_person(state, caller, project, :maintain)
+  database.write(request, caller, (state, tx) => {
+    maintainer = access.for_change(state, tx, project, :maintain)
     var saved = maintainer.run(state, run_id)
 
     // Otherwise a retried job could run beside the cleanup that follows its failure.
@@ -91,7 +91,7 @@ fn retry(caller: SignedIn<Text>, request: Request, project: Str, run_id: Str) ->
 
 fn delete(caller: SignedIn<Text>, request: Request, project: Str, run_id: Str) -> Response {
   database.write(request, caller, (state, tx) => {
-    saved = access.for_person(state, caller, project, :maintain).run(state, run_id)
+    saved = access.for_change(state, tx, project, :maintain).run(state, run_id)
     if not saved.progress.has_ended() { fail still_under_way() }
     tx.allow_when_full()
     state.runs.remove((project, run_id))

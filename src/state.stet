@@ -115,9 +115,10 @@ pub State is saved_state.Stored {
       before.role(project, tx.user_id) == :maintainer or not before.projects.has(project)
     })
 
-    tx.guard_rule("only a maintainer changes a project's roles", by_maintainer)
+    kept_roles = tx.keeps_rule("only a maintainer changes a project's roles", by_maintainer)
+    proved require kept_roles
 
-    tx.guard_rule(
+    kept_runners = tx.keeps_rule(
       "only a maintainer changes a project's runners",
       runners.all_old_rows(before.runners, row => before.role(row.owner, tx.user_id) == :maintainer)
         and runners.all_new_values(
@@ -126,6 +127,7 @@ pub State is saved_state.Stored {
           project => before.role(project, tx.user_id) == :maintainer,
         ),
     )
+    proved require kept_runners
 
     tx.guard_rule(
       "a project has a maintainer",
@@ -156,10 +158,11 @@ pub State is saved_state.Stored {
       may_change_run(before.role(project, tx.user_id), was?.read(reader), now?.read(reader))
     })
 
-    tx.guard_rule(
+    kept_run_roles = tx.keeps_rule(
       "a run is submitted, canceled, retried or deleted only by the right role",
       has_role_for_runs,
     )
+    proved require kept_run_roles
 
     keeps_results = attempts.all_changes(before.attempts, ((project, _), was, now) => {
       attempt = was?.read(private_rows.read_as(project)) else return was is none
