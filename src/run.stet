@@ -308,13 +308,13 @@ spec fn is_step_reset(was: RunStep, now: RunStep, is_affected: Bool) -> Bool {
 }
 
 // Whether the step depends on a job that a retry would run again.
-spec fn follows_setback(steps: [RunStep], gate: Gate) -> Bool {
+pub spec fn follows_setback(steps: [RunStep], gate: Gate) -> Bool {
   any earlier in gate.upstream {
     earlier < steps.size and (steps[earlier].has(:failed) or steps[earlier].has(:canceled))
   }
 }
 
-spec fn has_same_shape(before: [RunStep], after: [RunStep]) -> Bool {
+pub spec fn has_same_shape(before: [RunStep], after: [RunStep]) -> Bool {
   after.size == before.size and every at, step in before {
     identical(after[at].gate, step.gate) and after[at].jobs.size == step.jobs.size
   }

@@ -1,4 +1,6 @@
 // The stored data, and the rules that every change to it follows.
+part state_rules
+
 import server/private_rows { Private }
 import server/saved_state { Tx }
 import server/store
@@ -163,6 +165,15 @@ pub State is saved_state.Stored {
       has_role_for_runs,
     )
     proved require kept_run_roles
+
+    kept_work = tx.keeps_rule("a run has its work, which never changes", keeps_work(before, after))
+    proved require kept_work
+
+    kept_jobs = tx.keeps_rule(
+      "a run keeps its jobs, and a retry keeps the results that no failure affected",
+      keeps_jobs(before, after),
+    )
+    proved require kept_jobs
 
     keeps_results = attempts.all_changes(before.attempts, ((project, _), was, now) => {
       attempt = was?.read(private_rows.read_as(project)) else return was is none

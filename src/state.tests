@@ -1,12 +1,50 @@
 // These break each rule on purpose. The routes never do, so nothing else would notice if one were
 // weakened.
-import ./gates
 import ./pipeline { Step }
+import ./submission { Submission }
+
+// Each step has one job, which needs the label "mac". The last is a cleanup after the first.
+fn prepared(command: Str = "make") -> Submission {
+  first = Step { name: "a", command, labels: ["mac"] }
+  submission.prepare([
+    first,
+    Step { ..first, name: "b" },
+    Step { ..first, name: "c", needs: ["a"], when: :cleanup },
+  ])
+}
+
+fn job(step: Size) -> JobRef { JobRef { step, job: 0 } }
 
 fn new_run(change: fn(edit Run)) -> Private<SavedRun> {
-  var progress = Run(gates.plan([Step { name: "a", command: "" }]), _ => 1)
+  var progress = prepared().progress
   change(edit progress)
   Private("p", SavedRun { name: "ci", submitted_by: "ann", submitted_at: Moment.epoch(), progress })
+}
+
+// A run whose first steps have ended in these ways.
+fn played(outcomes: [Outcome]) -> Private<SavedRun> {
+  new_run(
+    progress => for step, outcome in outcomes {
+      progress.start(job(step), "played")
+      progress.finish(job(step), outcome, (_, _) => none)
+    }
+  )
+}
+
+fn retried(stored: Private<SavedRun>) -> Private<SavedRun> {
+  var saved = copy contents(stored)
+  saved.progress.retry((_, _) => none)
+  Private("p", saved)
+}
+
+fn State.add_run(edit self, id: Str, stored: Private<SavedRun>) {
+  @runs.put(("p", id), stored)
+  @work.put(("p", id), Private("p", prepared().planned))
+}
+
+fn State.remove_run(edit self, id: Str) {
+  @runs.remove(("p", id))
+  @work.remove(("p", id))
 }
 
 fn ended_attempt(outcome: Outcome) -> Private<Attempt> {
@@ -23,51 +61,83 @@ fn ended_attempt(outcome: Outcome) -> Private<Attempt> {
   })
 }
 
-// The project has a member who is named after each role, an open run, and one that has ended.
-fn is_allowed<E>(user_id: Str, make_edit: fn(edit State) fails E) -> Bool {
+const ended = [Outcome.failed, Outcome.succeeded, Outcome.succeeded]
+
+// Returns the name of the first rule that the edit breaks, or "". The project has a member who is
+// named after each role, a run that's new, one that's half done, and one that has ended.
+fn broken_rule<E>(user_id: Str, make_edit: fn(edit State) fails E) -> Text {
   var before = State {}
   before.projects.put("p", Private("p", Project { name: "p", creator: "maintainer" }))
   for role in Role.all { before.roles.put(("p", role.name), role) }
-  before.runs.put(("p", "open"), new_run(_ => {}))
-  before.runs.put(("p", "ended"), new_run(progress => progress.cancel()))
+  before.add_run("open", played([]))
+  before.add_run("half", played([:failed]))
+  before.add_run("ended", played(ended))
   before.attempts.put(("p", "a"), ended_attempt(:failed))
   before.logs.put(("p", "a", 0), Private<Text>("p", "x"))
 
   var after = copy before, tx = saved_state.fake_tx(user_id, Moment.epoch())
   make_edit(edit after)
   saved_state.run_rules(before, after, edit tx)
-  tx.broken_rule is none
+  tx.broken_rule.map<Text>(broken => "{broken.text()}") else ""
+}
+
+fn is_allowed<E>(user_id: Str, make_edit: fn(edit State) fails E) -> Bool {
+  broken_rule(user_id, make_edit).is_empty()
+}
+
+// Whether even a maintainer's edit breaks the rule that has these words in its name.
+fn breaks<E>(words: Str, make_edit: fn(edit State) fails E) -> Bool {
+  broken_rule("maintainer", make_edit).contains(words)
 }
 
 test "only the right roles change runs, roles and runners" {
   who = each("outsider", "viewer", "developer", "maintainer")
   is_maintainer = who == "maintainer"
-  (open, canceled) = (new_run(_ => {}), new_run(progress => progress.cancel()))
+  canceled = new_run(progress => progress.cancel())
   runner = Private("p", Runner { name: "r", labels: Set() })
-  expect is_allowed(who, state => state.runs.put(("p", "new"), open))
+  expect is_allowed(who, state => state.add_run("new", played([])))
     == (is_maintainer or who == "developer")
   expect is_allowed(who, state => state.runs.put(("p", "open"), canceled)) == is_maintainer
-  expect is_allowed(who, state => state.runs.put(("p", "ended"), open)) == is_maintainer
-  expect is_allowed(who, state => state.runs.remove(("p", "ended"))) == is_maintainer
+  expect is_allowed(who, state => state.runs.put(("p", "ended"), retried(played(ended))))
+    == is_maintainer
+  expect is_allowed(who, state => state.remove_run("ended")) == is_maintainer
   expect is_allowed(who, state => state.roles.put(("p", "new"), :viewer)) == is_maintainer
   expect is_allowed(who, state => state.runners.put("r", runner)) == is_maintainer
 }
 
 test "not even a maintainer rewrites a result or a log" {
-  expect not is_allowed(
-    "maintainer",
+  expect breaks(
+    "a result stays",
     state => state.attempts.put(("p", "a"), ended_attempt(:succeeded)),
   )
-  expect not is_allowed("maintainer", state => state.attempts.remove(("p", "a")))
-  expect not is_allowed(
-    "maintainer",
-    state => state.logs.put(("p", "a", 0), Private<Text>("p", "y")),
-  )
-  expect not is_allowed("maintainer", state => state.logs.remove(("p", "a", 0)))
+  expect breaks("a result stays", state => state.attempts.remove(("p", "a")))
+  expect breaks("a log only grows", state => state.logs.put(("p", "a", 0), Private<Text>("p", "y")))
+  expect breaks("a log only grows", state => state.logs.remove(("p", "a", 0)))
+}
+
+test "a run's work isn't edited, and comes and goes with the run" {
+  other = Private("p", prepared("rm").planned)
+  expect breaks("its work", state => state.work.put(("p", "open"), other))
+  expect breaks("its work", state => state.work.put(("p", "new"), other))
+  expect breaks("its work", state => state.work.remove(("p", "open")))
+  expect breaks("its work", state => state.runs.put(("p", "new"), played([])))
+  expect breaks("its work", state => state.runs.remove(("p", "ended")))
+}
+
+test "a run isn't started over, swapped for another, or deleted while it's under way" {
+  // This loses b's success, which the failure didn't affect.
+  expect breaks("keeps its jobs", state => state.runs.put(("p", "ended"), played([])))
+  expect breaks("keeps its jobs", state => state.runs.put(("p", "half"), played([])))
+  expect breaks("keeps its jobs", state => state.remove_run("half"))
+
+  var other = copy contents(played([]))
+  other.progress =
+    submission.prepare(["a", "b", "c"].map(name => Step { name, command: "" })).progress
+  expect breaks("keeps its jobs", state => state.runs.put(("p", "open"), Private("p", other)))
 }
 
 test "a project has at most 200 runs under way" {
-  (added, open) = (each(199, 200), new_run(_ => {}))
-  expect is_allowed("developer", state => for i in 0..added { state.runs.put(("p", "{i}"), open) })
-    == (added == 199)
+  (added, open) = (each(198, 199), played([]))
+  expect is_allowed("developer", state => for i in 0..added { state.add_run("{i}", open) })
+    == (added == 198)
 }
