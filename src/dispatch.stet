@@ -89,12 +89,16 @@ pub fn open_attempt(state: State, runner: AsRunner, id: Str, now: Moment) -> Att
 // Ends an attempt that's still open, and decides the steps that were waiting for it.
 pub fn finish(edit state: State, inside: Access, id: Str, report: Report) {
   var attempt = inside.attempt(state, id)
+  var saved = inside.run(state, attempt.run_id)
+  if attempt.report is not none or saved.progress.job(attempt.which).attempt != id {
+    panic("only a job's open attempt ends")
+  }
+
   attempt.report = report
 
   // This is saved first, since a condition may read its outputs.
   state.attempts.put(inside.key(id), Private(inside.project(), attempt))
 
-  var saved = inside.run(state, attempt.run_id)
   saved.progress.finish(
     attempt.which,
     report.outcome,

@@ -2,13 +2,15 @@
 import error
 import server/http { Created, Reply, Request, Response, SignedIn }
 import server/private_rows { Private }
+import server/saved_state { Tx }
 import server/verbs { Verbs }
 import ./access
 import ./dispatch
+import ./names { Title }
 import ./paging { Page, Paging }
 import ./pipeline { Pipeline }
 import ./run_views { RunView }
-import ./state { database, SavedRun }
+import ./state { database, SavedRun, State }
 import ./submission { Submission }
 
 pub fn add_routes(edit router: http.Router<Text>) {
@@ -26,16 +28,27 @@ pub fn add_routes(edit router: http.Router<Text>) {
 fn submit(caller: SignedIn<Text>, request: Request, project: Str, sent: Pipeline) -> Response {
   // This is checked first too, so that an outsider can't have the server expand a matrix.
   _ = access.for_person(database.state(), caller, project, :submit)
-  Submission { planned, progress } = request.compute(() => submission.prepare(sent.steps))
+  prepared = request.compute(() => submission.prepare(sent.steps))
 
   database.write(request, caller, (state, tx) => {
     _ = access.for_change(state, tx, project, :submit)
-    id = tx.new_id()
-    saved = SavedRun { name: sent.name, submitted_by: tx.user_id, submitted_at: tx.now, progress }
-    state.work.insert((project, id), Private(project, planned))
-    state.runs.insert((project, id), Private(project, saved))
-    Created(run_views.summary(id, saved)).respond()
+    Created(add_run(edit state, edit tx, project, sent.name, prepared)).respond()
   })
+}
+
+fn add_run(
+  edit state: State,
+  edit tx: Tx,
+  project: Str,
+  name: Title,
+  prepared: Submission,
+) -> RunView {
+  Submission { planned, progress } = prepared
+  id = tx.new_id()
+  saved = SavedRun { name, submitted_by: tx.user_id, submitted_at: tx.now, progress }
+  state.work.insert((project, id), Private(project, planned))
+  state.runs.insert((project, id), Private(project, saved))
+  run_views.summary(id, saved)
 }
 
 // The newest come first.

@@ -5,7 +5,7 @@ import server/private_rows { Private }
 import server/saved_state { Tx }
 import server/store
 import ./names { Label, Title }
-import ./run { JobRef, Outcome, Run }
+import ./run { Job, JobRef, Outcome, Run }
 import ./work { Work }
 
 pub data Project { name: Title, creator: Text }
@@ -176,11 +176,12 @@ pub State is saved_state.Stored {
     proved require kept_jobs
 
     keeps_results = attempts.all_changes(before.attempts, ((project, _), was, now) => {
-      attempt = was?.read(private_rows.read_as(project)) else return was is none
+      attempt = contents(was else return true)
       if now is none { not runs.has((project, attempt.run_id)) } else { attempt.report is none }
     })
 
-    tx.guard_rule("a result stays as it is until its run is deleted", keeps_results)
+    kept_results = tx.keeps_rule("a result stays as it is until its run is deleted", keeps_results)
+    proved require kept_results
 
     keeps_logs = logs.all_changes(before.logs, ((project, id, _), was, now) => {
       if was is none { return true }
@@ -190,6 +191,22 @@ pub State is saved_state.Stored {
     })
 
     tx.guard_rule("a log only grows until its run is deleted", keeps_logs)
+
+    kept_attempts =
+      tx.keeps_rule("an attempt keeps its job and its runner", keeps_attempts(before, after))
+    proved require kept_attempts
+
+    kept_open_attempts = tx.keeps_rule(
+      "an attempt is open only while its job runs",
+      attempts_follow_jobs(before, after),
+    )
+    proved require kept_open_attempts
+
+    kept_running_jobs = tx.keeps_rule(
+      "a job runs only while its attempt is open",
+      jobs_follow_attempts(before, after),
+    )
+    proved require kept_running_jobs
   }
 }
 

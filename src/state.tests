@@ -47,18 +47,53 @@ fn State.remove_run(edit self, id: Str) {
   @work.remove(("p", id))
 }
 
-fn ended_attempt(outcome: Outcome) -> Private<Attempt> {
-  at = Moment.epoch()
-  Private("p", Attempt {
-    run_id: "ended",
-    which: JobRef { step: 0, job: 0 },
-    runner_id: "r",
-    runner_name: "r",
+// Every edit is made at `now`, which is a minute before a new attempt's lease ends.
+const now = Moment.epoch() + 1h
+
+fn attempt_at(run_id: Str, step: Size) -> Attempt {
+  Attempt {
+    run_id,
+    which: job(step),
+    runner_id: "mini",
+    runner_name: "mini",
     why: "",
-    started_at: at,
-    lease_ends_at: at,
-    report: Report { at, outcome, outputs: Frozen.of(Map()) },
-  })
+    started_at: now,
+    lease_ends_at: now + 1m,
+  }
+}
+
+fn report_of(outcome: Outcome) -> Report { Report { at: now, outcome, outputs: Frozen.of(Map()) } }
+
+fn ended_attempt(outcome: Outcome) -> Private<Attempt> {
+  Private("p", Attempt { ..attempt_at("ended", 0), report: report_of(outcome) })
+}
+
+fn State.edit_run(edit self, id: Str, change: fn(edit Run)) {
+  var saved = copy contents(@runs.get(("p", id)) else panic("there's no such run"))
+  change(edit saved.progress)
+  @runs.put(("p", id), Private("p", saved))
+}
+
+// The attempt "held" is at b in the run "half".
+fn State.edit_held(edit self, change: fn(edit Attempt)) {
+  var held = @attempt("p", "held") else attempt_at("half", 1)
+  change(edit held)
+  @attempts.put(("p", "held"), Private("p", held))
+}
+
+fn State.end_held_job(edit self, outcome: Outcome) {
+  @edit_run("half", progress => progress.finish(job(1), outcome, (_, _) => none))
+}
+
+fn State.end_held(edit self, outcome: Outcome) {
+  @edit_held(held => held.report = report_of(outcome))
+  @end_held_job(outcome)
+}
+
+// Starts a in the run "open", and saves this as its attempt.
+fn State.start_with(edit self, attempt: Attempt) {
+  @edit_run("open", progress => progress.start(job(0), "new"))
+  @attempts.put(("p", "new"), Private("p", attempt))
 }
 
 const ended = [Outcome.failed, Outcome.succeeded, Outcome.succeeded]
@@ -71,11 +106,13 @@ fn broken_rule<E>(user_id: Str, make_edit: fn(edit State) fails E) -> Text {
   for role in Role.all { before.roles.put(("p", role.name), role) }
   before.add_run("open", played([]))
   before.add_run("half", played([:failed]))
+  before.edit_run("half", progress => progress.start(job(1), "held"))
+  before.edit_held(_ => {})
   before.add_run("ended", played(ended))
   before.attempts.put(("p", "a"), ended_attempt(:failed))
   before.logs.put(("p", "a", 0), Private<Text>("p", "x"))
 
-  var after = copy before, tx = saved_state.fake_tx(user_id, Moment.epoch())
+  var after = copy before, tx = saved_state.fake_tx(user_id, now)
   make_edit(edit after)
   saved_state.run_rules(before, after, edit tx)
   tx.broken_rule.map<Text>(broken => "{broken.text()}") else ""
@@ -134,6 +171,55 @@ test "a run isn't started over, swapped for another, or deleted while it's under
   other.progress =
     submission.prepare(["a", "b", "c"].map(name => Step { name, command: "" })).progress
   expect breaks("keeps its jobs", state => state.runs.put(("p", "open"), Private("p", other)))
+}
+
+test "an attempt keeps its job and its runner" {
+  expect breaks("keeps its job and", state => state.edit_held(held => held.runner_id = "box"))
+  expect breaks("keeps its job and", state => state.edit_held(held => held.run_id = "open"))
+  expect breaks("keeps its job and", state => state.edit_held(held => held.which = job(2)))
+}
+
+test "an attempt opens and ends only along with its job" {
+  rule = "an attempt is open only"
+  second = Private("p", attempt_at("half", 1))
+  expect breaks(rule, state => state.attempts.put(("p", "second"), second))
+  expect breaks(
+    rule,
+    state => state.attempts.put(("p", "early"), Private("p", attempt_at("open", 0))),
+  )
+  expect breaks(rule, state => state.start_with(attempt_at("open", 1)))
+  expect breaks(rule, state => state.start_with(Attempt {
+    ..attempt_at("open", 0),
+    report: report_of(:failed),
+  }))
+
+  expect breaks(rule, state => state.edit_held(held => held.report = report_of(:failed)))
+  expect breaks(rule, state => {
+    state.edit_held(held => held.report = report_of(:failed))
+    state.end_held_job(:succeeded)
+  })
+}
+
+test "a job starts and ends only along with its attempt" {
+  rule = "a job runs only"
+  expect breaks(
+    rule,
+    state => state.edit_run(
+      "open",
+      progress => progress.start(job(0), each("missing", "held", "a")),
+    ),
+  )
+  expect breaks(rule, state => state.end_held_job(:succeeded))
+  expect breaks(rule, state => state.runs.put(("p", "open"), played([:succeeded])))
+  expect breaks(rule, state => state.add_run("new", played([:succeeded])))
+
+  // This is the run as it was before b started, so b would go to a second runner.
+  expect breaks(rule, state => state.runs.put(("p", "half"), played([:failed])))
+}
+
+test "a runner may take a job, and report on it" {
+  expect is_allowed("key:mini", state => state.start_with(attempt_at("open", 0)))
+  expect is_allowed("key:mini", state => state.end_held(each(:succeeded, :failed)))
 }
 
 test "a project has at most 200 runs under way" {

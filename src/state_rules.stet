@@ -54,3 +54,88 @@ fn keeps_jobs_of(was: Run, now: Run) -> Bool {
       }
   }
 }
+
+fn State.attempt(self, project: Str, id: Str) -> Attempt? {
+  contents(try @attempts.get((project, id)))
+}
+
+fn State.job(self, project: Str, attempt: Attempt) -> Job? {
+  stored = try @runs.get((project, attempt.run_id))
+  (try contents(stored).progress.steps.get(attempt.which.step)).jobs.get(attempt.which.job)
+}
+
+fn keeps_attempts(before: State, after: State) -> Bool {
+  after.attempts.all_changes(before.attempts, (_, was, now) => {
+    (earlier, later) = (contents(was else return true), contents(now else return true))
+    later.runner_id == earlier.runner_id
+      and later.run_id == earlier.run_id
+      and later.which == earlier.which
+  })
+}
+
+// An attempt opens only as its job goes from ready to running, and ends only by giving the job its
+// result.
+fn attempts_follow_jobs(before: State, after: State) -> Bool {
+  after.attempts.all_changes(before.attempts, ((project, id), was, now) => {
+    attempt = contents(now else return contents(was else return true).report is not none)
+    if was is not none and attempt.report is none { return true }
+    job = after.job(project, attempt) else return false
+    job.attempt == id and match attempt.report {
+      none => before.job(project, attempt)?.status == :ready and job.status is :running
+      some(report) => was is not none and job.status == report.outcome.status
+    }
+  })
+}
+
+// A job starts only as an attempt at it opens, and gets a result only as that attempt ends.
+fn jobs_follow_attempts(before: State, after: State) -> Bool {
+  after.runs.all_changes(before.runs, ((project, run_id), was, now) => {
+    later = contents(now else return true).progress
+    stored = was else return has_no_started_job(later)
+    earlier = contents(stored).progress
+    moved_jobs(earlier, later).all(which => {
+      (from, to) = (job_in(earlier, which), job_in(later, which))
+      attempt = after.attempt(project, to.attempt else return false) else return false
+      attempt.run_id == run_id and attempt.which == which and match attempt.report {
+        none => from.status is :ready and to.status is :running
+        some(report) => from.status is :running
+          and from.attempt == to.attempt
+          and to.status == report.outcome.status
+      }
+    })
+  })
+}
+
+fn has_started(job: Job) -> Bool { job.status is :running | :succeeded | :failed }
+
+fn has_no_started_job(progress: Run) -> Bool {
+  progress.steps.all(step => step.jobs.all(job => not has_started(job)))
+}
+
+fn job_in(progress: Run, which: JobRef) -> read Job { progress.steps[which.step].jobs[which.job] }
+
+// The jobs that have started, stopped running or been given a result. `keeps_jobs` refuses a change
+// to a run's shape.
+fn moved_jobs(was: Run, now: Run) -> List<JobRef> {
+  claim every which in result {
+    was.steps.get(which.step) is some(earlier)
+      and earlier.jobs.get(which.job) is some(from)
+      and now.steps.get(which.step) is some(later)
+      and later.jobs.get(which.job) is some(to)
+      and to != from
+      and (from.status is :running or has_started(to))
+  }
+
+  var moved = List<JobRef>()
+  for step, later in now.steps {
+    earlier = was.steps.get(step) else break
+    for job, to in later.jobs {
+      from = earlier.jobs.get(job) else break
+      if to != from and (from.status is :running or has_started(to)) {
+        moved.push(JobRef { step, job })
+      }
+    }
+  }
+
+  moved
+}

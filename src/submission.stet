@@ -4,7 +4,10 @@ import ./pipeline { Step }
 import ./run { Run }
 import ./work { Work }
 
-pub data Submission { planned: Frozen<Work>, progress: Run }
+pub type Submission { pub readonly planned: Frozen<Work>, pub readonly progress: Run }
+  claim every step in @progress.steps {
+    every job in step.jobs { job.status is :waiting | :ready | :skipped }
+  }
 
 // Fails with 400.
 pub fn prepare(steps: [Step]) -> Submission {

@@ -4,7 +4,7 @@ import server/jobs
 import server/saved_state { Tx }
 import ./access
 import ./dispatch
-import ./state { database, Report, State }
+import ./state { Attempt, database, Report, State }
 
 const log_pieces_per_purge = 200
 
@@ -30,6 +30,10 @@ fn purge(edit state: State, edit tx: Tx, run_key: (Text, Text)) {
     state.purges.remove(run_key)
     return
   }
+
+  // Nothing else may cost an attempt its result or its log.
+  Attempt { run_id, report, .. } = access.for_upkeep(attempt.0).attempt(state, attempt.1)
+  if report is none or state.runs.has((attempt.0, run_id)) { panic("only a deleted run is purged") }
 
   removed = state.logs.remove_range(:under(attempt), log_pieces_per_purge)
   if removed.size < log_pieces_per_purge { state.attempts.remove(attempt) }

@@ -1,6 +1,5 @@
 import server/private_rows { Private }
 import ./run { JobRef }
-import ./state { Attempt }
 
 fn add_attempt(edit state: State, run_id: Str, id: Str, pieces: Int) {
   attempt = Attempt {
@@ -11,6 +10,7 @@ fn add_attempt(edit state: State, run_id: Str, id: Str, pieces: Int) {
     why: "",
     started_at: Moment.epoch(),
     lease_ends_at: Moment.epoch(),
+    report: Report { at: Moment.epoch(), outcome: :failed, outputs: Frozen.of(Map()) },
   }
 
   state.attempts.insert(("p", id), Private("p", attempt))
