@@ -55,6 +55,11 @@ pub fn Access.project(self) -> Str { @reader.owner }
 // The key of one of the project's rows.
 pub fn Access.key(self, id: Str) -> (Text, Text) { (@project(), id) }
 
+// What `open` returns, for claims.
+pub spec fn Access.inside<T: Copy + Owned>(self, stored: Private<T>?) -> T? {
+  (try stored).read(@reader)
+}
+
 // Returns what's in a row. One that's missing, or is another project's, gets 404.
 pub fn Access.open<T: Copy + Owned>(self, stored: Private<T>?) -> T {
   row = error.found(stored)
@@ -80,7 +85,14 @@ pub fn for_runner(state: State, caller: SignedIn<Text>) -> AsRunner {
     state.runners.row(result.id)?.owner == result.access.reader.owner
   }
 
-  id = error.found(caller.id.strip_prefix("key:"))
+  admit_runner(state, caller.id)
+}
+
+// The same for a change. It asks about the runner that `State.rules` will hold responsible.
+pub fn for_runner_change(state: State, tx: Tx) -> AsRunner { admit_runner(state, tx.user_id) }
+
+fn admit_runner(state: State, caller_id: Str) -> AsRunner {
+  id = error.found(caller_id.strip_prefix("key:"))
   stored = error.found(state.runners.get(id))
   access = Access { reader: private_rows.read_as(stored.owner) }
   runner = access.open(stored)

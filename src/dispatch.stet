@@ -35,6 +35,14 @@ pub fn start_next(edit state: State, edit tx: Tx, runner: AsRunner, first_run: S
 
 // Returns the oldest run, from `first_run` on, that has a job for this runner, and that job.
 pub fn find_job(state: State, runner: AsRunner, first_run: Str = "") -> (Text, JobRef)? {
+  claim if succeeds and result is some((run_id, which)) {
+    key = runner.access.key(run_id)
+    runner.access.inside(state.runs.row(key)) is some(saved)
+      and runner.access.inside(state.work.row(key)) is some(planned)
+      and saved.progress.steps.get(which.step) is some(step)
+      and suits(step, which.job, planned, runner.labels)
+  }
+
   under_way = state.runs.all_with_key(it => it.under_way, runner.access.project())
   for row in under_way.from(runner.access.key(first_run)) {
     progress = runner.access.open(row.value()).progress

@@ -27,7 +27,7 @@ data Piece is Json { offset: Size, text: LogText }
 
 fn append(caller: SignedIn<Text>, request: Request, attempt_id: Str, piece: Piece) -> Response {
   database.write(request, caller, (state, tx) => {
-    runner = access.for_runner(state, caller)
+    runner = access.for_runner_change(state, tx)
     inside = runner.access
     key: (Text, Text, Int) = (inside.project(), attempt_id, piece.offset)
 

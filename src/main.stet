@@ -26,6 +26,7 @@ claim never uses private_rows.read_as except [
   access.for_person,
   access.for_change,
   access.for_runner,
+  access.for_runner_change,
   access.for_upkeep,
   state.State.rules,
 ]

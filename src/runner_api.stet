@@ -39,7 +39,7 @@ fn claim_job(caller: SignedIn<Text>, request: Request) -> Response {
 
   // This is called even if nothing was found, so that a repeated request gets its first answer.
   database.write(request, caller, (state, tx) => {
-    runner = access.for_runner(state, caller)
+    runner = access.for_runner_change(state, tx)
     started = if found is some((run_id, _)) {
       dispatch.start_next(edit state, edit tx, runner, run_id)
     } else {
@@ -110,7 +110,7 @@ data Lease is Json { lease_ends_at: Moment, should_stop: Bool }
 // can't hold up the cleanup for long.
 fn heartbeat(caller: SignedIn<Text>, request: Request, attempt_id: Str) -> Response {
   database.write(request, caller, (state, tx) => {
-    runner = access.for_runner(state, caller)
+    runner = access.for_runner_change(state, tx)
     inside = runner.access
     var attempt = dispatch.open_attempt(state, runner, attempt_id, tx.now)
     if not attempt.was_told_to_stop {
@@ -142,7 +142,7 @@ fn report_result(
 ) -> Response {
   outputs = Frozen.of(Map.of_pairs(sent.outputs.map<(Text, Text)>((name, value) => (name, value))))
   database.write(request, caller, (state, tx) => {
-    runner = access.for_runner(state, caller)
+    runner = access.for_runner_change(state, tx)
     attempt = dispatch.open_attempt(state, runner, attempt_id, tx.now)
     if sent.outcome is :canceled
         and not runner.access.run(state, attempt.run_id).progress.should_stop(attempt.which) {

@@ -207,6 +207,18 @@ pub State is saved_state.Stored {
       jobs_follow_attempts(before, after),
     )
     proved require kept_running_jobs
+
+    kept_holder = tx.keeps_rule(
+      "only its runner works on an attempt, and only within its lease",
+      is_by_holder(before, after, tx.user_id, tx.now),
+    )
+    proved require kept_holder
+
+    kept_labels = tx.keeps_rule(
+      "a job goes to a runner of its project that has all of its labels",
+      go_to_suitable_runners(before, after),
+    )
+    proved require kept_labels
   }
 }
 

@@ -47,7 +47,7 @@ fn State.remove_run(edit self, id: Str) {
   @work.remove(("p", id))
 }
 
-// Every edit is made at `now`, which is a minute before a new attempt's lease ends.
+// Most edits are made at `now`, which is a minute before a new attempt's lease ends.
 const now = Moment.epoch() + 1h
 
 fn attempt_at(run_id: Str, step: Size) -> Attempt {
@@ -99,11 +99,23 @@ fn State.start_with(edit self, attempt: Attempt) {
 const ended = [Outcome.failed, Outcome.succeeded, Outcome.succeeded]
 
 // Returns the name of the first rule that the edit breaks, or "". The project has a member who is
-// named after each role, a run that's new, one that's half done, and one that has ended.
-fn broken_rule<E>(user_id: Str, make_edit: fn(edit State) fails E) -> Text {
+// named after each role, three runners, a run that's new, one that's half done, and one that has
+// ended.
+fn broken_rule<E>(user_id: Str, at: Moment, make_edit: fn(edit State) fails E) -> Text {
   var before = State {}
   before.projects.put("p", Private("p", Project { name: "p", creator: "maintainer" }))
   for role in Role.all { before.roles.put(("p", role.name), role) }
+  before.runners.put("mini", Private("p", Runner {
+    name: "mini",
+    labels: Set.of<Label>(["big", "mac"]),
+  }))
+
+  before.runners.put("box", Private("p", Runner { name: "box", labels: Set.of<Label>(["big"]) }))
+  before.runners.put("foreign", Private("q", Runner {
+    name: "foreign",
+    labels: Set.of<Label>(["mac"]),
+  }))
+
   before.add_run("open", played([]))
   before.add_run("half", played([:failed]))
   before.edit_run("half", progress => progress.start(job(1), "held"))
@@ -112,19 +124,19 @@ fn broken_rule<E>(user_id: Str, make_edit: fn(edit State) fails E) -> Text {
   before.attempts.put(("p", "a"), ended_attempt(:failed))
   before.logs.put(("p", "a", 0), Private<Text>("p", "x"))
 
-  var after = copy before, tx = saved_state.fake_tx(user_id, now)
+  var after = copy before, tx = saved_state.fake_tx(user_id, at)
   make_edit(edit after)
   saved_state.run_rules(before, after, edit tx)
   tx.broken_rule.map<Text>(broken => "{broken.text()}") else ""
 }
 
 fn is_allowed<E>(user_id: Str, make_edit: fn(edit State) fails E) -> Bool {
-  broken_rule(user_id, make_edit).is_empty()
+  broken_rule(user_id, now, make_edit).is_empty()
 }
 
 // Whether even a maintainer's edit breaks the rule that has these words in its name.
 fn breaks<E>(words: Str, make_edit: fn(edit State) fails E) -> Bool {
-  broken_rule("maintainer", make_edit).contains(words)
+  broken_rule("maintainer", now, make_edit).contains(words)
 }
 
 test "only the right roles change runs, roles and runners" {
@@ -220,6 +232,29 @@ test "a job starts and ends only along with its attempt" {
 test "a runner may take a job, and report on it" {
   expect is_allowed("key:mini", state => state.start_with(attempt_at("open", 0)))
   expect is_allowed("key:mini", state => state.end_held(each(:succeeded, :failed)))
+}
+
+test "a job goes only to a runner of its project that has its labels" {
+  runner_id = each("box", "foreign", "missing")
+  attempt = Attempt { ..attempt_at("open", 0), runner_id }
+  expect broken_rule("key:{runner_id}", now, state => state.start_with(attempt)).contains("labels")
+}
+
+test "nobody but its runner opens, renews or reports on an attempt" {
+  (who, rule) = (each("key:box", "mini", "maintainer", ""), "only its runner")
+  expect broken_rule(who, now, state => state.start_with(attempt_at("open", 0))).contains(rule)
+  expect broken_rule(who, now, state => state.edit_held(held => held.lease_ends_at += 1m))
+    .contains(rule)
+  expect broken_rule(who, now, state => state.end_held(:succeeded)).contains(rule)
+}
+
+test "an attempt is its runner's until its lease ends, and can then only be lost" {
+  (at, has_lapsed) = each((now + 1m - 1ms, false), (now + 1m, true))
+  expect broken_rule("key:mini", at, state => state.end_held(:succeeded)).is_empty() != has_lapsed
+  expect broken_rule("key:mini", at, state => state.edit_held(held => held.lease_ends_at += 5m))
+      .is_empty()
+    != has_lapsed
+  expect broken_rule("", at, state => state.end_held(:lost)).is_empty() == has_lapsed
 }
 
 test "a project has at most 200 runs under way" {

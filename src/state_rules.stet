@@ -139,3 +139,27 @@ fn moved_jobs(was: Run, now: Run) -> List<JobRef> {
 
   moved
 }
+
+// Until its lease ends, only its runner may touch an attempt. After that, it can only be lost.
+fn is_by_holder(before: State, after: State, user_id: Str, time: Moment) -> Bool {
+  after.attempts.all_changes(before.attempts, (_, was, now) => {
+    attempt = contents(now else return true)
+    has_lapsed = was is some(stored) and time >= contents(stored).lease_ends_at
+    if attempt.report?.outcome == :lost { return has_lapsed }
+    not has_lapsed and user_id.strip_prefix("key:") == attempt.runner_id
+  })
+}
+
+fn go_to_suitable_runners(before: State, after: State) -> Bool {
+  after.attempts.all_changes(before.attempts, ((project, _), was, now) => {
+    if was is not none { return true }
+    attempt = contents(now else return true)
+    runner = before.runners.get(attempt.runner_id) else return false
+    stored_run = before.runs.get((project, attempt.run_id)) else return false
+    stored_work = before.work.get((project, attempt.run_id)) else return false
+    step = contents(stored_run).progress.steps.get(attempt.which.step) else return false
+    step_work = contents(stored_work).steps.get(step.gate.name) else return false
+    job_work = step_work.jobs.get(attempt.which.job) else return false
+    runner.owner == project and job_work.labels.all(label => contents(runner).labels.has(label))
+  })
+}

@@ -18,9 +18,11 @@ pub fn add_tasks(edit router: http.Router<Text>) {
 // Without this, a runner that crashed would hold up its run's cleanup forever.
 fn give_up_on(edit state: State, edit tx: Tx, attempt: (Text, Text)) {
   (project, id) = attempt
+  inside = access.for_upkeep(project)
+  if tx.now < inside.attempt(state, id).lease_ends_at { panic("only a lapsed attempt is lost") }
   tx.allow_when_full()
   report = Report { at: tx.now, outcome: :lost, outputs: Frozen.of(Map()) }
-  dispatch.finish(edit state, access.for_upkeep(project), id, report)
+  dispatch.finish(edit state, inside, id, report)
 }
 
 // Removes a little of what a deleted run left behind, which may be too much for one change.
