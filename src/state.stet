@@ -105,7 +105,7 @@ pub State is saved_state.Stored {
   keeps_members = true
 
   fn rules(before: State, after: State, edit tx: Tx) {
-    State { projects, roles, runners, runs, work: _, attempts, logs, purges: _ } = after
+    State { projects, roles, runners, runs, work: _, attempts: _, logs: _, purges: _ } = after
 
     tx.guard_rule(
       "a member creates at most 1,000 projects",
@@ -175,22 +175,15 @@ pub State is saved_state.Stored {
     )
     proved require kept_jobs
 
-    keeps_results = attempts.all_changes(before.attempts, ((project, _), was, now) => {
-      attempt = contents(was else return true)
-      if now is none { not runs.has((project, attempt.run_id)) } else { attempt.report is none }
-    })
-
-    kept_results = tx.keeps_rule("a result stays as it is until its run is deleted", keeps_results)
+    kept_results = tx.keeps_rule(
+      "a result stays as it is until its run is deleted",
+      keeps_results(before, after),
+    )
     proved require kept_results
 
-    keeps_logs = logs.all_changes(before.logs, ((project, id, _), was, now) => {
-      if was is none { return true }
-      stored = before.attempts.get((project, id)) else return false
-      attempt = stored.read(private_rows.read_as(project)) else return false
-      now is none and not runs.has((project, attempt.run_id))
-    })
-
-    tx.guard_rule("a log only grows until its run is deleted", keeps_logs)
+    kept_logs =
+      tx.keeps_rule("a log only grows until its run is deleted", keeps_logs(before, after))
+    proved require kept_logs
 
     kept_attempts =
       tx.keeps_rule("an attempt keeps its job and its runner", keeps_attempts(before, after))

@@ -90,6 +90,11 @@ fn State.end_held(edit self, outcome: Outcome) {
   @end_held_job(outcome)
 }
 
+fn State.add_piece(edit self, offset: Int, text: Str, log_size: Size) {
+  @logs.put(("p", "held", offset), Private<Text>("p", text))
+  @edit_held(held => held.log_size = log_size)
+}
+
 // Starts a in the run "open", and saves this as its attempt.
 fn State.start_with(edit self, attempt: Attempt) {
   @edit_run("open", progress => progress.start(job(0), "new"))
@@ -120,6 +125,7 @@ fn broken_rule<E>(user_id: Str, at: Moment, make_edit: fn(edit State) fails E) -
   before.add_run("half", played([:failed]))
   before.edit_run("half", progress => progress.start(job(1), "held"))
   before.edit_held(_ => {})
+  before.add_piece(0, "abc", 3)
   before.add_run("ended", played(ended))
   before.attempts.put(("p", "a"), ended_attempt(:failed))
   before.logs.put(("p", "a", 0), Private<Text>("p", "x"))
@@ -255,6 +261,19 @@ test "an attempt is its runner's until its lease ends, and can then only be lost
       .is_empty()
     != has_lapsed
   expect broken_rule("", at, state => state.end_held(:lost)).is_empty() == has_lapsed
+}
+
+test "only its runner adds to a log, and only at the end" {
+  expect is_allowed("key:mini", state => state.add_piece(3, "de", 5))
+  expect not is_allowed("key:box", state => state.add_piece(3, "de", 5))
+
+  (offset, log_size) = each((0, 2), (2, 4), (4, 6), (3, 3), (3, 6))
+  expect breaks("a log only grows", state => state.add_piece(offset, "de", log_size))
+  expect breaks("a log only grows", state => state.edit_held(held => held.log_size = 1))
+  expect breaks(
+    "a log only grows",
+    state => state.logs.put(("p", "a", 1), Private<Text>("p", "late")),
+  )
 }
 
 test "a project has at most 200 runs under way" {

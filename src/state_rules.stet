@@ -163,3 +163,27 @@ fn go_to_suitable_runners(before: State, after: State) -> Bool {
     runner.owner == project and job_work.labels.all(label => contents(runner).labels.has(label))
   })
 }
+
+fn keeps_results(before: State, after: State) -> Bool {
+  after.attempts.all_changes(before.attempts, ((project, _), was, now) => {
+    attempt = contents(was else return true)
+    if now is none { not after.runs.has((project, attempt.run_id)) } else { attempt.report is none }
+  })
+}
+
+// A piece is added at the end of its attempt's log, which moves past it. That edits the attempt, so
+// the rules about attempts say who may do it, and when.
+fn keeps_logs(before: State, after: State) -> Bool {
+  after.logs.all_changes(before.logs, ((project, id, offset), was, now) => {
+    attempt = before.attempt(project, id) else return false
+    piece = now else return not after.runs.has((project, attempt.run_id))
+    log_size = after.attempt(project, id)?.log_size else return false
+    was is none
+      and offset == attempt.log_size
+      and log_size > offset
+      and log_size - offset == contents(piece).size
+  })
+    and after.attempts.all_changes(before.attempts, (_, was, now) => {
+      contents(now else return true).log_size >= contents(was else return true).log_size
+    })
+}
