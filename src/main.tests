@@ -4,6 +4,7 @@ import tasks
 import server/access_test { Customer }
 import server/request_search
 import server/scenarios { Reply, TestClient, anonymous, as_user, kill, power_loss, start, wait }
+import server/two_worlds
 import ./model { JobId, Model, no_outputs, OutputCheck, Outputs, Sketch }
 import ./pipeline { Pipeline }
 import ./run { Outcome }
@@ -715,6 +716,26 @@ test "each route keeps projects apart, and refuses the roles that may not use it
   access_test.run(with_server, set_up_customer, [
     :shared_input("POST /projects/:project/people", "name"),
   ])
+}
+
+test "outsiders can't tell that a project has a run, or what became of it" {
+  set_time_limit(10m)
+  two_worlds.run(with_server, worlds => {
+    (team, other) = (new_team("ann"), new_team("bo"))
+    runner = team.add_runner("mini", ["mac"])
+    outsiders = [other.maintainer, other.add_runner("spy", ["linux", "mac"]), anonymous()]
+    _ = other.submit()
+    _ = worlds.secretly(owner: team.maintainer, outsiders, () => {
+      submitted = team.maintainer.post("{team.path}/runs", release)
+      attempt = begin(runner, "build")
+      _ = send_log(runner, attempt, 0, "a password")
+      _ = runner.post("{attempt}/result", changed)
+      submitted
+    })
+
+    ann = team.maintainer.get("{team.path}/people").text_at("items.0.id")
+    for outsider in outsiders { _ = outsider.delete("{team.path}/people/{ann}") }
+  })
 }
 
 test "no sequence of requests breaks a rule" (seed: request_search.Seed) {
