@@ -490,6 +490,63 @@ test "a result that races with a cancellation is kept, and the cleanup follows" 
   })
 }
 
+test "a runner that calls just as its lease ends either keeps its job or loses it" {
+  set_time_limit(10m)
+  (raced, late_ms) = (each(0, 1), each(-1, 0, 1, 2))
+  with_server(() => {
+    team = new_team("ann")
+    (runner, run) = (team.add_runner("both", ["linux", "mac"]), team.submit())
+    given = List.filled_by(2, _ => claim_job(runner))
+    paths = given.map(reply => "/runner/attempts/{reply.text_at("id")}")
+    ends = given.map(reply => json.decode<Moment>(reply.json_at("lease_ends_at")))
+    wait(ends[raced] - Clock.now() + Duration.from_ms(late_ms))
+    replies = simulate(only: [], () => tasks.map_index(2, i => {
+      if i == 0 {
+        runner.post("{paths[0]}/result", success)
+      } else {
+        runner.post("{paths[1]}/heartbeat", "")
+      }
+    }))
+
+    wait(1m)
+    expect replies[0].status() is 204 | 409 and replies[1].status() is 200 | 409
+    (was_reported, was_renewed) = (replies[0].status() == 204, replies[1].status() == 200)
+    first = if was_reported { "succeeded" } else { "failed" }
+    second = if was_renewed { "running" } else { "failed" }
+    expect team.statuses(run).starts_with("running: {first},{second} ")
+
+    // The scene's clock isn't quite the server's, so this goes by the times that the server gives.
+    ended_at =
+      json.decode<Moment>(team.maintainer.get("{run}/attempts").json_at("items.0.ended_at"))
+    expect was_reported == (ended_at < ends[0])
+    if was_renewed {
+      expect json.decode<Moment>(replies[1].json_at("lease_ends_at")) < ends[1] + 5m
+    }
+  })
+}
+
+test "of two retries and a deletion at the same time, just one takes effect" {
+  with_server(() => {
+    team = new_team("ann")
+    (runner, run) = (team.add_runner("both", ["linux", "mac"]), team.submit())
+    for (step, result) in [("build", changed), ("build", failure), ("tidy", success)] {
+      play(runner, step, result)
+    }
+
+    statuses = simulate(only: [], () => tasks.map_index(3, i => {
+      if i == 2 { return team.maintainer.delete(run).status() }
+      team.maintainer.post("{run}/retry", "").status()
+    }))
+
+    if statuses[2] == 204 {
+      expect statuses == [404, 404, 204] and claim_job(runner).status() == 204
+    } else {
+      expect statuses.sorted() == [200, 409, 409]
+      expect team.statuses(run) == "running: succeeded,ready waiting waiting"
+    }
+  })
+}
+
 // The model from src/model.tests, beside a run on the real server. Both runners have the label "0",
 // and only the second has "1".
 type Trial {
