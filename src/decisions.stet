@@ -42,6 +42,13 @@ pub fn reason_for(gate: Gate, endings: [Ending?]) -> Reason {
         and every step in gate.upstream { endings[step] != :failed })
   }
 
+  // A viewer is never told to blame the wrong step.
+  claim if result is :earlier_failure(step) | :handles_failure(step) {
+    gate.upstream.has(step) and endings[step] == :failed
+  }
+
+  claim if result is :need_skipped(need) { gate.needs.has(need) and endings[need] != :succeeded }
+
   failed = gate.upstream.first_where(step => endings[step] == :failed)
   match gate.when {
     :cleanup => :is_cleanup
