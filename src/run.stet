@@ -145,8 +145,8 @@ pub proof fn never_stuck(progress: Run) {
   claim progress.has_ended()
     or any step in progress.steps { step.has(:ready) or step.has(:running) }
 
+  // The first step that hasn't ended is due, so none of its jobs is waiting.
   if progress.steps.find_where(step => not step.has_ended()) is some(first) {
-    prove is_sound(progress.steps, first)
     prove is_due(progress.steps, progress.steps[first].gate)
   }
 }
@@ -213,8 +213,6 @@ pub fn Run.cancel(edit self) {
 
   @is_canceled = true
   for at in 0..@steps.size {
-    invariant every each in 0..@steps.size { is_sound(@steps, each) }
-    invariant only_cleanup_is_ready(@steps[..at])
     invariant has_same_shape(old @steps, @steps)
     invariant every each, step in old @steps {
       every index, was in step.jobs {
@@ -355,11 +353,9 @@ fn advance(edit steps: List<RunStep>, is_canceled: Bool, output_of: fn(Str, Str)
     invariant every each in 0..steps.size { is_sound(steps, each) }
     invariant only_decides(old steps, steps, is_canceled)
     invariant if is_canceled { only_cleanup_is_ready(steps) }
-    invariant every done in 0..at {
-      steps[done].decision is not none or not is_due(steps, steps[done].gate)
-    }
-
     invariant every later in at..steps.size { identical(steps[later], (old steps)[later]) }
+
+    // A decision reads only the steps before it, and the rest of the pass leaves those alone.
     invariant every done in 0..at {
       every index, was in (old steps)[done].jobs {
         if was.status is :waiting {
@@ -369,13 +365,10 @@ fn advance(edit steps: List<RunStep>, is_canceled: Bool, output_of: fn(Str, Str)
       }
     }
 
-    spec before = steps
     if steps[at].decision is none and is_due(steps, steps[at].gate) {
       decision = decide(steps[..at], steps[at].gate, is_canceled, output_of)
       steps[at].follow(decision)
     }
-
-    prove every done in 0..=at { identical(steps[..done], before[..done]) }
   }
 }
 

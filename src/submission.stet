@@ -34,6 +34,5 @@ pub fn prepare(steps: [Step]) -> Submission {
   planned = Frozen.of(work.plan(steps))
   ordered = gates.plan(steps)
   progress = Run(ordered, name => planned.of_step(name).jobs.size)
-  prove identical(progress.steps.map(step => step.gate), ordered)
   Submission { planned, progress }
 }

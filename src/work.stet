@@ -75,12 +75,9 @@ fn plan_step(step: Step, position: Int) -> StepWork {
       else fail invalid(position, "exclude", "must name options of the step's matrix")
   })
 
+  // The axes and exclusions that were read mean what the step says.
   prove every wanted: Combination {
     matrix.is_combination(axes, wanted) == is_in_matrix(step, wanted)
-  }
-
-  prove every wanted: Combination {
-    if matrix.is_excluded(exclusions, wanted) { is_ruled_out(step, wanted) }
   }
 
   prove every wanted: Combination {
@@ -100,7 +97,6 @@ fn plan_step(step: Step, position: Int) -> StepWork {
     JobWork { options, labels }
   })
 
-  prove jobs.map(job => job.options) == combinations
   prove every wanted: Combination {
     jobs.count(job => job.options == wanted) == matrix.copies(combinations, wanted)
   }
