@@ -23,6 +23,13 @@ pub table Outcome | status: Status {
   lost            | :failed
 }
 
+// Only a success counts as one, and only a runner that stopped gets its job canceled.
+claim every outcome: Outcome {
+  outcome.status is :succeeded | :failed | :canceled
+    and (outcome.status is :succeeded) == (outcome is :succeeded)
+    and (outcome.status is :canceled) == (outcome is :canceled)
+}
+
 // `attempt` is the id of the attempt that gave it this status, if any.
 pub data Job { status: Status = :waiting, attempt: Text? = none, rerun: Rerun? = none }
 
@@ -138,7 +145,13 @@ fn no_output(_attempt: Str, _name: Str) -> Text? { none }
 
 pub fn Run.job(self, which: JobRef) -> read Job { @steps[which.step].jobs[which.job] }
 
-pub fn Run.has_ended(self) -> Bool { @steps.all(step => step.has_ended()) }
+pub fn Run.has_ended(self) -> Bool {
+  claim result == every step in @steps {
+    every job in step.jobs { job.status is not :waiting | :ready | :running }
+  }
+
+  @steps.all(step => step.has_ended())
+}
 
 // A run is never stuck: until it ends, some job is running or is there for a runner to take.
 pub proof fn never_stuck(progress: Run) {

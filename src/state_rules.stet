@@ -1,4 +1,5 @@
-// What `State.rules` asks of runs, attempts and logs. None of this calls the code that it checks.
+// What `State.rules` asks of runs, attempts and logs. It compares rows, and never calls the code
+// that changes them, since a slip there would then be here too.
 part of state
 
 fn contents<T>(stored: Private<T>) -> read T {
@@ -124,6 +125,19 @@ fn moved_jobs(was: Run, now: Run) -> List<JobRef> {
       and later.jobs.get(which.job) is some(to)
       and to != from
       and (from.status is :running or has_started(to))
+  }
+
+  // None is left out, or the rule would allow too much.
+  claim if run.has_same_shape(was.steps, now.steps) {
+    every step, earlier in was.steps {
+      every job, from in earlier.jobs {
+        to = now.steps[step].jobs[job]
+        if to != from
+            and (from.status is :running or to.status is :running | :succeeded | :failed) {
+          any which in result { which.step == step and which.job == job }
+        }
+      }
+    }
   }
 
   var moved = List<JobRef>()
