@@ -92,14 +92,33 @@ A runner sends its key as the bearer token.
 A runner has to stop a job whose lease has ended, since the job then fails and its cleanup may begin. Use an idempotency key to take a job, or a lost reply costs that job its lease.
 
 ## What's proved, and what's tested
-Proved, for the calls that return:
-- Expanding a matrix gives each combination that isn't excluded exactly once, and nothing else.
-- In every state of a run, a job waits until the jobs that it depends on have ended, and no longer. A `success` step never runs after one of them failed.
-- A cleanup job is never skipped or canceled, and in a canceled run no other job is ready.
-- A retry clears the failed and canceled jobs and those that depend on them, and leaves every other job exactly as it was.
+### Proved of a run, for the calls that return
+- An accepted pipeline gives a run with just its steps, each with the `needs`, `when` and condition that were written for it. Each step has exactly one job for each combination that isn't excluded, and no other.
+- A job waits until the jobs that it depends on have ended, and no longer. It then becomes ready exactly when its `when` and its condition say so, and is otherwise skipped. In a canceled run it's canceled instead, unless it's a cleanup.
+- A cleanup job is never skipped or canceled, a `success` step never runs after a job that it depends on failed, and a run that hasn't ended always has a job that's ready or running.
+- Starting a job changes no other. Ending one changes only the others that were waiting, and canceling a run only the jobs that were waiting or ready.
+- A retry clears the failed and canceled jobs and those that depend on them, decides them again, and leaves every other job exactly as it was.
 - The job that's picked from a run is ready, and the runner has all of its labels. If the run has such a job, one is picked.
 - The role check admits only a project's people, and lets only maintainers maintain and viewers only view. The attempt check admits only the attempt's own runner.
 
-Checked on every change: a result or a log isn't rewritten, and only the right role submits, cancels, retries or deletes a run, or changes roles or runners.
+These proofs start from a parsed pipeline, and don't say that a valid one is accepted. They don't cover how `{os}` in a label is filled in, how a condition's outputs are fetched from the store, or what a reply shows.
 
-Only tested: turning a submitted pipeline into axes, exclusions, labels and dependencies; conditions; passing outputs; the explanations; leases; that each route makes the right check; races; and that accepted work survives crashes and disk faults. Scheduling is also compared with a separate model, and test/largest.py sends the built server its largest requests.
+### Proved of what's saved, for every route and background task
+The server also checks each of these before it saves a change.
+- Only a project's developers and maintainers submit a run. Only its maintainers cancel, retry or delete one, or change its roles or runners.
+- A job starts only as an attempt at it opens, and stops running only as that attempt ends, with that attempt's outcome. An attempt opens only for a ready job, so a job never has two that are open.
+- An attempt goes to a runner of its project that has all of the job's labels, and never passes to another. Until its lease ends, only that runner can renew it, add to its log or report on it. After that, it can only be lost.
+- A run's steps, commands, options and labels never change. A job that has ended changes only after its run has, and only if it failed or was canceled, or depends on a job that did. A run is deleted only once it has ended.
+- Until its run is deleted, an attempt's result stays as it is, and its log only grows at the end.
+
+These proofs trust the store and sign-in. They're about changes, so they say nothing of rows saved before the rule existed, and a server that refused every request would keep them. Three facts that they need are checked on every call, with a panic: an attempt that ends is its job's open one, one that's lost has run out its lease, and one that's purged has ended and belongs to a deleted run.
+
+### Only checked as the server runs
+A project has a maintainer, and the limits on projects, runs and sizes hold.
+
+### Only tested
+- That valid requests are accepted, and what replies show. Generated pipelines are compared with a separate model, both directly and through the server, with conditions, outputs, cancellations, lost leases, retries and power cuts.
+- Filling in labels, fetching outputs and inputs, the explanations' wording, how long a lease lasts and that a silent runner's job is then given up, and that the oldest run goes first.
+- That only a project's people see its runs. One test calls each route as each kind of caller, and another checks that no reply to an outsider depends on a run.
+- Races, and that accepted work survives crashes and disk faults.
+- The largest requests, which test/largest.py sends to the built server.
