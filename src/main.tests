@@ -420,6 +420,26 @@ test "a retry keeps a successful job's outputs, and the history of every attempt
   })
 }
 
+test "a job that a retry ran again still says so once it has run" {
+  with_server(() => {
+    team = new_team("ann")
+    (runner, run) = (team.add_runner("both", ["linux", "mac"]), team.submit())
+    for (step, result) in [("build", changed), ("build", failure), ("tidy", success)] {
+      play(runner, step, result)
+    }
+
+    _ = team.maintainer.post("{run}/retry", "")
+    for step in ["build", "deploy", "tidy"] { play(runner, step, success) }
+
+    (shown, attempts) = (team.maintainer.get(run), team.maintainer.get("{run}/attempts"))
+    expect shown.text_at("steps.0.jobs.0.why") == "It needs no other step."
+    expect shown.text_at("steps.0.jobs.1.why") == "A maintainer retried it. It needs no other step."
+    expect attempts.text_at("items.1.why") == "It needs no other step."
+    expect attempts.text_at("items.3.why") == "A maintainer retried it. It needs no other step."
+    expect attempts.text_at("items.5.why").starts_with("A job that it depends on was retried.")
+  })
+}
+
 test "a retried job's condition still reads the outputs that were kept" {
   with_server(() => {
     team = new_team("ann")
