@@ -74,6 +74,8 @@ pub type Run { pub readonly steps: List<RunStep>, pub readonly is_canceled: Bool
   // Nothing adds or removes a job, and only a retry touches one that has ended.
   claim every method { has_same_shape(old @steps, @steps) }
   claim every method except [retry] { keeps_results(old @steps, @steps) }
+  // A viewer can always see that a retry is why a job ran.
+  claim every method except [retry] { keeps_reruns(old @steps, @steps) }
 
 pub Run is store.Row
 
@@ -100,6 +102,12 @@ spec fn keeps_results(before: [RunStep], after: [RunStep]) -> Bool {
     every index, was in step.jobs {
       was.status is :waiting | :ready | :running or after[at].jobs[index] == was
     }
+  }
+}
+
+spec fn keeps_reruns(before: [RunStep], after: [RunStep]) -> Bool {
+  has_same_shape(before, after) and every at, step in before {
+    every index, was in step.jobs { after[at].jobs[index].rerun == was.rerun }
   }
 }
 
@@ -131,6 +139,7 @@ pub fn Run.new(planned: [Gate], job_count: fn(Str) -> Size) -> Run {
   claim every at, step in result.steps {
     every job in step.jobs {
       job.attempt is none
+        and job.rerun is none
         and job.status == scheduled(result.steps[..at], step.gate, false, no_output)
     }
   }
@@ -254,7 +263,9 @@ pub fn Run.retry(edit self, output_of: fn(Str, Str) -> Text?) {
     every index, was in step.jobs {
       now = @steps[at].jobs[index]
       if was.status is :failed | :canceled or follows_setback(old @steps, step.gate) {
-        now.attempt is none and now.status == scheduled(@steps[..at], step.gate, false, output_of)
+        now.attempt is none
+          and now.rerun == rerun_after(was)
+          and now.status == scheduled(@steps[..at], step.gate, false, output_of)
       } else {
         now == was
       }
@@ -264,6 +275,10 @@ pub fn Run.retry(edit self, output_of: fn(Str, Str) -> Text?) {
   @steps = reset_steps(@steps)
   @is_canceled = false
   advance(edit @steps, is_canceled: false, output_of)
+}
+
+spec fn rerun_after(was: Job) -> Rerun {
+  if was.status is :failed | :canceled { :retried } else { :depends_on_retried }
 }
 
 pub fn Run.has_failures(self) -> Bool {
@@ -311,7 +326,9 @@ spec fn is_step_reset(was: RunStep, now: RunStep, is_affected: Bool) -> Bool {
       == (was.decision is none or is_affected or was.has(:failed) or was.has(:canceled))
     and every at, job in was.jobs {
       if is_affected or job.status is :failed | :canceled {
-        now.jobs[at].status is :waiting and now.jobs[at].attempt is none
+        now.jobs[at].status is :waiting
+          and now.jobs[at].attempt is none
+          and now.jobs[at].rerun == rerun_after(job)
       } else {
         now.jobs[at] == job
       }
@@ -339,6 +356,7 @@ spec fn only_decides(before: [RunStep], after: [RunStep], is_canceled: Bool) -> 
       now == was
         or (was.status is :waiting
           and now.attempt == was.attempt
+          and now.rerun == was.rerun
           and (now.status is :ready | :skipped or (is_canceled and now.status is :canceled)))
     }
   }
