@@ -188,7 +188,9 @@ pub fn Run.start(edit self, which: JobRef, attempt: Str) {
     }
   }
 
-  @steps[which.step].jobs[which.job] = Job { status: :running, attempt }
+  edit job = @steps[which.step].jobs[which.job]
+  job.status = :running
+  job.attempt = attempt
 }
 
 // `output_of` is given an attempt's id and an output's name.
