@@ -1,43 +1,8 @@
 #!/usr/bin/env python3
 """Sends the built server the largest requests that it allows, and prints how long they take."""
-import http.client
-import json
-import os
-import subprocess
-import time
 from concurrent.futures import ThreadPoolExecutor
-from contextlib import contextmanager
 
-
-@contextmanager
-def server():
-    child = subprocess.Popen([os.environ["PROGRAM"]], stdout=subprocess.PIPE, stderr=open("server.log", "a"))
-    try:
-        assert child.stdout.readline(), "the server didn't start"
-        yield
-    finally:
-        child.kill()
-        child.wait()
-
-
-@contextmanager
-def timed(what):
-    start = time.monotonic()
-    yield
-    print(f"{what}: {time.monotonic() - start:.3f} s", flush=True)
-
-
-def call(token, method, path, body=None, status=None):
-    connection = http.client.HTTPConnection("127.0.0.1", int(os.environ["PORT"]), timeout=60)
-    headers = {"content-type": "application/json"}
-    if token:
-        headers["authorization"] = f"Bearer {token}"
-    connection.request(method, path, None if body is None else json.dumps(body), headers)
-    reply = connection.getresponse()
-    text = reply.read()
-    connection.close()
-    assert reply.status == status if status else reply.status < 300, (path, reply.status, text[:300])
-    return json.loads(text) if text else None
+from built_server import Team, call, server, timed, work
 
 
 def long(text):
@@ -75,33 +40,16 @@ def most_excluded():
              "exclude": pairs + [{"a": a} for a in options[:90]]}]
 
 
-def submit(steps, status=201):
-    made = call(ann, "POST", f"{project}/runs", {"name": "large", "steps": steps}, status)
-    return f"{project}/runs/{made.get('id')}"
-
-
-def add_runner(labels):
-    return call(ann, "POST", f"{project}/runners", {"name": "runner", "labels": labels})["key"]
-
-
-def work(key):
-    count = 0
-    while job := call(key, "POST", "/runner/attempts"):
-        call(key, "POST", f"/runner/attempts/{job['id']}/result", {"outcome": "succeeded", "outputs": OUTPUTS})
-        count += 1
-    return count
-
-
 with server():
-    ann = call(None, "POST", "/join", {"name": "ann", "password": "a long password"})["token"]
-    project = "/projects/" + call(ann, "POST", "/projects", {"name": "app"})["id"]
-    keys = [add_runner(LABELS) for _ in range(8)]
-    last_key = add_runner(["last"])
+    team = Team()
+    ann, project = team.token, team.path
+    keys = [team.add_runner(LABELS) for _ in range(8)]
+    last_key = team.add_runner(["last"])
 
     with timed("submit the widest run"):
-        wide = submit(widest())
+        wide = team.submit(widest())
     with timed("run it on 8 runners"), ThreadPoolExecutor(8) as pool:
-        assert sum(pool.map(work, keys)) == 999
+        assert sum(pool.map(lambda key: work(key, OUTPUTS), keys)) == 999
     last = call(last_key, "POST", "/runner/attempts")["id"]
     with timed("read the largest inputs"):
         inputs = call(last_key, "GET", f"/runner/attempts/{last}/inputs")
@@ -124,7 +72,7 @@ with server():
     assert size == 64 << 20
     with timed("retry the widest run"):
         call(ann, "POST", f"{wide}/retry")
-    assert work(keys[0]) == 0 and work(last_key) == 1
+    assert work(keys[0], OUTPUTS) == 0 and work(last_key, OUTPUTS) == 1
     with timed("show it"):
         assert call(ann, "GET", wide)["status"] == "succeeded"
     with timed("list its attempts"):
@@ -136,24 +84,24 @@ with server():
     call(ann, "DELETE", wide)
 
     with timed("submit the deepest run"):
-        deep = submit(deepest())
+        deep = team.submit(deepest())
     with timed("cancel and retry it"):
         assert call(ann, "POST", f"{deep}/cancel")["status"] == "canceled"
         call(ann, "POST", f"{deep}/retry")
     with timed("run it on 1 runner"):
-        assert work(keys[0]) == 1000
+        assert work(keys[0], OUTPUTS) == 1000
 
     with timed("submit the most exclusions"):
-        submit(most_excluded())
-    assert work(keys[0]) == 90
+        team.submit(most_excluded())
+    assert work(keys[0], OUTPUTS) == 90
 
     stuck = [{"name": "s", "command": "", "matrix": {"n": [str(i) for i in range(1000)]},
               "labels": LABELS[:15] + ["missing-{n}"]}]
     with timed("fill the queue with jobs that no runner can do"):
         for _ in range(200):
-            submit(stuck)
-    submit(stuck, 409)
+            team.submit(stuck)
+    team.submit(stuck, 409)
     with timed("poll that queue"):
-        assert work(keys[0]) == 0
+        assert work(keys[0], OUTPUTS) == 0
     with timed("list its runs"):
         assert len(call(ann, "GET", f"{project}/runs?limit=200")["items"]) == 200

@@ -1,0 +1,62 @@
+"""Starts and calls the built server, for the scripts in this folder."""
+import http.client
+import json
+import os
+import subprocess
+import time
+from contextlib import contextmanager
+
+
+@contextmanager
+def server():
+    child = subprocess.Popen([os.environ["PROGRAM"]], stdout=subprocess.PIPE, stderr=open("server.log", "a"))
+    try:
+        assert child.stdout.readline(), "the server didn't start"
+        yield
+    finally:
+        child.kill()
+        child.wait()
+
+
+@contextmanager
+def timed(what):
+    start = time.monotonic()
+    yield
+    print(f"{what}: {time.monotonic() - start:.3f} s", flush=True)
+
+
+def call(token, method, path, body=None, status=None):
+    connection = http.client.HTTPConnection("127.0.0.1", int(os.environ["PORT"]), timeout=60)
+    headers = {"content-type": "application/json"}
+    if token:
+        headers["authorization"] = f"Bearer {token}"
+    connection.request(method, path, None if body is None else json.dumps(body), headers)
+    reply = connection.getresponse()
+    text = reply.read()
+    connection.close()
+    assert reply.status == status if status else reply.status < 300, (path, reply.status, text[:300])
+    return json.loads(text) if text else None
+
+
+class Team:
+    """A new project, and the maintainer who created it."""
+
+    def __init__(self):
+        self.token = call(None, "POST", "/join", {"name": "ann", "password": "a long password"})["token"]
+        self.path = "/projects/" + call(self.token, "POST", "/projects", {"name": "app"})["id"]
+
+    def submit(self, steps, status=201):
+        made = call(self.token, "POST", f"{self.path}/runs", {"name": "large", "steps": steps}, status)
+        return f"{self.path}/runs/{made.get('id')}"
+
+    def add_runner(self, labels):
+        return call(self.token, "POST", f"{self.path}/runners", {"name": "runner", "labels": labels})["key"]
+
+
+def work(key, outputs):
+    """Does jobs until there are none for this runner, and returns how many."""
+    count = 0
+    while job := call(key, "POST", "/runner/attempts"):
+        call(key, "POST", f"/runner/attempts/{job['id']}/result", {"outcome": "succeeded", "outputs": outputs})
+        count += 1
+    return count
