@@ -4,17 +4,38 @@ from concurrent.futures import ThreadPoolExecutor
 
 from built_server import Team, call, server, timed, work
 
+
+def filled(count):
+    """Shares an attempt's 16 KiB among that many outputs."""
+    return {str(i).rjust(100, "o"): "v" * (16_384 // count) for i in range(count)}
+
+
+def pipeline(outputs):
+    """999 jobs, and a step that compares an output of each with 249 values that nearly match."""
+    name, value = next(iter(outputs.items()))
+    test = {"output": {"step": "build", "name": name, "equals": value[:999] + "?"}}
+    return [
+        {"name": "build", "command": "", "matrix": {"shard": [str(i) for i in range(999)]}},
+        {"name": "last", "command": "", "needs": ["build"], "labels": ["last"],
+         "condition": {"none_of": [test] * 249}},
+    ]
+
+
 with server():
     team = Team()
     keys = [team.add_runner([]) for _ in range(4)]
     last_key = team.add_runner(["last"])
 
-    test = {"output": {"step": "build", "name": "report", "equals": "bad"}}
-    team.submit([
-        {"name": "build", "command": "", "matrix": {"shard": [str(i) for i in range(999)]}},
-        {"name": "last", "command": "", "needs": ["build"], "labels": ["last"],
-         "condition": {"none_of": [test] * 249}},
-    ])
-    with timed("report one long output from each job"), ThreadPoolExecutor(4) as pool:
-        assert sum(pool.map(lambda key: work(key, {"report": "v" * 16_384}), keys)) == 999
-    assert call(last_key, "POST", "/runner/attempts")["step"] == "last"
+    for count in [1, 2, 16, 100]:
+        outputs = filled(count)
+        run = team.submit(pipeline(outputs))
+        with timed(f"report {count} from each job"), ThreadPoolExecutor(4) as pool:
+            assert sum(pool.map(lambda key: work(key, outputs), keys)) == 999
+
+        # A retry evaluates the condition too.
+        last = call(last_key, "POST", "/runner/attempts")["id"]
+        call(last_key, "POST", f"/runner/attempts/{last}/result", {"outcome": "failed"})
+        with timed("retry the last step"):
+            call(team.token, "POST", f"{run}/retry")
+        assert work(last_key, {}) == 1
+        call(team.token, "DELETE", run)
