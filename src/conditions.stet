@@ -23,20 +23,20 @@ pub data OutputTest { step: Name, name: Name, equals: Expected, jobs: WhichJobs 
 // `findings` tell a viewer which facts settled it.
 pub data Verdict { holds: Bool, findings: List<Text> }
 
-// `earlier` has the steps that it tests, and `output_of` is given an attempt's id and an output's
-// name.
-pub fn Condition.evaluate(self, earlier: [RunStep], output_of: fn(Str, Str) -> Text?) -> Verdict {
-  claim result.holds == is_true(self, earlier, output_of)
+// An attempt's outputs, by name. They're shared, since a long condition would copy gigabytes.
+pub type OutputMap = Frozen<Map<Text, Text>>
+
+// `earlier` has the steps that it tests, and `outputs_of` is given an attempt's id.
+pub fn Condition.evaluate(self, earlier: [RunStep], outputs_of: fn(Str) -> OutputMap) -> Verdict {
+  claim result.holds == is_true(self, earlier, outputs_of)
 
   match self {
     :result(wanted) => wanted.judge(step_named(earlier, wanted.step).ending() else not_upstream())
-    :output(wanted) => wanted.judge(
-      step_named(earlier, wanted.step).jobs.map(job => output_of(try job.attempt, wanted.name))
-    )
-    :all_of(parts) => combine(parts, false, earlier, output_of)
-    :any_of(parts) => combine(parts, true, earlier, output_of)
+    :output(wanted) => wanted.judge(step_named(earlier, wanted.step).jobs, outputs_of)
+    :all_of(parts) => combine(parts, false, earlier, outputs_of)
+    :any_of(parts) => combine(parts, true, earlier, outputs_of)
     :none_of(parts) => {
-      found = combine(parts, true, earlier, output_of)
+      found = combine(parts, true, earlier, outputs_of)
       Verdict { holds: not found.holds, findings: found.findings }
     }
   }
@@ -46,7 +46,7 @@ pub fn Condition.evaluate(self, earlier: [RunStep], output_of: fn(Str, Str) -> T
 pub spec fn is_true(
   condition: Condition,
   earlier: [RunStep],
-  output_of: fn(Str, Str) -> Text?,
+  outputs_of: fn(Str) -> OutputMap,
 ) -> Bool {
   match condition {
     :result(wanted) => {
@@ -55,18 +55,19 @@ pub spec fn is_true(
     }
     :output(wanted) => {
       step = earlier.first_where(each => each.gate.name == wanted.step) else return false
-      (any job in step.jobs { has_reported(job, wanted, output_of) })
-        and (wanted.jobs is :any or every job in step.jobs { has_reported(job, wanted, output_of) })
+      (any job in step.jobs { has_reported(job, wanted, outputs_of) })
+        and (wanted.jobs is :any
+          or every job in step.jobs { has_reported(job, wanted, outputs_of) })
     }
-    :all_of(parts) => every part in parts { is_true(part, earlier, output_of) }
-    :any_of(parts) => any part in parts { is_true(part, earlier, output_of) }
-    :none_of(parts) => every part in parts { not is_true(part, earlier, output_of) }
+    :all_of(parts) => every part in parts { is_true(part, earlier, outputs_of) }
+    :any_of(parts) => any part in parts { is_true(part, earlier, outputs_of) }
+    :none_of(parts) => every part in parts { not is_true(part, earlier, outputs_of) }
   }
 }
 
 // Only a job's current attempt counts, and a job that hasn't run has reported nothing.
-spec fn has_reported(job: Job, wanted: OutputTest, output_of: fn(Str, Str) -> Text?) -> Bool {
-  job.attempt is some(id) and output_of(id, wanted.name) == wanted.equals
+spec fn has_reported(job: Job, wanted: OutputTest, outputs_of: fn(Str) -> OutputMap) -> Bool {
+  job.attempt is some(id) and outputs_of(id).get(wanted.name) == wanted.equals
 }
 
 fn step_named(steps: [RunStep], name: Str) -> read RunStep {
@@ -80,14 +81,14 @@ fn combine(
   parts: [Condition],
   decisive: Bool,
   earlier: [RunStep],
-  output_of: fn(Str, Str) -> Text?,
+  outputs_of: fn(Str) -> OutputMap,
 ) -> Verdict {
   claim (result.holds == decisive)
-    == any part in parts { is_true(part, earlier, output_of) == decisive }
+    == any part in parts { is_true(part, earlier, outputs_of) == decisive }
 
   var findings = List<Text>()
   for part in parts {
-    verdict = part.evaluate(earlier, output_of)
+    verdict = part.evaluate(earlier, outputs_of)
     if verdict.holds == decisive { return verdict }
     findings.extend(verdict.findings)
   }
@@ -99,16 +100,16 @@ fn ResultTest.judge(self, actual: Ending) -> Verdict {
   Verdict { holds: actual == @equals, findings: ["the result of {@step} is {actual.name}"] }
 }
 
-fn OutputTest.judge(self, values: [Text?]) -> Verdict {
+fn OutputTest.judge(self, jobs: [Job], outputs_of: fn(Str) -> OutputMap) -> Verdict {
   // An output that no job reported never equals anything.
   claim if result.holds {
-    any value in values { value == @equals }
+    any job in jobs { has_reported(job, self, outputs_of) }
   }
 
-  matches = values.count(value => value == @equals)
+  matches = jobs.count(job => job.attempt is some(id) and outputs_of(id).get(@name) == @equals)
   Verdict {
-    holds: matches > 0 and (@jobs is :any or matches == values.size),
-    findings: ["{@name} is {json.quote(@equals)} in {matches} of {values.size} jobs of {@step}"],
+    holds: matches > 0 and (@jobs is :any or matches == jobs.size),
+    findings: ["{@name} is {json.quote(@equals)} in {matches} of {jobs.size} jobs of {@step}"],
   }
 }
 

@@ -9,17 +9,19 @@ fn ended(name: Name, statuses: [Status]) -> RunStep {
   }
 }
 
+fn reported_by(attempt: Str) -> OutputMap {
+  var outputs = Map<Text, Text>()
+  if attempt.starts_with("build.") { outputs["version"] = "1.0" }
+  if attempt == "build.0" { outputs["changed"] = "yes" }
+  Frozen.of(outputs)
+}
+
 // Here lint has failed, and of build's two jobs both report `version`, and one reports `changed`.
 fn verdict(text: Str) -> Verdict {
-  json.decode<Condition>(text)
-    .evaluate(
-      [ended("lint", [:failed]), ended("build", [:succeeded, :succeeded]), ended("empty", [])],
-      (attempt, name) => match (attempt, name) {
-        ("build.0" | "build.1", "version") => "1.0"
-        ("build.0", "changed") => "yes"
-        else => none
-      },
-    )
+  json.decode<Condition>(text).evaluate(
+    [ended("lint", [:failed]), ended("build", [:succeeded, :succeeded]), ended("empty", [])],
+    reported_by,
+  )
 }
 
 const lint_failed = `{"result":{"step":"lint","equals":"failed"}}`

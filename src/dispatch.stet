@@ -3,6 +3,7 @@ import error
 import server/private_rows { Private }
 import server/saved_state { Tx }
 import ./access { Access, AsRunner }
+import ./conditions { OutputMap }
 import ./names { Label }
 import ./run { JobRef, Run }
 import ./run_views
@@ -107,21 +108,11 @@ pub fn finish(edit state: State, inside: Access, id: Str, report: Report) {
   // This is saved first, since a condition may read its outputs.
   state.attempts.put(inside.key(id), Private(inside.project(), attempt))
 
-  saved.progress.finish(
-    attempt.which,
-    report.outcome,
-    (earlier, name) => output_of(state, inside, earlier, name),
-  )
-
+  saved.progress.finish(attempt.which, report.outcome, each => outputs_of(state, inside, each))
   state.runs.put(inside.key(attempt.run_id), Private(inside.project(), saved))
 }
 
-pub fn output_of(state: State, inside: Access, id: Str, name: Str) -> Text? {
-  outputs = outputs_of(state, inside, id)
-  outputs.get(name)
-}
-
-pub fn outputs_of(state: State, inside: Access, id: Str) -> Frozen<Map<Text, Text>> {
+pub fn outputs_of(state: State, inside: Access, id: Str) -> OutputMap {
   attempt = inside.attempt(state, id) catch _ { panic("a job's attempt is stored") }
 
   (attempt.report else panic("only an attempt that has ended has its outputs read")).outputs

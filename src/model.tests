@@ -1,7 +1,7 @@
 // Compares runs of generated pipelines with a slow model, which is written from the words of
 // SPEC.md and README.md. It stores only what runners and maintainers did, and derives the rest.
 import json
-import ./conditions { Ending }
+import ./conditions { Ending, OutputMap }
 import ./pipeline { Step, When }
 import ./run { JobRef, Outcome, Run }
 import ./submission
@@ -231,8 +231,8 @@ fn Model.written_check(self, step: Int, check: Check, depth: Int = 0) -> conditi
 // id is its position there.
 type Pair { model: Model, real: Run, reported: List<Map<Text, Text>> = [] }
 
-fn output_in(reported: [Map<Text, Text>], attempt: Str, name: Str) -> Text? {
-  reported[attempt.to_int() else panic("an attempt's id is a number")].get(name)
+fn outputs_in(reported: [Map<Text, Text>], attempt: Str) -> OutputMap {
+  Frozen.of(reported[attempt.to_int() else panic("an attempt's id is a number")])
 }
 
 fn Pair.locate(self, job: JobId) -> JobRef {
@@ -273,7 +273,7 @@ fn Pair.end_one(edit self, choice: u8, wanted: Outcome, outputs: Outputs) -> Boo
   which = @locate(job)
   id = @real.job(which).attempt?.to_int() else panic("a running job has an attempt")
   if outcome is not :lost { @reported[id] = outputs.to_map() }
-  @real.finish(which, outcome, (attempt, name) => output_in(@reported, attempt, name))
+  @real.finish(which, outcome, attempt => outputs_in(@reported, attempt))
   @compare()
   true
 }
@@ -285,7 +285,7 @@ fn Pair.finish_all(edit self, outputs: Outputs) {
 
 fn Pair.retry(edit self) {
   @model.retry()
-  @real.retry((attempt, name) => output_in(@reported, attempt, name))
+  @real.retry(attempt => outputs_in(@reported, attempt))
 }
 
 type Event = start(u8) | end(u8, Outcome, Outputs) | finish_all(Outputs) | cancel | retry

@@ -1,6 +1,6 @@
 // The progress of one run. Its jobs' statuses change only here.
 import server/store
-import ./conditions { Ending }
+import ./conditions { Ending, OutputMap }
 import ./decisions { Decision }
 import ./gates { Gate }
 
@@ -127,8 +127,13 @@ fn is_due(steps: [RunStep], gate: Gate) -> Bool {
   gate.upstream.all(earlier => earlier < steps.size and steps[earlier].has_ended())
 }
 
-// `job_count` says how many jobs the step of that name has.
-pub fn Run.new(planned: [Gate], job_count: fn(Str) -> Size) -> Run {
+// `job_count` says how many jobs the step of that name has, and `outputs_of` is given an attempt's
+// id.
+pub fn Run.new(
+  planned: [Gate],
+  job_count: fn(Str) -> Size,
+  outputs_of: fn(Str) -> OutputMap,
+) -> Run {
   proved require gates.are_in_order(planned)
 
   claim not result.is_canceled and result.steps.size == planned.size
@@ -140,17 +145,17 @@ pub fn Run.new(planned: [Gate], job_count: fn(Str) -> Size) -> Run {
     every job in step.jobs {
       job.attempt is none
         and job.rerun is none
-        and job.status == scheduled(result.steps[..at], step.gate, false, no_output)
+        and job.status == scheduled(result.steps[..at], step.gate, false, outputs_of)
     }
   }
 
   var steps = planned.map(gate => RunStep { gate, jobs: List.filled(job_count(gate.name), Job {}) })
-  advance(edit steps, is_canceled: false, no_output)
+  advance(edit steps, is_canceled: false, outputs_of)
   Run { steps }
 }
 
 // For a run in which no job has ended, or no condition will be evaluated.
-fn no_output(_attempt: Str, _name: Str) -> Text? { none }
+pub fn no_outputs(_attempt: Str) -> OutputMap { Frozen.of(Map()) }
 
 pub fn Run.job(self, which: JobRef) -> read Job { @steps[which.step].jobs[which.job] }
 
@@ -193,8 +198,7 @@ pub fn Run.start(edit self, which: JobRef, attempt: Str) {
   job.attempt = attempt
 }
 
-// `output_of` is given an attempt's id and an output's name.
-pub fn Run.finish(edit self, which: JobRef, outcome: Outcome, output_of: fn(Str, Str) -> Text?) {
+pub fn Run.finish(edit self, which: JobRef, outcome: Outcome, outputs_of: fn(Str) -> OutputMap) {
   require @job(which).status is :running
   require outcome is not :canceled or @should_stop(which)
 
@@ -206,7 +210,7 @@ pub fn Run.finish(edit self, which: JobRef, outcome: Outcome, output_of: fn(Str,
         and if at == which.step and index == which.job {
           now.status == outcome.status
         } else if was.status is :waiting {
-          now.status == scheduled(@steps[..at], step.gate, @is_canceled, output_of)
+          now.status == scheduled(@steps[..at], step.gate, @is_canceled, outputs_of)
         } else {
           now == was
         }
@@ -214,7 +218,7 @@ pub fn Run.finish(edit self, which: JobRef, outcome: Outcome, output_of: fn(Str,
   }
 
   @steps[which.step].jobs[which.job].status = outcome.status
-  advance(edit @steps, @is_canceled, output_of)
+  advance(edit @steps, @is_canceled, outputs_of)
 }
 
 // A running job stays so until its runner has stopped, and waiting jobs are canceled only as they
@@ -228,7 +232,7 @@ pub fn Run.cancel(edit self) {
         and if was.status is :ready and step.gate.when is not :cleanup {
           now.status is :canceled
         } else if was.status is :waiting {
-          now.status == scheduled(@steps[..at], step.gate, true, no_output)
+          now.status == scheduled(@steps[..at], step.gate, true, no_outputs)
         } else {
           now == was
         }
@@ -248,7 +252,7 @@ pub fn Run.cancel(edit self) {
     if @steps[at].gate.when is not :cleanup { @steps[at].move_jobs(:ready, :canceled) }
   }
 
-  advance(edit @steps, is_canceled: true, no_output)
+  advance(edit @steps, is_canceled: true, no_outputs)
 }
 
 // Whether this job's runner should stop it.
@@ -257,7 +261,7 @@ pub fn Run.should_stop(self, which: JobRef) -> Bool {
 }
 
 // Runs the failed and canceled jobs again, and decides afresh each step that depends on one.
-pub fn Run.retry(edit self, output_of: fn(Str, Str) -> Text?) {
+pub fn Run.retry(edit self, outputs_of: fn(Str) -> OutputMap) {
   require @has_ended()
 
   claim not @is_canceled
@@ -267,7 +271,7 @@ pub fn Run.retry(edit self, output_of: fn(Str, Str) -> Text?) {
       if was.status is :failed | :canceled or follows_setback(old @steps, step.gate) {
         now.attempt is none
           and now.rerun == rerun_after(was)
-          and now.status == scheduled(@steps[..at], step.gate, false, output_of)
+          and now.status == scheduled(@steps[..at], step.gate, false, outputs_of)
       } else {
         now == was
       }
@@ -276,7 +280,7 @@ pub fn Run.retry(edit self, output_of: fn(Str, Str) -> Text?) {
 
   @steps = reset_steps(@steps)
   @is_canceled = false
-  advance(edit @steps, is_canceled: false, output_of)
+  advance(edit @steps, is_canceled: false, outputs_of)
 }
 
 spec fn rerun_after(was: Job) -> Rerun {
@@ -365,7 +369,7 @@ spec fn only_decides(before: [RunStep], after: [RunStep], is_canceled: Bool) -> 
 }
 
 // Decides each step that's due. One pass is enough, since a step comes after all that it needs.
-fn advance(edit steps: List<RunStep>, is_canceled: Bool, output_of: fn(Str, Str) -> Text?) {
+fn advance(edit steps: List<RunStep>, is_canceled: Bool, outputs_of: fn(Str) -> OutputMap) {
   proved require every at in 0..steps.size { is_sound(steps, at) }
   proved require if is_canceled { only_cleanup_is_ready(steps) }
 
@@ -375,7 +379,7 @@ fn advance(edit steps: List<RunStep>, is_canceled: Bool, output_of: fn(Str, Str)
   claim every at, step in old steps {
     every index, was in step.jobs {
       if was.status is :waiting {
-        steps[at].jobs[index].status == scheduled(steps[..at], step.gate, is_canceled, output_of)
+        steps[at].jobs[index].status == scheduled(steps[..at], step.gate, is_canceled, outputs_of)
       }
     }
   }
@@ -393,13 +397,13 @@ fn advance(edit steps: List<RunStep>, is_canceled: Bool, output_of: fn(Str, Str)
       every index, was in (old steps)[done].jobs {
         if was.status is :waiting {
           steps[done].jobs[index].status
-            == scheduled(steps[..done], steps[done].gate, is_canceled, output_of)
+            == scheduled(steps[..done], steps[done].gate, is_canceled, outputs_of)
         }
       }
     }
 
     if steps[at].decision is none and is_due(steps, steps[at].gate) {
-      decision = decide(steps[..at], steps[at].gate, is_canceled, output_of)
+      decision = decide(steps[..at], steps[at].gate, is_canceled, outputs_of)
       steps[at].follow(decision)
     }
   }
@@ -427,12 +431,12 @@ pub spec fn scheduled(
   earlier: [RunStep],
   gate: Gate,
   is_canceled: Bool,
-  output_of: fn(Str, Str) -> Text?,
+  outputs_of: fn(Str) -> OutputMap,
 ) -> Status {
   if not is_due(earlier, gate) { return :waiting }
   if gate.when is :cleanup { return :ready }
   if is_canceled { return :canceled }
-  if gate.condition is some(condition) and not conditions.is_true(condition, earlier, output_of) {
+  if gate.condition is some(condition) and not conditions.is_true(condition, earlier, outputs_of) {
     return :skipped
   }
 
@@ -453,11 +457,11 @@ fn decide(
   steps: [RunStep],
   gate: Gate,
   is_canceled: Bool,
-  output_of: fn(Str, Str) -> Text?,
+  outputs_of: fn(Str) -> OutputMap,
 ) -> Decision {
   proved require is_due(steps, gate)
 
-  claim status_for(result.reason) == scheduled(steps, gate, is_canceled, output_of)
+  claim status_for(result.reason) == scheduled(steps, gate, is_canceled, outputs_of)
   claim if gate.when is :cleanup { decisions.runs(result.reason) }
   claim if is_canceled and decisions.runs(result.reason) { gate.when is :cleanup }
   claim if gate.when is :success and decisions.runs(result.reason) {
@@ -468,7 +472,7 @@ fn decide(
   reason = decisions.reason_for(gate, steps.map(step => step.ending()))
   if not decisions.runs(reason) { return Decision { reason } }
   condition = gate.condition else return Decision { reason }
-  verdict = condition.evaluate(steps, output_of)
+  verdict = condition.evaluate(steps, outputs_of)
   Decision {
     reason: if verdict.holds { reason } else { :condition_false },
     findings: verdict.findings,

@@ -4,7 +4,7 @@ import ./pipeline { Step }
 // The step called build has two jobs, and any other has one.
 fn run_of(steps: [Str]) -> Run {
   written = steps.map(fields => json.decode<Step>(`{"command":"",` + fields + "}"))
-  Run(gates.plan(written), name => if name == "build" { 2 } else { 1 })
+  Run(gates.plan(written), name => if name == "build" { 2 } else { 1 }, no_outputs)
 }
 
 const build = `"name":"build"`
@@ -15,11 +15,11 @@ fn Run.summary(self) -> Text {
   @steps.map(step => step.jobs.map(job => job.status.name).join(",")).join(" ")
 }
 
-// Every job reports "yes" for every output.
+// Every job reports that "go" is "yes".
 fn Run.play(edit self, step: Size, job: Size, outcome: Outcome) {
   which = JobRef { step, job }
   if @job(which).status is :ready { @start(which, "{step}.{job}") }
-  @finish(which, outcome, (_, _) => "yes")
+  @finish(which, outcome, _ => Frozen.of(Map.of_pairs<Text, Text>([("go", "yes")])))
 }
 
 test "a step waits for every job of the steps that it needs" {
@@ -71,7 +71,7 @@ test "a retry reruns what a failure affected, and keeps the rest" {
   for (step, job) in [(0, 1), (2, 0), (3, 0)] { run.play(step, job, :succeeded) }
   expect run.summary() == "failed,succeeded skipped succeeded succeeded"
 
-  run.retry((_, _) => none)
+  run.retry(no_outputs)
   expect run.summary() == "ready,succeeded waiting waiting succeeded"
   run.play(0, 0, :succeeded)
   expect run.summary() == "succeeded,succeeded ready waiting succeeded"
@@ -81,6 +81,6 @@ test "a retry resumes a canceled run" {
   var run = run_of([build, deploy])
   run.play(0, 0, :succeeded)
   run.cancel()
-  run.retry((_, _) => none)
+  run.retry(no_outputs)
   expect run.summary() == "succeeded,ready waiting"
 }

@@ -96,7 +96,7 @@ fn retry(caller: SignedIn<Text>, request: Request, project: Str, run_id: Str) ->
       fail error.conflict("no job failed or was canceled", code: "no_failures")
     }
 
-    saved.progress.retry((attempt, name) => dispatch.output_of(state, maintainer, attempt, name))
+    saved.progress.retry(attempt => dispatch.outputs_of(state, maintainer, attempt))
     state.runs.put((project, run_id), Private(project, saved))
     http.json_of(200, run_views.summary(run_id, saved))
   })

@@ -26,14 +26,14 @@ fn played(outcomes: [Outcome]) -> Private<SavedRun> {
   new_run(
     progress => for step, outcome in outcomes {
       progress.start(job(step), "played")
-      progress.finish(job(step), outcome, (_, _) => none)
+      progress.finish(job(step), outcome, run.no_outputs)
     }
   )
 }
 
 fn retried(stored: Private<SavedRun>) -> Private<SavedRun> {
   var saved = copy contents(stored)
-  saved.progress.retry((_, _) => none)
+  saved.progress.retry(run.no_outputs)
   Private("p", saved)
 }
 
@@ -82,7 +82,7 @@ fn State.edit_held(edit self, change: fn(edit Attempt)) {
 }
 
 fn State.end_held_job(edit self, outcome: Outcome) {
-  @edit_run("half", progress => progress.finish(job(1), outcome, (_, _) => none))
+  @edit_run("half", progress => progress.finish(job(1), outcome, run.no_outputs))
 }
 
 fn State.end_held(edit self, outcome: Outcome) {

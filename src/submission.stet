@@ -33,6 +33,6 @@ pub fn prepare(steps: [Step]) -> Submission {
 
   planned = Frozen.of(work.plan(steps))
   ordered = gates.plan(steps)
-  progress = Run(ordered, name => planned.of_step(name).jobs.size)
+  progress = Run(ordered, name => planned.of_step(name).jobs.size, run.no_outputs)
   Submission { planned, progress }
 }
