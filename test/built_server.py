@@ -8,8 +8,10 @@ from contextlib import contextmanager
 
 
 @contextmanager
-def server():
-    child = subprocess.Popen([os.environ["PROGRAM"]], stdout=subprocess.PIPE, stderr=open("server.log", "a"))
+def server(**settings):
+    child = subprocess.Popen(
+        [os.environ["PROGRAM"]], env=os.environ | settings, stdout=subprocess.PIPE, stderr=open("server.log", "a")
+    )
     try:
         assert child.stdout.readline(), "the server didn't start"
         yield
@@ -51,6 +53,14 @@ class Team:
 
     def add_runner(self, labels):
         return call(self.token, "POST", f"{self.path}/runners", {"name": "runner", "labels": labels})["key"]
+
+    def list(self, path):
+        """Reads a whole list, in the largest pages."""
+        items, page = [], {"next": ""}
+        while page["next"] is not None:
+            page = call(self.token, "GET", f"{path}?limit=200&from={page['next']}")
+            items += page["items"]
+        return items
 
 
 def work(key, outputs):

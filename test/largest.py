@@ -76,11 +76,7 @@ with server():
     with timed("show it"):
         assert call(ann, "GET", wide)["status"] == "succeeded"
     with timed("list its attempts"):
-        count, page = 0, {"next": ""}
-        while page["next"] is not None:
-            page = call(ann, "GET", f"{wide}/attempts?limit=200&from={page['next']}")
-            count += len(page["items"])
-    assert count == 1001
+        assert len(team.list(f"{wide}/attempts")) == 1001
     call(ann, "DELETE", wide)
 
     with timed("submit the deepest run"):

@@ -19,13 +19,16 @@ MATRIX = {
     str(axis).rjust(100, "a"): [escaped(200, option) for option in range(options)]
     for axis, options in enumerate([1] * 13 + [3, 9, 37])
 }
+LABELS = [escaped(200, i) for i in range(16)]
+PIECE = escaped(128 << 10)
 
-with server():
+# With little memory, a reply that's built in one go fails however fast the machine is.
+with server(STET_MEMORY="256M"):
     team = Team()
-    keys = [team.add_runner([]) for _ in range(4)]
+    keys = [team.add_runner(LABELS) for _ in range(4)]
     last_key = team.add_runner(["last"])
-    team.submit([
-        {"name": "build", "command": "", "matrix": MATRIX},
+    run = team.submit([
+        {"name": "build", "command": "", "matrix": MATRIX, "labels": LABELS},
         {"name": "last", "command": "", "needs": ["build"], "labels": ["last"]},
     ])
     with ThreadPoolExecutor(4) as pool:
@@ -35,3 +38,29 @@ with server():
     with timed("read the inputs"):
         inputs = call(last_key, "GET", f"/runner/attempts/{last}/inputs")
     assert [job["outputs"] for job in inputs["steps"]["build"]] == [OUTPUTS] * 999
+
+    with timed("show the run"):
+        jobs = call(team.token, "GET", run)["steps"][0]["jobs"]
+    assert [job["labels"] for job in jobs] == [LABELS] * 999
+    assert [job["matrix"] for job in jobs] == [job["matrix"] for job in inputs["steps"]["build"]]
+
+    with timed("list its attempts"):
+        attempts = team.list(f"{run}/attempts")
+    assert [attempt["outputs"] for attempt in attempts[:-1]] == [OUTPUTS] * 999
+
+    for piece in range(200):
+        call(last_key, "POST", f"/runner/attempts/{last}/log", {"offset": piece * len(PIECE), "text": PIECE})
+    call(last_key, "POST", f"/runner/attempts/{last}/result", {"outcome": "succeeded"})
+    with timed("read the log"):
+        pieces, page = [], {"next_offset": 0, "is_complete": False}
+        while not page["is_complete"]:
+            page = call(team.token, "GET", f"{team.path}/attempts/{last}/log?limit=200&offset={page['next_offset']}")
+            pieces += [piece["text"] for piece in page["pieces"]]
+    assert pieces == [PIECE] * 200
+
+    most_labels = [escaped(200, i) for i in range(50)]
+    for _ in range(200):
+        team.add_runner(most_labels)
+    with timed("list the runners"):
+        runners = team.list(f"{team.path}/runners")
+    assert [runner["labels"] for runner in runners[5:]] == [most_labels] * 200
