@@ -12,6 +12,9 @@ import ./state { database }
 
 const max_log_bytes = 64 << 20
 
+// A page has the pieces that start within this many bytes. JSON can make them six times as long.
+const page_bytes = 1 << 20
+
 pub fn add_routes(edit router: http.Router<Text>) {
   router.with(
     runner_api.for_runners,
@@ -69,8 +72,10 @@ fn show(
     viewer = access.for_person(state, caller, project, :view)
     attempt = viewer.attempt(state, attempt_id)
     _ = viewer.run(state, attempt.run_id)  // A deleted run's logs may not have been purged yet.
-    rows = state.logs.all().under(viewer.key(attempt_id)).from((project, attempt_id, wanted.offset))
-    pieces = rows.limit(wanted.limit)
+    pieces = state.logs.all()
+      .from((project, attempt_id, wanted.offset))
+      .before((project, attempt_id, wanted.offset + page_bytes))
+      .limit(wanted.limit)
       .to_list()
       .map(((key, stored)) => Piece { offset: key.2, text: viewer.open(stored) })
     next_offset = pieces.last().map<Int>(last => last.offset + last.text.size) else attempt.log_size

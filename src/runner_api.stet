@@ -5,6 +5,7 @@ import server/http { Created, Reply, Request, Response, SignedIn }
 import server/private_rows { Private }
 import server/verbs { Verbs }
 import ./access { Access }
+import ./conditions { OutputMap }
 import ./dispatch
 import ./names { Label, Name }
 import ./run { Outcome, Status }
@@ -15,7 +16,7 @@ pub const for_runners = http.Options { caller_kinds: ["team_key"], max_body: 1 <
 pub fn add_routes(edit router: http.Router<Text>) {
   router.with(for_runners, group => {
     group.write("POST /runner/attempts", claim_job)
-    group.read("GET /runner/attempts/:attempt_id/inputs", inputs)
+    group.stream("GET /runner/attempts/:attempt_id/inputs", send_inputs)
     group.write("POST /runner/attempts/:attempt_id/heartbeat", heartbeat)
     group.write("POST /runner/attempts/:attempt_id/result", report_result)
   })
@@ -72,36 +73,60 @@ fn assignment(state: State, inside: Access, id: Str) -> Assignment {
   }
 }
 
-data EarlierJob { matrix: Map<Text, Text>, status: Status, outputs: Frozen<Map<Text, Text>> }
-data Inputs is Json { steps: Map<Text, List<EarlierJob>> }
+data EarlierJob is Json { matrix: Map<Text, Text>, status: Status, outputs: OutputMap }
 
-// Lists each job that this one depends on. A failed job's outputs are there too, since a cleanup
-// step may need them. They can be large, so they aren't part of the assignment.
-fn inputs(caller: SignedIn<Text>, request: Request, attempt_id: Str) -> Inputs {
+// They can come to over 100 MB of JSON, so they aren't part of the assignment, and they're sent one
+// job at a time.
+fn send_inputs(caller: SignedIn<Text>, edit out: http.Stream, request: Request, attempt_id: Str) {
   now = Clock.now()
-  database.read(request, state => {
+  steps = database.read(request, state => {
     runner = access.for_runner(state, caller)
-    inside = runner.access
-    Attempt { run_id, which, .. } = dispatch.open_attempt(state, runner, attempt_id, now)
-    progress = inside.run(state, run_id).progress
-    planned = inside.work(state, run_id)
+    inputs(state, runner.access, dispatch.open_attempt(state, runner, attempt_id, now))
+  })
 
-    var steps = Map<Text, List<EarlierJob>>()
-    for earlier in progress.steps[which.step].gate.upstream {
-      step = progress.steps[earlier]
-      steps[step.gate.name] = List.filled_by(step.jobs.size, at => {
-        job = step.jobs[at]
-        EarlierJob {
-          matrix: planned.of_step(step.gate.name).matrix_of(at),
-          status: job.status,
-          outputs: job.attempt.map(id => dispatch.outputs_of(state, inside, id))
-            else Frozen.of(Map()),
-        }
-      })
+  out.send_with(http.json(200, ""), to => {
+    var body = json.Encoder.new()
+    body.open_object()
+    body.add_name("steps")
+    body.open_object()
+    for name, jobs in steps {
+      body.add_name(name)
+      body.open_list()
+      for job in jobs {
+        body.add_value(job, json.encode_to<EarlierJob>)
+        to.add(body.take_written())
+      }
+
+      body.close_list()
     }
 
-    Inputs { steps }
+    body.close_object()
+    body.close_object()
+    to.add(body.finish())
   })
+}
+
+// Lists each job that this one depends on, by its step's name. A failed job's outputs are there
+// too, since a cleanup step may need them.
+fn inputs(state: State, inside: Access, attempt: Attempt) -> Map<Text, List<EarlierJob>> {
+  progress = inside.run(state, attempt.run_id).progress
+  planned = inside.work(state, attempt.run_id)
+
+  var steps = Map<Text, List<EarlierJob>>()
+  for earlier in progress.steps[attempt.which.step].gate.upstream {
+    step = progress.steps[earlier]
+    steps[step.gate.name] = List.filled_by(step.jobs.size, at => {
+      job = step.jobs[at]
+      EarlierJob {
+        matrix: planned.of_step(step.gate.name).matrix_of(at),
+        status: job.status,
+        outputs: job.attempt.map(id => dispatch.outputs_of(state, inside, id))
+          else Frozen.of(Map()),
+      }
+    })
+  }
+
+  steps
 }
 
 data Lease is Json { lease_ends_at: Moment, should_stop: Bool }
