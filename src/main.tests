@@ -353,6 +353,21 @@ test "a reader follows a log as it grows" {
   })
 }
 
+test "a reader who asks for a log's last bytes gets them" {
+  with_server(() => {
+    team = new_team("ann")
+    (runner, _) = (team.add_runner("mini", ["mac"]), team.submit())
+    attempt = begin(runner, "build")
+    for (offset, text) in [(0, "one "), (4, "two error")] {
+      _ = send_log(runner, attempt, offset, text)
+    }
+
+    _ = runner.post("{attempt}/result", failure)
+    expect team.log_of(attempt, "?offset=8").body
+      == `{"pieces":[{"offset":4,"text":"two error"}],"next_offset":13,"is_complete":true}`
+  })
+}
+
 test "a maintainer cancels a run, its runner stops, and the cleanup runs" {
   with_server(() => {
     team = new_team("ann")
