@@ -368,6 +368,43 @@ test "a reader who asks for a log's last bytes gets them" {
   })
 }
 
+type Small = Int where 1 <= it <= 4
+
+test "from any offset, a reader gets all the rest of a log, once" (
+  sizes: [Small; 3],
+  limit: Small,
+) {
+  with_server(() => {
+    team = new_team("ann")
+    (runner, _) = (team.add_runner("both", ["linux", "mac"]), team.submit())
+    (attempt, other) = (begin(runner, "build"), begin(runner, "build"))
+    _ = send_log(runner, other, 0, "another job's log")
+    var log = ""
+    for size in sizes {
+      text = "abcdefghijkl"[log.size..log.size + size]
+      _ = send_log(runner, attempt, log.size, text)
+      log.add(text)
+    }
+
+    _ = runner.post("{attempt}/result", success)
+    for first in 0..=log.size {
+      var seen = "", offset: Int = first
+      loop {
+        page = json.parse(team.log_of(attempt, "?offset={offset}&limit={limit}").body)
+        for piece in page.at("pieces").items() {
+          seen.add(piece.at("text").text()[max(first - piece.at("offset").int(), 0)..])
+        }
+
+        if page.at("is_complete").bool() { break }
+        expect page.at("next_offset").int() > offset
+        offset = page.at("next_offset").int()
+      }
+
+      expect seen == log[first..]
+    }
+  })
+}
+
 test "a maintainer cancels a run, its runner stops, and the cleanup runs" {
   with_server(() => {
     team = new_team("ann")
