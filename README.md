@@ -68,7 +68,7 @@ The rest are under `/projects/:project`.
 | `GET /people`, `GET /runners`, `GET /runs` | viewer | |
 | `GET /runs/:run` | viewer | Each job's `status` and `why`, and each condition's `findings` |
 | `GET /runs/:run/attempts` | viewer | Every try at a job, with its runner, outcome and outputs |
-| `GET /attempts/:attempt/log?offset=0` | viewer | Ask again with `next_offset` until `is_complete` |
+| `GET /attempts/:attempt/log?offset=0` | viewer | Its pieces, from the one that has that byte. Ask again with `next_offset` until `is_complete` |
 | `POST /runs` | developer | A pipeline, `{name, steps}` |
 | `POST /runs/:run/cancel` | maintainer | Stops everything but the cleanup steps |
 | `POST /runs/:run/retry` | maintainer | Once it has ended, reruns its failed and canceled jobs, and decides again the steps that depend on them |

@@ -8,7 +8,7 @@ import ./access
 import ./dispatch
 import ./paging { PageSize }
 import ./runner_api
-import ./state { database }
+import ./state { database, State }
 
 const max_log_bytes = 64 << 20
 
@@ -72,9 +72,15 @@ fn show(
     viewer = access.for_person(state, caller, project, :view)
     attempt = viewer.attempt(state, attempt_id)
     _ = viewer.run(state, attempt.run_id)  // A deleted run's logs may not have been purged yet.
+    start = if wanted.offset < attempt.log_size {
+      start_of_piece(state, project, attempt_id, wanted.offset)
+    } else {
+      attempt.log_size
+    }
+
     pieces = state.logs.all()
-      .from((project, attempt_id, wanted.offset))
-      .before((project, attempt_id, wanted.offset + page_bytes))
+      .from((project, attempt_id, start))
+      .before((project, attempt_id, start + page_bytes))
       .limit(wanted.limit)
       .to_list()
       .map(((key, stored)) => Piece { offset: key.2, text: viewer.open(stored) })
@@ -85,4 +91,11 @@ fn show(
       is_complete: attempt.report is not none and next_offset == attempt.log_size,
     }
   })
+}
+
+// Returns the offset of the piece that has the byte at `offset`.
+fn start_of_piece(state: State, project: Str, attempt_id: Str, offset: Size) -> Int {
+  earlier = state.logs.all().under((project, attempt_id)).through((project, attempt_id, offset))
+  [(_, _, start)] = earlier.reversed().limit(1).keys() else panic("a log's first piece is at 0")
+  start
 }
