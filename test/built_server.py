@@ -27,7 +27,7 @@ def timed(what):
     print(f"{what}: {time.monotonic() - start:.3f} s", flush=True)
 
 
-def call(token, method, path, body=None, status=None):
+def call(token, method, path, body=None, statuses=(200, 201, 204)):
     connection = http.client.HTTPConnection("127.0.0.1", int(os.environ["PORT"]), timeout=60)
     headers = {"content-type": "application/json"}
     if token:
@@ -36,7 +36,7 @@ def call(token, method, path, body=None, status=None):
     reply = connection.getresponse()
     text = reply.read()
     connection.close()
-    assert reply.status == status if status else reply.status < 300, (path, reply.status, text[:300])
+    assert reply.status in statuses, (path, reply.status, text[:300])
     return json.loads(text) if text else None
 
 
@@ -48,7 +48,7 @@ class Team:
         self.path = "/projects/" + call(self.token, "POST", "/projects", {"name": "app"})["id"]
 
     def submit(self, steps, status=201):
-        made = call(self.token, "POST", f"{self.path}/runs", {"name": "large", "steps": steps}, status)
+        made = call(self.token, "POST", f"{self.path}/runs", {"name": "large", "steps": steps}, [status])
         return f"{self.path}/runs/{made.get('id')}"
 
     def add_runner(self, labels):

@@ -57,9 +57,9 @@ with server():
     with timed("send the longest log"):
         for offset in range(0, 64 << 20, 128 << 10):
             call(last_key, "POST", f"/runner/attempts/{last}/log", {"offset": offset, "text": "l" * (128 << 10)})
-    call(last_key, "POST", f"/runner/attempts/{last}/log", {"offset": 64 << 20, "text": "l"}, 413)
+    call(last_key, "POST", f"/runner/attempts/{last}/log", {"offset": 64 << 20, "text": "l"}, [413])
     too_much = {"outcome": "failed", "outputs": {"a": "v" * 16_385}}
-    call(last_key, "POST", f"/runner/attempts/{last}/result", too_much, 400)
+    call(last_key, "POST", f"/runner/attempts/{last}/result", too_much, [400])
     call(last_key, "POST", f"/runner/attempts/{last}/result", {"outcome": "failed"})
 
 # All of that outlasts a kill.
