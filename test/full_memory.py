@@ -1,6 +1,12 @@
 #!/usr/bin/env python3
 """Fills the built server's memory, and has a maintainer end and delete a run to make room."""
-from built_server import Team, call, server, work
+from built_server import Team, call, server
+
+OUTPUTS = {"report": "v" * 16_384}
+
+
+def shards(count):
+    return {"shard": [str(i) for i in range(count)]}
 
 
 def fill(team):
@@ -11,15 +17,33 @@ def fill(team):
             pass
 
 
+def finish(key, job):
+    """Makes each call that a runner needs to see a job through."""
+    attempt = f"/runner/attempts/{job['id']}"
+    call(key, "GET", f"{attempt}/inputs")
+    call(key, "POST", f"{attempt}/heartbeat")
+    call(key, "POST", f"{attempt}/result", {"outcome": "succeeded", "outputs": OUTPUTS})
+
+
 with server(STET_MEMORY="128M"):
     team = Team()
     key = team.add_runner([])
     run = team.submit([
-        {"name": "build", "command": ""},
-        {"name": "tidy", "command": "", "needs": ["build"], "when": "cleanup",
-         "matrix": {"n": [str(i) for i in range(100)]}},
+        {"name": "build", "command": "", "matrix": shards(500)},
+        {"name": "tidy", "command": "", "needs": ["build"], "when": "cleanup", "matrix": shards(20)},
     ])
+    running = [call(key, "POST", "/runner/attempts") for _ in range(10)]
     fill(team)
+
+    # Ordinary jobs stop being handed out, but those that were can end, and then the cleanup runs.
+    while "id" in (job := call(key, "POST", "/runner/attempts", None, [201, 507])):
+        running.append(job)
+    for job in running:
+        finish(key, job)
     call(team.token, "POST", f"{run}/cancel")
-    assert work(key, {}) == 100
+    while job := call(key, "POST", "/runner/attempts"):
+        finish(key, job)
+
+    statuses = [[job["status"] for job in step["jobs"]] for step in call(team.token, "GET", run)["steps"]]
+    assert statuses == [["succeeded"] * len(running) + ["canceled"] * (500 - len(running)), ["succeeded"] * 20]
     call(team.token, "DELETE", run)
