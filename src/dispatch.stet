@@ -19,6 +19,10 @@ pub fn start_next(edit state: State, edit tx: Tx, runner: AsRunner, first_run: S
   id = tx.new_id()
   var saved = inside.run(state, run_id)
   saved.progress.start(which, id)
+
+  // A run can't be deleted to make room until its cleanup has ended.
+  if saved.progress.steps[which.step].gate.when is :cleanup { tx.allow_when_full() }
+
   attempt = Attempt {
     run_id,
     which,

@@ -139,6 +139,7 @@ fn heartbeat(caller: SignedIn<Text>, request: Request, attempt_id: Str) -> Respo
     inside = runner.access
     var attempt = dispatch.open_attempt(state, runner, attempt_id, tx.now)
     if not attempt.was_told_to_stop {
+      tx.allow_when_full()
       attempt.lease_ends_at = tx.now + dispatch.lease
       attempt.was_told_to_stop =
         inside.run(state, attempt.run_id).progress.should_stop(attempt.which)
@@ -174,6 +175,8 @@ fn report_result(
       fail error.conflict("that job wasn't canceled", code: "not_canceled")
     }
 
+    // Otherwise the job would be lost, with outputs that its cleanup may need.
+    tx.allow_when_full()
     dispatch.finish(edit state, runner.access, attempt_id, Report {
       at: tx.now,
       outcome: sent.outcome,

@@ -2,7 +2,8 @@
 """Fills the built server's memory, and has a maintainer end and delete a run to make room."""
 from built_server import Team, call, server
 
-OUTPUTS = {"report": "v" * 16_384}
+# A full store lets a change add only about a kilobyte.
+OUTPUTS = {"report": "v" * 500}
 
 
 def shards(count):
