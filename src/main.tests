@@ -308,6 +308,21 @@ test "a removed runner is shut out, and its job is lost even after a restart" {
   })
 }
 
+test "a lease goes on running out while the server is down" {
+  (outage, status, job) = each((4m, 204, "succeeded"), (6m, 409, "failed"))
+  with_server(() => {
+    team = new_team("ann")
+    (runner, run) = (team.add_runner("mini", ["mac"]), team.submit())
+    attempt = begin(runner, "build")
+    kill()
+    wait(outage)
+    start([])
+    expect runner.post("{attempt}/result", success).status() == status
+    wait(1s)
+    expect team.statuses(run) == "running: ready,{job} waiting waiting"
+  })
+}
+
 fn send_log(runner: TestClient, attempt: Str, offset: Int, text: Str) -> Reply {
   runner.post("{attempt}/log", json.object().put("offset", offset).put("text", text).finish())
 }

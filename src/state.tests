@@ -281,3 +281,37 @@ test "a project has at most 200 runs under way" {
   expect is_allowed("developer", state => for i in 0..added { state.add_run("{i}", open) })
     == (added == 198)
 }
+
+test "a member creates at most 1,000 projects" {
+  added = each(1_000, 1_001)
+  project = Project { name: "app", creator: "developer" }
+  expect is_allowed(
+    "developer",
+    state => for i in 0..added { state.projects.insert("{i}", Private("{i}", project)) },
+  ) == (added == 1_000)
+}
+
+test "a project keeps at most 100,000 runs" {
+  set_time_limit(120s)
+  added = each(99_997, 99_998)
+  one_job = submission.prepare([Step { name: "a", command: "" }])
+  var saved = SavedRun {
+    name: "ci",
+    submitted_by: "ann",
+    submitted_at: now,
+    progress: one_job.progress,
+  }
+
+  saved.progress.cancel()
+  broken = broken_rule(
+    "developer",
+    now,
+    state => for i in 0..added {
+      state.runs.insert(("p", "{i}"), Private("p", saved))
+      state.work.insert(("p", "{i}"), Private("p", one_job.planned))
+    },
+  )
+
+  expect broken
+    == if added == 99_997 { "" } else { "This project has too many runs. Delete some old ones." }
+}
