@@ -89,7 +89,7 @@ A runner sends its key as the bearer token.
 | `POST /runner/attempts/:id/log` | `{offset, text}`, where `offset` counts the UTF-8 bytes already sent |
 | `POST /runner/attempts/:id/result` | `{outcome, outputs}`. The outcome is `succeeded`, `failed` or, if it should stop, `canceled` |
 
-A runner has to stop a job whose lease has ended, since the job then fails and its cleanup may begin. Use an idempotency key to take a job, or a lost reply costs that job its lease.
+A runner has to stop a job whose lease has ended, since the job then fails and its cleanup may begin. Use an idempotency key to take a job, or a lost reply costs that job its lease. A repeat gets 409 `already_done` if the first reply was too long to keep: over 1 MiB, or over 2,000 bytes once the server is short of room.
 
 ## What's proved, and what's tested
 ### Proved of a run, for the calls that return
@@ -98,6 +98,7 @@ A runner has to stop a job whose lease has ended, since the job then fails and i
 - A cleanup job is never skipped or canceled, a `success` step never runs after a job that it depends on failed, and a run that hasn't ended always has a job that's ready or running.
 - Starting a job changes no other. Ending one changes only the others that were waiting, and canceling a run only the jobs that were waiting or ready.
 - A retry clears the failed and canceled jobs and those that depend on them, decides them again, and leaves every other job exactly as it was.
+- A retry marks each job that it clears, as retried or as depending on a retried job, and nothing else changes that mark.
 - The job that's picked from a run is ready, and the runner has all of its labels. If the run has such a job, one is picked.
 - The role check admits only a project's people, and lets only maintainers maintain and viewers only view. The attempt check admits only the attempt's own runner.
 
@@ -118,7 +119,7 @@ A project has a maintainer, and the limits on projects, runs and sizes hold.
 
 ### Only tested
 - That valid requests are accepted, and what replies show. Generated pipelines are compared with a separate model, both directly and through the server, with conditions, outputs, cancellations, lost leases, retries and power cuts.
-- Filling in labels, fetching outputs and inputs, the explanations' wording, how long a lease lasts and that a silent runner's job is then given up, and that the oldest run goes first.
+- Filling in labels, fetching outputs and inputs, reading a log from any offset, the explanations that a viewer is shown, how long a lease lasts and that a silent runner's job is then given up, and that the oldest run goes first.
 - That only a project's people see its runs. One test calls each route as each kind of caller, and another checks that no reply to an outsider depends on a run.
 - Races, and that accepted work survives crashes and disk faults.
-- The largest requests, which test/largest.py sends to the built server.
+- The largest requests, conditions and replies, and that a run can be cleaned up and deleted when memory is full. The scripts in test/ try those on the built server.
