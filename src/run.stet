@@ -74,7 +74,7 @@ pub type Run { pub readonly steps: List<RunStep>, pub readonly is_canceled: Bool
   // Nothing adds or removes a job, and only a retry touches one that has ended.
   claim every method { has_same_shape(old @steps, @steps) }
   claim every method except [retry] { keeps_results(old @steps, @steps) }
-  // A viewer can always see that a retry is why a job ran.
+  // Only a retry changes the mark that says why a job ran again.
   claim every method except [retry] { keeps_reruns(old @steps, @steps) }
 
 pub Run is store.Row
