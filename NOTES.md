@@ -4,12 +4,7 @@
 - **May anyone who can reach the server sign up?** They can, and the quotas count runs and not bytes. A pipeline of 9 KB can take 8 MB, so one new account filled a 1 GB server with 92 of them in 7 seconds, after which no project could submit a run. A quota of bytes would only help if sign-up took an invitation. Until then, keep the server away from strangers.
 - **Should a runner stop working when the maintainer who registered it leaves?** It doesn't, so that builds go on. But someone who kept its key can still take jobs, read their commands and inputs, and report false results, and the list of runners doesn't say who registered each. The alternative is to remove a person's runners along with their role.
 - **May a maintainer give up on a cleanup job that no runner can take?** Not now, since the spec says that cleanup survives a cancellation. So after a mistyped label, the run can't end, be retried or be deleted, and counts toward the 200 under way, until someone registers a runner with that label.
-- **Should a long outage fail the running jobs?** Leases go on running out while the server is down, so after five minutes even a job that succeeded is lost. The alternative is to renew every lease at startup, and have runners carry on without one.
-- **Does a job depend on a whole step, or only on the jobs with the same options?** The spec says that steps depend on one another, so a job depends on every job of the steps that it needs, and of the steps that those need. If the Mac build fails, the Linux tests are skipped too, and run after the retry.
-- **What if a cleanup step has removed what a kept job made?** A retry keeps that job anyway, as the spec says. So with steps that create a machine, test on it and remove it, a retried test has no machine. Submit a new run to make it again.
-- **May a cleanup step have a condition?** It could then be skipped after a failure, so it's refused.
 - **Should a condition be able to test for `canceled`?** It's accepted and never true, since a canceled run evaluates no conditions. It could be refused.
-- **Is a canceled job a failure?** For a retry it is, so a retry resumes a canceled run.
 
 ## Rules that must always hold
 1. My matrix gives exactly one job for each combination that I didn't exclude, and no other.
@@ -21,13 +16,18 @@
 7. Only a project's people see its runs, only its developers and maintainers submit them, and only its maintainers cancel or retry them.
 
 ## Other rules
+- A job depends on whole steps: on every job of the steps that it needs, and of the steps that those need. If the Mac build fails, the Linux tests are skipped too, and run after the retry.
 - A job's failure doesn't stop the other jobs of its step.
 - A cleanup step waits only for the steps that it depends on, so one with no `needs` is ready at once.
+- A cleanup step with a condition is refused, since it could then be skipped after a failure.
 - A step whose combinations are all excluded has no jobs, and counts as skipped.
 - A pipeline is refused if an axis is empty or repeats an option, or if an exclusion is empty or names something that isn't in the matrix.
 - A run shows its steps in dependency order. A runner gets the first job that suits it from its project's oldest run.
 - Later steps and conditions see the outputs of failed and canceled jobs too. After a retry they see only the new attempt's.
 - A job whose lease ends fails, and its attempt's outcome is `lost`. Only a retry runs it again.
+- Leases go on running out while the server is down, so after an outage of five minutes every running job is lost, even one that succeeded.
+- A retry counts a canceled job as a failure, so it resumes a canceled run.
+- A retry keeps a successful job even if a cleanup step has removed what it made. So with steps that create a machine, test on it and remove it, a retried test has no machine. Submit a new run to make it again.
 - After a cancellation, a running job keeps whatever result it reports, and its lease is renewed just once more. A waiting job shows as canceled once the jobs that it depends on have ended.
 - A run is `running` or `canceling` until every job has ended. It has then `succeeded` if no job failed or was canceled, even if a maintainer tried to cancel it. Otherwise it's `canceled` if one did, or else `failed`. A cleanup job's failure counts.
 - A runner belongs to one project, and works until it's removed. It may hold several jobs. If it's removed, those fail as their leases end.
