@@ -535,6 +535,38 @@ test "a run can be deleted once its cleanup has ended" {
   })
 }
 
+const mistyped = `{"name":"x","steps":[{"name":"build","command":"","labels":["linux"]},`
+  + `{"name":"tidy","command":"","needs":["build"],"when":"cleanup","labels":["linx"]}]}`
+
+test "a maintainer gives up on a cleanup whose label is mistyped" {
+  with_server(() => {
+    team = new_team("ann")
+    (runner, run) = (team.add_runner("box", ["linux"]), team.submit(mistyped))
+    play(runner, "build", failure)
+    expect team.add_person("bo", "developer").post("{run}/abandon", "").status() == 403
+    expect sign_up("cy").post("{run}/abandon", "").status() == 404
+    abandoned = team.maintainer.post("{run}/abandon", "")
+    expect abandoned.status() == 200 and abandoned.text_at("status") == "failed"
+    expect team.statuses(run) == "failed: failed failed"
+    expect team.maintainer.get(run).text_at("steps.1.jobs.0.why")
+      == "A maintainer gave up on it because no runner could take it."
+    expect team.maintainer.get("{run}/attempts").int_at("items.size") == 1
+    again = team.maintainer.post("{run}/abandon", "")
+    expect again.status() == 409 and again.text_at("error") == "nothing_to_abandon"
+
+    expect team.maintainer.post("{run}/retry", "").status() == 200
+    expect team.statuses(run) == "running: ready waiting"
+    expect team.maintainer.get(run).text_at("steps.1.jobs.0.why")
+      == "A maintainer retried it. It's waiting for build to end."
+    play(runner, "build", success)
+    expect team.statuses(run) == "running: succeeded ready"
+
+    expect team.maintainer.post("{run}/cancel", "").text_at("status") == "canceling"
+    expect team.maintainer.post("{run}/abandon", "").text_at("status") == "canceled"
+    expect team.maintainer.delete(run).status() == 204
+  })
+}
+
 // Does one job, with keys that make it safe to start over. Returns whether it got to the end.
 fn work_with_keys(runner: TestClient) -> Bool {
   given = claim_job(runner.with_header("idempotency-key", "claim"))
