@@ -666,13 +666,18 @@ test "of two retries and a deletion at the same time, just one takes effect" {
   })
 }
 
-// The model from src/model.tests, beside a run on the real server. Both runners have the label "0",
-// and only the second has "1".
+// Whether each of two runners has the labels "0" and "1".
+type Offers = [[Bool; 2]; 2]
+
+const small_and_large: Offers = [[true, false], [true, true]]
+
+// The model from src/model.tests, beside a run on the real server.
 type Trial {
   model: Model,
   team: Team,
   run: Text,
   runners: List<TestClient>,
+  offers: Offers,
   held: Map<JobId, Held> = Map(),
 }
 
@@ -699,7 +704,7 @@ fn Trial.compare(self) {
 
 // The runner gets a job if one suits it, and that job's inputs are all that it depends on.
 fn Trial.take_job(edit self, runner: Size) -> Bool {
-  suitable = @model.jobs_that_are("ready").filter(job => job.1 <= runner)
+  suitable = @model.jobs_that_are("ready").filter(job => @offers[runner][job.1])
   reply = claim_job(@runners[runner])
   expect reply.status() == if suitable.is_empty() { 204 } else { 201 }
   if suitable.is_empty() { return false }
@@ -727,7 +732,7 @@ fn Trial.take_job(edit self, runner: Size) -> Bool {
 }
 
 fn Trial.report(edit self, choice: u8, outcome: Outcome, outputs: Outputs) {
-  if @held.is_empty() { _ = @take_job(1) }
+  if @held.is_empty() and not @take_job(1) { _ = @take_job(0) }
   job = @model.pick("running", choice) else return
   Held { runner, path, .. } = @held[job]
   body = json.object().put("outcome", outcome.name).put("outputs", outputs.to_map()).finish()
@@ -772,6 +777,26 @@ fn Trial.ask_to(self, action: Str, is_allowed: Bool) -> Bool {
   is_allowed
 }
 
+fn Trial.has_runner_for(self, job: JobId) -> Bool { @offers.any(offer => offer[job.1]) }
+
+fn Trial.abandon(edit self) -> Bool {
+  stranded = @model.ready_cleanups().filter(job => not @has_runner_for(job))
+  @model.give_up(stranded)
+  @ask_to("abandon", not stranded.is_empty())
+}
+
+// The runners do what they can, and the maintainer ends the rest.
+fn Trial.finish_all(edit self, outputs: Outputs) {
+  while not @model.has_ended() {
+    if not @held.is_empty() or @model.jobs_that_are("ready").any(job => @has_runner_for(job)) {
+      @report(0, :succeeded, outputs)
+    } else if not @abandon() {
+      expect not @model.is_canceled and @ask_to("cancel", true)
+      @model.cancel()
+    }
+  }
+}
+
 type Move =
   | take_job(Bool)
   | report(u8, Outcome, Outputs)
@@ -779,6 +804,7 @@ type Move =
   | let_time_pass
   | finish_all(Outputs)
   | cancel
+  | abandon
   | retry
   | crash
 
@@ -788,8 +814,9 @@ fn Trial.make(edit self, move: Move) {
     :report(choice, outcome, outputs) => @report(choice, outcome, outputs)
     :heartbeat(choice) => @heartbeat(choice)
     :let_time_pass => @let_time_pass()
-    :finish_all(outputs) => while not @model.has_ended() { @report(0, :succeeded, outputs) }
+    :finish_all(outputs) => @finish_all(outputs)
     :cancel => if @ask_to("cancel", not @model.has_ended()) { @model.cancel() }
+    :abandon => _ = @abandon()
     :retry => if @ask_to("retry", ["failed", "canceled"].has(@model.run_status())) {
       @model.retry()
     }
@@ -805,14 +832,17 @@ fn Trial.make(edit self, move: Move) {
 // After a stage's moves, the other jobs succeed with `last_outputs`, and the run is retried.
 data Stage { moves: [Move; 8], last_outputs: Outputs }
 
-fn try_on_server(sketches: [Sketch], stages: [Stage]) {
+fn try_on_server(sketches: [Sketch], stages: [Stage], offers: Offers = small_and_large) {
   with_server(() => {
     (team, model) = (new_team("ann"), Model { steps: sketches.map(sketch => sketch) })
     var trial = Trial {
       model,
       team,
       run: team.submit(json.encode_deep(Pipeline { name: "drawn", steps: model.written_steps() })),
-      runners: [team.add_runner("small", ["0"]), team.add_runner("large", ["0", "1"])],
+      runners: List.filled_by(2, at => {
+        team.add_runner("r{at}", [0, 1].filter(label => offers[at][label]).map(label => "{label}"))
+      }),
+      offers,
     }
 
     for stage in stages {
@@ -826,6 +856,20 @@ fn try_on_server(sketches: [Sketch], stages: [Stage]) {
 test "the server agrees with the model" (sketches: [Sketch; 4], stages: [Stage; 3]) {
   set_time_limit(10m)
   try_on_server(sketches, stages)
+}
+
+test "whatever labels the runners have, a maintainer can end a run" (
+  sketches: [Sketch; 4],
+  are_cleanups: [Bool; 4],
+  stages: [Stage; 2],
+  offers: Offers,
+) {
+  set_time_limit(10m)
+  steps = List.filled_by(4, at => {
+    if are_cleanups[at] { Sketch { ..sketches[at], when: :cleanup } } else { sketches[at] }
+  })
+
+  try_on_server(steps, stages, offers)
 }
 
 // Few drawn pipelines have a condition that turns on the outputs of several jobs.

@@ -158,6 +158,15 @@ pub fn Model.cancel(edit self) {
   @is_canceled = true
 }
 
+pub fn Model.ready_cleanups(self) -> List<JobId> {
+  @jobs_that_are("ready").filter(job => @steps[job.0].when is :cleanup)
+}
+
+// They fail with no attempt or outputs.
+pub fn Model.give_up(edit self, jobs: [JobId]) {
+  for job in jobs { @done[job] = "failed" }
+}
+
 pub fn Model.retry(edit self) {
   retried = @jobs_that_are("failed") + @jobs_that_are("canceled")
   for job in @jobs() {
