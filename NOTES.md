@@ -3,17 +3,17 @@
 ## Open questions
 - **May anyone who can reach the server sign up?** They can, and the quotas count runs and not bytes. A pipeline of 9 KB can take 8 MB, so one new account filled a 1 GB server with 92 of them in 7 seconds, after which no project could submit a run. A quota of bytes would only help if sign-up took an invitation. Until then, keep the server away from strangers.
 - **Should a runner stop working when the maintainer who registered it leaves?** It doesn't, so that builds go on. But someone who kept its key can still take jobs, read their commands and inputs, and report false results, and the list of runners doesn't say who registered each. The alternative is to remove a person's runners along with their role.
-- **May a maintainer give up on a cleanup job that no runner can take?** Not now, since the spec says that cleanup survives a cancellation. So after a mistyped label, the run can't end, be retried or be deleted, and counts toward the 200 under way, until someone registers a runner with that label.
 - **Should a condition be able to test for `canceled`?** It's accepted and never true, since a canceled run evaluates no conditions. It could be refused.
 
 ## Rules that must always hold
 1. My matrix gives exactly one job for each combination that I didn't exclude, and no other.
 2. No job starts until everything that it depends on has ended, and an ordinary step never runs on top of a failure.
-3. My cleanup steps become ready once the steps before them have ended, even after a failure or a cancellation.
+3. My cleanup steps become ready once the steps before them have ended, even after a failure or a cancellation, and are never skipped or canceled.
 4. A retry keeps every successful result that doesn't depend on a retried job, and keeps none that does.
 5. A job goes to one runner at a time, which has all of its labels, and only that runner can report on it.
 6. A result or a log that was accepted is never lost or rewritten.
 7. Only a project's people see its runs, only its developers and maintainers submit them, and only its maintainers cancel or retry them.
+8. Only a maintainer gives up on a job, and only on a ready cleanup job that no registered runner can take. No other job fails without an attempt.
 
 ## Other rules
 - A job depends on whole steps: on every job of the steps that it needs, and of the steps that those need. If the Mac build fails, the Linux tests are skipped too, and run after the retry.
@@ -29,6 +29,7 @@
 - A retry counts a canceled job as a failure, so it resumes a canceled run.
 - A retry keeps a successful job even if a cleanup step has removed what it made. So with steps that create a machine, test on it and remove it, a retried test has no machine. Submit a new run to make it again.
 - After a cancellation, a running job keeps whatever result it reports, and its lease is renewed just once more. A waiting job shows as canceled once the jobs that it depends on have ended.
+- A job that's given up on has no attempt or outputs, and is otherwise like any failed job, for later steps and for a retry. The run needn't have been canceled. A job that becomes ready as a result takes another call. A runner counts while it's registered, even if it's silent, so remove a dead one first.
 - A run is `running` or `canceling` until every job has ended. It has then `succeeded` if no job failed or was canceled, even if a maintainer tried to cancel it. Otherwise it's `canceled` if one did, or else `failed`. A cleanup job's failure counts.
 - A runner belongs to one project, and works until it's removed. It may hold several jobs. If it's removed, those fail as their leases end.
 - A maintainer can give anyone a role without asking them, and only a maintainer can take it away. A project always has a maintainer. Projects and accounts can't be deleted.

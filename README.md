@@ -71,6 +71,7 @@ The rest are under `/projects/:project`.
 | `GET /attempts/:attempt/log?offset=0` | viewer | Its pieces, from the one that has that byte. Ask again with `next_offset` until `is_complete` |
 | `POST /runs` | developer | A pipeline, `{name, steps}` |
 | `POST /runs/:run/cancel` | maintainer | Stops everything but the cleanup steps |
+| `POST /runs/:run/abandon` | maintainer | Fails each ready cleanup job that none of the project's runners has all the labels for. With none, it's 409 `nothing_to_abandon` |
 | `POST /runs/:run/retry` | maintainer | Once it has ended, reruns its failed and canceled jobs, and decides again the steps that depend on them |
 | `DELETE /runs/:run` | maintainer | Once it has ended |
 | `POST /people`, `DELETE /people/:id` | maintainer | `{name, role}` gives or changes a role |

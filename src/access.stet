@@ -7,8 +7,8 @@ import ./names { Label }
 import ./state { Attempt, Role, SavedRun, State }
 import ./work { Work }
 
-// To maintain a project is to cancel, retry and delete its runs, and to manage its people and
-// runners.
+// To maintain a project is to cancel, retry and delete its runs, to give up on their cleanup jobs,
+// and to manage its people and runners.
 pub type Action = view | submit | maintain
 
 table may(role: Role, action: Action) -> Bool {

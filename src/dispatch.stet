@@ -89,6 +89,41 @@ spec fn suits(step: run.RunStep, job: Int, planned: Work, offered: Set<Label>) -
   step.jobs.get(job)?.status == :ready and every label in job_work.labels { offered.has(label) }
 }
 
+// The labels of each of the project's runners.
+pub fn offers(state: State, inside: Access) -> List<Set<Label>> {
+  state.runners
+    .all_with_key(it => it.project, inside.project())
+    .values()
+    .map(stored => inside.open(stored).labels)
+}
+
+// The cleanup jobs that are ready, and that no runner could take.
+pub fn stranded_jobs(progress: Run, planned: Work, offered: [Set<Label>]) -> List<JobRef> {
+  claim every which in result { progress.is_ready_cleanup(which) }
+  claim every at, step in progress.steps {
+    every index, job in step.jobs {
+      run.is_among(result, at, index)
+        == (step.gate.when is :cleanup
+          and job.status is :ready
+          and every labels in offered { not suits(step, index, planned, labels) })
+    }
+  }
+
+  var stranded = List<JobRef>()
+  for position, step in progress.steps {
+    if step.gate.when is not :cleanup { continue }
+    wanted = planned.of_step(step.gate.name).jobs
+    for at, job in step.jobs {
+      if job.status is :ready
+          and not offered.any(labels => wanted[at].labels.all(label => labels.has(label))) {
+        stranded.push(JobRef { step: position, job: at })
+      }
+    }
+  }
+
+  stranded
+}
+
 // Returns an attempt of this runner's that it may still work on.
 pub fn open_attempt(state: State, runner: AsRunner, id: Str, now: Moment) -> Attempt {
   attempt = runner.own_attempt(state, id)

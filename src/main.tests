@@ -567,6 +567,68 @@ test "a maintainer gives up on a cleanup whose label is mistyped" {
   })
 }
 
+fn pipeline_of(steps: [Str]) -> Text {
+  `{"name":"x","steps":[` + steps.map(fields => `{"command":"",` + fields + "}").join(",") + "]}"
+}
+
+const tidy_each_os =
+  `"name":"tidy","when":"cleanup","matrix":{"os":["linux","mac"]},"labels":["{os}"]`
+
+test "a cleanup job that a runner of its project can take, or has taken, isn't given up on" {
+  with_server(() => {
+    team = new_team("ann")
+    (runner, _) = (team.add_runner("box", ["linux"]), new_team("bo").add_runner("mini", ["mac"]))
+    run = team.submit(pipeline_of([tidy_each_os]))
+    expect team.maintainer.post("{run}/abandon", "").status() == 200
+    expect team.statuses(run) == "running: ready,failed"
+
+    _ = begin(runner, "tidy")
+    id = team.maintainer.get("{team.path}/runners").text_at("items.0.id")
+    expect team.maintainer.delete("{team.path}/runners/{id}").status() == 204
+    expect team.maintainer.post("{run}/abandon", "").status() == 409
+    expect team.statuses(run) == "running: running,failed"
+  })
+}
+
+test "giving up decides the later steps, and leaves the cleanups that it makes ready" {
+  with_server(() => {
+    team = new_team("ann")
+    for label in ["linux", "gpu"] { _ = team.add_runner(label, [label]) }
+    run = team.submit(pipeline_of([
+      `"name":"a","when":"cleanup","labels":["linux","gpu"]`,
+      `"name":"b","needs":["a"],"when":"cleanup","labels":["linux","gpu"]`,
+      `"name":"alert","needs":["a"],"when":"failure"`,
+      `"name":"ship","needs":["a"],"when":"finished",`
+        + `"condition":{"output":{"step":"a","name":"ok","equals":"yes"}}`,
+    ]))
+
+    for b in ["ready", "failed"] {
+      expect team.maintainer.post("{run}/abandon", "").status() == 200
+      expect team.statuses(run) == "running: failed {b} ready skipped"
+      power_loss()
+      start([])
+      expect team.statuses(run) == "running: failed {b} ready skipped"
+    }
+  })
+}
+
+test "a cleanup that's given up on as a runner for it arrives either fails or runs" {
+  with_server(() => {
+    team = new_team("ann")
+    (_, run) = (team.add_runner("box", ["linux"]), team.submit(pipeline_of([tidy_each_os])))
+    statuses = simulate(only: [], () => tasks.map_index(3, i => {
+      if i == 2 { return claim_job(team.add_runner("mini", ["mac"])).status() }
+      team.maintainer.post("{run}/abandon", "").status()
+    }))
+
+    if statuses[2] == 201 {
+      expect statuses == [409, 409, 201] and team.statuses(run) == "running: ready,running"
+    } else {
+      expect statuses.sorted() == [200, 204, 409] and team.statuses(run) == "running: ready,failed"
+    }
+  })
+}
+
 // Does one job, with keys that make it safe to start over. Returns whether it got to the end.
 fn work_with_keys(runner: TestClient) -> Bool {
   given = claim_job(runner.with_header("idempotency-key", "claim"))
@@ -918,6 +980,9 @@ fn set_up_customer(name: Str) -> Customer {
       expect team.maintainer.post("{run}/retry", "").status() == 200
     }
   }
+
+  stranded = team.submit(pipeline_of([`"name":"tidy","when":"cleanup","labels":["linx"]`]))
+  expect team.maintainer.post("{stranded}/abandon", "").status() == 200
 
   Customer {
     people: [team.maintainer, developer, viewer, runner],

@@ -30,7 +30,8 @@ claim every outcome: Outcome {
     and (outcome.status is :canceled) == (outcome is :canceled)
 }
 
-// `attempt` is the id of the attempt that gave it this status, if any.
+// `attempt` is the id of the attempt that gave it this status, if any. A failed job has none only
+// if a maintainer gave up on it.
 pub data Job { status: Status = :waiting, attempt: Text? = none, rerun: Rerun? = none }
 
 // Why a retry last put a job back to waiting.
@@ -167,7 +168,7 @@ pub fn Run.has_ended(self) -> Bool {
   @steps.all(step => step.has_ended())
 }
 
-// A run is never stuck: until it ends, some job is running or is there for a runner to take.
+// A run never waits on itself: until it ends, some job is running or is ready for a runner.
 pub proof fn never_stuck(progress: Run) {
   claim progress.has_ended()
     or any step in progress.steps { step.has(:ready) or step.has(:running) }
@@ -219,6 +220,51 @@ pub fn Run.finish(edit self, which: JobRef, outcome: Outcome, outputs_of: fn(Str
 
   @steps[which.step].jobs[which.job].status = outcome.status
   advance(edit @steps, @is_canceled, outputs_of)
+}
+
+// Fails these cleanup jobs without an attempt.
+pub fn Run.abandon(edit self, jobs: [JobRef], outputs_of: fn(Str) -> OutputMap) {
+  require every which in jobs { @is_ready_cleanup(which) }
+
+  claim @is_canceled == old @is_canceled
+  claim every at, step in old @steps {
+    every index, was in step.jobs {
+      now = @steps[at].jobs[index]
+      if is_among(jobs, at, index) {
+        now.status is :failed and now.attempt is none
+      } else if was.status is :waiting {
+        now.attempt == was.attempt
+          and now.status == scheduled(@steps[..at], step.gate, @is_canceled, outputs_of)
+      } else {
+        now == was
+      }
+    }
+  }
+
+  for done, which in jobs {
+    invariant has_same_shape(old @steps, @steps)
+    invariant every at, step in old @steps {
+      identical(@steps[at].decision, step.decision) and every index, was in step.jobs {
+        is_failed = is_among(jobs[..done], at, index)
+        @steps[at].jobs[index] == if is_failed { was.abandoned() } else { was }
+      }
+    }
+
+    @steps[which.step].jobs[which.job] = @steps[which.step].jobs[which.job].abandoned()
+  }
+
+  advance(edit @steps, @is_canceled, outputs_of)
+}
+
+fn Job.abandoned(self) -> Job { Job { ..self, status: :failed, attempt: none } }
+
+pub fn Run.is_ready_cleanup(self, which: JobRef) -> Bool {
+  step = @steps.get(which.step) else return false
+  step.gate.when is :cleanup and step.jobs.get(which.job)?.status == :ready
+}
+
+pub spec fn is_among(jobs: [JobRef], step: Int, job: Int) -> Bool {
+  any which in jobs { which.step == step and which.job == job }
 }
 
 // A running job stays so until its runner has stopped, and waiting jobs are canceled only as they

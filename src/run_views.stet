@@ -90,6 +90,10 @@ pub fn explain_job(progress: Run, which: JobRef) -> Text {
     return Decision { reason: :run_canceled }.explain([])
   }
 
+  if job.status is :failed and job.attempt is none {
+    return "A maintainer gave up on it because no runner could take it."
+  }
+
   why = explain_step(progress, progress.steps[which.step])
   match job.rerun {
     none => why

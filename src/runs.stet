@@ -21,6 +21,7 @@ pub fn add_routes(edit router: http.Router<Text>) {
   router.read("GET /projects/:project/runs", list)
   router.read("GET /projects/:project/runs/:run_id", show)
   router.write("POST /projects/:project/runs/:run_id/cancel", cancel)
+  router.write("POST /projects/:project/runs/:run_id/abandon", abandon)
   router.write("POST /projects/:project/runs/:run_id/retry", retry)
   router.write("DELETE /projects/:project/runs/:run_id", delete)
 }
@@ -79,6 +80,23 @@ fn cancel(caller: SignedIn<Text>, request: Request, project: Str, run_id: Str) -
     if saved.progress.has_ended() { fail error.conflict("that run has ended", code: "run_ended") }
     tx.allow_when_full()
     saved.progress.cancel()
+    state.runs.put((project, run_id), Private(project, saved))
+    http.json_of(200, run_views.summary(run_id, saved))
+  })
+}
+
+fn abandon(caller: SignedIn<Text>, request: Request, project: Str, run_id: Str) -> Response {
+  database.write(request, caller, (state, tx) => {
+    maintainer = access.for_change(state, tx, project, :maintain)
+    var saved = maintainer.run(state, run_id)
+    planned = maintainer.work(state, run_id)
+    stranded = dispatch.stranded_jobs(saved.progress, planned, dispatch.offers(state, maintainer))
+    if stranded.is_empty() {
+      fail error.conflict("no ready cleanup job lacks a runner", code: "nothing_to_abandon")
+    }
+
+    tx.allow_when_full()
+    saved.progress.abandon(stranded, attempt => dispatch.outputs_of(state, maintainer, attempt))
     state.runs.put((project, run_id), Private(project, saved))
     http.json_of(200, run_views.summary(run_id, saved))
   })

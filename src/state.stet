@@ -212,6 +212,12 @@ pub State is saved_state.Stored {
       go_to_suitable_runners(before, after),
     )
     proved require kept_labels
+
+    kept_cleanups = tx.keeps_rule(
+      "only a maintainer gives up on a job, and only on a ready cleanup that no runner can take",
+      abandons_only_stranded(before, after, tx.user_id),
+    )
+    proved require kept_cleanups
   }
 }
 

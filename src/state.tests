@@ -103,10 +103,9 @@ fn State.start_with(edit self, attempt: Attempt) {
 
 const ended = [Outcome.failed, Outcome.succeeded, Outcome.succeeded]
 
-// Returns the name of the first rule that the edit breaks, or "". The project has a member who is
-// named after each role, three runners, a run that's new, one that's half done, and one that has
-// ended.
-fn broken_rule<E>(user_id: Str, at: Moment, make_edit: fn(edit State) fails E) -> Text {
+// The project has a member who is named after each role, two runners, a run that's new, one that's
+// half done, and one that has ended. Another project has a runner too.
+fn usual_state() -> State {
   var before = State {}
   before.projects.put("p", Private("p", Project { name: "p", creator: "maintainer" }))
   for role in Role.all { before.roles.put(("p", role.name), role) }
@@ -129,7 +128,20 @@ fn broken_rule<E>(user_id: Str, at: Moment, make_edit: fn(edit State) fails E) -
   before.add_run("ended", played(ended))
   before.attempts.put(("p", "a"), ended_attempt(:failed))
   before.logs.put(("p", "a", 0), Private<Text>("p", "x"))
+  before
+}
 
+fn broken_rule<E>(user_id: Str, at: Moment, make_edit: fn(edit State) fails E) -> Text {
+  rule_broken_in(usual_state(), user_id, at, make_edit)
+}
+
+// Returns the name of the first rule that the edit breaks, or "".
+fn rule_broken_in<E>(
+  before: State,
+  user_id: Str,
+  at: Moment,
+  make_edit: fn(edit State) fails E,
+) -> Text {
   var after = copy before, tx = saved_state.fake_tx(user_id, at)
   make_edit(edit after)
   saved_state.run_rules(before, after, edit tx)
@@ -233,6 +245,26 @@ test "a job starts and ends only along with its attempt" {
 
   // This is the run as it was before b started, so b would go to a second runner.
   expect breaks(rule, state => state.runs.put(("p", "half"), played([:failed])))
+}
+
+// The runner "mini" is the only one of this project's that has c's label.
+fn rule_broken_without_mini(user_id: Str, make_edit: fn(edit State)) -> Text {
+  var before = usual_state()
+  before.runners.remove("mini")
+  rule_broken_in(before, user_id, now, make_edit)
+}
+
+fn State.abandon_c(edit self) {
+  @edit_run("half", progress => progress.abandon([job(2)], run.no_outputs))
+}
+
+test "only a maintainer gives up on a cleanup, and only if no runner of the project can take it" {
+  rule = "gives up on a job"
+  expect rule_broken_without_mini("maintainer", state => state.abandon_c()) == ""
+  expect breaks(rule, state => state.abandon_c())
+
+  who = each("developer", "viewer", "outsider", "key:box", "")
+  expect rule_broken_without_mini(who, state => state.abandon_c()).contains(rule)
 }
 
 test "a runner may take a job, and report on it" {
