@@ -3,6 +3,7 @@ import error
 import server/http { SignedIn }
 import server/private_rows { Private, Reader }
 import server/saved_state { Tx }
+import ./fleet { Fleet }
 import ./names { Label }
 import ./state { Attempt, Role, SavedRun, State }
 import ./work { Work }
@@ -75,6 +76,8 @@ pub fn Access.work(self, state: State, run_id: Str) -> Frozen<Work> {
 pub fn Access.attempt(self, state: State, id: Str) -> Attempt {
   @open(state.attempts.get(@key(id)))
 }
+
+pub fn Access.fleet(self, state: State) -> Fleet { state.fleet(@reader) }
 
 // A registered runner. Its labels are the ones that a maintainer gave it.
 pub check AsRunner { pub access: Access, pub id: Text, pub name: Text, pub labels: Set<Label> }

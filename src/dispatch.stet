@@ -4,6 +4,7 @@ import server/private_rows { Private }
 import server/saved_state { Tx }
 import ./access { Access, AsRunner }
 import ./conditions { OutputMap }
+import ./fleet { Fleet }
 import ./names { Label }
 import ./run { JobRef, Run }
 import ./run_views
@@ -89,23 +90,22 @@ spec fn suits(step: run.RunStep, job: Int, planned: Work, offered: Set<Label>) -
   step.jobs.get(job)?.status == :ready and every label in job_work.labels { offered.has(label) }
 }
 
-// The labels of each of the project's runners.
-pub fn offers(state: State, inside: Access) -> List<Set<Label>> {
-  state.runners
-    .all_with_key(it => it.project, inside.project())
-    .values()
-    .map(stored => inside.open(stored).labels)
-}
-
-// The cleanup jobs that are ready, and that no runner could take.
-pub fn stranded_jobs(progress: Run, planned: Work, offered: [Set<Label>]) -> List<JobRef> {
+// The cleanup jobs that are ready, and that none of these runners could take.
+pub fn stranded_jobs(progress: Run, planned: Work, runners: Fleet) -> List<JobRef> {
   claim every which in result { progress.is_ready_cleanup(which) }
+  claim every which in result {
+    planned.steps.get(progress.steps[which.step].gate.name) is some(step_work)
+      and step_work.jobs.get(which.job) is some(job_work)
+      and not runners.can_take(job_work.labels)
+  }
+
+  // None is left to trap its run.
   claim every at, step in progress.steps {
     every index, job in step.jobs {
-      run.is_among(result, at, index)
-        == (step.gate.when is :cleanup
-          and job.status is :ready
-          and every labels in offered { not suits(step, index, planned, labels) })
+      if step.gate.when is :cleanup and job.status is :ready {
+        run.is_among(result, at, index)
+          or any offer in runners.offers { suits(step, index, planned, offer) }
+      }
     }
   }
 
@@ -114,8 +114,7 @@ pub fn stranded_jobs(progress: Run, planned: Work, offered: [Set<Label>]) -> Lis
     if step.gate.when is not :cleanup { continue }
     wanted = planned.of_step(step.gate.name).jobs
     for at, job in step.jobs {
-      if job.status is :ready
-          and not offered.any(labels => wanted[at].labels.all(label => labels.has(label))) {
+      if job.status is :ready and not runners.can_take(wanted[at].labels) {
         stranded.push(JobRef { step: position, job: at })
       }
     }

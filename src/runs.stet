@@ -90,7 +90,7 @@ fn abandon(caller: SignedIn<Text>, request: Request, project: Str, run_id: Str) 
     maintainer = access.for_change(state, tx, project, :maintain)
     var saved = maintainer.run(state, run_id)
     planned = maintainer.work(state, run_id)
-    stranded = dispatch.stranded_jobs(saved.progress, planned, dispatch.offers(state, maintainer))
+    stranded = dispatch.stranded_jobs(saved.progress, planned, maintainer.fleet(state))
     if stranded.is_empty() {
       fail error.conflict("no ready cleanup job lacks a runner", code: "nothing_to_abandon")
     }

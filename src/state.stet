@@ -1,11 +1,12 @@
 // The stored data, and the rules that every change to it follows.
 part state_rules
 
-import server/private_rows { Private }
+import server/private_rows { Private, Reader }
 import server/saved_state { Tx }
 import server/store
+import ./fleet { Fleet }
 import ./names { Label, Title }
-import ./run { Job, JobRef, Outcome, Run }
+import ./run { Job, JobRef, Outcome, Run, RunStep }
 import ./work { Work }
 
 pub data Project { name: Title, creator: Text }
@@ -100,6 +101,30 @@ pub State is store.Tables
 pub const database = saved_state.Database<State>.new()
 
 pub fn State.role(self, project: Str, member: Str) -> Role? { @roles.get((project, member)) }
+
+// The runners that are registered in the reader's project.
+pub fn State.fleet(self, reader: Reader) -> Fleet {
+  // The routes and the rules both use this, so it has a claim of its own.
+  claim every id: Text {
+    if @runners.row(id)?.read(reader) is some(runner) {
+      any offer in result.offers { identical(offer, runner.labels) }
+    }
+  }
+
+  claim every offer in result.offers {
+    any id: Text {
+      @runners.row(id)?.read(reader) is some(runner) and identical(offer, runner.labels)
+    }
+  }
+
+  var found = Fleet.new()
+  for row in @runners.all_with_key(it => it.project, reader.owner) {
+    stored = row.value()
+    found.add_runner((stored.read(reader) else panic("a project owns its runners")).labels)
+  }
+
+  found
+}
 
 pub State is saved_state.Stored {
   keeps_members = true

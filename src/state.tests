@@ -267,6 +267,16 @@ test "only a maintainer gives up on a cleanup, and only if no runner of the proj
   expect rule_broken_without_mini(who, state => state.abandon_c()).contains(rule)
 }
 
+test "a cleanup that's running isn't given up on, even if its runner has been removed" {
+  var before = usual_state(), abandoned = usual_state()
+  abandoned.abandon_c()
+  before.edit_run("half", progress => progress.start(job(2), "other"))
+  before.runners.remove("mini")
+  saved = abandoned.runs.get(("p", "half")) else panic("there's no such run")
+  expect rule_broken_in(before, "maintainer", now, state => state.runs.put(("p", "half"), saved))
+    .contains("gives up on a job")
+}
+
 test "a runner may take a job, and report on it" {
   expect is_allowed("key:mini", state => state.start_with(attempt_at("open", 0)))
   expect is_allowed("key:mini", state => state.end_held(each(:succeeded, :failed)))

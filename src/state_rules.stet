@@ -89,7 +89,7 @@ fn attempts_follow_jobs(before: State, after: State) -> Bool {
 }
 
 // A job starts only as an attempt at it opens, and gets a result only as that attempt ends. The
-// exception is a ready job that's given up on, which `abandons_only_stranded` judges.
+// exception is a job that's given up on, which `abandons_only_stranded` judges.
 fn jobs_follow_attempts(before: State, after: State) -> Bool {
   after.runs.all_changes(before.runs, ((project, run_id), was, now) => {
     later = contents(now else return true).progress
@@ -97,8 +97,8 @@ fn jobs_follow_attempts(before: State, after: State) -> Bool {
     earlier = contents(stored).progress
     moved_jobs(earlier, later).all(which => {
       (from, to) = (job_in(earlier, which), job_in(later, which))
-      id = to.attempt else return from.status is :ready and to.status is :failed
-      attempt = after.attempt(project, id) else return false
+      if is_abandoned(to) { return true }
+      attempt = after.attempt(project, to.attempt else return false) else return false
       attempt.run_id == run_id and attempt.which == which and match attempt.report {
         none => from.status is :ready and to.status is :running
         some(report) => from.status is :running
@@ -113,24 +113,35 @@ fn abandons_only_stranded(before: State, after: State, user_id: Str) -> Bool {
   after.runs.all_changes(before.runs, ((project, run_id), was, now) => {
     earlier = contents(was else return true).progress
     later = contents(now else return true).progress
-    abandoned = moved_jobs(earlier, later).filter(which => job_in(later, which).attempt is none)
-    if abandoned.is_empty() { return true }
+    if all_abandoned(earlier, later, (_, _) => false) { return true }
 
     planned = contents(before.work.get((project, run_id)) else return false)
-    offered = before.runners
-      .all_with_key(it => it.project, project)
-      .values()
-      .map(stored => contents(stored).labels)
-    before.role(project, user_id) == :maintainer and abandoned.all(which => {
-      gate = earlier.steps[which.step].gate
-      step_work = planned.steps.get(gate.name) else return false
-      job_work = step_work.jobs.get(which.job) else return false
-      gate.when is :cleanup
-        and job_in(earlier, which).status is :ready
-        and not offered.any(labels => job_work.labels.all(label => labels.has(label)))
-    })
+    runners = before.fleet(private_rows.read_as(project))
+    before.role(project, user_id) == :maintainer
+      and all_abandoned(earlier, later, (step, index) => {
+        step_work = planned.steps.get(step.gate.name) else return false
+        job_work = step_work.jobs.get(index) else return false
+        step.gate.when is :cleanup
+          and step.jobs[index].status is :ready
+          and not runners.can_take(job_work.labels)
+      })
   })
 }
+
+// Tests each job that has just been given up on, by its step as it was, and its position there.
+fn all_abandoned(was: Run, now: Run, passes: fn(RunStep, Size) -> Bool) -> Bool {
+  every at, step in was.steps {
+    every index, job in step.jobs {
+      is_new = now.steps.get(at) is some(later)
+        and later.jobs.get(index) is some(to)
+        and is_abandoned(to)
+        and to != job
+      not is_new or passes(step, index)
+    }
+  }
+}
+
+fn is_abandoned(job: Job) -> Bool { job.status is :failed and job.attempt is none }
 
 fn has_started(job: Job) -> Bool { job.status is :running | :succeeded | :failed }
 
