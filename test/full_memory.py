@@ -48,3 +48,23 @@ with server(STET_MEMORY="128M"):
     statuses = [[job["status"] for job in step["jobs"]] for step in call(team.token, "GET", run)["steps"]]
     assert statuses == [["succeeded"] * len(running) + ["canceled"] * (500 - len(running)), ["succeeded"] * 20]
     call(team.token, "DELETE", run)
+
+# A newer run's cleanup isn't stuck behind an older run's ordinary jobs.
+with server(STET_MEMORY="128M", DATA="two-runs"):
+    team = Team()
+    key = team.add_runner([])
+    older = team.submit([{"name": "build", "command": "", "matrix": shards(900)}])
+    newer = team.submit([
+        {"name": "up", "command": ""},
+        {"name": "tidy", "command": "", "needs": ["up"], "when": "cleanup"},
+    ])
+    fill(team)
+    while "id" in call(key, "POST", "/runner/attempts", None, [201, 507]):
+        pass
+
+    call(team.token, "POST", f"{newer}/cancel")
+    job = call(key, "POST", "/runner/attempts")
+    assert job["step"] == "tidy"
+    finish(key, job)
+    call(team.token, "DELETE", newer)
+    assert call(team.token, "GET", older)["status"] == "running"
