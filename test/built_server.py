@@ -27,11 +27,13 @@ def timed(what):
     print(f"{what}: {time.monotonic() - start:.3f} s", flush=True)
 
 
-def call(token, method, path, body=None, statuses=(200, 201, 204)):
+def call(token, method, path, body=None, statuses=(200, 201, 204), idempotency_key=None):
     connection = http.client.HTTPConnection("127.0.0.1", int(os.environ["PORT"]), timeout=60)
     headers = {"content-type": "application/json"}
     if token:
         headers["authorization"] = f"Bearer {token}"
+    if idempotency_key:
+        headers["idempotency-key"] = idempotency_key
     connection.request(method, path, None if body is None else json.dumps(body), headers)
     reply = connection.getresponse()
     text = reply.read()

@@ -1,5 +1,7 @@
 #!/usr/bin/env python3
 """Fills the built server's memory, and has a maintainer end and delete a run to make room."""
+import random
+
 from built_server import Team, call, server
 
 # A full store lets a change add only about a kilobyte.
@@ -68,3 +70,54 @@ with server(STET_MEMORY="128M", DATA="two-runs"):
     finish(key, job)
     call(team.token, "DELETE", newer)
     assert call(team.token, "GET", older)["status"] == "running"
+
+
+def drawn_steps(rng):
+    return [
+        {"name": f"s{i}", "command": "", "when": rng.choice(["success", "cleanup"]), "labels": ["{os}"],
+         "matrix": {"os": rng.sample(["linux", "mac", "bsd"], rng.randint(1, 3))}}
+        for i in range(3)
+    ]
+
+
+def ready_jobs(team, runs, labels, kinds):
+    """The ready jobs of those kinds that suit a runner, in the order that it should get them."""
+    shown = [call(team.token, "GET", run) for run in runs]
+    return [
+        (run["id"], step["name"], job["matrix"])
+        for run in shown for step in run["steps"] for job in step["jobs"]
+        if step["when"] in kinds and job["status"] == "ready" and set(job["labels"]) <= set(labels)
+    ]
+
+
+def take_in_order(key, expected):
+    """The runner gets just these jobs next, and each again if it repeats its request."""
+    for run, step, matrix in expected:
+        repeat = f"{run}-{step}-{matrix['os']}"
+        job = call(key, "POST", "/runner/attempts", idempotency_key=repeat)
+        assert (job["run"], job["step"], job["matrix"]) == (run, step, matrix)
+        assert call(key, "POST", "/runner/attempts", idempotency_key=repeat) == job
+        finish(key, job)
+
+
+# Whatever is queued, a full server hands out every cleanup job that suits, and all runs can end.
+for seed in range(3):
+    with server(STET_MEMORY="128M", DATA=f"drawn-{seed}"):
+        rng, team = random.Random(seed), Team()
+        runners = [(team.add_runner(labels), labels) for labels in [["mac"], ["linux", "mac"]]]
+        runs = [team.submit(drawn_steps(rng)) for _ in range(6)]
+        for key, labels in runners:
+            take_in_order(key, ready_jobs(team, runs, labels, ["success", "cleanup"])[:2])
+
+        fill(team)
+        for key, labels in runners:
+            take_in_order(key, ready_jobs(team, runs, labels, ["cleanup"]))
+            status = 507 if ready_jobs(team, runs, labels, ["success"]) else 204
+            call(key, "POST", "/runner/attempts", None, [status])
+
+        for run in runs:
+            if ready_jobs(team, [run], ["bsd"], ["cleanup"]):
+                call(team.token, "POST", f"{run}/abandon")
+            if call(team.token, "GET", run)["status"] == "running":
+                assert call(team.token, "POST", f"{run}/cancel")["status"] == "canceled"
+            call(team.token, "DELETE", run)
