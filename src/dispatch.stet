@@ -6,17 +6,28 @@ import ./access { Access, AsRunner }
 import ./conditions { OutputMap }
 import ./fleet { Fleet }
 import ./names { Label }
-import ./run { JobRef, Run }
+import ./run { JobRef, Run, RunStep }
 import ./run_views
 import ./state { Attempt, Report, State }
 import ./work { Work }
 
 pub const lease = 5m
 
+// Which jobs a runner may be given.
+pub type Scope = all_jobs | cleanup_jobs
+
+fn Scope.covers(self, step: RunStep) -> Bool { self is :all_jobs or step.gate.when is :cleanup }
+
 // Starts the job that `find_job` finds, and returns the new attempt's id.
-pub fn start_next(edit state: State, edit tx: Tx, runner: AsRunner, first_run: Str) -> Text? {
+pub fn start_next(
+  edit state: State,
+  edit tx: Tx,
+  runner: AsRunner,
+  scope: Scope,
+  first_run: Str,
+) -> Text? {
   inside = runner.access
-  (run_id, which) = try find_job(state, runner, first_run)
+  (run_id, which) = try find_job(state, runner, scope, first_run)
   id = tx.new_id()
   var saved = inside.run(state, run_id)
   saved.progress.start(which, id)
@@ -40,7 +51,12 @@ pub fn start_next(edit state: State, edit tx: Tx, runner: AsRunner, first_run: S
 }
 
 // Returns the oldest run, from `first_run` on, that has a job for this runner, and that job.
-pub fn find_job(state: State, runner: AsRunner, first_run: Str = "") -> (Text, JobRef)? {
+pub fn find_job(
+  state: State,
+  runner: AsRunner,
+  scope: Scope,
+  first_run: Str = "",
+) -> (Text, JobRef)? {
   claim if succeeds and result is some((run_id, which)) {
     key = runner.access.key(run_id)
     runner.access.inside(state.runs.row(key)) is some(saved)
@@ -53,7 +69,7 @@ pub fn find_job(state: State, runner: AsRunner, first_run: Str = "") -> (Text, J
   for row in under_way.from(runner.access.key(first_run)) {
     progress = runner.access.open(row.value()).progress
     planned = runner.access.open(state.work.get(row.key()))
-    if first_suitable(progress, planned, runner.labels) is some(which) {
+    if first_suitable(progress, planned, runner.labels, scope) is some(which) {
       return (row.key().1, which)
     }
   }
@@ -61,18 +77,21 @@ pub fn find_job(state: State, runner: AsRunner, first_run: Str = "") -> (Text, J
   none
 }
 
-fn first_suitable(progress: Run, planned: Work, offered: Set<Label>) -> JobRef? {
+fn first_suitable(progress: Run, planned: Work, offered: Set<Label>, scope: Scope) -> JobRef? {
   claim if result is some(which) {
-    suits(progress.steps[which.step], which.job, planned, offered)
+    step = progress.steps[which.step]
+    scope.covers(step) and suits(step, which.job, planned, offered)
   }
 
   claim if result is none {
     every step in progress.steps {
-      every job in 0..step.jobs.size { not suits(step, job, planned, offered) }
+      not scope.covers(step)
+        or every job in 0..step.jobs.size { not suits(step, job, planned, offered) }
     }
   }
 
   for position, step in progress.steps {
+    if not scope.covers(step) { continue }
     wanted = planned.of_step(step.gate.name).jobs
     for at, job in step.jobs {
       if job.status is :ready and wanted[at].labels.all(label => offered.has(label)) {
@@ -84,7 +103,7 @@ fn first_suitable(progress: Run, planned: Work, offered: Set<Label>) -> JobRef? 
   none
 }
 
-spec fn suits(step: run.RunStep, job: Int, planned: Work, offered: Set<Label>) -> Bool {
+spec fn suits(step: RunStep, job: Int, planned: Work, offered: Set<Label>) -> Bool {
   step_work = planned.steps.get(step.gate.name) else return false
   job_work = step_work.jobs.get(job) else return false
   step.jobs.get(job)?.status == :ready and every label in job_work.labels { offered.has(label) }

@@ -6,7 +6,7 @@ import server/private_rows { Private }
 import server/verbs { Verbs }
 import ./access { Access }
 import ./conditions { OutputMap }
-import ./dispatch
+import ./dispatch { Scope }
 import ./names { Label, Name }
 import ./run { Outcome, Status }
 import ./state { Attempt, database, Report, State }
@@ -33,16 +33,29 @@ data Assignment is Json {
 }
 
 fn claim_job(caller: SignedIn<Text>, request: Request) -> Response {
+  hand_out(caller, request, :all_jobs) catch refusal {
+    if refusal.status != 507 or not refusal.had_no_effect() { fail refusal }
+
+    // There's no room for an ordinary job, but a cleanup job may use the store's reserve.
+    reply = hand_out(caller, request, :cleanup_jobs)
+    if reply.status == 204 { fail refusal }
+    reply
+  }
+}
+
+fn hand_out(caller: SignedIn<Text>, request: Request, scope: Scope) -> Response {
   // Other writers wait for a change, so a long queue is searched before it. The change searches
   // again from where this stopped, since another runner may take the job meanwhile.
-  found =
-    database.read(request, state => dispatch.find_job(state, access.for_runner(state, caller)))
+  found = database.read(
+    request,
+    state => dispatch.find_job(state, access.for_runner(state, caller), scope),
+  )
 
   // This is called even if nothing was found, so that a repeated request gets its first answer.
   database.write(request, caller, (state, tx) => {
     runner = access.for_runner_change(state, tx)
     started = if found is some((run_id, _)) {
-      dispatch.start_next(edit state, edit tx, runner, run_id)
+      dispatch.start_next(edit state, edit tx, runner, scope, run_id)
     } else {
       none
     }

@@ -1,6 +1,7 @@
 #!/usr/bin/env python3
 """Fills the built server's memory, and has a maintainer end and delete a run to make room."""
 import random
+from concurrent.futures import ThreadPoolExecutor
 
 from built_server import Team, call, server
 
@@ -70,6 +71,17 @@ with server(STET_MEMORY="128M", DATA="two-runs"):
     finish(key, job)
     call(team.token, "DELETE", newer)
     assert call(team.token, "GET", older)["status"] == "running"
+
+# Runners that ask a full server at the same time get different cleanup jobs, and the rest get 507.
+with server(STET_MEMORY="128M", DATA="race"), ThreadPoolExecutor(8) as pool:
+    team = Team()
+    keys = [team.add_runner([]) for _ in range(8)]
+    team.submit([{"name": "build", "command": "", "matrix": shards(20)}])
+    team.submit([{"name": "tidy", "command": "", "when": "cleanup", "matrix": shards(5)}])
+    fill(team)
+    replies = pool.map(lambda key: call(key, "POST", "/runner/attempts", None, [201, 507]), keys)
+    given = sorted((job["step"], job["matrix"]["shard"]) for job in replies if "id" in job)
+    assert given == [("tidy", str(i)) for i in range(5)]
 
 
 def drawn_steps(rng):
