@@ -17,6 +17,31 @@ fn sign_up(name: Str) -> TestClient {
   as_user(name).with_login(anonymous().post("/join", "name={name}&password={name}+password", :form))
 }
 
+const sesame = "open sesame 42"
+
+fn send_login(route: Str, name: Str, code: Str? = none) -> Reply {
+  var body = json.object().put("name", name).put("password", "{name} password")
+  if code is some(text) { body = body.put("code", text) }
+  anonymous().post(route, body.finish())
+}
+
+fn is_bad_code(reply: Reply) -> Bool {
+  reply.status() == 403 and reply.text_at("error") == "bad_join_code"
+}
+
+test "once a join code is set, signing up takes it, and logging in doesn't" {
+  with_server(() => {
+    _ = sign_up("ann")
+    start(["JOIN_CODE={sesame}"])
+    expect is_bad_code(send_login("/join", "bo"))
+    expect is_bad_code(send_login("/join", "bo", "open sesame 4"))
+    expect send_login("/login", "bo").status() == 401
+
+    expect send_login("/join", "bo", sesame).status() == 200
+    for name in ["ann", "bo"] { expect send_login("/login", name).status() == 200 }
+  })
+}
+
 // A project, and the maintainer who created it.
 data Team { maintainer: TestClient, path: Text }
 
