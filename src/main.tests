@@ -42,6 +42,70 @@ test "once a join code is set, signing up takes it, and logging in doesn't" {
   })
 }
 
+fn with_join_code(scene: fn()) { scenarios.run(main, settings: ["JOIN_CODE={sesame}"], scene) }
+
+type PartOfCode = Int where 0 <= it <= 14
+
+test "nothing but the join code makes an account, or shows that a name is taken" (
+  prefix: Text,
+  kept: PartOfCode,
+  suffix: Text,
+) {
+  with_join_code(() => {
+    expect send_login("/join", "ann", sesame).status() == 200
+    part = sesame[..kept]
+    guesses: List<Text> = [part, prefix + part, part + suffix, "{sesame} ", sesame.upper_ascii()]
+    for guess in guesses.filter(each => each != sesame) {
+      for name in ["ann", "bo"] { expect is_bad_code(send_login("/join", name, guess)) }
+    }
+
+    for value in ["null", "true", "42", "[]"] {
+      body = `{"name":"bo","password":"bo password","code":` + value + "}"
+      expect is_bad_code(anonymous().post("/join", body))
+    }
+
+    expect send_login("/login", "bo").status() == 401
+    expect send_login("/join", "ann", sesame).status() == 409
+    form = "name=bo&password=bo+password&code=open+sesame+42"
+    expect anonymous().post("/join", form, :form).status() == 200
+  })
+}
+
+test "wrong guesses at the join code are limited, even if they come together" {
+  with_join_code(() => {
+    expect send_login("/join", "ann", sesame).status() == 200
+    statuses = tasks.map_index(30, i => send_login("/join", "bo", "guess {i}").status())
+    expect statuses.sorted() == List.filled(20, 403) + List.filled(10, 429)
+
+    // Otherwise a guesser could carry on, and look for the reply that differs.
+    expect send_login("/join", "bo", sesame).status() == 429
+    expect send_login("/login", "ann").status() == 200
+    wait(1m)
+    expect send_login("/join", "bo", sesame).status() == 200
+  })
+}
+
+test "the join code isn't logged, saved or sent back" {
+  with_server(() => {
+    since = scenarios.checkpoint()
+    start(["JOIN_CODE={sesame}"])
+    for (name, code) in [("ann", sesame), ("ann", sesame), ("", sesame), ("bo", "open sesame 4")] {
+      expect not send_login("/join", name, code).contains("sesame")
+    }
+
+    wait(1m)
+    expect since.was_logged("/join") and since.places_reached("sesame").is_empty()
+    expect scenarios.count_writes_containing("sesame") == 0
+  })
+}
+
+test "the server doesn't start with an empty join code" {
+  scenarios.run(main, autostart: false, settings: ["JOIN_CODE=", "PORT=8090"], () => {
+    server = scenarios.start_command("")
+    expect server.wait_for_exit(5s) == 2 and server.stderr().contains("JOIN_CODE")
+  })
+}
+
 // A project, and the maintainer who created it.
 data Team { maintainer: TestClient, path: Text }
 
