@@ -1,7 +1,6 @@
 # Notes
 
 ## Open questions
-- **May anyone who can reach the server sign up?** They can, and the quotas count runs and not bytes. A pipeline of 9 KB can take 8 MB, so one new account filled a 1 GB server with 92 of them in 7 seconds, after which no project could submit a run. A quota of bytes would only help if sign-up took an invitation. Until then, keep the server away from strangers.
 - **Should a runner stop working when the maintainer who registered it leaves?** It doesn't, so that builds go on. But someone who kept its key can still take jobs, read their commands and inputs, and report false results, and the list of runners doesn't say who registered each. The alternative is to remove a person's runners along with their role.
 - **Should a condition be able to test for `canceled`?** It's accepted and never true, since a canceled run evaluates no conditions. It could be refused.
 
@@ -14,6 +13,7 @@
 6. A result or a log that was accepted is never lost or rewritten.
 7. Only a project's people see its runs, only its developers and maintainers submit them, and only its maintainers cancel or retry them.
 8. Only a maintainer gives up on a job, and only on a ready cleanup job that no registered runner can take. No other job fails without an attempt.
+9. With a join code set, nobody gets an account without it, and it's never logged.
 
 ## Other rules
 - A job depends on whole steps: on every job of the steps that it needs, and of the steps that those need. If the Mac build fails, the Linux tests are skipped too, and run after the retry.
@@ -32,6 +32,8 @@
 - A job that's given up on has no attempt or outputs, and is otherwise like any failed job, for later steps and for a retry. The run needn't have been canceled. A job that becomes ready as a result takes another call. A runner counts while it's registered, even if it's silent, so remove a dead one first.
 - A run is `running` or `canceling` until every job has ended. It has then `succeeded` if no job failed or was canceled, even if a maintainer tried to cancel it. Otherwise it's `canceled` if one did, or else `failed`. A cleanup job's failure counts.
 - A runner belongs to one project, and works until it's removed. It may hold several jobs. If it's removed, those fail as their leases end.
+- A missing or wrong join code gets 403 whether or not the name is taken, and so does one that isn't text. Each client's address may guess wrong 20 times, and then once a minute. Past that, even the right code gets 429. A restart resets the count.
+- The quotas count runs and not bytes, so anyone who has an account can fill the server.
 - A maintainer can give anyone a role without asking them, and only a maintainer can take it away. A project always has a maintainer. Projects and accounts can't be deleted.
 - A pipeline has at most 1 MiB, 100 steps, 1,000 jobs, 10,000 combinations before exclusions, and 250 tests and groups in its conditions, nested 10 deep. A step has at most 16 axes, 16 labels and 1,000 exclusions.
 - A step's, axis's or output's name is up to 100 letters, digits, hyphens and underscores. Other names, options and labels take up to 200 bytes, and a value in a condition 1,000.

@@ -6,7 +6,11 @@ An HTTP service that expands a build pipeline into jobs for outside runners, pas
     stet build
     tmp/main
 
-It listens on `HOST`:`PORT` (127.0.0.1:8080), and keeps its data in the folder `DATA` (data). When it's deployed, set `HOSTS` to the names that it answers to. Anyone who can reach it can sign up and create projects. Logs are kept on disk, and everything else in memory as well, so delete old runs: one at every limit takes over 30 MB.
+It listens on `HOST`:`PORT` (127.0.0.1:8080), and keeps its data in the folder `DATA` (data). When it's deployed, set `HOSTS` to the names that it answers to.
+
+**Set `JOIN_CODE`** to a long random text, and give it to the people who may sign up. Without it, anyone who can reach the server can sign up and fill it. If it's set but empty, the server refuses to start. Setting or changing it doesn't affect existing accounts.
+
+Logs are kept on disk, and everything else in memory as well, so delete old runs: one at every limit takes over 30 MB.
 
 This takes one job through it:
 
@@ -57,7 +61,7 @@ Send the token as `Authorization: Bearer …`. Each role may do all that those b
 
 | Route | Who | What |
 |-|-|-|
-| `POST /join`, `POST /login` | anyone | `{name, password}`, and returns a `token` |
+| `POST /join`, `POST /login` | anyone | `{name, password}`, and returns a `token`. If `JOIN_CODE` is set, joining needs it in `code`, or gets 403 `bad_join_code` |
 | `POST /logout` | signed in | |
 | `POST /projects`, `GET /projects` | signed in | `{name}`. Its creator is a maintainer |
 

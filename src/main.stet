@@ -3,6 +3,7 @@
 import cores
 import settings
 import system
+import server/account
 import server/auth
 import server/config
 import server/http
@@ -13,6 +14,7 @@ import server/saved_state_disk
 import ./access
 import ./accounts
 import ./history
+import ./join_code
 import ./logs
 import ./projects
 import ./runner_api
@@ -31,6 +33,13 @@ claim never uses private_rows.read_as except [
   state.State.rules,
 ]
 
+// Nobody signs up unless their own request has passed the join code's check.
+claim before members.sign_up_by_name(request, _) inside accounts.join {
+  join_code.JoinCode.check(_, request) returned _
+}
+
+claim never uses account.sign_up_with_rules except [members.sign_up_by_name]
+
 fn add_routes(edit router: http.Router<Text>) {
   accounts.add_routes(edit router)
   projects.add_routes(edit router)
@@ -47,11 +56,13 @@ fn sign_in(request: http.SignInRequest) -> auth.SignIn<Text> {
   members.identify_caller(request, database.members())
 }
 
-// HOSTS lists the names that the server answers to, and DATA is the folder for its data.
+// HOSTS lists the names that the server answers to, DATA is the folder for its data, and JOIN_CODE
+// is what people need to sign up.
 fn main() {
   system.private_file_modes()  // so that this machine's other users can't read what it saves
   host = settings.host("HOST") else "127.0.0.1"
   port = settings.port("PORT") else 8080
+  code = join_code.from_settings()
 
   http_config = http.Config {
     max_body: 65_536,
@@ -60,7 +71,7 @@ fn main() {
 
   // Check the settings first, since opening the data may upgrade it, and that can't be undone.
   http_config.validate(host)
-  with saved_state.Store = saved_state_disk.open(database) {
+  with saved_state.Store = saved_state_disk.open(database), settings.Given = settings.give(code) {
     cores.each(config.core_count(port), _ => {
       http.serve(
         host,

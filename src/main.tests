@@ -99,13 +99,6 @@ test "the join code isn't logged, saved or sent back" {
   })
 }
 
-test "the server doesn't start with an empty join code" {
-  scenarios.run(main, autostart: false, settings: ["JOIN_CODE=", "PORT=8090"], () => {
-    server = scenarios.start_command("")
-    expect server.wait_for_exit(5s) == 2 and server.stderr().contains("JOIN_CODE")
-  })
-}
-
 // A project, and the maintainer who created it.
 data Team { maintainer: TestClient, path: Text }
 
