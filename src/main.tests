@@ -282,6 +282,22 @@ test "jobs go to runners with the right labels, as they become ready" {
   })
 }
 
+test "a runner shows who registered it, and goes on working, after they have left" {
+  with_server(() => {
+    team = new_team("ann")
+    bo = sign_up("bo")
+    id = team.set_role("bo", "maintainer").text_at("id")
+    registered = bo.post("{team.path}/runners", `{"name":"mini","labels":["mac"]}`)
+    expect registered.text_at("registered_by") == "bo"
+    expect team.maintainer.delete("{team.path}/people/{id}").status() == 204
+
+    start([])
+    expect team.maintainer.get("{team.path}/runners").text_at("items.0.registered_by") == "bo"
+    _ = team.submit()
+    play(as_user("mini").with_login(registered, token_at: "key"), "build", success)
+  })
+}
+
 test "a false condition skips a step, and shows what it found" {
   with_server(() => {
     team = new_team("ann")
