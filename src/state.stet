@@ -29,7 +29,9 @@ pub RoleIndexes is store.Indexes<(Text, Text), Role> {
   }
 }
 
-pub data Runner { name: Title, labels: Set<Label> }
+// `registered_by` is a member's id. Runners from before that was saved have none.
+pub data Runner { name: Title, labels: Set<Label>, registered_by: Text? = none }
+
 pub data RunnerIndexes { project: store.Index<Text> }
 
 pub RunnerIndexes is store.Indexes<Text, Private<Runner>> {
@@ -155,6 +157,16 @@ pub State is saved_state.Stored {
         ),
     )
     proved require kept_runners
+
+    kept_registrants = tx.keeps_rule(
+      "a runner says who registered it",
+      runners.all_changes(before.runners, (_, was, now) => {
+        registered_by = contents(now else return true).registered_by
+        earlier = was else return registered_by == tx.user_id
+        registered_by == contents(earlier).registered_by
+      }),
+    )
+    proved require kept_registrants
 
     tx.guard_rule(
       "a project has a maintainer",

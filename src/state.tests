@@ -161,7 +161,7 @@ test "only the right roles change runs, roles and runners" {
   who = each("outsider", "viewer", "developer", "maintainer")
   is_maintainer = who == "maintainer"
   canceled = new_run(progress => progress.cancel())
-  runner = Private("p", Runner { name: "r", labels: Set() })
+  runner = Private("p", Runner { name: "r", labels: Set(), registered_by: who })
   expect is_allowed(who, state => state.add_run("new", played([])))
     == (is_maintainer or who == "developer")
   expect is_allowed(who, state => state.runs.put(("p", "open"), canceled)) == is_maintainer
@@ -170,6 +170,18 @@ test "only the right roles change runs, roles and runners" {
   expect is_allowed(who, state => state.remove_run("ended")) == is_maintainer
   expect is_allowed(who, state => state.roles.put(("p", "new"), :viewer)) == is_maintainer
   expect is_allowed(who, state => state.runners.put("r", runner)) == is_maintainer
+}
+
+test "a runner is saved with who registered it, which never changes" {
+  rule = "who registered it"
+  runner = Runner { name: "r", labels: Set() }
+  expect breaks(rule, state => state.runners.put("new", Private("p", runner)))
+
+  (id, registered_by) = each(("new", "developer"), ("mini", "maintainer"))
+  expect breaks(rule, state => state.runners.put(id, Private("p", Runner {
+    ..runner,
+    registered_by,
+  })))
 }
 
 test "not even a maintainer rewrites a result or a log" {
