@@ -1,7 +1,6 @@
 # Notes
 
 ## Open questions
-- **Should a runner stop working when the maintainer who registered it leaves?** It doesn't, so that builds go on. But someone who kept its key can still take jobs, read their commands and inputs, and report false results, and the list of runners doesn't say who registered each. The alternative is to remove a person's runners along with their role.
 - **Should a condition be able to test for `canceled`?** It's accepted and never true, since a canceled run evaluates no conditions. It could be refused.
 
 ## Rules that must always hold
@@ -31,7 +30,7 @@
 - After a cancellation, a running job keeps whatever result it reports, and its lease is renewed just once more. A waiting job shows as canceled once the jobs that it depends on have ended.
 - A job that's given up on has no attempt or outputs, and is otherwise like any failed job, for later steps and for a retry. The run needn't have been canceled. A job that becomes ready as a result takes another call. A runner counts while it's registered, even if it's silent, so remove a dead one first.
 - A run is `running` or `canceling` until every job has ended. It has then `succeeded` if no job failed or was canceled, even if a maintainer tried to cancel it. Otherwise it's `canceled` if one did, or else `failed`. A cleanup job's failure counts.
-- A runner belongs to one project, and works until it's removed. It may hold several jobs. If it's removed, those fail as their leases end.
+- A runner belongs to one project, and works until it's removed, even if whoever registered it has left. It may hold several jobs. If it's removed, those fail as their leases end.
 - A missing or wrong join code gets 403 whether or not the name is taken, and so does one that isn't text. Each client's address may guess wrong 20 times, and then once a minute. Past that, even the right code gets 429. A restart resets the count.
 - The quotas count runs and not bytes, so anyone who has an account can fill the server.
 - A maintainer can give anyone a role without asking them, and only a maintainer can take it away. A project always has a maintainer. Projects and accounts can't be deleted.

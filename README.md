@@ -81,6 +81,8 @@ The rest are under `/projects/:project`.
 | `POST /people`, `DELETE /people/:id` | maintainer | `{name, role}` gives or changes a role |
 | `POST /runners`, `DELETE /runners/:id` | maintainer | `{name, labels}`, and returns its `key` once. Add your `password` if you logged in over ten minutes ago |
 
+A runner is shown with `registered_by`, the name of the person who registered it, unless it was saved before that was recorded. Its key goes on working after they leave. So **when a maintainer leaves, replace their runners:** register new ones, and remove theirs, along with any unnamed ones whose keys they may have.
+
 A list is `{items, next}`, and takes `?from=NEXT&limit=50`. An error is `{error, message}`, with a `field` if one is at fault. To repeat a write safely, send an `Idempotency-Key` header. `GET /healthz` is a readiness check.
 
 ## Routes for runners

@@ -19,7 +19,7 @@ pub fn add_routes(edit router: http.Router<Text>) {
 
 type Labels = List<Label> where it.size <= 100, "must have at most 100 labels"
 data NewRunner is Json { name: Title, labels: Labels = [], password: account.Password? = none }
-data RunnerView is Json { id: Text, name: Text, labels: List<Label> }
+data RunnerView is Json { id: Text, name: Text, labels: List<Label>, registered_by: Text? }
 
 // The runner's key outlasts the session that makes it, so an old session has to send its password.
 fn register(caller: SignedIn<Text>, request: Request, project: Str, new: NewRunner) -> Response {
@@ -34,9 +34,9 @@ fn register(caller: SignedIn<Text>, request: Request, project: Str, new: NewRunn
     password_grace: 10m,
     (state, tx, key) => {
       _ = access.for_change(state, tx, project, :maintain)
-      runner = Runner { name: new.name, labels: Set.of(new.labels) }
+      runner = Runner { name: new.name, labels: Set.of(new.labels), registered_by: tx.user_id }
       state.runners.insert(key.id, Private(project, runner))
-      Created(view(key.id, runner)).respond()
+      Created(view(key.id, runner, tx.members)).respond()
     },
     rights: :team(project),
     max_keys: 1_000,
@@ -49,11 +49,17 @@ fn list(
   project: Str,
   wanted: Paging,
 ) -> Page<RunnerView> {
-  database.read(request, state => {
+  runners = database.read(request, state => {
     viewer = access.for_person(state, caller, project, :view)
     rows = state.runners.all_with_key(it => it.project, project)
-    Page.of(rows.page(wanted.from, wanted.limit, (id, stored) => view(id, viewer.open(stored))))
+    rows.page<(Text, Runner)>(wanted.from, wanted.limit, (id, stored) => (id, viewer.open(stored)))
   })
+
+  accounts = database.members()
+  Page {
+    items: runners.items.map(((id, runner)) => view(id, runner, accounts)),
+    next: runners.next,
+  }
 }
 
 fn remove(caller: SignedIn<Text>, request: Request, project: Str, runner_id: Str) -> Response {
@@ -65,6 +71,10 @@ fn remove(caller: SignedIn<Text>, request: Request, project: Str, runner_id: Str
   })
 }
 
-fn view(id: Str, runner: Runner) -> RunnerView {
-  RunnerView { id, name: runner.name, labels: runner.labels.keys() }
+fn view(id: Str, runner: Runner, accounts: members.Members) -> RunnerView {
+  registered_by = runner.registered_by.map<Text>(member => {
+    (accounts.get(member) else panic("accounts are never removed")).name
+  })
+
+  RunnerView { id, name: runner.name, labels: runner.labels.keys(), registered_by }
 }
