@@ -216,6 +216,22 @@ test "a bad pipeline is refused, with the field that's at fault" {
   })
 }
 
+fn Team.send_condition(self, condition: Str) -> Reply {
+  tester = `"name":"b","needs":["a"],"when":"finished","condition":` + condition
+  @maintainer.post("{@path}/runs", pipeline_of([`"name":"a"`, tester]))
+}
+
+fn result_of_a_is(word: Str) -> Text { `{"result":{"step":"a","equals":` + json.quote(word) + "}}" }
+
+test "a condition on a result of canceled is refused" {
+  with_server(() => {
+    (team, alone) = (new_team("ann"), result_of_a_is("canceled"))
+    expect team.send_condition(alone).status() == 400
+    expect team.send_condition(`{"none_of":[` + alone + "]}").status() == 400
+    expect team.maintainer.get("{team.path}/runs").int_at("items.size") == 0
+  })
+}
+
 fn Team.add_runner(self, name: Str, labels: List<Text>) -> TestClient {
   body = json.object().put("name", name).put("labels", labels).finish()
   as_user(name).with_login(@maintainer.post("{@path}/runners", body), token_at: "key")
