@@ -7,7 +7,7 @@ import server/scenarios { Reply, TestClient, anonymous, as_user, kill, power_los
 import server/two_worlds
 import ./model { JobId, Model, no_outputs, OutputCheck, Outputs, Sketch }
 import ./pipeline { Pipeline }
-import ./run { Outcome }
+import ./run { Outcome, Status }
 
 with scenarios
 
@@ -229,6 +229,29 @@ test "a condition on a result of canceled is refused" {
     expect team.send_condition(alone).status() == 400
     expect team.send_condition(`{"none_of":[` + alone + "]}").status() == 400
     expect team.maintainer.get("{team.path}/runs").int_at("items.size") == 0
+  })
+}
+
+test "at any depth, just the results that a condition can find are accepted or offered" (
+  groups: List<model.Group>,
+) {
+  with_server(() => {
+    team = new_team("ann")
+    for word in Status.all.map<Text>(status => status.name) + ["lost", ""] {
+      var condition = result_of_a_is(word), field = "result.equals"
+      for group in groups.first_items(9) {
+        condition = "\{\"{group.name}\":[{result_of_a_is("failed")},{condition}]\}"
+        field = "{group.name}[1].{field}"
+      }
+
+      reply = team.send_condition(condition)
+      if ["succeeded", "failed", "skipped"].has(word) {
+        expect reply.status() == 201
+      } else {
+        expect reply.status() == 400 and reply.text_at("field") == "steps[1].condition.{field}"
+        expect reply.text_at("message").ends_with(": must be succeeded, failed or skipped")
+      }
+    }
   })
 }
 
