@@ -1,7 +1,7 @@
 # Notes
 
 ## Open questions
-- **Should a condition be able to test for `canceled`?** It's accepted and never true, since a canceled run evaluates no conditions. It could be refused.
+- **Should other conditions that can never let their step run be refused too?** They're accepted, and the step is always skipped. The likeliest is a test for a result of `failed` on a step whose `when` was left as `success`. An empty `any_of` is another.
 
 ## Rules that must always hold
 1. My matrix gives exactly one job for each combination that I didn't exclude, and no other.
@@ -21,6 +21,7 @@
 - A cleanup step with a condition is refused, since it could then be skipped after a failure.
 - A step whose combinations are all excluded has no jobs, and counts as skipped.
 - A pipeline is refused if an axis is empty or repeats an option, or if an exclusion is empty or names something that isn't in the matrix.
+- A condition on a result of `canceled` is refused at any depth, and no error offers it. In a run that was saved with one, that test is false.
 - A run shows its steps in dependency order. A runner gets the first job that suits it from its project's oldest run.
 - Later steps and conditions see the outputs of failed and canceled jobs too. After a retry they see only the new attempt's.
 - A job whose lease ends fails, and its attempt's outcome is `lost`. Only a retry runs it again.

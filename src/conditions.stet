@@ -113,15 +113,19 @@ fn OutputTest.judge(self, jobs: [Job], outputs_of: fn(Str) -> OutputMap) -> Verd
   }
 }
 
-// Calls `visit` with this condition and each one inside it, and how deeply that one is nested.
-pub fn Condition.walk<E>(self, depth: Int, visit: fn(Condition, Int) fails E) fails E {
-  visit(self, depth)
-  match self {
-    :result(_) | :output(_) => {}
-    :all_of(parts) | :any_of(parts) | :none_of(parts) => for part in parts {
-      part.walk(depth + 1, visit)
-    }
+// Calls `visit` with this condition and each one inside it, the field that it's written in, and how
+// deeply it's nested.
+pub fn Condition.walk<E>(self, field: Str, depth: Int, visit: fn(Condition, Str, Int) fails E)
+    fails E {
+  visit(self, field, depth)
+  (group, parts) = match self {
+    :result(_) | :output(_) => return
+    :all_of(inner) => ("all_of", inner[..])
+    :any_of(inner) => ("any_of", inner[..])
+    :none_of(inner) => ("none_of", inner[..])
   }
+
+  for at, part in parts { part.walk("{field}.{group}[{at}]", depth + 1, visit) }
 }
 
 pub fn Condition.tested_step(self) -> Str? {

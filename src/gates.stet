@@ -143,7 +143,7 @@ fn upstream_of(earlier: [Gate], needs: [Size]) -> List<Size> {
 
 fn check_condition(gate: Gate, earlier: [Gate], position: Int, edit parts_so_far: Int) {
   condition = gate.condition else return
-  condition.walk(1, (part, depth) => {
+  condition.walk("condition", 1, (part, field, depth) => {
     parts_so_far += 1
     if parts_so_far > max_condition_parts {
       fail invalid(
@@ -155,6 +155,11 @@ fn check_condition(gate: Gate, earlier: [Gate], position: Int, edit parts_so_far
 
     if depth > max_condition_depth {
       fail invalid(position, "condition", "is nested more than {max_condition_depth} deep")
+    }
+
+    // A canceled run evaluates no conditions, so this could never be true.
+    if part is :result(wanted) and wanted.equals is :canceled {
+      fail invalid(position, "{field}.result.equals", pipeline.result_choices)
     }
 
     // Any other step might still be running when the condition is evaluated.

@@ -250,6 +250,11 @@ test "at any depth, just the results that a condition can find are accepted or o
       } else {
         expect reply.status() == 400 and reply.text_at("field") == "steps[1].condition.{field}"
         expect reply.text_at("message").ends_with(": must be succeeded, failed or skipped")
+
+        // Nor is it offered beside another fault.
+        other_fault = team.send_condition(`{"all_of":[{"x":1},` + condition + "]}")
+        expect other_fault.status() == 400
+        expect not reply.contains("canceled") and not other_fault.contains("canceled")
       }
     }
   })

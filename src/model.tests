@@ -18,9 +18,10 @@ pub type Group = all_of | any_of | none_of
 const deepest_group = 3
 
 // `choice` picks one of the steps that the condition's own step depends on.
-pub data ResultCheck { choice: u8, equals: Ending }
+pub data ResultCheck { choice: u8, equals: TestedResult }
 pub data OutputCheck { choice: u8, name: OutputName, equals: Answer, is_one_enough: Bool }
 
+pub type TestedResult = Ending where it is not :canceled
 pub type OutputName = go | vm
 pub type Answer = yes | no
 pub data Outputs { go: Answer?, vm: Answer? }

@@ -39,6 +39,16 @@ pub fn invalid(position: Int, field: Str, reason: error.Sentence) -> error.Error
   error.with_field(error.bad_request(reason, code: "bad_pipeline"), "steps[{position}].{field}")
 }
 
+pub const result_choices: error.Sentence = "must be succeeded, failed or skipped"
+
+// Saved runs may have a condition on a result of `canceled`, so its type still has that case, and
+// the JSON reader's error would offer it. `gates.plan` refuses it in a new pipeline.
+pub fn reword_refusal(refusal: error.Error) -> error.Error {
+  field = error.field_of(refusal)
+  if not (field.contains("].condition.") and field.ends_with(".result.equals")) { return refusal }
+  error.with_field(error.bad_request(result_choices), field)
+}
+
 pub spec fn have_own_names(steps: [Step]) -> Bool {
   every at, step in steps {
     every earlier in 0..at { steps[earlier].name != step.name }

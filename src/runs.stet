@@ -26,7 +26,14 @@ pub fn add_routes(edit router: http.Router<Text>) {
   router.write("DELETE /projects/:project/runs/:run_id", delete)
 }
 
-fn submit(caller: SignedIn<Text>, request: Request, project: Str, sent: Pipeline) -> Response {
+fn submit(
+  caller: SignedIn<Text>,
+  request: Request,
+  project: Str,
+  body: http.Later<Pipeline>,
+) -> Response {
+  sent = body.read() catch refusal { fail pipeline.reword_refusal(refusal) }
+
   // This is checked first too, so that an outsider can't have the server expand a matrix.
   _ = access.for_person(database.state(), caller, project, :submit)
   prepared = request.compute(() => submission.prepare(sent.steps))
