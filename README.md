@@ -52,7 +52,7 @@ A step *depends on* the steps that it needs, and on all that those depend on. It
 | `condition` | Has to hold as well as `when`. It may test only steps that this one depends on |
 
 A condition is one of these:
-- `{"result": {"step": "lint", "equals": "failed"}}`, or `succeeded` or `skipped`. A step has failed if any of its jobs has.
+- `{"result": {"step": "lint", "equals": "failed"}}`, or `succeeded` or `skipped`, and nothing else. A step has failed if any of its jobs has.
 - `{"output": {"step": "build", "name": "changed", "equals": "yes"}}`, which every job of that step has to have reported. With `"jobs": "any"`, one is enough.
 - `{"all_of": […]}`, `{"any_of": […]}` or `{"none_of": […]}`.
 
@@ -104,9 +104,10 @@ A runner has to stop a job whose lease has ended, since the job then fails and i
 - A job waits until the jobs that it depends on have ended, and no longer. It then becomes ready exactly when its `when` and its condition say so, and is otherwise skipped. In a canceled run it's canceled instead, unless it's a cleanup.
 - A cleanup job is never skipped or canceled, a `success` step never runs after a job that it depends on failed, and a run that hasn't ended always has a job that's ready or running.
 - Starting a job changes no other. Ending one changes only the others that were waiting, and canceling a run only the jobs that were waiting or ready.
+- Giving up picks exactly the ready cleanup jobs that no runner of the project has all the labels for. It fails those with no attempt, and otherwise changes only jobs that were waiting.
 - A retry clears the failed and canceled jobs and those that depend on them, decides them again, and leaves every other job exactly as it was.
 - A retry marks each job that it clears, as retried or as depending on a retried job, and nothing else changes that mark.
-- The job that's picked from a run is ready, and the runner has all of its labels. If the run has such a job, one is picked.
+- The job that's picked from a run is ready, and the runner has all of its labels. If the run has such a job, one is picked. The same goes for a search among just its cleanup jobs.
 - The role check admits only a project's people, and lets only maintainers maintain and viewers only view. The attempt check admits only the attempt's own runner.
 
 These proofs start from a parsed pipeline, and don't say that a valid one is accepted. They don't cover how `{os}` in a label is filled in, how a condition's outputs are fetched from the store, or what a reply shows.
@@ -115,11 +116,16 @@ These proofs start from a parsed pipeline, and don't say that a valid one is acc
 The server also checks each of these before it saves a change.
 - Only a project's developers and maintainers submit a run. Only its maintainers cancel, retry or delete one, or change its roles or runners.
 - A job starts only as an attempt at it opens, and stops running only as that attempt ends, with that attempt's outcome. An attempt opens only for a ready job, so a job never has two that are open.
+- A job fails without an attempt only if a maintainer gives up on it, while it's a ready cleanup job that no runner registered in its project has all the labels for.
+- A new runner is saved with the id of the person who registered it, which never changes.
 - An attempt goes to a runner of its project that has all of the job's labels, and never passes to another. Until its lease ends, only that runner can renew it, add to its log or report on it. After that, it can only be lost.
 - A run's steps, commands, options and labels never change. A job that has ended changes only after its run has, and only if it failed or was canceled, or depends on a job that did. A run is deleted only once it has ended.
 - Until its run is deleted, an attempt's result stays as it is, and its log only grows at the end.
 
 These proofs trust the store and sign-in. They're about changes, so they say nothing of rows saved before the rule existed, and a server that refused every request would keep them. Three facts that they need are checked on every call, with a panic: an attempt that ends is its job's open one, one that's lost has run out its lease, and one that's purged has ended and belongs to a deleted run.
+
+### Proved of signing up
+The one route that signs people up first passes the join code's check. If there's a code, that passes only when the field `code` is exactly the same. Reading the code from `JOIN_CODE` is only tested.
 
 ### Only checked as the server runs
 A project has a maintainer, and the limits on projects, runs and sizes hold.
@@ -128,5 +134,7 @@ A project has a maintainer, and the limits on projects, runs and sizes hold.
 - That valid requests are accepted, and what replies show. Generated pipelines are compared with a separate model, both directly and through the server, with conditions, outputs, cancellations, lost leases, retries and power cuts.
 - Filling in labels, fetching outputs and inputs, reading a log from any offset, the explanations that a viewer is shown, how long a lease lasts and that a silent runner's job is then given up, and that the oldest run goes first.
 - That only a project's people see its runs. One test calls each route as each kind of caller, and another checks that no reply to an outsider depends on a run.
+- That a maintainer can end a run whatever labels its runners have, and that a condition on `canceled` is refused and never offered.
+- That guesses at the join code are limited, that it isn't logged or saved, and that an empty one stops the server.
 - Races, and that accepted work survives crashes and disk faults.
-- The largest requests, conditions and replies, and that a run can be cleaned up and deleted when memory is full. The scripts in test/ try those on the built server.
+- The largest requests, conditions and replies, that cleanup jobs get past ordinary ones and runs can be deleted when memory is full, and that an earlier build's data still opens. The scripts in test/ try those on the built server.
