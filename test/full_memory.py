@@ -21,6 +21,11 @@ def fill(team):
             pass
 
 
+def overfull_server(data):
+    """Restarts a full server with less memory. Right at its limit, an ordinary job sometimes fits."""
+    return server(STET_MEMORY="126M", DATA=data)
+
+
 def finish(key, job):
     """Makes each call that a runner needs to see a job through."""
     attempt = f"/runner/attempts/{job['id']}"
@@ -62,6 +67,8 @@ with server(STET_MEMORY="128M", DATA="two-runs"):
         {"name": "tidy", "command": "", "needs": ["up"], "when": "cleanup"},
     ])
     fill(team)
+
+with overfull_server("two-runs"):
     while "id" in call(key, "POST", "/runner/attempts", None, [201, 507]):
         pass
 
@@ -73,12 +80,14 @@ with server(STET_MEMORY="128M", DATA="two-runs"):
     assert call(team.token, "GET", older)["status"] == "running"
 
 # Runners that ask a full server at the same time get different cleanup jobs, and the rest get 507.
-with server(STET_MEMORY="128M", DATA="race"), ThreadPoolExecutor(8) as pool:
+with server(STET_MEMORY="128M", DATA="race"):
     team = Team()
     keys = [team.add_runner([]) for _ in range(8)]
     team.submit([{"name": "build", "command": "", "matrix": shards(20)}])
     team.submit([{"name": "tidy", "command": "", "when": "cleanup", "matrix": shards(5)}])
     fill(team)
+
+with overfull_server("race"), ThreadPoolExecutor(8) as pool:
     replies = pool.map(lambda key: call(key, "POST", "/runner/attempts", None, [201, 507]), keys)
     given = sorted((job["step"], job["matrix"]["shard"]) for job in replies if "id" in job)
     assert given == [("tidy", str(i)) for i in range(5)]
@@ -122,6 +131,8 @@ for seed in range(3):
             take_in_order(key, ready_jobs(team, runs, labels, ["success", "cleanup"])[:2])
 
         fill(team)
+
+    with overfull_server(f"drawn-{seed}"):
         for key, labels in runners:
             take_in_order(key, ready_jobs(team, runs, labels, ["cleanup"]))
             status = 507 if ready_jobs(team, runs, labels, ["success"]) else 204
