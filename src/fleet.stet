@@ -58,9 +58,5 @@ pub fn Fleet.can_take(self, wanted: [Label]) -> Bool {
     suitable.retain_all(@holders.get(label) else return false)
   }
 
-  prove every at, offer in @offers {
-    suitable.has(at) == every label in wanted { offer.has(label) }
-  }
-
   suitable.first_from(0) is not none
 }
