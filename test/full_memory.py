@@ -2,6 +2,7 @@
 """Fills the built server's memory, and has a maintainer end and delete a run to make room."""
 import random
 from concurrent.futures import ThreadPoolExecutor
+from contextlib import contextmanager
 
 from built_server import Team, call, server
 
@@ -21,9 +22,12 @@ def fill(team):
             pass
 
 
-def overfull_server(data):
+@contextmanager
+def overfull_server(team, data):
     """Restarts a full server with less memory. Right at its limit, an ordinary job sometimes fits."""
-    return server(STET_MEMORY="126M", DATA=data)
+    with server(STET_MEMORY="126M", DATA=data):
+        fill(team)  # Just after it starts, the store may let a few writes through.
+        yield
 
 
 def finish(key, job):
@@ -68,7 +72,7 @@ with server(STET_MEMORY="128M", DATA="two-runs"):
     ])
     fill(team)
 
-with overfull_server("two-runs"):
+with overfull_server(team, "two-runs"):
     while "id" in call(key, "POST", "/runner/attempts", None, [201, 507]):
         pass
 
@@ -87,7 +91,7 @@ with server(STET_MEMORY="128M", DATA="race"):
     team.submit([{"name": "tidy", "command": "", "when": "cleanup", "matrix": shards(5)}])
     fill(team)
 
-with overfull_server("race"), ThreadPoolExecutor(8) as pool:
+with overfull_server(team, "race"), ThreadPoolExecutor(8) as pool:
     replies = pool.map(lambda key: call(key, "POST", "/runner/attempts", None, [201, 507]), keys)
     given = sorted((job["step"], job["matrix"]["shard"]) for job in replies if "id" in job)
     assert given == [("tidy", str(i)) for i in range(5)]
@@ -132,7 +136,7 @@ for seed in range(3):
 
         fill(team)
 
-    with overfull_server(f"drawn-{seed}"):
+    with overfull_server(team, f"drawn-{seed}"):
         for key, labels in runners:
             take_in_order(key, ready_jobs(team, runs, labels, ["cleanup"]))
             status = 507 if ready_jobs(team, runs, labels, ["success"]) else 204
