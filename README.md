@@ -104,7 +104,7 @@ A runner has to stop a job whose lease has ended, since the job then fails and i
 - A job waits until the jobs that it depends on have ended, and no longer. It then becomes ready exactly when its `when` and its condition say so, and is otherwise skipped. In a canceled run it's canceled instead, unless it's a cleanup.
 - A cleanup job is never skipped or canceled, a `success` step never runs after a job that it depends on failed, and a run that hasn't ended always has a job that's ready or running.
 - Starting a job changes no other. Ending one changes only the others that were waiting, and canceling a run only the jobs that were waiting or ready.
-- Giving up picks exactly the ready cleanup jobs that no runner of the project has all the labels for. It fails those with no attempt, and otherwise changes only jobs that were waiting.
+- Giving up picks exactly the ready cleanup jobs that no runner of the project has all the labels for. It fails those with no attempt, and otherwise changes only jobs that were waiting. That the route passes on every job that was picked is only tested.
 - A retry clears the failed and canceled jobs and those that depend on them, decides them again, and leaves every other job exactly as it was.
 - A retry marks each job that it clears, as retried or as depending on a retried job, and nothing else changes that mark.
 - The job that's picked from a run is ready, and the runner has all of its labels. If the run has such a job, one is picked. The same goes for a search among just its cleanup jobs.

@@ -16,8 +16,6 @@ pub const lease = 5m
 // Which jobs a runner may be given.
 pub type Scope = all_jobs | cleanup_jobs
 
-fn Scope.covers(self, step: RunStep) -> Bool { self is :all_jobs or step.gate.when is :cleanup }
-
 // Starts the job that `find_job` finds, and returns the new attempt's id.
 pub fn start_next(
   edit state: State,
@@ -80,18 +78,19 @@ pub fn find_job(
 fn first_suitable(progress: Run, planned: Work, offered: Set<Label>, scope: Scope) -> JobRef? {
   claim if result is some(which) {
     step = progress.steps[which.step]
-    scope.covers(step) and suits(step, which.job, planned, offered)
+    (scope is :all_jobs or step.gate.when is :cleanup) and suits(step, which.job, planned, offered)
   }
 
   claim if result is none {
     every step in progress.steps {
-      not scope.covers(step)
-        or every job in 0..step.jobs.size { not suits(step, job, planned, offered) }
+      if scope is :all_jobs or step.gate.when is :cleanup {
+        every job in 0..step.jobs.size { not suits(step, job, planned, offered) }
+      }
     }
   }
 
   for position, step in progress.steps {
-    if not scope.covers(step) { continue }
+    if scope is :cleanup_jobs and step.gate.when is not :cleanup { continue }
     wanted = planned.of_step(step.gate.name).jobs
     for at, job in step.jobs {
       if job.status is :ready and wanted[at].labels.all(label => offered.has(label)) {
