@@ -1,12 +1,12 @@
 # Notes
 
 ## Open questions
-- **Should other conditions that can never let their step run be refused too?** They're accepted, and the step is always skipped. The likeliest is a test for a result of `failed` on a step whose `when` was left as `success`. An empty `any_of` is another.
+None.
 
 ## Rules that must always hold
 1. My matrix gives exactly one job for each combination that I didn't exclude, and no other.
-2. No job starts until everything that it depends on has ended, and an ordinary step never runs on top of a failure.
-3. My cleanup steps become ready once the steps before them have ended, even after a failure or a cancellation, and are never skipped or canceled.
+2. A job waits for, is judged by and gets inputs from exactly the jobs that it depends on. An ordinary job never runs on top of a failure among them.
+3. My cleanup job becomes ready once the jobs that it depends on have ended, even after a failure or a cancellation, and is never skipped or canceled.
 4. A retry keeps every successful result that doesn't depend on a retried job, and keeps none that does.
 5. A job goes to one runner at a time, which has all of its labels, and only that runner can report on it.
 6. A result or a log that was accepted is never lost or rewritten.
@@ -15,13 +15,18 @@
 9. With a join code set, nobody gets an account without it, and it's never logged.
 
 ## Other rules
-- A job depends on whole steps: on every job of the steps that it needs, and of the steps that those need. If the Mac build fails, the Linux tests are skipped too, and run after the retry.
+- A plain need is for every job of its step, and a matched need for those that have this job's option on each listed axis. A job depends on the jobs that it needs and on all that those depend on, by any path. So one plain need on the way brings back a whole step.
+- A `match` is refused if it's empty, repeats an axis, names one that either step lacks, or leaves one of its step's jobs with no job to need. The field is `steps[i].needs[k].match`.
+- A need has succeeded if the jobs needed from it have. Failures, conditions and inputs go by all the jobs that are depended on, which may be more.
+- A step, or the part of it that a job sees, has `failed` if any job failed, else is `canceled` if any was, else has `succeeded` if it has jobs and all of them did, and else is `skipped`.
+- In a pipeline that uses `match`, a `why` that names a step as awaited, failed or skipped also gives the options of the first job responsible, in the order that the run shows them. In a step with a matched need, each job has its own `findings`, and the step's are empty.
 - A job's failure doesn't stop the other jobs of its step.
-- A cleanup step waits only for the steps that it depends on, so one with no `needs` is ready at once.
+- A cleanup job waits only for the jobs that it depends on, so one with no `needs` is ready at once.
 - A cleanup step with a condition is refused, since it could then be skipped after a failure.
-- A step whose combinations are all excluded has no jobs, and counts as skipped.
+- A step whose combinations are all excluded has no jobs, and counts as skipped. It passes on all of its needs as whole steps, even matched ones.
 - A pipeline is refused if an axis is empty or repeats an option, or if an exclusion is empty or names something that isn't in the matrix.
 - A condition on a result of `canceled` is refused at any depth, and no error offers it. In a run that was saved with one, that test is false.
+- Other conditions that can never let their step run are accepted, and the step is always skipped.
 - A run shows its steps in dependency order. A runner gets the first job that suits it from its project's oldest run.
 - Later steps and conditions see the outputs of failed and canceled jobs too. After a retry they see only the new attempt's.
 - A job whose lease ends fails, and its attempt's outcome is `lost`. Only a retry runs it again.
@@ -35,7 +40,7 @@
 - A missing or wrong join code gets 403 whether or not the name is taken, and so does one that isn't text. Each client's address may guess wrong 20 times, and then once a minute. Past that, even the right code gets 429. A restart resets the count.
 - The quotas count runs and not bytes, so anyone who has an account can fill the server.
 - A maintainer can give anyone a role without asking them, and only a maintainer can take it away. A project always has a maintainer. Projects and accounts can't be deleted.
-- A pipeline has at most 1 MiB, 100 steps, 1,000 jobs, 10,000 combinations before exclusions, and 250 tests and groups in its conditions, nested 10 deep. A step has at most 16 axes, 16 labels and 1,000 exclusions.
+- A pipeline has at most 1 MiB, 100 steps, 1,000 jobs, 10,000 combinations before exclusions, and 250 tests and groups in its conditions, nested 10 deep. The conditions of steps with a matched need have at most 2,000 of those in all, counting each once for every job of its step. A step has at most 16 axes, 16 labels and 1,000 exclusions.
 - A step's, axis's or output's name is up to 100 letters, digits, hyphens and underscores. Other names, options and labels take up to 200 bytes, and a value in a condition 1,000.
 - An attempt has at most 100 outputs, whose values total 16 KiB, and 64 MiB of log, in pieces of up to 128 KiB.
 - A project has at most 200 runs under way, 100,000 in all, and 1,000 runners, with 100 labels each. A person creates at most 1,000 projects.
