@@ -33,8 +33,8 @@ pub fn plan(steps: [Step]) -> List<Gate> {
       fail invalid(position, "condition", "isn't allowed, since a cleanup step always runs")
     }
 
-    needs = step.needs.map<Size>(name => {
-      gates.find_where(gate => gate.name == name) else panic("a step comes after its needs")
+    needs = step.needs.map<Size>(need => {
+      gates.find_where(gate => gate.name == need.step()) else panic("a step comes after its needs")
     })
 
     gate = Gate {
@@ -88,7 +88,9 @@ pub spec fn is_gate_of(step: Step, gate: Gate, gates: [Gate]) -> Bool {
     and gate.when == step.when
     and identical(gate.condition, step.condition)
     and gate.needs.size == step.needs.size
-    and every at, need in gate.needs { need < gates.size and gates[need].name == step.needs[at] }
+    and every at, need in gate.needs {
+      need < gates.size and gates[need].name == step.needs[at].step()
+    }
 }
 
 fn dependency_order(steps: [Step]) -> List<u32> {
@@ -110,12 +112,12 @@ fn dependency_order(steps: [Step]) -> List<u32> {
   }
 
   for position, step in steps {
-    if Set.of(step.needs).size < step.needs.size {
+    if Set.of(step.needs.map<Text>(need => need.step())).size < step.needs.size {
       fail invalid(position, "needs", "names a step twice")
     }
 
-    needs.push(step.needs.map(name => {
-      positions.get(name) else fail invalid(position, "needs", "names an unknown step")
+    needs.push(step.needs.map(need => {
+      positions.get(need.step()) else fail invalid(position, "needs", "names an unknown step")
     }))
   }
 

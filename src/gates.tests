@@ -1,6 +1,8 @@
 import json
 
-fn step(name: Name, needs: List<Name> = []) -> Step { Step { name, command: "", needs } }
+fn step(name: Name, needs: List<Name> = []) -> Step {
+  Step { name, command: "", needs: needs.map<pipeline.Need>(need => :whole(need)) }
+}
 
 fn refusal(steps: [Step]) -> Text {
   _ = plan(steps) catch e { return e.public_message() }
@@ -24,6 +26,17 @@ test "bad dependencies are refused" {
   expect refusal([step("a"), step("b", ["a", "a"])]).contains("twice")
   expect refusal([step("a", ["a"])]).contains("leads back")
   expect refusal([step("a", ["c"]), step("b", ["a"]), step("c", ["b"])]).contains("leads back")
+}
+
+test "bad dependencies are refused when they're matched, too" {
+  matches_a = pipeline.Need.matched(pipeline.Match { step: "a", axes: ["os"] })
+  b = Step { ..step("b"), needs: [matches_a] }
+  expect refusal([step("a"), b]) == "accepted"
+  expect refusal([b]).contains("unknown step")
+  expect refusal([step("a", ["b"]), b]).contains("leads back")
+
+  other = each(matches_a, :whole("a"))
+  expect refusal([step("a"), Step { ..b, needs: [other, matches_a] }]).contains("twice")
 }
 
 test "a condition may test only the steps that its own depends on" {

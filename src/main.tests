@@ -201,6 +201,9 @@ test "a bad pipeline is refused, with the field that's at fault" {
     team = new_team("ann")
     for (extra, field) in [
       (`"needs":["a"]`, "steps[0].needs"),
+      (`"needs":["a b"]`, "steps[0].needs[0]"),
+      (`"needs":[{"step":"b"}]`, "steps[0].needs[0].match"),
+      (`"needs":[{"step":"b","match":["os"],"mtach":[]}]`, "steps[0].needs[0].mtach"),
       (`"matrix":{"os":[]}`, "steps[0].matrix.os"),
       (`"matrix":{"os":["mac"],"os":["bsd"]}`, "steps[0].matrix.os"),
       (`"conditon":{"any_of":[]}`, "steps[0].conditon"),
@@ -768,6 +771,26 @@ test "a cleanup that's given up on as a runner for it arrives either fails or ru
     } else {
       expect statuses.sorted() == [200, 204, 409] and team.statuses(run) == "running: ready,failed"
     }
+  })
+}
+
+const on_two = `"matrix":{"os":["linux","mac"]}`
+
+// The field `needs` of a step that matches the named one on "os".
+fn matching(step: Str) -> Text { `"needs":[{"step":"` + step + `","match":["os"]}]` }
+
+test "a run shows its needs as they were written" {
+  with_server(() => {
+    team = new_team("ann")
+    needs = `[{"step":"b","match":["os"]},"a"]`
+    run = team.submit(pipeline_of([
+      `"name":"a",` + on_two,
+      `"name":"b",` + on_two + "," + matching("a"),
+      `"name":"c",` + on_two + `,"needs":` + needs,
+    ]))
+
+    start([])
+    expect team.maintainer.get(run).json_at("steps.2.needs") == needs
   })
 }
 

@@ -12,7 +12,7 @@ pub type Steps = List<Step> where 1 <= it.size <= 100, "must have 1 to 100 steps
 pub data Step {
   name: Name,
   command: Text,  // Runners get this as it is.
-  needs: List<Name> = [],
+  needs: List<Need> = [],
   when: When = :success,
   condition: Condition? = none,
   matrix: Axes = Map(),
@@ -21,6 +21,20 @@ pub data Step {
 }
 
 pub Step is Json
+
+pub type Need = whole(Name) | matched(Match)
+pub Need is Json { tag = :untagged }
+
+// Each job needs only the jobs of `step` that have its own option on all of these axes.
+pub data Match { step: Name, axes: List<Name> }
+pub Match is Json { axes as "match" }
+
+pub fn Need.step(self) -> Str {
+  match self {
+    :whole(name) => name
+    :matched(wanted) => wanted.step
+  }
+}
 
 pub type Axes = Map<Name, Options> where it.size <= 16, "must have at most 16 axes"
 pub type Options = List<ShortText> where it.size >= 1, "must have an option"

@@ -2,11 +2,11 @@
 import json { Json }
 import ./conditions
 import ./decisions { Decision }
-import ./names { Label }
-import ./pipeline { When }
+import ./names { Label, Name }
+import ./pipeline { Need, When }
 import ./run { JobRef, Run, RunStep, Status }
 import ./state { SavedRun }
-import ./work { Work }
+import ./work { StepWork, Work }
 
 pub type RunStatus = running | canceling | succeeded | failed | canceled
 
@@ -25,7 +25,7 @@ pub RunView is Json
 pub data StepView {
   name: Text,
   command: Text,
-  needs: List<Text>,
+  needs: List<Need>,
   when: When,
   result: conditions.Ending?,
   findings: List<Text>,
@@ -76,12 +76,16 @@ fn step_view(progress: Run, all_work: Work, position: Size) -> StepView {
   StepView {
     name: step.gate.name,
     command: planned.command,
-    needs: step.gate.needs.map<Text>(need => progress.steps[need].gate.name),
+    needs: step.gate.needs.map(need => as_written(progress.steps[need].gate.name, planned)),
     when: step.gate.when,
     result: step.ending(),
     findings: step.decision?.findings else [],
     jobs,
   }
+}
+
+fn as_written(need: Name, planned: StepWork) -> Need {
+  :matched(planned.matches.first_where(each => each.step == need) else return :whole(need))
 }
 
 pub fn explain_job(progress: Run, which: JobRef) -> Text {

@@ -9,7 +9,7 @@ fn prepared(command: Str = "make") -> Submission {
   submission.prepare([
     first,
     Step { ..first, name: "b" },
-    Step { ..first, name: "c", needs: ["a"], when: :cleanup },
+    Step { ..first, name: "c", needs: [:whole("a")], when: :cleanup },
   ])
 }
 

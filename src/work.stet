@@ -1,7 +1,7 @@
 // Works out what the runners have to do for each step of a pipeline.
 import ./matrix { Axis, Choice, Combination, Exclusion }
 import ./names { Label }
-import ./pipeline { invalid, Step }
+import ./pipeline { invalid, Match, Step }
 
 // Both are for a whole pipeline. Combinations are counted before any are excluded.
 const max_jobs = 1_000
@@ -10,7 +10,14 @@ const max_combinations = 10_000
 // A run's work, by step name. It never changes.
 pub data Work { steps: Map<Text, StepWork> }
 
-pub data StepWork { command: Text, axes: List<Text>, jobs: List<JobWork> }
+// `matches` has the step's matched needs, as they were written.
+pub data StepWork {
+  command: Text,
+  axes: List<Text>,
+  jobs: List<JobWork>,
+  matches: List<Match> = [],
+}
+
 pub data JobWork { options: Combination, labels: List<Label> }
 
 pub fn Work.of_step(self, name: Str) -> read StepWork {
@@ -101,7 +108,9 @@ fn plan_step(step: Step, position: Int) -> StepWork {
     jobs.count(job => job.options == wanted) == matrix.copies(combinations, wanted)
   }
 
-  StepWork { command: step.command, axes: axes.map(axis => axis.name), jobs }
+  matches =
+    step.needs.filter_map<Match>(need => if need is :matched(wanted) { wanted } else { none })
+  StepWork { command: step.command, axes: axes.map(axis => axis.name), jobs, matches }
 }
 
 // Returns none for a misspelled exclusion, which would rule out nothing, and for an empty one,
