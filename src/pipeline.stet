@@ -36,6 +36,8 @@ pub fn Need.step(self) -> Str {
   }
 }
 
+pub fn Step.has_matched_need(self) -> Bool { @needs.any(need => need is :matched(_)) }
+
 pub type Axes = Map<Name, Options> where it.size <= 16, "must have at most 16 axes"
 pub type Options = List<ShortText> where it.size >= 1, "must have an option"
 

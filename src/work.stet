@@ -31,6 +31,10 @@ pub fn StepWork.matrix_of(self, job: Size) -> Map<Text, Text> {
   chosen
 }
 
+pub fn StepWork.option_of(self, job: Size, axis: Str) -> Text? {
+  (try @jobs.get(job)).options.get(try @axes.find_where(each => each == axis))
+}
+
 // Fails with 400.
 pub fn plan(steps: [Step]) -> Work {
   // gates.plan refuses steps that share a name.
