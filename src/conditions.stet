@@ -1,5 +1,6 @@
 // Conditions on the results and outputs of earlier steps.
 import json { Json }
+import ./links { Part, Scope }
 import ./names { Name }
 import ./run { Job, RunStep }
 
@@ -26,17 +27,29 @@ pub data Verdict { holds: Bool, findings: List<Text> }
 // An attempt's outputs, by name. They're shared, since a long condition would copy gigabytes.
 pub type OutputMap = Frozen<Map<Text, Text>>
 
-// `earlier` has the steps that it tests, and `outputs_of` is given an attempt's id.
-pub fn Condition.evaluate(self, earlier: [RunStep], outputs_of: fn(Str) -> OutputMap) -> Verdict {
-  claim result.holds == is_true(self, earlier, outputs_of)
+// `earlier` has the steps that it tests, of whose jobs it sees those in `scope`. `outputs_of` is
+// given an attempt's id.
+pub fn Condition.evaluate(
+  self,
+  earlier: [RunStep],
+  scope: Scope,
+  outputs_of: fn(Str) -> OutputMap,
+) -> Verdict {
+  claim result.holds == is_true(self, earlier, scope, outputs_of)
 
   match self {
-    :result(wanted) => wanted.judge(step_named(earlier, wanted.step).ending() else not_upstream())
-    :output(wanted) => wanted.judge(step_named(earlier, wanted.step).jobs, outputs_of)
-    :all_of(parts) => combine(parts, false, earlier, outputs_of)
-    :any_of(parts) => combine(parts, true, earlier, outputs_of)
+    :result(wanted) => {
+      at = position_of(earlier, wanted.step) else not_upstream()
+      wanted.judge(earlier[at].ending(scope.upstream(at)) else not_upstream())
+    }
+    :output(wanted) => {
+      at = position_of(earlier, wanted.step) else not_upstream()
+      wanted.judge(earlier[at].jobs, scope.upstream(at), outputs_of)
+    }
+    :all_of(parts) => combine(parts, false, earlier, scope, outputs_of)
+    :any_of(parts) => combine(parts, true, earlier, scope, outputs_of)
     :none_of(parts) => {
-      found = combine(parts, true, earlier, outputs_of)
+      found = combine(parts, true, earlier, scope, outputs_of)
       Verdict { holds: not found.holds, findings: found.findings }
     }
   }
@@ -46,23 +59,34 @@ pub fn Condition.evaluate(self, earlier: [RunStep], outputs_of: fn(Str) -> Outpu
 pub spec fn is_true(
   condition: Condition,
   earlier: [RunStep],
+  scope: Scope,
   outputs_of: fn(Str) -> OutputMap,
 ) -> Bool {
   match condition {
     :result(wanted) => {
-      step = earlier.first_where(each => each.gate.name == wanted.step) else return false
-      step.ending() == wanted.equals
+      at = earlier.find_where(each => each.gate.name == wanted.step) else return false
+      earlier[at].ending(scope.upstream(at)) == wanted.equals
     }
     :output(wanted) => {
-      step = earlier.first_where(each => each.gate.name == wanted.step) else return false
-      (any job in step.jobs { has_reported(job, wanted, outputs_of) })
-        and (wanted.jobs is :any
-          or every job in step.jobs { has_reported(job, wanted, outputs_of) })
+      at = earlier.find_where(each => each.gate.name == wanted.step) else return false
+      is_reported_in(earlier[at].jobs, scope.upstream(at), wanted, outputs_of)
     }
-    :all_of(parts) => every part in parts { is_true(part, earlier, outputs_of) }
-    :any_of(parts) => any part in parts { is_true(part, earlier, outputs_of) }
-    :none_of(parts) => every part in parts { not is_true(part, earlier, outputs_of) }
+    :all_of(parts) => every part in parts { is_true(part, earlier, scope, outputs_of) }
+    :any_of(parts) => any part in parts { is_true(part, earlier, scope, outputs_of) }
+    :none_of(parts) => every part in parts { not is_true(part, earlier, scope, outputs_of) }
   }
+}
+
+// An output that no job reported never equals anything.
+spec fn is_reported_in(
+  jobs: [Job],
+  seen: Part,
+  wanted: OutputTest,
+  outputs_of: fn(Str) -> OutputMap,
+) -> Bool {
+  (any index, job in jobs { seen.has(index) and has_reported(job, wanted, outputs_of) })
+    and (wanted.jobs is :any
+      or every index, job in jobs { not seen.has(index) or has_reported(job, wanted, outputs_of) })
 }
 
 // Only a job's current attempt counts, and a job that hasn't run has reported nothing.
@@ -70,8 +94,8 @@ spec fn has_reported(job: Job, wanted: OutputTest, outputs_of: fn(Str) -> Output
   job.attempt is some(id) and outputs_of(id).get(wanted.name) == wanted.equals
 }
 
-fn step_named(steps: [RunStep], name: Str) -> read RunStep {
-  steps.first_where(step => step.gate.name == name) else not_upstream()
+fn position_of(steps: [RunStep], name: Str) -> Size? {
+  steps.find_where(step => step.gate.name == name)
 }
 
 fn not_upstream() -> never { panic("a condition tests only upstream steps") }
@@ -81,14 +105,15 @@ fn combine(
   parts: [Condition],
   decisive: Bool,
   earlier: [RunStep],
+  scope: Scope,
   outputs_of: fn(Str) -> OutputMap,
 ) -> Verdict {
   claim (result.holds == decisive)
-    == any part in parts { is_true(part, earlier, outputs_of) == decisive }
+    == any part in parts { is_true(part, earlier, scope, outputs_of) == decisive }
 
   var findings = List<Text>()
   for part in parts {
-    verdict = part.evaluate(earlier, outputs_of)
+    verdict = part.evaluate(earlier, scope, outputs_of)
     if verdict.holds == decisive { return verdict }
     findings.extend(verdict.findings)
   }
@@ -100,16 +125,19 @@ fn ResultTest.judge(self, actual: Ending) -> Verdict {
   Verdict { holds: actual == @equals, findings: ["the result of {@step} is {actual.name}"] }
 }
 
-fn OutputTest.judge(self, jobs: [Job], outputs_of: fn(Str) -> OutputMap) -> Verdict {
-  // An output that no job reported never equals anything.
-  claim if result.holds {
-    any job in jobs { has_reported(job, self, outputs_of) }
+fn OutputTest.judge(self, jobs: [Job], seen: Part, outputs_of: fn(Str) -> OutputMap) -> Verdict {
+  claim result.holds == is_reported_in(jobs, seen, self, outputs_of)
+
+  var matches = 0, total = 0
+  for index, job in jobs {
+    if not seen.has(index) { continue }
+    total += 1
+    if job.attempt is some(id) and outputs_of(id).get(@name) == @equals { matches += 1 }
   }
 
-  matches = jobs.count(job => job.attempt is some(id) and outputs_of(id).get(@name) == @equals)
   Verdict {
-    holds: matches > 0 and (@jobs is :any or matches == jobs.size),
-    findings: ["{@name} is {json.quote(@equals)} in {matches} of {jobs.size} jobs of {@step}"],
+    holds: matches > 0 and (@jobs is :any or matches == total),
+    findings: ["{@name} is {json.quote(@equals)} in {matches} of {total} jobs of {@step}"],
   }
 }
 

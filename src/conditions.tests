@@ -20,6 +20,7 @@ fn reported_by(attempt: Str) -> OutputMap {
 fn verdict(text: Str) -> Verdict {
   json.decode<Condition>(text).evaluate(
     [ended("lint", [:failed]), ended("build", [:succeeded, :succeeded]), ended("empty", [])],
+    links.Links.new().scope(3, 0),
     reported_by,
   )
 }

@@ -1,4 +1,4 @@
-// Whether a step runs, once the steps that it depends on have ended, and why.
+// Whether a job runs, once the jobs that it depends on have ended, and why.
 import ./conditions { Ending }
 import ./gates { Gate }
 
@@ -24,32 +24,32 @@ pub table runs(reason: Reason) -> Bool {
 // `findings` are the condition's, if it was evaluated.
 pub data Decision { reason: Reason, findings: List<Text> = [] }
 
-// Applies the gate's `when`. Its condition may still skip the step. `endings` has each step's, or
-// none for one that's under way.
-pub fn reason_for(gate: Gate, endings: [Ending?]) -> Reason {
-  require every need in gate.needs { need < endings.size }
-  require every step in gate.upstream { step < endings.size }
+// Applies the gate's `when`. Its condition may still skip the job. For each step, `upstream` has
+// the ending of the jobs that this one depends on, and `needed` of those that it needs.
+pub fn reason_for(gate: Gate, upstream: [Ending?], needed: [Ending?]) -> Reason {
+  require every need in gate.needs { need < needed.size }
+  require every step in gate.upstream { step < upstream.size }
 
   claim if gate.when is :cleanup { result is :is_cleanup }
   claim if gate.when is :finished { runs(result) }
   claim if gate.when is :failure {
-    runs(result) == any step in gate.upstream { endings[step] == :failed }
+    runs(result) == any step in gate.upstream { upstream[step] == :failed }
   }
 
   claim if gate.when is :success {
     runs(result)
-      == ((every need in gate.needs { endings[need] == :succeeded })
-        and every step in gate.upstream { endings[step] != :failed })
+      == ((every need in gate.needs { needed[need] == :succeeded })
+        and every step in gate.upstream { upstream[step] != :failed })
   }
 
   // A viewer is never told to blame the wrong step.
   claim if result is :earlier_failure(step) | :handles_failure(step) {
-    gate.upstream.has(step) and endings[step] == :failed
+    gate.upstream.has(step) and upstream[step] == :failed
   }
 
-  claim if result is :need_skipped(need) { gate.needs.has(need) and endings[need] != :succeeded }
+  claim if result is :need_skipped(need) { gate.needs.has(need) and needed[need] != :succeeded }
 
-  failed = gate.upstream.first_where(step => endings[step] == :failed)
+  failed = gate.upstream.first_where(step => upstream[step] == :failed)
   match gate.when {
     :cleanup => :is_cleanup
     :finished => :needs_ended
@@ -57,7 +57,7 @@ pub fn reason_for(gate: Gate, endings: [Ending?]) -> Reason {
     :success => {
       // This looks past the step's own needs, so that a cleanup that succeeds can't hide a failure.
       if failed is some(step) { return :earlier_failure(step) }
-      if gate.needs.first_where(need => endings[need] != :succeeded) is some(need) {
+      if gate.needs.first_where(need => needed[need] != :succeeded) is some(need) {
         return :need_skipped(need)
       }
 

@@ -33,12 +33,14 @@ pub fn start_next(
   // A run can't be deleted to make room until its cleanup has ended.
   if saved.progress.steps[which.step].gate.when is :cleanup { tx.allow_when_full() }
 
+  decided =
+    saved.progress.decisions_in(which.step, [which.job], each => outputs_of(state, inside, each))
   attempt = Attempt {
     run_id,
     which,
     runner_id: runner.id,
     runner_name: runner.name,
-    why: run_views.explain_job(saved.progress, which),
+    why: run_views.explain_job(saved.progress, which, decided[0]),
     started_at: tx.now,
     lease_ends_at: tx.now + lease,
   }
@@ -151,7 +153,7 @@ pub fn open_attempt(state: State, runner: AsRunner, id: Str, now: Moment) -> Att
   attempt
 }
 
-// Ends an attempt that's still open, and decides the steps that were waiting for it.
+// Ends an attempt that's still open, and decides the jobs that were waiting for it.
 pub fn finish(edit state: State, inside: Access, id: Str, report: Report) {
   var attempt = inside.attempt(state, id)
   var saved = inside.run(state, attempt.run_id)

@@ -16,6 +16,7 @@ pub type Links { steps: List<LinkedStep> = [] }
   }
 
 pub Links is store.Row
+pub Links is Equal
 
 // Jobs are numbered through the whole run, since there can be half a million links among them.
 // A step with a matched need has a reach for each job, and any other has one that its jobs share.
@@ -91,4 +92,9 @@ pub fn Part.has(self, job: Size) -> Bool {
   if step >= scope.step or job >= scope.links.steps[step].job_count { return false }
   number = scope.links.steps[step].first_job + job
   if is_needed { reach.needed.has(number) } else { reach.upstream.has(number) }
+}
+
+// Those that it has, of a step with that many jobs.
+pub fn Part.positions(self, job_count: Size) -> List<Size> {
+  List.filled_by<Size>(job_count, job => job).filter(job => @has(job))
 }

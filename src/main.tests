@@ -794,6 +794,57 @@ test "a run shows its needs as they were written" {
   })
 }
 
+const no_mac_gcc = `,"exclude":[{"os":"mac","cc":"gcc"}]`
+
+fn compilers(test_exclusion: Str, package_needs: Str) -> Text {
+  pipeline_of([
+    `"name":"build","matrix":{"os":["linux","mac"],"cc":["gcc","clang"]},"labels":["{os}"]`
+      + no_mac_gcc,
+    `"name":"test","matrix":{"cc":["clang","gcc"],"os":["mac","linux"]},`
+      + `"needs":[{"step":"build","match":["os","cc"]}]`
+      + test_exclusion,
+    `"name":"package",` + on_two + "," + package_needs,
+  ])
+}
+
+test "a job's inputs are just the jobs that it depends on, while others still run" {
+  with_server(() => {
+    team = new_team("ann")
+    (linux, _) =
+      (team.add_runner("box", ["linux"]), team.submit(compilers(no_mac_gcc, matching("test"))))
+    _ = begin(team.add_runner("mini", ["mac"]), "build")
+    for step in ["build", "build", "test", "test"] { play(linux, step, success) }
+
+    inputs = json.parse(linux.get("{begin(linux, "package")}/inputs").body)
+    var listed = List<Text>()
+    for step in inputs.at("steps").entries() {
+      for job in step.value.items() {
+        listed.push(
+          "{step.name} {job.at("matrix").at("os").text()} {job.at("matrix").at("cc").text()}"
+        )
+      }
+    }
+
+    expect listed == ["build linux gcc", "build linux clang", "test linux clang", "test linux gcc"]
+  })
+}
+
+test "a mistaken match is refused, with the field that's at fault" {
+  with_server(() => {
+    team = new_team("ann")
+    for (exclusion, needs, field) in [
+      ("", matching("test"), "steps[1].needs[0].match"),
+      (no_mac_gcc, `"needs":[{"step":"test","match":[]}]`, "steps[2].needs[0].match"),
+      (no_mac_gcc, `"needs":[{"step":"test","match":["os","os"]}]`, "steps[2].needs[0].match"),
+      (no_mac_gcc, `"needs":["build",{"step":"test","match":["cc"]}]`, "steps[2].needs[1].match"),
+      (no_mac_gcc, `"needs":["test",{"step":"test","match":["os"]}]`, "steps[2].needs"),
+    ] {
+      reply = team.maintainer.post("{team.path}/runs", compilers(exclusion, needs))
+      expect reply.status() == 400 and reply.text_at("field") == field
+    }
+  })
+}
+
 // Does one job, with keys that make it safe to start over. Returns whether it got to the end.
 fn work_with_keys(runner: TestClient) -> Bool {
   given = claim_job(runner.with_header("idempotency-key", "claim"))

@@ -3,6 +3,7 @@ import server/store
 import ./conditions { Ending, OutputMap }
 import ./decisions { Decision }
 import ./gates { Gate }
+import ./links { Links, Part, Scope }
 
 pub table Status | has_ended: Bool {
   waiting        | false
@@ -39,63 +40,105 @@ pub type Rerun = retried | depends_on_retried
 
 pub data JobRef { step: Size, job: Size }
 
+// A step with a matched need has no `decision`, since its jobs are decided one by one.
 pub data RunStep { gate: Gate, decision: Decision? = none, jobs: List<Job> }
 
-pub fn RunStep.has_ended(self) -> Bool { @jobs.all(job => job.status.has_ended) }
-
-pub fn RunStep.has(self, status: Status) -> Bool { @jobs.any(job => job.status == status) }
-
-// A step with no jobs counts as skipped.
-pub fn RunStep.ending(self) -> Ending? {
-  claim (result is none) == any job in @jobs { job.status is :waiting | :ready | :running }
-  claim if result is some(ending) {
-    (ending is :failed) == (any job in @jobs { job.status is :failed })
-      and (ending is :skipped) == (every job in @jobs { job.status is :skipped })
-      and (ending is not :succeeded or every job in @jobs { job.status is :succeeded | :skipped })
-  }
-
-  claim if @jobs.size > 0 and every job in @jobs { job.status is :succeeded } {
-    result == :succeeded
-  }
-
-  if not @has_ended() { return none }
-  if @has(:failed) { return :failed }
-  if @has(:canceled) { return :canceled }
-  if @has(:succeeded) { :succeeded } else { :skipped }
+pub fn RunStep.has_ended(self, part: Part = :whole) -> Bool {
+  every index, job in @jobs { job.status.has_ended or not part.has(index) }
 }
 
-pub type Run { pub readonly steps: List<RunStep>, pub readonly is_canceled: Bool = false }
+pub fn RunStep.has(self, status: Status, part: Part = :whole) -> Bool {
+  any index, job in @jobs { job.status == status and part.has(index) }
+}
+
+// How that part of the step ended. One with no jobs counts as skipped.
+pub fn RunStep.ending(self, part: Part = :whole) -> Ending? {
+  claim (result is none) == (@has(:waiting, part) or @has(:ready, part) or @has(:running, part))
+  claim if result is some(ending) {
+    (ending is :failed) == (any index, job in @jobs { part.has(index) and job.status is :failed })
+      and (ending is :canceled) == (@has(:canceled, part) and not @has(:failed, part))
+      and (ending is :succeeded)
+        == ((any index in 0..@jobs.size { part.has(index) })
+          and every index, job in @jobs { not part.has(index) or job.status is :succeeded })
+  }
+
+  if not @has_ended(part) { return none }
+  if @has(:failed, part) { return :failed }
+  if @has(:canceled, part) { return :canceled }
+  if @has(:succeeded, part) and not @has(:skipped, part) { :succeeded } else { :skipped }
+}
+
+pub type Run {
+  pub readonly steps: List<RunStep>,
+  pub readonly is_canceled: Bool = false,
+  pub readonly links: Frozen<Links> = Frozen.of(Links.new()),
+}
   // allow(slow-guard): a run has at most 100 steps and 1,000 jobs.
-  claim every at in 0..@steps.size { is_sound(@steps, at) }
-  // No step is left waiting once it's due.
+  claim every at in 0..@steps.size { is_sound(@steps, @links, at) }
+  // No job is left waiting once it's due.
   // allow(slow-guard): as above.
-  claim every step in @steps { step.decision is not none or not is_due(@steps, step.gate) }
+  claim every at in 0..@steps.size { is_up_to_date(@steps, @links, at) }
   // allow(slow-guard): as above.
   claim if @is_canceled { only_cleanup_is_ready(@steps) }
   // Nothing adds or removes a job, and only a retry touches one that has ended.
-  claim every method { has_same_shape(old @steps, @steps) }
+  claim every method {
+    has_same_shape(old @steps, @steps) and identical(@links, old @links)
+  }
   claim every method except [retry] { keeps_results(old @steps, @steps) }
   // Only a retry changes the mark that says why a job ran again.
   claim every method except [retry] { keeps_reruns(old @steps, @steps) }
 
 pub Run is store.Row
 
-spec fn is_sound(steps: [RunStep], at: Int) -> Bool {
+// These two are tested as a run is read, so jobs that share a scope are judged together.
+spec fn is_sound(steps: [RunStep], links: Links, at: Size) -> Bool {
   step = steps[at]
   (every earlier in step.gate.upstream {
     earlier < at
       and every further in steps[earlier].gate.upstream { step.gate.upstream.has(further) }
   })
-    // A step's jobs all wait until it's due, and none does once it's decided.
-    and (is_due(steps, step.gate)
-      or (step.decision is none and every job in step.jobs { job.status is :waiting }))
-    and (step.decision is none or not step.has(:waiting))
     // A cleanup job is never passed over.
     and (step.gate.when is not :cleanup or every job in step.jobs { not is_passed_over(job) })
-    // An ordinary job never runs on top of a failure.
-    and (step.gate.when is not :success
-      or (every earlier in step.gate.upstream { not steps[earlier].has(:failed) })
-      or every job in step.jobs { job.status is :waiting or is_passed_over(job) })
+    // A job waits until it's due, and an ordinary one never runs on top of a failure.
+    and if links.is_matched(at) {
+      every index, job in step.jobs {
+        scope = links.scope(at, index)
+        job.status is :waiting
+          or (is_due(steps, step.gate, scope)
+            and (is_passed_over(job) or not is_barred(steps, step.gate, scope)))
+      }
+    } else {
+      scope = links.scope(at, 0)
+      (is_due(steps, step.gate, scope)
+          or (step.decision is none and every job in step.jobs { job.status is :waiting }))
+        and (step.decision is none or not step.has(:waiting))
+        and (not is_barred(steps, step.gate, scope)
+          or every job in step.jobs { job.status is :waiting or is_passed_over(job) })
+    }
+}
+
+spec fn is_up_to_date(steps: [RunStep], links: Links, at: Size) -> Bool {
+  step = steps[at]
+  if links.is_matched(at) {
+    every index, job in step.jobs {
+      job.status is not :waiting or not is_due(steps, step.gate, links.scope(at, index))
+    }
+  } else {
+    step.decision is not none or not is_due(steps, step.gate, links.scope(at, 0))
+  }
+}
+
+spec fn is_barred(steps: [RunStep], gate: Gate, scope: Scope) -> Bool {
+  gate.when is :success and follows(steps, gate, scope, :failed)
+}
+
+// Whether a job with this scope depends on one that has that status.
+pub spec fn follows(steps: [RunStep], gate: Gate, scope: Scope, status: Status) -> Bool {
+  any earlier in gate.upstream {
+    earlier < steps.size and any index, job in steps[earlier].jobs {
+      job.status == status and scope.upstream(earlier).has(index)
+    }
+  }
 }
 
 spec fn keeps_results(before: [RunStep], after: [RunStep]) -> Bool {
@@ -118,41 +161,47 @@ spec fn only_cleanup_is_ready(steps: [RunStep]) -> Bool {
   every step in steps { step.gate.when is :cleanup or not step.has(:ready) }
 }
 
-fn is_due(steps: [RunStep], gate: Gate) -> Bool {
+fn is_due(steps: [RunStep], gate: Gate, scope: Scope) -> Bool {
   // The other claims use this too, so it has one of its own.
   claim result == every earlier in gate.upstream {
-    earlier < steps.size
-      and every job in steps[earlier].jobs { job.status is not :waiting | :ready | :running }
+    earlier < steps.size and every index, job in steps[earlier].jobs {
+      job.status is not :waiting | :ready | :running or not scope.upstream(earlier).has(index)
+    }
   }
 
-  gate.upstream.all(earlier => earlier < steps.size and steps[earlier].has_ended())
+  gate.upstream.all(
+    earlier => earlier < steps.size and steps[earlier].has_ended(scope.upstream(earlier))
+  )
 }
 
 // `job_count` says how many jobs the step of that name has, and `outputs_of` is given an attempt's
 // id.
 pub fn Run.new(
   planned: [Gate],
+  take links: Frozen<Links>,
   job_count: fn(Str) -> Size,
   outputs_of: fn(Str) -> OutputMap,
 ) -> Run {
   proved require gates.are_in_order(planned)
 
   claim not result.is_canceled and result.steps.size == planned.size
+  claim identical(result.links, links)
   claim every at, step in result.steps {
     identical(step.gate, planned[at]) and step.jobs.size == job_count(step.gate.name)
   }
 
   claim every at, step in result.steps {
-    every job in step.jobs {
+    every index, job in step.jobs {
       job.attempt is none
         and job.rerun is none
-        and job.status == scheduled(result.steps[..at], step.gate, false, outputs_of)
+        and job.status
+          == scheduled(result.steps[..at], step.gate, links.scope(at, index), false, outputs_of)
     }
   }
 
   var steps = planned.map(gate => RunStep { gate, jobs: List.filled(job_count(gate.name), Job {}) })
-  advance(edit steps, is_canceled: false, outputs_of)
-  Run { steps }
+  advance(edit steps, links, is_canceled: false, outputs_of)
+  Run { steps, links }
 }
 
 // For a run in which no job has ended, or no condition will be evaluated.
@@ -175,7 +224,10 @@ pub proof fn never_stuck(progress: Run) {
 
   // The first step that hasn't ended is due, so none of its jobs is waiting.
   if progress.steps.find_where(step => not step.has_ended()) is some(first) {
-    prove is_due(progress.steps, progress.steps[first].gate)
+    step = progress.steps[first]
+    prove every index in 0..step.jobs.size {
+      is_due(progress.steps, step.gate, progress.links.scope(first, index))
+    }
   }
 }
 
@@ -211,7 +263,8 @@ pub fn Run.finish(edit self, which: JobRef, outcome: Outcome, outputs_of: fn(Str
         and if at == which.step and index == which.job {
           now.status == outcome.status
         } else if was.status is :waiting {
-          now.status == scheduled(@steps[..at], step.gate, @is_canceled, outputs_of)
+          now.status
+            == scheduled(@steps[..at], step.gate, @links.scope(at, index), @is_canceled, outputs_of)
         } else {
           now == was
         }
@@ -219,7 +272,7 @@ pub fn Run.finish(edit self, which: JobRef, outcome: Outcome, outputs_of: fn(Str
   }
 
   @steps[which.step].jobs[which.job].status = outcome.status
-  advance(edit @steps, @is_canceled, outputs_of)
+  advance(edit @steps, @links, @is_canceled, outputs_of)
 }
 
 // Fails these cleanup jobs without an attempt.
@@ -234,7 +287,8 @@ pub fn Run.abandon(edit self, jobs: [JobRef], outputs_of: fn(Str) -> OutputMap) 
         now.status is :failed and now.attempt is none
       } else if was.status is :waiting {
         now.attempt == was.attempt
-          and now.status == scheduled(@steps[..at], step.gate, @is_canceled, outputs_of)
+          and now.status
+            == scheduled(@steps[..at], step.gate, @links.scope(at, index), @is_canceled, outputs_of)
       } else {
         now == was
       }
@@ -253,7 +307,7 @@ pub fn Run.abandon(edit self, jobs: [JobRef], outputs_of: fn(Str) -> OutputMap) 
     @steps[which.step].jobs[which.job] = @steps[which.step].jobs[which.job].abandoned()
   }
 
-  advance(edit @steps, @is_canceled, outputs_of)
+  advance(edit @steps, @links, @is_canceled, outputs_of)
 }
 
 fn Job.abandoned(self) -> Job { Job { ..self, status: :failed, attempt: none } }
@@ -278,7 +332,8 @@ pub fn Run.cancel(edit self) {
         and if was.status is :ready and step.gate.when is not :cleanup {
           now.status is :canceled
         } else if was.status is :waiting {
-          now.status == scheduled(@steps[..at], step.gate, true, no_outputs)
+          now.status
+            == scheduled(@steps[..at], step.gate, @links.scope(at, index), true, no_outputs)
         } else {
           now == was
         }
@@ -298,7 +353,7 @@ pub fn Run.cancel(edit self) {
     if @steps[at].gate.when is not :cleanup { @steps[at].move_jobs(:ready, :canceled) }
   }
 
-  advance(edit @steps, is_canceled: true, no_outputs)
+  advance(edit @steps, @links, is_canceled: true, no_outputs)
 }
 
 // Whether this job's runner should stop it.
@@ -306,7 +361,7 @@ pub fn Run.should_stop(self, which: JobRef) -> Bool {
   @is_canceled and @steps[which.step].gate.when is not :cleanup
 }
 
-// Runs the failed and canceled jobs again, and decides afresh each step that depends on one.
+// Runs the failed and canceled jobs again, and decides afresh each job that depends on one.
 pub fn Run.retry(edit self, outputs_of: fn(Str) -> OutputMap) {
   require @has_ended()
 
@@ -314,19 +369,20 @@ pub fn Run.retry(edit self, outputs_of: fn(Str) -> OutputMap) {
   claim every at, step in old @steps {
     every index, was in step.jobs {
       now = @steps[at].jobs[index]
-      if was.status is :failed | :canceled or follows_setback(old @steps, step.gate) {
+      scope = @links.scope(at, index)
+      if was.status is :failed | :canceled or follows_setback(old @steps, step.gate, scope) {
         now.attempt is none
           and now.rerun == rerun_after(was)
-          and now.status == scheduled(@steps[..at], step.gate, false, outputs_of)
+          and now.status == scheduled(@steps[..at], step.gate, scope, false, outputs_of)
       } else {
         now == was
       }
     }
   }
 
-  @steps = reset_steps(@steps)
+  @steps = reset_steps(@steps, @links)
   @is_canceled = false
-  advance(edit @steps, is_canceled: false, outputs_of)
+  advance(edit @steps, @links, is_canceled: false, outputs_of)
 }
 
 spec fn rerun_after(was: Job) -> Rerun {
@@ -339,59 +395,73 @@ pub fn Run.has_failures(self) -> Bool {
 
 fn Job.needs_retry(self) -> Bool { @status is :failed | :canceled }
 
-fn reset_steps(steps: [RunStep]) -> List<RunStep> {
-  proved require every at in 0..steps.size { is_sound(steps, at) }
+fn reset_steps(steps: [RunStep], links: Links) -> List<RunStep> {
+  proved require every at in 0..steps.size { is_sound(steps, links, at) }
 
-  claim is_reset(steps, result)
+  claim result.size == steps.size
+  claim every at in 0..steps.size { is_reset(steps, links, at, result[at]) }
 
-  // If a step isn't affected, then nor is any upstream of it, so all that it relied on stands.
-  claim every at in 0..result.size { is_sound(result, at) }
+  // If a job isn't affected, then nor is any that it depends on, so all that it relied on stands.
+  claim every at in 0..result.size { is_sound(result, links, at) }
 
-  has_retried_job = steps.map(step => step.jobs.any(job => job.needs_retry()))
-  steps.map(
-    step => step.reset(is_affected: step.gate.upstream.any(earlier => has_retried_job[earlier]))
-  )
+  List.filled_by(steps.size, at => reset_step(steps, links, at))
 }
 
-fn RunStep.reset(self, is_affected: Bool) -> RunStep {
-  claim is_step_reset(self, result, is_affected)
+fn reset_step(steps: [RunStep], links: Links, at: Size) -> RunStep {
+  claim is_reset(steps, links, at, result)
 
-  jobs = @jobs.map(job => {
+  step = steps[at]
+  is_first_affected = is_affected(steps, step.gate, links.scope(at, 0))
+  jobs = List.filled_by(step.jobs.size, index => {
+    job = step.jobs[index]
     if job.needs_retry() { return Job { rerun: :retried } }
-    if is_affected { Job { rerun: :depends_on_retried } } else { job }
+    is_cleared = if links.is_matched(at) {
+      is_affected(steps, step.gate, links.scope(at, index))
+    } else {
+      is_first_affected
+    }
+
+    if is_cleared { Job { rerun: :depends_on_retried } } else { job }
   })
 
-  is_kept = not is_affected and not @jobs.any(job => job.needs_retry())
-  RunStep { gate: @gate, decision: if is_kept { @decision } else { none }, jobs }
+  is_kept = not is_first_affected and not step.jobs.any(job => job.needs_retry())
+  RunStep { gate: step.gate, decision: if is_kept { step.decision } else { none }, jobs }
 }
 
-spec fn is_reset(before: [RunStep], after: [RunStep]) -> Bool {
-  after.size == before.size and every at, step in before {
-    is_step_reset(step, after[at], follows_setback(before, step.gate))
-  }
+fn is_affected(steps: [RunStep], gate: Gate, scope: Scope) -> Bool {
+  claim result == follows_setback(steps, gate, scope)
+
+  gate.upstream.any(earlier => {
+    any index, job in steps[earlier].jobs {
+      job.needs_retry() and scope.upstream(earlier).has(index)
+    }
+  })
 }
 
-spec fn is_step_reset(was: RunStep, now: RunStep, is_affected: Bool) -> Bool {
+spec fn is_reset(before: [RunStep], links: Links, at: Size, now: RunStep) -> Bool {
+  was = before[at]
   identical(now.gate, was.gate)
     and now.jobs.size == was.jobs.size
     and (now.decision is none)
-      == (was.decision is none or is_affected or was.has(:failed) or was.has(:canceled))
-    and every at, job in was.jobs {
-      if is_affected or job.status is :failed | :canceled {
-        now.jobs[at].status is :waiting
-          and now.jobs[at].attempt is none
-          and now.jobs[at].rerun == rerun_after(job)
+      == (was.decision is none
+        or follows_setback(before, was.gate, links.scope(at, 0))
+        or was.has(:failed)
+        or was.has(:canceled))
+    and every index, job in was.jobs {
+      if job.status is :failed | :canceled
+          or follows_setback(before, was.gate, links.scope(at, index)) {
+        now.jobs[index].status is :waiting
+          and now.jobs[index].attempt is none
+          and now.jobs[index].rerun == rerun_after(job)
       } else {
-        now.jobs[at] == job
+        now.jobs[index] == job
       }
     }
 }
 
-// Whether the step depends on a job that a retry would run again.
-pub spec fn follows_setback(steps: [RunStep], gate: Gate) -> Bool {
-  any earlier in gate.upstream {
-    earlier < steps.size and (steps[earlier].has(:failed) or steps[earlier].has(:canceled))
-  }
+// Whether a job with this scope depends on one that a retry would run again.
+pub spec fn follows_setback(steps: [RunStep], gate: Gate, scope: Scope) -> Bool {
+  follows(steps, gate, scope, :failed) or follows(steps, gate, scope, :canceled)
 }
 
 pub spec fn has_same_shape(before: [RunStep], after: [RunStep]) -> Bool {
@@ -414,18 +484,24 @@ spec fn only_decides(before: [RunStep], after: [RunStep], is_canceled: Bool) -> 
   }
 }
 
-// Decides each step that's due. One pass is enough, since a step comes after all that it needs.
-fn advance(edit steps: List<RunStep>, is_canceled: Bool, outputs_of: fn(Str) -> OutputMap) {
-  proved require every at in 0..steps.size { is_sound(steps, at) }
+// Decides each job that's due. One pass is enough, since a step comes after all that it needs.
+fn advance(
+  edit steps: List<RunStep>,
+  links: Links,
+  is_canceled: Bool,
+  outputs_of: fn(Str) -> OutputMap,
+) {
+  proved require every at in 0..steps.size { is_sound(steps, links, at) }
   proved require if is_canceled { only_cleanup_is_ready(steps) }
 
-  claim every at in 0..steps.size { is_sound(steps, at) }
-  claim every step in steps { step.decision is not none or not is_due(steps, step.gate) }
+  claim every at in 0..steps.size { is_sound(steps, links, at) }
+  claim every at in 0..steps.size { is_up_to_date(steps, links, at) }
   claim only_decides(old steps, steps, is_canceled)
   claim every at, step in old steps {
     every index, was in step.jobs {
       if was.status is :waiting {
-        steps[at].jobs[index].status == scheduled(steps[..at], step.gate, is_canceled, outputs_of)
+        steps[at].jobs[index].status
+          == scheduled(steps[..at], step.gate, links.scope(at, index), is_canceled, outputs_of)
       }
     }
   }
@@ -433,7 +509,7 @@ fn advance(edit steps: List<RunStep>, is_canceled: Bool, outputs_of: fn(Str) -> 
   claim if is_canceled { only_cleanup_is_ready(steps) }
 
   for at in 0..steps.size {
-    invariant every each in 0..steps.size { is_sound(steps, each) }
+    invariant every each in 0..steps.size { is_sound(steps, links, each) }
     invariant only_decides(old steps, steps, is_canceled)
     invariant if is_canceled { only_cleanup_is_ready(steps) }
     invariant every later in at..steps.size { identical(steps[later], (old steps)[later]) }
@@ -442,17 +518,57 @@ fn advance(edit steps: List<RunStep>, is_canceled: Bool, outputs_of: fn(Str) -> 
     invariant every done in 0..at {
       every index, was in (old steps)[done].jobs {
         if was.status is :waiting {
-          steps[done].jobs[index].status
-            == scheduled(steps[..done], steps[done].gate, is_canceled, outputs_of)
+          steps[done].jobs[index].status == scheduled(
+            steps[..done],
+            steps[done].gate,
+            links.scope(done, index),
+            is_canceled,
+            outputs_of,
+          )
         }
       }
     }
 
-    if steps[at].decision is none and is_due(steps, steps[at].gate) {
-      decision = decide(steps[..at], steps[at].gate, is_canceled, outputs_of)
+    if links.is_matched(at) {
+      steps[at].jobs = decide_each(steps[..at], steps[at], links, is_canceled, outputs_of)
+    } else if steps[at].decision is none and is_due(steps, steps[at].gate, links.scope(at, 0)) {
+      decision = decide(steps[..at], steps[at].gate, links.scope(at, 0), is_canceled, outputs_of)
       steps[at].follow(decision)
     }
   }
+}
+
+// Returns the jobs of the step that comes after `earlier`, with those that are due decided.
+fn decide_each(
+  earlier: [RunStep],
+  step: RunStep,
+  links: Links,
+  is_canceled: Bool,
+  outputs_of: fn(Str) -> OutputMap,
+) -> List<Job> {
+  claim result.size == step.jobs.size
+  claim every index, was in step.jobs {
+    now = result[index]
+    now.attempt == was.attempt
+      and now.rerun == was.rerun
+      and now.status
+        == if was.status is :waiting {
+          scheduled(earlier, step.gate, links.scope(earlier.size, index), is_canceled, outputs_of)
+        } else {
+          was.status
+        }
+  }
+
+  var jobs = copy step.jobs
+  for index, job in step.jobs {
+    scope = links.scope(earlier.size, index)
+    if job.status is :waiting and is_due(earlier, step.gate, scope) {
+      jobs[index].status =
+        status_for(decide(earlier, step.gate, scope, is_canceled, outputs_of).reason)
+    }
+  }
+
+  jobs
 }
 
 fn RunStep.move_jobs(edit self, from: Status, to: Status) {
@@ -476,24 +592,27 @@ fn status_for(reason: decisions.Reason) -> Status {
 pub spec fn scheduled(
   earlier: [RunStep],
   gate: Gate,
+  scope: Scope,
   is_canceled: Bool,
   outputs_of: fn(Str) -> OutputMap,
 ) -> Status {
-  if not is_due(earlier, gate) { return :waiting }
+  if not is_due(earlier, gate, scope) { return :waiting }
   if gate.when is :cleanup { return :ready }
   if is_canceled { return :canceled }
-  if gate.condition is some(condition) and not conditions.is_true(condition, earlier, outputs_of) {
+  if gate.condition is some(condition)
+      and not conditions.is_true(condition, earlier, scope, outputs_of) {
     return :skipped
   }
 
-  if meets_when(earlier, gate) { :ready } else { :skipped }
+  if meets_when(earlier, gate, scope) { :ready } else { :skipped }
 }
 
-spec fn meets_when(earlier: [RunStep], gate: Gate) -> Bool {
-  follows_failure = any step in gate.upstream { step < earlier.size and earlier[step].has(:failed) }
+spec fn meets_when(earlier: [RunStep], gate: Gate, scope: Scope) -> Bool {
+  follows_failure = follows(earlier, gate, scope, :failed)
   match gate.when {
-    :success => not follows_failure
-      and every need in gate.needs { need < earlier.size and earlier[need].ending() == :succeeded }
+    :success => not follows_failure and every need in gate.needs {
+      need < earlier.size and earlier[need].ending(scope.needed(need)) == :succeeded
+    }
     :failure => follows_failure
     :finished | :cleanup => true
   }
@@ -502,25 +621,48 @@ spec fn meets_when(earlier: [RunStep], gate: Gate) -> Bool {
 fn decide(
   steps: [RunStep],
   gate: Gate,
+  scope: Scope,
   is_canceled: Bool,
   outputs_of: fn(Str) -> OutputMap,
 ) -> Decision {
-  proved require is_due(steps, gate)
+  proved require is_due(steps, gate, scope)
 
-  claim status_for(result.reason) == scheduled(steps, gate, is_canceled, outputs_of)
+  claim status_for(result.reason) == scheduled(steps, gate, scope, is_canceled, outputs_of)
   claim if gate.when is :cleanup { decisions.runs(result.reason) }
   claim if is_canceled and decisions.runs(result.reason) { gate.when is :cleanup }
-  claim if gate.when is :success and decisions.runs(result.reason) {
-    every earlier in gate.upstream { not steps[earlier].has(:failed) }
-  }
+  claim if decisions.runs(result.reason) { not is_barred(steps, gate, scope) }
 
   if is_canceled and gate.when is not :cleanup { return Decision { reason: :run_canceled } }
-  reason = decisions.reason_for(gate, steps.map(step => step.ending()))
+  reason = decisions.reason_for(
+    gate,
+    upstream: List.filled_by(steps.size, at => steps[at].ending(scope.upstream(at))),
+    needed: List.filled_by(steps.size, at => steps[at].ending(scope.needed(at))),
+  )
+
   if not decisions.runs(reason) { return Decision { reason } }
   condition = gate.condition else return Decision { reason }
-  verdict = condition.evaluate(steps, outputs_of)
+  verdict = condition.evaluate(steps, scope, outputs_of)
   Decision {
     reason: if verdict.holds { reason } else { :condition_false },
     findings: verdict.findings,
   }
+}
+
+// How each of these jobs of a step was decided, or none for one that waits. With a matched need,
+// that's worked out again from the jobs that it depends on, which can't have changed. Saving it
+// could add megabytes to the run, and keep a full server from canceling it.
+pub fn Run.decisions_in(
+  self,
+  at: Size,
+  jobs: [Size],
+  outputs_of: fn(Str) -> OutputMap,
+) -> List<Decision?> {
+  step = @steps[at]
+  jobs.map<Decision?>(index => {
+    if not @links.is_matched(at) { return step.decision }
+    job = step.jobs[index]
+    if job.status is :waiting { return none }
+    is_canceled = job.status is :canceled and job.attempt is none
+    decide(@steps[..at], step.gate, @links.scope(at, index), is_canceled, outputs_of)
+  })
 }

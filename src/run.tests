@@ -1,10 +1,16 @@
 import json
 import ./pipeline { Step }
+import ./submission
 
 // The step called build has two jobs, and any other has one.
 fn run_of(steps: [Str]) -> Run {
   written = steps.map(fields => json.decode<Step>(`{"command":"",` + fields + "}"))
-  Run(gates.plan(written), name => if name == "build" { 2 } else { 1 }, no_outputs)
+  Run(
+    gates.plan(written),
+    Frozen.of(Links.new()),
+    name => if name == "build" { 2 } else { 1 },
+    no_outputs,
+  )
 }
 
 const build = `"name":"build"`
@@ -83,4 +89,84 @@ test "a retry resumes a canceled run" {
   run.cancel()
   run.retry(no_outputs)
   expect run.summary() == "succeeded,ready waiting"
+}
+
+fn submitted(steps: [Str]) -> Run {
+  submission.prepare(
+    steps.map(fields => json.decode<Step>(`{"command":"",` + fields + "}"))
+  ).progress
+}
+
+// A step with a job for Linux and one for the Mac.
+fn on_both(name: Str, needs: Str = "") -> Text {
+  `"name":"` + name + `","matrix":{"os":["linux","mac"]},"needs":[` + needs + "]"
+}
+
+fn on_os(step: Str) -> Text { `{"step":"` + step + `","match":["os"]}` }
+
+test "a canceled run is cleaned up and retried job by job" {
+  down = on_both("down", on_os("test")) + `,"when":"cleanup"`
+  var run = submitted([on_both("up"), on_both("test", on_os("up")), down])
+  run.play(0, 0, :succeeded)
+  run.start(JobRef { step: 0, job: 1 }, "mac")
+  run.cancel()
+  expect run.summary() == "succeeded,running canceled,waiting ready,waiting"
+  run.play(0, 1, :canceled)
+  expect run.summary() == "succeeded,canceled canceled,canceled ready,ready"
+
+  for job in 0..2 { run.play(2, job, :succeeded) }
+  run.retry(no_outputs)
+  expect run.summary() == "succeeded,ready ready,waiting waiting,waiting"
+  expect run.steps[0].jobs[0].attempt == "0.0"
+}
+
+fn linux_test(needs: Str) -> Text {
+  `"name":"test","matrix":{"os":["linux"]},"needs":[` + needs + "]"
+}
+
+const ship = `"name":"ship","needs":["test"]`
+
+test "a failure that nothing matches holds up nothing" {
+  var run = submitted([on_both("build"), linux_test(on_os("build")), ship])
+  run.play(0, 0, :succeeded)
+  run.play(0, 1, :failed)
+  for step in 1..3 { run.play(step, 0, :succeeded) }
+  expect run.summary() == "succeeded,failed succeeded succeeded" and run.has_failures()
+}
+
+test "a job depends on another by any path" {
+  docs = `"name":"docs","needs":["build"]`
+  var run = submitted([on_both("build"), docs, linux_test(on_os("build") + `,"docs"`), ship])
+  run.play(0, 0, :succeeded)
+  expect run.summary() == "succeeded,ready waiting waiting waiting"
+  run.play(0, 1, :failed)
+  expect run.summary() == "succeeded,failed skipped skipped skipped"
+}
+
+test "a job depends on what a step with no jobs needs" {
+  docs = `"name":"docs","needs":["build"],"matrix":{"n":["1"]},"exclude":[{"n":"1"}]`
+  tests = linux_test(on_os("build") + `,"docs"`) + `,"when":"finished"`
+  var run = submitted([on_both("build"), docs, tests, ship])
+  run.play(0, 0, :succeeded)
+  expect run.summary() == "succeeded,ready  waiting waiting"
+  run.play(0, 1, :failed)
+  run.play(2, 0, :succeeded)
+  expect run.summary() == "succeeded,failed  succeeded skipped"
+}
+
+test "a need has succeeded if the needed jobs have, though another that's depended on was skipped" {
+  var run = submitted([
+    on_both("lint"),
+    on_both("fix", on_os("lint"))
+      + `,"condition":{"output":{"step":"lint","name":"go","equals":"yes"}}`,
+    `"name":"docs","needs":["fix"],"when":"finished"`,
+    on_both("test", on_os("fix") + `,"docs"`),
+  ])
+
+  mac = JobRef { step: 0, job: 1 }
+  run.start(mac, "mac")
+  run.finish(mac, :succeeded, no_outputs)
+  for step in 0..3 { run.play(step, 0, :succeeded) }
+  expect run.summary() == "succeeded,succeeded succeeded,skipped succeeded ready,skipped"
+  expect run.steps[1].ending() == :skipped
 }

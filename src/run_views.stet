@@ -1,7 +1,8 @@
 // What a viewer sees of a run, including why each job ran or didn't.
 import json { Json }
-import ./conditions
+import ./conditions { OutputMap }
 import ./decisions { Decision }
+import ./links { Part }
 import ./names { Label, Name }
 import ./pipeline { Need, When }
 import ./run { JobRef, Run, RunStep, Status }
@@ -45,8 +46,16 @@ pub fn summary(id: Str, saved: SavedRun) -> RunView {
   RunView { id, name, submitted_by, submitted_at, status: status_of(progress) }
 }
 
-pub fn in_full(id: Str, saved: SavedRun, planned: Work) -> RunView {
-  steps = List.filled_by(saved.progress.steps.size, at => step_view(saved.progress, planned, at))
+pub fn in_full(
+  id: Str,
+  saved: SavedRun,
+  planned: Work,
+  outputs_of: fn(Str) -> OutputMap,
+) -> RunView {
+  steps = List.filled_by(
+    saved.progress.steps.size,
+    at => step_view(saved.progress, planned, at, outputs_of),
+  )
   RunView { ..summary(id, saved), steps }
 }
 
@@ -59,16 +68,22 @@ fn status_of(progress: Run) -> RunStatus {
   if progress.is_canceled { :canceled } else { :failed }
 }
 
-fn step_view(progress: Run, all_work: Work, position: Size) -> StepView {
+fn step_view(
+  progress: Run,
+  all_work: Work,
+  position: Size,
+  outputs_of: fn(Str) -> OutputMap,
+) -> StepView {
   step = progress.steps[position]
   planned = all_work.of_step(step.gate.name)
+  decided = progress.decisions_in(position, Part.whole.positions(step.jobs.size), outputs_of)
   jobs = List.filled_by(step.jobs.size, at => {
     job = step.jobs[at]
     JobView {
       matrix: planned.matrix_of(at),
       labels: planned.jobs[at].labels,
       status: job.status,
-      why: explain_job(progress, JobRef { step: position, job: at }),
+      why: explain_job(progress, JobRef { step: position, job: at }, decided[at]),
       attempt: job.attempt,
     }
   })
@@ -88,7 +103,7 @@ fn as_written(need: Name, planned: StepWork) -> Need {
   :matched(planned.matches.first_where(each => each.step == need) else return :whole(need))
 }
 
-pub fn explain_job(progress: Run, which: JobRef) -> Text {
+pub fn explain_job(progress: Run, which: JobRef, decision: Decision?) -> Text {
   job = progress.job(which)
   if job.status is :canceled and job.attempt is none {
     return Decision { reason: :run_canceled }.explain([])
@@ -98,7 +113,7 @@ pub fn explain_job(progress: Run, which: JobRef) -> Text {
     return "A maintainer gave up on it because no runner could take it."
   }
 
-  why = explain_step(progress, progress.steps[which.step])
+  why = explain_decision(progress, which, decision)
   match job.rerun {
     none => why
     some(:retried) => "A maintainer retried it. {why}"
@@ -106,10 +121,12 @@ pub fn explain_job(progress: Run, which: JobRef) -> Text {
   }
 }
 
-fn explain_step(progress: Run, step: RunStep) -> Text {
+fn explain_decision(progress: Run, which: JobRef, decision: Decision?) -> Text {
   step_names = progress.steps.map<Text>(each => each.gate.name)
-  if step.decision is some(decision) { return decision.explain(step_names) }
-  pending = step.gate.upstream.first_where(earlier => not progress.steps[earlier].has_ended())
-    else panic("a step that's due has been decided")
+  if decision is some(made) { return made.explain(step_names) }
+  scope = progress.links.scope(which.step, which.job)
+  pending = progress.steps[which.step].gate.upstream.first_where(
+    earlier => not progress.steps[earlier].has_ended(scope.upstream(earlier))
+  ) else panic("a job that's due has been decided")
   "It's waiting for {step_names[pending]} to end."
 }

@@ -124,11 +124,12 @@ fn send_inputs(caller: SignedIn<Text>, edit out: http.Stream, request: Request, 
 fn inputs(state: State, inside: Access, attempt: Attempt) -> Map<Text, List<EarlierJob>> {
   progress = inside.run(state, attempt.run_id).progress
   planned = inside.work(state, attempt.run_id)
+  scope = progress.links.scope(attempt.which.step, attempt.which.job)
 
   var steps = Map<Text, List<EarlierJob>>()
   for earlier in progress.steps[attempt.which.step].gate.upstream {
     step = progress.steps[earlier]
-    steps[step.gate.name] = List.filled_by(step.jobs.size, at => {
+    steps[step.gate.name] = scope.upstream(earlier).positions(step.jobs.size).map(at => {
       job = step.jobs[at]
       EarlierJob {
         matrix: planned.of_step(step.gate.name).matrix_of(at),

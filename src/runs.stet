@@ -77,7 +77,12 @@ fn list(caller: SignedIn<Text>, request: Request, project: Str, wanted: Paging) 
 fn show(caller: SignedIn<Text>, request: Request, project: Str, run_id: Str) -> RunView {
   database.read(request, state => {
     viewer = access.for_person(state, caller, project, :view)
-    run_views.in_full(run_id, viewer.run(state, run_id), viewer.work(state, run_id))
+    run_views.in_full(
+      run_id,
+      viewer.run(state, run_id),
+      viewer.work(state, run_id),
+      attempt => dispatch.outputs_of(state, viewer, attempt),
+    )
   })
 }
 

@@ -27,33 +27,38 @@ fn keeps_jobs(before: State, after: State) -> Bool {
 // A job that has ended can change only once its whole run has, and only if it failed or was
 // canceled, or depends on a job that did.
 fn keeps_jobs_of(was: Run, now: Run) -> Bool {
-  claim if run.has_same_shape(was.steps, now.steps) {
+  claim if run.has_same_shape(was.steps, now.steps) and identical(now.links, was.links) {
     result == every at, step in was.steps {
       every index, job in step.jobs {
         now.steps[at].jobs[index] == job
           or not job.status.has_ended
           or (was.has_ended()
-            and (job.status is :failed | :canceled or run.follows_setback(was.steps, step.gate)))
+            and (job.status is :failed | :canceled
+              or run.follows_setback(was.steps, step.gate, was.links.scope(at, index))))
       }
     }
   }
 
   had_ended = was.has_ended()
-  now.steps.size == was.steps.size and every at, step in was.steps {
+  now.links == was.links and now.steps.size == was.steps.size and every at, step in was.steps {
     later = now.steps[at]
-    is_affected = had_ended
-      and step.gate.upstream.any(
-        earlier => was.steps[earlier].has(:failed) or was.steps[earlier].has(:canceled)
-      )
     later.gate == step.gate
       and later.jobs.size == step.jobs.size
       and every index, job in step.jobs {
         later.jobs[index] == job
           or not job.status.has_ended
-          or is_affected
-          or (had_ended and job.status is :failed | :canceled)
+          or (had_ended
+            and (job.status is :failed | :canceled or depends_on_setback(was, at, index)))
       }
   }
+}
+
+fn depends_on_setback(progress: Run, step: Size, job: Size) -> Bool {
+  scope = progress.links.scope(step, job)
+  progress.steps[step].gate.upstream.any(earlier => {
+    seen = scope.upstream(earlier)
+    progress.steps[earlier].has(:failed, seen) or progress.steps[earlier].has(:canceled, seen)
+  })
 }
 
 fn State.attempt(self, project: Str, id: Str) -> Attempt? {

@@ -1,5 +1,6 @@
 // Turns a submitted pipeline into a new run.
 import ./gates
+import ./matching
 import ./pipeline { Step }
 import ./run { Run }
 import ./work { Work }
@@ -33,6 +34,7 @@ pub fn prepare(steps: [Step]) -> Submission {
 
   planned = Frozen.of(work.plan(steps))
   ordered = gates.plan(steps)
-  progress = Run(ordered, name => planned.of_step(name).jobs.size, run.no_outputs)
+  linked = Frozen.of(matching.plan(steps, ordered, planned))
+  progress = Run(ordered, linked, name => planned.of_step(name).jobs.size, run.no_outputs)
   Submission { planned, progress }
 }
