@@ -5,7 +5,9 @@ import server/access_test { Customer }
 import server/request_search
 import server/scenarios { Reply, TestClient, anonymous, as_user, kill, power_loss, start, wait }
 import server/two_worlds
-import ./model { JobId, Model, no_outputs, OutputCheck, Outputs, Sketch }
+import ./model {
+  JobId, MatchedSketch, Model, no_outputs, OutputCheck, Outputs, Sketch, with_matches,
+}
 import ./pipeline { Pipeline }
 import ./run { Outcome, Status }
 
@@ -1002,7 +1004,7 @@ fn Trial.take_job(edit self, runner: Size) -> Bool {
   }
 
   expect inputs == Map.of(
-    @model.jobs().filter(other => @model.depends_on(job.0, other.0)),
+    @model.jobs().filter(other => @model.depends_on(job, other)),
     other => (other, (@model.status(other), (@model.outputs.get(other) else no_outputs).to_map())),
   )
 
@@ -1110,9 +1112,9 @@ fn Trial.make(edit self, move: Move) {
 // After a stage's moves, the other jobs succeed with `last_outputs`, and the run is retried.
 data Stage { moves: [Move; 8], last_outputs: Outputs }
 
-fn try_on_server(sketches: [Sketch], stages: [Stage], offers: Offers = small_and_large) {
+fn try_on_server(model: Model, stages: [Stage], offers: Offers = small_and_large) {
   with_server(() => {
-    (team, model) = (new_team("ann"), Model { steps: sketches.map(sketch => sketch) })
+    team = new_team("ann")
     var trial = Trial {
       model,
       team,
@@ -1133,7 +1135,15 @@ fn try_on_server(sketches: [Sketch], stages: [Stage], offers: Offers = small_and
 
 test "the server agrees with the model" (sketches: [Sketch; 4], stages: [Stage; 3]) {
   set_time_limit(10m)
-  try_on_server(sketches, stages)
+  try_on_server(Model { steps: sketches.map(sketch => sketch) }, stages)
+}
+
+test "the server agrees with the model on matched needs" (
+  drawn: [MatchedSketch; 4],
+  stages: [Stage; 3],
+) {
+  set_time_limit(10m)
+  try_on_server(with_matches(drawn), stages)
 }
 
 test "whatever labels the runners have, a maintainer can end a run" (
@@ -1147,7 +1157,7 @@ test "whatever labels the runners have, a maintainer can end a run" (
     if are_cleanups[at] { Sketch { ..sketches[at], when: :cleanup } } else { sketches[at] }
   })
 
-  try_on_server(steps, stages, offers)
+  try_on_server(Model { steps }, stages, offers)
 }
 
 // Few drawn pipelines have a condition that turns on the outputs of several jobs.
@@ -1155,20 +1165,19 @@ test "the server agrees with the model on what conditions read" (stages: [Stage;
   set_time_limit(10m)
   first_says_go = OutputCheck { choice: 0, name: :go, equals: :yes, is_one_enough: true }
   second_has_vm = OutputCheck { choice: 1, name: :vm, equals: :yes, is_one_enough: false }
-  try_on_server(
-    [
-      Sketch { need_bits: 0, when: :success, jobs: 2, check: none },
-      Sketch { need_bits: 1, when: :finished, jobs: 2, check: :of_output(first_says_go) },
-      Sketch {
-        need_bits: 2,
-        when: :finished,
-        jobs: 1,
-        check: :group(:none_of, [:of_output(second_has_vm)]),
-      },
-      Sketch { need_bits: 4, when: :cleanup, jobs: 1, check: none },
-    ],
-    stages,
-  )
+  steps: List<Sketch> = [
+    Sketch { need_bits: 0, when: :success, jobs: 2, check: none },
+    Sketch { need_bits: 1, when: :finished, jobs: 2, check: :of_output(first_says_go) },
+    Sketch {
+      need_bits: 2,
+      when: :finished,
+      jobs: 1,
+      check: :group(:none_of, [:of_output(second_has_vm)]),
+    },
+    Sketch { need_bits: 4, when: :cleanup, jobs: 1, check: none },
+  ]
+
+  try_on_server(Model { steps, match_bits: each<List<u8>>([], [0, 1, 0, 4]) }, stages)
 }
 
 fn set_up_customer(name: Str) -> Customer {

@@ -85,3 +85,103 @@ test "a step with no jobs passes on whole steps, even those that it matches" {
   expect seen_by(1, [build, docs, package(`["docs",{"step":"build","match":["os"]}]`)])
     == "build-linux-gcc build-linux-clang build-mac-clang*"
 }
+
+// A step on the axes x and y, with a job in each cell that isn't excluded.
+data Drawn { are_excluded: [[Bool; 2]; 3], is_flipped: Bool, needs: [DrawnNeed?; 4] }
+type DrawnNeed = whole | on_x | on_y | on_both
+type Cell = (Int, Int)
+
+fn Drawn.cells(self) -> List<Cell> {
+  List.filled_by<Cell>(6, at => (at / 2, at % 2)).filter(cell => not @are_excluded[cell.0][cell.1])
+}
+
+fn Drawn.needed(self, cell: Cell, need: DrawnNeed) -> List<Cell> {
+  @cells().filter(other => {
+    (need is :whole | :on_y or other.0 == cell.0) and (need is :whole | :on_x or other.1 == cell.1)
+  })
+}
+
+// A match that would be refused is written as a plain need.
+fn need_of(steps: [Drawn], step: Int, earlier: Int) -> DrawnNeed? {
+  need = try steps[step].needs[earlier]
+  is_valid = steps[step].cells().all(cell => not steps[earlier].needed(cell, need).is_empty())
+  if is_valid { need } else { :whole }
+}
+
+// With no cell, it's what a step with no jobs passes on.
+fn depended_on(steps: [Drawn], step: Int, cell: Cell?) -> Set<(Int, Cell)> {
+  var found = Set<(Int, Cell)>()
+  for earlier in 0..step {
+    need = need_of(steps, step, earlier) else continue
+    all_cells = steps[earlier].cells()
+    if all_cells.is_empty() { found.add_all(depended_on(steps, earlier, none)) }
+    for other in cell.map(own => steps[earlier].needed(own, need)) else all_cells {
+      found.add((earlier, other))
+      found.add_all(depended_on(steps, earlier, other))
+    }
+  }
+
+  found
+}
+
+fn written(steps: [Drawn], at: Int) -> Step {
+  (x, y) = (`"x":["0","1","2"]`, `"y":["0","1"]`)
+  axes = if steps[at].is_flipped { "{y},{x}" } else { "{x},{y}" }
+  var step = steps_of(["\"name\":\"{at}\",\"matrix\":\{{axes}\}"])[0]
+  for row, cells in steps[at].are_excluded {
+    for column, is_excluded in cells {
+      if is_excluded {
+        step.exclude.push(Map.of_pairs<Name, pipeline.ShortText>([
+          ("x", "{row}"),
+          ("y", "{column}"),
+        ]))
+      }
+    }
+  }
+
+  for earlier in 0..at {
+    step.needs.push(match need_of(steps, at, earlier) else continue {
+      :whole => :whole("{earlier}")
+      :on_x => :matched(pipeline.Match { step: "{earlier}", axes: ["x"] })
+      :on_y => :matched(pipeline.Match { step: "{earlier}", axes: ["y"] })
+      :on_both => :matched(pipeline.Match { step: "{earlier}", axes: ["y", "x"] })
+    })
+  }
+
+  step
+}
+
+test "on two axes, a job depends on just what a search of every path finds" (
+  drawn: [Drawn; 5],
+  emptied: u8,
+) {
+  var sketches = drawn
+  sketches[emptied % 5].are_excluded = [[emptied % 2 == 0; 2]; 3]
+  steps = List.filled_by(5, at => written(sketches, at))
+  (ordered, planned) = (gates.plan(steps), work.plan(steps))
+  found = plan(steps, ordered, planned)
+
+  for at, gate in ordered {
+    for job in 0..planned.of_step(gate.name).jobs.size {
+      var seen = Set<(Int, Cell)>()
+      for earlier in gate.upstream {
+        name = ordered[earlier].name
+        for other in found.scope(at, job)
+            .upstream(earlier)
+            .positions(planned.of_step(name).jobs.size) {
+          seen.add(place_of(planned, name, other))
+        }
+      }
+
+      (step, cell) = place_of(planned, gate.name, job)
+      expect seen == depended_on(sketches, step, cell)
+    }
+  }
+}
+
+fn place_of(planned: Work, name: Str, job: Size) -> (Int, Cell) {
+  options = planned.of_step(name).matrix_of(job)
+  (number_in(name), (number_in(options["x"]), number_in(options["y"])))
+}
+
+fn number_in(text: Str) -> Int { text.to_int() else panic("names and options are numbers") }

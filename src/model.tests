@@ -1,8 +1,9 @@
 // Compares runs of generated pipelines with a slow model, which is written from the words of
-// SPEC.md and README.md. It stores only what runners and maintainers did, and derives the rest.
+// SPEC.md, README.md and NOTES.md. It stores what runners and maintainers did, and derives the
+// rest.
 import json
 import ./conditions { Ending, OutputMap }
-import ./pipeline { Step, When }
+import ./pipeline { Match, Need, Step, When }
 import ./run { JobRef, Outcome, Run }
 import ./submission
 
@@ -41,6 +42,7 @@ pub type JobId = (Int, Int)
 
 pub data Model {
   steps: List<Sketch>,
+  match_bits: List<u8> = [],  // For each step, which of its needs are matched, if they can be.
   done: Map<JobId, Text> = Map(),
   outputs: Map<JobId, Outputs> = Map(),
   is_canceled: Bool = false,
@@ -51,8 +53,36 @@ fn Model.needs(self, step: Int) -> List<Int> {
     .filter(earlier => ((@steps[step].need_bits >> earlier) & 1) == 1)
 }
 
-pub fn Model.depends_on(self, step: Int, other: Int) -> Bool {
-  @needs(step).any(need => need == other or @depends_on(need, other))
+fn Model.is_upstream(self, step: Int, other: Int) -> Bool {
+  @needs(step).any(need => need == other or @is_upstream(need, other))
+}
+
+fn Model.matches(self, step: Int, need: Int) -> Bool {
+  bits = @match_bits.get(step) else return false
+  ((bits >> need) & 1) == 1 and @steps[step].jobs <= @steps[need].jobs
+}
+
+fn Model.jobs_of(self, step: Int) -> List<JobId> { @jobs().filter(job => job.0 == step) }
+
+fn Model.needed_from(self, job: JobId, need: Int) -> List<JobId> {
+  @jobs_of(need).filter(other => other.1 == job.1 or not @matches(job.0, need))
+}
+
+pub fn Model.depends_on(self, job: JobId, other: JobId) -> Bool {
+  @needs(job.0).any(need => @leads_to(need, @needed_from(job, need), other))
+}
+
+// Whether needing these jobs of a step means depending on `other`.
+fn Model.leads_to(self, step: Int, needed: [JobId], other: JobId) -> Bool {
+  if @steps[step].jobs == 0 {
+    return @needs(step).any(need => @leads_to(need, @jobs_of(need), other))
+  }
+
+  needed.any(job => job == other or @depends_on(job, other))
+}
+
+fn Model.seen_by(self, job: JobId, step: Int) -> List<JobId> {
+  @jobs_of(step).filter(other => @depends_on(job, other))
 }
 
 pub fn Model.jobs(self) -> List<JobId> {
@@ -77,9 +107,9 @@ pub fn Model.run_status(self) -> Text {
   if @is_canceled { "canceled" } else { "failed" }
 }
 
-// How a step ended, once it has.
-fn Model.result(self, step: Int) -> Ending {
-  statuses = List.filled_by(@steps[step].jobs, job => @status((step, job)))
+// How these jobs ended, once they have.
+fn Model.result(self, jobs: [JobId]) -> Ending {
+  statuses = jobs.map(job => @status(job))
   if statuses.has("failed") { return :failed }
   if statuses.has("canceled") { return :canceled }
   if statuses.is_empty() or statuses.has("skipped") { :skipped } else { :succeeded }
@@ -90,7 +120,7 @@ fn Model.check_of(self, step: Int) -> Check? {
 }
 
 fn Model.tested_step(self, step: Int, choice: u8) -> Int {
-  earlier = List.filled_by<Int>(step, i => i).filter(other => @depends_on(step, other))
+  earlier = List.filled_by<Int>(step, i => i).filter(other => @is_upstream(step, other))
   earlier[Int(choice) % earlier.size]
 }
 
@@ -98,20 +128,18 @@ fn parts_that_count(parts: [Check], depth: Int) -> [Check] {
   parts.first_items(if depth < deepest_group { 2 } else { 0 })
 }
 
-fn Model.passes(self, step: Int, check: Check, depth: Int = 0) -> Bool {
+fn Model.passes(self, job: JobId, check: Check, depth: Int = 0) -> Bool {
   match check {
-    :of_result(wanted) => @result(@tested_step(step, wanted.choice)) == wanted.equals
+    :of_result(wanted) =>
+      @result(@seen_by(job, @tested_step(job.0, wanted.choice))) == wanted.equals
     :of_output(wanted) => {
-      tested = @tested_step(step, wanted.choice)
-      answers = List.filled_by(
-        @steps[tested].jobs,
-        job => (@outputs.get((tested, job)) else no_outputs).get(wanted.name) == wanted.equals,
-      )
+      answers = @seen_by(job, @tested_step(job.0, wanted.choice))
+        .map(other => (@outputs.get(other) else no_outputs).get(wanted.name) == wanted.equals)
 
       answers.has(true) and (wanted.is_one_enough or not answers.has(false))
     }
     :group(group, parts) => {
-      answers = parts_that_count(parts, depth).map(part => @passes(step, part, depth + 1))
+      answers = parts_that_count(parts, depth).map(part => @passes(job, part, depth + 1))
       match group {
         :all_of => not answers.has(false)
         :any_of => answers.has(true)
@@ -124,17 +152,18 @@ fn Model.passes(self, step: Int, check: Check, depth: Int = 0) -> Bool {
 pub fn Model.status(self, job: JobId) -> Text {
   if @done.get(job) is some(status) { return status }
   step = job.0
-  earlier = @jobs().filter(other => @depends_on(step, other.0)).map(other => @status(other))
+  earlier = @jobs().filter(other => @depends_on(job, other)).map(other => @status(other))
   if not earlier.all(status => is_over(status)) { return "waiting" }
   is_wanted = match @steps[step].when {
     :cleanup => return "ready"
     :finished => true
     :failure => earlier.has("failed")
-    :success => not earlier.has("failed") and @needs(step).all(need => @result(need) == :succeeded)
+    :success => not earlier.has("failed")
+      and @needs(step).all(need => @result(@needed_from(job, need)) == :succeeded)
   }
 
   if @is_canceled { return "canceled" }
-  is_allowed = @check_of(step).map(check => @passes(step, check)) else true
+  is_allowed = @check_of(step).map(check => @passes(job, check)) else true
   if is_wanted and is_allowed { "ready" } else { "skipped" }
 }
 
@@ -171,7 +200,7 @@ pub fn Model.give_up(edit self, jobs: [JobId]) {
 pub fn Model.retry(edit self) {
   retried = @jobs_that_are("failed") + @jobs_that_are("canceled")
   for job in @jobs() {
-    if retried.any(other => other == job or @depends_on(job.0, other.0)) {
+    if retried.any(other => other == job or @depends_on(job, other)) {
       _ = @done.swap_remove(job)
       _ = @outputs.swap_remove(job)
     }
@@ -200,7 +229,7 @@ pub fn Model.written_steps(self) -> List<Step> {
         json.object()
           .put("name", "{at}")
           .put("command", "")
-          .put("needs", @needs(at).map(need => "{need}"))
+          .put("needs", @needs(at).map(need => @written_need(at, need)))
           .put("when", sketch.when.name)
           .object("matrix", json.object().put("n", List.filled_by(3, n => "{n}")))
           .put("exclude", excluded)
@@ -212,6 +241,14 @@ pub fn Model.written_steps(self) -> List<Step> {
       written
     })
     .reversed()
+}
+
+fn Model.written_need(self, step: Int, need: Int) -> Need {
+  if @matches(step, need) {
+    :matched(Match { step: "{need}", axes: ["n"] })
+  } else {
+    :whole("{need}")
+  }
 }
 
 fn Model.written_check(self, step: Int, check: Check, depth: Int = 0) -> conditions.Condition {
@@ -303,8 +340,7 @@ type Event = start(u8) | end(u8, Outcome, Outputs) | finish_all(Outputs) | cance
 // After a round's events, the other jobs succeed with `last_outputs`, and the run is retried.
 data Round { events: List<Event>, last_outputs: Outputs }
 
-test "a run agrees with the model" (sketches: [Sketch; 5], rounds: [Round; 3]) {
-  model = Model { steps: sketches.map(sketch => sketch) }
+fn try_directly(model: Model, rounds: [Round]) {
   var pair = Pair { model, real: submission.prepare(model.written_steps()).progress }
   pair.compare()
   for round in rounds {
@@ -323,4 +359,30 @@ test "a run agrees with the model" (sketches: [Sketch; 5], rounds: [Round; 3]) {
       pair.compare()
     }
   }
+}
+
+test "a run agrees with the model" (sketches: [Sketch; 5], rounds: [Round; 3]) {
+  try_directly(Model { steps: sketches.map(sketch => sketch) }, rounds)
+}
+
+// Draws of a step with matched needs. Most get two jobs, since matching fewer seldom matters.
+pub data MatchedSketch { sketch: Sketch, plain_bits: u8, keeps_size: [Bool; 2] }
+
+pub fn with_matches(drawn: [MatchedSketch]) -> Model {
+  Model {
+    steps: drawn.map(it => if it.keeps_size == [true, true] {
+      it.sketch
+    } else {
+      Sketch { ..it.sketch, jobs: 2 }
+    }),
+    match_bits: drawn.map(it => ~it.plain_bits),
+  }
+}
+
+test "a run with matched needs agrees with the model" (
+  drawn: [MatchedSketch; 5],
+  rounds: [Round; 3],
+) {
+  set_time_limit(120s)
+  try_directly(with_matches(drawn), rounds)
 }
