@@ -66,16 +66,17 @@ pub fn reason_for(gate: Gate, upstream: [Ending?], needed: [Ending?]) -> Reason 
   }
 }
 
-// `names` has each step's name.
-pub fn Decision.explain(self, names: [Text]) -> Text {
+// A job with a matched need doesn't need whole steps. `name_of` is given a step's position.
+pub fn Decision.explain(self, is_matched: Bool, name_of: fn(Size) -> Text) -> Text {
+  needed = if is_matched { "jobs" } else { "steps" }
   sentence: Text = match @reason {
     :no_needs => "It needs no other step."
-    :needs_succeeded => "The steps that it needs succeeded."
-    :needs_ended => "The steps that it needs have ended."
-    :handles_failure(step) => "It runs after a failure, and {names[step]} failed."
-    :is_cleanup => "It's a cleanup step, and the steps that it needs have ended."
-    :earlier_failure(step) => "It depends on {names[step]}, which failed."
-    :need_skipped(step) => "It needs {names[step]}, which was skipped."
+    :needs_succeeded => "The {needed} that it needs succeeded."
+    :needs_ended => "The {needed} that it needs have ended."
+    :handles_failure(step) => "It runs after a failure, and {name_of(step)} failed."
+    :is_cleanup => "It's a cleanup step, and the {needed} that it needs have ended."
+    :earlier_failure(step) => "It depends on {name_of(step)}, which failed."
+    :need_skipped(step) => "It needs {name_of(step)}, which was skipped."
     :nothing_failed => "It runs only after a failure, and nothing that it depends on failed."
     :condition_false => "Its condition was false."
     :run_canceled => "The run was canceled before it could start."

@@ -3,7 +3,10 @@ import ./pipeline { When }
 // Explains a step that needs test, which needs build.
 fn why(when: When, build: Ending, tested: Ending) -> Text {
   gate = Gate { name: "last", needs: [1], upstream: [0, 1], when, condition: none }
-  Decision { reason: reason_for(gate, [build, tested], [build, tested]) }.explain(["build", "test"])
+  Decision { reason: reason_for(gate, [build, tested], [build, tested]) }.explain(
+    false,
+    step => ["build", "test"][step],
+  )
 }
 
 test "an ordinary step needs success" {

@@ -40,7 +40,7 @@ pub fn start_next(
     which,
     runner_id: runner.id,
     runner_name: runner.name,
-    why: run_views.explain_job(saved.progress, which, decided[0]),
+    why: run_views.explain_job(saved.progress, inside.work(state, run_id), which, decided[0]),
     started_at: tx.now,
     lease_ends_at: tx.now + lease,
   }

@@ -847,6 +847,152 @@ test "a mistaken match is refused, with the field that's at fault" {
   })
 }
 
+// The run's jobs, one step after another.
+fn Team.jobs_of(self, run: Str) -> List<json.Tree> {
+  var found = List<json.Tree>()
+  for step in json.parse(@maintainer.get(run).body).at("steps").items() {
+    for job in step.at("jobs").items() { found.push(job.tree()) }
+  }
+
+  found
+}
+
+// Has every job that suits the runner succeed, and returns how many there were.
+fn work_through(runner: TestClient) -> Int {
+  var count = 0
+  loop {
+    reply = claim_job(runner)
+    if reply.status() == 204 { return count }
+    expect runner.post("/runner/attempts/{reply.text_at("id")}/result", success).status() == 204
+    count += 1
+  }
+}
+
+fn platforms() -> Text {
+  systems = `"matrix":{"os":["linux","mac","win"]`
+  pipeline_of([
+    `"name":"build",` + systems + "}",
+    `"name":"test",` + systems + `,"shard":["1","2","3","4"]},` + matching("build"),
+    `"name":"package",` + systems + "}," + matching("test"),
+    `"name":"publish","needs":["package"]`,
+  ])
+}
+
+fn shards(linux: Str, mac: Str, win: Str) -> Text {
+  [linux, mac, win].map(status => List.filled<Text>(4, status).join(",")).join(",")
+}
+
+test "one platform's failure holds up no other, and a retry runs just its jobs" {
+  with_server(() => {
+    team = new_team("ann")
+    (runner, run) = (team.add_runner("box", []), team.submit(platforms()))
+    play(runner, "build", success)
+    expect team.statuses(run)
+      == "running: succeeded,ready,ready {shards("ready", "waiting", "waiting")} waiting,waiting,waiting waiting"
+    waiting = team.maintainer.get(run)
+    expect waiting.text_at("steps.1.jobs.0.why") == "The jobs that it needs succeeded."
+    expect waiting.text_at("steps.1.jobs.8.why") == "It's waiting for build (os: win) to end."
+    expect waiting.text_at("steps.2.jobs.0.why")
+      == "It's waiting for test (os: linux, shard: 1) to end."
+
+    play(runner, "build", failure)
+    expect work_through(runner) == 11
+    expect team.statuses(run)
+      == "failed: succeeded,failed,succeeded {shards("succeeded", "skipped", "succeeded")} succeeded,skipped,succeeded skipped"
+    shown = team.maintainer.get(run)
+    expect shown.text_at("steps.1.result") == "skipped"
+    for job in ["steps.2.jobs.1", "steps.3.jobs.0"] {
+      expect shown.text_at("{job}.why") == "It depends on build (os: mac), which failed."
+    }
+
+    before = team.jobs_of(run)
+    power_loss()
+    start([])
+    expect team.maintainer.post("{run}/retry", "").status() == 200
+    expect work_through(runner) == 7
+    expect team.statuses(run).starts_with("succeeded:")
+    for at, job in team.jobs_of(run) {
+      expect (job == before[at]) == (before[at].at("status").text() == "succeeded")
+    }
+  })
+}
+
+fn only_if_changed() -> Text {
+  pipeline_of([
+    `"name":"build",` + on_two,
+    `"name":"test",`
+      + on_two
+      + ","
+      + matching("build")
+      + `,"condition":{"output":{"step":"build","name":"changed","equals":"yes"}}`,
+    `"name":"alert","when":"failure",` + on_two + "," + matching("test"),
+    `"name":"publish","needs":["test"]`,
+    `"name":"report","needs":["test"],"when":"finished",`
+      + `"condition":{"result":{"step":"test","equals":"skipped"}}`,
+  ])
+}
+
+test "each job's condition sees its own jobs, and a partly skipped step counts as skipped" {
+  (result, statuses, job, why) = each(
+    (
+      success,
+      "succeeded,skipped skipped,skipped skipped ready",
+      "steps.3.jobs.0",
+      "It needs test (os: mac), which was skipped.",
+    ),
+    (
+      failure,
+      "failed,skipped ready,skipped skipped skipped",
+      "steps.2.jobs.0",
+      "It runs after a failure, and test (os: linux) failed.",
+    ),
+  )
+
+  with_server(() => {
+    team = new_team("ann")
+    (runner, run) = (team.add_runner("box", []), team.submit(only_if_changed()))
+    for outputs in [changed, changed.replace("yes", "no")] { play(runner, "build", outputs) }
+    expect team.statuses(run)
+      == "running: succeeded,succeeded ready,skipped waiting,skipped waiting waiting"
+
+    shown = team.maintainer.get(run)
+    expect shown.text_at("steps.1.jobs.0.findings.0") == `changed is "yes" in 1 of 1 jobs of build`
+    expect shown.text_at("steps.1.jobs.1.findings.0") == `changed is "yes" in 0 of 1 jobs of build`
+    expect shown.text_at("steps.1.jobs.1.why") == "Its condition was false."
+    expect shown.json_at("steps.1.findings") == "[]"
+    expect shown.json_at("steps.2.jobs.0.findings") == "[]"
+    expect not shown.json_at("steps.3.jobs.0").contains("findings")
+
+    play(runner, "test", result)
+    expect team.statuses(run) == "running: succeeded,succeeded {statuses}"
+    expect team.maintainer.get(run).text_at("{job}.why") == why
+    expect team.maintainer.get(run).int_at("steps.4.findings.size") == 1
+    expect team.maintainer.get("{run}/attempts").text_at("items.2.why")
+      == "The jobs that it needs succeeded. Its condition held."
+  })
+}
+
+test "a canceled job has findings only if its condition was evaluated" {
+  with_server(() => {
+    team = new_team("ann")
+    (runner, run) = (team.add_runner("box", []), team.submit(only_if_changed()))
+    play(runner, "build", changed)
+    mac = begin(runner, "build")
+    for _ in 0..2 {
+      expect team.maintainer.post("{run}/cancel", "").status() == 200
+    }
+
+    expect runner.post("{mac}/result", changed).status() == 204
+
+    shown = team.maintainer.get(run)
+    for job in 0..2 {
+      expect shown.text_at("steps.1.jobs.{job}.why")
+        == "The run was canceled before it could start."
+      expect shown.int_at("steps.1.jobs.{job}.findings.size") == 1 - job
+    }
+  })
+}
+
 // Does one job, with keys that make it safe to start over. Returns whether it got to the end.
 fn work_with_keys(runner: TestClient) -> Bool {
   given = claim_job(runner.with_header("idempotency-key", "claim"))
@@ -970,11 +1116,13 @@ fn number_in(text: Str) -> Int { text.to_int() else panic("the model's names are
 
 fn Trial.compare(self) {
   shown = json.parse(@team.maintainer.get(@run).body)
+  order = shown.at("steps").items().map(step => number_in(step.at("name").text()))
   var statuses = Map<JobId, Text>()
   for step in shown.at("steps").items() {
     for job in step.at("jobs").items() {
       id = (number_in(step.at("name").text()), number_in(job.at("matrix").at("n").text()))
       expect statuses.put(id, job.at("status").text()) is none
+      if @model.blame(id, order) is some(words) { expect job.at("why").text().contains(words) }
     }
   }
 

@@ -167,6 +167,32 @@ pub fn Model.status(self, job: JobId) -> Text {
   if is_wanted and is_allowed { "ready" } else { "skipped" }
 }
 
+// What the job's explanation has to say of a job that's awaited, failed or skipped. `order` has the
+// steps as the run shows them.
+pub fn Model.blame(self, job: JobId, order: [Int]) -> Text? {
+  (status, when) = (@status(job), @steps[job.0].when)
+  earlier = order.flat_map(step => @seen_by(job, step))
+  if status == "waiting" {
+    return "for {@name_of(try earlier.first_where(other => not is_over(@status(other))))} to end"
+  }
+
+  failed = earlier.first_where(other => @status(other) == "failed")
+  if when is :failure and (status == "ready" or @has_started(job)) {
+    return "and {@name_of(try failed)} failed"
+  }
+
+  if when is not :success or status != "skipped" { return none }
+  if failed is some(other) { return "on {@name_of(other)}, which failed" }
+  need = try @needs(job.0).first_where(step => @result(@needed_from(job, step)) != :succeeded)
+  skipped = @needed_from(job, need).first_where(other => @status(other) == "skipped")
+  "needs {skipped.map(other => @name_of(other)) else "{need}"}, which was skipped"
+}
+
+fn Model.name_of(self, job: JobId) -> Text {
+  uses_match = any step in 0..@steps.size { @needs(step).any(need => @matches(step, need)) }
+  if uses_match { "{job.0} (n: {job.1})" } else { "{job.0}" }
+}
+
 pub fn Model.has_started(self, job: JobId) -> Bool {
   @outputs.has(job) or @status(job) == "running"
 }

@@ -1,4 +1,5 @@
 // The progress of one run. Its jobs' statuses change only here.
+import bitset { BitSet }
 import server/store
 import ./conditions { Ending, OutputMap }
 import ./decisions { Decision }
@@ -40,8 +41,14 @@ pub type Rerun = retried | depends_on_retried
 
 pub data JobRef { step: Size, job: Size }
 
-// A step with a matched need has no `decision`, since its jobs are decided one by one.
-pub data RunStep { gate: Gate, decision: Decision? = none, jobs: List<Job> }
+// A step with a matched need has no `decision`, since its jobs are decided one by one. To explain
+// them, `stopped` has those that were ready when the run was canceled.
+pub data RunStep {
+  gate: Gate,
+  decision: Decision? = none,
+  jobs: List<Job>,
+  stopped: BitSet = BitSet.new(),
+}
 
 pub fn RunStep.has_ended(self, part: Part = :whole) -> Bool {
   every index, job in @jobs { job.status.has_ended or not part.has(index) }
@@ -350,10 +357,16 @@ pub fn Run.cancel(edit self) {
       }
     }
 
-    if @steps[at].gate.when is not :cleanup { @steps[at].move_jobs(:ready, :canceled) }
+    if @steps[at].gate.when is :cleanup { continue }
+    if @links.is_matched(at) { @steps[at].stopped.add_all(@steps[at].ready_jobs()) }
+    @steps[at].move_jobs(:ready, :canceled)
   }
 
   advance(edit @steps, @links, is_canceled: true, no_outputs)
+}
+
+fn RunStep.ready_jobs(self) -> BitSet {
+  BitSet.of(Part.whole.positions(@jobs.size).filter(index => @jobs[index].status is :ready))
 }
 
 // Whether this job's runner should stop it.
@@ -425,7 +438,8 @@ fn reset_step(steps: [RunStep], links: Links, at: Size) -> RunStep {
   })
 
   is_kept = not is_first_affected and not step.jobs.any(job => job.needs_retry())
-  RunStep { gate: step.gate, decision: if is_kept { step.decision } else { none }, jobs }
+  decision = if is_kept { step.decision } else { none }
+  RunStep { gate: step.gate, decision, jobs, stopped: BitSet.new() }
 }
 
 fn is_affected(steps: [RunStep], gate: Gate, scope: Scope) -> Bool {
@@ -662,7 +676,7 @@ pub fn Run.decisions_in(
     if not @links.is_matched(at) { return step.decision }
     job = step.jobs[index]
     if job.status is :waiting { return none }
-    is_canceled = job.status is :canceled and job.attempt is none
+    is_canceled = job.status is :canceled and job.attempt is none and not step.stopped.has(index)
     decide(@steps[..at], step.gate, @links.scope(at, index), is_canceled, outputs_of)
   })
 }

@@ -38,6 +38,7 @@ pub data JobView {
   labels: List<Label>,
   status: Status,
   why: Text,
+  findings: List<Text>?,  // Only in a step with a matched need.
   attempt: Text?,
 }
 
@@ -83,7 +84,12 @@ fn step_view(
       matrix: planned.matrix_of(at),
       labels: planned.jobs[at].labels,
       status: job.status,
-      why: explain_job(progress, JobRef { step: position, job: at }, decided[at]),
+      why: explain_job(progress, all_work, JobRef { step: position, job: at }, decided[at]),
+      findings: if progress.links.is_matched(position) {
+        decided[at]?.findings else []
+      } else {
+        none
+      },
       attempt: job.attempt,
     }
   })
@@ -103,17 +109,17 @@ fn as_written(need: Name, planned: StepWork) -> Need {
   :matched(planned.matches.first_where(each => each.step == need) else return :whole(need))
 }
 
-pub fn explain_job(progress: Run, which: JobRef, decision: Decision?) -> Text {
+pub fn explain_job(progress: Run, planned: Work, which: JobRef, decision: Decision?) -> Text {
   job = progress.job(which)
   if job.status is :canceled and job.attempt is none {
-    return Decision { reason: :run_canceled }.explain([])
+    return Decision { reason: :run_canceled }.explain(false, _ => "")
   }
 
   if job.status is :failed and job.attempt is none {
     return "A maintainer gave up on it because no runner could take it."
   }
 
-  why = explain_decision(progress, which, decision)
+  why = explain_decision(progress, planned, which, decision)
   match job.rerun {
     none => why
     some(:retried) => "A maintainer retried it. {why}"
@@ -121,12 +127,40 @@ pub fn explain_job(progress: Run, which: JobRef, decision: Decision?) -> Text {
   }
 }
 
-fn explain_decision(progress: Run, which: JobRef, decision: Decision?) -> Text {
-  step_names = progress.steps.map<Text>(each => each.gate.name)
-  if decision is some(made) { return made.explain(step_names) }
+fn explain_decision(progress: Run, planned: Work, which: JobRef, decision: Decision?) -> Text {
   scope = progress.links.scope(which.step, which.job)
-  pending = progress.steps[which.step].gate.upstream.first_where(
-    earlier => not progress.steps[earlier].has_ended(scope.upstream(earlier))
-  ) else panic("a job that's due has been decided")
-  "It's waiting for {step_names[pending]} to end."
+  made = decision else {
+    pending = progress.steps[which.step].gate.upstream.first_where(
+      earlier => not progress.steps[earlier].has_ended(scope.upstream(earlier))
+    ) else panic("a job that's due has been decided")
+    awaited =
+      blame(progress, planned, pending, scope.upstream(pending), status => not status.has_ended)
+    return "It's waiting for {awaited} to end."
+  }
+
+  made.explain(progress.links.is_matched(which.step), step => {
+    if made.reason is :need_skipped(_) {
+      blame(progress, planned, step, scope.needed(step), status => status is :skipped)
+    } else {
+      blame(progress, planned, step, scope.upstream(step), status => status is :failed)
+    }
+  })
+}
+
+// Names a step. In a pipeline that uses `match`, this adds the options of the first job in that
+// part of it that's responsible.
+fn blame(
+  progress: Run,
+  planned: Work,
+  at: Size,
+  part: Part,
+  is_responsible: fn(Status) -> Bool,
+) -> Text {
+  step = progress.steps[at]
+  name = step.gate.name
+  if progress.links.is_empty() or step.jobs.is_empty() { return name }
+  job = part.positions(step.jobs.size).first_where(index => is_responsible(step.jobs[index].status))
+    else panic("a step is only named for one of its jobs")
+  options = planned.of_step(name).matrix_of(job).map((axis, option) => "{axis}: {option}")
+  if options.is_empty() { name } else { "{name} ({options.join(", ")})" }
 }
