@@ -847,6 +847,20 @@ test "a mistaken match is refused, with the field that's at fault" {
   })
 }
 
+test "a matched step's conditions are limited" {
+  with_server(() => {
+    team = new_team("ann")
+    matrix = `"matrix":{"os":` + json.encode(List.filled_by(500, n => "{n}")) + "}"
+    for (tests, status) in [(3, 201), (4, 400)] {
+      parts = List.filled(tests, result_of_a_is("succeeded")).join(",")
+      b = `"name":"b",` + "{matrix},{matching("a")}," + `"condition":{"all_of":[` + parts + "]}"
+      expect team.maintainer.post("{team.path}/runs", pipeline_of([`"name":"a",` + matrix, b]))
+          .status()
+        == status
+    }
+  })
+}
+
 // The run's jobs, one step after another.
 fn Team.jobs_of(self, run: Str) -> List<json.Tree> {
   var found = List<json.Tree>()

@@ -7,11 +7,15 @@ import ./pipeline { invalid, Need, Step }
 import ./run { JobRef }
 import ./work { StepWork, Work }
 
+// A condition in a step with a matched need is evaluated for each job, and counts once for each.
+const max_condition_parts = 2_000
+
 // `ordered` has the steps' gates. Fails with 400.
 pub fn plan(steps: [Step], ordered: [Gate], planned: Work) -> Links {
   var found = Links.new()
   if not steps.any(step => step.has_matched_need()) { return found }
 
+  var condition_parts = 0
   for gate in ordered {
     position = steps.find_where(step => step.name == gate.name) else panic("a gate has a step")
     (step, own) = (steps[position], planned.of_step(gate.name))
@@ -23,12 +27,28 @@ pub fn plan(steps: [Step], ordered: [Gate], planned: Work) -> Links {
     })
 
     is_matched = step.has_matched_need()
+    if is_matched {
+      count_condition(step, position, own.jobs.size, edit condition_parts)
+    }
+
     needed =
       List.filled_by(if is_matched { job_count(own) } else { 1 }, job => needed_by(job, pairings))
     found.add_step(job_count(own), is_matched, needed)
   }
 
   found
+}
+
+fn count_condition(step: Step, position: Int, jobs: Size, edit parts_so_far: Int) {
+  condition = step.condition else return
+  condition.walk("condition", 1, (_, _, _) => parts_so_far += jobs)
+  if parts_so_far > max_condition_parts {
+    fail invalid(
+      position,
+      "condition",
+      "takes the steps with a matched need past {max_condition_parts} tests and groups, counting each once for every job",
+    )
+  }
 }
 
 // A step with no jobs is linked as if it had one, which needs whole steps. That passes them on.

@@ -185,3 +185,29 @@ fn place_of(planned: Work, name: Str, job: Size) -> (Int, Cell) {
 }
 
 fn number_in(text: Str) -> Int { text.to_int() else panic("names and options are numbers") }
+
+// A step with that many jobs, and an `all_of` of that many tests.
+fn sharded(name: Str, jobs: Size, need: Str, tests: Size) -> Text {
+  options = json.encode(List.filled_by(jobs, n => "{n}"))
+  parts = List.filled<Text>(tests, `{"result":{"step":"a","equals":"succeeded"}}`).join(",")
+  `"name":"`
+    + name
+    + `","matrix":{"n":`
+    + options
+    + `},"needs":[`
+    + need
+    + "],"
+    + `"condition":{"all_of":[`
+    + parts
+    + "]}"
+}
+
+test "the conditions of matched steps count once for each job, up to 2,000 in all" {
+  (a, matched) = (sharded("a", 500, "", 0), `{"step":"a","match":["n"]}`)
+  expect refusal([a, sharded("b", 500, matched, 3)]) == "accepted"
+  expect refusal([a, sharded("b", 500, matched, 4)]).contains("steps[1].condition")
+
+  b = sharded("b", 400, matched, 4)
+  expect refusal([a, b, sharded("c", 100, `"b"`, 200)]) == "accepted"
+  expect refusal([a, b, sharded("c", 1, matched, 0)]).contains("steps[2].condition")
+}
