@@ -27,14 +27,43 @@ pub data Verdict { holds: Bool, findings: List<Text> }
 // An attempt's outputs, by name. They're shared, since a long condition would copy gigabytes.
 pub type OutputMap = Frozen<Map<Text, Text>>
 
+// For each test so far, whether each job of its step passes. A matched step evaluates its condition
+// for each job, and fetching the same outputs every time would take longer than a change may.
+pub type Reports = Map<OutputTest, List<Bool>>
+
+pub spec fn are_accurate(
+  known: Reports,
+  earlier: [RunStep],
+  outputs_of: fn(Str) -> OutputMap,
+) -> Bool {
+  every wanted, passed in known {
+    position_of(earlier, wanted.step) is some(at)
+      and agrees_with(passed, earlier[at].jobs, wanted, outputs_of)
+  }
+}
+
+spec fn agrees_with(
+  passed: [Bool],
+  jobs: [Job],
+  wanted: OutputTest,
+  outputs_of: fn(Str) -> OutputMap,
+) -> Bool {
+  passed.size == jobs.size
+    and every index, job in jobs { passed[index] == has_reported(job, wanted, outputs_of) }
+}
+
 // `earlier` has the steps that it tests, of whose jobs it sees those in `scope`. `outputs_of` is
 // given an attempt's id.
 pub fn Condition.evaluate(
   self,
   earlier: [RunStep],
   scope: Scope,
+  edit known: Reports,
   outputs_of: fn(Str) -> OutputMap,
 ) -> Verdict {
+  proved require are_accurate(known, earlier, outputs_of)
+
+  claim are_accurate(known, earlier, outputs_of)
   claim result.holds == is_true(self, earlier, scope, outputs_of)
 
   match self {
@@ -44,12 +73,16 @@ pub fn Condition.evaluate(
     }
     :output(wanted) => {
       at = position_of(earlier, wanted.step) else not_upstream()
-      wanted.judge(earlier[at].jobs, scope.upstream(at), outputs_of)
+      if not known.has(wanted) {
+        known[wanted] = wanted.passed_by(earlier[at].jobs, outputs_of)
+      }
+
+      wanted.judge(known[wanted], scope.upstream(at))
     }
-    :all_of(parts) => combine(parts, false, earlier, scope, outputs_of)
-    :any_of(parts) => combine(parts, true, earlier, scope, outputs_of)
+    :all_of(parts) => combine(parts, false, earlier, scope, edit known, outputs_of)
+    :any_of(parts) => combine(parts, true, earlier, scope, edit known, outputs_of)
     :none_of(parts) => {
-      found = combine(parts, true, earlier, scope, outputs_of)
+      found = combine(parts, true, earlier, scope, edit known, outputs_of)
       Verdict { holds: not found.holds, findings: found.findings }
     }
   }
@@ -89,9 +122,11 @@ spec fn is_reported_in(
       or every index, job in jobs { not seen.has(index) or has_reported(job, wanted, outputs_of) })
 }
 
-// Only a job's current attempt counts, and a job that hasn't run has reported nothing.
+// Only a job's current attempt counts, and a job that hasn't ended has reported nothing.
 spec fn has_reported(job: Job, wanted: OutputTest, outputs_of: fn(Str) -> OutputMap) -> Bool {
-  job.attempt is some(id) and outputs_of(id).get(wanted.name) == wanted.equals
+  job.status.has_ended
+    and job.attempt is some(id)
+    and outputs_of(id).get(wanted.name) == wanted.equals
 }
 
 fn position_of(steps: [RunStep], name: Str) -> Size? {
@@ -106,14 +141,18 @@ fn combine(
   decisive: Bool,
   earlier: [RunStep],
   scope: Scope,
+  edit known: Reports,
   outputs_of: fn(Str) -> OutputMap,
 ) -> Verdict {
+  proved require are_accurate(known, earlier, outputs_of)
+
+  claim are_accurate(known, earlier, outputs_of)
   claim (result.holds == decisive)
     == any part in parts { is_true(part, earlier, scope, outputs_of) == decisive }
 
   var findings = List<Text>()
   for part in parts {
-    verdict = part.evaluate(earlier, scope, outputs_of)
+    verdict = part.evaluate(earlier, scope, edit known, outputs_of)
     if verdict.holds == decisive { return verdict }
     findings.extend(verdict.findings)
   }
@@ -125,14 +164,25 @@ fn ResultTest.judge(self, actual: Ending) -> Verdict {
   Verdict { holds: actual == @equals, findings: ["the result of {@step} is {actual.name}"] }
 }
 
-fn OutputTest.judge(self, jobs: [Job], seen: Part, outputs_of: fn(Str) -> OutputMap) -> Verdict {
-  claim result.holds == is_reported_in(jobs, seen, self, outputs_of)
+fn OutputTest.passed_by(self, jobs: [Job], outputs_of: fn(Str) -> OutputMap) -> List<Bool> {
+  claim agrees_with(result, jobs, self, outputs_of)
+
+  jobs.map(
+    job => job.status.has_ended and job.attempt is some(id) and outputs_of(id).get(@name) == @equals
+  )
+}
+
+fn OutputTest.judge(self, passed: [Bool], seen: Part) -> Verdict {
+  claim result.holds
+    == ((any index, has_passed in passed { seen.has(index) and has_passed })
+      and (@jobs is :any
+        or every index, has_passed in passed { has_passed or not seen.has(index) }))
 
   var matches = 0, total = 0
-  for index, job in jobs {
+  for index, has_passed in passed {
     if not seen.has(index) { continue }
     total += 1
-    if job.attempt is some(id) and outputs_of(id).get(@name) == @equals { matches += 1 }
+    if has_passed { matches += 1 }
   }
 
   Verdict {

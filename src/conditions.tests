@@ -18,9 +18,11 @@ fn reported_by(attempt: Str) -> OutputMap {
 
 // Here lint has failed, and of build's two jobs both report `version`, and one reports `changed`.
 fn verdict(text: Str) -> Verdict {
+  var known: Reports = Map()
   json.decode<Condition>(text).evaluate(
     [ended("lint", [:failed]), ended("build", [:succeeded, :succeeded]), ended("empty", [])],
     links.Links.new().scope(3, 0),
+    edit known,
     reported_by,
   )
 }

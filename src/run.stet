@@ -1,7 +1,7 @@
 // The progress of one run. Its jobs' statuses change only here.
 import bitset { BitSet }
 import server/store
-import ./conditions { Ending, OutputMap }
+import ./conditions { Ending, OutputMap, Reports }
 import ./decisions { Decision }
 import ./gates { Gate }
 import ./links { Links, Part, Scope }
@@ -97,7 +97,7 @@ pub type Run {
 
 pub Run is store.Row
 
-// These two are tested as a run is read, so jobs that share a scope are judged together.
+// The store tests this at every save, so jobs that share a scope are judged together.
 spec fn is_sound(steps: [RunStep], links: Links, at: Size) -> Bool {
   step = steps[at]
   (every earlier in step.gate.upstream {
@@ -546,7 +546,9 @@ fn advance(
     if links.is_matched(at) {
       steps[at].jobs = decide_each(steps[..at], steps[at], links, is_canceled, outputs_of)
     } else if steps[at].decision is none and is_due(steps, steps[at].gate, links.scope(at, 0)) {
-      decision = decide(steps[..at], steps[at].gate, links.scope(at, 0), is_canceled, outputs_of)
+      var known: Reports = Map()
+      decision =
+        decide(steps[..at], steps[at].gate, links.scope(at, 0), is_canceled, edit known, outputs_of)
       steps[at].follow(decision)
     }
   }
@@ -573,12 +575,12 @@ fn decide_each(
         }
   }
 
-  var jobs = copy step.jobs
+  var jobs = copy step.jobs, known: Reports = Map()
   for index, job in step.jobs {
     scope = links.scope(earlier.size, index)
     if job.status is :waiting and is_due(earlier, step.gate, scope) {
       jobs[index].status =
-        status_for(decide(earlier, step.gate, scope, is_canceled, outputs_of).reason)
+        status_for(decide(earlier, step.gate, scope, is_canceled, edit known, outputs_of).reason)
     }
   }
 
@@ -637,10 +639,13 @@ fn decide(
   gate: Gate,
   scope: Scope,
   is_canceled: Bool,
+  edit known: Reports,
   outputs_of: fn(Str) -> OutputMap,
 ) -> Decision {
   proved require is_due(steps, gate, scope)
+  proved require conditions.are_accurate(known, steps, outputs_of)
 
+  claim conditions.are_accurate(known, steps, outputs_of)
   claim status_for(result.reason) == scheduled(steps, gate, scope, is_canceled, outputs_of)
   claim if gate.when is :cleanup { decisions.runs(result.reason) }
   claim if is_canceled and decisions.runs(result.reason) { gate.when is :cleanup }
@@ -655,7 +660,7 @@ fn decide(
 
   if not decisions.runs(reason) { return Decision { reason } }
   condition = gate.condition else return Decision { reason }
-  verdict = condition.evaluate(steps, scope, outputs_of)
+  verdict = condition.evaluate(steps, scope, edit known, outputs_of)
   Decision {
     reason: if verdict.holds { reason } else { :condition_false },
     findings: verdict.findings,
@@ -672,11 +677,12 @@ pub fn Run.decisions_in(
   outputs_of: fn(Str) -> OutputMap,
 ) -> List<Decision?> {
   step = @steps[at]
+  var known: Reports = Map()
   jobs.map<Decision?>(index => {
     if not @links.is_matched(at) { return step.decision }
     job = step.jobs[index]
     if job.status is :waiting { return none }
     is_canceled = job.status is :canceled and job.attempt is none and not step.stopped.has(index)
-    decide(@steps[..at], step.gate, @links.scope(at, index), is_canceled, outputs_of)
+    decide(@steps[..at], step.gate, @links.scope(at, index), is_canceled, edit known, outputs_of)
   })
 }

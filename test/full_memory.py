@@ -96,6 +96,27 @@ with overfull_server(team, "race"), ThreadPoolExecutor(8) as pool:
     given = sorted((job["step"], job["matrix"]["shard"]) for job in replies if "id" in job)
     assert given == [("tidy", str(i)) for i in range(5)]
 
+# A full server can decide hundreds of matched jobs at once, by a result or by a cancellation.
+with server(STET_MEMORY="128M", DATA="matched"):
+    team = Team()
+    key = team.add_runner([])
+    matched = {"command": "", "matrix": {"os": ["linux"]} | shards(330), "needs": [{"step": "up", "match": ["os"]}]}
+    run = team.submit([
+        {"name": "up", "command": "", "matrix": {"os": ["linux"]}},
+        matched | {"name": "test", "condition": {"result": {"step": "up", "equals": "succeeded"}}},
+        matched | {"name": "ship", "needs": [{"step": "test", "match": ["shard"]}]},
+        matched | {"name": "down", "needs": [{"step": "ship", "match": ["shard"]}], "when": "cleanup"},
+    ])
+    up = call(key, "POST", "/runner/attempts")
+    fill(team)
+
+with overfull_server(team, "matched"):
+    finish(key, up)
+    call(team.token, "POST", f"{run}/cancel")
+    statuses = [{job["status"] for job in step["jobs"]} for step in call(team.token, "GET", run)["steps"]]
+    assert statuses == [{"succeeded"}, {"canceled"}, {"canceled"}, {"ready"}]
+    finish(key, call(key, "POST", "/runner/attempts"))
+
 
 def drawn_steps(rng):
     return [

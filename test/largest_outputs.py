@@ -13,11 +13,11 @@ def filled(count):
 def pipeline(outputs):
     """999 jobs, and a step that compares an output of each with 249 values that nearly match."""
     name, value = next(iter(outputs.items()))
-    test = {"output": {"step": "build", "name": name, "equals": value[:999] + "?"}}
+    tests = [{"output": {"step": "build", "name": name, "equals": f"{value[:997]}{i:03}"}} for i in range(249)]
     return [
         {"name": "build", "command": "", "matrix": {"shard": [str(i) for i in range(999)]}},
         {"name": "last", "command": "", "needs": ["build"], "labels": ["last"],
-         "condition": {"none_of": [test] * 249}},
+         "condition": {"none_of": tests}},
     ]
 
 
