@@ -37,7 +37,7 @@ pub spec fn are_accurate(
   outputs_of: fn(Str) -> OutputMap,
 ) -> Bool {
   every wanted, passed in known {
-    position_of(earlier, wanted.step) is some(at)
+    step_named(earlier, wanted.step) is some(at)
       and agrees_with(passed, earlier[at].jobs, wanted, outputs_of)
   }
 }
@@ -97,17 +97,21 @@ pub spec fn is_true(
 ) -> Bool {
   match condition {
     :result(wanted) => {
-      at = earlier.find_where(each => each.gate.name == wanted.step) else return false
+      at = step_named(earlier, wanted.step) else return false
       earlier[at].ending(scope.upstream(at)) == wanted.equals
     }
     :output(wanted) => {
-      at = earlier.find_where(each => each.gate.name == wanted.step) else return false
+      at = step_named(earlier, wanted.step) else return false
       is_reported_in(earlier[at].jobs, scope.upstream(at), wanted, outputs_of)
     }
     :all_of(parts) => every part in parts { is_true(part, earlier, scope, outputs_of) }
     :any_of(parts) => any part in parts { is_true(part, earlier, scope, outputs_of) }
     :none_of(parts) => every part in parts { not is_true(part, earlier, scope, outputs_of) }
   }
+}
+
+spec fn step_named(steps: [RunStep], name: Str) -> Size? {
+  Size.of(try steps.find_where(each => each.gate.name == name))
 }
 
 // An output that no job reported never equals anything.
@@ -180,6 +184,10 @@ fn OutputTest.judge(self, passed: [Bool], seen: Part) -> Verdict {
 
   var matches = 0, total = 0
   for index, has_passed in passed {
+    invariant 0 <= matches <= total
+    invariant (matches > 0) == any done in 0..index { seen.has(done) and passed[done] }
+    invariant (matches == total) == every done in 0..index { passed[done] or not seen.has(done) }
+
     if not seen.has(index) { continue }
     total += 1
     if has_passed { matches += 1 }

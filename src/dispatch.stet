@@ -33,14 +33,12 @@ pub fn start_next(
   // A run can't be deleted to make room until its cleanup has ended.
   if saved.progress.steps[which.step].gate.when is :cleanup { tx.allow_when_full() }
 
-  decided =
-    saved.progress.decisions_in(which.step, [which.job], each => outputs_of(state, inside, each))
   attempt = Attempt {
     run_id,
     which,
     runner_id: runner.id,
     runner_name: runner.name,
-    why: run_views.explain_job(saved.progress, inside.work(state, run_id), which, decided[0]),
+    why: why_it_runs(state, inside, saved.progress, inside.work(state, run_id), which),
     started_at: tx.now,
     lease_ends_at: tx.now + lease,
   }
@@ -48,6 +46,11 @@ pub fn start_next(
   state.attempts.insert(inside.key(id), Private(inside.project(), attempt))
   state.runs.put(inside.key(run_id), Private(inside.project(), saved))
   id
+}
+
+fn why_it_runs(state: State, inside: Access, progress: Run, planned: Work, which: JobRef) -> Text {
+  decided = progress.decisions_in(which.step, [which.job], id => outputs_of(state, inside, id))
+  run_views.explain_job(progress, planned, which, decided[0])
 }
 
 // Returns the oldest run, from `first_run` on, that has a job for this runner, and that job.

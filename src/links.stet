@@ -33,6 +33,7 @@ fn LinkedStep.reach_of(self, job: Size) -> read Reach? {
 
 // With each job of the first `count` steps, the reach has all that the job depends on.
 spec fn is_closed(steps: [LinkedStep], count: Int, reach: Reach) -> Bool {
+  opaque
   every earlier in 0..count {
     step = steps[earlier]
     every job in 0..step.job_count {
@@ -43,23 +44,128 @@ spec fn is_closed(steps: [LinkedStep], count: Int, reach: Reach) -> Bool {
   }
 }
 
-pub fn Links.new() -> Links { Links {} }
+pub spec fn Links.step_count(self) -> Int { @steps.size }
 
-pub fn Links.is_empty(self) -> Bool { @steps.is_empty() }
+pub spec fn Links.has_job(self, which: JobRef) -> Bool {
+  which.step < @steps.size and which.job < @steps[which.step].job_count
+}
+
+pub spec fn Links.needs(self, job: JobRef, other: JobRef) -> Bool {
+  @scope(job.step, job.job).needed(other.step).has(other.job)
+}
+
+pub spec fn Links.depends_on(self, job: JobRef, other: JobRef) -> Bool {
+  @scope(job.step, job.job).upstream(other.step).has(other.job)
+}
+
+pub spec fn Links.leads_to(self, needed: [JobRef], other: JobRef) -> Bool {
+  any which in needed { which == other or @depends_on(which, other) }
+}
+
+// A job depends on the jobs that it needs and on all that those depend on, and on no other.
+pub spec fn Links.follows_needs(self) -> Bool {
+  every job: JobRef {
+    not @has_job(job) or every other: JobRef {
+      @depends_on(job, other) == any which: JobRef {
+        @needs(job, which) and (which == other or @depends_on(which, other))
+      }
+    }
+  }
+}
+
+pub fn Links.new() -> Links {
+  claim result.step_count() == 0
+
+  Links {}
+}
+
+pub fn Links.is_empty(self) -> Bool {
+  // No job of an upstream step is then left out.
+  claim if result {
+    every job: JobRef {
+      every other: JobRef { @needs(job, other) and @depends_on(job, other) }
+    }
+  }
+
+  @steps.is_empty()
+}
 
 // Whether the step has a matched need, so that its jobs are decided one by one.
 pub fn Links.is_matched(self, step: Int) -> Bool { @steps.get(step)?.is_matched == true }
 
 // `needed` has the jobs that each job needs, or just one list if the step has no matched need.
 pub fn Links.add_step(edit self, job_count: Size, is_matched: Bool, needed: [List<JobRef>]) {
-  first_job = @steps.last()?.end() else 0
+  require needed.size == if is_matched { job_count } else { 1 }
+  proved require every jobs in needed {
+    every which in jobs { @has_job(which) }
+  }
+
+  claim @step_count() == (old self).step_count() + 1
+  claim every which: JobRef {
+    @has_job(which)
+      == ((old self).has_job(which)
+        or (which.step == (old self).step_count() and which.job < job_count))
+  }
+
+  claim every job: JobRef {
+    if (old self).has_job(job) {
+      every other: JobRef {
+        @needs(job, other) == (old self).needs(job, other)
+          and @depends_on(job, other) == (old self).depends_on(job, other)
+      }
+    }
+  }
+
+  claim every job: JobRef {
+    if job.step == (old self).step_count() and job.job < job_count {
+      jobs = needed[if is_matched { job.job } else { 0 }]
+      every other: JobRef {
+        @needs(job, other) == jobs.has(other)
+          and @depends_on(job, other) == (old self).leads_to(jobs, other)
+      }
+    }
+  }
+
+  claim if (old self).follows_needs() { @follows_needs() }
+
+  first_job = @job_total()
   reaches = needed.map(jobs => @reach_from(jobs))
   @steps.push(LinkedStep { first_job, job_count, is_matched, reaches })
 }
 
+fn Links.job_total(self) -> Int { @steps.last()?.end() else 0 }
+
 fn Links.reach_from(self, needed: [JobRef]) -> Reach {
+  proved require every which in needed { @has_job(which) }
+
+  claim is_closed(@steps, @steps.size, result)
+  claim every number: Int {
+    if result.upstream.has(number) { number < @job_total() }
+  }
+
+  claim every other: JobRef {
+    if @has_job(other) {
+      number = @steps[other.step].first_job + other.job
+      result.needed.has(number) == needed.has(other)
+        and result.upstream.has(number) == @leads_to(needed, other)
+    }
+  }
+
   var reach = Reach { needed: BitSet.new(), upstream: BitSet.new() }
-  for which in needed {
+  for done, which in needed {
+    invariant is_closed(@steps, @steps.size, reach)
+    invariant every number: Int {
+      if reach.upstream.has(number) { number < @job_total() }
+    }
+
+    invariant every other: JobRef {
+      if @has_job(other) {
+        number = @steps[other.step].first_job + other.job
+        reach.needed.has(number) == needed[..done].has(other)
+          and reach.upstream.has(number) == @leads_to(needed[..done], other)
+      }
+    }
+
     step = @steps[which.step]
     reach.needed.add(step.first_job + which.job)
     reach.upstream.add(step.first_job + which.job)
@@ -97,4 +203,17 @@ pub fn Part.has(self, job: Size) -> Bool {
 // Those that it has, of a step with that many jobs.
 pub fn Part.positions(self, job_count: Size) -> List<Size> {
   List.filled_by<Size>(job_count, job => job).filter(job => @has(job))
+}
+
+// Whatever a job depends on, so does each job that depends on it.
+pub proof fn is_transitive(links: Links, step: Size, job: Size, middle: Size, middle_job: Size) {
+  require middle < step and links.scope(step, job).upstream(middle).has(middle_job)
+
+  claim every first in 0..middle {
+    every first_job: Size {
+      if links.scope(middle, middle_job).upstream(first).has(first_job) {
+        links.scope(step, job).upstream(first).has(first_job)
+      }
+    }
+  }
 }

@@ -4,7 +4,7 @@ import server/store
 import ./conditions { Ending, OutputMap, Reports }
 import ./decisions { Decision }
 import ./gates { Gate }
-import ./links { Links, Part, Scope }
+import ./links { is_transitive, Links, Part, Scope }
 
 pub table Status | has_ended: Bool {
   waiting        | false
@@ -99,6 +99,7 @@ pub Run is store.Row
 
 // The store tests this at every save, so jobs that share a scope are judged together.
 spec fn is_sound(steps: [RunStep], links: Links, at: Size) -> Bool {
+  opaque
   step = steps[at]
   (every earlier in step.gate.upstream {
     earlier < at
@@ -125,6 +126,7 @@ spec fn is_sound(steps: [RunStep], links: Links, at: Size) -> Bool {
 }
 
 spec fn is_up_to_date(steps: [RunStep], links: Links, at: Size) -> Bool {
+  opaque
   step = steps[at]
   if links.is_matched(at) {
     every index, job in step.jobs {
@@ -157,6 +159,7 @@ spec fn keeps_results(before: [RunStep], after: [RunStep]) -> Bool {
 }
 
 spec fn keeps_reruns(before: [RunStep], after: [RunStep]) -> Bool {
+  opaque
   has_same_shape(before, after) and every at, step in before {
     every index, was in step.jobs { after[at].jobs[index].rerun == was.rerun }
   }
@@ -417,7 +420,63 @@ fn reset_steps(steps: [RunStep], links: Links) -> List<RunStep> {
   // If a job isn't affected, then nor is any that it depends on, so all that it relied on stands.
   claim every at in 0..result.size { is_sound(result, links, at) }
 
-  List.filled_by(steps.size, at => reset_step(steps, links, at))
+  after = List.filled_by(steps.size, at => reset_step(steps, links, at))
+  prove every at in 0..after.size { is_sound(after, links, at) } by {
+    stays_sound(steps, after, links, at)
+  }
+
+  after
+}
+
+proof fn stays_sound(before: [RunStep], after: [RunStep], links: Links, at: Size) {
+  require at < before.size and after.size == before.size and before.size <= 1 << 48
+  require every each in 0..before.size { is_sound(before, links, each) }
+  require every each in 0..before.size { is_reset(before, links, each, after[each]) }
+
+  claim is_sound(after, links, at)
+
+  keeps_upstream(before, after, links, at, 0)
+  prove every index in 0..before[at].jobs.size {
+    is_undisturbed(before, after, links, at, index)
+  } by {
+    keeps_upstream(before, after, links, at, index)
+  }
+}
+
+// Unless a retry affects this job, it leaves all that the job depends on as it was.
+spec fn is_undisturbed(
+  before: [RunStep],
+  after: [RunStep],
+  links: Links,
+  at: Size,
+  index: Size,
+) -> Bool {
+  (gate, scope) = (before[at].gate, links.scope(at, index))
+  follows_setback(before, gate, scope) or every earlier in gate.upstream {
+    every other, job in before[earlier].jobs {
+      not scope.upstream(earlier).has(other) or after[earlier].jobs[other] == job
+    }
+  }
+}
+
+proof fn keeps_upstream(before: [RunStep], after: [RunStep], links: Links, at: Size, index: Size) {
+  require at < before.size and after.size == before.size and before.size <= 1 << 48
+  require every each in 0..before.size { is_sound(before, links, each) }
+  require every each in 0..before.size { is_reset(before, links, each, after[each]) }
+
+  claim is_undisturbed(before, after, links, at, index)
+
+  (gate, scope) = (before[at].gate, links.scope(at, index))
+  prove every earlier in gate.upstream {
+    every other in 0..before[earlier].jobs.size {
+      if scope.upstream(earlier).has(other)
+          and follows_setback(before, before[earlier].gate, links.scope(earlier, other)) {
+        follows_setback(before, gate, scope)
+      }
+    }
+  } by {
+    is_transitive(links, at, index, earlier, other)
+  }
 }
 
 fn reset_step(steps: [RunStep], links: Links, at: Size) -> RunStep {
@@ -475,6 +534,7 @@ spec fn is_reset(before: [RunStep], links: Links, at: Size, now: RunStep) -> Boo
 
 // Whether a job with this scope depends on one that a retry would run again.
 pub spec fn follows_setback(steps: [RunStep], gate: Gate, scope: Scope) -> Bool {
+  opaque
   follows(steps, gate, scope, :failed) or follows(steps, gate, scope, :canceled)
 }
 
@@ -676,6 +736,8 @@ pub fn Run.decisions_in(
   jobs: [Size],
   outputs_of: fn(Str) -> OutputMap,
 ) -> List<Decision?> {
+  claim result.size == jobs.size
+
   step = @steps[at]
   var known: Reports = Map()
   jobs.map<Decision?>(index => {

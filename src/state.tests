@@ -1,6 +1,6 @@
 // These break each rule on purpose. The routes never do, so nothing else would notice if one were
 // weakened.
-import ./pipeline { Step }
+import ./pipeline { Match, Need, Step }
 import ./submission { Submission }
 
 // Each step has one job, which needs the label "mac". The last is a cleanup after the first.
@@ -213,6 +213,40 @@ test "a run isn't started over, swapped for another, or deleted while it's under
   other.progress =
     submission.prepare(["a", "b", "c"].map(name => Step { name, command: "" })).progress
   expect breaks("keeps its jobs", state => state.runs.put(("p", "open"), Private("p", other)))
+}
+
+// Steps a and b have a job for each of two systems. The outcomes are those of a's jobs, and then
+// b's.
+fn two_systems(need: Need, outcomes: [Outcome]) -> Private<SavedRun> {
+  var a = Step { name: "a", command: "" }
+  a.matrix["os"] = ["linux", "mac"]
+  steps = [a, Step { ..a, name: "b", needs: [need] }]
+  new_run(progress => {
+    progress = submission.prepare(steps).progress
+    for at, outcome in outcomes {
+      which = JobRef { step: at / 2, job: at % 2 }
+      progress.start(which, "played")
+      progress.finish(which, outcome, run.no_outputs)
+    }
+  })
+}
+
+fn rule_broken_by_swap(was: Private<SavedRun>, saved: Private<SavedRun>) -> Text {
+  var before = usual_state()
+  before.add_run("two", was)
+  rule_broken_in(before, "maintainer", now, state => state.runs.put(("p", "two"), saved))
+}
+
+test "a run keeps what its jobs depend on, and a retry keeps another system's success" {
+  matched = Need.matched(Match { step: "a", axes: ["os"] })
+  expect rule_broken_by_swap(two_systems(matched, []), two_systems(:whole("a"), []))
+    .contains("keeps its jobs")
+
+  mac_failed = two_systems(matched, [:succeeded, :failed, :succeeded])
+  expect rule_broken_by_swap(mac_failed, retried(mac_failed)) == ""
+
+  clears_linux = retried(two_systems(matched, [:succeeded, :failed, :failed]))
+  expect rule_broken_by_swap(mac_failed, clears_linux).contains("keeps its jobs")
 }
 
 test "an attempt keeps its job and its runner" {

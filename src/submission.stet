@@ -32,6 +32,12 @@ pub fn prepare(steps: [Step]) -> Submission {
     }
   }
 
+  // Each job needs the jobs that were written for it, and depends on just what follows from that.
+  claim if succeeds {
+    found = result.progress.steps.map(step => step.gate)
+    matching.are_links_of(steps, found, result.planned, result.progress.links)
+  }
+
   planned = Frozen.of(work.plan(steps))
   ordered = gates.plan(steps)
   linked = Frozen.of(matching.plan(steps, ordered, planned))

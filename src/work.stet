@@ -32,6 +32,11 @@ pub fn StepWork.matrix_of(self, job: Size) -> Map<Text, Text> {
 }
 
 pub fn StepWork.option_of(self, job: Size, axis: Str) -> Text? {
+  // The claims about matching use this too, so it has one of its own.
+  claim if job < @jobs.size and @jobs[job].options.size == @axes.size and @axes.has(axis) {
+    any at, name in @axes { name == axis and result == @jobs[job].options[at] }
+  }
+
   (try @jobs.get(job)).options.get(try @axes.find_where(each => each == axis))
 }
 
