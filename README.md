@@ -39,22 +39,49 @@ call $ann $project/runs/$run
 ```
 
 ## Pipelines
-A step *depends on* the steps that it needs, and on all that those depend on. It's decided once all of their jobs have ended.
+A job *depends on* the jobs that it needs, and on all that those depend on, by any path. It's decided as soon as they have ended. A step with no jobs passes on all of its needs as whole steps.
 
 | A step's field | Meaning |
 |-|-|
 | `name`, `command` | Required. The runner gets the command as it was written |
-| `needs` | Names of other steps |
+| `needs` | Other steps. A name means all of that step's jobs. `{"step": "build", "match": ["os"]}` means just those that have this job's option on each listed axis |
 | `matrix` | A list of text options for each axis. Without one, the step has one job |
 | `exclude` | Each item gives an option for some axes, and rules out every combination that has them all |
 | `labels` | What a runner has to have. `{os}` stands for the job's option on the axis `os` |
-| `when` | `success` (the default): its needs succeeded, and nothing that it depends on failed. `failure`: something that it depends on failed. `finished`: either way. `cleanup`: either way, and even after a cancellation |
-| `condition` | Has to hold as well as `when`. It may test only steps that this one depends on |
+| `when` | `success` (the default): the jobs that it needs succeeded, and nothing that it depends on failed. `failure`: something that it depends on failed. `finished`: either way. `cleanup`: either way, and even after a cancellation |
+| `condition` | Has to hold as well as `when`. It may test only steps that this one depends on, and sees only those of their jobs that the job depends on |
 
 A condition is one of these:
-- `{"result": {"step": "lint", "equals": "failed"}}`, or `succeeded` or `skipped`, and nothing else. A step has failed if any of its jobs has.
-- `{"output": {"step": "build", "name": "changed", "equals": "yes"}}`, which every job of that step has to have reported. With `"jobs": "any"`, one is enough.
+- `{"result": {"step": "lint", "equals": "failed"}}`, or `succeeded` or `skipped`, and nothing else. A step has `failed` if any of those jobs has, has `succeeded` if it has jobs and they all have, and is otherwise `skipped`. **A test for `failed` needs a `when` of `failure` or `finished`.** With the default it's accepted, but can never be true.
+- `{"output": {"step": "build", "name": "changed", "equals": "yes"}}`, which each of those jobs has to have reported. With `"jobs": "any"`, one is enough.
 - `{"all_of": […]}`, `{"any_of": […]}` or `{"none_of": […]}`.
+
+### Matching
+Here a failed Mac build holds up only the Mac tests, the Mac package and `publish`, and a retry runs just those seven jobs.
+
+```json
+{"name": "release", "steps": [
+  {"name": "build", "command": "make", "labels": ["{os}"],
+   "matrix": {"os": ["linux", "mac", "win"]}},
+  {"name": "test", "command": "make test", "labels": ["{os}"],
+   "matrix": {"os": ["linux", "mac", "win"], "shard": ["1", "2", "3", "4"]},
+   "needs": [{"step": "build", "match": ["os"]}]},
+  {"name": "package", "command": "make package", "labels": ["{os}"],
+   "matrix": {"os": ["linux", "mac", "win"]},
+   "needs": [{"step": "test", "match": ["os"]}]},
+  {"name": "publish", "command": "make publish", "needs": ["package"]}
+]}
+```
+
+A `match` names one or more axes that both steps have, and each of this step's jobs has to match at least one job. Each job of such a step shows its own `findings`. Their conditions may have 2,000 tests and groups in all, counting each once for every job of its step.
+
+**If some of a step's jobs are skipped** and the rest succeed, its result is `skipped`, and so a step that needs all of it is skipped too. To go on anyway, give that step a `when` of `finished`. That also runs after a failure, so rule that out for each step that may fail:
+
+```json
+{"name": "report", "command": "make report", "needs": ["test"], "when": "finished",
+ "condition": {"none_of": [{"result": {"step": "build", "equals": "failed"}},
+                           {"result": {"step": "test", "equals": "failed"}}]}}
+```
 
 ## Routes for people
 Send the token as `Authorization: Bearer …`. Each role may do all that those before it may: viewer, developer, maintainer.
@@ -76,7 +103,7 @@ The rest are under `/projects/:project`.
 | `POST /runs` | developer | A pipeline, `{name, steps}` |
 | `POST /runs/:run/cancel` | maintainer | Stops everything but the cleanup steps |
 | `POST /runs/:run/abandon` | maintainer | Fails each ready cleanup job that none of the project's runners has all the labels for. With none, it's 409 `nothing_to_abandon` |
-| `POST /runs/:run/retry` | maintainer | Once it has ended, reruns its failed and canceled jobs, and decides again the steps that depend on them |
+| `POST /runs/:run/retry` | maintainer | Once it has ended, reruns its failed and canceled jobs, and decides again the jobs that depend on them |
 | `DELETE /runs/:run` | maintainer | Once it has ended |
 | `POST /people`, `DELETE /people/:id` | maintainer | `{name, role}` gives or changes a role |
 | `POST /runners`, `DELETE /runners/:id` | maintainer | `{name, labels}`, and returns its `key` once. Add your `password` if you logged in over ten minutes ago |
@@ -101,8 +128,10 @@ A runner has to stop a job whose lease has ended, since the job then fails and i
 ## What's proved, and what's tested
 ### Proved of a run, for the calls that return
 - An accepted pipeline gives a run with just its steps, each with the `needs`, `when` and condition that were written for it. Each step has exactly one job for each combination that isn't excluded, and no other.
-- A job waits until the jobs that it depends on have ended, and no longer. It then becomes ready exactly when its `when` and its condition say so, and is otherwise skipped. In a canceled run it's canceled instead, unless it's a cleanup.
-- A cleanup job is never skipped or canceled, a `success` step never runs after a job that it depends on failed, and a run that hasn't ended always has a job that's ready or running.
+- Each job needs just the jobs that its step's `needs` say, plain or matched. It depends on those and on all that they depend on, and on no other.
+- A job waits until the jobs that it depends on have ended, and no longer. It then becomes ready exactly when its `when` and its condition say so, going by just those jobs, and is otherwise skipped. In a canceled run it's canceled instead, unless it's a cleanup.
+- A step, or the part of it that a job sees, has succeeded only if it has jobs and every one of them succeeded.
+- A cleanup job is never skipped or canceled, a job of a `success` step never runs after a job that it depends on failed, and a run that hasn't ended always has a job that's ready or running.
 - Starting a job changes no other. Ending one changes only the others that were waiting, and canceling a run only the jobs that were waiting or ready.
 - Giving up picks exactly the ready cleanup jobs that no runner of the project has all the labels for. It fails those with no attempt, and otherwise changes only jobs that were waiting. That the route passes on every job that was picked is only tested.
 - A retry clears the failed and canceled jobs and those that depend on them, decides them again, and leaves every other job exactly as it was.
@@ -110,7 +139,7 @@ A runner has to stop a job whose lease has ended, since the job then fails and i
 - The job that's picked from a run is ready, and the runner has all of its labels. If the run has such a job, one is picked. The same goes for a search among just its cleanup jobs.
 - The role check admits only a project's people, and lets only maintainers maintain and viewers only view. The attempt check admits only the attempt's own runner.
 
-These proofs start from a parsed pipeline, and don't say that a valid one is accepted. They don't cover how `{os}` in a label is filled in, how a condition's outputs are fetched from the store, or what a reply shows.
+These proofs start from a parsed pipeline, and don't say that a valid one is accepted or a mistaken one refused. They don't cover how `{os}` in a label is filled in, how a condition's outputs are fetched from the store, or what a reply shows.
 
 ### Proved of what's saved, for every route and background task
 The server also checks each of these before it saves a change.
@@ -119,7 +148,7 @@ The server also checks each of these before it saves a change.
 - A job fails without an attempt only if a maintainer gives up on it, while it's a ready cleanup job that no runner registered in its project has all the labels for.
 - A new runner is saved with the id of the person who registered it, which never changes.
 - An attempt goes to a runner of its project that has all of the job's labels, and never passes to another. Until its lease ends, only that runner can renew it, add to its log or report on it. After that, it can only be lost.
-- A run's steps, commands, options and labels never change. A job that has ended changes only after its run has, and only if it failed or was canceled, or depends on a job that did. A run is deleted only once it has ended.
+- A run's steps, commands, options and labels never change, and nor does what each job depends on. A job that has ended changes only after its run has, and only if it failed or was canceled, or depends on a job that did. A run is deleted only once it has ended.
 - Until its run is deleted, an attempt's result stays as it is, and its log only grows at the end.
 
 These proofs trust the store and sign-in. They're about changes, so they say nothing of rows saved before the rule existed, and a server that refused every request would keep them. Three facts that they need are checked on every call, with a panic: an attempt that ends is its job's open one, one that's lost has run out its lease, and one that's purged has ended and belongs to a deleted run.
@@ -131,10 +160,10 @@ The one route that signs people up first passes the join code's check. If there'
 A project has a maintainer, and the limits on projects, runs and sizes hold.
 
 ### Only tested
-- That valid requests are accepted, and what replies show. Generated pipelines are compared with a separate model, both directly and through the server, with conditions, outputs, cancellations, lost leases, retries and power cuts.
-- Filling in labels, fetching outputs and inputs, reading a log from any offset, the explanations that a viewer is shown, how long a lease lasts and that a silent runner's job is then given up, and that the oldest run goes first.
+- That valid requests are accepted, and what replies show. Generated pipelines are compared with a separate model, both directly and through the server, with matched needs, conditions, outputs, cancellations, lost leases, retries and power cuts.
+- Filling in labels, fetching outputs, that a job's inputs are just the jobs that it depends on, reading a log from any offset, the explanations and findings that a viewer is shown, how long a lease lasts and that a silent runner's job is then given up, and that the oldest run goes first.
 - That only a project's people see its runs. One test calls each route as each kind of caller, and another checks that no reply to an outsider depends on a run.
-- That a maintainer can end a run whatever labels its runners have, and that a condition on `canceled` is refused and never offered.
+- That a maintainer can end a run whatever labels its runners have, that a mistaken `match` is refused, and that a condition on `canceled` is refused and never offered.
 - That guesses at the join code are limited, that it isn't logged or saved, and that an empty one stops the server.
 - Races, and that accepted work survives crashes and disk faults.
 - The largest requests, conditions and replies, that cleanup jobs get past ordinary ones and runs can be deleted when memory is full, and that an earlier build's data still opens. The scripts in test/ try those on the built server.
