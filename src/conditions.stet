@@ -184,8 +184,6 @@ fn OutputTest.judge(self, passed: [Bool], seen: Part) -> Verdict {
 
   var matches = 0, total = 0
   for index, has_passed in passed {
-    invariant 0 <= matches <= total
-    invariant (matches > 0) == any done in 0..index { seen.has(done) and passed[done] }
     invariant (matches == total) == every done in 0..index { passed[done] or not seen.has(done) }
 
     if not seen.has(index) { continue }

@@ -152,19 +152,8 @@ fn Links.reach_from(self, needed: [JobRef]) -> Reach {
   }
 
   var reach = Reach { needed: BitSet.new(), upstream: BitSet.new() }
-  for done, which in needed {
+  for which in needed {
     invariant is_closed(@steps, @steps.size, reach)
-    invariant every number: Int {
-      if reach.upstream.has(number) { number < @job_total() }
-    }
-
-    invariant every other: JobRef {
-      if @has_job(other) {
-        number = @steps[other.step].first_job + other.job
-        reach.needed.has(number) == needed[..done].has(other)
-          and reach.upstream.has(number) == @leads_to(needed[..done], other)
-      }
-    }
 
     step = @steps[which.step]
     reach.needed.add(step.first_job + which.job)

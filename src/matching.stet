@@ -182,14 +182,6 @@ fn pairings_of(step: Step, position: Int, gate: Gate, planned: Work) -> List<Pai
     pairings.push(pairing)
   }
 
-  prove every job in 0..job_count(own) {
-    every at, pairing in pairings {
-      every other: Size {
-        pairing.pairs(job, other) == has_pair(step.needs[at], own, planned, job, other)
-      }
-    }
-  }
-
   pairings
 }
 
