@@ -1,7 +1,7 @@
 # Notes
 
 ## Open questions
-None.
+- **May a developer's submission replace a run?** The ticket for `replace` names no role, but replacing cancels runs, which rule 7 keeps for maintainers. So rule 7 stands: a developer who sends `replace` gets 403 `not_allowed` if a run of that name is `running`, even their own, and nothing is saved. With none running, it's accepted. If pushes are submitted from a developer's account, make it a maintainer, or say which runs a developer may replace.
 
 ## Rules that must always hold
 1. My matrix gives exactly one job for each combination that I didn't exclude, and no other.
@@ -13,6 +13,8 @@ None.
 7. Only a project's people see its runs, only its developers and maintainers submit them, and only its maintainers cancel or retry them.
 8. Only a maintainer gives up on a job, and only on a ready cleanup job that no registered runner can take. No other job fails without an attempt.
 9. With a join code set, nobody gets an account without it, and it's never logged.
+10. My new run and the cancellations of the runs that it replaces are saved together or not at all, even across a crash.
+11. Replacing touches no run of another name, or of another project.
 
 ## Other rules
 - A plain need is for every job of its step, and a matched need for those that have this job's option on each listed axis. A job depends on the jobs that it needs and on all that those depend on, by any path. So one plain need on the way brings back a whole step.
@@ -34,6 +36,8 @@ None.
 - A retry counts a canceled job as a failure, so it resumes a canceled run.
 - A retry keeps a successful job even if a cleanup step has removed what it made. So with steps that create a machine, test on it and remove it, a retried test has no machine. Submit a new run to make it again.
 - After a cancellation, a running job keeps whatever result it reports, and its lease is renewed just once more. A waiting job shows as canceled once the jobs that it depends on have ended.
+- A submission with `replace` cancels each of its project's other `running` runs that has exactly its name, even if the new run has nothing to do and ends at once. One that's refused or repeated cancels nothing, and nor does a retry.
+- A replaced run shows `replaced_by` until it's retried, even if the new run is deleted, or its own last jobs succeed and so it has `succeeded`.
 - A job that's given up on has no attempt or outputs, and is otherwise like any failed job, for later steps and for a retry. The run needn't have been canceled. A job that becomes ready as a result takes another call. A runner counts while it's registered, even if it's silent, so remove a dead one first.
 - A run is `running` or `canceling` until every job has ended. It has then `succeeded` if no job failed or was canceled, even if a maintainer tried to cancel it. Otherwise it's `canceled` if one did, or else `failed`. A cleanup job's failure counts.
 - A runner belongs to one project, and works until it's removed, even if whoever registered it has left. It may hold several jobs. If it's removed, those fail as their leases end.
@@ -43,6 +47,6 @@ None.
 - A pipeline has at most 1 MiB, 100 steps, 1,000 jobs, 10,000 combinations before exclusions, and 250 tests and groups in its conditions, nested 10 deep. The conditions of steps with a matched need have at most 2,000 of those in all, counting each once for every job of its step. A step has at most 16 axes, 16 labels and 1,000 exclusions.
 - A step's, axis's or output's name is up to 100 letters, digits, hyphens and underscores. Other names, options and labels take up to 200 bytes, and a value in a condition 1,000.
 - An attempt has at most 100 outputs, whose values total 16 KiB, and 64 MiB of log, in pieces of up to 128 KiB.
-- A project has at most 200 runs under way, 100,000 in all, and 1,000 runners, with 100 labels each. A person creates at most 1,000 projects.
-- When the server's memory is full, new runs, ordinary jobs and logs get 507. From a small reserve, a run can still be canceled, cleaned up and deleted, a cleanup job can be given up on, and a running job can report about 1 KB of outputs. A runner whose ordinary job is refused for lack of room gets the first ready cleanup job that suits it, oldest run first, while the reserve lasts. With none, it gets 507.
+- A project has at most 200 runs under way, 100,000 in all, and 1,000 runners, with 100 labels each. A person creates at most 1,000 projects. A replaced run is under way for as long as it's `canceling`.
+- When the server's memory is full, new runs, ordinary jobs and logs get 507, even a run that would replace others. From a small reserve, a run can still be canceled, cleaned up and deleted, a cleanup job can be given up on, and a running job can report about 1 KB of outputs. A runner whose ordinary job is refused for lack of room gets the first ready cleanup job that suits it, oldest run first, while the reserve lasts. With none, it gets 507.
 - With memory full, giving up on a job can get 507 too: if it decides a long condition, so cancel the run first, or if the project's runners have many thousands of different labels, so delete another run first.
