@@ -4,7 +4,8 @@ import json { Json }
 import ./conditions { Condition }
 import ./names { Name, Title }
 
-pub data Pipeline { name: Title, steps: Steps }
+// With `replace`, the new run cancels those of the same name that are still running.
+pub data Pipeline { name: Title, steps: Steps, replace: Bool = false }
 pub Pipeline is Json
 
 pub type Steps = List<Step> where 1 <= it.size <= 100, "must have 1 to 100 steps"

@@ -18,6 +18,7 @@ pub data RunView {
   submitted_by: Text,
   submitted_at: Moment,
   status: RunStatus,
+  replaced_by: Text?,
   steps: List<StepView>? = none,
 }
 
@@ -43,8 +44,8 @@ pub data JobView {
 }
 
 pub fn summary(id: Str, saved: SavedRun) -> RunView {
-  SavedRun { name, submitted_by, submitted_at, progress } = saved
-  RunView { id, name, submitted_by, submitted_at, status: status_of(progress) }
+  SavedRun { name, submitted_by, submitted_at, progress, replaced_by } = saved
+  RunView { id, name, submitted_by, submitted_at, status: status_of(progress), replaced_by }
 }
 
 pub fn in_full(

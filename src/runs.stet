@@ -40,19 +40,36 @@ fn submit(
 
   database.write(request, caller, (state, tx) => {
     _ = access.for_change(state, tx, project, :submit)
-    Created(add_run(edit state, edit tx, project, sent.name, prepared)).respond()
+    id = tx.new_id()
+    if sent.replace { replace_runs(edit state, tx, project, sent.name, id) }
+    Created(add_run(edit state, tx, project, id, sent.name, prepared)).respond()
   })
+}
+
+// Cancels the project's running runs of that name, in favor of one that's about to be added.
+fn replace_runs(edit state: State, tx: Tx, project: Str, name: Str, new_id: Str) {
+  submitter = access.for_change(state, tx, project, :submit)
+  for key in state.runs.all_with_key(it => it.under_way, project).keys() {
+    var saved = submitter.open(state.runs.get(key))
+    if saved.name != name or saved.progress.is_canceled { continue }
+
+    // A developer may submit a run, but only a maintainer may cancel one.
+    _ = access.for_change(state, tx, project, :maintain)
+    saved.progress.cancel()
+    saved.replaced_by = new_id
+    state.runs.put(key, Private(project, saved))
+  }
 }
 
 fn add_run(
   edit state: State,
-  edit tx: Tx,
+  tx: Tx,
   project: Str,
+  id: Str,
   name: Title,
   prepared: Submission,
 ) -> RunView {
   Submission { planned, progress } = prepared
-  id = tx.new_id()
   saved = SavedRun { name, submitted_by: tx.user_id, submitted_at: tx.now, progress }
   state.work.insert((project, id), Private(project, planned))
   state.runs.insert((project, id), Private(project, saved))
@@ -127,6 +144,7 @@ fn retry(caller: SignedIn<Text>, request: Request, project: Str, run_id: Str) ->
     }
 
     saved.progress.retry(attempt => dispatch.outputs_of(state, maintainer, attempt))
+    saved.replaced_by = none
     state.runs.put((project, run_id), Private(project, saved))
     http.json_of(200, run_views.summary(run_id, saved))
   })

@@ -38,7 +38,14 @@ pub RunnerIndexes is store.Indexes<Text, Private<Runner>> {
   fn add_keys(edit self, _id: Text, stored: Private<Runner>) { @project.add(stored.owner) }
 }
 
-pub data SavedRun { name: Title, submitted_by: Text, submitted_at: Moment, progress: Run }
+pub data SavedRun {
+  name: Title,
+  submitted_by: Text,
+  submitted_at: Moment,
+  progress: Run,
+  replaced_by: Text? = none,  // The run whose submission canceled it, which may since be deleted.
+}
+
 pub data RunIndexes { under_way: store.Index<Text> }
 
 pub RunIndexes is store.Indexes<(Text, Text), Private<SavedRun>> {
