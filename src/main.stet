@@ -69,9 +69,13 @@ fn main() {
     logged_params: ["project", "run_id", "runner_id", "attempt_id"],
   }
 
+  // A submission may replace 200 runs, each of which takes up to about 2 MB.
+  store_options = saved_state.Options { max_change_bytes: 512 << 20 }
+
   // Check the settings first, since opening the data may upgrade it, and that can't be undone.
   http_config.validate(host)
-  with saved_state.Store = saved_state_disk.open(database), settings.Given = settings.give(code) {
+  with saved_state.Store = saved_state_disk.open(database, store_options),
+      settings.Given = settings.give(code) {
     cores.each(config.core_count(port), _ => {
       http.serve(
         host,

@@ -14,7 +14,8 @@ import ./state { database, SavedRun, State }
 import ./submission { Submission }
 
 pub fn add_routes(edit router: http.Router<Text>) {
-  router.with(http.Options { max_body: 1 << 20 }, group => {
+  // A submission may replace 200 of the largest runs, and has to do it in one change.
+  router.with(http.Options { max_body: 1 << 20, cpu: 30s, memory: 2 << 30 }, group => {
     group.write("POST /projects/:project/runs", submit)
   })
 

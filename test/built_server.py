@@ -49,8 +49,8 @@ class Team:
         self.token = call(None, "POST", "/join", {"name": "ann", "password": "a long password"})["token"]
         self.path = "/projects/" + call(self.token, "POST", "/projects", {"name": "app"})["id"]
 
-    def submit(self, steps, status=201):
-        made = call(self.token, "POST", f"{self.path}/runs", {"name": "large", "steps": steps}, [status])
+    def submit(self, steps, status=201, **fields):
+        made = call(self.token, "POST", f"{self.path}/runs", {"name": "large", "steps": steps} | fields, [status])
         return f"{self.path}/runs/{made.get('id')}"
 
     def add_runner(self, labels):

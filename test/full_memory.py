@@ -117,6 +117,17 @@ with overfull_server(team, "matched"):
     assert statuses == [{"succeeded"}, {"canceled"}, {"canceled"}, {"ready"}]
     finish(key, call(key, "POST", "/runner/attempts"))
 
+# A full server refuses a run that would replace another, and cancels nothing.
+with server(STET_MEMORY="128M", DATA="replaced"):
+    team = Team()
+    steps = [{"name": "build", "command": ""}]
+    run = team.submit(steps)
+    fill(team)
+
+with overfull_server(team, "replaced"):
+    team.submit(steps, 507, replace=True)
+    assert call(team.token, "GET", run)["status"] == "running"
+
 
 def drawn_steps(rng):
     return [
