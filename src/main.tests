@@ -1194,6 +1194,49 @@ test "a run that ends at once still replaces, and a replaced run may still succe
   })
 }
 
+test "whatever fails, a new run and its cancellations are saved together or not at all" {
+  set_time_limit(10m)
+  with_server(() => {
+    team = new_team("ann")
+    older = List.filled_by(2, _ => team.submit(named("main")))
+    _ = begin(team.add_runner("box", []), "only")
+    keyed = team.maintainer.with_header("idempotency-key", "k")
+    was_accepted = simulate(() => keyed.post("{team.path}/runs", replacing()).end is :status(201))
+
+    if team.run_count() == 2 {
+      expect not was_accepted
+      for run in older { expect team.fate(run) == "running" }
+    } else {
+      new_id = team.maintainer.get("{team.path}/runs").text_at("items.0.id")
+      expect older.map(run => team.fate(run)) == ["canceling by {new_id}", "canceled by {new_id}"]
+    }
+
+    id = keyed.post("{team.path}/runs", replacing()).text_at("id")
+    expect older.map(run => team.fate(run)) == ["canceling by {id}", "canceled by {id}"]
+    expect team.fate("{team.path}/runs/{id}") == "running" and team.run_count() == 3
+  })
+}
+
+test "of three pushes at the same time, each replaces the one before, as a runner asks for a job" {
+  with_server(() => {
+    team = new_team("ann")
+    runner = team.add_runner("box", [])
+    _ = team.submit(named("main"))
+    replies = simulate(only: [], () => tasks.map_index(4, i => {
+      if i == 3 { claim_job(runner) } else { team.maintainer.post("{team.path}/runs", replacing()) }
+    }))
+
+    expect replies.all(reply => reply.status() == 201)
+    listed = team.maintainer.get("{team.path}/runs")
+    ids = List.filled_by(4, at => listed.text_at("items.{at}.id"))
+    expect team.fate("{team.path}/runs/{ids[0]}") == "running"
+    for at in 1..4 {
+      status = if replies[3].text_at("run") == ids[at] { "canceling" } else { "canceled" }
+      expect team.fate("{team.path}/runs/{ids[at]}") == "{status} by {ids[at - 1]}"
+    }
+  })
+}
+
 // Does one job, with keys that make it safe to start over. Returns whether it got to the end.
 fn work_with_keys(runner: TestClient) -> Bool {
   given = claim_job(runner.with_header("idempotency-key", "claim"))
@@ -1306,6 +1349,7 @@ type Trial {
   runners: List<TestClient>,
   offers: Offers,
   held: Map<JobId, Held> = Map(),
+  replaced_by: Text? = none,
 }
 
 // An open attempt. Its lease outlasts one `pause` and not two.
@@ -1329,6 +1373,7 @@ fn Trial.compare(self) {
 
   expect statuses == Map.of(@model.jobs(), job => (job, @model.status(job)))
   expect shown.at("status").text() == @model.run_status()
+  expect shown.at("replaced_by").opt_text() == @replaced_by
 }
 
 // The runner gets a job if one suits it, and that job's inputs are all that it depends on.
@@ -1406,6 +1451,15 @@ fn Trial.ask_to(self, action: Str, is_allowed: Bool) -> Bool {
   is_allowed
 }
 
+// No runner can take the new run's job, so the model needn't know of it.
+fn Trial.replace(edit self) {
+  new = @team.submit(named("drawn", "true", pipeline_of([`"name":"a","labels":["nobody"]`])))
+  if @model.run_status() == "running" {
+    @model.cancel()
+    @replaced_by = id_of(new)
+  }
+}
+
 fn Trial.has_runner_for(self, job: JobId) -> Bool { @offers.any(offer => offer[job.1]) }
 
 fn Trial.abandon(edit self) -> Bool {
@@ -1433,6 +1487,7 @@ type Move =
   | let_time_pass
   | finish_all(Outputs)
   | cancel
+  | replace
   | abandon
   | retry
   | crash
@@ -1445,9 +1500,11 @@ fn Trial.make(edit self, move: Move) {
     :let_time_pass => @let_time_pass()
     :finish_all(outputs) => @finish_all(outputs)
     :cancel => if @ask_to("cancel", not @model.has_ended()) { @model.cancel() }
+    :replace => @replace()
     :abandon => _ = @abandon()
     :retry => if @ask_to("retry", ["failed", "canceled"].has(@model.run_status())) {
       @model.retry()
+      @replaced_by = none
     }
     :crash => {
       power_loss()
@@ -1555,6 +1612,7 @@ fn set_up_customer(name: Str) -> Customer {
     }
   }
 
+  for _ in 0..2 { _ = team.submit(replacing()) }
   stranded = team.submit(pipeline_of([`"name":"tidy","when":"cleanup","labels":["linx"]`]))
   expect team.maintainer.post("{stranded}/abandon", "").status() == 200
 
