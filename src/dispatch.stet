@@ -24,6 +24,9 @@ pub fn start_next(
   scope: Scope,
   first_run: Str,
 ) -> Text? {
+  claim if succeeds and result is none { identical(state, old state) }
+  claim if succeeds and result is some(id) { has_opened(old state, state, runner, id) }
+
   inside = runner.access
   (run_id, which) = try find_job(state, runner, scope, first_run)
   id = tx.new_id()
@@ -46,6 +49,38 @@ pub fn start_next(
   state.attempts.insert(inside.key(id), Private(inside.project(), attempt))
   state.runs.put(inside.key(run_id), Private(inside.project(), saved))
   id
+}
+
+// The runner has a new attempt at a job that suits it, and that job alone has started. The store's
+// rules are proved from this, since their proof gets lost in the code.
+spec fn has_opened(before: State, after: State, runner: AsRunner, id: Str) -> Bool {
+  inside = runner.access
+  attempt = inside.inside(after.attempts.row(inside.key(id))) else return false
+  key = inside.key(attempt.run_id)
+  earlier = inside.inside(before.runs.row(key)) else return false
+  later = inside.inside(after.runs.row(key)) else return false
+  planned = inside.inside(before.work.row(key)) else return false
+  step = earlier.progress.steps.get(attempt.which.step) else return false
+  before.attempts.row(inside.key(id)) is none
+    and after.attempts.differs_only_at(before.attempts, inside.key(id))
+    and after.runs.differs_only_at(before.runs, key)
+    and attempt.runner_id == runner.id
+    and attempt.report is none
+    and suits(step, attempt.which.job, planned, runner.labels)
+    and later.replaced_by == earlier.replaced_by
+    and later.progress.is_canceled == earlier.progress.is_canceled
+    and identical(later.progress.links, earlier.progress.links)
+    and run.has_same_shape(earlier.progress.steps, later.progress.steps)
+    and every at, each in earlier.progress.steps {
+      every index, was in each.jobs {
+        now = later.progress.steps[at].jobs[index]
+        if at == attempt.which.step and index == attempt.which.job {
+          now.status is :running and now.attempt == id
+        } else {
+          now == was
+        }
+      }
+    }
 }
 
 fn why_it_runs(state: State, inside: Access, progress: Run, planned: Work, which: JobRef) -> Text {

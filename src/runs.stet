@@ -6,9 +6,10 @@ import server/saved_state { Tx }
 import server/verbs { Verbs }
 import ./access
 import ./dispatch
-import ./names { Title }
 import ./paging { Page, Paging }
 import ./pipeline { Pipeline }
+import ./replacing
+import ./run
 import ./run_views { RunView }
 import ./state { database, SavedRun, State }
 import ./submission { Submission }
@@ -41,37 +42,57 @@ fn submit(
 
   database.write(request, caller, (state, tx) => {
     _ = access.for_change(state, tx, project, :submit)
-    id = tx.new_id()
-    if sent.replace { replace_runs(edit state, tx, project, sent.name, id) }
-    Created(add_run(edit state, tx, project, id, sent.name, prepared)).respond()
+    Created(add_run(edit state, edit tx, project, sent, prepared)).respond()
   })
-}
-
-// Cancels the project's running runs of that name, in favor of one that's about to be added.
-fn replace_runs(edit state: State, tx: Tx, project: Str, name: Str, new_id: Str) {
-  submitter = access.for_change(state, tx, project, :submit)
-  for key in state.runs.all_with_key(it => it.under_way, project).keys() {
-    var saved = submitter.open(state.runs.get(key))
-    if saved.name != name or saved.progress.is_canceled { continue }
-
-    // A developer may submit a run, but only a maintainer may cancel one.
-    _ = access.for_change(state, tx, project, :maintain)
-    saved.progress.cancel()
-    saved.replaced_by = new_id
-    state.runs.put(key, Private(project, saved))
-  }
 }
 
 fn add_run(
   edit state: State,
-  tx: Tx,
+  edit tx: Tx,
   project: Str,
-  id: Str,
-  name: Title,
+  sent: Pipeline,
   prepared: Submission,
 ) -> RunView {
+  // The run is new, has the name that was sent, and hasn't started.
+  claim if succeeds {
+    key: (Text, Text) = (project, result.id)
+    (old state).runs.row(key) is none
+      and state.runs.row(key)?.owner == project
+      and replacing.saved_in(state.runs.row(key)) is some(added)
+      and added.name == sent.name
+      and added.replaced_by is none
+      and every step in added.progress.steps {
+        every job in step.jobs { job.status is :waiting | :ready | :skipped }
+      }
+  }
+
+  // With `replace`, each of the project's running runs of that name is replaced. No other changes.
+  claim if succeeds {
+    every key: (Text, Text) {
+      (was, now) = ((old state).runs.row(key), state.runs.row(key))
+      if sent.replace and key.0 == project and replacing.is_running_as(sent.name, was) {
+        replacing.is_replaced(was, now, result.id)
+      } else {
+        identical(now, was) or (key.0 == project and key.1 == result.id)
+      }
+    }
+  }
+
+  // Only a maintainer's submission changes a run that was there.
+  claim every key: (Text, Text) {
+    was = (old state).runs.row(key)
+    was is none
+      or identical(state.runs.row(key), was)
+      or state.role(project, tx.user_id) == :maintainer
+  }
+
   Submission { planned, progress } = prepared
-  saved = SavedRun { name, submitted_by: tx.user_id, submitted_at: tx.now, progress }
+  id = tx.new_id()
+  if sent.replace {
+    replacing.cancel_older(edit state, tx, project, sent.name, id)
+  }
+
+  saved = SavedRun { name: sent.name, submitted_by: tx.user_id, submitted_at: tx.now, progress }
   state.work.insert((project, id), Private(project, planned))
   state.runs.insert((project, id), Private(project, saved))
   run_views.summary(id, saved)
@@ -126,7 +147,17 @@ fn abandon(caller: SignedIn<Text>, request: Request, project: Str, run_id: Str) 
     }
 
     tx.allow_when_full()
+    spec earlier = saved.progress
     saved.progress.abandon(stranded, attempt => dispatch.outputs_of(state, maintainer, attempt))
+
+    // No other job fails, so the store's rule only has these to judge.
+    prove every at, step in earlier.steps {
+      every index, was in step.jobs {
+        now = saved.progress.steps[at].jobs[index]
+        now == was or now.status is not :failed or run.is_among(stranded, at, index)
+      }
+    }
+
     state.runs.put((project, run_id), Private(project, saved))
     http.json_of(200, run_views.summary(run_id, saved))
   })

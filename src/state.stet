@@ -262,6 +262,12 @@ pub State is saved_state.Stored {
       abandons_only_stranded(before, after, tx.user_id),
     )
     proved require kept_cleanups
+
+    kept_replacements = tx.keeps_rule(
+      "a run is replaced only by a new run of its name, and says so until it's retried",
+      keeps_replacements(before, after),
+    )
+    proved require kept_replacements
   }
 }
 

@@ -323,6 +323,50 @@ test "a cleanup that's running isn't given up on, even if its runner has been re
     .contains("gives up on a job")
 }
 
+// Marks a run as replaced by the one with that id, and may cancel it.
+fn State.mark_replaced(edit self, id: Str, by: Text?, cancels: Bool = true) {
+  var saved = copy contents(@runs.get(("p", id)) else panic("there's no such run"))
+  if cancels { saved.progress.cancel() }
+  saved.replaced_by = by
+  @runs.put(("p", id), Private("p", saved))
+}
+
+fn State.replace_run(edit self, id: Str, new_name: Title = "ci", cancels: Bool = true) {
+  @add_run("new", Private("p", SavedRun { ..contents(played([])), name: new_name }))
+  @mark_replaced(id, "new", cancels)
+}
+
+test "only a maintainer replaces a run, and only by adding one of its name to its project" {
+  rule = "a run is replaced only"
+  expect is_allowed("maintainer", state => state.replace_run("open"))
+  expect broken_rule("developer", now, state => state.replace_run("open")).contains("right role")
+
+  expect breaks(rule, state => state.replace_run("open", "CI"))
+  expect breaks(rule, state => state.replace_run("open", cancels: false))
+  expect breaks(rule, state => state.replace_run("ended"))
+  expect breaks(rule, state => state.replace_run("new"))
+  expect breaks(rule, state => state.mark_replaced("open", each("half", "missing")))
+}
+
+test "a replaced run shows what replaced it until it's retried" {
+  rule = "a run is replaced only"
+  var before = usual_state()
+  before.mark_replaced("ended", "gone")
+  before.mark_replaced("open", "gone")
+  expect rule_broken_in(before, "maintainer", now, state => state.replace_run("open"))
+    .contains(rule)
+  expect rule_broken_in(before, "maintainer", now, state => state.mark_replaced("open", none))
+    .contains(rule)
+
+  (kept, is_refused) = each<(Text?, Bool)>(("gone", true), (none, false))
+  broken = rule_broken_in(before, "maintainer", now, state => {
+    state.edit_run("ended", progress => progress.retry(run.no_outputs))
+    state.mark_replaced("ended", kept, cancels: false)
+  })
+
+  expect if is_refused { broken.contains(rule) } else { broken.is_empty() }
+}
+
 test "a runner may take a job, and report on it" {
   expect is_allowed("key:mini", state => state.start_with(attempt_at("open", 0)))
   expect is_allowed("key:mini", state => state.end_held(each(:succeeded, :failed)))

@@ -61,6 +61,27 @@ fn depends_on_setback(progress: Run, step: Size, job: Size) -> Bool {
   })
 }
 
+// A run gets `replaced_by` only as it's canceled, in the change that adds the run with that id.
+// Only a retry ends a cancellation.
+fn keeps_replacements(before: State, after: State) -> Bool {
+  after.runs.all_changes(before.runs, ((project, _), was, now) => {
+    later = contents(now else return true)
+    earlier = contents(was else return later.replaced_by is none)
+    if earlier.progress.is_canceled {
+      return later.replaced_by
+        == if later.progress.is_canceled { earlier.replaced_by } else { none }
+    }
+
+    id = later.replaced_by else return true
+    if earlier.replaced_by == id { return true }
+    replacement = contents(after.runs.get((project, id)) else return false)
+    later.progress.is_canceled
+      and not earlier.progress.has_ended()
+      and not before.runs.has((project, id))
+      and replacement.name == earlier.name
+  })
+}
+
 fn State.attempt(self, project: Str, id: Str) -> Attempt? {
   contents(try @attempts.get((project, id)))
 }
