@@ -83,6 +83,20 @@ A `match` names one or more axes that both steps have, and each of this step's j
                            {"result": {"step": "test", "equals": "failed"}}]}}
 ```
 
+### Replacing older runs
+If you name each run after its branch, add `"replace": true`, and only the last push goes on:
+
+```json
+{"name": "main", "replace": true, "steps": [{"name": "test", "command": "make test"}]}
+```
+
+This cancels the project's other runs that have exactly that name and are `running`, just as the cancel route would, whether or not they were submitted with `replace`. Their cleanups still run, and the new run doesn't wait for them. A run that has ended, or is already `canceling`, is left as it is.
+
+- **Only a maintainer can replace a run,** since only a maintainer can cancel one. A developer's submission gets 403 `not_allowed` if there's a run for it to cancel, and is otherwise accepted.
+- A replaced run shows `replaced_by`, the new run's id, in the list and in full. That stays even if the new run is deleted, and goes when the replaced run is retried. Other runs don't have the field.
+- A refused submission cancels nothing, and nor does a repeat with the same idempotency key, or a retry.
+- The limit of 200 runs under way counts the new run and those that are left, including any that are `canceling`.
+
 ## Routes for people
 Send the token as `Authorization: Bearer …`. Each role may do all that those before it may: viewer, developer, maintainer.
 
@@ -100,7 +114,7 @@ The rest are under `/projects/:project`.
 | `GET /runs/:run` | viewer | Each job's `status` and `why`, and each condition's `findings` |
 | `GET /runs/:run/attempts` | viewer | Every try at a job, with its runner, outcome and outputs |
 | `GET /attempts/:attempt/log?offset=0` | viewer | Its pieces, from the one that has that byte. Ask again with `next_offset` until `is_complete` |
-| `POST /runs` | developer | A pipeline, `{name, steps}` |
+| `POST /runs` | developer | A pipeline, `{name, steps}`. With `"replace": true`, it [cancels the running runs of that name](#replacing-older-runs), which takes a maintainer |
 | `POST /runs/:run/cancel` | maintainer | Stops everything but the cleanup steps |
 | `POST /runs/:run/abandon` | maintainer | Fails each ready cleanup job that none of the project's runners has all the labels for. With none, it's 409 `nothing_to_abandon` |
 | `POST /runs/:run/retry` | maintainer | Once it has ended, reruns its failed and canceled jobs, and decides again the jobs that depend on them |
@@ -137,13 +151,15 @@ A runner has to stop a job whose lease has ended, since the job then fails and i
 - A retry clears the failed and canceled jobs and those that depend on them, decides them again, and leaves every other job exactly as it was.
 - A retry marks each job that it clears, as retried or as depending on a retried job, and nothing else changes that mark.
 - The job that's picked from a run is ready, and the runner has all of its labels. If the run has such a job, one is picked. The same goes for a search among just its cleanup jobs.
+- A submission with `replace` cancels each of its project's `running` runs that has exactly its name, marks it with the new run's id, and changes none of its jobs that had started or ended. It touches no other run, and one without `replace` touches none at all.
 - The role check admits only a project's people, and lets only maintainers maintain and viewers only view. The attempt check admits only the attempt's own runner.
 
 These proofs start from a parsed pipeline, and don't say that a valid one is accepted or a mistaken one refused. They don't cover how `{os}` in a label is filled in, how a condition's outputs are fetched from the store, or what a reply shows.
 
 ### Proved of what's saved, for every route and background task
 The server also checks each of these before it saves a change.
-- Only a project's developers and maintainers submit a run. Only its maintainers cancel, retry or delete one, or change its roles or runners.
+- Only a project's developers and maintainers submit a run. Only its maintainers cancel, replace, retry or delete one, or change its roles or runners.
+- A run gets `replaced_by` only as it's canceled, in the same change that adds the run with that id, which has its name and project. It keeps that until it's retried, and no longer.
 - A job starts only as an attempt at it opens, and stops running only as that attempt ends, with that attempt's outcome. An attempt opens only for a ready job, so a job never has two that are open.
 - A job fails without an attempt only if a maintainer gives up on it, while it's a ready cleanup job that no runner registered in its project has all the labels for.
 - A new runner is saved with the id of the person who registered it, which never changes.
@@ -160,10 +176,11 @@ The one route that signs people up first passes the join code's check. If there'
 A project has a maintainer, and the limits on projects, runs and sizes hold.
 
 ### Only tested
-- That valid requests are accepted, and what replies show. Generated pipelines are compared with a separate model, both directly and through the server, with matched needs, conditions, outputs, cancellations, lost leases, retries and power cuts.
+- That valid requests are accepted, and what replies show. Generated pipelines are compared with a separate model, both directly and through the server, with matched needs, conditions, outputs, cancellations, replacements, lost leases, retries and power cuts.
 - Filling in labels, fetching outputs, that a job's inputs are just the jobs that it depends on, reading a log from any offset, the explanations and findings that a viewer is shown, how long a lease lasts and that a silent runner's job is then given up, and that the oldest run goes first.
 - That only a project's people see its runs. One test calls each route as each kind of caller, and another checks that no reply to an outsider depends on a run.
 - That a maintainer can end a run whatever labels its runners have, that a mistaken `match` is refused, and that a condition on `canceled` is refused and never offered.
 - That guesses at the join code are limited, that it isn't logged or saved, and that an empty one stops the server.
-- Races, and that accepted work survives crashes and disk faults.
-- The largest requests, conditions and replies, that cleanup jobs get past ordinary ones and runs can be deleted when memory is full, and that an earlier build's data still opens. The scripts in test/ try those on the built server.
+- That a refused or repeated submission cancels nothing, and that the limit on runs under way counts those that are left.
+- Races, that accepted work survives crashes and disk faults, and that a new run and its cancellations survive them together or not at all.
+- The largest requests, conditions and replies, replacing 200 of the largest runs, that cleanup jobs get past ordinary ones and runs can be deleted when memory is full, and that an earlier build's data still opens. The scripts in test/ try those on the built server.
