@@ -140,21 +140,24 @@ A runner sends its key as the bearer token.
 A runner has to stop a job whose lease has ended, since the job then fails and its cleanup may begin. Use an idempotency key to take a job, or a lost reply costs that job its lease. A repeat gets 409 `already_done` if the first reply was too long to keep: over 1 MiB, or over 2,000 bytes once the server is short of room.
 
 ## What's proved, and what's tested
-### Proved of a run, for the calls that return
+### Proved of a run
 - An accepted pipeline gives a run with just its steps, each with the `needs`, `when` and condition that were written for it. Each step has exactly one job for each combination that isn't excluded, and no other.
 - Each job needs just the jobs that its step's `needs` say, plain or matched. It depends on those and on all that they depend on, and on no other.
 - A job waits until the jobs that it depends on have ended, and no longer. It then becomes ready exactly when its `when` and its condition say so, going by just those jobs, and is otherwise skipped. In a canceled run it's canceled instead, unless it's a cleanup.
 - A step, or the part of it that a job sees, has succeeded only if it has jobs and every one of them succeeded.
 - A cleanup job is never skipped or canceled, a job of a `success` step never runs after a job that it depends on failed, and a run that hasn't ended always has a job that's ready or running.
-- Starting a job changes no other. Ending one changes only the others that were waiting, and canceling a run only the jobs that were waiting or ready.
-- Giving up picks exactly the ready cleanup jobs that no runner of the project has all the labels for. It fails those with no attempt, and otherwise changes only jobs that were waiting. That the route passes on every job that was picked is only tested.
+- Starting a job changes no other job. Ending one changes no others except those that were waiting. Canceling a run changes only its waiting and ready jobs.
+- Giving up picks exactly the ready cleanup jobs that no runner of the project has all the labels for. It fails those with no attempt, and otherwise changes only jobs that were waiting.
 - A retry clears the failed and canceled jobs and those that depend on them, decides them again, and leaves every other job exactly as it was.
 - A retry marks each job that it clears, as retried or as depending on a retried job, and nothing else changes that mark.
-- The job that's picked from a run is ready, and the runner has all of its labels. If the run has such a job, one is picked. The same goes for a search among just its cleanup jobs.
+- A runner is given only a ready job that it has all the labels for. The search of one run misses no such job, nor any such cleanup job when it looks for just those. That every run is searched is only tested.
 - A submission with `replace` cancels each of its project's `running` runs that has exactly its name, marks it with the new run's id, and changes none of its jobs that had started or ended. It touches no other run, and one without `replace` touches none at all.
-- The role check admits only a project's people, and lets only maintainers maintain and viewers only view. The attempt check admits only the attempt's own runner.
+- The check of a person's role refuses anyone outside the project, lets a viewer only read, and keeps a maintainer's actions for maintainers. The check on an attempt refuses every runner but its own.
 
-These proofs start from a parsed pipeline, and don't say that a valid one is accepted or a mistaken one refused. They don't cover how `{os}` in a label is filled in, how a condition's outputs are fetched from the store, or what a reply shows.
+These proofs have three gaps:
+- They say what a call does if it goes through, and not that it will. With memory full, even a cancel or a runner's result can be refused, as [REVIEWS.md](REVIEWS.md) shows. Nor do they say that a mistaken pipeline is refused.
+- They're about the code that the routes call. That each route reads its request correctly, calls that code and saves the answer is only tested, apart from the rules in the next section.
+- They don't cover how `{os}` in a label is filled in, how a condition's outputs are fetched from the store, or what a reply shows, including a run's `status` and a heartbeat's `should_stop`.
 
 ### Proved of what's saved, for every route and background task
 The server also checks each of these before it saves a change.
@@ -164,10 +167,10 @@ The server also checks each of these before it saves a change.
 - A job fails without an attempt only if a maintainer gives up on it, while it's a ready cleanup job that no runner registered in its project has all the labels for.
 - A new runner is saved with the id of the person who registered it, which never changes.
 - An attempt goes to a runner of its project that has all of the job's labels, and never passes to another. Until its lease ends, only that runner can renew it, add to its log or report on it. After that, it can only be lost.
-- A run's steps, commands, options and labels never change, and nor does what each job depends on. A job that has ended changes only after its run has, and only if it failed or was canceled, or depends on a job that did. A run is deleted only once it has ended.
+- A run's steps, commands, options and labels never change, and nor does what each job depends on. A job that has ended can change only once its whole run has ended, and only if it failed or was canceled, or depends on a job that did. A run is deleted only once it has ended.
 - Until its run is deleted, an attempt's result stays as it is, and its log only grows at the end.
 
-These proofs trust the store and sign-in. They're about changes, so they say nothing of rows saved before the rule existed, and a server that refused every request would keep them. Three facts that they need are checked on every call, with a panic: an attempt that ends is its job's open one, one that's lost has run out its lease, and one that's purged has ended and belongs to a deleted run.
+These proofs trust the store and sign-in. They're about changes, so they say nothing of rows saved before the rule existed, and a server that refused every request would keep them. They also rely on three checks that run on every call, and panic if they fail: an attempt that ends is its job's open one, a lost attempt's lease has run out, and an attempt is erased only once it has ended and its run is deleted.
 
 ### Proved of signing up
 The one route that signs people up first passes the join code's check. If there's a code, that passes only when the field `code` is exactly the same. Reading the code from `JOIN_CODE` is only tested.
