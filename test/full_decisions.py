@@ -1,0 +1,56 @@
+#!/usr/bin/env python3
+"""Has one call to a full server decide many steps, or a long condition."""
+from contextlib import contextmanager
+
+from built_server import Team, call, server
+from filling import fill, overfull_server
+
+BUILD = {"name": "build", "command": ""}
+
+
+def output_is(name, value):
+    return {"output": {"step": "build", "name": name, "equals": value}}
+
+
+def succeed(key, job):
+    call(key, "POST", f"/runner/attempts/{job['id']}/result", {"outcome": "succeeded"}, [204])
+
+
+@contextmanager
+def built_when_full(data, steps):
+    """A runner takes `build`, the server fills, and the runner reports that it succeeded."""
+    with server(STET_MEMORY="128M", DATA=data):
+        team = Team()
+        key, run = team.add_runner([]), team.submit([BUILD] + steps)
+        build = call(key, "POST", "/runner/attempts")
+        fill(team)
+
+    with overfull_server(team, data):
+        succeed(key, build)
+        yield team, key, run
+
+
+for count in [40, 98]:
+    tidy = {"name": "tidy", "command": "", "needs": ["build"], "when": "cleanup"}
+    testers = [
+        {"name": f"d{i}", "command": "", "needs": ["build"], "condition": output_is(f"changed{i}", "yes")}
+        for i in range(count)
+    ]
+    with built_when_full(f"steps-{count}", [tidy] + testers) as (team, key, run):
+        shown = {step["name"]: step for step in call(team.token, "GET", run)["steps"]}
+        assert shown["build"]["result"] == "succeeded"
+        for i in range(count):
+            [job] = shown[f"d{i}"]["jobs"]
+            assert (job["status"], job["why"]) == ("skipped", "Its condition was false.")
+            assert shown[f"d{i}"]["findings"] == [f'changed{i} is "yes" in 0 of 1 jobs of build']
+
+        succeed(key, call(key, "POST", "/runner/attempts"))
+        assert call(team.token, "GET", run)["status"] == "succeeded"
+        call(team.token, "DELETE", run, None, [204])
+
+values = [str(i).rjust(1000, "v") for i in range(249)]
+tester = {"name": "d", "command": "", "needs": ["build"], "condition": {"any_of": [output_is("o", v) for v in values]}}
+with built_when_full("long", [tester]) as (team, key, run):
+    shown = call(team.token, "GET", run)
+    assert (shown["status"], shown["steps"][1]["result"]) == ("succeeded", "skipped")
+    assert shown["steps"][1]["findings"] == [f'o is "{value}" in 0 of 1 jobs of build' for value in values]
