@@ -1,0 +1,59 @@
+#!/usr/bin/env python3
+"""Draws pipelines from all over the limits, whose shape mustn't matter to a full server."""
+import random
+
+from built_server import Team, call, server
+from filling import fill, overfull_server
+
+RESULT = {"outcome": "succeeded", "outputs": {"o": "v" * 1000}}
+
+
+def drawn_condition(rng, parts):
+    """Tests of `build`, in a group that every one of them helps to settle."""
+    # JSON takes six bytes for an escape, and the store's journal two for a line break.
+    letter, size = rng.choice([("v", 3), ("v", 1000), ("\x1b", 450), ("\n", 1000)])
+    name = rng.choice(["o", "o" * 100])
+    tests = [
+        {"result": {"step": "build", "equals": "failed"}} if rng.random() < 0.1
+        else {"output": {"step": "build", "name": name, "equals": str(i).rjust(size, letter)}}
+        for i in range(max(parts - 1, 1))
+    ]
+    return tests[0] if parts == 1 else {rng.choice(["any_of", "none_of"]): tests}
+
+
+def drawn_steps(rng):
+    """`build`, which is the only job that a runner can take, and steps that depend on it."""
+    count = rng.choice([1, 10, 70, 99])
+    jobs = rng.choice([1, 8, 999 // count])
+    matched_share, chained_share = rng.choice([0, 0.5, 1]), rng.choice([0, 0, 1])
+    parts = 250 // count
+    steps = [{"name": "build", "command": "", "matrix": {"os": ["linux"]}}]
+    for i in range(count):
+        is_matched = rng.random() < matched_share
+        needs = [step["name"] for step in steps] if rng.random() < chained_share else ["build"]
+        step = {
+            "name": f"s{i}", "command": "", "labels": ["missing"],
+            "matrix": {"os": ["linux"], "n": [str(n) for n in range(jobs)]},
+            "needs": [{"step": need, "match": ["os"]} for need in needs] if is_matched else needs,
+            "when": rng.choice(["success"] * 6 + ["finished"] * 3 + ["failure"]),
+        }
+        own_parts = min(parts, 2000 // (count * jobs)) if is_matched else parts
+        if rng.random() < 0.8:
+            step["condition"] = drawn_condition(rng, own_parts)
+        steps.append(step)
+    return steps
+
+
+for seed in range(3):
+    rng, data = random.Random(seed), f"drawn-{seed}"
+    with server(STET_MEMORY="128M", DATA=data):
+        team = Team()
+        key = team.add_runner([])
+        runs = [team.submit(drawn_steps(rng)) for _ in range(20)]
+        builds = [call(key, "POST", "/runner/attempts")["id"] for _ in runs]
+        fill(team)
+
+    with overfull_server(team, data):
+        for build in builds:
+            fill(team)
+            call(key, "POST", f"/runner/attempts/{build}/result", RESULT, [204])
