@@ -1368,6 +1368,10 @@ fn Trial.compare(self) {
       id = (number_in(step.at("name").text()), number_in(job.at("matrix").at("n").text()))
       expect statuses.put(id, job.at("status").text()) is none
       if @model.blame(id, order) is some(words) { expect job.at("why").text().contains(words) }
+      if @model.findings(id) is some(expected) {
+        owner = if job.at("findings").has_value() { job } else { step }
+        expect owner.at("findings").decode<List<Text>>() == expected
+      }
     }
   }
 

@@ -149,22 +149,64 @@ fn Model.passes(self, job: JobId, check: Check, depth: Int = 0) -> Bool {
   }
 }
 
+// The facts that settle a check. In a group, those are of its first part that's enough alone, or
+// else of all its parts.
+fn Model.facts(self, job: JobId, check: Check, depth: Int = 0) -> List<Text> {
+  match check {
+    :of_result(wanted) => {
+      step = @tested_step(job.0, wanted.choice)
+      ["the result of {step} is {@result(@seen_by(job, step)).name}"]
+    }
+    :of_output(wanted) => {
+      step = @tested_step(job.0, wanted.choice)
+      seen = @seen_by(job, step)
+      matches =
+        seen.count(other => (@outputs.get(other) else no_outputs).get(wanted.name) == wanted.equals)
+      ["{wanted.name.name} is \"{wanted.equals.name}\" in {matches} of {seen.size} jobs of {step}"]
+    }
+    :group(group, parts) => {
+      counted = parts_that_count(parts, depth)
+      if counted.first_where(part => @passes(job, part, depth + 1) != (group is :all_of))
+          is some(enough) {
+        return @facts(job, enough, depth + 1)
+      }
+
+      counted.flat_map(part => @facts(job, part, depth + 1))
+    }
+  }
+}
+
+// What the job's condition found. Returns none if it was canceled before it started, since that
+// depends on when.
+pub fn Model.findings(self, job: JobId) -> List<Text>? {
+  status = @status(job)
+  if status == "canceled" and not @has_started(job) { return none }
+  if status == "waiting" or not @meets_when(job, @earlier_statuses(job)) { return [] }
+  @check_of(job.0).map(check => @facts(job, check)) else []
+}
+
+fn Model.earlier_statuses(self, job: JobId) -> List<Text> {
+  @jobs().filter(other => @depends_on(job, other)).map(other => @status(other))
+}
+
+fn Model.meets_when(self, job: JobId, earlier: [Text]) -> Bool {
+  match @steps[job.0].when {
+    :cleanup | :finished => true
+    :failure => earlier.has("failed")
+    :success => not earlier.has("failed")
+      and @needs(job.0).all(need => @result(@needed_from(job, need)) == :succeeded)
+  }
+}
+
 pub fn Model.status(self, job: JobId) -> Text {
   if @done.get(job) is some(status) { return status }
   step = job.0
-  earlier = @jobs().filter(other => @depends_on(job, other)).map(other => @status(other))
+  earlier = @earlier_statuses(job)
   if not earlier.all(status => is_over(status)) { return "waiting" }
-  is_wanted = match @steps[step].when {
-    :cleanup => return "ready"
-    :finished => true
-    :failure => earlier.has("failed")
-    :success => not earlier.has("failed")
-      and @needs(step).all(need => @result(@needed_from(job, need)) == :succeeded)
-  }
-
+  if @steps[step].when is :cleanup { return "ready" }
   if @is_canceled { return "canceled" }
   is_allowed = @check_of(step).map(check => @passes(job, check)) else true
-  if is_wanted and is_allowed { "ready" } else { "skipped" }
+  if @meets_when(job, earlier) and is_allowed { "ready" } else { "skipped" }
 }
 
 // What the job's explanation has to say of a job that's awaited, failed or skipped. `order` has the
