@@ -1,4 +1,5 @@
 // Whether a job runs, once the jobs that it depends on have ended, and why.
+import server/store
 import ./conditions { Ending }
 import ./gates { Gate }
 
@@ -21,8 +22,20 @@ pub table runs(reason: Reason) -> Bool {
   :run_canceled => false
 }
 
-// `findings` are the condition's, if it was evaluated.
-pub data Decision { reason: Reason, findings: List<Text> = [] }
+// A run saves this as a job ends, and a full server refuses a change that takes much more memory.
+// So it only says whether a condition found anything, and `Run.findings_of` works out what.
+pub data Decision { reason: Reason, has_findings: Bool = false }
+
+pub Decision is store.Row {
+  version = 2
+
+  fn upgrade(take old: DecisionV1) -> Decision {
+    Decision { reason: old.reason, has_findings: not old.findings.is_empty() }
+  }
+}
+
+data DecisionV1 { reason: Reason, findings: List<Text> = [] }
+pub DecisionV1 is store.Row
 
 // Applies the gate's `when`. Its condition may still skip the job. For each step, `upstream` has
 // the ending of the jobs that this one depends on, and `needed` of those that it needs.
@@ -82,9 +95,5 @@ pub fn Decision.explain(self, is_matched: Bool, name_of: fn(Size) -> Text) -> Te
     :run_canceled => "The run was canceled before it could start."
   }
 
-  if runs(@reason) and not @findings.is_empty() {
-    "{sentence} Its condition held."
-  } else {
-    sentence
-  }
+  if runs(@reason) and @has_findings { "{sentence} Its condition held." } else { sentence }
 }

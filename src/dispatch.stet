@@ -85,7 +85,7 @@ spec fn has_opened(before: State, after: State, runner: AsRunner, id: Str) -> Bo
 
 fn why_it_runs(state: State, inside: Access, progress: Run, planned: Work, which: JobRef) -> Text {
   decided = progress.decisions_in(which.step, [which.job], id => outputs_of(state, inside, id))
-  run_views.explain_job(progress, planned, which, decided[0])
+  run_views.explain_job(progress, planned, which, decided[0]?.decision)
 }
 
 // Returns the oldest run, from `first_run` on, that has a job for this runner, and that job.

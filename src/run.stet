@@ -607,9 +607,9 @@ fn advance(
       steps[at].jobs = decide_each(steps[..at], steps[at], links, is_canceled, outputs_of)
     } else if steps[at].decision is none and is_due(steps, steps[at].gate, links.scope(at, 0)) {
       var known: Reports = Map()
-      decision =
+      made =
         decide(steps[..at], steps[at].gate, links.scope(at, 0), is_canceled, edit known, outputs_of)
-      steps[at].follow(decision)
+      steps[at].follow(made.decision)
     }
   }
 }
@@ -639,8 +639,8 @@ fn decide_each(
   for index, job in step.jobs {
     scope = links.scope(earlier.size, index)
     if job.status is :waiting and is_due(earlier, step.gate, scope) {
-      jobs[index].status =
-        status_for(decide(earlier, step.gate, scope, is_canceled, edit known, outputs_of).reason)
+      made = decide(earlier, step.gate, scope, is_canceled, edit known, outputs_of)
+      jobs[index].status = status_for(made.decision.reason)
     }
   }
 
@@ -694,6 +694,13 @@ spec fn meets_when(earlier: [RunStep], gate: Gate, scope: Scope) -> Bool {
   }
 }
 
+// A decision, with what its condition found.
+pub data Explained { decision: Decision, findings: List<Text> = [] }
+
+fn without_findings(reason: decisions.Reason) -> Explained {
+  Explained { decision: Decision { reason } }
+}
+
 fn decide(
   steps: [RunStep],
   gate: Gate,
@@ -701,47 +708,58 @@ fn decide(
   is_canceled: Bool,
   edit known: Reports,
   outputs_of: fn(Str) -> OutputMap,
-) -> Decision {
+) -> Explained {
   proved require is_due(steps, gate, scope)
   proved require conditions.are_accurate(known, steps, outputs_of)
 
   claim conditions.are_accurate(known, steps, outputs_of)
-  claim status_for(result.reason) == scheduled(steps, gate, scope, is_canceled, outputs_of)
-  claim if gate.when is :cleanup { decisions.runs(result.reason) }
-  claim if is_canceled and decisions.runs(result.reason) { gate.when is :cleanup }
-  claim if decisions.runs(result.reason) { not is_barred(steps, gate, scope) }
+  claim status_for(result.decision.reason) == scheduled(steps, gate, scope, is_canceled, outputs_of)
+  claim if gate.when is :cleanup { decisions.runs(result.decision.reason) }
+  claim if is_canceled and decisions.runs(result.decision.reason) { gate.when is :cleanup }
+  claim if decisions.runs(result.decision.reason) { not is_barred(steps, gate, scope) }
 
-  if is_canceled and gate.when is not :cleanup { return Decision { reason: :run_canceled } }
+  if is_canceled and gate.when is not :cleanup { return without_findings(:run_canceled) }
   reason = decisions.reason_for(
     gate,
     upstream: List.filled_by(steps.size, at => steps[at].ending(scope.upstream(at))),
     needed: List.filled_by(steps.size, at => steps[at].ending(scope.needed(at))),
   )
 
-  if not decisions.runs(reason) { return Decision { reason } }
-  condition = gate.condition else return Decision { reason }
+  if not decisions.runs(reason) { return without_findings(reason) }
+  condition = gate.condition else return without_findings(reason)
   verdict = condition.evaluate(steps, scope, edit known, outputs_of)
-  Decision {
+  decision = Decision {
     reason: if verdict.holds { reason } else { :condition_false },
-    findings: verdict.findings,
+    has_findings: not verdict.findings.is_empty(),
   }
+
+  Explained { decision, findings: verdict.findings }
+}
+
+// What the condition of a step with no matched need found. It's evaluated again, on the jobs that
+// the step depends on, which can't have changed since it was decided.
+pub fn Run.findings_of(self, at: Size, outputs_of: fn(Str) -> OutputMap) -> List<Text> {
+  step = @steps[at]
+  if step.decision?.has_findings != true { return [] }
+  condition = step.gate.condition else panic("only a condition has findings")
+  var known: Reports = Map()
+  condition.evaluate(@steps[..at], @links.scope(at, 0), edit known, outputs_of).findings
 }
 
 // How each of these jobs of a step was decided, or none for one that waits. With a matched need,
-// that's worked out again from the jobs that it depends on, which can't have changed. Saving it
-// could add megabytes to the run, and keep a full server from canceling it.
+// that's worked out again in the same way. Otherwise the findings are the step's, and are left out.
 pub fn Run.decisions_in(
   self,
   at: Size,
   jobs: [Size],
   outputs_of: fn(Str) -> OutputMap,
-) -> List<Decision?> {
+) -> List<Explained?> {
   claim result.size == jobs.size
 
   step = @steps[at]
   var known: Reports = Map()
-  jobs.map<Decision?>(index => {
-    if not @links.is_matched(at) { return step.decision }
+  jobs.map<Explained?>(index => {
+    if not @links.is_matched(at) { return Explained { decision: try step.decision } }
     job = step.jobs[index]
     if job.status is :waiting { return none }
     is_canceled = job.status is :canceled and job.attempt is none and not step.stopped.has(index)

@@ -85,7 +85,12 @@ fn step_view(
       matrix: planned.matrix_of(at),
       labels: planned.jobs[at].labels,
       status: job.status,
-      why: explain_job(progress, all_work, JobRef { step: position, job: at }, decided[at]),
+      why: explain_job(
+        progress,
+        all_work,
+        JobRef { step: position, job: at },
+        decided[at]?.decision,
+      ),
       findings: if progress.links.is_matched(position) {
         decided[at]?.findings else []
       } else {
@@ -101,7 +106,7 @@ fn step_view(
     needs: step.gate.needs.map(need => as_written(progress.steps[need].gate.name, planned)),
     when: step.gate.when,
     result: step.ending(),
-    findings: step.decision?.findings else [],
+    findings: progress.findings_of(position, outputs_of),
     jobs,
   }
 }
