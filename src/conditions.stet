@@ -4,9 +4,10 @@ import ./links { Part, Scope }
 import ./names { Name }
 import ./run { Job, RunStep }
 
+// Its tests are shared with their findings, of which a run may have thousands.
 pub type Condition =
-  | result(ResultTest)
-  | output(OutputTest)
+  | result(Frozen<ResultTest>)
+  | output(Frozen<OutputTest>)
   | all_of(List<Condition>)
   | any_of(List<Condition>)
   | none_of(List<Condition>)
@@ -22,14 +23,27 @@ pub data ResultTest { step: Name, equals: Ending }
 pub data OutputTest { step: Name, name: Name, equals: Expected, jobs: WhichJobs = :all }
 
 // `findings` tell a viewer which facts settled it.
-pub data Verdict { holds: Bool, findings: List<Text> }
+pub data Verdict { holds: Bool, findings: List<Finding> }
+
+// A test, and what it found. It's put into words only as it's sent, since those may take 6 KB.
+pub type Finding =
+  | result(Frozen<ResultTest>, Ending)
+  | output(Frozen<OutputTest>, matches: Int, total: Int)
+
+pub fn Finding.text(self) -> Text {
+  match self {
+    :result(test, actual) => "the result of {test.step} is {actual.name}"
+    :output(test, matches, total) =>
+      "{test.name} is {json.quote(test.equals)} in {matches} of {total} jobs of {test.step}"
+  }
+}
 
 // An attempt's outputs, by name. They're shared, since a long condition would copy gigabytes.
 pub type OutputMap = Frozen<Map<Text, Text>>
 
 // For each test so far, whether each job of its step passes. A matched step evaluates its condition
 // for each job, and fetching the same outputs every time would take longer than a change may.
-pub type Reports = Map<OutputTest, List<Bool>>
+pub type Reports = Map<Frozen<OutputTest>, List<Bool>>
 
 pub spec fn are_accurate(
   known: Reports,
@@ -69,7 +83,7 @@ pub fn Condition.evaluate(
   match self {
     :result(wanted) => {
       at = position_of(earlier, wanted.step) else not_upstream()
-      wanted.judge(earlier[at].ending(scope.upstream(at)) else not_upstream())
+      judge_result(wanted, earlier[at].ending(scope.upstream(at)) else not_upstream())
     }
     :output(wanted) => {
       at = position_of(earlier, wanted.step) else not_upstream()
@@ -77,7 +91,7 @@ pub fn Condition.evaluate(
         known[wanted] = wanted.passed_by(earlier[at].jobs, outputs_of)
       }
 
-      wanted.judge(known[wanted], scope.upstream(at))
+      judge_outputs(wanted, known[wanted], scope.upstream(at))
     }
     :all_of(parts) => combine(parts, false, earlier, scope, edit known, outputs_of)
     :any_of(parts) => combine(parts, true, earlier, scope, edit known, outputs_of)
@@ -154,7 +168,7 @@ fn combine(
   claim (result.holds == decisive)
     == any part in parts { is_true(part, earlier, scope, outputs_of) == decisive }
 
-  var findings = List<Text>()
+  var findings = List<Finding>()
   for part in parts {
     verdict = part.evaluate(earlier, scope, edit known, outputs_of)
     if verdict.holds == decisive { return verdict }
@@ -164,8 +178,8 @@ fn combine(
   Verdict { holds: not decisive, findings }
 }
 
-fn ResultTest.judge(self, actual: Ending) -> Verdict {
-  Verdict { holds: actual == @equals, findings: ["the result of {@step} is {actual.name}"] }
+fn judge_result(wanted: Frozen<ResultTest>, actual: Ending) -> Verdict {
+  Verdict { holds: actual == wanted.equals, findings: [:result(wanted, actual)] }
 }
 
 fn OutputTest.passed_by(self, jobs: [Job], outputs_of: fn(Str) -> OutputMap) -> List<Bool> {
@@ -176,10 +190,10 @@ fn OutputTest.passed_by(self, jobs: [Job], outputs_of: fn(Str) -> OutputMap) -> 
   )
 }
 
-fn OutputTest.judge(self, passed: [Bool], seen: Part) -> Verdict {
+fn judge_outputs(wanted: Frozen<OutputTest>, passed: [Bool], seen: Part) -> Verdict {
   claim result.holds
     == ((any index, has_passed in passed { seen.has(index) and has_passed })
-      and (@jobs is :any
+      and (wanted.jobs is :any
         or every index, has_passed in passed { has_passed or not seen.has(index) }))
 
   var matches = 0, total = 0
@@ -192,8 +206,8 @@ fn OutputTest.judge(self, passed: [Bool], seen: Part) -> Verdict {
   }
 
   Verdict {
-    holds: matches > 0 and (@jobs is :any or matches == total),
-    findings: ["{@name} is {json.quote(@equals)} in {matches} of {total} jobs of {@step}"],
+    holds: matches > 0 and (wanted.jobs is :any or matches == total),
+    findings: [:output(wanted, matches, total)],
   }
 }
 

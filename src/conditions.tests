@@ -4,7 +4,7 @@ import ./run { Status }
 // Each job's attempt is named after its step and its position.
 fn ended(name: Name, statuses: [Status]) -> RunStep {
   RunStep {
-    gate: Gate { name, needs: [], upstream: [], when: :success, condition: none },
+    gate: Frozen.of(Gate { name, needs: [], upstream: [], when: :success, condition: none }),
     jobs: List.filled_by(statuses.size, at => Job { status: statuses[at], attempt: "{name}.{at}" }),
   }
 }
@@ -16,24 +16,28 @@ fn reported_by(attempt: Str) -> OutputMap {
   Frozen.of(outputs)
 }
 
+data Worded { holds: Bool, findings: List<Text> }
+
 // Here lint has failed, and of build's two jobs both report `version`, and one reports `changed`.
-fn verdict(text: Str) -> Verdict {
+fn verdict(text: Str) -> Worded {
   var known: Reports = Map()
-  json.decode<Condition>(text).evaluate(
+  found = json.decode<Condition>(text).evaluate(
     [ended("lint", [:failed]), ended("build", [:succeeded, :succeeded]), ended("empty", [])],
     links.Links.new().scope(3, 0),
     edit known,
     reported_by,
   )
+
+  Worded { holds: found.holds, findings: found.findings.map(finding => finding.text()) }
 }
 
 const lint_failed = `{"result":{"step":"lint","equals":"failed"}}`
 const build_failed = `{"result":{"step":"build","equals":"failed"}}`
 
-fn group(kind: Str, parts: [Str]) -> Verdict { verdict("\{\"{kind}\":[{parts.join(",")}]\}") }
+fn group(kind: Str, parts: [Str]) -> Worded { verdict("\{\"{kind}\":[{parts.join(",")}]\}") }
 
 test "a result is compared with the step's" {
-  expect verdict(lint_failed) == Verdict { holds: true, findings: ["the result of lint is failed"] }
+  expect verdict(lint_failed) == Worded { holds: true, findings: ["the result of lint is failed"] }
   expect not verdict(build_failed).holds
 }
 
@@ -41,7 +45,7 @@ test "an output has to match in every job, unless any will do" {
   expect verdict(`{"output":{"step":"build","name":"version","equals":"1.0"}}`).holds
   expect verdict(`{"output":{"step":"build","name":"changed","equals":"yes","jobs":"any"}}`).holds
   expect verdict(`{"output":{"step":"build","name":"changed","equals":"yes"}}`)
-    == Verdict { holds: false, findings: [`changed is "yes" in 1 of 2 jobs of build`] }
+    == Worded { holds: false, findings: [`changed is "yes" in 1 of 2 jobs of build`] }
 }
 
 test "a missing output equals nothing, even in a step with no jobs" {

@@ -1,7 +1,7 @@
 // The progress of one run. Its jobs' statuses change only here.
 import bitset { BitSet }
 import server/store
-import ./conditions { Ending, OutputMap, Reports }
+import ./conditions { Ending, Finding, OutputMap, Reports }
 import ./decisions { Decision }
 import ./gates { Gate }
 import ./links { is_transitive, Links, Part, Scope }
@@ -44,7 +44,7 @@ pub data JobRef { step: Size, job: Size }
 // A step with a matched need has no `decision`, since its jobs are decided one by one. To explain
 // them, `stopped` has those that were ready when the run was canceled.
 pub data RunStep {
-  gate: Gate,
+  gate: Frozen<Gate>,  // Shared, since each change copies its run, and may have little memory.
   decision: Decision? = none,
   jobs: List<Job>,
   stopped: BitSet = BitSet.new(),
@@ -209,7 +209,11 @@ pub fn Run.new(
     }
   }
 
-  var steps = planned.map(gate => RunStep { gate, jobs: List.filled(job_count(gate.name), Job {}) })
+  var steps = planned.map(gate => RunStep {
+    gate: Frozen.of(gate),
+    jobs: List.filled(job_count(gate.name), Job {}),
+  })
+
   advance(edit steps, links, is_canceled: false, outputs_of)
   Run { steps, links }
 }
@@ -695,7 +699,7 @@ spec fn meets_when(earlier: [RunStep], gate: Gate, scope: Scope) -> Bool {
 }
 
 // A decision, with what its condition found.
-pub data Explained { decision: Decision, findings: List<Text> = [] }
+pub data Explained { decision: Decision, findings: List<Finding> = [] }
 
 fn without_findings(reason: decisions.Reason) -> Explained {
   Explained { decision: Decision { reason } }
@@ -738,7 +742,7 @@ fn decide(
 
 // What the condition of a step with no matched need found. It's evaluated again, on the jobs that
 // the step depends on, which can't have changed since it was decided.
-pub fn Run.findings_of(self, at: Size, outputs_of: fn(Str) -> OutputMap) -> List<Text> {
+pub fn Run.findings_of(self, at: Size, outputs_of: fn(Str) -> OutputMap) -> List<Finding> {
   step = @steps[at]
   if step.decision?.has_findings != true { return [] }
   condition = step.gate.condition else panic("only a condition has findings")

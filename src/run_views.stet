@@ -1,6 +1,6 @@
 // What a viewer sees of a run, including why each job ran or didn't.
 import json { Json }
-import ./conditions { OutputMap }
+import ./conditions { Finding, OutputMap }
 import ./decisions { Decision }
 import ./links { Part }
 import ./names { Label, Name }
@@ -92,7 +92,7 @@ fn step_view(
         decided[at]?.decision,
       ),
       findings: if progress.links.is_matched(position) {
-        decided[at]?.findings else []
+        in_words(decided[at]?.findings else [])
       } else {
         none
       },
@@ -106,10 +106,12 @@ fn step_view(
     needs: step.gate.needs.map(need => as_written(progress.steps[need].gate.name, planned)),
     when: step.gate.when,
     result: step.ending(),
-    findings: progress.findings_of(position, outputs_of),
+    findings: in_words(progress.findings_of(position, outputs_of)),
     jobs,
   }
 }
+
+fn in_words(findings: [Finding]) -> List<Text> { findings.map(finding => finding.text()) }
 
 fn as_written(need: Name, planned: StepWork) -> Need {
   :matched(planned.matches.first_where(each => each.step == need) else return :whole(need))

@@ -44,12 +44,36 @@ def drawn_steps(rng):
     return steps
 
 
-for seed in range(3):
-    rng, data = random.Random(seed), f"drawn-{seed}"
+def largest(is_matched):
+    """The most that a run saves: half a million links, and a condition with the longest names and values."""
+    name, matrix = "b" * 100, {"os": ["linux"], "n": list("0123456789")}
+    tests = [
+        {"output": {"step": name, "name": "o" * 100, "equals": ("\x1b" * 500 + str(i)).rjust(1000, "v")}}
+        for i in range(249)
+    ]
+    steps = [
+        {"name": name, "command": "", "matrix": {"os": ["linux"]}},
+        {"name": "s1", "command": "", "labels": ["missing"], "matrix": matrix | {"n": list("01234567")},
+         "needs": [{"step": name, "match": ["os"]} if is_matched else name], "condition": {"none_of": tests}},
+    ]
+    return steps + [
+        {"name": f"s{i}", "command": "", "matrix": matrix,
+         "needs": [f"s{j}" for j in range(1, i - 1)] + [{"step": f"s{i - 1}", "match": ["os"]}]}
+        for i in range(2, 100)
+    ]
+
+
+def drawn(seed):
+    rng = random.Random(seed)
+    return [drawn_steps(rng) for _ in range(20)]
+
+
+for number, pipelines in enumerate([[largest(False), largest(True)]] + [drawn(seed) for seed in range(3)]):
+    data = f"data-{number}"
     with server(STET_MEMORY="128M", DATA=data):
         team = Team()
         key = team.add_runner([])
-        runs = [team.submit(drawn_steps(rng)) for _ in range(20)]
+        runs = [team.submit(steps) for steps in pipelines]
         builds = [call(key, "POST", "/runner/attempts")["id"] for _ in runs]
         fill(team)
 
