@@ -77,7 +77,7 @@ for number, pipelines in enumerate([[largest(False), largest(True)]] + [drawn(se
         builds = [call(key, "POST", "/runner/attempts")["id"] for _ in runs]
         fill(team)
 
-    with overfull_server(team, data):
-        for build in builds:
-            fill(team)
+    # Changes to several large runs in a row can take up the reserve for a moment, as README.md says.
+    for build in builds:
+        with overfull_server(team, data):
             call(key, "POST", f"/runner/attempts/{build}/result", RESULT, [204])
