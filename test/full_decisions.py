@@ -1,5 +1,5 @@
 #!/usr/bin/env python3
-"""Has one call to a full server decide many steps, or a long condition."""
+"""Has one call to a full server decide or cancel many steps, or decide a long condition."""
 from contextlib import contextmanager
 
 from built_server import Team, call, server
@@ -54,3 +54,20 @@ with built_when_full("long", [tester]) as (team, key, run):
     shown = call(team.token, "GET", run)
     assert (shown["status"], shown["steps"][1]["result"]) == ("succeeded", "skipped")
     assert shown["steps"][1]["findings"] == [f'o is "{value}" in 0 of 1 jobs of build' for value in values]
+
+for count in [70, 99]:
+    with server(STET_MEMORY="128M", DATA=f"matched-{count}"):
+        team, both = Team(), {"matrix": {"os": ["linux", "mac"]}}
+        key = team.add_runner([])
+        run = team.submit([BUILD | both] + [
+            {"name": f"t{i}", "command": "", "needs": [{"step": "build", "match": ["os"]}]} | both for i in range(count)
+        ])
+        for build in [call(key, "POST", "/runner/attempts") for _ in range(2)]:
+            succeed(key, build)
+        fill(team)
+
+    with overfull_server(team, f"matched-{count}"):
+        assert call(team.token, "POST", f"{run}/cancel", None, [200])["status"] == "canceled"
+        statuses = [job["status"] for step in call(team.token, "GET", run)["steps"] for job in step["jobs"]]
+        assert statuses == ["succeeded"] * 2 + ["canceled"] * (2 * count)
+        call(team.token, "DELETE", run, None, [204])
