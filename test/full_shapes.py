@@ -63,12 +63,22 @@ def largest(is_matched):
     ]
 
 
+def status_of(team, run):
+    return next(each["status"] for each in team.list(f"{team.path}/runs") if run.endswith(each["id"]))
+
+
+def all_at_once(steps):
+    """The same steps, with nothing to stop them all from being ready as soon as `build` succeeds."""
+    return steps[:1] + [step | {"needs": step["needs"][:1], "when": "success", "condition": None} for step in steps[1:]]
+
+
 def drawn(seed):
     rng = random.Random(seed)
     return [drawn_steps(rng) for _ in range(20)]
 
 
-for number, pipelines in enumerate([[largest(False), largest(True)]] + [drawn(seed) for seed in range(3)]):
+batches = [[largest(False), largest(True)], drawn(0), drawn(1), drawn(2), [all_at_once(steps) for steps in drawn(3)]]
+for number, pipelines in enumerate(batches):
     data = f"data-{number}"
     with server(STET_MEMORY="128M", DATA=data):
         team = Team()
@@ -78,6 +88,13 @@ for number, pipelines in enumerate([[largest(False), largest(True)]] + [drawn(se
         fill(team)
 
     # Changes to several large runs in a row can take up the reserve for a moment, as README.md says.
-    for build in builds:
+    for at, (run, build) in enumerate(zip(runs, builds)):
         with overfull_server(team, data):
+            # Most runs are canceled with their later jobs ready, and the rest while those wait.
+            is_early = at % 4 == 3
+            if is_early:
+                assert call(team.token, "POST", f"{run}/cancel", None, [200])["status"] == "canceling"
             call(key, "POST", f"/runner/attempts/{build}/result", RESULT, [204])
+            if not is_early and status_of(team, run) == "running":
+                assert call(team.token, "POST", f"{run}/cancel", None, [200])["status"] == "canceled"
+            call(team.token, "DELETE", run, None, [204])
