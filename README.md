@@ -39,7 +39,7 @@ call $ann $project/runs/$run
 ```
 
 ### When memory is full
-The server is full once three quarters of its memory (`STET_MEMORY`, or else the machine's) is in use. New runs, retries, ordinary jobs and logs then get 507. A small reserve still takes a result with about 1 KB of outputs, whatever the shape of its pipeline.
+The server is full once three quarters of its memory (`STET_MEMORY`, or else the machine's) is in use. New runs, retries, ordinary jobs and logs then get 507. A small reserve still takes a cancellation, or a result with about 1 KB of outputs, whatever the shape of the pipeline.
 
 The reserve is about 2% of memory, and each change rewrites its whole run. So several changes in a row to runs with hundreds of kilobytes of conditions can take it up for a few seconds. **A runner should repeat a result that gets 507,** for as long as its lease lasts.
 

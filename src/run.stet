@@ -34,21 +34,41 @@ claim every outcome: Outcome {
 
 // `attempt` is the id of the attempt that gave it this status, if any. A failed job has none only
 // if a maintainer gave up on it.
-pub data Job { status: Status = :waiting, attempt: Text? = none, rerun: Rerun? = none }
+pub data Job {
+  status: Status = :waiting,
+  attempt: Text? = none,
+  rerun: Rerun? = none,
+  was_stopped: Bool = false,  // It was ready, and then its run was canceled.
+}
 
 // Why a retry last put a job back to waiting.
 pub type Rerun = retried | depends_on_retried
 
 pub data JobRef { step: Size, job: Size }
 
-// A step with a matched need has no `decision`, since its jobs are decided one by one. To explain
-// them, `stopped` has those that were ready when the run was canceled.
-pub data RunStep {
-  gate: Frozen<Gate>,  // Shared, since each change copies its run, and may have little memory.
+// A step with a matched need has no `decision`, since its jobs are decided one by one. The gate is
+// shared, since each change copies its run, and may have little memory.
+pub data RunStep { gate: Frozen<Gate>, decision: Decision? = none, jobs: List<Job> }
+
+pub RunStep is store.Row {
+  version = 2
+
+  fn upgrade(take old: RunStepV1) -> RunStep {
+    jobs =
+      List.filled_by(old.jobs.size, at => Job { ..old.jobs[at], was_stopped: old.stopped.has(at) })
+    RunStep { gate: old.gate, decision: old.decision, jobs }
+  }
+}
+
+// `stopped` has the positions of the jobs that were stopped, if the step has a matched need.
+data RunStepV1 {
+  gate: Frozen<Gate>,
   decision: Decision? = none,
   jobs: List<Job>,
   stopped: BitSet = BitSet.new(),
 }
+
+pub RunStepV1 is store.Row
 
 pub fn RunStep.has_ended(self, part: Part = :whole) -> Bool {
   every index, job in @jobs { job.status.has_ended or not part.has(index) }
@@ -360,21 +380,19 @@ pub fn Run.cancel(edit self) {
     invariant every each, step in old @steps {
       every index, was in step.jobs {
         is_stopped = each < at and was.status is :ready and step.gate.when is not :cleanup
-        @steps[each].jobs[index] == if is_stopped { Job { ..was, status: :canceled } } else { was }
+        @steps[each].jobs[index] == if is_stopped { was.stopped() } else { was }
       }
     }
 
     if @steps[at].gate.when is :cleanup { continue }
-    if @links.is_matched(at) { @steps[at].stopped.add_all(@steps[at].ready_jobs()) }
-    @steps[at].move_jobs(:ready, :canceled)
+    @steps[at].jobs =
+      @steps[at].jobs.map(job => if job.status is :ready { job.stopped() } else { job })
   }
 
   advance(edit @steps, @links, is_canceled: true, no_outputs)
 }
 
-fn RunStep.ready_jobs(self) -> BitSet {
-  BitSet.of(Part.whole.positions(@jobs.size).filter(index => @jobs[index].status is :ready))
-}
+fn Job.stopped(self) -> Job { Job { ..self, status: :canceled, was_stopped: true } }
 
 // Whether this job's runner should stop it.
 pub fn Run.should_stop(self, which: JobRef) -> Bool {
@@ -502,7 +520,7 @@ fn reset_step(steps: [RunStep], links: Links, at: Size) -> RunStep {
 
   is_kept = not is_first_affected and not step.jobs.any(job => job.needs_retry())
   decision = if is_kept { step.decision } else { none }
-  RunStep { gate: step.gate, decision, jobs, stopped: BitSet.new() }
+  RunStep { gate: step.gate, decision, jobs }
 }
 
 fn is_affected(steps: [RunStep], gate: Gate, scope: Scope) -> Bool {
@@ -651,12 +669,9 @@ fn decide_each(
   jobs
 }
 
-fn RunStep.move_jobs(edit self, from: Status, to: Status) {
-  @jobs = @jobs.map(job => if job.status == from { Job { ..job, status: to } } else { job })
-}
-
 fn RunStep.follow(edit self, take decision: Decision) {
-  @move_jobs(:waiting, status_for(decision.reason))
+  status = status_for(decision.reason)
+  @jobs = @jobs.map(job => if job.status is :waiting { Job { ..job, status } } else { job })
   @decision = decision
 }
 
@@ -766,7 +781,7 @@ pub fn Run.decisions_in(
     if not @links.is_matched(at) { return Explained { decision: try step.decision } }
     job = step.jobs[index]
     if job.status is :waiting { return none }
-    is_canceled = job.status is :canceled and job.attempt is none and not step.stopped.has(index)
+    is_canceled = job.status is :canceled and job.attempt is none and not job.was_stopped
     decide(@steps[..at], step.gate, @links.scope(at, index), is_canceled, edit known, outputs_of)
   })
 }
