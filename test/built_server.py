@@ -49,6 +49,15 @@ class Team:
         self.token = call(None, "POST", "/join", {"name": "ann", "password": "a long password"})["token"]
         self.path = "/projects/" + call(self.token, "POST", "/projects", {"name": "app"})["id"]
 
+    @classmethod
+    def saved(cls):
+        """The same project and maintainer, in data that's already there."""
+        team = cls.__new__(cls)
+        team.token = call(None, "POST", "/login", {"name": "ann", "password": "a long password"})["token"]
+        [project] = [each for each in team.list("/projects") if each["name"] == "app"]
+        team.path = f"/projects/{project['id']}"
+        return team
+
     def submit(self, steps, status=201, **fields):
         made = call(self.token, "POST", f"{self.path}/runs", {"name": "large", "steps": steps} | fields, [status])
         return f"{self.path}/runs/{made.get('id')}"
