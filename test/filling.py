@@ -1,15 +1,22 @@
 """Fills the built server's memory, for the scripts in this folder."""
+import time
 from contextlib import contextmanager
 
-from built_server import call, server
+from built_server import Team, call, server, work
+
+
+def fill_with(team, size):
+    """Submits runs that have no jobs and a command of that size, and returns how many fit."""
+    count, step = 0, {"name": "s", "command": "c" * size, "matrix": {"n": ["1"]}, "exclude": [{"n": "1"}]}
+    while "id" in call(team.token, "POST", f"{team.path}/runs", {"name": "x", "steps": [step]}, [201, 507]):
+        count += 1
+    return count
 
 
 def fill(team):
-    """Submits runs that have no jobs, until there's no room for even a small one."""
+    """Leaves no room for even a small run."""
     for size in [60_000, 1_000]:
-        step = {"name": "s", "command": "c" * size, "matrix": {"n": ["1"]}, "exclude": [{"n": "1"}]}
-        while "id" in call(team.token, "POST", f"{team.path}/runs", {"name": "x", "steps": [step]}, [201, 507]):
-            pass
+        fill_with(team, size)
 
 
 @contextmanager
@@ -18,3 +25,33 @@ def overfull_server(team, data):
     with server(STET_MEMORY="126M", DATA=data):
         fill(team)  # Just after it starts, the store may let a few writes through.
         yield
+
+
+def delete_when_full(logs):
+    """Deletes a run of 1,000 jobs, with 16 MB of outputs. `logs` has the sizes of its first jobs' pieces."""
+    team, outputs = Team(), {"o": "v" * 16_000}
+    key = team.add_runner([])
+    run = team.submit([{"name": "build", "command": "", "matrix": {"n": [str(i) for i in range(1000)]}}])
+    for sizes in logs:
+        attempt, offset = "/runner/attempts/" + call(key, "POST", "/runner/attempts")["id"], 0
+        for size in sizes:
+            call(key, "POST", f"{attempt}/log", {"offset": offset, "text": "l" * size})
+            offset += size
+        call(key, "POST", f"{attempt}/result", {"outcome": "succeeded", "outputs": outputs})
+    work(key, outputs)
+
+    fill(team)
+    time.sleep(1)  # A server that's only just full may find a little more room.
+    fill(team)
+    call(team.token, "DELETE", run, None, [204])
+    return team
+
+
+def expect_room_back(team):
+    """With no log, deleting that run makes room for about 230 runs. Nine tenths of that will do."""
+    count, deadline = 0, time.monotonic() + 120
+    while count < 207:
+        assert time.monotonic() < deadline, f"there was room for only {count}"
+        time.sleep(2)
+        count += fill_with(team, 60_000)
+    assert "is stuck" not in open("server.log").read()
