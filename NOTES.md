@@ -50,4 +50,5 @@
 - A project has at most 200 runs under way, 100,000 in all, and 1,000 runners, with 100 labels each. A person creates at most 1,000 projects. A replaced run is under way for as long as it's `canceling`.
 - Other writes wait while a submission replaces runs, which takes several seconds for 200 of the largest. If the server can't hold a second copy of those runs meanwhile, the submission gets 507, so cancel some by hand.
 - When the server's memory is full, new runs, ordinary jobs and logs get 507, even a run that would replace others. From a small reserve, a run can still be canceled, cleaned up and deleted, a cleanup job can be given up on, and a running job can report about 1 KB of outputs. A runner whose ordinary job is refused for lack of room gets the first ready cleanup job that suits it, oldest run first, while the reserve lasts. With none, it gets 507.
+- A deleted run's logs are removed from disk only while the server is at least 32 MB from full, or an eighth of its memory if that's less. Its outputs and attempts don't wait for that.
 - With memory full, giving up on a job can get 507 too, if the project's runners have many thousands of different labels, so delete another run first.

@@ -43,6 +43,8 @@ The server is full once three quarters of its memory (`STET_MEMORY`, or else the
 
 The reserve is about 2% of memory, and each change rewrites its whole run. So several changes in a row to runs with hundreds of kilobytes of conditions can take it up for a few seconds. **A runner should repeat a result that gets 507,** for as long as its lease lasts.
 
+Deleting a run gives its memory back within seconds, however long its logs are. Nobody can read those logs from then on, but they stay on disk while the server is full or nearly so, since removing them takes memory.
+
 ## Pipelines
 A job *depends on* the jobs that it needs, and on all that those depend on, by any path. It's decided as soon as they have ended. A step with no jobs passes on all of its needs as whole steps.
 

@@ -1,5 +1,6 @@
 // These tests run the real server on a simulated network, disk and clock.
 import json
+import runtime
 import tasks
 import server/access_test { Customer }
 import server/request_search
@@ -684,6 +685,27 @@ test "a run can be deleted once its cleanup has ended" {
 
 const mistyped = `{"name":"x","steps":[{"name":"build","command":"","labels":["linux"]},`
   + `{"name":"tidy","command":"","needs":["build"],"when":"cleanup","labels":["linx"]}]}`
+
+test "a deleted run's log is removed once there's memory to spare, even after a restart" {
+  with_server(() => {
+    team = new_team("ann")
+    (runner, run) = (team.add_runner("box", []), team.submit(one_job))
+    attempt = begin(runner, "only")
+    _ = send_log(runner, attempt, 0, "a leaked password")
+    _ = runner.post("{attempt}/result", success)
+
+    runtime.simulate_memory_shortage(true)
+    expect team.maintainer.delete(run).status() == 204
+    wait(48h)  // The store erases what was removed within a day.
+    expect runner.post("{attempt}/heartbeat", "").status() == 404
+    expect scenarios.count_files_containing("a leaked password") > 0
+
+    runtime.simulate_memory_shortage(false)
+    if each(false, true) { start([]) }
+    wait(48h)
+    expect scenarios.count_files_containing("a leaked password") == 0
+  })
+}
 
 test "a maintainer gives up on a cleanup whose label is mistyped" {
   with_server(() => {

@@ -85,6 +85,9 @@ pub PurgeIndexes is store.Indexes<(Text, Text), Moment> {
   fn add_keys(edit self, _key: (Text, Text), at: Moment) { @due.add(at) }
 }
 
+// What's left of an erased attempt's log: the pieces that start from `start`, and before `end`.
+pub data DeadLog { start: Int, end: Int }
+
 // Each private row is owned by its project.
 pub type State {
   pub projects: store.Table<Text, Private<Project>, store.InMemory, ProjectIndexes> = store.Table(),
@@ -101,8 +104,10 @@ pub type State {
     store.Table(),
   // By project, attempt and offset.
   pub logs: store.Table<(Text, Text, Int), Private<Text>, store.OnDisk> = store.Table(),
-  // By project and deleted run: when to remove more of its attempts and logs.
+  // By project and deleted run: when to remove another of its attempts.
   pub purges: store.Table<(Text, Text), Moment, store.InMemory, PurgeIndexes> = store.Table(),
+  // By project and erased attempt.
+  pub dead_logs: store.Table<(Text, Text), DeadLog> = store.Table(),
 }
 
 pub State is store.Tables
@@ -139,7 +144,17 @@ pub State is saved_state.Stored {
   keeps_members = true
 
   fn rules(before: State, after: State, edit tx: Tx) {
-    State { projects, roles, runners, runs, work: _, attempts: _, logs: _, purges: _ } = after
+    State {
+      projects,
+      roles,
+      runners,
+      runs,
+      work: _,
+      attempts: _,
+      logs: _,
+      purges: _,
+      dead_logs: _,
+    } = after
 
     tx.guard_rule(
       "a member creates at most 1,000 projects",

@@ -192,6 +192,10 @@ test "not even a maintainer rewrites a result or a log" {
   expect breaks("a result stays", state => state.attempts.remove(("p", "a")))
   expect breaks("a log only grows", state => state.logs.put(("p", "a", 0), Private<Text>("p", "y")))
   expect breaks("a log only grows", state => state.logs.remove(("p", "a", 0)))
+  expect breaks("a result stays", state => {
+    state.attempts.remove(("p", "a"))
+    state.logs.remove(("p", "a", 0))
+  })
 }
 
 test "a run's work isn't edited, and comes and goes with the run" {

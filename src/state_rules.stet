@@ -248,11 +248,12 @@ fn keeps_results(before: State, after: State) -> Bool {
 }
 
 // A piece is added at the end of its attempt's log, which moves past it. That edits the attempt, so
-// the rules about attempts say who may do it, and when.
+// the rules about attempts say who may do it, and when. A piece goes only once its attempt has,
+// which `keeps_results` allows only after the run is deleted.
 fn keeps_logs(before: State, after: State) -> Bool {
   after.logs.all_changes(before.logs, ((project, id, offset), was, now) => {
+    piece = now else return not after.attempts.has((project, id))
     attempt = before.attempt(project, id) else return false
-    piece = now else return not after.runs.has((project, attempt.run_id))
     log_size = after.attempt(project, id)?.log_size else return false
     was is none
       and offset == attempt.log_size

@@ -1,7 +1,7 @@
 import server/private_rows { Private }
 import ./run { JobRef }
 
-fn add_attempt(edit state: State, run_id: Str, id: Str, pieces: Int) {
+fn add_attempt(edit state: State, run_id: Str, id: Str, pieces: [Size]) {
   attempt = Attempt {
     run_id,
     which: JobRef { step: 0, job: 0 },
@@ -10,21 +10,41 @@ fn add_attempt(edit state: State, run_id: Str, id: Str, pieces: Int) {
     why: "",
     started_at: Moment.epoch(),
     lease_ends_at: Moment.epoch(),
+    log_size: pieces.sum(),
     report: Report { at: Moment.epoch(), outcome: :failed, outputs: Frozen.of(Map()) },
   }
 
   state.attempts.insert(("p", id), Private("p", attempt))
-  for offset in 0..pieces {
-    state.logs.insert(("p", id, offset), Private<Text>("p", "x"))
+  var offset = 0
+  for size in pieces {
+    state.logs.insert(("p", id, offset), Private<Text>("p", "x".repeat(size)))
+    offset += size
   }
 }
 
+fn log_bytes(state: State) -> Int {
+  state.logs.all().values().sum(piece => access.for_upkeep("p").open(piece).size)
+}
+
 test "a purge removes all of a run's attempts and logs, and no others" {
+  (small, large) = (List.filled<Size>(450, 1), List.filled<Size>(20, 128 << 10))
   var state = State {}, tx = saved_state.fake_tx("", Moment.epoch())
-  add_attempt(edit state, "deleted", "a", 450)
-  add_attempt(edit state, "kept", "b", 3)
-  add_attempt(edit state, "deleted", "c", 0)
+  add_attempt(edit state, "deleted", "a", each(small, large, small + large, large + small + [1]))
+  add_attempt(edit state, "kept", "b", [1, 1, 1])
+  add_attempt(edit state, "deleted", "c", [])
+
+  // An earlier build may have been stopped when it had removed the start of a log.
+  _ = state.logs.remove_range(:under(("p", "a")), each(0, 10, 200, 1_000))
+
   state.purges.insert(("p", "deleted"), Moment.epoch())
   while state.purges.size() > 0 { purge(edit state, edit tx, ("p", "deleted")) }
-  expect state.attempts.all().keys() == [("p", "b")] and state.logs.size() == 3
+  expect state.attempts.all().keys() == [("p", "b")]
+
+  while state.dead_logs.all().keys() is [attempt, ..] {
+    before = log_bytes(state)
+    purge_log(edit state, edit tx, attempt)
+    expect before - log_bytes(state) < 1_200_000
+  }
+
+  expect state.logs.size() == 3
 }
