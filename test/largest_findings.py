@@ -1,0 +1,30 @@
+#!/usr/bin/env python3
+"""Has the built server show a run whose longest condition is on its largest matrix."""
+from built_server import Team, call, server, timed
+
+VALUES = [str(i).rjust(1000, "v") for i in range(249)]
+
+
+def expect_shown(status, why):
+    with timed("show the run"):
+        step = call(team.token, "GET", run, None, [200])["steps"][1]
+    assert [(job["status"], job["why"]) for job in step["jobs"]] == [(status, why)] * 999
+    assert step["findings"] == [f'o is "{value}" in 0 of 1 jobs of build' for value in VALUES]
+
+
+for settings in [{"DATA": "usual"}, {"DATA": "small", "STET_MEMORY": "128M"}]:
+    with server(**settings):
+        team = Team()
+        key = team.add_runner([])
+        run = team.submit([
+            {"name": "build", "command": ""},
+            {"name": "test", "command": "", "needs": ["build"], "matrix": {"n": [str(i) for i in range(999)]},
+             "condition": {"none_of": [{"output": {"step": "build", "name": "o", "equals": v}} for v in VALUES]}},
+        ])
+        build = call(key, "POST", "/runner/attempts")["id"]
+        call(key, "POST", f"/runner/attempts/{build}/result", {"outcome": "succeeded"})
+        expect_shown("ready", "The steps that it needs succeeded. Its condition held.")
+        call(team.token, "POST", f"{run}/cancel")
+
+    with server(**settings):
+        expect_shown("canceled", "The run was canceled before it could start.")
