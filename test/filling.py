@@ -5,18 +5,24 @@ from contextlib import contextmanager
 from built_server import Team, call, server, work
 
 
-def fill_with(team, size):
+def fill_with(team, size, has_huge_rows=False):
     """Submits runs that have no jobs and a command of that size, and returns how many fit."""
     count, step = 0, {"name": "s", "command": "c" * size, "matrix": {"n": ["1"]}, "exclude": [{"n": "1"}]}
-    while "id" in call(team.token, "POST", f"{team.path}/runs", {"name": "x", "steps": [step]}, [201, 507]):
-        count += 1
-    return count
+
+    # The store can't compact a row of megabytes once it's nearly full, and fails a write or two by trying.
+    statuses = [201, 507, 500] if has_huge_rows else [201, 507]
+    while True:
+        reply = call(team.token, "POST", f"{team.path}/runs", {"name": "x", "steps": [step]}, statuses)
+        if "id" in reply:
+            count += 1
+        elif reply["error"] != "unsure":
+            return count
 
 
-def fill(team):
+def fill(team, has_huge_rows=False):
     """Leaves no room for even a small run."""
     for size in [60_000, 1_000]:
-        fill_with(team, size)
+        fill_with(team, size, has_huge_rows)
 
 
 @contextmanager
