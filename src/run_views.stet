@@ -2,16 +2,17 @@
 import json { Json }
 import ./conditions { Finding, OutputMap }
 import ./decisions { Decision }
+import ./json_pieces { members, write_text }
 import ./links { Part }
 import ./names { Label, Name }
 import ./pipeline { Need, When }
-import ./run { JobRef, Run, RunStep, Status }
+import ./run { Explained, JobRef, Run, RunStep, Status }
 import ./state { SavedRun }
 import ./work { StepWork, Work }
 
 pub type RunStatus = running | canceling | succeeded | failed | canceled
 
-// A list of runs leaves out their steps.
+// A run without its steps.
 pub data RunView {
   id: Text,
   name: Text,
@@ -19,46 +20,13 @@ pub data RunView {
   submitted_at: Moment,
   status: RunStatus,
   replaced_by: Text?,
-  steps: List<StepView>? = none,
 }
 
 pub RunView is Json
 
-pub data StepView {
-  name: Text,
-  command: Text,
-  needs: List<Need>,
-  when: When,
-  result: conditions.Ending?,
-  findings: List<Text>,
-  jobs: List<JobView>,
-}
-
-pub data JobView {
-  matrix: Map<Text, Text>,
-  labels: List<Label>,
-  status: Status,
-  why: Text,
-  findings: List<Text>?,  // Only in a step with a matched need.
-  attempt: Text?,
-}
-
 pub fn summary(id: Str, saved: SavedRun) -> RunView {
   SavedRun { name, submitted_by, submitted_at, progress, replaced_by } = saved
   RunView { id, name, submitted_by, submitted_at, status: status_of(progress), replaced_by }
-}
-
-pub fn in_full(
-  id: Str,
-  saved: SavedRun,
-  planned: Work,
-  outputs_of: fn(Str) -> OutputMap,
-) -> RunView {
-  steps = List.filled_by(
-    saved.progress.steps.size,
-    at => step_view(saved.progress, planned, at, outputs_of),
-  )
-  RunView { ..summary(id, saved), steps }
 }
 
 fn status_of(progress: Run) -> RunStatus {
@@ -70,48 +38,95 @@ fn status_of(progress: Run) -> RunStatus {
   if progress.is_canceled { :canceled } else { :failed }
 }
 
-fn step_view(
+// All that it takes to show a run with its steps. That can come to over 60 MB of JSON, and a full
+// server gives a request under 2 MB. So this has none of the words, and `write` makes them as it
+// goes.
+pub type FullView {
+  summary: RunView,
   progress: Run,
-  all_work: Work,
-  position: Size,
-  outputs_of: fn(Str) -> OutputMap,
-) -> StepView {
-  step = progress.steps[position]
-  planned = all_work.of_step(step.gate.name)
-  decided = progress.decisions_in(position, Part.whole.positions(step.jobs.size), outputs_of)
-  jobs = List.filled_by(step.jobs.size, at => {
-    job = step.jobs[at]
-    JobView {
-      matrix: planned.matrix_of(at),
-      labels: planned.jobs[at].labels,
-      status: job.status,
-      why: explain_job(
-        progress,
-        all_work,
-        JobRef { step: position, job: at },
-        decided[at]?.decision,
-      ),
-      findings: if progress.links.is_matched(position) {
-        in_words(decided[at]?.findings else [])
-      } else {
-        none
-      },
-      attempt: job.attempt,
-    }
-  })
-
-  StepView {
-    name: step.gate.name,
-    command: planned.command,
-    needs: step.gate.needs.map(need => as_written(progress.steps[need].gate.name, planned)),
-    when: step.gate.when,
-    result: step.ending(),
-    findings: in_words(progress.findings_of(position, outputs_of)),
-    jobs,
-  }
+  planned: Frozen<Work>,
+  steps: List<DecidedStep>,
 }
 
-fn in_words(findings: [Finding]) -> List<Text> { findings.map(finding => finding.text()) }
+data DecidedStep { findings: List<Finding>, jobs: List<Explained?> }
+
+pub fn in_full(
+  id: Str,
+  saved: SavedRun,
+  take planned: Frozen<Work>,
+  outputs_of: fn(Str) -> OutputMap,
+) -> FullView {
+  progress = saved.progress
+  steps = List.filled_by(progress.steps.size, at => DecidedStep {
+    findings: progress.findings_of(at, outputs_of),
+    jobs: progress.decisions_in(at, Part.whole.positions(progress.steps[at].jobs.size), outputs_of),
+  })
+
+  FullView { summary: summary(id, saved), progress, planned, steps }
+}
+
+// Passes its JSON to `add`, a little at a time.
+pub fn FullView.write<E>(self, add: fn(Str) fails E) fails E {
+  add("\{{members(@summary)},\"steps\":[")
+  for at in 0..@steps.size {
+    if at > 0 { add(",") }
+    @write_step(at, add)
+  }
+
+  add("]}")
+}
+
+// The fields of a step and of a job that are short enough to write in one go.
+data StepView is Json { needs: List<Need>, when: When, result: conditions.Ending? }
+data JobView is Json { matrix: Map<Text, Text>, labels: List<Label>, status: Status, why: Text }
+
+fn FullView.write_step<E>(self, at: Size, add: fn(Str) fails E) fails E {
+  step = @progress.steps[at]
+  planned = @planned.of_step(step.gate.name)
+  view = StepView {
+    needs: step.gate.needs.map(need => as_written(@progress.steps[need].gate.name, planned)),
+    when: step.gate.when,
+    result: step.ending(),
+  }
+
+  add("\{\"name\":{json.quote(step.gate.name)},\"command\":")
+  write_text(planned.command, add)
+  add(",{members(view)}")
+  write_findings(@steps[at].findings, add)
+  add(`,"jobs":[`)
+  for job in 0..step.jobs.size {
+    if job > 0 { add(",") }
+    @write_job(JobRef { step: at, job }, add)
+  }
+
+  add("]}")
+}
+
+fn FullView.write_job<E>(self, which: JobRef, add: fn(Str) fails E) fails E {
+  (job, decided) = (@progress.job(which), @steps[which.step].jobs[which.job])
+  planned = @planned.of_step(@progress.steps[which.step].gate.name)
+  view = JobView {
+    matrix: planned.matrix_of(which.job),
+    labels: planned.jobs[which.job].labels,
+    status: job.status,
+    why: explain_job(@progress, @planned, which, decided?.decision),
+  }
+
+  add("\{{members(view)}")
+  if @progress.links.is_matched(which.step) { write_findings(decided?.findings else [], add) }
+  if job.attempt is some(id) { add(",\"attempt\":{json.quote(id)}") }
+  add("}")
+}
+
+fn write_findings<E>(findings: [Finding], add: fn(Str) fails E) fails E {
+  add(`,"findings":[`)
+  for at, finding in findings {
+    if at > 0 { add(",") }
+    add(json.quote(finding.text()))
+  }
+
+  add("]")
+}
 
 fn as_written(need: Name, planned: StepWork) -> Need {
   :matched(planned.matches.first_where(each => each.step == need) else return :whole(need))

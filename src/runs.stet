@@ -21,7 +21,7 @@ pub fn add_routes(edit router: http.Router<Text>) {
   })
 
   router.read("GET /projects/:project/runs", list)
-  router.read("GET /projects/:project/runs/:run_id", show)
+  router.stream("GET /projects/:project/runs/:run_id", show)
   router.write("POST /projects/:project/runs/:run_id/cancel", cancel)
   router.write("POST /projects/:project/runs/:run_id/abandon", abandon)
   router.write("POST /projects/:project/runs/:run_id/retry", retry)
@@ -113,8 +113,14 @@ fn list(caller: SignedIn<Text>, request: Request, project: Str, wanted: Paging) 
   })
 }
 
-fn show(caller: SignedIn<Text>, request: Request, project: Str, run_id: Str) -> RunView {
-  database.read(request, state => {
+fn show(
+  caller: SignedIn<Text>,
+  edit out: http.Stream,
+  request: Request,
+  project: Str,
+  run_id: Str,
+) {
+  view = database.read(request, state => {
     viewer = access.for_person(state, caller, project, :view)
     run_views.in_full(
       run_id,
@@ -123,6 +129,8 @@ fn show(caller: SignedIn<Text>, request: Request, project: Str, run_id: Str) -> 
       attempt => dispatch.outputs_of(state, viewer, attempt),
     )
   })
+
+  out.send_with(http.json(200, ""), to => view.write(piece => to.add(piece)))
 }
 
 fn cancel(caller: SignedIn<Text>, request: Request, project: Str, run_id: Str) -> Response {
