@@ -5,6 +5,7 @@ import server/private_rows { Private }
 import server/saved_state { Tx }
 import server/verbs { Verbs }
 import ./access
+import ./conditions { OutputMap }
 import ./dispatch
 import ./paging { Page, Paging }
 import ./pipeline { Pipeline }
@@ -21,7 +22,12 @@ pub fn add_routes(edit router: http.Router<Text>) {
   })
 
   router.read("GET /projects/:project/runs", list)
-  router.stream("GET /projects/:project/runs/:run_id", show)
+
+  // Showing a run evaluates its conditions, which a stream's usual limit may not leave time for.
+  router.with(http.Options { cpu: 10s }, group => {
+    group.stream("GET /projects/:project/runs/:run_id", show)
+  })
+
   router.write("POST /projects/:project/runs/:run_id/cancel", cancel)
   router.write("POST /projects/:project/runs/:run_id/abandon", abandon)
   router.write("POST /projects/:project/runs/:run_id/retry", retry)
@@ -122,11 +128,12 @@ fn show(
 ) {
   view = database.read(request, state => {
     viewer = access.for_person(state, caller, project, :view)
+    var fetched = Map<Text, OutputMap>()  // Hundreds of tests may read the same job's outputs.
     run_views.in_full(
       run_id,
       viewer.run(state, run_id),
       viewer.work(state, run_id),
-      attempt => dispatch.outputs_of(state, viewer, attempt),
+      id => fetched.get_or_insert_by(id, () => dispatch.outputs_of(state, viewer, id)),
     )
   })
 

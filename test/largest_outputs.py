@@ -32,6 +32,9 @@ with server():
         with timed(f"report {count} from each job"), ThreadPoolExecutor(4) as pool:
             assert sum(pool.map(lambda key: work(key, outputs), keys)) == 999
 
+        with timed("show its findings"):
+            assert len(call(team.token, "GET", run)["steps"][1]["findings"]) == 249
+
         # A retry evaluates the condition too.
         last = call(last_key, "POST", "/runner/attempts")["id"]
         call(last_key, "POST", f"/runner/attempts/{last}/result", {"outcome": "failed"})
