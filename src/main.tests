@@ -376,6 +376,22 @@ test "only the runner that has a job reports on it, and only once" {
   })
 }
 
+test "a runner isn't offered the outcome lost, which it can't report" {
+  with_server(() => {
+    team = new_team("ann")
+    (runner, run) = (team.add_runner("box", []), team.submit(one_job))
+    attempt = begin(runner, "only")
+    for outcome in [`"nope"`, "3", `"lost"`] {
+      reply = runner.post("{attempt}/result", `{"outcome":` + outcome + "}")
+      expect reply.status() == 400 and reply.text_at("field") == "outcome"
+      expect not reply.body.contains("lost")
+    }
+
+    expect team.statuses(run) == "running: running"
+    expect runner.post("{attempt}/result", success).status() == 204
+  })
+}
+
 test "the oldest run goes first, and a repeated claim gets the same job" {
   with_server(() => {
     team = new_team("ann")
