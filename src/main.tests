@@ -392,6 +392,38 @@ test "a runner isn't offered the outcome lost, which it can't report" {
   })
 }
 
+// The words in a message such as "when: must be a, b or c".
+fn choices_in(reply: Reply) -> List<Text> {
+  message = reply.text_at("message")
+  listed = message.cut_text("must be ").1 else panic("the message offers nothing")
+  listed.replace(" or ", ", ").split_text(", ").map<Text>(word => word)
+}
+
+test "in every field that has choices, each one that an error offers is accepted" {
+  with_server(() => {
+    team = new_team("ann")
+    (runner, _, _) = (team.add_runner("box", []), team.submit(one_job), sign_up("bo"))
+    (attempt, runs) = (begin(runner, "only"), "{team.path}/runs")
+    tester = `"name":"b","needs":["a"],"condition":`
+    output_test = `{"output":{"step":"a","name":"o","equals":"","jobs":"WORD"}}`
+    (caller, path, body) = each(
+      (runner, "{attempt}/result", `{"outcome":"WORD"}`),
+      (team.maintainer, "{team.path}/people", `{"name":"bo","role":"WORD"}`),
+      (team.maintainer, runs, pipeline_of([`"name":"a","when":"WORD"`])),
+      (team.maintainer, runs, pipeline_of([`"name":"a"`, tester + result_of_a_is("WORD")])),
+      (team.maintainer, runs, pipeline_of([`"name":"a"`, tester + output_test])),
+    )
+
+    offered = choices_in(caller.post(path, body))
+    expect offered.size >= 2
+
+    // An attempt takes one result, so the later ones conflict with it.
+    for word in offered {
+      expect caller.post(path, body.replace("WORD", word)).status() is 200 | 201 | 204 | 409
+    }
+  })
+}
+
 test "the oldest run goes first, and a repeated claim gets the same job" {
   with_server(() => {
     team = new_team("ann")
