@@ -171,7 +171,13 @@ type Outputs = Map<Name, Text>
   where it.size <= 100 and it.values().sum(value => i128(value.size)) <= 16_384,
     "must be at most 100 values, of 16,384 bytes in all"
 
-type Reported = Outcome where it is not :lost, "can't be reported by a runner"
+// The outcomes that a runner can report. An error offers every case, so `lost` can't be one.
+table Reported | saved_as: Outcome {
+  succeeded    | :succeeded
+  failed       | :failed
+  canceled     | :canceled
+}
+
 data NewResult is Json { outcome: Reported, outputs: Outputs = Map() }
 
 fn report_result(
@@ -193,7 +199,7 @@ fn report_result(
     tx.allow_when_full()
     dispatch.finish(edit state, runner.access, attempt_id, Report {
       at: tx.now,
-      outcome: sent.outcome,
+      outcome: sent.outcome.saved_as,
       outputs,
     })
 
