@@ -1,8 +1,5 @@
 # Notes
 
-## Open questions
-- **May a developer's submission replace a run?** The ticket for `replace` names no role, but replacing cancels runs, which rule 7 keeps for maintainers. So rule 7 stands: a developer who sends `replace` gets 403 `not_allowed` if a run of that name is `running`, even their own, and nothing is saved. With none running, it's accepted. If pushes are submitted from a developer's account, make it a maintainer, or say which runs a developer may replace.
-
 ## Rules that must always hold
 1. My matrix gives exactly one job for each combination that I didn't exclude, and no other.
 2. A job waits for, is judged by and gets inputs from exactly the jobs that it depends on. An ordinary job never runs on top of a failure among them.
@@ -10,7 +7,7 @@
 4. A retry keeps every successful result that doesn't depend on a retried job, and keeps none that does.
 5. A job goes to one runner at a time, which has all of its labels, and only that runner can report on it.
 6. A result or a log that was accepted is never lost or rewritten.
-7. Only a project's people see its runs, only its developers and maintainers submit them, and only its maintainers cancel or retry them.
+7. Only a project's people see its runs, only its developers and maintainers submit them, and only its maintainers cancel, replace or retry them.
 8. Only a maintainer gives up on a job, and only on a ready cleanup job that no registered runner can take. No other job fails without an attempt.
 9. With a join code set, nobody gets an account without it, and it's never logged.
 10. My new run and the cancellations of the runs that it replaces are saved together or not at all, even across a crash.
@@ -48,7 +45,7 @@
 - A step's, axis's or output's name is up to 100 letters, digits, hyphens and underscores. Other names, options and labels take up to 200 bytes, and a value in a condition 1,000.
 - An attempt has at most 100 outputs, whose values total 16 KiB, and 64 MiB of log, in pieces of up to 128 KiB.
 - A project has at most 200 runs under way, 100,000 in all, and 1,000 runners, with 100 labels each. A person creates at most 1,000 projects. A replaced run is under way for as long as it's `canceling`.
-- Other writes wait while a submission replaces runs, which takes several seconds for 200 of the largest. If the server can't hold a second copy of those runs meanwhile, the submission gets 507, so cancel some by hand.
+- Other writes wait while a submission replaces runs, which takes several seconds for 200 of the largest. If the server can't hold a few copies of those runs meanwhile, the submission gets 503 or 507, so cancel some by hand.
 - When the server's memory is full, new runs, ordinary jobs and logs get 507, even a run that would replace others. From a small reserve, a run can still be canceled, cleaned up and deleted, a cleanup job can be given up on, and a running job can report about 1 KB of outputs. A runner whose ordinary job is refused for lack of room gets the first ready cleanup job that suits it, oldest run first, while the reserve lasts. With none, it gets 507.
 - A deleted run's logs are removed from disk only while the server is at least 32 MB from full, or an eighth of its memory if that's less. Its outputs and attempts don't wait for that.
 - With memory full, giving up on a job can get 507 too, if the project's runners have many thousands of different labels, so delete another run first.

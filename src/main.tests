@@ -1202,6 +1202,7 @@ test "a developer may send replace, but not if it would cancel a run" {
 
     refused = developer.post(runs, replacing())
     expect refused.status() == 403 and refused.text_at("error") == "not_allowed"
+    expect refused.text_at("message") == "replace would cancel a run, which takes a maintainer"
     expect team.add_person("cy", "viewer").post(runs, replacing()).status() == 403
     expect sign_up("di").post(runs, replacing()).status() == 404
     expect team.fate(own) == "running" and team.run_count() == 2

@@ -1,4 +1,5 @@
 // What a submission with `replace` does to the older runs of its name.
+import error
 import server/private_rows { Private }
 import server/saved_state { Tx }
 import ./access
@@ -44,7 +45,13 @@ pub fn cancel_older(edit state: State, tx: Tx, project: Str, name: Str, new_id: 
     if saved.name != name or saved.progress.is_canceled { continue }
 
     // A developer may submit a run, but only a maintainer may cancel one.
-    _ = access.for_change(state, tx, project, :maintain)
+    _ = access.for_change(state, tx, project, :maintain) catch _ {
+      fail error.forbidden(
+        "replace would cancel a run, which takes a maintainer",
+        code: "not_allowed",
+      )
+    }
+
     state.runs.put(key, Private(project, replaced(saved, new_id)))
   }
 }
