@@ -213,3 +213,18 @@ pub fn outputs_of(state: State, inside: Access, id: Str) -> OutputMap {
 
   (attempt.report else panic("only an attempt that has ended has its outputs read")).outputs
 }
+
+// The outputs that the run's conditions may read, by attempt. Hundreds of tests may read each.
+pub fn outputs_to_test(state: State, inside: Access, progress: Run) -> Map<Text, OutputMap> {
+  var found = Map<Text, OutputMap>()
+  if progress.steps.all(step => step.gate.condition is none) { return found }
+  for step in progress.steps {
+    for job in step.jobs {
+      if job.status.has_ended and job.attempt is some(id) {
+        found[id] = outputs_of(state, inside, id)
+      }
+    }
+  }
+
+  found
+}

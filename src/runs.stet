@@ -5,7 +5,6 @@ import server/private_rows { Private }
 import server/saved_state { Tx }
 import server/verbs { Verbs }
 import ./access
-import ./conditions { OutputMap }
 import ./dispatch
 import ./paging { Page, Paging }
 import ./pipeline { Pipeline }
@@ -128,12 +127,13 @@ fn show(
 ) {
   view = database.read(request, state => {
     viewer = access.for_person(state, caller, project, :view)
-    var fetched = Map<Text, OutputMap>()  // Hundreds of tests may read the same job's outputs.
+    saved = viewer.run(state, run_id)
+    fetched = dispatch.outputs_to_test(state, viewer, saved.progress)
     run_views.in_full(
       run_id,
-      viewer.run(state, run_id),
+      saved,
       viewer.work(state, run_id),
-      id => fetched.get_or_insert_by(id, () => dispatch.outputs_of(state, viewer, id)),
+      attempt => fetched.get(attempt) else dispatch.outputs_of(state, viewer, attempt),
     )
   })
 

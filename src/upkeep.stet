@@ -77,22 +77,23 @@ fn has_memory_to_spare() -> Bool {
 // Removes the next few pieces of an erased attempt's log.
 fn purge_log(edit state: State, edit tx: Tx, attempt: (Text, Text)) {
   tx.allow_when_full()
-  if state.attempts.has(attempt) { panic("only an erased attempt's log is purged") }
-
   (project, id) = attempt
+  if state.attempts.has((project, id)) { panic("only an erased attempt's log is purged") }
+
   var left = state.dead_logs.get(attempt) else return
   stop = min(left.start + log_bytes_per_purge, left.end)
-  removed = state.logs.remove_range(
-    :between((project, id, left.start), (project, id, stop)),
-    log_pieces_per_purge,
-  )
+  pieces = state.logs.all().from((project, id, left.start)).before((project, id, stop))
+  offsets = pieces.limit(log_pieces_per_purge).keys().map(key => key.2)
+  for offset in offsets {
+    invariant every key: (Text, Text, Int) {
+      identical(state.logs.row(key), (old state).logs.row(key))
+        or (state.logs.row(key) is none and key.0 == project and key.1 == id)
+    }
 
-  left.start = if removed.get(log_pieces_per_purge - 1) is some((last, _)) {
-    last.2 + 1
-  } else {
-    stop
+    state.logs.remove((project, id, offset))
   }
 
+  left.start = offsets.get(log_pieces_per_purge - 1).map(last => last + 1) else stop
   if left.start < left.end {
     state.dead_logs.put(attempt, left)
   } else {
