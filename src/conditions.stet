@@ -4,10 +4,9 @@ import ./links { Part, Scope }
 import ./names { Name }
 import ./run { Job, RunStep }
 
-// Its tests are shared with their findings, of which a run may have thousands.
 pub type Condition =
-  | result(Frozen<ResultTest>)
-  | output(Frozen<OutputTest>)
+  | result(ResultTest)
+  | output(OutputTest)
   | all_of(List<Condition>)
   | any_of(List<Condition>)
   | none_of(List<Condition>)
@@ -27,8 +26,8 @@ pub data Verdict { holds: Bool, findings: List<Finding> }
 
 // A test, and what it found. It's put into words only as it's sent, since those may take 6 KB.
 pub type Finding =
-  | result(Frozen<ResultTest>, Ending)
-  | output(Frozen<OutputTest>, matches: Int, total: Int)
+  | result(read ResultTest, Ending)
+  | output(read OutputTest, matches: Int, total: Int)
 
 pub fn Finding.text(self) -> Text {
   match self {
@@ -43,7 +42,7 @@ pub type OutputMap = Frozen<Map<Text, Text>>
 
 // For each test so far, whether each job of its step passes. A matched step evaluates its condition
 // for each job, and fetching the same outputs every time would take longer than a change may.
-pub type Reports = Map<Frozen<OutputTest>, List<Bool>>
+pub type Reports = Map<OutputTest, List<Bool>>
 
 pub spec fn are_accurate(
   known: Reports,
@@ -83,7 +82,7 @@ pub fn Condition.evaluate(
   match self {
     :result(wanted) => {
       at = position_of(earlier, wanted.step) else not_upstream()
-      judge_result(wanted, earlier[at].ending(scope.upstream(at)) else not_upstream())
+      wanted.judge(earlier[at].ending(scope.upstream(at)) else not_upstream())
     }
     :output(wanted) => {
       at = position_of(earlier, wanted.step) else not_upstream()
@@ -91,7 +90,7 @@ pub fn Condition.evaluate(
         known[wanted] = wanted.passed_by(earlier[at].jobs, outputs_of)
       }
 
-      judge_outputs(wanted, known[wanted], scope.upstream(at))
+      wanted.judge(known[wanted], scope.upstream(at))
     }
     :all_of(parts) => combine(parts, false, earlier, scope, edit known, outputs_of)
     :any_of(parts) => combine(parts, true, earlier, scope, edit known, outputs_of)
@@ -178,8 +177,8 @@ fn combine(
   Verdict { holds: not decisive, findings }
 }
 
-fn judge_result(wanted: Frozen<ResultTest>, actual: Ending) -> Verdict {
-  Verdict { holds: actual == wanted.equals, findings: [:result(wanted, actual)] }
+fn ResultTest.judge(self, actual: Ending) -> Verdict {
+  Verdict { holds: actual == @equals, findings: [:result(self, actual)] }
 }
 
 fn OutputTest.passed_by(self, jobs: [Job], outputs_of: fn(Str) -> OutputMap) -> List<Bool> {
@@ -190,10 +189,10 @@ fn OutputTest.passed_by(self, jobs: [Job], outputs_of: fn(Str) -> OutputMap) -> 
   )
 }
 
-fn judge_outputs(wanted: Frozen<OutputTest>, passed: [Bool], seen: Part) -> Verdict {
+fn OutputTest.judge(self, passed: [Bool], seen: Part) -> Verdict {
   claim result.holds
     == ((any index, has_passed in passed { seen.has(index) and has_passed })
-      and (wanted.jobs is :any
+      and (@jobs is :any
         or every index, has_passed in passed { has_passed or not seen.has(index) }))
 
   var matches = 0, total = 0
@@ -206,8 +205,8 @@ fn judge_outputs(wanted: Frozen<OutputTest>, passed: [Bool], seen: Part) -> Verd
   }
 
   Verdict {
-    holds: matches > 0 and (wanted.jobs is :any or matches == total),
-    findings: [:output(wanted, matches, total)],
+    holds: matches > 0 and (@jobs is :any or matches == total),
+    findings: [:output(self, matches, total)],
   }
 }
 

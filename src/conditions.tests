@@ -21,7 +21,8 @@ data Worded { holds: Bool, findings: List<Text> }
 // Here lint has failed, and of build's two jobs both report `version`, and one reports `changed`.
 fn verdict(text: Str) -> Worded {
   var known: Reports = Map()
-  found = json.decode<Condition>(text).evaluate(
+  condition = json.decode<Condition>(text)
+  found = condition.evaluate(
     [ended("lint", [:failed]), ended("build", [:succeeded, :succeeded]), ended("empty", [])],
     links.Links.new().scope(3, 0),
     edit known,

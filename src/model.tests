@@ -321,16 +321,16 @@ fn Model.written_need(self, step: Int, need: Int) -> Need {
 
 fn Model.written_check(self, step: Int, check: Check, depth: Int = 0) -> conditions.Condition {
   match check {
-    :of_result(wanted) => :result(Frozen.of(conditions.ResultTest {
+    :of_result(wanted) => :result(conditions.ResultTest {
       step: "{@tested_step(step, wanted.choice)}",
       equals: wanted.equals,
-    }))
-    :of_output(wanted) => :output(Frozen.of(conditions.OutputTest {
+    })
+    :of_output(wanted) => :output(conditions.OutputTest {
       step: "{@tested_step(step, wanted.choice)}",
       name: wanted.name.name,
       equals: wanted.equals.name,
       jobs: if wanted.is_one_enough { :any } else { :all },
-    }))
+    })
     :group(group, parts) => {
       written = parts_that_count(parts, depth).map(part => @written_check(step, part, depth + 1))
       match group {

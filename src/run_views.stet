@@ -40,35 +40,22 @@ fn status_of(progress: Run) -> RunStatus {
 
 // All that it takes to show a run with its steps. That can come to over 60 MB of JSON, and a full
 // server gives a request under 2 MB. So this has none of the words, and `write` makes them as it
-// goes.
-pub type FullView {
+// goes. `outputs` has those that the conditions may read, by attempt.
+pub data FullView {
   summary: RunView,
   progress: Run,
   planned: Frozen<Work>,
-  steps: List<DecidedStep>,
+  outputs: Map<Text, OutputMap>,
 }
 
-data DecidedStep { findings: List<Finding>, jobs: List<Explained?> }
-
-pub fn in_full(
-  id: Str,
-  saved: SavedRun,
-  take planned: Frozen<Work>,
-  outputs_of: fn(Str) -> OutputMap,
-) -> FullView {
-  progress = saved.progress
-  steps = List.filled_by(progress.steps.size, at => DecidedStep {
-    findings: progress.findings_of(at, outputs_of),
-    jobs: progress.decisions_in(at, Part.whole.positions(progress.steps[at].jobs.size), outputs_of),
-  })
-
-  FullView { summary: summary(id, saved), progress, planned, steps }
+fn FullView.outputs_of(self, attempt: Str) -> OutputMap {
+  @outputs.get(attempt) else panic("a view has the outputs that its conditions read")
 }
 
 // Passes its JSON to `add`, a little at a time.
 pub fn FullView.write<E>(self, add: fn(Str) fails E) fails E {
   add("\{{members(@summary)},\"steps\":[")
-  for at in 0..@steps.size {
+  for at in 0..@progress.steps.size {
     if at > 0 { add(",") }
     @write_step(at, add)
   }
@@ -92,18 +79,19 @@ fn FullView.write_step<E>(self, at: Size, add: fn(Str) fails E) fails E {
   add("\{\"name\":{json.quote(step.gate.name)},\"command\":")
   write_text(planned.command, add)
   add(",{members(view)}")
-  write_findings(@steps[at].findings, add)
+  write_findings(@progress.findings_of(at, id => @outputs_of(id)), add)
   add(`,"jobs":[`)
-  for job in 0..step.jobs.size {
+  all_jobs = Part.whole.positions(step.jobs.size)
+  for job, decided in @progress.decisions_in(at, all_jobs, id => @outputs_of(id)) {
     if job > 0 { add(",") }
-    @write_job(JobRef { step: at, job }, add)
+    @write_job(JobRef { step: at, job }, decided, add)
   }
 
   add("]}")
 }
 
-fn FullView.write_job<E>(self, which: JobRef, add: fn(Str) fails E) fails E {
-  (job, decided) = (@progress.job(which), @steps[which.step].jobs[which.job])
+fn FullView.write_job<E>(self, which: JobRef, decided: Explained?, add: fn(Str) fails E) fails E {
+  job = @progress.job(which)
   planned = @planned.of_step(@progress.steps[which.step].gate.name)
   view = JobView {
     matrix: planned.matrix_of(which.job),

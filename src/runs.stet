@@ -10,7 +10,7 @@ import ./paging { Page, Paging }
 import ./pipeline { Pipeline }
 import ./replacing
 import ./run
-import ./run_views { RunView }
+import ./run_views { FullView, RunView }
 import ./state { database, SavedRun, State }
 import ./submission { Submission }
 
@@ -128,13 +128,12 @@ fn show(
   view = database.read(request, state => {
     viewer = access.for_person(state, caller, project, :view)
     saved = viewer.run(state, run_id)
-    fetched = dispatch.outputs_to_test(state, viewer, saved.progress)
-    run_views.in_full(
-      run_id,
-      saved,
-      viewer.work(state, run_id),
-      attempt => fetched.get(attempt) else dispatch.outputs_of(state, viewer, attempt),
-    )
+    FullView {
+      summary: run_views.summary(run_id, saved),
+      progress: saved.progress,
+      planned: viewer.work(state, run_id),
+      outputs: dispatch.outputs_to_test(state, viewer, saved.progress),
+    }
   })
 
   out.send_with(http.json(200, ""), to => view.write(piece => to.add(piece)))
