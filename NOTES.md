@@ -1,5 +1,9 @@
 # Notes
 
+## Open questions
+- **May a deleted run's logs stay on disk while memory is full?** To remove a log, the store has to read it, and it then keeps up to an eighth of memory as a cache, which would take the room that the deletion made. So the logs wait until there's memory to spare, and a server that stays nearly full doesn't get that disk space back.
+- **Is it enough that a full server seldom refuses a small result or a cancellation for the very largest runs?** README.md lists the cases. Ruling them out means saving a run's conditions and links apart from its progress, and converting the runs that are saved.
+
 ## Rules that must always hold
 1. My matrix gives exactly one job for each combination that I didn't exclude, and no other.
 2. A job waits for, is judged by and gets inputs from exactly the jobs that it depends on. An ordinary job never runs on top of a failure among them.
@@ -12,6 +16,9 @@
 9. With a join code set, nobody gets an account without it, and it's never logged.
 10. My new run and the cancellations of the runs that it replaces are saved together or not at all, even across a crash.
 11. Replacing touches no run of another name, or of another project.
+12. A full server never refuses a small result, or a cancellation, because of the shape of the run's pipeline. The second open question has the exceptions.
+13. Deleting a run gives its memory back, however long its logs are and however full the server is.
+14. Every run that was accepted can be shown, at every stage.
 
 ## Other rules
 - A plain need is for every job of its step, and a matched need for those that have this job's option on each listed axis. A job depends on the jobs that it needs and on all that those depend on, by any path. So one plain need on the way brings back a whole step.
@@ -46,6 +53,5 @@
 - An attempt has at most 100 outputs, whose values total 16 KiB, and 64 MiB of log, in pieces of up to 128 KiB.
 - A project has at most 200 runs under way, 100,000 in all, and 1,000 runners, with 100 labels each. A person creates at most 1,000 projects. A replaced run is under way for as long as it's `canceling`.
 - Other writes wait while a submission replaces runs, which takes several seconds for 200 of the largest. If the server can't hold a few copies of those runs meanwhile, the submission gets 503 or 507, so cancel some by hand.
-- When the server's memory is full, new runs, ordinary jobs and logs get 507, even a run that would replace others. From a small reserve, a run can still be canceled, cleaned up and deleted, a cleanup job can be given up on, and a running job can report about 1 KB of outputs. A runner whose ordinary job is refused for lack of room gets the first ready cleanup job that suits it, oldest run first, while the reserve lasts. With none, it gets 507.
+- When the server's memory is full, a runner whose ordinary job is refused for lack of room gets the first ready cleanup job that suits it, oldest run first, while the reserve lasts. With none, it gets 507. A cleanup job can still be given up on.
 - A deleted run's logs are removed from disk only while the server is at least 32 MB from full, or an eighth of its memory if that's less. Its outputs and attempts don't wait for that.
-- With memory full, giving up on a job can get 507 too, if the project's runners have many thousands of different labels, so delete another run first.

@@ -39,11 +39,18 @@ call $ann $project/runs/$run
 ```
 
 ### When memory is full
-The server is full once three quarters of its memory (`STET_MEMORY`, or else the machine's) is in use. New runs, retries, ordinary jobs and logs then get 507. A small reserve still takes a cancellation, or a result with about 1 KB of outputs, whatever the shape of the pipeline.
-
-The reserve is about 2% of memory, and each change rewrites its whole run. So several changes in a row to runs with hundreds of kilobytes of conditions can take it up for a few seconds. **A runner should repeat a result that gets 507,** for as long as its lease lasts.
+The server is full once three quarters of its memory (`STET_MEMORY`, or else the machine's) is in use. With 128 MB or more, it still shows any run. From a small reserve, it also still takes a cancellation, a heartbeat or a result with about 1 KB of outputs, hands out cleanup jobs, and deletes runs.
 
 Deleting a run gives its memory back within seconds, however long its logs are. Nobody can read those logs from then on, but they stay on disk while the server is full or nearly so, since removing them takes memory.
+
+These can still be refused, with 507 unless it says otherwise:
+- New runs, even ones that would replace others, and ordinary jobs, logs, larger results, and anything else that adds data, such as a project or a runner.
+- Anything at all once the reserve is used up. It's about 2% of memory, so delete some runs soon.
+- A result or a cancellation that closely follows several other changes to very large runs, with hundreds of kilobytes of conditions. Each rewrites its whole run, which takes up the reserve for a few seconds. So **a runner should repeat a result that gets a 5xx,** for as long as its lease lasts.
+- Any write, now and then, with 500 or 507, if some run's options, labels and commands come to megabytes over all its jobs. The store then fails as it tries to compact its files. The write works when it's repeated.
+- With 128 MB, a result or a cancellation for a run that's near all the limits at once, if its conditions' values are also mostly line breaks. So is handing out a cleanup job with a command of nearly 1 MiB. Delete another run first.
+- Giving up on a job, if the project's runners have many thousands of different labels.
+- Reading a long log, or a long page of attempts, with 503.
 
 ## Pipelines
 A job *depends on* the jobs that it needs, and on all that those depend on, by any path. It's decided as soon as they have ended. A step with no jobs passes on all of its needs as whole steps.
@@ -162,7 +169,7 @@ A runner has to stop a job whose lease has ended, since the job then fails and i
 - The check of a person's role refuses anyone outside the project, lets a viewer only read, and keeps a maintainer's actions for maintainers. The check on an attempt refuses every runner but its own.
 
 These proofs have three gaps:
-- They say what a call does if it goes through, and not that it will. With memory full, even a cancel or a runner's result can be refused, as [REVIEWS.md](REVIEWS.md) shows. Nor do they say that a mistaken pipeline is refused.
+- They say what a call does if it goes through, and not that it will. What goes through [when memory is full](#when-memory-is-full) is only tested. Nor do they say that a mistaken pipeline is refused.
 - They're about the code that the routes call. That each route reads its request correctly, calls that code and saves the answer is only tested, apart from the rules in the next section.
 - They don't cover how `{os}` in a label is filled in, how a condition's outputs are fetched from the store, or what a reply shows, including a run's `status` and a heartbeat's `should_stop`.
 
@@ -177,7 +184,7 @@ The server also checks each of these before it saves a change.
 - A run's steps, commands, options and labels never change, and nor does what each job depends on. A job that has ended can change only once its whole run has ended, and only if it failed or was canceled, or depends on a job that did. A run is deleted only once it has ended.
 - Until its run is deleted, an attempt's result stays as it is, and its log only grows at the end.
 
-These proofs trust the store and sign-in. They're about changes, so they say nothing of rows saved before the rule existed, and a server that refused every request would keep them. They also rely on three checks that run on every call, and panic if they fail: an attempt that ends is its job's open one, a lost attempt's lease has run out, and an attempt is erased only once it has ended and its run is deleted.
+These proofs trust the store and sign-in. They're about changes, so they say nothing of rows saved before the rule existed, and a server that refused every request would keep them. They also rely on four checks that run on every call, and panic if they fail: an attempt that ends is its job's open one, a lost attempt's lease has run out, an attempt is erased only once it has ended and its run is deleted, and a log only once its attempt is.
 
 ### Proved of signing up
 The one route that signs people up first passes the join code's check. If there's a code, that passes only when the field `code` is exactly the same. Reading the code from `JOIN_CODE` is only tested.
@@ -186,11 +193,13 @@ The one route that signs people up first passes the join code's check. If there'
 A project has a maintainer, and the limits on projects, runs and sizes hold.
 
 ### Only tested
-- That valid requests are accepted, and what replies show. Generated pipelines are compared with a separate model, both directly and through the server, with matched needs, conditions, outputs, cancellations, replacements, lost leases, retries and power cuts.
+- That valid requests are accepted, and what replies show. Generated pipelines are compared with a separate model, both directly and through the server, with matched needs, conditions and their findings, outputs, cancellations, replacements, lost leases, retries and power cuts.
 - Filling in labels, fetching outputs, that a job's inputs are just the jobs that it depends on, reading a log from any offset, the explanations and findings that a viewer is shown, how long a lease lasts and that a silent runner's job is then given up, and that the oldest run goes first.
 - That only a project's people see its runs. One test calls each route as each kind of caller, and another checks that no reply to an outsider depends on a run.
 - That a maintainer can end a run whatever labels its runners have, that a mistaken `match` is refused, and that a condition on `canceled` is refused and never offered.
+- That every choice that an error offers is accepted.
 - That guesses at the join code are limited, that it isn't logged or saved, and that an empty one stops the server.
 - That a refused or repeated submission cancels nothing, and that the limit on runs under way counts those that are left.
 - Races, that accepted work survives crashes and disk faults, and that a new run and its cancellations survive them together or not at all.
-- The largest requests, conditions and replies, replacing 200 of the largest runs, that cleanup jobs get past ordinary ones and runs can be deleted when memory is full, and that an earlier build's data still opens. The scripts in test/ try those on the built server.
+- The largest requests, conditions and replies, replacing 200 of the largest runs, and that an earlier build's data still opens. The scripts in test/ try those on the built server.
+- That when memory is full, cleanup jobs get past ordinary ones, drawn pipelines of many shapes can be reported on, canceled, shown and deleted, and deleting a run makes room whatever its logs. The scripts try those with 128 MB.
