@@ -48,8 +48,9 @@ pub data FullView {
   outputs: Map<Text, OutputMap>,
 }
 
+// An attempt that hasn't ended has reported nothing.
 fn FullView.outputs_of(self, attempt: Str) -> OutputMap {
-  @outputs.get(attempt) else panic("a view has the outputs that its conditions read")
+  @outputs.get(attempt) else run.no_outputs(attempt)
 }
 
 // Passes its JSON to `add`, a little at a time.
