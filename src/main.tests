@@ -11,6 +11,7 @@ import ./model {
 }
 import ./pipeline { Pipeline }
 import ./run { Outcome, Status }
+import ./samples { number_in, on_both, on_os, pipeline_of }
 
 with scenarios
 
@@ -784,10 +785,6 @@ test "a maintainer gives up on a cleanup whose label is mistyped" {
   })
 }
 
-fn pipeline_of(steps: [Str]) -> Text {
-  `{"name":"x","steps":[` + steps.map(fields => `{"command":"",` + fields + "}").join(",") + "]}"
-}
-
 const tidy_each_os =
   `"name":"tidy","when":"cleanup","matrix":{"os":["linux","mac"]},"labels":["{os}"]`
 
@@ -846,23 +843,14 @@ test "a cleanup that's given up on as a runner for it arrives either fails or ru
   })
 }
 
-const on_two = `"matrix":{"os":["linux","mac"]}`
-
-// The field `needs` of a step that matches the named one on "os".
-fn matching(step: Str) -> Text { `"needs":[{"step":"` + step + `","match":["os"]}]` }
-
 test "a run shows its needs as they were written" {
   with_server(() => {
     team = new_team("ann")
-    needs = `[{"step":"b","match":["os"]},"a"]`
-    run = team.submit(pipeline_of([
-      `"name":"a",` + on_two,
-      `"name":"b",` + on_two + "," + matching("a"),
-      `"name":"c",` + on_two + `,"needs":` + needs,
-    ]))
+    needs = `{"step":"b","match":["os"]},"a"`
+    run = team.submit(pipeline_of([on_both("a"), on_both("b", on_os("a")), on_both("c", needs)]))
 
     start([])
-    expect team.maintainer.get(run).json_at("steps.2.needs") == needs
+    expect team.maintainer.get(run).json_at("steps.2.needs") == "[{needs}]"
   })
 }
 
@@ -875,7 +863,7 @@ fn compilers(test_exclusion: Str, package_needs: Str) -> Text {
     `"name":"test","matrix":{"cc":["clang","gcc"],"os":["mac","linux"]},`
       + `"needs":[{"step":"build","match":["os","cc"]}]`
       + test_exclusion,
-    `"name":"package",` + on_two + "," + package_needs,
+    on_both("package", package_needs),
   ])
 }
 
@@ -883,7 +871,7 @@ test "a job's inputs are just the jobs that it depends on, while others still ru
   with_server(() => {
     team = new_team("ann")
     (linux, _) =
-      (team.add_runner("box", ["linux"]), team.submit(compilers(no_mac_gcc, matching("test"))))
+      (team.add_runner("box", ["linux"]), team.submit(compilers(no_mac_gcc, on_os("test"))))
     _ = begin(team.add_runner("mini", ["mac"]), "build")
     for step in ["build", "build", "test", "test"] { play(linux, step, success) }
 
@@ -905,11 +893,11 @@ test "a mistaken match is refused, with the field that's at fault" {
   with_server(() => {
     team = new_team("ann")
     for (exclusion, needs, field) in [
-      ("", matching("test"), "steps[1].needs[0].match"),
-      (no_mac_gcc, `"needs":[{"step":"test","match":[]}]`, "steps[2].needs[0].match"),
-      (no_mac_gcc, `"needs":[{"step":"test","match":["os","os"]}]`, "steps[2].needs[0].match"),
-      (no_mac_gcc, `"needs":["build",{"step":"test","match":["cc"]}]`, "steps[2].needs[1].match"),
-      (no_mac_gcc, `"needs":["test",{"step":"test","match":["os"]}]`, "steps[2].needs"),
+      ("", on_os("test"), "steps[1].needs[0].match"),
+      (no_mac_gcc, `{"step":"test","match":[]}`, "steps[2].needs[0].match"),
+      (no_mac_gcc, `{"step":"test","match":["os","os"]}`, "steps[2].needs[0].match"),
+      (no_mac_gcc, `"build",{"step":"test","match":["cc"]}`, "steps[2].needs[1].match"),
+      (no_mac_gcc, `"test",{"step":"test","match":["os"]}`, "steps[2].needs"),
     ] {
       reply = team.maintainer.post("{team.path}/runs", compilers(exclusion, needs))
       expect reply.status() == 400 and reply.text_at("field") == field
@@ -923,7 +911,8 @@ test "a matched step's conditions are limited" {
     matrix = `"matrix":{"os":` + json.encode(List.filled_by(500, n => "{n}")) + "}"
     for (tests, status) in [(3, 201), (4, 400)] {
       parts = List.filled(tests, result_of_a_is("succeeded")).join(",")
-      b = `"name":"b",` + "{matrix},{matching("a")}," + `"condition":{"all_of":[` + parts + "]}"
+      condition = `"condition":{"all_of":[` + parts + "]}"
+      b = `"name":"b","needs":[` + "{on_os("a")}],{matrix},{condition}"
       expect team.maintainer.post("{team.path}/runs", pipeline_of([`"name":"a",` + matrix, b]))
           .status()
         == status
@@ -956,8 +945,8 @@ fn platforms() -> Text {
   systems = `"matrix":{"os":["linux","mac","win"]`
   pipeline_of([
     `"name":"build",` + systems + "}",
-    `"name":"test",` + systems + `,"shard":["1","2","3","4"]},` + matching("build"),
-    `"name":"package",` + systems + "}," + matching("test"),
+    `"name":"test",` + systems + `,"shard":["1","2","3","4"]},"needs":[` + on_os("build") + "]",
+    `"name":"package",` + systems + `},"needs":[` + on_os("test") + "]",
     `"name":"publish","needs":["package"]`,
   ])
 }
@@ -1003,13 +992,10 @@ test "one platform's failure holds up no other, and a retry runs just its jobs" 
 
 fn only_if_changed() -> Text {
   pipeline_of([
-    `"name":"build",` + on_two,
-    `"name":"test",`
-      + on_two
-      + ","
-      + matching("build")
+    on_both("build"),
+    on_both("test", on_os("build"))
       + `,"condition":{"output":{"step":"build","name":"changed","equals":"yes"}}`,
-    `"name":"alert","when":"failure",` + on_two + "," + matching("test"),
+    on_both("alert", on_os("test")) + `,"when":"failure"`,
     `"name":"publish","needs":["test"]`,
     `"name":"report","needs":["test"],"when":"finished",`
       + `"condition":{"result":{"step":"test","equals":"skipped"}}`,
@@ -1427,8 +1413,6 @@ type Trial {
 data Held { runner: Size, path: Text, is_aging: Bool = false, was_told_to_stop: Bool = false }
 
 const pause = 3m
-
-fn number_in(text: Str) -> Int { text.to_int() else panic("the model's names are numbers") }
 
 fn Trial.compare(self) {
   shown = json.parse(@team.maintainer.get(@run).body)

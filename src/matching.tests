@@ -1,8 +1,5 @@
 import json
-
-fn steps_of(fields: [Str]) -> List<Step> {
-  fields.map(each => json.decode<Step>(`{"command":"",` + each + "}"))
-}
+import ./samples { number_in, step_of, steps_of }
 
 fn refusal(fields: [Str]) -> Text {
   steps = steps_of(fields)
@@ -127,7 +124,7 @@ fn depended_on(steps: [Drawn], step: Int, cell: Cell?) -> Set<(Int, Cell)> {
 fn written(steps: [Drawn], at: Int) -> Step {
   (x, y) = (`"x":["0","1","2"]`, `"y":["0","1"]`)
   axes = if steps[at].is_flipped { "{y},{x}" } else { "{x},{y}" }
-  var step = steps_of(["\"name\":\"{at}\",\"matrix\":\{{axes}\}"])[0]
+  var step = step_of("\"name\":\"{at}\",\"matrix\":\{{axes}\}")
   for row, cells in steps[at].are_excluded {
     for column, is_excluded in cells {
       if is_excluded {
@@ -183,8 +180,6 @@ fn place_of(planned: Work, name: Str, job: Size) -> (Int, Cell) {
   options = planned.of_step(name).matrix_of(job)
   (number_in(name), (number_in(options["x"]), number_in(options["y"])))
 }
-
-fn number_in(text: Str) -> Int { text.to_int() else panic("names and options are numbers") }
 
 // A step with that many jobs, and an `all_of` of that many tests.
 fn sharded(name: Str, jobs: Size, need: Str, tests: Size) -> Text {

@@ -1,19 +1,9 @@
-import json
-import ./pipeline { Step }
+import ./samples { on_both, on_os, steps_of }
 import ./submission
 
-// The step called build has two jobs, and any other has one.
-fn run_of(steps: [Str]) -> Run {
-  written = steps.map(fields => json.decode<Step>(`{"command":"",` + fields + "}"))
-  Run(
-    gates.plan(written),
-    Frozen.of(Links.new()),
-    name => if name == "build" { 2 } else { 1 },
-    no_outputs,
-  )
-}
+fn run_of(steps: [Str]) -> Run { submission.prepare(steps_of(steps)).progress }
 
-const build = `"name":"build"`
+const build = on_both("build")
 const deploy = `"name":"deploy","needs":["build"]`
 const tidy = `"name":"tidy","needs":["deploy"],"when":"cleanup"`
 
@@ -91,22 +81,9 @@ test "a retry resumes a canceled run" {
   expect run.summary() == "succeeded,ready waiting"
 }
 
-fn submitted(steps: [Str]) -> Run {
-  submission.prepare(
-    steps.map(fields => json.decode<Step>(`{"command":"",` + fields + "}"))
-  ).progress
-}
-
-// A step with a job for Linux and one for the Mac.
-fn on_both(name: Str, needs: Str = "") -> Text {
-  `"name":"` + name + `","matrix":{"os":["linux","mac"]},"needs":[` + needs + "]"
-}
-
-fn on_os(step: Str) -> Text { `{"step":"` + step + `","match":["os"]}` }
-
 test "a canceled run is cleaned up and retried job by job" {
   down = on_both("down", on_os("test")) + `,"when":"cleanup"`
-  var run = submitted([on_both("up"), on_both("test", on_os("up")), down])
+  var run = run_of([on_both("up"), on_both("test", on_os("up")), down])
   run.play(0, 0, :succeeded)
   run.start(JobRef { step: 0, job: 1 }, "mac")
   run.cancel()
@@ -127,7 +104,7 @@ fn linux_test(needs: Str) -> Text {
 const ship = `"name":"ship","needs":["test"]`
 
 test "a failure that nothing matches holds up nothing" {
-  var run = submitted([on_both("build"), linux_test(on_os("build")), ship])
+  var run = run_of([build, linux_test(on_os("build")), ship])
   run.play(0, 0, :succeeded)
   run.play(0, 1, :failed)
   for step in 1..3 { run.play(step, 0, :succeeded) }
@@ -136,7 +113,7 @@ test "a failure that nothing matches holds up nothing" {
 
 test "a job depends on another by any path" {
   docs = `"name":"docs","needs":["build"]`
-  var run = submitted([on_both("build"), docs, linux_test(on_os("build") + `,"docs"`), ship])
+  var run = run_of([build, docs, linux_test(on_os("build") + `,"docs"`), ship])
   run.play(0, 0, :succeeded)
   expect run.summary() == "succeeded,ready waiting waiting waiting"
   run.play(0, 1, :failed)
@@ -146,7 +123,7 @@ test "a job depends on another by any path" {
 test "a job depends on what a step with no jobs needs" {
   docs = `"name":"docs","needs":["build"],"matrix":{"n":["1"]},"exclude":[{"n":"1"}]`
   tests = linux_test(on_os("build") + `,"docs"`) + `,"when":"finished"`
-  var run = submitted([on_both("build"), docs, tests, ship])
+  var run = run_of([build, docs, tests, ship])
   run.play(0, 0, :succeeded)
   expect run.summary() == "succeeded,ready  waiting waiting"
   run.play(0, 1, :failed)
@@ -155,7 +132,7 @@ test "a job depends on what a step with no jobs needs" {
 }
 
 test "a need has succeeded if the needed jobs have, though another that's depended on was skipped" {
-  var run = submitted([
+  var run = run_of([
     on_both("lint"),
     on_both("fix", on_os("lint"))
       + `,"condition":{"output":{"step":"lint","name":"go","equals":"yes"}}`,

@@ -1,8 +1,7 @@
 import json
+import ./samples { step_of }
 
-fn step(fields: Str) -> Step {
-  json.decode<Step>(`{"name":"build","command":"make",` + fields + "}")
-}
+fn build_with(fields: Str) -> Step { step_of(`"name":"build",` + fields) }
 
 fn refusal(steps: [Step]) -> Text {
   _ = plan(steps) catch e { return e.public_message() }
@@ -12,8 +11,9 @@ fn refusal(steps: [Step]) -> Text {
 const two_by_two = `"matrix":{"os":["linux","mac"],"cc":["gcc","clang"]},`
 
 test "each job has its own options and labels" {
-  planned =
-    plan([step(two_by_two + `"exclude":[{"cc":"gcc","os":"mac"}],"labels":["big","{os}-{cc}!"]`)])
+  planned = plan([
+    build_with(two_by_two + `"exclude":[{"cc":"gcc","os":"mac"}],"labels":["big","{os}-{cc}!"]`),
+  ])
   build = planned.of_step("build")
   expect build.jobs.map(job => job.labels.join(" "))
     == ["big linux-gcc!", "big linux-clang!", "big mac-clang!"]
@@ -21,23 +21,23 @@ test "each job has its own options and labels" {
 }
 
 test "excluding everything leaves no jobs" {
-  expect plan([step(two_by_two + `"exclude":[{"os":"mac"},{"os":"linux"}]`)])
+  expect plan([build_with(two_by_two + `"exclude":[{"os":"mac"},{"os":"linux"}]`)])
     .of_step("build").jobs
     .is_empty()
 }
 
 test "an option can't be listed twice" {
-  expect refusal([step(`"matrix":{"os":["mac","mac"]}`)]).contains("twice")
+  expect refusal([build_with(`"matrix":{"os":["mac","mac"]}`)]).contains("twice")
 }
 
 test "a mistaken exclusion is refused" {
   exclusion = each(`{}`, `{"os":"gcc"}`, `{"cpu":"arm"}`)
-  expect refusal([step("{two_by_two}\"exclude\":[{exclusion}]")]).contains("steps[0].exclude")
+  expect refusal([build_with("{two_by_two}\"exclude\":[{exclusion}]")]).contains("steps[0].exclude")
 }
 
 test "a mistaken label is refused" {
   label = each(`{cpu}`, `{os`, `os}`, `{{os}}`, "")
-  expect refusal([step("{two_by_two}\"labels\":[\"{label}\"]")]).contains("steps[0].labels")
+  expect refusal([build_with("{two_by_two}\"labels\":[\"{label}\"]")]).contains("steps[0].labels")
 }
 
 fn grid(axis_count: Int, option_count: Size) -> Step {
@@ -46,7 +46,7 @@ fn grid(axis_count: Int, option_count: Size) -> Step {
     axes = axes.put("a{axis}", List.filled_by(option_count, i => "{i}"))
   }
 
-  step("\"matrix\":{axes.finish()}")
+  build_with("\"matrix\":{axes.finish()}")
 }
 
 test "a pipeline's jobs and combinations are limited" {
@@ -70,7 +70,7 @@ test "any valid matrix is accepted, and each job's labels have its own options" 
     axes = axes.put("a{at}", List.filled_by(last + 1, i => "{i}"))
   }
 
-  var written = step("\"matrix\":{axes.finish()}," + `"labels":["{a2}<{a0}{a1}>{a0}"]`)
+  var written = build_with("\"matrix\":{axes.finish()}," + `"labels":["{a2}<{a0}{a1}>{a0}"]`)
 
   valid = patterns.first_items(5).filter(pattern => {
     pattern.any(digit => digit is not none)
