@@ -4,21 +4,29 @@ import runtime
 import tasks
 import server/access_test { Customer }
 import server/request_search
-import server/scenarios { Reply, TestClient, anonymous, as_user, kill, power_loss, start, wait }
+import server/scenarios { anonymous, as_user, kill, power_loss, Reply, start, TestClient, wait }
 import server/two_worlds
 import ./model {
   JobId, MatchedSketch, Model, no_outputs, OutputCheck, Outputs, Sketch, with_matches,
 }
 import ./pipeline { Pipeline }
 import ./run { Outcome, Status }
-import ./samples { number_in, on_both, on_os, pipeline_of }
+import ./samples {
+  named, number_in, on_both, on_os, one_job, pipeline_of, platforms, release, replacing,
+  result_of_a_is,
+}
+import ./scenes/team {
+  begin, changed, claim_job, failure, id_of, new_team, play, send_log, sign_up, success, Team,
+  work_through,
+}
 
 with scenarios
 
-fn with_server(scene: fn()) { scenarios.run(main, scene) }
+pub fn with_server(scene: fn()) { with_settings([], scene) }
 
-fn sign_up(name: Str) -> TestClient {
-  as_user(name).with_login(anonymous().post("/join", "name={name}&password={name}+password", :form))
+// Each setting is an environment variable, as in "JOIN_CODE=sesame".
+pub fn with_settings(settings: [Str], scene: fn()) {
+  scenarios.run(main, settings: settings, scene)
 }
 
 const sesame = "open sesame 42"
@@ -46,7 +54,7 @@ test "once a join code is set, signing up takes it, and logging in doesn't" {
   })
 }
 
-fn with_join_code(scene: fn()) { scenarios.run(main, settings: ["JOIN_CODE={sesame}"], scene) }
+fn with_join_code(scene: fn()) { with_settings(["JOIN_CODE={sesame}"], scene) }
 
 type PartOfCode = Int where 0 <= it <= 14
 
@@ -103,25 +111,6 @@ test "the join code isn't logged, saved or sent back" {
   })
 }
 
-// A project, and the maintainer who created it.
-data Team { maintainer: TestClient, path: Text }
-
-fn new_team(name: Str) -> Team {
-  maintainer = sign_up(name)
-  id = maintainer.post("/projects", json.object().put("name", name).finish()).text_at("id")
-  Team { maintainer, path: "/projects/{id}" }
-}
-
-fn Team.set_role(self, name: Str, role: Str) -> Reply {
-  @maintainer.post("{@path}/people", json.object().put("name", name).put("role", role).finish())
-}
-
-fn Team.add_person(self, name: Str, role: Str) -> TestClient {
-  person = sign_up(name)
-  expect @set_role(name, role).status() == 200
-  person
-}
-
 test "a person sees a project only while they have a role in it" {
   with_server(() => {
     (team, bo) = (new_team("ann"), sign_up("bo"))
@@ -145,29 +134,6 @@ test "the last maintainer can't step down" {
     _ = team.add_person("bo", "maintainer")
     expect team.set_role("ann", "viewer").status() == 200
   })
-}
-
-const release = `{"name":"release","steps":[`
-  + `{"name":"build","command":"make","matrix":{"os":["linux","mac","bsd"]},`
-  + `"exclude":[{"os":"bsd"}],"labels":["{os}"]},`
-  + `{"name":"deploy","command":"ship","needs":["build"],`
-  + `"condition":{"output":{"step":"build","name":"changed","equals":"yes","jobs":"any"}}},`
-  + `{"name":"tidy","command":"rm","needs":["deploy"],"when":"cleanup"}]}`
-
-// Returns the run's path.
-fn Team.submit(self, pipeline: Str = release) -> Text {
-  "{@path}/runs/{@maintainer.post("{@path}/runs", pipeline).text_at("id")}"
-}
-
-// The run's status, and then those of each step's jobs.
-fn Team.statuses(self, run: Str) -> Text {
-  shown = json.parse(@maintainer.get(run).body)
-  var summary = "{shown.at("status").text()}:"
-  for step in shown.at("steps").items() {
-    summary.add(" {step.at("jobs").items().map<Text>(job => job.at("status").text()).join(",")}")
-  }
-
-  summary
 }
 
 test "a developer submits a pipeline, and a viewer sees its jobs" {
@@ -228,8 +194,6 @@ fn Team.send_condition(self, condition: Str) -> Reply {
   @maintainer.post("{@path}/runs", pipeline_of([`"name":"a"`, tester]))
 }
 
-fn result_of_a_is(word: Str) -> Text { `{"result":{"step":"a","equals":` + json.quote(word) + "}}" }
-
 test "a condition on a result of canceled is refused" {
   with_server(() => {
     (team, alone) = (new_team("ann"), result_of_a_is("canceled"))
@@ -267,11 +231,6 @@ test "at any depth, just the results that a condition can find are accepted or o
   })
 }
 
-fn Team.add_runner(self, name: Str, labels: List<Text>) -> TestClient {
-  body = json.object().put("name", name).put("labels", labels).finish()
-  as_user(name).with_login(@maintainer.post("{@path}/runners", body), token_at: "key")
-}
-
 test "a maintainer registers and removes runners" {
   with_server(() => {
     (team, other) = (new_team("ann"), new_team("bo"))
@@ -295,23 +254,6 @@ test "an old session needs the password to register a runner" {
         .status()
       == 201
   })
-}
-
-fn claim_job(runner: TestClient) -> Reply { runner.post("/runner/attempts", "") }
-
-// Claims a job of that step, and returns the attempt's path.
-fn begin(runner: TestClient, step: Str) -> Text {
-  reply = claim_job(runner)
-  expect reply.text_at("step") == step
-  "/runner/attempts/{reply.text_at("id")}"
-}
-
-const success = `{"outcome":"succeeded"}`
-const changed = `{"outcome":"succeeded","outputs":{"changed":"yes"}}`
-const failure = `{"outcome":"failed"}`
-
-fn play(runner: TestClient, step: Str, result: Str) {
-  expect runner.post("{begin(runner, step)}/result", result).status() == 204
 }
 
 test "jobs go to runners with the right labels, as they become ready" {
@@ -518,14 +460,6 @@ test "a lease goes on running out while the server is down" {
     wait(1s)
     expect team.statuses(run) == "running: ready,{job} waiting waiting"
   })
-}
-
-fn send_log(runner: TestClient, attempt: Str, offset: Int, text: Str) -> Reply {
-  runner.post("{attempt}/log", json.object().put("offset", offset).put("text", text).finish())
-}
-
-fn Team.log_of(self, attempt: Str, query: Str = "") -> Reply {
-  @maintainer.get("{attempt.replace("/runner", @path)}/log{query}")
 }
 
 test "a log only grows, and a repeated piece is saved once" {
@@ -930,27 +864,6 @@ fn Team.jobs_of(self, run: Str) -> List<json.Tree> {
   found
 }
 
-// Has every job that suits the runner succeed, and returns how many there were.
-fn work_through(runner: TestClient) -> Int {
-  var count = 0
-  loop {
-    reply = claim_job(runner)
-    if reply.status() == 204 { return count }
-    expect runner.post("/runner/attempts/{reply.text_at("id")}/result", success).status() == 204
-    count += 1
-  }
-}
-
-fn platforms() -> Text {
-  systems = `"matrix":{"os":["linux","mac","win"]`
-  pipeline_of([
-    `"name":"build",` + systems + "}",
-    `"name":"test",` + systems + `,"shard":["1","2","3","4"]},"needs":[` + on_os("build") + "]",
-    `"name":"package",` + systems + `},"needs":[` + on_os("test") + "]",
-    `"name":"publish","needs":["package"]`,
-  ])
-}
-
 fn shards(linux: Str, mac: Str, win: Str) -> Text {
   [linux, mac, win].map(status => List.filled<Text>(4, status).join(",")).join(",")
 }
@@ -1063,20 +976,6 @@ test "a canceled job has findings only if its condition was evaluated" {
   })
 }
 
-const one_job = `{"name":"x","steps":[{"name":"only","command":""}]}`
-
-// A pipeline that's named "x", under another name, and with this JSON for `replace`, if any.
-fn named(name: Str, replace: Str? = none, pipeline: Str = one_job) -> Text {
-  field = replace.map<Text>(value => `,"replace":` + value) else ""
-  pipeline.replace(`{"name":"x"`, `{"name":` + json.quote(name) + field)
-}
-
-fn replacing(pipeline: Str = one_job) -> Text { named("main", "true", pipeline) }
-
-fn id_of(run: Str) -> Str {
-  run.cut_last('/').1 else panic("a run's path ends with its id")
-}
-
 // The run's status and any `replaced_by`, which have to be the same in the list as in full.
 fn Team.fate(self, run: Str) -> Text {
   listed = json.parse(@maintainer.get("{@path}/runs?limit=200").body)
@@ -1092,8 +991,6 @@ fn fate_in(run: json.Node) -> Text {
   if not run.entries().any(field => field.name == "replaced_by") { return status }
   "{status} by {run.at("replaced_by").text()}"
 }
-
-fn Team.run_count(self) -> Int { @maintainer.get("{@path}/runs").int_at("items.size") }
 
 test "of three pushes, runners get only the last one's jobs" {
   with_server(() => {
