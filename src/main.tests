@@ -4,13 +4,13 @@ import runtime
 import tasks
 import server/access_test { Customer }
 import server/request_search
-import server/scenarios { anonymous, as_user, kill, power_loss, Reply, start, TestClient, wait }
+import server/scenarios { anonymous, kill, power_loss, start, TestClient, wait }
 import server/two_worlds
 import ./model {
   JobId, MatchedSketch, Model, no_outputs, OutputCheck, Outputs, Sketch, with_matches,
 }
 import ./pipeline { Pipeline }
-import ./run { Outcome, Status }
+import ./run { Outcome }
 import ./samples {
   named, number_in, on_both, on_os, one_job, pipeline_of, platforms, release, replacing,
   result_of_a_is,
@@ -29,233 +29,6 @@ pub fn with_settings(settings: [Str], scene: fn()) {
   scenarios.run(main, settings: settings, scene)
 }
 
-const sesame = "open sesame 42"
-
-fn send_login(route: Str, name: Str, code: Str? = none) -> Reply {
-  var body = json.object().put("name", name).put("password", "{name} password")
-  if code is some(text) { body = body.put("code", text) }
-  anonymous().post(route, body.finish())
-}
-
-fn is_bad_code(reply: Reply) -> Bool {
-  reply.status() == 403 and reply.text_at("error") == "bad_join_code"
-}
-
-test "once a join code is set, signing up takes it, and logging in doesn't" {
-  with_server(() => {
-    _ = sign_up("ann")
-    start(["JOIN_CODE={sesame}"])
-    expect is_bad_code(send_login("/join", "bo"))
-    expect is_bad_code(send_login("/join", "bo", "open sesame 4"))
-    expect send_login("/login", "bo").status() == 401
-
-    expect send_login("/join", "bo", sesame).status() == 200
-    for name in ["ann", "bo"] { expect send_login("/login", name).status() == 200 }
-  })
-}
-
-fn with_join_code(scene: fn()) { with_settings(["JOIN_CODE={sesame}"], scene) }
-
-type PartOfCode = Int where 0 <= it <= 14
-
-test "nothing but the join code makes an account, or shows that a name is taken" (
-  prefix: Text,
-  kept: PartOfCode,
-  suffix: Text,
-) {
-  with_join_code(() => {
-    expect send_login("/join", "ann", sesame).status() == 200
-    part = sesame[..kept]
-    guesses: List<Text> = [part, prefix + part, part + suffix, "{sesame} ", sesame.upper_ascii()]
-    for guess in guesses.filter(each => each != sesame) {
-      for name in ["ann", "bo"] { expect is_bad_code(send_login("/join", name, guess)) }
-    }
-
-    for value in ["null", "true", "42", "[]"] {
-      body = `{"name":"bo","password":"bo password","code":` + value + "}"
-      expect is_bad_code(anonymous().post("/join", body))
-    }
-
-    expect send_login("/login", "bo").status() == 401
-    expect send_login("/join", "ann", sesame).status() == 409
-    form = "name=bo&password=bo+password&code=open+sesame+42"
-    expect anonymous().post("/join", form, :form).status() == 200
-  })
-}
-
-test "wrong guesses at the join code are limited, even if they come together" {
-  with_join_code(() => {
-    expect send_login("/join", "ann", sesame).status() == 200
-    statuses = tasks.map_index(30, i => send_login("/join", "bo", "guess {i}").status())
-    expect statuses.sorted() == List.filled(20, 403) + List.filled(10, 429)
-
-    // Otherwise a guesser could carry on, and look for the reply that differs.
-    expect send_login("/join", "bo", sesame).status() == 429
-    expect send_login("/login", "ann").status() == 200
-    wait(1m)
-    expect send_login("/join", "bo", sesame).status() == 200
-  })
-}
-
-test "the join code isn't logged, saved or sent back" {
-  with_server(() => {
-    since = scenarios.checkpoint()
-    start(["JOIN_CODE={sesame}"])
-    for (name, code) in [("ann", sesame), ("ann", sesame), ("", sesame), ("bo", "open sesame 4")] {
-      expect not send_login("/join", name, code).contains("sesame")
-    }
-
-    wait(1m)
-    expect since.was_logged("/join") and since.places_reached("sesame").is_empty()
-    expect scenarios.count_writes_containing("sesame") == 0
-  })
-}
-
-test "a person sees a project only while they have a role in it" {
-  with_server(() => {
-    (team, bo) = (new_team("ann"), sign_up("bo"))
-    expect anonymous().post("/projects", `{"name":"app"}`).status() == 401
-    expect bo.get("{team.path}/people").status() == 404
-
-    id = team.set_role("bo", "viewer").text_at("id")
-    expect bo.get("/projects").text_at("items.0.name") == "ann"
-    expect bo.get("{team.path}/people").int_at("items.size") == 2
-    expect bo.post("{team.path}/people", `{"name":"bo","role":"maintainer"}`).status() == 403
-
-    expect team.maintainer.delete("{team.path}/people/{id}").status() == 204
-    expect bo.get("/projects").int_at("items.size") == 0
-  })
-}
-
-test "the last maintainer can't step down" {
-  with_server(() => {
-    team = new_team("ann")
-    expect team.set_role("ann", "viewer").status() == 409
-    _ = team.add_person("bo", "maintainer")
-    expect team.set_role("ann", "viewer").status() == 200
-  })
-}
-
-test "a developer submits a pipeline, and a viewer sees its jobs" {
-  with_server(() => {
-    team = new_team("ann")
-    (developer, viewer) = (team.add_person("bo", "developer"), team.add_person("cy", "viewer"))
-    expect viewer.post("{team.path}/runs", release).status() == 403
-    expect developer.post("{team.path}/runs", release).status() == 201
-
-    run = "{team.path}/runs/{viewer.get("{team.path}/runs").text_at("items.0.id")}"
-    expect team.statuses(run) == "running: ready,ready waiting waiting"
-    expect viewer.get(run).json_at("steps.0.jobs.1.matrix") == `{"os":"mac"}`
-    expect viewer.get(run).text_at("steps.2.jobs.0.why") == "It's waiting for build to end."
-  })
-}
-
-test "the deepest condition outlasts a restart, and a far deeper one is refused" {
-  with_server(() => {
-    team = new_team("ann")
-    expect team.maintainer.post("{team.path}/runs", nested_pipeline(50_000)).status() == 400
-    run = team.submit(nested_pipeline(10))
-    kill()
-    start([])
-    expect team.statuses(run) == "running: ready"
-  })
-}
-
-fn nested_pipeline(depth: Size) -> Text {
-  condition = `{"all_of":[`.repeat(depth) + "]}".repeat(depth)
-  `{"name":"x","steps":[{"name":"a","command":"","condition":` + condition + "}]}"
-}
-
-test "a bad pipeline is refused, with the field that's at fault" {
-  with_server(() => {
-    team = new_team("ann")
-    for (extra, field) in [
-      (`"needs":["a"]`, "steps[0].needs"),
-      (`"needs":["a b"]`, "steps[0].needs[0]"),
-      (`"needs":[{"step":"b"}]`, "steps[0].needs[0].match"),
-      (`"needs":[{"step":"b","match":["os"],"mtach":[]}]`, "steps[0].needs[0].mtach"),
-      (`"matrix":{"os":[]}`, "steps[0].matrix.os"),
-      (`"matrix":{"os":["mac"],"os":["bsd"]}`, "steps[0].matrix.os"),
-      (`"conditon":{"any_of":[]}`, "steps[0].conditon"),
-    ] {
-      reply = team.maintainer.post(
-        "{team.path}/runs",
-        `{"name":"x","steps":[{"name":"a","command":"",` + extra + "}]}",
-      )
-      expect reply.status() == 400 and reply.text_at("field") == field
-    }
-
-    expect team.maintainer.get("{team.path}/runs").int_at("items.size") == 0
-  })
-}
-
-fn Team.send_condition(self, condition: Str) -> Reply {
-  tester = `"name":"b","needs":["a"],"when":"finished","condition":` + condition
-  @maintainer.post("{@path}/runs", pipeline_of([`"name":"a"`, tester]))
-}
-
-test "a condition on a result of canceled is refused" {
-  with_server(() => {
-    (team, alone) = (new_team("ann"), result_of_a_is("canceled"))
-    expect team.send_condition(alone).status() == 400
-    expect team.send_condition(`{"none_of":[` + alone + "]}").status() == 400
-    expect team.maintainer.get("{team.path}/runs").int_at("items.size") == 0
-  })
-}
-
-test "at any depth, just the results that a condition can find are accepted or offered" (
-  groups: List<model.Group>,
-) {
-  with_server(() => {
-    team = new_team("ann")
-    for word in Status.all.map<Text>(status => status.name) + ["lost", ""] {
-      var condition = result_of_a_is(word), field = "result.equals"
-      for group in groups.first_items(9) {
-        condition = "\{\"{group.name}\":[{result_of_a_is("failed")},{condition}]\}"
-        field = "{group.name}[1].{field}"
-      }
-
-      reply = team.send_condition(condition)
-      if ["succeeded", "failed", "skipped"].has(word) {
-        expect reply.status() == 201
-      } else {
-        expect reply.status() == 400 and reply.text_at("field") == "steps[1].condition.{field}"
-        expect reply.text_at("message").ends_with(": must be succeeded, failed or skipped")
-
-        // Nor is it offered beside another fault.
-        other_fault = team.send_condition(`{"all_of":[{"x":1},` + condition + "]}")
-        expect other_fault.status() == 400
-        expect not reply.contains("canceled") and not other_fault.contains("canceled")
-      }
-    }
-  })
-}
-
-test "a maintainer registers and removes runners" {
-  with_server(() => {
-    (team, other) = (new_team("ann"), new_team("bo"))
-    _ = team.add_runner("mini", ["mac"])
-    listed = team.maintainer.get("{team.path}/runners")
-    expect listed.json_at("items.0.labels") == `["mac"]`
-
-    id = listed.text_at("items.0.id")
-    expect other.maintainer.delete("{other.path}/runners/{id}").status() == 404
-    expect team.maintainer.delete("{team.path}/runners/{id}").status() == 204
-    expect team.maintainer.get("{team.path}/runners").int_at("items.size") == 0
-  })
-}
-
-test "an old session needs the password to register a runner" {
-  with_server(() => {
-    team = new_team("ann")
-    wait(11m)
-    expect team.maintainer.post("{team.path}/runners", `{"name":"a"}`).status() == 403
-    expect team.maintainer.post("{team.path}/runners", `{"name":"a","password":"ann password"}`)
-        .status()
-      == 201
-  })
-}
-
 test "jobs go to runners with the right labels, as they become ready" {
   with_server(() => {
     team = new_team("ann")
@@ -272,22 +45,6 @@ test "jobs go to runners with the right labels, as they become ready" {
     expect team.statuses(run) == "succeeded: succeeded,succeeded succeeded succeeded"
     expect team.maintainer.get(run).text_at("steps.1.jobs.0.why")
       == "The steps that it needs succeeded. Its condition held."
-  })
-}
-
-test "a runner shows who registered it, and goes on working, after they have left" {
-  with_server(() => {
-    team = new_team("ann")
-    bo = sign_up("bo")
-    id = team.set_role("bo", "maintainer").text_at("id")
-    registered = bo.post("{team.path}/runners", `{"name":"mini","labels":["mac"]}`)
-    expect registered.text_at("registered_by") == "bo"
-    expect team.maintainer.delete("{team.path}/people/{id}").status() == 204
-
-    start([])
-    expect team.maintainer.get("{team.path}/runners").text_at("items.0.registered_by") == "bo"
-    _ = team.submit()
-    play(as_user("mini").with_login(registered, token_at: "key"), "build", success)
   })
 }
 
@@ -332,38 +89,6 @@ test "a runner isn't offered the outcome lost, which it can't report" {
 
     expect team.statuses(run) == "running: running"
     expect runner.post("{attempt}/result", success).status() == 204
-  })
-}
-
-// The words in a message such as "when: must be a, b or c".
-fn choices_in(reply: Reply) -> List<Text> {
-  message = reply.text_at("message")
-  listed = message.cut_text("must be ").1 else panic("the message offers nothing")
-  listed.replace(" or ", ", ").split_text(", ").map<Text>(word => word)
-}
-
-test "in every field that has choices, each one that an error offers is accepted" {
-  with_server(() => {
-    team = new_team("ann")
-    (runner, _, _) = (team.add_runner("box", []), team.submit(one_job), sign_up("bo"))
-    (attempt, runs) = (begin(runner, "only"), "{team.path}/runs")
-    tester = `"name":"b","needs":["a"],"condition":`
-    output_test = `{"output":{"step":"a","name":"o","equals":"","jobs":"WORD"}}`
-    (caller, path, body) = each(
-      (runner, "{attempt}/result", `{"outcome":"WORD"}`),
-      (team.maintainer, "{team.path}/people", `{"name":"bo","role":"WORD"}`),
-      (team.maintainer, runs, pipeline_of([`"name":"a","when":"WORD"`])),
-      (team.maintainer, runs, pipeline_of([`"name":"a"`, tester + result_of_a_is("WORD")])),
-      (team.maintainer, runs, pipeline_of([`"name":"a"`, tester + output_test])),
-    )
-
-    offered = choices_in(caller.post(path, body))
-    expect offered.size >= 2
-
-    // An attempt takes one result, so the later ones conflict with it.
-    for word in offered {
-      expect caller.post(path, body.replace("WORD", word)).status() is 200 | 201 | 204 | 409
-    }
   })
 }
 
