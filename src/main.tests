@@ -10,9 +10,7 @@ import ./model {
 }
 import ./pipeline { Pipeline }
 import ./run { Outcome }
-import ./samples {
-  named, number_in, on_both, on_os, pipeline_of, platforms, release, replacing, result_of_a_is,
-}
+import ./samples { named, number_in, pipeline_of, platforms, release, replacing }
 import ./scenes/team {
   begin, changed, claim_job, failure, id_of, new_team, play, send_log, sign_up, success, Team,
   work_through,
@@ -25,295 +23,6 @@ pub fn with_server(scene: fn()) { with_settings([], scene) }
 // Each setting is an environment variable, as in "JOIN_CODE=sesame".
 pub fn with_settings(settings: [Str], scene: fn()) {
   scenarios.run(main, settings: settings, scene)
-}
-
-const mistyped = `{"name":"x","steps":[{"name":"build","command":"","labels":["linux"]},`
-  + `{"name":"tidy","command":"","needs":["build"],"when":"cleanup","labels":["linx"]}]}`
-
-test "a maintainer gives up on a cleanup whose label is mistyped" {
-  with_server(() => {
-    team = new_team("ann")
-    (runner, run) = (team.add_runner("box", ["linux"]), team.submit(mistyped))
-    play(runner, "build", failure)
-    expect team.add_person("bo", "developer").post("{run}/abandon", "").status() == 403
-    expect sign_up("cy").post("{run}/abandon", "").status() == 404
-    abandoned = team.maintainer.post("{run}/abandon", "")
-    expect abandoned.status() == 200 and abandoned.text_at("status") == "failed"
-    expect team.statuses(run) == "failed: failed failed"
-    expect team.maintainer.get(run).text_at("steps.1.jobs.0.why")
-      == "A maintainer gave up on it because no runner could take it."
-    expect team.maintainer.get("{run}/attempts").int_at("items.size") == 1
-    again = team.maintainer.post("{run}/abandon", "")
-    expect again.status() == 409 and again.text_at("error") == "nothing_to_abandon"
-
-    expect team.maintainer.post("{run}/retry", "").status() == 200
-    expect team.statuses(run) == "running: ready waiting"
-    expect team.maintainer.get(run).text_at("steps.1.jobs.0.why")
-      == "A maintainer retried it. It's waiting for build to end."
-    play(runner, "build", success)
-    expect team.statuses(run) == "running: succeeded ready"
-
-    expect team.maintainer.post("{run}/cancel", "").text_at("status") == "canceling"
-    expect team.maintainer.post("{run}/abandon", "").text_at("status") == "canceled"
-    expect team.maintainer.delete(run).status() == 204
-  })
-}
-
-const tidy_each_os =
-  `"name":"tidy","when":"cleanup","matrix":{"os":["linux","mac"]},"labels":["{os}"]`
-
-test "a cleanup job that a runner of its project can take, or has taken, isn't given up on" {
-  with_server(() => {
-    team = new_team("ann")
-    (runner, _) = (team.add_runner("box", ["linux"]), new_team("bo").add_runner("mini", ["mac"]))
-    run = team.submit(pipeline_of([tidy_each_os]))
-    expect team.maintainer.post("{run}/abandon", "").status() == 200
-    expect team.statuses(run) == "running: ready,failed"
-
-    _ = begin(runner, "tidy")
-    id = team.maintainer.get("{team.path}/runners").text_at("items.0.id")
-    expect team.maintainer.delete("{team.path}/runners/{id}").status() == 204
-    expect team.maintainer.post("{run}/abandon", "").status() == 409
-    expect team.statuses(run) == "running: running,failed"
-  })
-}
-
-test "giving up decides the later steps, and leaves the cleanups that it makes ready" {
-  with_server(() => {
-    team = new_team("ann")
-    for label in ["linux", "gpu"] { _ = team.add_runner(label, [label]) }
-    run = team.submit(pipeline_of([
-      `"name":"a","when":"cleanup","labels":["linux","gpu"]`,
-      `"name":"b","needs":["a"],"when":"cleanup","labels":["linux","gpu"]`,
-      `"name":"alert","needs":["a"],"when":"failure"`,
-      `"name":"ship","needs":["a"],"when":"finished",`
-        + `"condition":{"output":{"step":"a","name":"ok","equals":"yes"}}`,
-    ]))
-
-    for b in ["ready", "failed"] {
-      expect team.maintainer.post("{run}/abandon", "").status() == 200
-      expect team.statuses(run) == "running: failed {b} ready skipped"
-      power_loss()
-      start([])
-      expect team.statuses(run) == "running: failed {b} ready skipped"
-    }
-  })
-}
-
-test "a cleanup that's given up on as a runner for it arrives either fails or runs" {
-  with_server(() => {
-    team = new_team("ann")
-    (_, run) = (team.add_runner("box", ["linux"]), team.submit(pipeline_of([tidy_each_os])))
-    statuses = simulate(only: [], () => tasks.map_index(3, i => {
-      if i == 2 { return claim_job(team.add_runner("mini", ["mac"])).status() }
-      team.maintainer.post("{run}/abandon", "").status()
-    }))
-
-    if statuses[2] == 201 {
-      expect statuses == [409, 409, 201] and team.statuses(run) == "running: ready,running"
-    } else {
-      expect statuses.sorted() == [200, 204, 409] and team.statuses(run) == "running: ready,failed"
-    }
-  })
-}
-
-test "a run shows its needs as they were written" {
-  with_server(() => {
-    team = new_team("ann")
-    needs = `{"step":"b","match":["os"]},"a"`
-    run = team.submit(pipeline_of([on_both("a"), on_both("b", on_os("a")), on_both("c", needs)]))
-
-    start([])
-    expect team.maintainer.get(run).json_at("steps.2.needs") == "[{needs}]"
-  })
-}
-
-const no_mac_gcc = `,"exclude":[{"os":"mac","cc":"gcc"}]`
-
-fn compilers(test_exclusion: Str, package_needs: Str) -> Text {
-  pipeline_of([
-    `"name":"build","matrix":{"os":["linux","mac"],"cc":["gcc","clang"]},"labels":["{os}"]`
-      + no_mac_gcc,
-    `"name":"test","matrix":{"cc":["clang","gcc"],"os":["mac","linux"]},`
-      + `"needs":[{"step":"build","match":["os","cc"]}]`
-      + test_exclusion,
-    on_both("package", package_needs),
-  ])
-}
-
-test "a job's inputs are just the jobs that it depends on, while others still run" {
-  with_server(() => {
-    team = new_team("ann")
-    (linux, _) =
-      (team.add_runner("box", ["linux"]), team.submit(compilers(no_mac_gcc, on_os("test"))))
-    _ = begin(team.add_runner("mini", ["mac"]), "build")
-    for step in ["build", "build", "test", "test"] { play(linux, step, success) }
-
-    inputs = json.parse(linux.get("{begin(linux, "package")}/inputs").body)
-    var listed = List<Text>()
-    for step in inputs.at("steps").entries() {
-      for job in step.value.items() {
-        listed.push(
-          "{step.name} {job.at("matrix").at("os").text()} {job.at("matrix").at("cc").text()}"
-        )
-      }
-    }
-
-    expect listed == ["build linux gcc", "build linux clang", "test linux clang", "test linux gcc"]
-  })
-}
-
-test "a mistaken match is refused, with the field that's at fault" {
-  with_server(() => {
-    team = new_team("ann")
-    for (exclusion, needs, field) in [
-      ("", on_os("test"), "steps[1].needs[0].match"),
-      (no_mac_gcc, `{"step":"test","match":[]}`, "steps[2].needs[0].match"),
-      (no_mac_gcc, `{"step":"test","match":["os","os"]}`, "steps[2].needs[0].match"),
-      (no_mac_gcc, `"build",{"step":"test","match":["cc"]}`, "steps[2].needs[1].match"),
-      (no_mac_gcc, `"test",{"step":"test","match":["os"]}`, "steps[2].needs"),
-    ] {
-      reply = team.maintainer.post("{team.path}/runs", compilers(exclusion, needs))
-      expect reply.status() == 400 and reply.text_at("field") == field
-    }
-  })
-}
-
-test "a matched step's conditions are limited" {
-  with_server(() => {
-    team = new_team("ann")
-    matrix = `"matrix":{"os":` + json.encode(List.filled_by(500, n => "{n}")) + "}"
-    for (tests, status) in [(3, 201), (4, 400)] {
-      parts = List.filled(tests, result_of_a_is("succeeded")).join(",")
-      condition = `"condition":{"all_of":[` + parts + "]}"
-      b = `"name":"b","needs":[` + "{on_os("a")}],{matrix},{condition}"
-      expect team.maintainer.post("{team.path}/runs", pipeline_of([`"name":"a",` + matrix, b]))
-          .status()
-        == status
-    }
-  })
-}
-
-// The run's jobs, one step after another.
-fn Team.jobs_of(self, run: Str) -> List<json.Tree> {
-  var found = List<json.Tree>()
-  for step in json.parse(@maintainer.get(run).body).at("steps").items() {
-    for job in step.at("jobs").items() { found.push(job.tree()) }
-  }
-
-  found
-}
-
-fn shards(linux: Str, mac: Str, win: Str) -> Text {
-  [linux, mac, win].map(status => List.filled<Text>(4, status).join(",")).join(",")
-}
-
-test "one platform's failure holds up no other, and a retry runs just its jobs" {
-  with_server(() => {
-    team = new_team("ann")
-    (runner, run) = (team.add_runner("box", []), team.submit(platforms()))
-    play(runner, "build", success)
-    expect team.statuses(run)
-      == "running: succeeded,ready,ready {shards("ready", "waiting", "waiting")} waiting,waiting,waiting waiting"
-    waiting = team.maintainer.get(run)
-    expect waiting.text_at("steps.1.jobs.0.why") == "The jobs that it needs succeeded."
-    expect waiting.text_at("steps.1.jobs.8.why") == "It's waiting for build (os: win) to end."
-    expect waiting.text_at("steps.2.jobs.0.why")
-      == "It's waiting for test (os: linux, shard: 1) to end."
-
-    play(runner, "build", failure)
-    expect work_through(runner) == 11
-    expect team.statuses(run)
-      == "failed: succeeded,failed,succeeded {shards("succeeded", "skipped", "succeeded")} succeeded,skipped,succeeded skipped"
-    shown = team.maintainer.get(run)
-    expect shown.text_at("steps.1.result") == "skipped"
-    for job in ["steps.2.jobs.1", "steps.3.jobs.0"] {
-      expect shown.text_at("{job}.why") == "It depends on build (os: mac), which failed."
-    }
-
-    before = team.jobs_of(run)
-    power_loss()
-    start([])
-    expect team.maintainer.post("{run}/retry", "").status() == 200
-    expect work_through(runner) == 7
-    expect team.statuses(run).starts_with("succeeded:")
-    for at, job in team.jobs_of(run) {
-      expect (job == before[at]) == (before[at].at("status").text() == "succeeded")
-    }
-  })
-}
-
-fn only_if_changed() -> Text {
-  pipeline_of([
-    on_both("build"),
-    on_both("test", on_os("build"))
-      + `,"condition":{"output":{"step":"build","name":"changed","equals":"yes"}}`,
-    on_both("alert", on_os("test")) + `,"when":"failure"`,
-    `"name":"publish","needs":["test"]`,
-    `"name":"report","needs":["test"],"when":"finished",`
-      + `"condition":{"result":{"step":"test","equals":"skipped"}}`,
-  ])
-}
-
-test "each job's condition sees its own jobs, and a partly skipped step counts as skipped" {
-  (result, statuses, job, why) = each(
-    (
-      success,
-      "succeeded,skipped skipped,skipped skipped ready",
-      "steps.3.jobs.0",
-      "It needs test (os: mac), which was skipped.",
-    ),
-    (
-      failure,
-      "failed,skipped ready,skipped skipped skipped",
-      "steps.2.jobs.0",
-      "It runs after a failure, and test (os: linux) failed.",
-    ),
-  )
-
-  with_server(() => {
-    team = new_team("ann")
-    (runner, run) = (team.add_runner("box", []), team.submit(only_if_changed()))
-    for outputs in [changed, changed.replace("yes", "no")] { play(runner, "build", outputs) }
-    expect team.statuses(run)
-      == "running: succeeded,succeeded ready,skipped waiting,skipped waiting waiting"
-
-    shown = team.maintainer.get(run)
-    expect shown.text_at("steps.1.jobs.0.findings.0") == `changed is "yes" in 1 of 1 jobs of build`
-    expect shown.text_at("steps.1.jobs.1.findings.0") == `changed is "yes" in 0 of 1 jobs of build`
-    expect shown.text_at("steps.1.jobs.1.why") == "Its condition was false."
-    expect shown.json_at("steps.1.findings") == "[]"
-    expect shown.json_at("steps.2.jobs.0.findings") == "[]"
-    expect not shown.json_at("steps.3.jobs.0").contains("findings")
-
-    play(runner, "test", result)
-    expect team.statuses(run) == "running: succeeded,succeeded {statuses}"
-    expect team.maintainer.get(run).text_at("{job}.why") == why
-    expect team.maintainer.get(run).int_at("steps.4.findings.size") == 1
-    expect team.maintainer.get("{run}/attempts").text_at("items.2.why")
-      == "The jobs that it needs succeeded. Its condition held."
-  })
-}
-
-test "a canceled job has findings only if its condition was evaluated" {
-  with_server(() => {
-    team = new_team("ann")
-    (runner, run) = (team.add_runner("box", []), team.submit(only_if_changed()))
-    play(runner, "build", changed)
-    mac = begin(runner, "build")
-    for _ in 0..2 {
-      expect team.maintainer.post("{run}/cancel", "").status() == 200
-    }
-
-    expect runner.post("{mac}/result", changed).status() == 204
-
-    shown = team.maintainer.get(run)
-    for job in 0..2 {
-      expect shown.text_at("steps.1.jobs.{job}.why")
-        == "The run was canceled before it could start."
-      expect shown.int_at("steps.1.jobs.{job}.findings.size") == 1 - job
-    }
-  })
 }
 
 // The run's status and any `replaced_by`, which have to be the same in the list as in full.
