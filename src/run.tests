@@ -1,4 +1,4 @@
-import ./samples { on_both, on_os, steps_of }
+import ./samples { on_both, on_linux, on_os, steps_of }
 import ./submission
 
 fn run_of(steps: [Str]) -> Run { submission.prepare(steps_of(steps)).progress }
@@ -97,14 +97,10 @@ test "a canceled run is cleaned up and retried job by job" {
   expect run.steps[0].jobs[0].attempt == "0.0"
 }
 
-fn linux_test(needs: Str) -> Text {
-  `"name":"test","matrix":{"os":["linux"]},"needs":[` + needs + "]"
-}
-
 const ship = `"name":"ship","needs":["test"]`
 
 test "a failure that nothing matches holds up nothing" {
-  var run = run_of([build, linux_test(on_os("build")), ship])
+  var run = run_of([build, on_linux("test", on_os("build")), ship])
   run.play(0, 0, :succeeded)
   run.play(0, 1, :failed)
   for step in 1..3 { run.play(step, 0, :succeeded) }
@@ -113,7 +109,7 @@ test "a failure that nothing matches holds up nothing" {
 
 test "a job depends on another by any path" {
   docs = `"name":"docs","needs":["build"]`
-  var run = run_of([build, docs, linux_test(on_os("build") + `,"docs"`), ship])
+  var run = run_of([build, docs, on_linux("test", on_os("build") + `,"docs"`), ship])
   run.play(0, 0, :succeeded)
   expect run.summary() == "succeeded,ready waiting waiting waiting"
   run.play(0, 1, :failed)
@@ -122,7 +118,7 @@ test "a job depends on another by any path" {
 
 test "a job depends on what a step with no jobs needs" {
   docs = `"name":"docs","needs":["build"],"matrix":{"n":["1"]},"exclude":[{"n":"1"}]`
-  tests = linux_test(on_os("build") + `,"docs"`) + `,"when":"finished"`
+  tests = on_linux("test", on_os("build") + `,"docs"`) + `,"when":"finished"`
   var run = run_of([build, docs, tests, ship])
   run.play(0, 0, :succeeded)
   expect run.summary() == "succeeded,ready  waiting waiting"

@@ -1,9 +1,9 @@
 // The pieces that tests build their pipelines from. A step is written as the fields of its JSON
-// object, without the braces or a command.
+// object, without the braces. Its command is "c".
 import json
 import ./pipeline { Step }
 
-fn step_json(fields: Str) -> Text { `{"command":"",` + fields + "}" }
+fn step_json(fields: Str) -> Text { `{"command":"c",` + fields + "}" }
 
 pub fn step_of(fields: Str) -> Step { json.decode<Step>(step_json(fields)) }
 
@@ -17,6 +17,11 @@ pub fn pipeline_of(steps: [Str]) -> Text {
 // A step with a job for Linux and one for the Mac. `needs` has the items of its list.
 pub fn on_both(name: Str, needs: Str = "") -> Text {
   `"name":"` + name + `","matrix":{"os":["linux","mac"]},"needs":[` + needs + "]"
+}
+
+// The same, with just the job for Linux.
+pub fn on_linux(name: Str, needs: Str = "") -> Text {
+  `"name":"` + name + `","matrix":{"os":["linux"]},"needs":[` + needs + "]"
 }
 
 // A need that matches that step on "os".

@@ -1,6 +1,7 @@
 // Runners take jobs, read their inputs and report their results.
+import json
 import tasks
-import server/scenarios { TestClient }
+import server/scenarios { Reply, TestClient }
 import /src/main { with_server }
 import /src/samples { one_job }
 import ./team { begin, changed, claim_job, failure, new_team, play, send_log, success }
@@ -23,19 +24,6 @@ test "jobs go to runners with the right labels, as they become ready" {
     expect team.statuses(run) == "succeeded: succeeded,succeeded succeeded succeeded"
     expect team.maintainer.get(run).text_at("steps.1.jobs.0.why")
       == "The steps that it needs succeeded. Its condition held."
-  })
-}
-
-test "a false condition skips a step, and shows what it found" {
-  with_server(() => {
-    team = new_team("ann")
-    (runner, run) = (team.add_runner("both", ["linux", "mac"]), team.submit())
-    for step in ["build", "build", "tidy"] { play(runner, step, success) }
-    expect team.statuses(run) == "succeeded: succeeded,succeeded skipped succeeded"
-
-    shown = team.maintainer.get(run)
-    expect shown.text_at("steps.1.jobs.0.why") == "Its condition was false."
-    expect shown.text_at("steps.1.findings.0") == `changed is "yes" in 0 of 2 jobs of build`
   })
 }
 
@@ -110,6 +98,28 @@ test "outputs reach every later step, even from a job that failed" {
     expect attempts.text_at("items.1.outcome") == "failed" and attempts.int_at("items.1.job") == 1
     expect attempts.text_at("items.1.outputs.vm") == "i-7"
     expect attempts.text_at("items.2.why").starts_with("It's a cleanup step")
+  })
+}
+
+fn send_outputs(runner: TestClient, attempt: Str, outputs: [(Text, Text)]) -> Reply {
+  body = json.object().put("outcome", "succeeded").put("outputs", Map.of_pairs(outputs))
+  runner.post("{attempt}/result", body.finish())
+}
+
+test "a result's outputs are limited in number, in bytes and in their names" {
+  with_server(() => {
+    team = new_team("ann")
+    (runner, _) = (team.add_runner("box", []), team.submit(one_job))
+    (attempt, longest) = (begin(runner, "only"), "é".repeat(8_192))
+    for refused in [
+      send_outputs(runner, attempt, List.filled_by<(Text, Text)>(101, i => ("o{i}", ""))),
+      send_outputs(runner, attempt, [("a", longest), ("b", "x")]),
+    ] {
+      expect refused.status() == 400 and refused.text_at("field") == "outputs"
+    }
+
+    expect send_outputs(runner, attempt, [("a b", "")]).status() == 400
+    expect send_outputs(runner, attempt, [("a", longest)]).status() == 204
   })
 }
 

@@ -1,9 +1,9 @@
-// Signing up, with a join code.
+// Signing up with a join code, and logging in and out.
 import json
 import tasks
-import server/scenarios { anonymous, Reply, start, wait }
+import server/scenarios { anonymous, as_user, Reply, start, wait }
 import /src/main { with_server, with_settings }
-import ./team { sign_up }
+import ./team { new_team, sign_up }
 
 with scenarios
 
@@ -86,5 +86,14 @@ test "the join code isn't logged, saved or sent back" {
     wait(1m)
     expect since.was_logged("/join") and since.places_reached("sesame").is_empty()
     expect scenarios.count_writes_containing("sesame") == 0
+  })
+}
+
+test "logging out ends just that session" {
+  with_server(() => {
+    first = new_team("ann").maintainer
+    second = as_user("ann").with_login(send_login("/login", "ann"))
+    expect first.post("/logout", "").status() == 204
+    expect first.get("/projects").status() == 401 and second.get("/projects").status() == 200
   })
 }

@@ -2,6 +2,7 @@
 import json
 import server/scenarios
 import /src/main { with_server }
+import /src/samples { one_job }
 import ./team { begin, failure, new_team, send_log, success }
 
 with scenarios
@@ -23,6 +24,23 @@ test "a log only grows, and a repeated piece is saved once" {
     expect send_log(runner, attempt, 5, "late").status() == 409
     expect team.log_of(attempt).json_at("pieces")
       == `[{"offset":0,"text":"é "},{"offset":3,"text":"ok"}]`
+  })
+}
+
+test "a log starts empty, takes no empty piece, and ends where its last piece does" {
+  with_server(() => {
+    team = new_team("ann")
+    (runner, _) = (team.add_runner("box", []), team.submit(one_job))
+    attempt = begin(runner, "only")
+    expect team.log_of(attempt).body == `{"pieces":[],"next_offset":0,"is_complete":false}`
+    empty = send_log(runner, attempt, 0, "")
+    expect empty.status() == 400 and empty.text_at("field") == "text"
+
+    expect send_log(runner, attempt, 0, "abc").status() == 204
+    expect runner.post("{attempt}/result", success).status() == 204
+    expect send_log(runner, attempt, 0, "abc").status() == 204
+    expect team.log_of(attempt, "?offset=99").body
+      == `{"pieces":[],"next_offset":3,"is_complete":true}`
   })
 }
 

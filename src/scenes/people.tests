@@ -30,6 +30,17 @@ test "the last maintainer can't step down" {
   })
 }
 
+test "a role can't go to someone with no account, and the last maintainer can't leave" {
+  with_server(() => {
+    team = new_team("ann")
+    refused = team.set_role("nobody", "viewer")
+    expect refused.status() == 400 and refused.text_at("field") == "name"
+
+    ann = team.maintainer.get("{team.path}/people").text_at("items.0.id")
+    expect team.maintainer.delete("{team.path}/people/{ann}").status() == 409
+  })
+}
+
 test "a maintainer registers and removes runners" {
   with_server(() => {
     (team, other) = (new_team("ann"), new_team("bo"))

@@ -36,9 +36,8 @@ pub fn Team.submit(self, pipeline: Str = release) -> Text {
   "{@path}/runs/{@maintainer.post("{@path}/runs", pipeline).text_at("id")}"
 }
 
-pub fn id_of(run: Str) -> Str {
-  run.cut_last('/').1 else panic("a run's path ends with its id")
-}
+// The id of the run or the attempt that has this path.
+pub fn id_of(path: Str) -> Str { path.cut_last('/').1 else panic("a path ends with an id") }
 
 pub fn Team.run_count(self) -> Int { @maintainer.get("{@path}/runs").int_at("items.size") }
 
