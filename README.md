@@ -194,7 +194,7 @@ A project has a maintainer, and the limits on projects, runs and sizes hold.
 
 ### Only tested
 - That valid requests are accepted, and what replies show. Generated pipelines are compared with a separate model, both directly and through the server, with matched needs, conditions and their findings, outputs, cancellations, replacements, lost leases, retries and power cuts.
-- Filling in labels, fetching outputs, that a job's inputs are just the jobs that it depends on, reading a log from any offset, the explanations and findings that a viewer is shown, how long a lease lasts and that a silent runner's job is then given up, and that the oldest run goes first.
+- Filling in labels, fetching outputs, that a job's inputs are just the jobs that it depends on, reading a log from any offset, the explanations and findings that a viewer is shown, how long a lease lasts and that a silent runner's attempt is then lost, and that the oldest run goes first.
 - That only a project's people see its runs. One test calls each route as each kind of caller, and another checks that no reply to an outsider depends on a run.
 - That a maintainer can end a run whatever labels its runners have, that a mistaken `match` is refused, and that a condition on `canceled` is refused and never offered.
 - That every choice that an error offers is accepted.

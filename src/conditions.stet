@@ -42,10 +42,10 @@ pub type OutputMap = Frozen<Map<Text, Text>>
 
 // For each test so far, whether each job of its step passes. A matched step evaluates its condition
 // for each job, and fetching the same outputs every time would take longer than a change may.
-pub type Reports = Map<OutputTest, List<Bool>>
+pub type TestCache = Map<OutputTest, List<Bool>>
 
 pub spec fn are_accurate(
-  known: Reports,
+  known: TestCache,
   earlier: [RunStep],
   outputs_of: fn(Str) -> OutputMap,
 ) -> Bool {
@@ -71,7 +71,7 @@ pub fn Condition.evaluate(
   self,
   earlier: [RunStep],
   scope: Scope,
-  edit known: Reports,
+  edit known: TestCache,
   outputs_of: fn(Str) -> OutputMap,
 ) -> Verdict {
   proved require are_accurate(known, earlier, outputs_of)
@@ -158,7 +158,7 @@ fn combine(
   decisive: Bool,
   earlier: [RunStep],
   scope: Scope,
-  edit known: Reports,
+  edit known: TestCache,
   outputs_of: fn(Str) -> OutputMap,
 ) -> Verdict {
   proved require are_accurate(known, earlier, outputs_of)

@@ -20,7 +20,7 @@ data Worded { holds: Bool, findings: List<Text> }
 
 // Here lint has failed, and of build's two jobs both report `version`, and one reports `changed`.
 fn verdict(text: Str) -> Worded {
-  var known: Reports = Map()
+  var known: TestCache = Map()
   condition = json.decode<Condition>(text)
   found = condition.evaluate(
     [ended("lint", [:failed]), ended("build", [:succeeded, :succeeded]), ended("empty", [])],

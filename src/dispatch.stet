@@ -8,27 +8,27 @@ import ./fleet { Fleet }
 import ./names { Label }
 import ./run { JobRef, Run, RunStep }
 import ./run_views
-import ./state { Attempt, Report, State }
+import ./state { Attempt, AttemptEnd, State }
 import ./work { Work }
 
 pub const lease = 5m
 
 // Which jobs a runner may be given.
-pub type Scope = all_jobs | cleanup_jobs
+pub type JobKind = any_job | cleanup_job
 
 // Starts the job that `find_job` finds, and returns the new attempt's id.
 pub fn start_next(
   edit state: State,
   edit tx: Tx,
   runner: AsRunner,
-  scope: Scope,
+  kind: JobKind,
   first_run: Str,
 ) -> Text? {
   claim if succeeds and result is none { identical(state, old state) }
   claim if succeeds and result is some(id) { has_opened(old state, state, runner, id) }
 
   inside = runner.access
-  (run_id, which) = try find_job(state, runner, scope, first_run)
+  (run_id, which) = try find_job(state, runner, kind, first_run)
   id = tx.new_id()
   var saved = inside.run(state, run_id)
   saved.progress.start(which, id)
@@ -65,7 +65,7 @@ spec fn has_opened(before: State, after: State, runner: AsRunner, id: Str) -> Bo
     and after.attempts.differs_only_at(before.attempts, inside.key(id))
     and after.runs.differs_only_at(before.runs, key)
     and attempt.runner_id == runner.id
-    and attempt.report is none
+    and attempt.end is none
     and suits(step, attempt.which.job, planned, runner.labels)
     and later.replaced_by == earlier.replaced_by
     and later.progress.is_canceled == earlier.progress.is_canceled
@@ -92,7 +92,7 @@ fn why_it_runs(state: State, inside: Access, progress: Run, planned: Work, which
 pub fn find_job(
   state: State,
   runner: AsRunner,
-  scope: Scope,
+  kind: JobKind,
   first_run: Str = "",
 ) -> (Text, JobRef)? {
   claim if succeeds and result is some((run_id, which)) {
@@ -107,7 +107,7 @@ pub fn find_job(
   for row in under_way.from(runner.access.key(first_run)) {
     progress = runner.access.open(row.value()).progress
     planned = runner.access.open(state.work.get(row.key()))
-    if first_suitable(progress, planned, runner.labels, scope) is some(which) {
+    if first_suitable(progress, planned, runner.labels, kind) is some(which) {
       return (row.key().1, which)
     }
   }
@@ -115,22 +115,22 @@ pub fn find_job(
   none
 }
 
-fn first_suitable(progress: Run, planned: Work, offered: Set<Label>, scope: Scope) -> JobRef? {
+fn first_suitable(progress: Run, planned: Work, offered: Set<Label>, kind: JobKind) -> JobRef? {
   claim if result is some(which) {
     step = progress.steps[which.step]
-    (scope is :all_jobs or step.gate.when is :cleanup) and suits(step, which.job, planned, offered)
+    (kind is :any_job or step.gate.when is :cleanup) and suits(step, which.job, planned, offered)
   }
 
   claim if result is none {
     every step in progress.steps {
-      if scope is :all_jobs or step.gate.when is :cleanup {
+      if kind is :any_job or step.gate.when is :cleanup {
         every job in 0..step.jobs.size { not suits(step, job, planned, offered) }
       }
     }
   }
 
   for position, step in progress.steps {
-    if scope is :cleanup_jobs and step.gate.when is not :cleanup { continue }
+    if kind is :cleanup_job and step.gate.when is not :cleanup { continue }
     wanted = planned.of_step(step.gate.name).jobs
     for at, job in step.jobs {
       if job.status is :ready and wanted[at].labels.all(label => offered.has(label)) {
@@ -184,7 +184,7 @@ pub fn stranded_jobs(progress: Run, planned: Work, runners: Fleet) -> List<JobRe
 // Returns an attempt of this runner's that it may still work on.
 pub fn open_attempt(state: State, runner: AsRunner, id: Str, now: Moment) -> Attempt {
   attempt = runner.own_attempt(state, id)
-  if attempt.report is not none or now >= attempt.lease_ends_at {
+  if attempt.end is not none or now >= attempt.lease_ends_at {
     fail error.conflict("that attempt is over", code: "attempt_over")
   }
 
@@ -192,26 +192,26 @@ pub fn open_attempt(state: State, runner: AsRunner, id: Str, now: Moment) -> Att
 }
 
 // Ends an attempt that's still open, and decides the jobs that were waiting for it.
-pub fn finish(edit state: State, inside: Access, id: Str, report: Report) {
+pub fn finish(edit state: State, inside: Access, id: Str, end: AttemptEnd) {
   var attempt = inside.attempt(state, id)
   var saved = inside.run(state, attempt.run_id)
-  if attempt.report is not none or saved.progress.job(attempt.which).attempt != id {
+  if attempt.end is not none or saved.progress.job(attempt.which).attempt != id {
     panic("only a job's open attempt ends")
   }
 
-  attempt.report = report
+  attempt.end = end
 
   // This is saved first, since a condition may read its outputs.
   state.attempts.put(inside.key(id), Private(inside.project(), attempt))
 
-  saved.progress.finish(attempt.which, report.outcome, each => outputs_of(state, inside, each))
+  saved.progress.finish(attempt.which, end.outcome, each => outputs_of(state, inside, each))
   state.runs.put(inside.key(attempt.run_id), Private(inside.project(), saved))
 }
 
 pub fn outputs_of(state: State, inside: Access, id: Str) -> OutputMap {
   attempt = inside.attempt(state, id) catch _ { panic("a job's attempt is stored") }
 
-  (attempt.report else panic("only an attempt that has ended has its outputs read")).outputs
+  (attempt.end else panic("only an attempt that has ended has its outputs read")).outputs
 }
 
 // The outputs that the run's conditions may read, by attempt. Hundreds of tests may read each.

@@ -5,7 +5,7 @@ import ./names { Name }
 import ./pipeline { invalid, Step, When }
 
 // These bound the work of the change in which a job ends, which evaluates the conditions.
-const max_condition_parts = 250
+const max_written_parts = 250
 const max_condition_depth = 10
 
 // What a step waits for. Other steps are named by their position among the gates.
@@ -147,11 +147,11 @@ fn check_condition(gate: Gate, earlier: [Gate], position: Int, edit parts_so_far
   condition = gate.condition else return
   condition.walk("condition", 1, (part, field, depth) => {
     parts_so_far += 1
-    if parts_so_far > max_condition_parts {
+    if parts_so_far > max_written_parts {
       fail invalid(
         position,
         "condition",
-        "takes the pipeline past {max_condition_parts} tests and groups",
+        "takes the pipeline past {max_written_parts} tests and groups",
       )
     }
 

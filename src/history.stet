@@ -53,8 +53,8 @@ fn view(id: Str, attempt: Attempt, progress: Run) -> AttemptView {
     runner: attempt.runner_name,
     why: attempt.why,
     started_at: attempt.started_at,
-    ended_at: attempt.report?.at,
-    outcome: attempt.report?.outcome,
-    outputs: attempt.report?.outputs,
+    ended_at: attempt.end?.at,
+    outcome: attempt.end?.outcome,
+    outputs: attempt.end?.outputs,
   }
 }

@@ -88,7 +88,7 @@ fn show(
     LogView {
       pieces,
       next_offset,
-      is_complete: attempt.report is not none and next_offset == attempt.log_size,
+      is_complete: attempt.end is not none and next_offset == attempt.log_size,
     }
   })
 }

@@ -8,7 +8,7 @@ import ./run { JobRef }
 import ./work { StepWork, Work }
 
 // A condition in a step with a matched need is evaluated for each job, and counts once for each.
-const max_condition_parts = 2_000
+const max_evaluated_parts = 2_000
 
 // `ordered` has the steps' gates. Fails with 400.
 pub fn plan(steps: [Step], ordered: [Gate], planned: Work) -> Links {
@@ -188,11 +188,11 @@ fn pairings_of(step: Step, position: Int, gate: Gate, planned: Work) -> List<Pai
 fn count_condition(step: Step, position: Int, jobs: Size, edit parts_so_far: Int) {
   condition = step.condition else return
   condition.walk("condition", 1, (_, _, _) => parts_so_far += jobs)
-  if parts_so_far > max_condition_parts {
+  if parts_so_far > max_evaluated_parts {
     fail invalid(
       position,
       "condition",
-      "takes the steps with a matched need past {max_condition_parts} tests and groups, counting each once for every job",
+      "takes the steps with a matched need past {max_evaluated_parts} tests and groups, counting each once for every job",
     )
   }
 }

@@ -1,7 +1,7 @@
 // The progress of one run. Its jobs' statuses change only here.
 import bitset { BitSet }
 import server/store
-import ./conditions { Ending, Finding, OutputMap, Reports }
+import ./conditions { Ending, Finding, OutputMap, TestCache }
 import ./decisions { Decision }
 import ./gates { Gate }
 import ./links { is_transitive, Links, Part, Scope }
@@ -628,7 +628,7 @@ fn advance(
     if links.is_matched(at) {
       steps[at].jobs = decide_each(steps[..at], steps[at], links, is_canceled, outputs_of)
     } else if steps[at].decision is none and is_due(steps, steps[at].gate, links.scope(at, 0)) {
-      var known: Reports = Map()
+      var known: TestCache = Map()
       made =
         decide(steps[..at], steps[at].gate, links.scope(at, 0), is_canceled, edit known, outputs_of)
       steps[at].follow(made.decision)
@@ -657,7 +657,7 @@ fn decide_each(
         }
   }
 
-  var jobs = copy step.jobs, known: Reports = Map()
+  var jobs = copy step.jobs, known: TestCache = Map()
   for index, job in step.jobs {
     scope = links.scope(earlier.size, index)
     if job.status is :waiting and is_due(earlier, step.gate, scope) {
@@ -725,7 +725,7 @@ fn decide(
   gate: Gate,
   scope: Scope,
   is_canceled: Bool,
-  edit known: Reports,
+  edit known: TestCache,
   outputs_of: fn(Str) -> OutputMap,
 ) -> Explained {
   proved require is_due(steps, gate, scope)
@@ -761,7 +761,7 @@ pub fn Run.findings_of(self, at: Size, outputs_of: fn(Str) -> OutputMap) -> List
   step = @steps[at]
   if step.decision?.has_findings != true { return [] }
   condition = step.gate.condition else panic("only a condition has findings")
-  var known: Reports = Map()
+  var known: TestCache = Map()
   condition.evaluate(@steps[..at], @links.scope(at, 0), edit known, outputs_of).findings
 }
 
@@ -776,7 +776,7 @@ pub fn Run.decisions_in(
   claim result.size == jobs.size
 
   step = @steps[at]
-  var known: Reports = Map()
+  var known: TestCache = Map()
   jobs.map<Explained?>(index => {
     if not @links.is_matched(at) { return Explained { decision: try step.decision } }
     job = step.jobs[index]

@@ -6,10 +6,10 @@ import server/private_rows { Private }
 import server/verbs { Verbs }
 import ./access { Access }
 import ./conditions { OutputMap }
-import ./dispatch { Scope }
+import ./dispatch { JobKind }
 import ./names { Label, Name }
 import ./run { Outcome, Status }
-import ./state { Attempt, database, Report, State }
+import ./state { Attempt, AttemptEnd, database, State }
 
 pub const for_runners = http.Options { caller_kinds: ["team_key"], max_body: 1 << 20 }
 
@@ -33,29 +33,29 @@ data Assignment is Json {
 }
 
 fn claim_job(caller: SignedIn<Text>, request: Request) -> Response {
-  hand_out(caller, request, :all_jobs) catch refusal {
+  hand_out(caller, request, :any_job) catch refusal {
     if refusal.status != 507 or not refusal.had_no_effect() { fail refusal }
 
     // There's no room for an ordinary job, but a cleanup job may use the store's reserve.
-    reply = hand_out(caller, request, :cleanup_jobs)
+    reply = hand_out(caller, request, :cleanup_job)
     if reply.status == 204 { fail refusal }
     reply
   }
 }
 
-fn hand_out(caller: SignedIn<Text>, request: Request, scope: Scope) -> Response {
+fn hand_out(caller: SignedIn<Text>, request: Request, kind: JobKind) -> Response {
   // Other writers wait for a change, so a long queue is searched before it. The change searches
   // again from where this stopped, since another runner may take the job meanwhile.
   found = database.read(
     request,
-    state => dispatch.find_job(state, access.for_runner(state, caller), scope),
+    state => dispatch.find_job(state, access.for_runner(state, caller), kind),
   )
 
   // This is called even if nothing was found, so that a repeated request gets its first answer.
   database.write(request, caller, (state, tx) => {
     runner = access.for_runner_change(state, tx)
     started = if found is some((run_id, _)) {
-      dispatch.start_next(edit state, edit tx, runner, scope, run_id)
+      dispatch.start_next(edit state, edit tx, runner, kind, run_id)
     } else {
       none
     }
@@ -172,13 +172,13 @@ type Outputs = Map<Name, Text>
     "must be at most 100 values, of 16,384 bytes in all"
 
 // The outcomes that a runner can report. An error offers every case, so `lost` can't be one.
-table Reported | saved_as: Outcome {
-  succeeded    | :succeeded
-  failed       | :failed
-  canceled     | :canceled
+table RunnerOutcome | saved_as: Outcome {
+  succeeded         | :succeeded
+  failed            | :failed
+  canceled          | :canceled
 }
 
-data NewResult is Json { outcome: Reported, outputs: Outputs = Map() }
+data NewResult is Json { outcome: RunnerOutcome, outputs: Outputs = Map() }
 
 fn report_result(
   caller: SignedIn<Text>,
@@ -197,7 +197,7 @@ fn report_result(
 
     // Otherwise the job would be lost, with outputs that its cleanup may need.
     tx.allow_when_full()
-    dispatch.finish(edit state, runner.access, attempt_id, Report {
+    dispatch.finish(edit state, runner.access, attempt_id, AttemptEnd {
       at: tx.now,
       outcome: sent.outcome.saved_as,
       outputs,

@@ -65,17 +65,20 @@ pub data Attempt {
   lease_ends_at: Moment,  // The attempt is lost unless its runner renews this or reports by then.
   was_told_to_stop: Bool = false,
   log_size: Size = 0,
-  report: Report? = none,
+  end: AttemptEnd? = none,
 }
 
-pub data Report { at: Moment, outcome: Outcome, outputs: Frozen<Map<Text, Text>> }
+pub Attempt is store.Row { end as "report" }
+
+// How an attempt ended: as its runner reported, or as lost.
+pub data AttemptEnd { at: Moment, outcome: Outcome, outputs: Frozen<Map<Text, Text>> }
 pub data AttemptIndexes { of_run: store.Index<(Text, Text)>, lapses: store.Due }
 
 pub AttemptIndexes is store.Indexes<(Text, Text), Private<Attempt>> {
   fn add_keys(edit self, key: (Text, Text), stored: Private<Attempt>) {
     attempt = stored.read_for_index(@of_run)
     @of_run.add((key.0, attempt.run_id))
-    if attempt.report is none { @lapses.add(attempt.lease_ends_at) }
+    if attempt.end is none { @lapses.add(attempt.lease_ends_at) }
   }
 }
 

@@ -62,10 +62,12 @@ fn attempt_at(run_id: Str, step: Size) -> Attempt {
   }
 }
 
-fn report_of(outcome: Outcome) -> Report { Report { at: now, outcome, outputs: Frozen.of(Map()) } }
+fn end_with(outcome: Outcome) -> AttemptEnd {
+  AttemptEnd { at: now, outcome, outputs: Frozen.of(Map()) }
+}
 
 fn ended_attempt(outcome: Outcome) -> Private<Attempt> {
-  Private("p", Attempt { ..attempt_at("ended", 0), report: report_of(outcome) })
+  Private("p", Attempt { ..attempt_at("ended", 0), end: end_with(outcome) })
 }
 
 fn State.edit_run(edit self, id: Str, change: fn(edit Run)) {
@@ -86,7 +88,7 @@ fn State.end_held_job(edit self, outcome: Outcome) {
 }
 
 fn State.end_held(edit self, outcome: Outcome) {
-  @edit_held(held => held.report = report_of(outcome))
+  @edit_held(held => held.end = end_with(outcome))
   @end_held_job(outcome)
 }
 
@@ -270,12 +272,12 @@ test "an attempt opens and ends only along with its job" {
   expect breaks(rule, state => state.start_with(attempt_at("open", 1)))
   expect breaks(rule, state => state.start_with(Attempt {
     ..attempt_at("open", 0),
-    report: report_of(:failed),
+    end: end_with(:failed),
   }))
 
-  expect breaks(rule, state => state.edit_held(held => held.report = report_of(:failed)))
+  expect breaks(rule, state => state.edit_held(held => held.end = end_with(:failed)))
   expect breaks(rule, state => {
-    state.edit_held(held => held.report = report_of(:failed))
+    state.edit_held(held => held.end = end_with(:failed))
     state.end_held_job(:succeeded)
   })
 }

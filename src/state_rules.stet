@@ -104,12 +104,12 @@ fn keeps_attempts(before: State, after: State) -> Bool {
 // result.
 fn attempts_follow_jobs(before: State, after: State) -> Bool {
   after.attempts.all_changes(before.attempts, ((project, id), was, now) => {
-    attempt = contents(now else return contents(was else return true).report is not none)
-    if was is not none and attempt.report is none { return true }
+    attempt = contents(now else return contents(was else return true).end is not none)
+    if was is not none and attempt.end is none { return true }
     job = after.job(project, attempt) else return false
-    job.attempt == id and match attempt.report {
+    job.attempt == id and match attempt.end {
       none => before.job(project, attempt)?.status == :ready and job.status is :running
-      some(report) => was is not none and job.status == report.outcome.status
+      some(end) => was is not none and job.status == end.outcome.status
     }
   })
 }
@@ -125,11 +125,10 @@ fn jobs_follow_attempts(before: State, after: State) -> Bool {
       (from, to) = (job_in(earlier, which), job_in(later, which))
       if is_abandoned(to) { return true }
       attempt = after.attempt(project, to.attempt else return false) else return false
-      attempt.run_id == run_id and attempt.which == which and match attempt.report {
+      attempt.run_id == run_id and attempt.which == which and match attempt.end {
         none => from.status is :ready and to.status is :running
-        some(report) => from.status is :running
-          and from.attempt == to.attempt
-          and to.status == report.outcome.status
+        some(end) =>
+          from.status is :running and from.attempt == to.attempt and to.status == end.outcome.status
       }
     })
   })
@@ -221,7 +220,7 @@ fn is_by_holder(before: State, after: State, user_id: Str, time: Moment) -> Bool
   after.attempts.all_changes(before.attempts, (_, was, now) => {
     attempt = contents(now else return true)
     has_lapsed = was is some(stored) and time >= contents(stored).lease_ends_at
-    if attempt.report?.outcome == :lost { return has_lapsed }
+    if attempt.end?.outcome == :lost { return has_lapsed }
     not has_lapsed and user_id.strip_prefix("key:") == attempt.runner_id
   })
 }
@@ -243,7 +242,7 @@ fn go_to_suitable_runners(before: State, after: State) -> Bool {
 fn keeps_results(before: State, after: State) -> Bool {
   after.attempts.all_changes(before.attempts, ((project, _), was, now) => {
     attempt = contents(was else return true)
-    if now is none { not after.runs.has((project, attempt.run_id)) } else { attempt.report is none }
+    if now is none { not after.runs.has((project, attempt.run_id)) } else { attempt.end is none }
   })
 }
 

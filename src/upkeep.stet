@@ -8,7 +8,7 @@ import server/rules
 import server/saved_state { Tx }
 import ./access
 import ./dispatch
-import ./state { Attempt, database, DeadLog, Report, State }
+import ./state { Attempt, AttemptEnd, database, DeadLog, State }
 
 // A change holds the pieces that it removes. So it takes no more than this many, and just those
 // that start within this many bytes.
@@ -22,18 +22,19 @@ pub fn add_tasks(edit router: http.Router<Text>) {
   router.background(() => jobs.when_due(database, state => state.purges.times(it => it.due), purge))
   router.background(purge_logs)
   router.background(
-    () => jobs.when_due(database, state => state.attempts.times(it => it.lapses), give_up_on)
+    () => jobs.when_due(database, state => state.attempts.times(it => it.lapses), lose_attempt)
   )
 }
 
-// Without this, a runner that crashed would hold up its run's cleanup forever.
-fn give_up_on(edit state: State, edit tx: Tx, attempt: (Text, Text)) {
+// Ends an attempt whose lease has run out. Without this, a runner that crashed would hold up its
+// run's cleanup forever.
+fn lose_attempt(edit state: State, edit tx: Tx, attempt: (Text, Text)) {
   (project, id) = attempt
   inside = access.for_upkeep(project)
   if tx.now < inside.attempt(state, id).lease_ends_at { panic("only a lapsed attempt is lost") }
   tx.allow_when_full()
-  report = Report { at: tx.now, outcome: :lost, outputs: Frozen.of(Map()) }
-  dispatch.finish(edit state, inside, id, report)
+  end = AttemptEnd { at: tx.now, outcome: :lost, outputs: Frozen.of(Map()) }
+  dispatch.finish(edit state, inside, id, end)
 }
 
 // Removes one of a deleted run's attempts. They take the memory, so they don't wait for their logs.
@@ -45,8 +46,8 @@ fn purge(edit state: State, edit tx: Tx, run_key: (Text, Text)) {
   }
 
   // Nothing else may cost an attempt its result or its log.
-  Attempt { run_id, report, log_size, .. } = access.for_upkeep(attempt.0).attempt(state, attempt.1)
-  if report is none or state.runs.has((attempt.0, run_id)) { panic("only a deleted run is purged") }
+  Attempt { run_id, end, log_size, .. } = access.for_upkeep(attempt.0).attempt(state, attempt.1)
+  if end is none or state.runs.has((attempt.0, run_id)) { panic("only a deleted run is purged") }
 
   state.attempts.remove(attempt)
   if log_size > 0 {
