@@ -92,10 +92,10 @@ pub fn Condition.evaluate(
 
       wanted.judge(known[wanted], scope.upstream(at))
     }
-    :all_of(parts) => combine(parts, false, earlier, scope, edit known, outputs_of)
-    :any_of(parts) => combine(parts, true, earlier, scope, edit known, outputs_of)
+    :all_of(parts) => combine(parts, settled_by: false, earlier, scope, edit known, outputs_of)
+    :any_of(parts) => combine(parts, settled_by: true, earlier, scope, edit known, outputs_of)
     :none_of(parts) => {
-      found = combine(parts, true, earlier, scope, edit known, outputs_of)
+      found = combine(parts, settled_by: true, earlier, scope, edit known, outputs_of)
       Verdict { holds: not found.holds, findings: found.findings }
     }
   }
@@ -152,10 +152,10 @@ fn position_of(steps: [RunStep], name: Str) -> Size? {
 
 fn not_upstream() -> never { panic("a condition tests only upstream steps") }
 
-// The first part whose answer is `decisive` settles it alone. Otherwise every part counts.
+// The first part whose answer is `settled_by` settles it alone. Otherwise every part counts.
 fn combine(
   parts: [Condition],
-  decisive: Bool,
+  settled_by: Bool,
   earlier: [RunStep],
   scope: Scope,
   edit known: TestCache,
@@ -164,17 +164,17 @@ fn combine(
   proved require are_accurate(known, earlier, outputs_of)
 
   claim are_accurate(known, earlier, outputs_of)
-  claim (result.holds == decisive)
-    == any part in parts { is_true(part, earlier, scope, outputs_of) == decisive }
+  claim (result.holds == settled_by)
+    == any part in parts { is_true(part, earlier, scope, outputs_of) == settled_by }
 
   var findings = List<Finding>()
   for part in parts {
     verdict = part.evaluate(earlier, scope, edit known, outputs_of)
-    if verdict.holds == decisive { return verdict }
+    if verdict.holds == settled_by { return verdict }
     findings.extend(verdict.findings)
   }
 
-  Verdict { holds: not decisive, findings }
+  Verdict { holds: not settled_by, findings }
 }
 
 fn ResultTest.judge(self, actual: Ending) -> Verdict {

@@ -172,21 +172,21 @@ pub fn Links.scope(self, step: Size, job: Size) -> Scope {
 }
 
 // The jobs of that step which it depends on.
-pub fn Scope.upstream(self, step: Size) -> Part { :seen(self, step, false) }
+pub fn Scope.upstream(self, step: Size) -> Part { :upstream(self, step) }
 
 // The jobs of that step which it needs.
-pub fn Scope.needed(self, step: Size) -> Part { :seen(self, step, true) }
+pub fn Scope.needed(self, step: Size) -> Part { :needed(self, step) }
 
-// Some of one step's jobs.
-pub type Part = whole | seen(Scope, Size, Bool)
+// Some of one step's jobs. A number is that step's position.
+pub type Part = whole | upstream(Scope, Size) | needed(Scope, Size)
 
 pub fn Part.has(self, job: Size) -> Bool {
-  :seen(scope, step, is_needed) = self else return true
+  :upstream(scope, step) | :needed(scope, step) = self else return true
   own = scope.links.steps.get(scope.step) else return true
   reach = own.reach_of(scope.job) else return false
   if step >= scope.step or job >= scope.links.steps[step].job_count { return false }
   number = scope.links.steps[step].first_job + job
-  if is_needed { reach.needed.has(number) } else { reach.upstream.has(number) }
+  if self is :needed(_, _) { reach.needed.has(number) } else { reach.upstream.has(number) }
 }
 
 // Those that it has, of a step with that many jobs.

@@ -224,8 +224,13 @@ pub fn Run.new(
     every index, job in step.jobs {
       job.attempt is none
         and job.rerun is none
-        and job.status
-          == scheduled(result.steps[..at], step.gate, links.scope(at, index), false, outputs_of)
+        and job.status == scheduled(
+          result.steps[..at],
+          step.gate,
+          links.scope(at, index),
+          is_canceled: false,
+          outputs_of,
+        )
     }
   }
 
@@ -366,8 +371,13 @@ pub fn Run.cancel(edit self) {
         and if was.status is :ready and step.gate.when is not :cleanup {
           now.status is :canceled
         } else if was.status is :waiting {
-          now.status
-            == scheduled(@steps[..at], step.gate, @links.scope(at, index), true, no_outputs)
+          now.status == scheduled(
+            @steps[..at],
+            step.gate,
+            @links.scope(at, index),
+            is_canceled: true,
+            no_outputs,
+          )
         } else {
           now == was
         }
@@ -411,7 +421,8 @@ pub fn Run.retry(edit self, outputs_of: fn(Str) -> OutputMap) {
       if was.status is :failed | :canceled or follows_setback(old @steps, step.gate, scope) {
         now.attempt is none
           and now.rerun == rerun_after(was)
-          and now.status == scheduled(@steps[..at], step.gate, scope, false, outputs_of)
+          and now.status
+            == scheduled(@steps[..at], step.gate, scope, is_canceled: false, outputs_of)
       } else {
         now == was
       }
