@@ -40,6 +40,8 @@ pub fn Finding.text(self) -> Text {
 // An attempt's outputs, by name. They're shared, since a long condition would copy gigabytes.
 pub type OutputMap = Frozen<Map<Text, Text>>
 
+pub fn no_outputs() -> OutputMap { Frozen.of(Map()) }
+
 // For each test so far, whether each job of its step passes. A matched step evaluates its condition
 // for each job, and fetching the same outputs every time would take longer than a change may.
 pub type TestCache = Map<OutputTest, List<Bool>>

@@ -3,12 +3,12 @@ import error
 import server/private_rows { Private }
 import server/saved_state { Tx }
 import ./access { Access, AsRunner }
-import ./conditions { OutputMap }
 import ./fleet { Fleet }
 import ./names { Label }
 import ./run { JobRef, Run, RunStep }
 import ./run_views
 import ./state { Attempt, AttemptEnd, State }
+import ./stored_outputs
 import ./work { Work }
 
 pub const lease = 5m
@@ -84,7 +84,11 @@ spec fn has_opened(before: State, after: State, runner: AsRunner, id: Str) -> Bo
 }
 
 fn why_it_runs(state: State, inside: Access, progress: Run, planned: Work, which: JobRef) -> Text {
-  decided = progress.decisions_in(which.step, [which.job], id => outputs_of(state, inside, id))
+  decided = progress.decisions_in(
+    which.step,
+    [which.job],
+    id => stored_outputs.of_attempt(state, inside, id),
+  )
   run_views.explain_job(progress, planned, which, decided[0]?.decision)
 }
 
@@ -204,27 +208,10 @@ pub fn finish(edit state: State, inside: Access, id: Str, end: AttemptEnd) {
   // This is saved first, since a condition may read its outputs.
   state.attempts.put(inside.key(id), Private(inside.project(), attempt))
 
-  saved.progress.finish(attempt.which, end.outcome, each => outputs_of(state, inside, each))
+  saved.progress.finish(
+    attempt.which,
+    end.outcome,
+    each => stored_outputs.of_attempt(state, inside, each),
+  )
   state.runs.put(inside.key(attempt.run_id), Private(inside.project(), saved))
-}
-
-pub fn outputs_of(state: State, inside: Access, id: Str) -> OutputMap {
-  attempt = inside.attempt(state, id) catch _ { panic("a job's attempt is stored") }
-
-  (attempt.end else panic("only an attempt that has ended has its outputs read")).outputs
-}
-
-// The outputs that the run's conditions may read, by attempt. Hundreds of tests may read each.
-pub fn outputs_to_test(state: State, inside: Access, progress: Run) -> Map<Text, OutputMap> {
-  var found = Map<Text, OutputMap>()
-  if progress.steps.all(step => step.gate.condition is none) { return found }
-  for step in progress.steps {
-    for job in step.jobs {
-      if job.status.has_ended and job.attempt is some(id) {
-        found[id] = outputs_of(state, inside, id)
-      }
-    }
-  }
-
-  found
 }

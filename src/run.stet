@@ -1,7 +1,7 @@
 // The progress of one run. Its jobs' statuses change only here.
 import bitset { BitSet }
 import server/store
-import ./conditions { Ending, Finding, OutputMap, TestCache }
+import ./conditions { Ending, Finding, no_outputs, OutputMap, TestCache }
 import ./decisions { Decision }
 import ./gates { Gate }
 import ./links { is_transitive, Links, Part, Scope }
@@ -243,9 +243,6 @@ pub fn Run.new(
   Run { steps, links }
 }
 
-// For a run in which no job has ended, or no condition will be evaluated.
-pub fn no_outputs(_attempt: Str) -> OutputMap { Frozen.of(Map()) }
-
 pub fn Run.job(self, which: JobRef) -> read Job { @steps[which.step].jobs[which.job] }
 
 pub fn Run.has_ended(self) -> Bool {
@@ -376,7 +373,7 @@ pub fn Run.cancel(edit self) {
             step.gate,
             @links.scope(at, index),
             is_canceled: true,
-            no_outputs,
+            _ => no_outputs(),
           )
         } else {
           now == was
@@ -399,7 +396,8 @@ pub fn Run.cancel(edit self) {
       @steps[at].jobs.map(job => if job.status is :ready { job.stopped() } else { job })
   }
 
-  advance(edit @steps, @links, is_canceled: true, no_outputs)
+  // A canceled run evaluates no conditions.
+  advance(edit @steps, @links, is_canceled: true, _ => no_outputs())
 }
 
 fn Job.stopped(self) -> Job { Job { ..self, status: :canceled, was_stopped: true } }

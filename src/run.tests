@@ -67,7 +67,7 @@ test "a retry reruns what a failure affected, and keeps the rest" {
   for (step, job) in [(0, 1), (2, 0), (3, 0)] { run.play(step, job, :succeeded) }
   expect run.summary() == "failed,succeeded skipped succeeded succeeded"
 
-  run.retry(no_outputs)
+  run.retry(_ => no_outputs())
   expect run.summary() == "ready,succeeded waiting waiting succeeded"
   run.play(0, 0, :succeeded)
   expect run.summary() == "succeeded,succeeded ready waiting succeeded"
@@ -77,7 +77,7 @@ test "a retry resumes a canceled run" {
   var run = run_of([build, deploy])
   run.play(0, 0, :succeeded)
   run.cancel()
-  run.retry(no_outputs)
+  run.retry(_ => no_outputs())
   expect run.summary() == "succeeded,ready waiting"
 }
 
@@ -92,7 +92,7 @@ test "a canceled run is cleaned up and retried job by job" {
   expect run.summary() == "succeeded,canceled canceled,canceled ready,ready"
 
   for job in 0..2 { run.play(2, job, :succeeded) }
-  run.retry(no_outputs)
+  run.retry(_ => no_outputs())
   expect run.summary() == "succeeded,ready ready,waiting waiting,waiting"
   expect run.steps[0].jobs[0].attempt == "0.0"
 }
@@ -138,7 +138,7 @@ test "a need has succeeded if the needed jobs have, though another that's depend
 
   mac = JobRef { step: 0, job: 1 }
   run.start(mac, "mac")
-  run.finish(mac, :succeeded, no_outputs)
+  run.finish(mac, :succeeded, _ => no_outputs())
   for step in 0..3 { run.play(step, 0, :succeeded) }
   expect run.summary() == "succeeded,succeeded succeeded,skipped succeeded ready,skipped"
   expect run.steps[1].ending() == :skipped

@@ -1,6 +1,6 @@
 // What a viewer sees of a run, including why each job ran or didn't.
 import json { Json }
-import ./conditions { Finding, OutputMap }
+import ./conditions { Finding }
 import ./decisions { Decision }
 import ./json_pieces { members, write_text }
 import ./links { Part }
@@ -8,6 +8,7 @@ import ./names { Label, Name }
 import ./pipeline { Need, When }
 import ./run { Explained, JobRef, Run, RunStep, Status }
 import ./state { SavedRun }
+import ./stored_outputs
 import ./work { StepWork, Work }
 
 pub type RunStatus = running | canceling | succeeded | failed | canceled
@@ -40,17 +41,12 @@ fn status_of(progress: Run) -> RunStatus {
 
 // All that it takes to show a run with its steps. That can come to over 60 MB of JSON, and a full
 // server gives a request under 2 MB. So this has none of the words, and `write` makes them as it
-// goes. `outputs` has those that the conditions may read, by attempt.
+// goes.
 pub data FullView {
   summary: RunView,
   progress: Run,
   planned: Frozen<Work>,
-  outputs: Map<Text, OutputMap>,
-}
-
-// An attempt that hasn't ended has reported nothing.
-fn FullView.outputs_of(self, attempt: Str) -> OutputMap {
-  @outputs.get(attempt) else run.no_outputs(attempt)
+  outputs: stored_outputs.Snapshot,
 }
 
 // Passes its JSON to `add`, a little at a time.
@@ -80,10 +76,10 @@ fn FullView.write_step<E>(self, at: Size, add: fn(Str) fails E) fails E {
   add("\{\"name\":{json.quote(step.gate.name)},\"command\":")
   write_text(planned.command, add)
   add(",{members(view)}")
-  write_findings(@progress.findings_of(at, id => @outputs_of(id)), add)
+  write_findings(@progress.findings_of(at, id => @outputs.of_attempt(id)), add)
   add(`,"jobs":[`)
   all_jobs = Part.whole.positions(step.jobs.size)
-  for job, decided in @progress.decisions_in(at, all_jobs, id => @outputs_of(id)) {
+  for job, decided in @progress.decisions_in(at, all_jobs, id => @outputs.of_attempt(id)) {
     if job > 0 { add(",") }
     @write_job(JobRef { step: at, job }, decided, add)
   }

@@ -5,11 +5,12 @@ import server/http { Created, Reply, Request, Response, SignedIn }
 import server/private_rows { Private }
 import server/verbs { Verbs }
 import ./access { Access }
-import ./conditions { OutputMap }
+import ./conditions { no_outputs, OutputMap }
 import ./dispatch { JobKind }
 import ./names { Label, Name }
 import ./run { Outcome, Status }
 import ./state { Attempt, AttemptEnd, database, State }
+import ./stored_outputs
 
 pub const for_runners = http.Options { caller_kinds: ["team_key"], max_body: 1 << 20 }
 
@@ -134,8 +135,8 @@ fn inputs(state: State, inside: Access, attempt: Attempt) -> Map<Text, List<Earl
       EarlierJob {
         matrix: planned.of_step(step.gate.name).matrix_of(at),
         status: job.status,
-        outputs: job.attempt.map(id => dispatch.outputs_of(state, inside, id))
-          else Frozen.of(Map()),
+        outputs: job.attempt.map(id => stored_outputs.of_attempt(state, inside, id))
+          else no_outputs(),
       }
     })
   }

@@ -12,6 +12,7 @@ import ./replacing
 import ./run
 import ./run_views { FullView, RunView }
 import ./state { database, SavedRun, State }
+import ./stored_outputs
 import ./submission { Submission }
 
 pub fn add_routes(edit router: http.Router<Text>) {
@@ -132,7 +133,7 @@ fn show(
       summary: run_views.summary(run_id, saved),
       progress: saved.progress,
       planned: viewer.work(state, run_id),
-      outputs: dispatch.outputs_to_test(state, viewer, saved.progress),
+      outputs: stored_outputs.Snapshot(state, viewer, saved.progress),
     }
   })
 
@@ -162,7 +163,10 @@ fn abandon(caller: SignedIn<Text>, request: Request, project: Str, run_id: Str) 
 
     tx.allow_when_full()
     spec earlier = saved.progress
-    saved.progress.abandon(stranded, attempt => dispatch.outputs_of(state, maintainer, attempt))
+    saved.progress.abandon(
+      stranded,
+      attempt => stored_outputs.of_attempt(state, maintainer, attempt),
+    )
 
     // No other job fails, so the store's rule only has these to judge.
     prove every at, step in earlier.steps {
@@ -189,7 +193,7 @@ fn retry(caller: SignedIn<Text>, request: Request, project: Str, run_id: Str) ->
       fail error.conflict("no job failed or was canceled", code: "no_failures")
     }
 
-    saved.progress.retry(attempt => dispatch.outputs_of(state, maintainer, attempt))
+    saved.progress.retry(attempt => stored_outputs.of_attempt(state, maintainer, attempt))
     saved.replaced_by = none
     state.runs.put((project, run_id), Private(project, saved))
     http.json_of(200, run_views.summary(run_id, saved))

@@ -1,5 +1,6 @@
 // These break each rule on purpose. The routes never do, so nothing else would notice if one were
 // weakened.
+import ./conditions { no_outputs }
 import ./pipeline { Match, Need, Step }
 import ./submission { Submission }
 
@@ -26,14 +27,14 @@ fn played(outcomes: [Outcome]) -> Private<SavedRun> {
   new_run(
     progress => for step, outcome in outcomes {
       progress.start(job(step), "played")
-      progress.finish(job(step), outcome, run.no_outputs)
+      progress.finish(job(step), outcome, _ => no_outputs())
     }
   )
 }
 
 fn retried(stored: Private<SavedRun>) -> Private<SavedRun> {
   var saved = copy contents(stored)
-  saved.progress.retry(run.no_outputs)
+  saved.progress.retry(_ => no_outputs())
   Private("p", saved)
 }
 
@@ -63,7 +64,7 @@ fn attempt_at(run_id: Str, step: Size) -> Attempt {
 }
 
 fn end_with(outcome: Outcome) -> AttemptEnd {
-  AttemptEnd { at: now, outcome, outputs: Frozen.of(Map()) }
+  AttemptEnd { at: now, outcome, outputs: no_outputs() }
 }
 
 fn ended_attempt(outcome: Outcome) -> Private<Attempt> {
@@ -84,7 +85,7 @@ fn State.edit_held(edit self, change: fn(edit Attempt)) {
 }
 
 fn State.end_held_job(edit self, outcome: Outcome) {
-  @edit_run("half", progress => progress.finish(job(1), outcome, run.no_outputs))
+  @edit_run("half", progress => progress.finish(job(1), outcome, _ => no_outputs()))
 }
 
 fn State.end_held(edit self, outcome: Outcome) {
@@ -232,7 +233,7 @@ fn two_systems(need: Need, outcomes: [Outcome]) -> Private<SavedRun> {
     for at, outcome in outcomes {
       which = JobRef { step: at / 2, job: at % 2 }
       progress.start(which, "played")
-      progress.finish(which, outcome, run.no_outputs)
+      progress.finish(which, outcome, _ => no_outputs())
     }
   })
 }
@@ -307,7 +308,7 @@ fn rule_broken_without_mini(user_id: Str, make_edit: fn(edit State)) -> Text {
 }
 
 fn State.abandon_c(edit self) {
-  @edit_run("half", progress => progress.abandon([job(2)], run.no_outputs))
+  @edit_run("half", progress => progress.abandon([job(2)], _ => no_outputs()))
 }
 
 test "only a maintainer gives up on a cleanup, and only if no runner of the project can take it" {
@@ -366,7 +367,7 @@ test "a replaced run shows what replaced it until it's retried" {
 
   (kept, is_refused) = each<(Text?, Bool)>(("gone", true), (none, false))
   broken = rule_broken_in(before, "maintainer", now, state => {
-    state.edit_run("ended", progress => progress.retry(run.no_outputs))
+    state.edit_run("ended", progress => progress.retry(_ => no_outputs()))
     state.mark_replaced("ended", kept, cancels: false)
   })
 

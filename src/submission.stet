@@ -1,4 +1,5 @@
 // Turns a submitted pipeline into a new run.
+import ./conditions { no_outputs }
 import ./gates
 import ./matching
 import ./pipeline { Step }
@@ -41,6 +42,8 @@ pub fn prepare(steps: [Step]) -> Submission {
   planned = Frozen.of(work.plan(steps))
   ordered = gates.plan(steps)
   linked = Frozen.of(matching.plan(steps, ordered, planned))
-  progress = Run(ordered, linked, name => planned.of_step(name).jobs.size, run.no_outputs)
+
+  // No job has had an attempt yet.
+  progress = Run(ordered, linked, name => planned.of_step(name).jobs.size, _ => no_outputs())
   Submission { planned, progress }
 }

@@ -7,6 +7,7 @@ import server/jobs
 import server/rules
 import server/saved_state { Tx }
 import ./access
+import ./conditions { no_outputs }
 import ./dispatch
 import ./state { Attempt, AttemptEnd, database, DeadLog, State }
 
@@ -33,7 +34,7 @@ fn lose_attempt(edit state: State, edit tx: Tx, attempt: (Text, Text)) {
   inside = access.for_upkeep(project)
   if tx.now < inside.attempt(state, id).lease_ends_at { panic("only a lapsed attempt is lost") }
   tx.allow_when_full()
-  end = AttemptEnd { at: tx.now, outcome: :lost, outputs: Frozen.of(Map()) }
+  end = AttemptEnd { at: tx.now, outcome: :lost, outputs: no_outputs() }
   dispatch.finish(edit state, inside, id, end)
 }
 

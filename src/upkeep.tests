@@ -11,7 +11,7 @@ fn add_attempt(edit state: State, run_id: Str, id: Str, pieces: [Size]) {
     started_at: Moment.epoch(),
     lease_ends_at: Moment.epoch(),
     log_size: pieces.sum(),
-    end: AttemptEnd { at: Moment.epoch(), outcome: :failed, outputs: Frozen.of(Map()) },
+    end: AttemptEnd { at: Moment.epoch(), outcome: :failed, outputs: no_outputs() },
   }
 
   state.attempts.insert(("p", id), Private("p", attempt))
