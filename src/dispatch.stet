@@ -3,7 +3,6 @@ import error
 import server/private_rows { Private }
 import server/saved_state { Tx }
 import ./access { Access, AsRunner }
-import ./fleet { Fleet }
 import ./names { Label }
 import ./run { JobRef, Run, RunStep }
 import ./run_views
@@ -146,43 +145,11 @@ fn first_suitable(progress: Run, planned: Work, offered: Set<Label>, kind: JobKi
   none
 }
 
-spec fn suits(step: RunStep, job: Int, planned: Work, offered: Set<Label>) -> Bool {
+// The job is ready, and a runner with these labels could take it.
+pub spec fn suits(step: RunStep, job: Int, planned: Work, offered: Set<Label>) -> Bool {
   step_work = planned.steps.get(step.gate.name) else return false
   job_work = step_work.jobs.get(job) else return false
   step.jobs.get(job)?.status == :ready and every label in job_work.labels { offered.has(label) }
-}
-
-// The cleanup jobs that are ready, and that none of these runners could take.
-pub fn stranded_jobs(progress: Run, planned: Work, runners: Fleet) -> List<JobRef> {
-  claim every which in result { progress.is_ready_cleanup(which) }
-  claim every which in result {
-    planned.steps.get(progress.steps[which.step].gate.name) is some(step_work)
-      and step_work.jobs.get(which.job) is some(job_work)
-      and not runners.can_take(job_work.labels)
-  }
-
-  // None is left to trap its run.
-  claim every at, step in progress.steps {
-    every index, job in step.jobs {
-      if step.gate.when is :cleanup and job.status is :ready {
-        run.is_among(result, at, index)
-          or any offer in runners.offers { suits(step, index, planned, offer) }
-      }
-    }
-  }
-
-  var stranded = List<JobRef>()
-  for position, step in progress.steps {
-    if step.gate.when is not :cleanup { continue }
-    wanted = planned.of_step(step.gate.name).jobs
-    for at, job in step.jobs {
-      if job.status is :ready and not runners.can_take(wanted[at].labels) {
-        stranded.push(JobRef { step: position, job: at })
-      }
-    }
-  }
-
-  stranded
 }
 
 // Returns an attempt of this runner's that it may still work on.

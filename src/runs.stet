@@ -4,8 +4,8 @@ import server/http { Created, Reply, Request, Response, SignedIn }
 import server/private_rows { Private }
 import server/saved_state { Tx }
 import server/verbs { Verbs }
+import ./abandoning
 import ./access
-import ./dispatch
 import ./paging { Page, Paging }
 import ./pipeline { Pipeline }
 import ./replacing
@@ -156,7 +156,7 @@ fn abandon(caller: SignedIn<Text>, request: Request, project: Str, run_id: Str) 
     maintainer = access.for_change(state, tx, project, :maintain)
     var saved = maintainer.run(state, run_id)
     planned = maintainer.work(state, run_id)
-    stranded = dispatch.stranded_jobs(saved.progress, planned, maintainer.fleet(state))
+    stranded = abandoning.stranded_jobs(saved.progress, planned, maintainer.fleet(state))
     if stranded.is_empty() {
       fail error.conflict("no ready cleanup job lacks a runner", code: "nothing_to_abandon")
     }
