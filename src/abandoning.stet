@@ -1,7 +1,8 @@
 // Finds the jobs that a maintainer may give up on.
 import ./dispatch { suits }
 import ./fleet { Fleet }
-import ./run { JobRef, Run }
+import ./run { Run }
+import ./run_steps { JobRef }
 import ./work { Work }
 
 // The cleanup jobs that are ready, and that none of these runners could take.

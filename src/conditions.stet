@@ -2,7 +2,7 @@
 import json { Json }
 import ./links { Part, Scope }
 import ./names { Name }
-import ./run { Job, RunStep }
+import ./run_steps { Job, RunStep }
 
 pub type Condition =
   | result(ResultTest)

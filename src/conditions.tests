@@ -1,5 +1,5 @@
 import ./gates { Gate }
-import ./run { Status }
+import ./run_steps { Status }
 
 // Each job's attempt is named after its step and its position.
 fn ended(name: Name, statuses: [Status]) -> RunStep {

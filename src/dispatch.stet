@@ -4,7 +4,8 @@ import server/private_rows { Private }
 import server/saved_state { Tx }
 import ./access { Access, AsRunner }
 import ./names { Label }
-import ./run { JobRef, Run, RunStep }
+import ./run { Run }
+import ./run_steps { JobRef, RunStep }
 import ./run_views
 import ./state { Attempt, AttemptEnd, State }
 import ./stored_outputs
@@ -69,7 +70,7 @@ spec fn has_opened(before: State, after: State, runner: AsRunner, id: Str) -> Bo
     and later.replaced_by == earlier.replaced_by
     and later.progress.is_canceled == earlier.progress.is_canceled
     and identical(later.progress.links, earlier.progress.links)
-    and run.has_same_shape(earlier.progress.steps, later.progress.steps)
+    and run_steps.has_same_shape(earlier.progress.steps, later.progress.steps)
     and every at, each in earlier.progress.steps {
       every index, was in each.jobs {
         now = later.progress.steps[at].jobs[index]

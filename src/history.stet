@@ -4,7 +4,8 @@ import server/http { Request, SignedIn }
 import server/verbs { Verbs }
 import ./access
 import ./paging { Page, Paging }
-import ./run { Outcome, Run }
+import ./run { Run }
+import ./run_steps { Outcome }
 import ./state { Attempt, database }
 
 pub fn add_routes(edit router: http.Router<Text>) {

@@ -1,7 +1,7 @@
 // Which jobs each job of a run depends on, among those of the steps upstream of its own.
 import bitset { BitSet }
 import server/store
-import ./run { JobRef }
+import ./run_steps { JobRef }
 
 // A pipeline with no `match` has no steps here, and its jobs depend on whole steps.
 pub type Links { steps: List<LinkedStep> = [] }

@@ -4,7 +4,7 @@ import ./gates { Gate }
 import ./links { Links }
 import ./names { Name }
 import ./pipeline { invalid, Need, Step }
-import ./run { JobRef }
+import ./run_steps { JobRef }
 import ./work { StepWork, Work }
 
 // A condition in a step with a matched need is evaluated for each job, and counts once for each.

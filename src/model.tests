@@ -4,7 +4,8 @@
 import json
 import ./conditions { Ending, OutputMap }
 import ./pipeline { Match, Need, Step, When }
-import ./run { JobRef, Outcome, Run }
+import ./run { Run }
+import ./run_steps { JobRef, Outcome }
 import ./submission
 
 pub type Few = Int where 0 <= it <= 2

@@ -4,6 +4,7 @@ import server/private_rows { Private }
 import server/saved_state { Tx }
 import ./access
 import ./run { Run }
+import ./run_steps
 import ./state { SavedRun, State }
 
 // Cancels the project's running runs of that name, in favor of one that's about to be added.
@@ -81,7 +82,7 @@ pub spec fn is_replaced(was: Private<SavedRun>?, now: Private<SavedRun>?, new_id
 
 // Only jobs that were waiting or ready have changed, and none of them has started.
 spec fn starts_and_loses_nothing(was: Run, now: Run) -> Bool {
-  run.has_same_shape(was.steps, now.steps)
+  run_steps.has_same_shape(was.steps, now.steps)
     and identical(now.links, was.links)
     and every at, step in was.steps {
       every index, job in step.jobs {

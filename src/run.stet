@@ -1,99 +1,10 @@
 // The progress of one run. Its jobs' statuses change only here.
-import bitset { BitSet }
 import server/store
 import ./conditions { Ending, Finding, no_outputs, OutputMap, TestCache }
 import ./decisions { Decision }
 import ./gates { Gate }
 import ./links { is_transitive, Links, Part, Scope }
-
-pub table Status | has_ended: Bool {
-  waiting        | false
-  ready          | false
-  running        | false
-  succeeded      | true
-  failed         | true
-  canceled       | true
-  skipped        | true
-}
-
-// How a job that was started can end. It's lost if its runner falls silent. That counts as a
-// failure, since the job may have had effects, and so isn't safe to hand out again.
-pub table Outcome | status: Status {
-  succeeded       | :succeeded
-  failed          | :failed
-  canceled        | :canceled
-  lost            | :failed
-}
-
-// Only a success counts as one, and only a runner that stopped gets its job canceled.
-claim every outcome: Outcome {
-  outcome.status is :succeeded | :failed | :canceled
-    and (outcome.status is :succeeded) == (outcome is :succeeded)
-    and (outcome.status is :canceled) == (outcome is :canceled)
-}
-
-// `attempt` is the id of the attempt that gave it this status, if any. A failed job has none only
-// if a maintainer gave up on it.
-pub data Job {
-  status: Status = :waiting,
-  attempt: Text? = none,
-  rerun: Rerun? = none,
-  was_stopped: Bool = false,  // It was ready, and then its run was canceled.
-}
-
-// Why a retry last put a job back to waiting.
-pub type Rerun = retried | depends_on_retried
-
-pub data JobRef { step: Size, job: Size }
-
-// A step with a matched need has no `decision`, since its jobs are decided one by one. The gate is
-// shared, since each change copies its run, and may have little memory.
-pub data RunStep { gate: Frozen<Gate>, decision: Decision? = none, jobs: List<Job> }
-
-pub RunStep is store.Row {
-  version = 2
-
-  fn upgrade(take old: RunStepV1) -> RunStep {
-    jobs =
-      List.filled_by(old.jobs.size, at => Job { ..old.jobs[at], was_stopped: old.stopped.has(at) })
-    RunStep { gate: old.gate, decision: old.decision, jobs }
-  }
-}
-
-// `stopped` has the positions of the jobs that were stopped, if the step has a matched need.
-data RunStepV1 {
-  gate: Frozen<Gate>,
-  decision: Decision? = none,
-  jobs: List<Job>,
-  stopped: BitSet = BitSet.new(),
-}
-
-pub RunStepV1 is store.Row
-
-pub fn RunStep.has_ended(self, part: Part = :whole) -> Bool {
-  every index, job in @jobs { job.status.has_ended or not part.has(index) }
-}
-
-pub fn RunStep.has(self, status: Status, part: Part = :whole) -> Bool {
-  any index, job in @jobs { job.status == status and part.has(index) }
-}
-
-// How that part of the step ended. One with no jobs counts as skipped.
-pub fn RunStep.ending(self, part: Part = :whole) -> Ending? {
-  claim (result is none) == (@has(:waiting, part) or @has(:ready, part) or @has(:running, part))
-  claim if result is some(ending) {
-    (ending is :failed) == (any index, job in @jobs { part.has(index) and job.status is :failed })
-      and (ending is :canceled) == (@has(:canceled, part) and not @has(:failed, part))
-      and (ending is :succeeded)
-        == ((any index in 0..@jobs.size { part.has(index) })
-          and every index, job in @jobs { not part.has(index) or job.status is :succeeded })
-  }
-
-  if not @has_ended(part) { return none }
-  if @has(:failed, part) { return :failed }
-  if @has(:canceled, part) { return :canceled }
-  if @has(:succeeded, part) and not @has(:skipped, part) { :succeeded } else { :skipped }
-}
+import ./run_steps { has_same_shape, Job, JobRef, Outcome, Rerun, RunStep, Status }
 
 pub type Run {
   pub readonly steps: List<RunStep>,
@@ -346,8 +257,6 @@ pub fn Run.abandon(edit self, jobs: [JobRef], outputs_of: fn(Str) -> OutputMap) 
   advance(edit @steps, @links, @is_canceled, outputs_of)
 }
 
-fn Job.abandoned(self) -> Job { Job { ..self, status: :failed, attempt: none } }
-
 pub fn Run.is_ready_cleanup(self, which: JobRef) -> Bool {
   step = @steps.get(which.step) else return false
   step.gate.when is :cleanup and step.jobs.get(which.job)?.status == :ready
@@ -400,8 +309,6 @@ pub fn Run.cancel(edit self) {
   advance(edit @steps, @links, is_canceled: true, _ => no_outputs())
 }
 
-fn Job.stopped(self) -> Job { Job { ..self, status: :canceled, was_stopped: true } }
-
 // Whether this job's runner should stop it.
 pub fn Run.should_stop(self, which: JobRef) -> Bool {
   @is_canceled and @steps[which.step].gate.when is not :cleanup
@@ -439,8 +346,6 @@ spec fn rerun_after(was: Job) -> Rerun {
 pub fn Run.has_failures(self) -> Bool {
   @steps.any(step => step.jobs.any(job => job.needs_retry()))
 }
-
-fn Job.needs_retry(self) -> Bool { @status is :failed | :canceled }
 
 fn reset_steps(steps: [RunStep], links: Links) -> List<RunStep> {
   proved require every at in 0..steps.size { is_sound(steps, links, at) }
@@ -569,12 +474,6 @@ pub spec fn follows_setback(steps: [RunStep], gate: Gate, scope: Scope) -> Bool 
   follows(steps, gate, scope, :failed) or follows(steps, gate, scope, :canceled)
 }
 
-pub spec fn has_same_shape(before: [RunStep], after: [RunStep]) -> Bool {
-  after.size == before.size and every at, step in before {
-    identical(after[at].gate, step.gate) and after[at].jobs.size == step.jobs.size
-  }
-}
-
 // Only waiting jobs have changed, and none of them has started.
 spec fn only_decides(before: [RunStep], after: [RunStep], is_canceled: Bool) -> Bool {
   has_same_shape(before, after) and every at, step in before {
@@ -640,7 +539,7 @@ fn advance(
       var known: TestCache = Map()
       made =
         decide(steps[..at], steps[at].gate, links.scope(at, 0), is_canceled, edit known, outputs_of)
-      steps[at].follow(made.decision)
+      follow(edit steps[at], made.decision)
     }
   }
 }
@@ -678,10 +577,10 @@ fn decide_each(
   jobs
 }
 
-fn RunStep.follow(edit self, take decision: Decision) {
+fn follow(edit step: RunStep, take decision: Decision) {
   status = status_for(decision.reason)
-  @jobs = @jobs.map(job => if job.status is :waiting { Job { ..job, status } } else { job })
-  @decision = decision
+  step.jobs = step.jobs.map(job => if job.status is :waiting { Job { ..job, status } } else { job })
+  step.decision = decision
 }
 
 fn status_for(reason: decisions.Reason) -> Status {

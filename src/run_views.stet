@@ -6,7 +6,8 @@ import ./json_pieces { members, write_text }
 import ./links { Part }
 import ./names { Label, Name }
 import ./pipeline { Need, When }
-import ./run { Explained, JobRef, Run, RunStep, Status }
+import ./run { Explained, Run }
+import ./run_steps { JobRef, RunStep, Status }
 import ./state { SavedRun }
 import ./stored_outputs
 import ./work { StepWork, Work }

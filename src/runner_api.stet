@@ -8,7 +8,7 @@ import ./access { Access }
 import ./conditions { no_outputs, OutputMap }
 import ./dispatch { JobKind }
 import ./names { Label, Name }
-import ./run { Outcome, Status }
+import ./run_steps { Outcome, Status }
 import ./state { Attempt, AttemptEnd, database, State }
 import ./stored_outputs
 

@@ -6,7 +6,8 @@ import server/saved_state { Tx }
 import server/store
 import ./fleet { Fleet }
 import ./names { Label, Title }
-import ./run { Job, JobRef, Outcome, Run, RunStep }
+import ./run { Run }
+import ./run_steps { Job, JobRef, Outcome, RunStep }
 import ./work { Work }
 
 pub data Project { name: Title, creator: Text }

@@ -27,7 +27,7 @@ fn keeps_jobs(before: State, after: State) -> Bool {
 // A job that has ended can change only once its whole run has, and only if it failed or was
 // canceled, or depends on a job that did.
 fn keeps_jobs_of(was: Run, now: Run) -> Bool {
-  claim if run.has_same_shape(was.steps, now.steps) and identical(now.links, was.links) {
+  claim if run_steps.has_same_shape(was.steps, now.steps) and identical(now.links, was.links) {
     result == every at, step in was.steps {
       every index, job in step.jobs {
         now.steps[at].jobs[index] == job
@@ -189,7 +189,7 @@ fn moved_jobs(was: Run, now: Run) -> List<JobRef> {
   }
 
   // None is left out, or the rule would allow too much.
-  claim if run.has_same_shape(was.steps, now.steps) {
+  claim if run_steps.has_same_shape(was.steps, now.steps) {
     every step, earlier in was.steps {
       every job, from in earlier.jobs {
         to = now.steps[step].jobs[job]

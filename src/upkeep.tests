@@ -1,5 +1,5 @@
 import server/private_rows { Private }
-import ./run { JobRef }
+import ./run_steps { JobRef }
 
 fn add_attempt(edit state: State, run_id: Str, id: Str, pieces: [Size]) {
   attempt = Attempt {

@@ -2,7 +2,7 @@
 import server/scenarios { kill, Reply, start }
 import /src/main { with_server }
 import /src/model
-import /src/run { Status }
+import /src/run_steps { Status }
 import /src/samples { one_job, pipeline_of, release, result_of_a_is }
 import ./team { begin, new_team, sign_up, Team }
 

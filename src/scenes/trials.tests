@@ -6,7 +6,7 @@ import /src/model {
   JobId, MatchedSketch, Model, no_outputs, OutputCheck, Outputs, Sketch, with_matches,
 }
 import /src/pipeline { Pipeline }
-import /src/run { Outcome }
+import /src/run_steps { Outcome }
 import /src/samples { named, number_in, pipeline_of }
 import ./team { claim_job, id_of, new_team, success, Team }
 
