@@ -6,8 +6,9 @@ import ./json_pieces { members, write_text }
 import ./links { Part }
 import ./names { Label, Name }
 import ./pipeline { Need, When }
-import ./run { Explained, Run }
+import ./run { Run }
 import ./run_steps { JobRef, RunStep, Status }
+import ./scheduling { Explained }
 import ./state { SavedRun }
 import ./stored_outputs
 import ./work { StepWork, Work }
