@@ -6,6 +6,7 @@ import server/saved_state { Tx }
 import server/store
 import ./fleet { Fleet }
 import ./names { Label, Title }
+import ./retrying
 import ./run { Run }
 import ./run_steps { Job, JobRef, Outcome, RunStep }
 import ./work { Work }

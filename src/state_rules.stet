@@ -34,7 +34,7 @@ fn keeps_jobs_of(was: Run, now: Run) -> Bool {
           or not job.status.has_ended
           or (was.has_ended()
             and (job.status is :failed | :canceled
-              or run.follows_setback(was.steps, step.gate, was.links.scope(at, index))))
+              or retrying.follows_setback(was.steps, step.gate, was.links.scope(at, index))))
       }
     }
   }
