@@ -23,7 +23,7 @@ pub table runs(reason: Reason) -> Bool {
 }
 
 // A run saves this as a job ends, and a full server refuses a change that takes much more memory.
-// So it only says whether a condition found anything, and `Run.findings_of` works out what.
+// So it only says whether a condition found anything, and explanations.stet works out what.
 pub data Decision { reason: Reason, has_findings: Bool = false }
 
 pub Decision is store.Row {
@@ -77,23 +77,4 @@ pub fn reason_for(gate: Gate, upstream: [Ending?], needed: [Ending?]) -> Reason 
       if gate.needs.is_empty() { :no_needs } else { :needs_succeeded }
     }
   }
-}
-
-// A job with a matched need doesn't need whole steps. `name_of` is given a step's position.
-pub fn Decision.explain(self, is_matched: Bool, name_of: fn(Size) -> Text) -> Text {
-  needed = if is_matched { "jobs" } else { "steps" }
-  sentence: Text = match @reason {
-    :no_needs => "It needs no other step."
-    :needs_succeeded => "The {needed} that it needs succeeded."
-    :needs_ended => "The {needed} that it needs have ended."
-    :handles_failure(step) => "It runs after a failure, and {name_of(step)} failed."
-    :is_cleanup => "It's a cleanup step, and the {needed} that it needs have ended."
-    :earlier_failure(step) => "It depends on {name_of(step)}, which failed."
-    :need_skipped(step) => "It needs {name_of(step)}, which was skipped."
-    :nothing_failed => "It runs only after a failure, and nothing that it depends on failed."
-    :condition_false => "Its condition was false."
-    :run_canceled => "The run was canceled before it could start."
-  }
-
-  if runs(@reason) and @has_findings { "{sentence} Its condition held." } else { sentence }
 }

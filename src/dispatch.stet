@@ -3,10 +3,10 @@ import error
 import server/private_rows { Private }
 import server/saved_state { Tx }
 import ./access { Access, AsRunner }
+import ./explanations
 import ./names { Label }
 import ./run { Run }
 import ./run_steps { JobRef, RunStep }
-import ./run_views
 import ./state { Attempt, AttemptEnd, State }
 import ./stored_outputs
 import ./work { Work }
@@ -36,12 +36,20 @@ pub fn start_next(
   // A run can't be deleted to make room until its cleanup has ended.
   if saved.progress.steps[which.step].gate.when is :cleanup { tx.allow_when_full() }
 
+  planned = inside.work(state, run_id)
+  explanation = explanations.of_job(
+    saved.progress,
+    planned,
+    which,
+    each => stored_outputs.of_attempt(state, inside, each),
+  )
+
   attempt = Attempt {
     run_id,
     which,
     runner_id: runner.id,
     runner_name: runner.name,
-    why: why_it_runs(state, inside, saved.progress, inside.work(state, run_id), which),
+    why: explanation.why,
     started_at: tx.now,
     lease_ends_at: tx.now + lease,
   }
@@ -81,15 +89,6 @@ spec fn has_opened(before: State, after: State, runner: AsRunner, id: Str) -> Bo
         }
       }
     }
-}
-
-fn why_it_runs(state: State, inside: Access, progress: Run, planned: Work, which: JobRef) -> Text {
-  decided = progress.decisions_in(
-    which.step,
-    [which.job],
-    id => stored_outputs.of_attempt(state, inside, id),
-  )
-  run_views.explain_job(progress, planned, which, decided[0]?.decision)
 }
 
 // Returns the oldest run, from `first_run` on, that has a job for this runner, and that job.

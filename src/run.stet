@@ -1,13 +1,11 @@
 // The progress of one run, and the changes that can be made to it.
 import server/store
-import ./conditions { Finding, no_outputs, OutputMap, TestCache }
+import ./conditions { no_outputs, OutputMap }
 import ./gates { Gate }
-import ./links { Scope, Links }
+import ./links { Links }
 import ./retrying { follows_setback, rerun_after }
 import ./run_steps { has_same_shape, Job, JobRef, Outcome, RunStep }
-import ./scheduling {
-  advance, decide, Explained, is_due, is_sound, is_up_to_date, only_cleanup_is_ready, scheduled,
-}
+import ./scheduling { advance, is_due, is_sound, is_up_to_date, only_cleanup_is_ready, scheduled }
 
 pub type Run {
   pub readonly steps: List<RunStep>,
@@ -272,35 +270,4 @@ pub fn Run.retry(edit self, outputs_of: fn(Str) -> OutputMap) {
 
 pub fn Run.has_failures(self) -> Bool {
   @steps.any(step => step.jobs.any(job => job.needs_retry()))
-}
-
-// What the condition of a step with no matched need found. It's evaluated again, on the jobs that
-// the step depends on, which can't have changed since it was decided.
-pub fn Run.findings_of(self, at: Size, outputs_of: fn(Str) -> OutputMap) -> List<Finding> {
-  step = @steps[at]
-  if step.decision?.has_findings != true { return [] }
-  condition = step.gate.condition else panic("only a condition has findings")
-  var known: TestCache = Map()
-  condition.evaluate(@steps[..at], @links.scope(at, 0), edit known, outputs_of).findings
-}
-
-// How each of these jobs of a step was decided, or none for one that waits. With a matched need,
-// that's worked out again in the same way. Otherwise the findings are the step's, and are left out.
-pub fn Run.decisions_in(
-  self,
-  at: Size,
-  jobs: [Size],
-  outputs_of: fn(Str) -> OutputMap,
-) -> List<Explained?> {
-  claim result.size == jobs.size
-
-  step = @steps[at]
-  var known: TestCache = Map()
-  jobs.map<Explained?>(index => {
-    if not @links.is_matched(at) { return Explained { decision: try step.decision } }
-    job = step.jobs[index]
-    if job.status is :waiting { return none }
-    is_canceled = job.status is :canceled and job.attempt is none and not job.was_stopped
-    decide(@steps[..at], step.gate, @links.scope(at, index), is_canceled, edit known, outputs_of)
-  })
 }

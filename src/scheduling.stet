@@ -54,9 +54,9 @@ pub fn advance(
       steps[at].jobs = decide_each(steps[..at], steps[at], links, is_canceled, outputs_of)
     } else if steps[at].decision is none and is_due(steps, steps[at].gate, links.scope(at, 0)) {
       var known: TestCache = Map()
-      made =
+      (decision, _) =
         decide(steps[..at], steps[at].gate, links.scope(at, 0), is_canceled, edit known, outputs_of)
-      follow(edit steps[at], made.decision)
+      follow(edit steps[at], decision)
     }
   }
 }
@@ -86,8 +86,8 @@ fn decide_each(
   for index, job in step.jobs {
     scope = links.scope(earlier.size, index)
     if job.status is :waiting and is_due(earlier, step.gate, scope) {
-      made = decide(earlier, step.gate, scope, is_canceled, edit known, outputs_of)
-      jobs[index].status = status_for(made.decision.reason)
+      (decision, _) = decide(earlier, step.gate, scope, is_canceled, edit known, outputs_of)
+      jobs[index].status = status_for(decision.reason)
     }
   }
 
@@ -107,13 +107,7 @@ fn status_for(reason: decisions.Reason) -> Status {
   }
 }
 
-// A decision, with what its condition found.
-pub data Explained { decision: Decision, findings: List<Finding> = [] }
-
-fn without_findings(reason: decisions.Reason) -> Explained {
-  Explained { decision: Decision { reason } }
-}
-
+// Returns the decision for a job that's due, and what its condition found.
 pub fn decide(
   steps: [RunStep],
   gate: Gate,
@@ -121,32 +115,32 @@ pub fn decide(
   is_canceled: Bool,
   edit known: TestCache,
   outputs_of: fn(Str) -> OutputMap,
-) -> Explained {
+) -> (Decision, List<Finding>) {
   proved require is_due(steps, gate, scope)
   proved require conditions.are_accurate(known, steps, outputs_of)
 
   claim conditions.are_accurate(known, steps, outputs_of)
-  claim status_for(result.decision.reason) == scheduled(steps, gate, scope, is_canceled, outputs_of)
-  claim if gate.when is :cleanup { decisions.runs(result.decision.reason) }
-  claim if is_canceled and decisions.runs(result.decision.reason) { gate.when is :cleanup }
-  claim if decisions.runs(result.decision.reason) { not is_barred(steps, gate, scope) }
+  claim status_for(result.0.reason) == scheduled(steps, gate, scope, is_canceled, outputs_of)
+  claim if gate.when is :cleanup { decisions.runs(result.0.reason) }
+  claim if is_canceled and decisions.runs(result.0.reason) { gate.when is :cleanup }
+  claim if decisions.runs(result.0.reason) { not is_barred(steps, gate, scope) }
 
-  if is_canceled and gate.when is not :cleanup { return without_findings(:run_canceled) }
+  if is_canceled and gate.when is not :cleanup { return (Decision { reason: :run_canceled }, []) }
   reason = decisions.reason_for(
     gate,
     upstream: List.filled_by(steps.size, at => steps[at].ending(scope.upstream(at))),
     needed: List.filled_by(steps.size, at => steps[at].ending(scope.needed(at))),
   )
 
-  if not decisions.runs(reason) { return without_findings(reason) }
-  condition = gate.condition else return without_findings(reason)
+  if not decisions.runs(reason) { return (Decision { reason }, []) }
+  condition = gate.condition else return (Decision { reason }, [])
   verdict = condition.evaluate(steps, scope, edit known, outputs_of)
   decision = Decision {
     reason: if verdict.holds { reason } else { :condition_false },
     has_findings: not verdict.findings.is_empty(),
   }
 
-  Explained { decision, findings: verdict.findings }
+  (decision, verdict.findings)
 }
 
 pub fn is_due(steps: [RunStep], gate: Gate, scope: Scope) -> Bool {

@@ -1,12 +1,12 @@
+import ./conditions { Ending }
+import ./gates { Gate }
 import ./pipeline { When }
 
 // Explains a step that needs test, which needs build.
 fn why(when: When, build: Ending, tested: Ending) -> Text {
   gate = Gate { name: "last", needs: [1], upstream: [0, 1], when, condition: none }
-  Decision { reason: reason_for(gate, [build, tested], [build, tested]) }.explain(
-    false,
-    step => ["build", "test"][step],
-  )
+  reason = decisions.reason_for(gate, [build, tested], [build, tested])
+  in_words(Decision { reason }, is_matched: false, step => ["build", "test"][step])
 }
 
 test "an ordinary step needs success" {
