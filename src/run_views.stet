@@ -2,11 +2,11 @@
 import json { Json }
 import ./conditions { Finding }
 import ./explanations { Explanation }
-import ./json_pieces { members, write_text }
-import ./names { Label, Name }
-import ./pipeline { Need, When }
+import ./json_pieces { add_field, send_long_field }
+import ./names { Name }
+import ./pipeline { Need }
 import ./run { Run }
-import ./run_steps { JobRef, Status }
+import ./run_steps { JobRef }
 import ./state { SavedRun }
 import ./stored_outputs
 import ./work { StepWork, Work }
@@ -49,74 +49,86 @@ pub data FullView {
   outputs: stored_outputs.Snapshot,
 }
 
-// Passes its JSON to `add`, a little at a time.
-pub fn FullView.write<E>(self, add: fn(Str) fails E) fails E {
-  add("\{{members(@summary)},\"steps\":[")
-  for at in 0..@progress.steps.size {
-    if at > 0 { add(",") }
-    @write_step(at, add)
-  }
+// Passes its JSON to `send`, a little at a time. This and the next two functions give every field
+// of the reply, in order.
+pub fn FullView.write<E>(self, send: fn(Str) fails E) fails E {
+  RunView { id, name, submitted_by, submitted_at, status, replaced_by } = @summary
+  var out = json.Encoder.new()
+  out.open_object()
+  add_field(edit out, "id", id)
+  add_field(edit out, "name", name)
+  add_field(edit out, "submitted_by", submitted_by)
+  add_field(edit out, "submitted_at", submitted_at)
+  add_field(edit out, "status", status.name)
+  if replaced_by is some(newer) { add_field(edit out, "replaced_by", newer) }
 
-  add("]}")
+  out.add_name("steps")
+  out.open_list()
+  for at in 0..@progress.steps.size { @write_step(edit out, at, send) }
+  out.close_list()
+  out.close_object()
+  send(out.finish())
 }
 
-// The fields of a step and of a job that are short enough to write in one go.
-data StepView is Json { needs: List<Need>, when: When, result: conditions.Ending? }
-data JobView is Json { matrix: Map<Text, Text>, labels: List<Label>, status: Status, why: Text }
-
-fn FullView.write_step<E>(self, at: Size, add: fn(Str) fails E) fails E {
+fn FullView.write_step<E>(self, edit out: json.Encoder, at: Size, send: fn(Str) fails E) fails E {
   step = @progress.steps[at]
   planned = @planned.of_step(step.gate.name)
-  view = StepView {
-    needs: step.gate.needs.map(need => as_written(@progress.steps[need].gate.name, planned)),
-    when: step.gate.when,
-    result: step.ending(),
-  }
+  needs = step.gate.needs.map(need => as_written(@progress.steps[need].gate.name, planned))
+  findings = explanations.step_findings(@progress, at, id => @outputs.of_attempt(id))
 
-  add("\{\"name\":{json.quote(step.gate.name)},\"command\":")
-  write_text(planned.command, add)
-  add(",{members(view)}")
-  write_findings(explanations.step_findings(@progress, at, id => @outputs.of_attempt(id)), add)
-  add(`,"jobs":[`)
+  out.open_object()
+  add_field(edit out, "name", step.gate.name)
+  send_long_field(edit out, "command", planned.command, send)
+  add_field(edit out, "needs", needs)
+  add_field(edit out, "when", step.gate.when.name)
+  if step.ending() is some(ending) { add_field(edit out, "result", ending.name) }
+  send_findings(edit out, "findings", findings, send)
+
+  out.add_name("jobs")
+  out.open_list()
   explanations.for_each_job(
     @progress,
     @planned,
     at,
     id => @outputs.of_attempt(id),
-    (which, explanation) => {
-      if which.job > 0 { add(",") }
-      @write_job(which, explanation, add)
-    },
+    (which, explanation) => @write_job(edit out, which, explanation, send),
   )
 
-  add("]}")
+  out.close_list()
+  out.close_object()
 }
 
-fn FullView.write_job<E>(self, which: JobRef, explanation: Explanation, add: fn(Str) fails E)
-    fails E {
+fn FullView.write_job<E>(
+  self,
+  edit out: json.Encoder,
+  which: JobRef,
+  explanation: Explanation,
+  send: fn(Str) fails E,
+) fails E {
   job = @progress.job(which)
   planned = @planned.of_step(@progress.steps[which.step].gate.name)
-  view = JobView {
-    matrix: planned.matrix_of(which.job),
-    labels: planned.jobs[which.job].labels,
-    status: job.status,
-    why: explanation.why,
-  }
 
-  add("\{{members(view)}")
-  if explanation.findings is some(findings) { write_findings(findings, add) }
-  if job.attempt is some(id) { add(",\"attempt\":{json.quote(id)}") }
-  add("}")
+  out.open_object()
+  add_field(edit out, "matrix", planned.matrix_of(which.job))
+  add_field(edit out, "labels", planned.jobs[which.job].labels)
+  add_field(edit out, "status", job.status.name)
+  add_field(edit out, "why", explanation.why)
+  if explanation.findings is some(findings) { send_findings(edit out, "findings", findings, send) }
+  if job.attempt is some(id) { add_field(edit out, "attempt", id) }
+  out.close_object()
+  send(out.take_written())
 }
 
-fn write_findings<E>(findings: [Finding], add: fn(Str) fails E) fails E {
-  add(`,"findings":[`)
-  for at, finding in findings {
-    if at > 0 { add(",") }
-    add(json.quote(finding.text()))
+fn send_findings<E>(edit out: json.Encoder, name: Str, findings: [Finding], send: fn(Str) fails E)
+    fails E {
+  out.add_name(name)
+  out.open_list()
+  for finding in findings {
+    out.add_text(finding.text())
+    send(out.take_written())
   }
 
-  add("]")
+  out.close_list()
 }
 
 fn as_written(need: Name, planned: StepWork) -> Need {
