@@ -4,6 +4,7 @@ import json
 import os
 import subprocess
 import time
+from concurrent.futures import ThreadPoolExecutor
 from contextlib import contextmanager
 
 
@@ -73,11 +74,47 @@ class Team:
             items += page["items"]
         return items
 
+    def jobs_of(self, run):
+        """A run's jobs, one step after another."""
+        return [job for step in call(self.token, "GET", run)["steps"] for job in step["jobs"]]
 
-def work(key, outputs):
+    def log_of(self, job):
+        """Reads the whole log of a job that has ended, in the largest pages, and returns its pieces' texts."""
+        texts, page = [], {"next_offset": 0, "is_complete": False}
+        while not page["is_complete"]:
+            page = call(self.token, "GET", f"{self.path}/attempts/{job['id']}/log?limit=200&offset={page['next_offset']}")
+            texts += [piece["text"] for piece in page["pieces"]]
+        return texts
+
+
+def take(key, statuses=(201, 204), idempotency_key=None):
+    """Asks for a job as that runner, and returns it, or None if there's none."""
+    return call(key, "POST", "/runner/attempts", None, statuses, idempotency_key)
+
+
+def inputs_of(key, job):
+    return call(key, "GET", f"/runner/attempts/{job['id']}/inputs")
+
+
+def send_log(key, job, offset, text, status=204):
+    call(key, "POST", f"/runner/attempts/{job['id']}/log", {"offset": offset, "text": text}, [status])
+
+
+def report(key, job, outcome="succeeded", outputs=None, status=204):
+    result = {"outcome": outcome} if outputs is None else {"outcome": outcome, "outputs": outputs}
+    call(key, "POST", f"/runner/attempts/{job['id']}/result", result, [status])
+
+
+def work(key, outputs=None, outcome="succeeded"):
     """Does jobs until there are none for this runner, and returns how many."""
     count = 0
-    while job := call(key, "POST", "/runner/attempts"):
-        call(key, "POST", f"/runner/attempts/{job['id']}/result", {"outcome": "succeeded", "outputs": outputs})
+    while job := take(key):
+        report(key, job, outcome, outputs)
         count += 1
     return count
+
+
+def work_together(keys, outputs=None):
+    """The same for several runners at once."""
+    with ThreadPoolExecutor(len(keys)) as pool:
+        return sum(pool.map(lambda key: work(key, outputs), keys))

@@ -2,7 +2,7 @@
 import time
 from contextlib import contextmanager
 
-from built_server import Team, call, server, work
+from built_server import Team, call, report, send_log, server, take, work
 
 
 def fill_with(team, size, has_huge_rows=False):
@@ -39,11 +39,11 @@ def delete_when_full(logs):
     key = team.add_runner([])
     run = team.submit([{"name": "build", "command": "", "matrix": {"n": [str(i) for i in range(1000)]}}])
     for sizes in logs:
-        attempt, offset = "/runner/attempts/" + call(key, "POST", "/runner/attempts")["id"], 0
+        job, offset = take(key), 0
         for size in sizes:
-            call(key, "POST", f"{attempt}/log", {"offset": offset, "text": "l" * size})
+            send_log(key, job, offset, "l" * size)
             offset += size
-        call(key, "POST", f"{attempt}/result", {"outcome": "succeeded", "outputs": outputs})
+        report(key, job, outputs=outputs)
     work(key, outputs)
 
     fill(team)

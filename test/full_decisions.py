@@ -2,7 +2,7 @@
 """Has one call to a full server decide or cancel many steps, or decide a long condition."""
 from contextlib import contextmanager
 
-from built_server import Team, call, server
+from built_server import Team, call, report, server, take
 from filling import fill, overfull_server
 
 BUILD = {"name": "build", "command": ""}
@@ -12,21 +12,17 @@ def output_is(name, value):
     return {"output": {"step": "build", "name": name, "equals": value}}
 
 
-def succeed(key, job):
-    call(key, "POST", f"/runner/attempts/{job['id']}/result", {"outcome": "succeeded"}, [204])
-
-
 @contextmanager
 def built_when_full(data, steps):
     """A runner takes `build`, the server fills, and the runner reports that it succeeded."""
     with server(STET_MEMORY="128M", DATA=data):
         team = Team()
         key, run = team.add_runner([]), team.submit([BUILD] + steps)
-        build = call(key, "POST", "/runner/attempts")
+        build = take(key)
         fill(team)
 
     with overfull_server(team, data):
-        succeed(key, build)
+        report(key, build)
         yield team, key, run
 
 
@@ -44,7 +40,7 @@ for count in [40, 98]:
             assert (job["status"], job["why"]) == ("skipped", "Its condition was false.")
             assert shown[f"d{i}"]["findings"] == [f'changed{i} is "yes" in 0 of 1 jobs of build']
 
-        succeed(key, call(key, "POST", "/runner/attempts"))
+        report(key, take(key))
         assert call(team.token, "GET", run)["status"] == "succeeded"
         call(team.token, "DELETE", run, None, [204])
 
@@ -62,8 +58,8 @@ for count in [70, 99]:
         run = team.submit([BUILD | both] + [
             {"name": f"t{i}", "command": "", "needs": [{"step": "build", "match": ["os"]}]} | both for i in range(count)
         ])
-        for build in [call(key, "POST", "/runner/attempts") for _ in range(2)]:
-            succeed(key, build)
+        for build in [take(key) for _ in range(2)]:
+            report(key, build)
         fill(team)
 
     with overfull_server(team, f"matched-{count}"):

@@ -3,7 +3,7 @@
 import random
 from concurrent.futures import ThreadPoolExecutor
 
-from built_server import Team, call, server
+from built_server import Team, call, inputs_of, report, server, take
 from filling import fill, overfull_server
 
 # A full store lets a change add only about a kilobyte.
@@ -16,10 +16,9 @@ def shards(count):
 
 def finish(key, job):
     """Makes each call that a runner needs to see a job through."""
-    attempt = f"/runner/attempts/{job['id']}"
-    call(key, "GET", f"{attempt}/inputs")
-    call(key, "POST", f"{attempt}/heartbeat")
-    call(key, "POST", f"{attempt}/result", {"outcome": "succeeded", "outputs": OUTPUTS})
+    inputs_of(key, job)
+    call(key, "POST", f"/runner/attempts/{job['id']}/heartbeat")
+    report(key, job, outputs=OUTPUTS)
 
 
 with server(STET_MEMORY="128M"):
@@ -29,16 +28,16 @@ with server(STET_MEMORY="128M"):
         {"name": "build", "command": "", "matrix": shards(500)},
         {"name": "tidy", "command": "", "needs": ["build"], "when": "cleanup", "matrix": shards(20)},
     ])
-    running = [call(key, "POST", "/runner/attempts") for _ in range(10)]
+    running = [take(key) for _ in range(10)]
     fill(team)
 
     # Ordinary jobs stop being handed out, but those that were can end, and then the cleanup runs.
-    while "id" in (job := call(key, "POST", "/runner/attempts", None, [201, 507])):
+    while "id" in (job := take(key, [201, 507])):
         running.append(job)
     for job in running:
         finish(key, job)
     call(team.token, "POST", f"{run}/cancel")
-    while job := call(key, "POST", "/runner/attempts"):
+    while job := take(key):
         finish(key, job)
 
     statuses = [[job["status"] for job in step["jobs"]] for step in call(team.token, "GET", run)["steps"]]
@@ -57,11 +56,11 @@ with server(STET_MEMORY="128M", DATA="two-runs"):
     fill(team)
 
 with overfull_server(team, "two-runs"):
-    while "id" in call(key, "POST", "/runner/attempts", None, [201, 507]):
+    while "id" in take(key, [201, 507]):
         pass
 
     call(team.token, "POST", f"{newer}/cancel")
-    job = call(key, "POST", "/runner/attempts")
+    job = take(key)
     assert job["step"] == "tidy"
     finish(key, job)
     call(team.token, "DELETE", newer)
@@ -76,7 +75,7 @@ with server(STET_MEMORY="128M", DATA="race"):
     fill(team)
 
 with overfull_server(team, "race"), ThreadPoolExecutor(8) as pool:
-    replies = pool.map(lambda key: call(key, "POST", "/runner/attempts", None, [201, 507]), keys)
+    replies = pool.map(lambda key: take(key, [201, 507]), keys)
     given = sorted((job["step"], job["matrix"]["shard"]) for job in replies if "id" in job)
     assert given == [("tidy", str(i)) for i in range(5)]
 
@@ -91,7 +90,7 @@ with server(STET_MEMORY="128M", DATA="matched"):
         matched | {"name": "ship", "needs": [{"step": "test", "match": ["shard"]}]},
         matched | {"name": "down", "needs": [{"step": "ship", "match": ["shard"]}], "when": "cleanup"},
     ])
-    up = call(key, "POST", "/runner/attempts")
+    up = take(key)
     fill(team)
 
 with overfull_server(team, "matched"):
@@ -99,7 +98,7 @@ with overfull_server(team, "matched"):
     call(team.token, "POST", f"{run}/cancel")
     statuses = [{job["status"] for job in step["jobs"]} for step in call(team.token, "GET", run)["steps"]]
     assert statuses == [{"succeeded"}, {"canceled"}, {"canceled"}, {"ready"}]
-    finish(key, call(key, "POST", "/runner/attempts"))
+    finish(key, take(key))
 
 # A full server refuses a run that would replace another, and cancels nothing.
 with server(STET_MEMORY="128M", DATA="replaced"):
@@ -135,9 +134,9 @@ def take_in_order(key, expected):
     """The runner gets just these jobs next, and each again if it repeats its request."""
     for run, step, matrix in expected:
         repeat = f"{run}-{step}-{matrix['os']}"
-        job = call(key, "POST", "/runner/attempts", idempotency_key=repeat)
+        job = take(key, idempotency_key=repeat)
         assert (job["run"], job["step"], job["matrix"]) == (run, step, matrix)
-        assert call(key, "POST", "/runner/attempts", idempotency_key=repeat) == job
+        assert take(key, idempotency_key=repeat) == job
         finish(key, job)
 
 
@@ -156,7 +155,7 @@ for seed in range(3):
         for key, labels in runners:
             take_in_order(key, ready_jobs(team, runs, labels, ["cleanup"]))
             status = 507 if ready_jobs(team, runs, labels, ["success"]) else 204
-            call(key, "POST", "/runner/attempts", None, [status])
+            take(key, [status])
 
         for run in runs:
             if ready_jobs(team, [run], ["bsd"], ["cleanup"]):

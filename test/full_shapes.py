@@ -2,10 +2,10 @@
 """Draws pipelines from all over the limits, whose shape mustn't matter to a full server."""
 import random
 
-from built_server import Team, call, server
+from built_server import Team, call, report, server, take
 from filling import fill, overfull_server
 
-RESULT = {"outcome": "succeeded", "outputs": {"o": "v" * 1000}}
+OUTPUTS = {"o": "v" * 1000}
 
 
 def drawn_condition(rng, parts):
@@ -84,7 +84,7 @@ for number, pipelines in enumerate(batches):
         team = Team()
         key = team.add_runner([])
         runs = [team.submit(steps) for steps in pipelines]
-        builds = [call(key, "POST", "/runner/attempts")["id"] for _ in runs]
+        builds = [take(key) for _ in runs]
         fill(team)
 
     # Changes to several large runs in a row can take up the reserve for a moment, as README.md says.
@@ -94,7 +94,7 @@ for number, pipelines in enumerate(batches):
             is_early = at % 4 == 3
             if is_early:
                 assert call(team.token, "POST", f"{run}/cancel", None, [200])["status"] == "canceling"
-            call(key, "POST", f"/runner/attempts/{build}/result", RESULT, [204])
+            report(key, build, outputs=OUTPUTS)
             if not is_early and status_of(team, run) == "running":
                 assert call(team.token, "POST", f"{run}/cancel", None, [200])["status"] == "canceled"
             call(team.token, "DELETE", run, None, [204])

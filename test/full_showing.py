@@ -2,7 +2,7 @@
 """Draws runs whose every text may be at its longest. A full server has to show each, at every stage."""
 import random
 
-from built_server import Team, call, server
+from built_server import Team, call, server, work
 from filling import fill
 
 # A terminal's colors begin with this, and JSON takes six bytes for it.
@@ -34,8 +34,7 @@ def drawn_steps(rng, is_longest):
 
 
 def fail_builds():
-    while job := call(key, "POST", "/runner/attempts"):
-        call(key, "POST", f"/runner/attempts/{job['id']}/result", {"outcome": "failed"})
+    work(key, outcome="failed")
 
 
 def cancel_runs():

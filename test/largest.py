@@ -1,8 +1,6 @@
 #!/usr/bin/env python3
 """Sends the built server the largest requests that it allows, and prints how long they take."""
-from concurrent.futures import ThreadPoolExecutor
-
-from built_server import Team, call, server, timed, work
+from built_server import Team, call, inputs_of, report, send_log, server, take, timed, work, work_together
 
 
 def long(text):
@@ -48,28 +46,23 @@ with server():
 
     with timed("submit the widest run"):
         wide = team.submit(widest())
-    with timed("run it on 8 runners"), ThreadPoolExecutor(8) as pool:
-        assert sum(pool.map(lambda key: work(key, OUTPUTS), keys)) == 999
-    last = call(last_key, "POST", "/runner/attempts")["id"]
+    with timed("run it on 8 runners"):
+        assert work_together(keys, OUTPUTS) == 999
+    last = take(last_key)
     with timed("read the largest inputs"):
-        inputs = call(last_key, "GET", f"/runner/attempts/{last}/inputs")
+        inputs = inputs_of(last_key, last)
     assert [job["outputs"] for job in inputs["steps"]["build"]] == [OUTPUTS] * 999
     with timed("send the longest log"):
         for offset in range(0, 64 << 20, 128 << 10):
-            call(last_key, "POST", f"/runner/attempts/{last}/log", {"offset": offset, "text": "l" * (128 << 10)})
-    call(last_key, "POST", f"/runner/attempts/{last}/log", {"offset": 64 << 20, "text": "l"}, [413])
-    too_much = {"outcome": "failed", "outputs": {"a": "v" * 16_385}}
-    call(last_key, "POST", f"/runner/attempts/{last}/result", too_much, [400])
-    call(last_key, "POST", f"/runner/attempts/{last}/result", {"outcome": "failed"})
+            send_log(last_key, last, offset, "l" * (128 << 10))
+    send_log(last_key, last, 64 << 20, "l", status=413)
+    report(last_key, last, "failed", {"a": "v" * 16_385}, status=400)
+    report(last_key, last, "failed")
 
 # All of that outlasts a kill.
 with server():
     with timed("read the longest log"):
-        size, page = 0, {"next_offset": 0, "is_complete": False}
-        while not page["is_complete"]:
-            page = call(ann, "GET", f"{project}/attempts/{last}/log?limit=200&offset={page['next_offset']}")
-            size += sum(len(piece["text"]) for piece in page["pieces"])
-    assert size == 64 << 20
+        assert sum(len(text) for text in team.log_of(last)) == 64 << 20
     with timed("retry the widest run"):
         call(ann, "POST", f"{wide}/retry")
     assert work(keys[0], OUTPUTS) == 0 and work(last_key, OUTPUTS) == 1

@@ -1,6 +1,6 @@
 #!/usr/bin/env python3
 """Has the built server show a run whose longest condition is on its largest matrix."""
-from built_server import Team, call, server, timed
+from built_server import Team, call, report, server, take, timed
 
 VALUES = [str(i).rjust(1000, "v") for i in range(249)]
 
@@ -21,8 +21,7 @@ for settings in [{"DATA": "usual"}, {"DATA": "small", "STET_MEMORY": "128M"}]:
             {"name": "test", "command": "", "needs": ["build"], "matrix": {"n": [str(i) for i in range(999)]},
              "condition": {"none_of": [{"output": {"step": "build", "name": "o", "equals": v}} for v in VALUES]}},
         ])
-        build = call(key, "POST", "/runner/attempts")["id"]
-        call(key, "POST", f"/runner/attempts/{build}/result", {"outcome": "succeeded"})
+        report(key, take(key))
         expect_shown("ready", "The steps that it needs succeeded. Its condition held.")
         call(team.token, "POST", f"{run}/cancel")
 

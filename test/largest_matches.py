@@ -1,9 +1,8 @@
 #!/usr/bin/env python3
 """Sends the built server the largest pipelines with matched needs, and prints how long they take."""
 from collections import Counter
-from concurrent.futures import ThreadPoolExecutor
 
-from built_server import Team, call, server, timed, work
+from built_server import Team, call, report, server, take, timed, work, work_together
 
 # A terminal's colors begin with this, and JSON takes six bytes for it.
 ESCAPE = "\x1b"
@@ -13,23 +12,14 @@ def numbers(count):
     return [str(i) for i in range(count)]
 
 
-def jobs_of(run):
-    return [job for step in call(team.token, "GET", run)["steps"] for job in step["jobs"]]
-
-
 def statuses(run):
-    return Counter(job["status"] for job in jobs_of(run))
+    return Counter(job["status"] for job in team.jobs_of(run))
 
 
-def end_next(outcome, outputs={}):
-    job = call(keys[0], "POST", "/runner/attempts")
-    call(keys[0], "POST", f"/runner/attempts/{job['id']}/result", {"outcome": outcome, "outputs": outputs})
+def end_next(outcome):
+    job = take(keys[0])
+    report(keys[0], job, outcome)
     return job
-
-
-def work_together(outputs={}):
-    with ThreadPoolExecutor(4) as pool:
-        return sum(pool.map(lambda key: work(key, outputs), keys))
 
 
 def deepest():
@@ -42,10 +32,10 @@ def deepest():
     for outcome in ["succeeded", "succeeded", "succeeded", "failed"]:
         job = end_next(outcome)
     assert (job["step"], job["matrix"]) == ("s0", {"n": "3"})
-    work_together()
+    work_together(keys)
     assert statuses(run) == {"succeeded": 900, "failed": 1, "skipped": 99}
     call(team.token, "POST", f"{run}/retry")
-    assert work_together() == 100 and statuses(run) == {"succeeded": 1000}
+    assert work_together(keys) == 100 and statuses(run) == {"succeeded": 1000}
     call(team.token, "DELETE", run)
 
 
@@ -80,14 +70,14 @@ def most_reading():
         {"name": "last", "command": "", "matrix": {"os": ["linux"], "n": numbers(8)}, "labels": ["last"],
          "needs": [{"step": "build", "match": ["os"]}], "condition": {"none_of": tests}},
     ])
-    assert work_together(outputs) == 992
+    assert work_together(keys, outputs) == 992
     for action in ["cancel", "retry"]:
         with timed(f"  {action}"):
             call(team.token, "POST", f"{run}/{action}")
     with timed("  show"):
-        assert [len(job["findings"]) for job in jobs_of(run)[992:]] == [249] * 8
+        assert [len(job["findings"]) for job in team.jobs_of(run)[992:]] == [249] * 8
     with timed("  run the last 8"):
-        assert work(last_key, {}) == 8
+        assert work(last_key) == 8
     call(team.token, "DELETE", run)
 
 
@@ -109,7 +99,7 @@ def longest_explanations():
     ])
     end_next("failed")
     with timed("  show"):
-        jobs = jobs_of(run)
+        jobs = team.jobs_of(run)
     assert [len(job["findings"]) for job in jobs[1:501]] == [3] * 500
     assert all(option in job["why"] for job in jobs[501:] for option in first.values())
 

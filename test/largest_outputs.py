@@ -1,8 +1,6 @@
 #!/usr/bin/env python3
 """Has the built server pass the largest outputs that it allows to the longest condition."""
-from concurrent.futures import ThreadPoolExecutor
-
-from built_server import Team, call, server, timed, work
+from built_server import Team, call, report, server, take, timed, work, work_together
 
 
 def filled(count):
@@ -29,16 +27,15 @@ with server():
     for count in [1, 2, 16, 100]:
         outputs = filled(count)
         run = team.submit(pipeline(outputs))
-        with timed(f"report {count} from each job"), ThreadPoolExecutor(4) as pool:
-            assert sum(pool.map(lambda key: work(key, outputs), keys)) == 999
+        with timed(f"report {count} from each job"):
+            assert work_together(keys, outputs) == 999
 
         with timed("show its findings"):
             assert len(call(team.token, "GET", run)["steps"][1]["findings"]) == 249
 
         # A retry evaluates the condition too.
-        last = call(last_key, "POST", "/runner/attempts")["id"]
-        call(last_key, "POST", f"/runner/attempts/{last}/result", {"outcome": "failed"})
+        report(last_key, take(last_key), "failed")
         with timed("retry the last step"):
             call(team.token, "POST", f"{run}/retry")
-        assert work(last_key, {}) == 1
+        assert work(last_key) == 1
         call(team.token, "DELETE", run)

@@ -1,8 +1,6 @@
 #!/usr/bin/env python3
 """Asks the built server for the largest replies that it can be made to send."""
-from concurrent.futures import ThreadPoolExecutor
-
-from built_server import Team, call, server, timed, work
+from built_server import Team, call, inputs_of, report, send_log, server, take, timed, work_together
 
 # A terminal's colors begin with this, and JSON takes six bytes for it.
 ESCAPE = "\x1b"
@@ -31,12 +29,11 @@ with server(STET_MEMORY="256M"):
         {"name": "build", "command": "", "matrix": MATRIX, "labels": LABELS},
         {"name": "last", "command": "", "needs": ["build"], "labels": ["last"]},
     ])
-    with ThreadPoolExecutor(4) as pool:
-        assert sum(pool.map(lambda key: work(key, OUTPUTS), keys)) == 999
+    assert work_together(keys, OUTPUTS) == 999
 
-    last = call(last_key, "POST", "/runner/attempts")["id"]
+    last = take(last_key)
     with timed("read the inputs"):
-        inputs = call(last_key, "GET", f"/runner/attempts/{last}/inputs")
+        inputs = inputs_of(last_key, last)
     assert [job["outputs"] for job in inputs["steps"]["build"]] == [OUTPUTS] * 999
 
     with timed("show the run"):
@@ -49,14 +46,10 @@ with server(STET_MEMORY="256M"):
     assert [attempt["outputs"] for attempt in attempts[:-1]] == [OUTPUTS] * 999
 
     for piece in range(200):
-        call(last_key, "POST", f"/runner/attempts/{last}/log", {"offset": piece * len(PIECE), "text": PIECE})
-    call(last_key, "POST", f"/runner/attempts/{last}/result", {"outcome": "succeeded"})
+        send_log(last_key, last, piece * len(PIECE), PIECE)
+    report(last_key, last)
     with timed("read the log"):
-        pieces, page = [], {"next_offset": 0, "is_complete": False}
-        while not page["is_complete"]:
-            page = call(team.token, "GET", f"{team.path}/attempts/{last}/log?limit=200&offset={page['next_offset']}")
-            pieces += [piece["text"] for piece in page["pieces"]]
-    assert pieces == [PIECE] * 200
+        assert team.log_of(last) == [PIECE] * 200
 
     most_labels = [escaped(200, i) for i in range(50)]
     for _ in range(200):

@@ -20,7 +20,7 @@ with server(DATA="data", JOIN_CODE="open sesame 42"):
 
     [runner] = call(ann, "GET", f"{project}/runners")["items"]
     assert "registered_by" not in runner
-    assert work(RUNNER_KEY, {}) == 2
+    assert work(RUNNER_KEY) == 2
 
 with server(DATA="data"):
     [run] = call(ann, "GET", f"{project}/runs")["items"]

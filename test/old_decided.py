@@ -12,7 +12,7 @@ import json
 import tarfile
 from pathlib import Path
 
-from built_server import Team, call, server
+from built_server import Team, call, report, server, take
 from filling import fill, overfull_server
 
 with tarfile.open(Path(__file__).with_name("old_decided.tar.gz")) as archive:
@@ -24,11 +24,11 @@ with server(STET_MEMORY="128M", DATA="data"):
     assert {name: call(team.token, "GET", run) for name, run in runs.items()} == shown
 
     key = team.add_runner(["build"])
-    build = call(key, "POST", "/runner/attempts")["id"]
+    build = take(key)
     fill(team)
 
 with overfull_server(team, "data"):
-    call(key, "POST", f"/runner/attempts/{build}/result", {"outcome": "succeeded"}, [204])
+    report(key, build)
     for name in ["matched", "long"]:
         assert call(team.token, "POST", f"{runs[name]}/cancel", None, [200])["status"] == "canceled"
     for name in ["new", "matched", "long"]:

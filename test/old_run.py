@@ -7,7 +7,7 @@ run on linux, mac and win, and test has four shards. The Linux and Windows build
 import tarfile
 from pathlib import Path
 
-from built_server import call, server, work
+from built_server import call, report, server, take, work
 
 with tarfile.open(Path(__file__).with_name("old_run.tar.gz")) as archive:
     archive.extractall()
@@ -25,12 +25,11 @@ with server(DATA="data"):
     assert shown("why")[3:] == ["It's waiting for build to end."] * 16
 
     key = call(ann, "POST", f"{project}/runners", {"name": "all", "labels": ["linux", "mac", "win"]})["key"]
-    mac = call(key, "POST", "/runner/attempts")["id"]
-    call(key, "POST", f"/runner/attempts/{mac}/result", {"outcome": "failed"})
+    report(key, take(key), "failed")
     assert shown("status") == ["succeeded", "failed", "succeeded"] + ["skipped"] * 16
     assert shown("why")[3:] == ["It depends on build, which failed."] * 16
 
 with server(DATA="data"):
     call(ann, "POST", f"{run}/retry")
-    assert work(key, {}) == 17
+    assert work(key) == 17
     assert call(ann, "GET", run)["status"] == "succeeded"
