@@ -3,6 +3,7 @@ import time
 from contextlib import contextmanager
 
 from built_server import Team, call, report, send_log, server, take, work
+from pipelines import numbers
 
 
 def fill_with(team, size, has_huge_rows=False):
@@ -37,7 +38,7 @@ def delete_when_full(logs):
     """Deletes a run of 1,000 jobs, with 16 MB of outputs. `logs` has the sizes of its first jobs' pieces."""
     team, outputs = Team(), {"o": "v" * 16_000}
     key = team.add_runner([])
-    run = team.submit([{"name": "build", "command": "", "matrix": {"n": [str(i) for i in range(1000)]}}])
+    run = team.submit([{"name": "build", "command": "", "matrix": {"n": numbers(1000)}}])
     for sizes in logs:
         job, offset = take(key), 0
         for size in sizes:

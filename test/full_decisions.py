@@ -4,12 +4,9 @@ from contextlib import contextmanager
 
 from built_server import Team, call, report, server, take
 from filling import fill, overfull_server
+from pipelines import most_values, output_is, output_tests
 
 BUILD = {"name": "build", "command": ""}
-
-
-def output_is(name, value):
-    return {"output": {"step": "build", "name": name, "equals": value}}
 
 
 @contextmanager
@@ -29,7 +26,7 @@ def built_when_full(data, steps):
 for count in [40, 98]:
     tidy = {"name": "tidy", "command": "", "needs": ["build"], "when": "cleanup"}
     testers = [
-        {"name": f"d{i}", "command": "", "needs": ["build"], "condition": output_is(f"changed{i}", "yes")}
+        {"name": f"d{i}", "command": "", "needs": ["build"], "condition": output_is("build", f"changed{i}", "yes")}
         for i in range(count)
     ]
     with built_when_full(f"steps-{count}", [tidy] + testers) as (team, key, run):
@@ -44,8 +41,8 @@ for count in [40, 98]:
         assert call(team.token, "GET", run)["status"] == "succeeded"
         call(team.token, "DELETE", run, None, [204])
 
-values = [str(i).rjust(1000, "v") for i in range(249)]
-tester = {"name": "d", "command": "", "needs": ["build"], "condition": {"any_of": [output_is("o", v) for v in values]}}
+values = most_values()
+tester = {"name": "d", "command": "", "needs": ["build"], "condition": {"any_of": output_tests("build", "o", values)}}
 with built_when_full("long", [tester]) as (team, key, run):
     shown = call(team.token, "GET", run)
     assert (shown["status"], shown["steps"][1]["result"]) == ("succeeded", "skipped")

@@ -5,13 +5,14 @@ from concurrent.futures import ThreadPoolExecutor
 
 from built_server import Team, call, inputs_of, report, server, take
 from filling import fill, overfull_server
+from pipelines import numbers
 
 # A full store lets a change add only about a kilobyte.
 OUTPUTS = {"report": "v" * 500}
 
 
 def shards(count):
-    return {"shard": [str(i) for i in range(count)]}
+    return {"shard": numbers(count)}
 
 
 def finish(key, job):

@@ -4,6 +4,7 @@ import random
 
 from built_server import Team, call, report, server, take
 from filling import fill, overfull_server
+from pipelines import ESCAPE, numbers, output_is, output_tests
 
 OUTPUTS = {"o": "v" * 1000}
 
@@ -11,11 +12,11 @@ OUTPUTS = {"o": "v" * 1000}
 def drawn_condition(rng, parts):
     """Tests of `build`, in a group that every one of them helps to settle."""
     # JSON takes six bytes for an escape, and the store's journal two for a line break.
-    letter, size = rng.choice([("v", 3), ("v", 1000), ("\x1b", 450), ("\n", 1000)])
+    letter, size = rng.choice([("v", 3), ("v", 1000), (ESCAPE, 450), ("\n", 1000)])
     name = rng.choice(["o", "o" * 100])
     tests = [
         {"result": {"step": "build", "equals": "failed"}} if rng.random() < 0.1
-        else {"output": {"step": "build", "name": name, "equals": str(i).rjust(size, letter)}}
+        else output_is("build", name, str(i).rjust(size, letter))
         for i in range(max(parts - 1, 1))
     ]
     return tests[0] if parts == 1 else {rng.choice(["any_of", "none_of"]): tests}
@@ -33,7 +34,7 @@ def drawn_steps(rng):
         needs = [step["name"] for step in steps] if rng.random() < chained_share else ["build"]
         step = {
             "name": f"s{i}", "command": "", "labels": ["missing"],
-            "matrix": {"os": ["linux"], "n": [str(n) for n in range(jobs)]},
+            "matrix": {"os": ["linux"], "n": numbers(jobs)},
             "needs": [{"step": need, "match": ["os"]} for need in needs] if is_matched else needs,
             "when": rng.choice(["success"] * 6 + ["finished"] * 3 + ["failure"]),
         }
@@ -46,14 +47,11 @@ def drawn_steps(rng):
 
 def largest(is_matched):
     """The most that a run saves: half a million links, and a condition with the longest names and values."""
-    name, matrix = "b" * 100, {"os": ["linux"], "n": list("0123456789")}
-    tests = [
-        {"output": {"step": name, "name": "o" * 100, "equals": ("\x1b" * 500 + str(i)).rjust(1000, "v")}}
-        for i in range(249)
-    ]
+    name, matrix = "b" * 100, {"os": ["linux"], "n": numbers(10)}
+    tests = output_tests(name, "o" * 100, [(ESCAPE * 500 + number).rjust(1000, "v") for number in numbers(249)])
     steps = [
         {"name": name, "command": "", "matrix": {"os": ["linux"]}},
-        {"name": "s1", "command": "", "labels": ["missing"], "matrix": matrix | {"n": list("01234567")},
+        {"name": "s1", "command": "", "labels": ["missing"], "matrix": matrix | {"n": numbers(8)},
          "needs": [{"step": name, "match": ["os"]} if is_matched else name], "condition": {"none_of": tests}},
     ]
     return steps + [

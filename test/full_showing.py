@@ -4,9 +4,7 @@ import random
 
 from built_server import Team, call, server, work
 from filling import fill
-
-# A terminal's colors begin with this, and JSON takes six bytes for it.
-ESCAPE = "\x1b"
+from pipelines import ESCAPE, output_is
 
 
 def drawn_steps(rng, is_longest):
@@ -27,7 +25,7 @@ def drawn_steps(rng, is_longest):
         {"name": "build", "command": text(60_000), "matrix": {axis: [option] for axis, option in first.items()}},
         wide | {
             "name": "test", "when": "finished", "needs": [{"step": "build", "match": shared} if is_matched else "build"],
-            "condition": {"none_of": [{"output": {"step": "build", "name": "o", "equals": text(1000)}} for _ in range(tests)]},
+            "condition": {"none_of": [output_is("build", "o", text(1000)) for _ in range(tests)]},
         },
         wide | {"name": "ship", "needs": ["test"], "exclude": [first]},
     ]

@@ -1,11 +1,7 @@
 #!/usr/bin/env python3
 """Sends the built server the largest requests that it allows, and prints how long they take."""
 from built_server import Team, call, inputs_of, report, send_log, server, take, timed, work, work_together
-
-
-def long(text):
-    return str(text).rjust(200, "x")
-
+from pipelines import long, numbers, output_is
 
 LABELS = [long(i) for i in range(16)]
 OUTPUTS = {str(i).rjust(100, "o"): "v" * 163 for i in range(100)}
@@ -14,7 +10,7 @@ OUTPUTS = {str(i).rjust(100, "o"): "v" * 163 for i in range(100)}
 def widest():
     """999 jobs with the most axes and labels, and a step whose 250-part condition reads them all."""
     matrix = {f"axis{i}": [long(i)] for i in range(15)} | {"shard": [long(i) for i in range(999)]}
-    test = {"output": {"step": "build", "name": next(iter(OUTPUTS)), "equals": "v" * 163}}
+    test = output_is("build", next(iter(OUTPUTS)), "v" * 163)
     return [
         {"name": "build", "command": "make", "matrix": matrix, "labels": LABELS},
         {"name": "last", "command": "c" * 500_000, "needs": ["build"], "labels": ["last"],
@@ -25,7 +21,7 @@ def widest():
 def deepest():
     """100 steps of 10 jobs, each of which needs all of those before it."""
     return [
-        {"name": f"s{i}", "command": "", "needs": [f"s{j}" for j in range(i)], "matrix": {"n": list("0123456789")}}
+        {"name": f"s{i}", "command": "", "needs": [f"s{j}" for j in range(i)], "matrix": {"n": numbers(10)}}
         for i in range(100)
     ]
 
@@ -84,7 +80,7 @@ with server():
         team.submit(most_excluded())
     assert work(keys[0], OUTPUTS) == 90
 
-    stuck = [{"name": "s", "command": "", "matrix": {"n": [str(i) for i in range(1000)]},
+    stuck = [{"name": "s", "command": "", "matrix": {"n": numbers(1000)},
               "labels": LABELS[:15] + ["missing-{n}"]}]
     with timed("fill the queue with jobs that no runner can do"):
         for _ in range(200):

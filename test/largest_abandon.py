@@ -3,11 +3,7 @@
 from concurrent.futures import ThreadPoolExecutor
 
 from built_server import Team, call, server, timed
-
-
-def long(text):
-    return str(text).rjust(200, "x")
-
+from pipelines import long
 
 WANTED = [long(i) for i in range(16)]
 

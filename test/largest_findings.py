@@ -1,8 +1,9 @@
 #!/usr/bin/env python3
 """Has the built server show a run whose longest condition is on its largest matrix."""
 from built_server import Team, call, report, server, take, timed
+from pipelines import most_values, numbers, output_tests
 
-VALUES = [str(i).rjust(1000, "v") for i in range(249)]
+VALUES = most_values()
 
 
 def expect_shown(status, why):
@@ -18,8 +19,8 @@ for settings in [{"DATA": "usual"}, {"DATA": "small", "STET_MEMORY": "128M"}]:
         key = team.add_runner([])
         run = team.submit([
             {"name": "build", "command": ""},
-            {"name": "test", "command": "", "needs": ["build"], "matrix": {"n": [str(i) for i in range(999)]},
-             "condition": {"none_of": [{"output": {"step": "build", "name": "o", "equals": v}} for v in VALUES]}},
+            {"name": "test", "command": "", "needs": ["build"], "matrix": {"n": numbers(999)},
+             "condition": {"none_of": output_tests("build", "o", VALUES)}},
         ])
         report(key, take(key))
         expect_shown("ready", "The steps that it needs succeeded. Its condition held.")

@@ -3,13 +3,7 @@
 from collections import Counter
 
 from built_server import Team, call, report, server, take, timed, work, work_together
-
-# A terminal's colors begin with this, and JSON takes six bytes for it.
-ESCAPE = "\x1b"
-
-
-def numbers(count):
-    return [str(i) for i in range(count)]
+from pipelines import ESCAPE, most_values, numbers, output_is
 
 
 def statuses(run):
@@ -61,10 +55,7 @@ def most_links():
 def most_reading():
     """Eight jobs each compare an output of 992 others with 249 values that nearly match."""
     outputs = {str(i).rjust(100, "o"): "v" * 1000 for i in range(16)}
-    tests = [
-        {"output": {"step": "build", "name": list(outputs)[i % 16], "equals": str(i).rjust(1000, "v")}}
-        for i in range(249)
-    ]
+    tests = [output_is("build", list(outputs)[i % 16], value) for i, value in enumerate(most_values())]
     run = team.submit([
         {"name": "build", "command": "", "matrix": {"os": ["linux"], "shard": numbers(992)}},
         {"name": "last", "command": "", "matrix": {"os": ["linux"], "n": numbers(8)}, "labels": ["last"],
@@ -88,7 +79,7 @@ def longest_explanations():
         for axis, options in enumerate([1] * 13 + [5, 10, 10])
     }
     first = {axis: options[0] for axis, options in matrix.items()}
-    test = {"output": {"step": "build", "name": "o" * 100, "equals": ESCAPE * 1000}}
+    test = output_is("build", "o" * 100, ESCAPE * 1000)
     labels = [str(i).rjust(200, ESCAPE) for i in range(16)]
     run = team.submit([
         {"name": "build", "command": "", "matrix": {axis: [option] for axis, option in first.items()}},

@@ -1,6 +1,7 @@
 #!/usr/bin/env python3
 """Has the built server pass the largest outputs that it allows to the longest condition."""
 from built_server import Team, call, report, server, take, timed, work, work_together
+from pipelines import most_values, numbers, output_tests
 
 
 def filled(count):
@@ -11,9 +12,9 @@ def filled(count):
 def pipeline(outputs):
     """999 jobs, and a step that compares an output of each with 249 values that nearly match."""
     name, value = next(iter(outputs.items()))
-    tests = [{"output": {"step": "build", "name": name, "equals": f"{value[:997]}{i:03}"}} for i in range(249)]
+    tests = output_tests("build", name, [value[:997] + ending for ending in most_values(3, "0")])
     return [
-        {"name": "build", "command": "", "matrix": {"shard": [str(i) for i in range(999)]}},
+        {"name": "build", "command": "", "matrix": {"shard": numbers(999)}},
         {"name": "last", "command": "", "needs": ["build"], "labels": ["last"],
          "condition": {"none_of": tests}},
     ]

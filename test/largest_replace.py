@@ -1,16 +1,14 @@
 #!/usr/bin/env python3
 """Has one submission replace 200 of the largest runs, and prints how long that takes."""
 from built_server import Team, server, timed
-
-# A terminal's colors begin with this, and a finding takes six bytes for it.
-ESCAPE = "\x1b"
+from pipelines import ESCAPE, most_values, numbers, output_tests
 
 
 def largest():
-    """1,000 jobs with half a million links, and a condition that has left a megabyte of findings."""
+    """1,000 jobs with half a million links, and a condition that takes nearly all of a request's megabyte."""
     first = "s" * 100
-    matrix = {"os": ["linux"], "n": list("0123456789")}
-    tests = [{"output": {"step": first, "name": "o" * 100, "equals": str(i).rjust(640, ESCAPE)}} for i in range(249)]
+    matrix = {"os": ["linux"], "n": numbers(10)}
+    tests = output_tests(first, "o" * 100, most_values(640, ESCAPE))
     return [
         {"name": first, "command": "", "matrix": matrix, "when": "failure"},
         {"name": "s1", "command": "", "matrix": matrix, "when": "finished", "needs": [first],

@@ -1,9 +1,7 @@
 #!/usr/bin/env python3
 """Asks the built server for the largest replies that it can be made to send."""
 from built_server import Team, call, inputs_of, report, send_log, server, take, timed, work_together
-
-# A terminal's colors begin with this, and JSON takes six bytes for it.
-ESCAPE = "\x1b"
+from pipelines import ESCAPE
 
 
 def escaped(size, ending=""):
