@@ -2,8 +2,7 @@
 import time
 from contextlib import contextmanager
 
-from built_server import Team, call, report, send_log, server, take, work
-from pipelines import numbers
+from built_server import Team, call, server
 
 
 def fill_with(team, size, has_huge_rows=False):
@@ -27,6 +26,15 @@ def fill(team, has_huge_rows=False):
 
 
 @contextmanager
+def server_to_fill(data):
+    """Starts a small server for a new team, and fills it once the block has set up its runs."""
+    with server(STET_MEMORY="128M", DATA=data):
+        team = Team()
+        yield team
+        fill(team)
+
+
+@contextmanager
 def overfull_server(team, data):
     """Restarts a full server with less memory. Right at its limit, an ordinary job sometimes fits."""
     with server(STET_MEMORY="126M", DATA=data):
@@ -34,28 +42,8 @@ def overfull_server(team, data):
         yield
 
 
-def delete_when_full(logs):
-    """Deletes a run of 1,000 jobs, with 16 MB of outputs. `logs` has the sizes of its first jobs' pieces."""
-    team, outputs = Team(), {"o": "v" * 16_000}
-    key = team.add_runner([])
-    run = team.submit([{"name": "build", "command": "", "matrix": {"n": numbers(1000)}}])
-    for sizes in logs:
-        job, offset = take(key), 0
-        for size in sizes:
-            send_log(key, job, offset, "l" * size)
-            offset += size
-        report(key, job, outputs=outputs)
-    work(key, outputs)
-
-    fill(team)
-    time.sleep(1)  # A server that's only just full may find a little more room.
-    fill(team)
-    call(team.token, "DELETE", run, None, [204])
-    return team
-
-
 def expect_room_back(team):
-    """With no log, deleting that run makes room for about 230 runs. Nine tenths of that will do."""
+    """With no log, deleting the run of full_deletion.py makes room for about 230 runs. Nine tenths of that will do."""
     count, deadline = 0, time.monotonic() + 120
     while count < 207:
         assert time.monotonic() < deadline, f"there was room for only {count}"

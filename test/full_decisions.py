@@ -2,8 +2,8 @@
 """Has one call to a full server decide or cancel many steps, or decide a long condition."""
 from contextlib import contextmanager
 
-from built_server import Team, call, report, server, take
-from filling import fill, overfull_server
+from built_server import call, report, take
+from filling import overfull_server, server_to_fill
 from pipelines import most_values, output_is, output_tests
 
 BUILD = {"name": "build", "command": ""}
@@ -12,11 +12,9 @@ BUILD = {"name": "build", "command": ""}
 @contextmanager
 def built_when_full(data, steps):
     """A runner takes `build`, the server fills, and the runner reports that it succeeded."""
-    with server(STET_MEMORY="128M", DATA=data):
-        team = Team()
+    with server_to_fill(data) as team:
         key, run = team.add_runner([]), team.submit([BUILD] + steps)
         build = take(key)
-        fill(team)
 
     with overfull_server(team, data):
         report(key, build)
@@ -49,18 +47,17 @@ with built_when_full("long", [tester]) as (team, key, run):
     assert shown["steps"][1]["findings"] == [f'o is "{value}" in 0 of 1 jobs of build' for value in values]
 
 for count in [70, 99]:
-    with server(STET_MEMORY="128M", DATA=f"matched-{count}"):
-        team, both = Team(), {"matrix": {"os": ["linux", "mac"]}}
+    with server_to_fill(f"matched-{count}") as team:
+        both = {"matrix": {"os": ["linux", "mac"]}}
         key = team.add_runner([])
         run = team.submit([BUILD | both] + [
             {"name": f"t{i}", "command": "", "needs": [{"step": "build", "match": ["os"]}]} | both for i in range(count)
         ])
         for build in [take(key) for _ in range(2)]:
             report(key, build)
-        fill(team)
 
     with overfull_server(team, f"matched-{count}"):
         assert call(team.token, "POST", f"{run}/cancel", None, [200])["status"] == "canceled"
-        statuses = [job["status"] for step in call(team.token, "GET", run)["steps"] for job in step["jobs"]]
+        statuses = [job["status"] for job in team.jobs_of(run)]
         assert statuses == ["succeeded"] * 2 + ["canceled"] * (2 * count)
         call(team.token, "DELETE", run, None, [204])

@@ -1,10 +1,10 @@
 #!/usr/bin/env python3
-"""Fills the built server's memory, and has a maintainer end and delete a run to make room."""
+"""Fills the built server's memory, and checks that cleanup jobs still go out, so that runs can end."""
 import random
 from concurrent.futures import ThreadPoolExecutor
 
 from built_server import Team, call, inputs_of, report, server, take
-from filling import fill, overfull_server
+from filling import fill, overfull_server, server_to_fill
 from pipelines import numbers
 
 # A full store lets a change add only about a kilobyte.
@@ -22,95 +22,98 @@ def finish(key, job):
     report(key, job, outputs=OUTPUTS)
 
 
-with server(STET_MEMORY="128M"):
-    team = Team()
-    key = team.add_runner([])
-    run = team.submit([
-        {"name": "build", "command": "", "matrix": shards(500)},
-        {"name": "tidy", "command": "", "needs": ["build"], "when": "cleanup", "matrix": shards(20)},
-    ])
-    running = [take(key) for _ in range(10)]
-    fill(team)
+def end_and_delete_a_run():
+    """A maintainer can end a run on a full server, and delete it to make room."""
+    with server(STET_MEMORY="128M"):
+        team = Team()
+        key = team.add_runner([])
+        run = team.submit([
+            {"name": "build", "command": "", "matrix": shards(500)},
+            {"name": "tidy", "command": "", "needs": ["build"], "when": "cleanup", "matrix": shards(20)},
+        ])
+        running = [take(key) for _ in range(10)]
+        fill(team)
 
-    # Ordinary jobs stop being handed out, but those that were can end, and then the cleanup runs.
-    while "id" in (job := take(key, [201, 507])):
-        running.append(job)
-    for job in running:
+        # Ordinary jobs stop being handed out, but those that were can end, and then the cleanup runs.
+        while "id" in (job := take(key, [201, 507])):
+            running.append(job)
+        for job in running:
+            finish(key, job)
+        call(team.token, "POST", f"{run}/cancel")
+        while job := take(key):
+            finish(key, job)
+
+        statuses = [[job["status"] for job in step["jobs"]] for step in call(team.token, "GET", run)["steps"]]
+        assert statuses == [["succeeded"] * len(running) + ["canceled"] * (500 - len(running)), ["succeeded"] * 20]
+        call(team.token, "DELETE", run)
+
+
+def pass_an_older_run():
+    """A newer run's cleanup isn't stuck behind an older run's ordinary jobs."""
+    with server_to_fill("two-runs") as team:
+        key = team.add_runner([])
+        older = team.submit([{"name": "build", "command": "", "matrix": shards(900)}])
+        newer = team.submit([
+            {"name": "up", "command": ""},
+            {"name": "tidy", "command": "", "needs": ["up"], "when": "cleanup"},
+        ])
+
+    with overfull_server(team, "two-runs"):
+        while "id" in take(key, [201, 507]):
+            pass
+
+        call(team.token, "POST", f"{newer}/cancel")
+        job = take(key)
+        assert job["step"] == "tidy"
         finish(key, job)
-    call(team.token, "POST", f"{run}/cancel")
-    while job := take(key):
-        finish(key, job)
+        call(team.token, "DELETE", newer)
+        assert call(team.token, "GET", older)["status"] == "running"
 
-    statuses = [[job["status"] for job in step["jobs"]] for step in call(team.token, "GET", run)["steps"]]
-    assert statuses == [["succeeded"] * len(running) + ["canceled"] * (500 - len(running)), ["succeeded"] * 20]
-    call(team.token, "DELETE", run)
 
-# A newer run's cleanup isn't stuck behind an older run's ordinary jobs.
-with server(STET_MEMORY="128M", DATA="two-runs"):
-    team = Team()
-    key = team.add_runner([])
-    older = team.submit([{"name": "build", "command": "", "matrix": shards(900)}])
-    newer = team.submit([
-        {"name": "up", "command": ""},
-        {"name": "tidy", "command": "", "needs": ["up"], "when": "cleanup"},
-    ])
-    fill(team)
+def race_for_cleanups():
+    """Runners that ask a full server at the same time get different cleanup jobs, and the rest get 507."""
+    with server_to_fill("race") as team:
+        keys = [team.add_runner([]) for _ in range(8)]
+        team.submit([{"name": "build", "command": "", "matrix": shards(20)}])
+        team.submit([{"name": "tidy", "command": "", "when": "cleanup", "matrix": shards(5)}])
 
-with overfull_server(team, "two-runs"):
-    while "id" in take(key, [201, 507]):
-        pass
+    with overfull_server(team, "race"), ThreadPoolExecutor(8) as pool:
+        replies = pool.map(lambda key: take(key, [201, 507]), keys)
+        given = sorted((job["step"], job["matrix"]["shard"]) for job in replies if "id" in job)
+        assert given == [("tidy", str(i)) for i in range(5)]
 
-    call(team.token, "POST", f"{newer}/cancel")
-    job = take(key)
-    assert job["step"] == "tidy"
-    finish(key, job)
-    call(team.token, "DELETE", newer)
-    assert call(team.token, "GET", older)["status"] == "running"
 
-# Runners that ask a full server at the same time get different cleanup jobs, and the rest get 507.
-with server(STET_MEMORY="128M", DATA="race"):
-    team = Team()
-    keys = [team.add_runner([]) for _ in range(8)]
-    team.submit([{"name": "build", "command": "", "matrix": shards(20)}])
-    team.submit([{"name": "tidy", "command": "", "when": "cleanup", "matrix": shards(5)}])
-    fill(team)
+def decide_many_matched_jobs():
+    """A full server can decide hundreds of matched jobs at once, by a result or by a cancellation."""
+    with server_to_fill("matched") as team:
+        key = team.add_runner([])
+        matched = {"command": "", "matrix": {"os": ["linux"]} | shards(330),
+                   "needs": [{"step": "up", "match": ["os"]}]}
+        run = team.submit([
+            {"name": "up", "command": "", "matrix": {"os": ["linux"]}},
+            matched | {"name": "test", "condition": {"result": {"step": "up", "equals": "succeeded"}}},
+            matched | {"name": "ship", "needs": [{"step": "test", "match": ["shard"]}]},
+            matched | {"name": "down", "needs": [{"step": "ship", "match": ["shard"]}], "when": "cleanup"},
+        ])
+        up = take(key)
 
-with overfull_server(team, "race"), ThreadPoolExecutor(8) as pool:
-    replies = pool.map(lambda key: take(key, [201, 507]), keys)
-    given = sorted((job["step"], job["matrix"]["shard"]) for job in replies if "id" in job)
-    assert given == [("tidy", str(i)) for i in range(5)]
+    with overfull_server(team, "matched"):
+        finish(key, up)
+        call(team.token, "POST", f"{run}/cancel")
+        statuses = [{job["status"] for job in step["jobs"]} for step in call(team.token, "GET", run)["steps"]]
+        assert statuses == [{"succeeded"}, {"canceled"}, {"canceled"}, {"ready"}]
+        finish(key, take(key))
 
-# A full server can decide hundreds of matched jobs at once, by a result or by a cancellation.
-with server(STET_MEMORY="128M", DATA="matched"):
-    team = Team()
-    key = team.add_runner([])
-    matched = {"command": "", "matrix": {"os": ["linux"]} | shards(330), "needs": [{"step": "up", "match": ["os"]}]}
-    run = team.submit([
-        {"name": "up", "command": "", "matrix": {"os": ["linux"]}},
-        matched | {"name": "test", "condition": {"result": {"step": "up", "equals": "succeeded"}}},
-        matched | {"name": "ship", "needs": [{"step": "test", "match": ["shard"]}]},
-        matched | {"name": "down", "needs": [{"step": "ship", "match": ["shard"]}], "when": "cleanup"},
-    ])
-    up = take(key)
-    fill(team)
 
-with overfull_server(team, "matched"):
-    finish(key, up)
-    call(team.token, "POST", f"{run}/cancel")
-    statuses = [{job["status"] for job in step["jobs"]} for step in call(team.token, "GET", run)["steps"]]
-    assert statuses == [{"succeeded"}, {"canceled"}, {"canceled"}, {"ready"}]
-    finish(key, take(key))
+def refuse_a_replacement():
+    """A full server refuses a run that would replace another, and cancels nothing."""
+    with server_to_fill("replaced") as team:
+        steps = [{"name": "build", "command": ""}]
+        run = team.submit(steps)
 
-# A full server refuses a run that would replace another, and cancels nothing.
-with server(STET_MEMORY="128M", DATA="replaced"):
-    team = Team()
-    steps = [{"name": "build", "command": ""}]
-    run = team.submit(steps)
-    fill(team)
-
-with overfull_server(team, "replaced"):
-    team.submit(steps, 507, replace=True)
-    assert call(team.token, "GET", run)["status"] == "running"
+    with overfull_server(team, "replaced"):
+        team.submit(steps, 507, replace=True)
+        assert call(team.token, "GET", run)["status"] == "running"
 
 
 def drawn_steps(rng):
@@ -141,16 +144,14 @@ def take_in_order(key, expected):
         finish(key, job)
 
 
-# Whatever is queued, a full server hands out every cleanup job that suits, and all runs can end.
-for seed in range(3):
-    with server(STET_MEMORY="128M", DATA=f"drawn-{seed}"):
-        rng, team = random.Random(seed), Team()
+def end_drawn_runs(seed):
+    """Whatever is queued, a full server hands out every cleanup job that suits, and all runs can end."""
+    with server_to_fill(f"drawn-{seed}") as team:
+        rng = random.Random(seed)
         runners = [(team.add_runner(labels), labels) for labels in [["mac"], ["linux", "mac"]]]
         runs = [team.submit(drawn_steps(rng)) for _ in range(6)]
         for key, labels in runners:
             take_in_order(key, ready_jobs(team, runs, labels, ["success", "cleanup"])[:2])
-
-        fill(team)
 
     with overfull_server(team, f"drawn-{seed}"):
         for key, labels in runners:
@@ -164,3 +165,12 @@ for seed in range(3):
             if call(team.token, "GET", run)["status"] == "running":
                 assert call(team.token, "POST", f"{run}/cancel")["status"] == "canceled"
             call(team.token, "DELETE", run)
+
+
+end_and_delete_a_run()
+pass_an_older_run()
+race_for_cleanups()
+decide_many_matched_jobs()
+refuse_a_replacement()
+for seed in range(3):
+    end_drawn_runs(seed)

@@ -2,8 +2,8 @@
 """Draws pipelines from all over the limits, whose shape mustn't matter to a full server."""
 import random
 
-from built_server import Team, call, report, server, take
-from filling import fill, overfull_server
+from built_server import call, report, take
+from filling import overfull_server, server_to_fill
 from pipelines import ESCAPE, numbers, output_is, output_tests
 
 OUTPUTS = {"o": "v" * 1000}
@@ -78,12 +78,10 @@ def drawn(seed):
 batches = [[largest(False), largest(True)], drawn(0), drawn(1), drawn(2), [all_at_once(steps) for steps in drawn(3)]]
 for number, pipelines in enumerate(batches):
     data = f"data-{number}"
-    with server(STET_MEMORY="128M", DATA=data):
-        team = Team()
+    with server_to_fill(data) as team:
         key = team.add_runner([])
         runs = [team.submit(steps) for steps in pipelines]
         builds = [take(key) for _ in runs]
-        fill(team)
 
     # Changes to several large runs in a row can take up the reserve for a moment, as README.md says.
     for at, (run, build) in enumerate(zip(runs, builds)):

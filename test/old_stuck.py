@@ -1,7 +1,7 @@
 #!/usr/bin/env python3
 """Starts the built server on full data, in which the build of saved/0004 was stuck deleting a run.
 
-The run was as in filling.py, with a log of 200 short pieces and 200 of 128 KiB. That build removed
+The run was as in full_deletion.py, with a log of 200 short pieces and 200 of 128 KiB. That build removed
 the short ones, and then kept running out of memory. Ann's other project has 951 runs.
 """
 import tarfile
