@@ -3,9 +3,11 @@ import http.client
 import json
 import os
 import subprocess
+import tarfile
 import time
 from concurrent.futures import ThreadPoolExecutor
 from contextlib import contextmanager
+from pathlib import Path
 
 
 @contextmanager
@@ -19,6 +21,12 @@ def server(**settings):
     finally:
         child.kill()
         child.wait()
+
+
+def unpack(archive_name):
+    """Leaves what an earlier build saved in the folder `data`."""
+    with tarfile.open(Path(__file__).with_name(archive_name)) as archive:
+        archive.extractall()
 
 
 @contextmanager
@@ -73,6 +81,10 @@ class Team:
             page = call(self.token, "GET", f"{path}?limit=200&from={page['next']}")
             items += page["items"]
         return items
+
+    def only_run(self):
+        [run] = self.list(f"{self.path}/runs")
+        return f"{self.path}/runs/{run['id']}"
 
     def jobs_of(self, run):
         """A run's jobs, one step after another."""

@@ -9,14 +9,11 @@ shown.json has each run as that build showed it, by name:
 - new: `build` is ready, and 99 steps test its outputs.
 """
 import json
-import tarfile
-from pathlib import Path
 
-from built_server import Team, call, report, server, take
+from built_server import Team, call, report, server, take, unpack
 from filling import fill, overfull_server
 
-with tarfile.open(Path(__file__).with_name("old_decided.tar.gz")) as archive:
-    archive.extractall()
+unpack("old_decided.tar.gz")
 
 with server(STET_MEMORY="128M", DATA="data"):
     team, shown = Team.saved(), json.load(open("shown.json"))

@@ -3,25 +3,20 @@
 
 It's named main, and has one job, which is ready.
 """
-import tarfile
-from pathlib import Path
+from built_server import Team, call, server, unpack
 
-from built_server import call, server
-
-with tarfile.open(Path(__file__).with_name("old_replaced.tar.gz")) as archive:
-    archive.extractall()
+unpack("old_replaced.tar.gz")
 
 with server(DATA="data"):
-    ann = call(None, "POST", "/login", {"name": "ann", "password": "a long password"})["token"]
-    runs = "/projects/" + call(ann, "GET", "/projects")["items"][0]["id"] + "/runs"
-    [old] = call(ann, "GET", runs)["items"]
+    team = Team.saved()
+    [old] = team.list(f"{team.path}/runs")
     assert old["status"] == "running" and "replaced_by" not in old
 
-    new = call(ann, "POST", runs, {"name": "main", "replace": True, "steps": [{"name": "a", "command": ""}]})["id"]
-    call(ann, "POST", f"{runs}/{new}/cancel")
-    call(ann, "DELETE", f"{runs}/{new}")
+    new = team.submit([{"name": "a", "command": ""}], name="main", replace=True)
+    call(team.token, "POST", f"{new}/cancel")
+    call(team.token, "DELETE", new)
 
 with server(DATA="data"):
-    [listed] = call(ann, "GET", runs)["items"]
-    for shown in [listed, call(ann, "GET", f"{runs}/{old['id']}")]:
-        assert (shown["status"], shown["replaced_by"]) == ("canceled", new)
+    [listed] = team.list(f"{team.path}/runs")
+    for shown in [listed, call(team.token, "GET", f"{team.path}/runs/{old['id']}")]:
+        assert (shown["status"], shown["replaced_by"]) == ("canceled", new.rpartition("/")[2])

@@ -4,14 +4,10 @@
 The run was as in full_deletion.py, with a log of 200 short pieces and 200 of 128 KiB. That build removed
 the short ones, and then kept running out of memory. Ann's other project has 951 runs.
 """
-import tarfile
-from pathlib import Path
-
-from built_server import Team, server
+from built_server import Team, server, unpack
 from filling import expect_room_back
 
-with tarfile.open(Path(__file__).with_name("old_stuck.tar.xz")) as archive:
-    archive.extractall()
+unpack("old_stuck.tar.xz")
 
 with server(STET_MEMORY="128M", DATA="data"):
     team = Team.saved()
