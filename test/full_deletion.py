@@ -1,7 +1,9 @@
 #!/usr/bin/env python3
 """Deletes a run from a full server, and measures the room that comes back. Its logs mustn't matter."""
+import os
 import random
 import time
+from concurrent.futures import ProcessPoolExecutor
 
 from built_server import Team, call, report, send_log, server, take, work
 from filling import expect_room_back, fill
@@ -36,15 +38,22 @@ def drawn_logs(rng, jobs, smallest, largest):
     return [[rng.randint(smallest, largest) for _ in range(pieces)] for _ in range(jobs)]
 
 
-rng = random.Random(0)
-cases = {
-    "no-log": [[]],
-    "long-log": [[LARGEST_PIECE] * 200],
-    "longest-log": [[LARGEST_PIECE] * 512],
-    "small-pieces": drawn_logs(rng, 1, 1, 20_000),
-    "large-pieces": drawn_logs(rng, 6, 20_000, LARGEST_PIECE),
-    "many-logs": drawn_logs(rng, 300, 1, LARGEST_PIECE),
-}
-for name, logs in cases.items():
-    with server(STET_MEMORY="128M", DATA=name):
-        expect_room_back(delete_when_full(logs))
+def try_each(port, cases):
+    os.environ["PORT"] = str(port)
+    for name, logs in cases.items():
+        with server(STET_MEMORY="128M", DATA=name):
+            expect_room_back(delete_when_full(logs))
+
+
+if __name__ == "__main__":
+    rng, first_port = random.Random(0), int(os.environ["PORT"])
+    fixed = {"no-log": [[]], "long-log": [[LARGEST_PIECE] * 200], "longest-log": [[LARGEST_PIECE] * 512]}
+    drawn = {
+        "small-pieces": drawn_logs(rng, 1, 1, 20_000),
+        "large-pieces": drawn_logs(rng, 6, 20_000, LARGEST_PIECE),
+        "many-logs": drawn_logs(rng, 300, 1, LARGEST_PIECE),
+    }
+
+    # One after another, they take over a minute.
+    with ProcessPoolExecutor(2) as pool:
+        list(pool.map(try_each, [first_port, first_port + 1], [fixed, drawn]))
